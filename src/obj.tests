@@ -1,0 +1,57 @@
+import ./geometry { Triangle }
+import ./samples
+
+fn written(model: Mesh) -> List<u8> {
+  var file = List<u8>()
+  write(model, piece => file.extend(piece))
+  file
+}
+
+const corners = "v 0 0 0\nv 5 0 0\nv 0 -7 1\n"
+const one_triangle = Mesh { points: [[0, 0, 0], [5, 0, 0], [0, -7, 1]], faces: [[0, 1, 2]] }
+
+test "a plain file" {
+  expect read("{corners}f 1 2 3\n") == Contents { model: one_triangle }
+  expect written(one_triangle) == "{corners}f 1 2 3\n"
+  expect read("") == Contents {}
+}
+
+test "what exporters write" {
+  end = each("\n", "\r\n", "\r")
+  lines = [
+    "\u{feff}# a comment",
+    "mtllib glass.mtl",
+    "o bottle",
+    "v 0.000000 -0.000000 0",
+    "",
+    "  v\t5.0 0 0 0.5 0.5 0.5",
+    "v 0 -7e0 1 # the tip",
+    "vn 0 0 1",
+    "s off",
+    "f 1//1 -2/1/1 -1",
+  ]
+
+  expect read(lines.join(end)) == Contents { model: one_triangle, has_extras: true }
+}
+
+test "what's written reads back" (triangles: List<Triangle>) {
+  model = samples.mesh_of(triangles)
+  expect read(written(model)) == Contents { model }
+}
+
+fn refusal(last_line: Str) -> Text {
+  _ = read("{corners}{last_line}".replace("\n", "\r\n")) catch e { return "{e}" }
+  "accepted"
+}
+
+test "anything that can't be kept exactly is refused, with its line" {
+  expect refusal("v 1 2.5 3") == "line 4: a coordinate isn't a whole number"
+  expect refusal("v 1 2") == "line 4: a vertex needs three coordinates"
+  expect refusal(each("f 1 2", "f 1 2 3 1")) == "line 4: a face isn't a triangle"
+  expect refusal(each("l 1 2", "hello")) == "line 4: expected a vertex or a triangle of an OBJ file"
+}
+
+test "a face has to refer to a vertex" {
+  expect refusal("f 1 2 {each("0", "4", "-4", "x", "-9223372036854775808")}")
+    == "line 4: a face refers to a vertex that isn't defined above it"
+}
