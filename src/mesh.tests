@@ -3,7 +3,7 @@ import ./samples
 test "a builder gives back its triangles, and has each point once" (
   corners: List<[samples.Near; 3]>,
 ) {
-  triangles = corners.map(each => samples.triangle_of(each))
+  triangles = samples.crowded(corners)
   model = samples.mesh_of(triangles)
   expect samples.triangles_of(model) == triangles
   expect Set.of(model.points).size == model.points.size
