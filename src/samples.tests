@@ -1,4 +1,5 @@
 // Models for the tests, and plain ways to compare them.
+import splitmix
 import ./geometry { Point, Triangle }
 import ./mesh { Mesh }
 
@@ -33,4 +34,27 @@ pub fn standard(triangles: [Triangle]) -> List<List<Int>> {
       spellings.sorted()[0]
     })
     .sorted()
+}
+
+// A sheet of squares, each cut in two, with corners 100 apart and at the given heights.
+pub fn sheet(columns: Size, rows: Size, height: fn(Int, Int) -> Int) -> List<Triangle> {
+  var triangles = List<Triangle>()
+  for x in 0..columns {
+    for y in 0..rows {
+      corners = [(x, y), (x + 1, y), (x + 1, y + 1), (x, y + 1)].map(((i, j)) => Point([
+        100 * i,
+        100 * j,
+        height(i, j),
+      ]))
+      triangles.push([corners[0], corners[1], corners[2]])
+      triangles.push([corners[0], corners[2], corners[3]])
+    }
+  }
+
+  triangles
+}
+
+// A height below 2^bits that depends on nothing but the other arguments.
+pub fn noise(seed: Int, x: Int, y: Int, bits: Int = 20) -> Int {
+  Int(splitmix.mix(u64.wrap((seed * 4096 + x) * 4096 + y)) >> (64 - bits))
 }

@@ -1,0 +1,56 @@
+import ./geometry { Triangle }
+import ./samples { Near }
+
+// Checks that the triangles come back in the order that `write` reports, and returns their size.
+fn coded_size(triangles: [Triangle]) -> Size {
+  model = Surface.new(samples.mesh_of(triangles))
+  var encoder = Encoder.new()
+  order = write(edit encoder, model, List.filled(triangles.size, true))
+  bytes = encoder.finish()
+
+  var decoder = Decoder.new(bytes)
+  restored = samples.triangles_of(read(edit decoder, triangles.size).mesh)
+  expect decoder.is_at_end()
+  expect restored == order.map(edge => model.triangle(edge))
+  expect samples.standard(restored) == samples.standard(triangles)
+  bytes.size
+}
+
+test "faces that overlap, repeat and have no area" (corners: List<[Near; 3]>) {
+  _ = coded_size(samples.crowded(corners))
+}
+
+test "faces anywhere on the grid" (triangles: List<Triangle>) { _ = coded_size(triangles) }
+
+test "the largest difference from a prediction" {
+  (high, low): (Point, Point) = ([max_coordinate; 3], [-max_coordinate; 3])
+  near_high: Point = [max_coordinate, max_coordinate, max_coordinate - 1]
+  _ = coded_size([[high, near_high, low], [near_high, high, low]])
+}
+
+test "a flat sheet takes under a bit for each face" {
+  expect coded_size(samples.sheet(40, 40, (_, _) => 0)) < 3200 / 8
+}
+
+test "a rough sheet takes little more than its heights" {
+  // There are 1,681 heights of one byte each.
+  expect coded_size(samples.sheet(40, 40, (x, y) => samples.noise(1, x, y, bits: 8))) < 2800
+}
+
+test "only the stored faces are written" {
+  model = Surface.new(samples.mesh_of(samples.sheet(9, 9, (x, y) => x * y)))
+  is_stored = List.filled_by(model.face_count(), face => face % 7 != 3)
+  var encoder = Encoder.new()
+  order = write(edit encoder, model, is_stored)
+  expect order.map(edge => Int(face_of(edge))).sorted()
+    == List.filled_by(162, face => face).filter(face => face % 7 != 3)
+}
+
+test "more faces than the count allows are damage" {
+  model = Surface.new(samples.mesh_of(samples.sheet(2, 2, (_, _) => 0)))
+  var encoder = Encoder.new()
+  _ = write(edit encoder, model, List.filled(8, true))
+  bytes = encoder.finish()
+  var decoder = Decoder.new(bytes)
+  expect read(edit decoder, 7) fails Damaged {}
+}
