@@ -1,0 +1,84 @@
+// The packed file.
+//
+//   4 bytes   "FPAK"
+//   1 byte    the version of the format, which is 1
+//   the body  one range-coded stream, with the number of stored faces and then those faces
+//   4 bytes   the CRC-32 of everything before it, little-endian
+import crc
+import ./codes { NumberCode }
+import ./comparison
+import ./differences
+import ./mesh { FaceId, Mesh }
+import ./range_coder { Damaged, Decoder, Encoder }
+import ./surface { Surface, face_of }
+
+const signature = "FPAK"
+const version: u8 = 1
+const checksum_size = 4
+
+pub table Unreadable | message: Str {
+  not_packed         | "it isn't a packed model"
+  other_version      | "it was packed in a format that this version doesn't know"
+  damaged            | "it's damaged or incomplete"
+}
+
+pub data Unpacked { model: Mesh }
+
+pub data Packed {
+  bytes: List<u8>,
+  origins: List<FaceId>,  // For each face that unpacking gives, its position in the original.
+}
+
+pub fn pack(model: Mesh) -> Packed {
+  claim unpack(result.bytes) succeeds
+  claim comparison.is_same_model(unpack(result.bytes).model, model, result.origins)
+
+  packed = encode(model)
+
+  // The original may be deleted once it's packed, so a bug has to show now.
+  unpacked = unpack(packed.bytes) catch _ { panic("the packed model can't be read back") }
+  if not comparison.matches(unpacked.model, model, packed.origins) {
+    panic("the packed model differs from the original")
+  }
+
+  packed
+}
+
+fn encode(model: Mesh) -> Packed {
+  linked = Surface.new(model)
+  var encoder = Encoder.new(), count_code = NumberCode.new()
+  count_code.put(edit encoder, linked.face_count())
+  stored = differences.write(edit encoder, linked, List.filled(linked.face_count(), true))
+  Packed {
+    bytes: sealed(encoder.finish()),
+    origins: stored.map(edge => linked.origins[face_of(edge)]),
+  }
+}
+
+fn sealed(body: [u8]) -> List<u8> {
+  var bytes = concat([signature, [version], body])
+  bytes.put_le32(crc.crc32(0, bytes))
+  bytes
+}
+
+pub fn unpack(bytes: [u8]) -> Unpacked fails Unreadable {
+  decode(body_of(bytes)) catch Damaged(_) { fail :damaged }
+}
+
+fn body_of(bytes: [u8]) -> [u8] fails Unreadable {
+  rest = bytes.strip_prefix(signature) else fail :not_packed
+  if rest.size < 1 + checksum_size { fail :damaged }
+  if rest[0] != version { fail :other_version }
+  end = bytes.size - checksum_size
+  if crc.crc32(0, bytes[..end]) != bytes.load_le32(end) { fail :damaged }
+  rest[1..rest.size - checksum_size]
+}
+
+fn decode(body: [u8]) -> Unpacked fails Damaged {
+  var decoder = Decoder.new(body), count_code = NumberCode.new()
+  stored_count = count_code.read(edit decoder)
+  if stored_count > mesh.max_faces { fail Damaged {} }
+  built = differences.read(edit decoder, stored_count)
+  if not decoder.is_at_end() { fail Damaged {} }
+  Unpacked { model: built.finish() }
+}
