@@ -1,6 +1,7 @@
 // Models for the tests, and plain ways to compare them.
+import arrays
 import splitmix
-import ./geometry { Point, Triangle }
+import ./geometry { Placement, Point, Symmetry, Triangle }
 import ./mesh { Mesh }
 
 // One of only 12 points, so that generated triangles often share edges, repeat or have no area.
@@ -57,4 +58,21 @@ pub fn sheet(columns: Size, rows: Size, height: fn(Int, Int) -> Int) -> List<Tri
 // A height below 2^bits that depends on nothing but the other arguments.
 pub fn noise(seed: Int, x: Int, y: Int, bits: Int = 20) -> Int {
   Int(splitmix.mix(u64.wrap((seed * 4096 + x) * 4096 + y)) >> (64 - bits))
+}
+
+// A sheet with no two parts alike, and no symmetry of its own.
+pub fn ornament(seed: Int, side: Size) -> List<Triangle> {
+  sheet(side, side, (x, y) => noise(seed, x, y))
+}
+
+pub fn placed(triangles: [Triangle], placement: Placement) -> List<Triangle> {
+  triangles.map(triangle => {
+    [a, b, c] = arrays.map(triangle, point => Point(placement.apply(point)))
+    if placement.reverses_corners() { [a, c, b] } else { [a, b, c] }
+  })
+}
+
+// The nth of a row of places that are far enough apart for any ornament.
+pub fn place(n: Int, symmetry: Symmetry = 0, is_inside_out: Bool = false) -> Placement {
+  Placement { symmetry, offset: [n * 10_000_000, 0, 0], is_inside_out }
 }
