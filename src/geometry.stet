@@ -66,6 +66,18 @@ pub inline fn turn(symmetry: Symmetry, v: Vector) -> Vector {
   [turned_axis(symmetry, v, 0), turned_axis(symmetry, v, 1), turned_axis(symmetry, v, 2)]
 }
 
+// Visits each symmetry that takes both of the `from` vectors to the `to` vectors.
+pub inline fn for_each_symmetry_between(from: [Vector; 2], to: [Vector; 2], visit: fn(Symmetry)) {
+  for first in 0..symmetry_count by 8 {
+    // Most axis orders can be ruled out before any signs are tried.
+    reordered = turn(first, from[0])
+    if [0, 1, 2].any(axis => reordered[axis].abs() != to[0][axis].abs()) { continue }
+    for symmetry in first..first + 8 {
+      if turn(symmetry, from[0]) == to[0] and turn(symmetry, from[1]) == to[1] { visit(symmetry) }
+    }
+  }
+}
+
 // Where a copy goes: its patch is turned or mirrored about the origin, and then moved.
 pub data Placement { symmetry: Symmetry, offset: Offset, is_inside_out: Bool = false }
 
@@ -77,6 +89,13 @@ pub inline fn Placement.apply(self, point: Point) -> Vector {
 // A mirror makes counterclockwise corners clockwise, so a copy that's to face outward like its
 // patch has to list them in reverse.
 pub fn Placement.reverses_corners(self) -> Bool { is_mirror(@symmetry) != @is_inside_out }
+
+// From the plainest to the least plain.
+pub type Kind = moved | turned | mirrored
+
+pub fn Placement.kind(self) -> Kind {
+  if @symmetry == unturned { :moved } else if is_mirror(@symmetry) { :mirrored } else { :turned }
+}
 
 // Returns the placement that has this symmetry, and takes one point to the other.
 pub fn placement_between(

@@ -1,3 +1,5 @@
+import arrays
+
 // Returns every vector that these steps can make of (1, 2, 3).
 fn reachable(steps: [Symmetry]) -> Set<Vector> {
   var found: List<Vector> = [[1, 2, 3]], done = 0
@@ -29,4 +31,17 @@ test "the symmetries are exactly what quarter turns and mirrors add up to" {
 test "a placement can join opposite corners of the grid" {
   far: Point = [max_coordinate, -max_coordinate, max_coordinate]
   expect placement_between(far, far, each(0..symmetry_count), false).apply(far) == far
+}
+
+test "the symmetries between vectors are those found by trying them all" (
+  components: [[i8; 3]; 2],
+  chosen: Symmetry,
+) {
+  from = arrays.map(components, vector => arrays.map(vector, n => Int(n) % 3))
+  to = [turn(chosen, from[0]), turn(chosen, from[1])]
+  var found = List<Int>()
+  for_each_symmetry_between(from, to, symmetry => found.push(symmetry))
+  expect found == List
+    .filled_by(symmetry_count, n => n)
+    .filter(n => [turn(n, from[0]), turn(n, from[1])] == to)
 }
