@@ -33,7 +33,7 @@ pub fn add_seeds(model: Surface, source_face: FaceId, target_face: FaceId, edit 
 pub data Match {
   placement: Placement = Placement { symmetry: geometry.unturned, offset: [0, 0, 0] },
   pairs: List<Pair> = [],  // The seed's pair comes first.
-  is_whole: Bool = false,  // No remaining face touches the copy, so it couldn't be any larger.
+  cut_edges: Int = 0,      // How many edges join the copy to faces that would remain.
 }
 
 // A face is only a source or a target while a match is being grown.
@@ -81,7 +81,7 @@ pub fn Remaining.grow(edit self, model: Surface, seed: Seed, edit grown: Match) 
     done += 1
   }
 
-  grown.is_whole = grown.pairs.all(pair => not @touches_others(model, face_of(pair.target)))
+  grown.cut_edges = grown.pairs.sum(pair => @edges_to_others(model, face_of(pair.target)))
   for pair in grown.pairs {
     @states[face_of(pair.source)] = :remaining
     @states[face_of(pair.target)] = :remaining
@@ -113,13 +113,14 @@ inline fn Remaining.add(edit self, pair: Pair, edit grown: Match) {
   grown.pairs.push(pair)
 }
 
-// Whether the face shares an edge with one that's neither a target nor removed.
-fn Remaining.touches_others(self, model: Surface, face: FaceId) -> Bool {
+// Counts the face's neighbors that are neither targets nor removed.
+fn Remaining.edges_to_others(self, model: Surface, face: FaceId) -> Int {
+  var count = 0
   for corner in 0..3 {
     for other in model.neighbors(edge_of(face, corner)) {
-      if @states[face_of(other)] is :remaining | :source { return true }
+      count += Int(@states[face_of(other)] is :remaining | :source)
     }
   }
 
-  false
+  count
 }

@@ -22,15 +22,15 @@ test "a copy is grown to its whole size, however it's placed" {
   patch = samples.ornament(1, 4)
   placement = samples.place(2, Symmetry(each(0..48)), each(false, true))
   found = matches_between(surface_of(patch + samples.placed(patch, placement)), 5, 37)
-  expect found.map(grown => (grown.placement, grown.pairs.size, grown.is_whole))
-    == [(placement, 32, true)]
+  expect found.map(grown => (grown.placement, grown.pairs.size, grown.cut_edges))
+    == [(placement, 32, 0)]
 }
 
 test "a coordinate that's off by one keeps its faces out" {
   patch = samples.ornament(1, 4)
   nicked = samples.sheet(4, 4, (x, y) => samples.noise(1, x, y) + Int(x == 2 and y == 2))
   found = matches_between(surface_of(patch + samples.placed(nicked, samples.place(1))), 0, 32)
-  expect found.map(grown => (grown.pairs.size, grown.is_whole)) == [(26, false)]
+  expect found.map(grown => (grown.pairs.size, grown.cut_edges)) == [(26, 6)]
 }
 
 test "a face that's flipped is kept out" {

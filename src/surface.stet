@@ -58,6 +58,11 @@ pub inline fn Surface.triangle(self, edge: EdgeId) -> Triangle {
   [@points[@start(edge)], @points[@end(edge)], @points[@apex(edge)]]
 }
 
+pub fn Surface.has_repeated_corner(self, face: FaceId) -> Bool {
+  [a, b, c] = @faces[face].corners
+  a == b or b == c or c == a
+}
+
 // An edge nearly always has one neighbor or none. Looking at only the first few keeps the work
 // linear even if a million faces share an edge, and can only cost some compression.
 const max_neighbors = 7
