@@ -2,14 +2,18 @@
 //
 //   4 bytes   "FPAK"
 //   1 byte    the version of the format, which is 1
-//   the body  one range-coded stream, with the number of stored faces and then those faces
+//   the body  one range-coded stream, with the number of stored faces, those faces
+//             (differences.stet), and then the repeats (repeats.stet)
 //   4 bytes   the CRC-32 of everything before it, little-endian
 import crc
+import ./arrangement
 import ./codes { NumberCode }
 import ./comparison
 import ./differences
 import ./mesh { FaceId, Mesh }
 import ./range_coder { Damaged, Decoder, Encoder }
+import ./repeats { Repeat }
+import ./search { MinPatch }
 import ./surface { Surface, face_of }
 
 const signature = "FPAK"
@@ -22,18 +26,19 @@ pub table Unreadable | message: Str {
   damaged            | "it's damaged or incomplete"
 }
 
-pub data Unpacked { model: Mesh }
+// The model's first faces are the stored ones, and the repeats made the rest.
+pub data Unpacked { model: Mesh, stored_count: Size, repeats: List<Repeat> }
 
 pub data Packed {
   bytes: List<u8>,
   origins: List<FaceId>,  // For each face that unpacking gives, its position in the original.
 }
 
-pub fn pack(model: Mesh) -> Packed {
+pub fn pack(model: Mesh, min_patch: MinPatch = search.default_min_patch) -> Packed {
   claim unpack(result.bytes) succeeds
   claim comparison.is_same_model(unpack(result.bytes).model, model, result.origins)
 
-  packed = encode(model)
+  packed = encode(model, min_patch)
 
   // The original may be deleted once it's packed, so a bug has to show now.
   unpacked = unpack(packed.bytes) catch _ { panic("the packed model can't be read back") }
@@ -44,14 +49,18 @@ pub fn pack(model: Mesh) -> Packed {
   packed
 }
 
-fn encode(model: Mesh) -> Packed {
+fn encode(model: Mesh, min_patch: MinPatch) -> Packed {
   linked = Surface.new(model)
+  found = search.find_copies(linked, min_patch)
+
   var encoder = Encoder.new(), count_code = NumberCode.new()
-  count_code.put(edit encoder, linked.face_count())
-  stored = differences.write(edit encoder, linked, List.filled(linked.face_count(), true))
+  count_code.put(edit encoder, found.is_stored.count(is_stored => is_stored))
+  stored = differences.write(edit encoder, linked, take found.is_stored)
+  arranged = arrangement.arrange(stored.map(edge => face_of(edge)), take found.copies)
+  repeats.write(edit encoder, arranged.repeats)
   Packed {
     bytes: sealed(encoder.finish()),
-    origins: stored.map(edge => linked.origins[face_of(edge)]),
+    origins: arranged.faces.map(face => linked.origins[face]),
   }
 }
 
@@ -78,7 +87,9 @@ fn decode(body: [u8]) -> Unpacked fails Damaged {
   var decoder = Decoder.new(body), count_code = NumberCode.new()
   stored_count = count_code.read(edit decoder)
   if stored_count > mesh.max_faces { fail Damaged {} }
-  built = differences.read(edit decoder, stored_count)
+  var built = differences.read(edit decoder, stored_count)
+  listed = repeats.read(edit decoder, stored_count)
   if not decoder.is_at_end() { fail Damaged {} }
-  Unpacked { model: built.finish() }
+  repeats.expand(edit built, listed)
+  Unpacked { model: built.finish(), stored_count, repeats: listed }
 }

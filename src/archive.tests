@@ -1,15 +1,15 @@
-import ./geometry { Triangle }
-import ./samples { Near }
+import ./geometry { Placement, Symmetry, Triangle, max_coordinate }
+import ./samples { Near, ornament, place, placed }
 
 // Packs the triangles, and checks in a plain way that they come back.
-fn round_trip(triangles: [Triangle]) -> Unpacked {
-  unpacked = unpack(pack(samples.mesh_of(triangles)).bytes)
+fn round_trip(triangles: [Triangle], min_patch: MinPatch = search.default_min_patch) -> Unpacked {
+  unpacked = unpack(pack(samples.mesh_of(triangles), min_patch).bytes)
   expect samples.standard(samples.triangles_of(unpacked.model)) == samples.standard(triangles)
   unpacked
 }
 
 test "faces that overlap, repeat and have no area come back" (corners: List<[Near; 3]>) {
-  _ = round_trip(samples.crowded(corners))
+  _ = round_trip(samples.crowded(corners), each(1, 3, 8))
 }
 
 test "faces anywhere on the grid come back" (triangles: List<Triangle>) {
@@ -18,8 +18,47 @@ test "faces anywhere on the grid come back" (triangles: List<Triangle>) {
 
 test "an empty model" { expect round_trip([]).model == Mesh {} }
 
+test "copies that touch, cross and coincide come back" (
+  corners: List<[Near; 3]>,
+  copies: [(Symmetry, Near, Bool); 3],
+) {
+  var triangles = samples.crowded(corners.first_items(20))
+  for (symmetry, shift, is_inside_out) in copies {
+    placement = Placement { symmetry, offset: [shift % 3, shift / 3, 0], is_inside_out }
+    triangles.append(placed(triangles, placement))
+  }
+
+  _ = round_trip(triangles, each(1, 3, 8))
+}
+
+test "a sheet with chance repeats all over it comes back" (seed: u8) {
+  triangles = samples.sheet(12, 12, (x, y) => samples.noise(seed, x, y, bits: 1))
+  expect round_trip(triangles, min_patch: 2).stored_count < triangles.size
+}
+
+test "a patch in all 96 placements is one repeat" {
+  patch = ornament(1, 3)
+  triangles = List.filled_by(96, n => placed(patch, place(n, n % 48, n >= 48))).flatten()
+  unpacked = round_trip(triangles)
+  expect unpacked.stored_count == 18 and unpacked.repeats.map(repeat => repeat.copies.size) == [95]
+}
+
+test "a row of a thousand copies costs only a few bytes" {
+  patch = ornament(1, 2)
+  row = List.filled_by(1000, n => placed(patch, place(n))).flatten()
+  expect pack(samples.mesh_of(row)).bytes.size <= pack(samples.mesh_of(patch)).bytes.size + 32
+}
+
+test "copies in the far corners of the grid" {
+  far = max_coordinate - (1 << 20)
+  patch = placed(ornament(1, 2), Placement { symmetry: 0, offset: [far, far, far] })
+  triangles = List.filled_by(48, symmetry => placed(patch, place(0, symmetry))).flatten()
+  expect round_trip(triangles).stored_count == 8
+}
+
 fn sample_file() -> List<u8> {
-  pack(samples.mesh_of(samples.sheet(3, 3, (x, y) => samples.noise(1, x, y, bits: 6)))).bytes
+  patch = samples.sheet(3, 3, (x, y) => samples.noise(1, x, y, bits: 6))
+  pack(samples.mesh_of(patch + placed(patch, place(0, 1)) + placed(patch[..9], place(1, 25)))).bytes
 }
 
 test "a file that's cut short, made longer or changed in any bit is refused" {

@@ -5,15 +5,22 @@ import system
 import ./archive
 import ./mesh { Mesh }
 import ./obj
+import ./search
 
 // Compresses a triangle model without loss, storing each repeated patch once.
 data Options { command: Command }
 
 type Command =
-  | pack(model: cli.FileOrDash, packed: cli.FileOrDash)    // compress a model
-  | unpack(packed: cli.FileOrDash, model: cli.FileOrDash)  // restore a model
+  | pack(model: cli.FileOrDash, packed: cli.FileOrDash, Packing)  // compress a model
+  | unpack(packed: cli.FileOrDash, model: cli.FileOrDash)         // restore a model
+
+data Packing {
+  // the fewest triangles to cut out of a surface as a copy
+  min_patch: search.MinPatch = search.default_min_patch,
+}
 
 Options is cli.Cli { command as "COMMAND" }
+Packing is cli.Cli { min_patch as "--min-patch N" }
 
 // Each case holds the message for the user.
 type Failure = bad_input(Text) | bad_request(Text) | write_failed(Text)
@@ -35,15 +42,15 @@ fn main() -> u8 {
 
 fn run(command: Command) fails Failure {
   match command {
-    :pack(model, packed) => pack(model, packed)
+    :pack(model, packed, packing) => pack(model, packed, packing)
     :unpack(packed, model) => unpack(packed, model)
   }
 }
 
-fn pack(input: cli.FileOrDash, output: cli.FileOrDash) fails Failure {
+fn pack(input: cli.FileOrDash, output: cli.FileOrDash, packing: Packing) fails Failure {
   refuse_same_file(input, output)
   model = read_model(input)
-  packed = archive.pack(model)
+  packed = archive.pack(model, packing.min_patch)
   save(output, add => add(packed.bytes))
 }
 
