@@ -29,8 +29,15 @@ pub table Unreadable | message: Str {
 // The model's first faces are the stored ones, and the repeats made the rest.
 pub data Unpacked { model: Mesh, stored_count: Size, repeats: List<Repeat> }
 
+pub data Totals { faces: Size, stored: Size, repeats: Size }
+
+pub fn Unpacked.totals(self) -> Totals {
+  Totals { faces: @model.faces.size, stored: @stored_count, repeats: @repeats.size }
+}
+
 pub data Packed {
   bytes: List<u8>,
+  totals: Totals,
   origins: List<FaceId>,  // For each face that unpacking gives, its position in the original.
 }
 
@@ -60,6 +67,7 @@ fn encode(model: Mesh, min_patch: MinPatch) -> Packed {
   repeats.write(edit encoder, arranged.repeats)
   Packed {
     bytes: sealed(encoder.finish()),
+    totals: Totals { faces: model.faces.size, stored: stored.size, repeats: arranged.repeats.size },
     origins: arranged.faces.map(face => linked.origins[face]),
   }
 }

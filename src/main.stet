@@ -5,6 +5,7 @@ import system
 import ./archive
 import ./mesh { Mesh }
 import ./obj
+import ./report
 import ./search
 
 // Compresses a triangle model without loss, storing each repeated patch once.
@@ -12,7 +13,8 @@ data Options { command: Command }
 
 type Command =
   | pack(model: cli.FileOrDash, packed: cli.FileOrDash, Packing)  // compress a model
-  | unpack(packed: cli.FileOrDash, model: cli.FileOrDash)         // restore a model
+  | unpack(packed: cli.FileOrDash, model: cli.FileOrDash)  // restore a model
+  | report(packed: cli.FileOrDash)  // list the repeats that were found
 
 data Packing {
   // the fewest triangles to cut out of a surface as a copy
@@ -44,6 +46,7 @@ fn run(command: Command) fails Failure {
   match command {
     :pack(model, packed, packing) => pack(model, packed, packing)
     :unpack(packed, model) => unpack(packed, model)
+    :report(packed) => print_report(packed)
   }
 }
 
@@ -52,12 +55,21 @@ fn pack(input: cli.FileOrDash, output: cli.FileOrDash, packing: Packing) fails F
   model = read_model(input)
   packed = archive.pack(model, packing.min_patch)
   save(output, add => add(packed.bytes))
+  io.print_error(report.summary(packed.totals, packed.bytes.size))
 }
 
 fn unpack(input: cli.FileOrDash, output: cli.FileOrDash) fails Failure {
   refuse_same_file(input, output)
-  unpacked = read_packed(input)
+  unpacked = decode(read(input), input)
   save(output, add => obj.write(unpacked.model, add))
+}
+
+fn print_report(input: cli.FileOrDash) fails Failure {
+  bytes = read(input)
+  unpacked = decode(bytes, input)
+  io.with_stdout(add => report.write(unpacked, bytes.size, add)) catch e {
+    fail :write_failed("{e}")
+  }
 }
 
 fn read_model(input: cli.FileOrDash) -> Mesh fails Failure {
@@ -74,8 +86,8 @@ fn read_model(input: cli.FileOrDash) -> Mesh fails Failure {
   take contents.model
 }
 
-fn read_packed(input: cli.FileOrDash) -> archive.Unpacked fails Failure {
-  archive.unpack(read(input)) catch archive.Unreadable(e) {
+fn decode(bytes: [u8], input: cli.FileOrDash) -> archive.Unpacked fails Failure {
+  archive.unpack(bytes) catch archive.Unreadable(e) {
     fail :bad_input("{name_of(input)}: {e.message}")
   }
 }

@@ -1,10 +1,16 @@
 // These tests run the real main on a simulated machine.
-import server/scenarios { CommandResult, check_all_or_nothing, read_file, run_command }
+import server/scenarios {
+  CommandResult, check_all_or_nothing, read_file, read_file_bytes, run_command,
+}
 
 const square = "v 0 0 0\nv 9 0 0\nv 9 9 0\nv 0 9 0\nf 1 2 3\nf 1 3 4\n"
 
 fn with_tool(scene: fn()) {
   scenarios.run(main, autostart: false, files: [("in.obj", square), ("old", "precious")], scene)
+}
+
+fn size_of(name: Str) -> Size {
+  read_file_bytes(name)?.size else panic("{name} wasn't written")
 }
 
 fn refusal(exit_code: Int, message: Str) -> CommandResult {
@@ -13,9 +19,25 @@ fn refusal(exit_code: Int, message: Str) -> CommandResult {
 
 test "a model is packed and unpacked" with scenarios {
   with_tool(() => {
-    expect run_command("pack in.obj packed") == CommandResult {}
+    packing = run_command("pack in.obj packed")
+    expect packing == CommandResult {
+      stderr: "2 triangles in {size_of("packed")} bytes: 2 stored, and 0 copied by 0 repeats\n",
+    }
+
     expect run_command("unpack packed out.obj") == CommandResult {}
     expect read_file("out.obj") == square
+  })
+}
+
+test "the report lists a repeat that's as small as the user allows" with scenarios {
+  with_tool(() => {
+    expect run_command("pack --min-patch 1 in.obj packed").exit_code == 0
+    expect run_command("report packed").stdout.lines() == [
+      "2 triangles in {size_of("packed")} bytes: 1 stored, and 1 copied by 1 repeat",
+      "",
+      "Repeat 1: 1 copy of the 1 triangle between (0, 0, 0) and (9, 9, 0)",
+      "  mirrored to (y, x, z)",
+    ]
   })
 }
 
@@ -38,6 +60,8 @@ test "a run that fails says why, and leaves the files alone" with scenarios {
     expect run_command("pack - old", input: "v 0 0.5 0")
       == refusal(1, "standard input: line 1: a coordinate isn't a whole number")
     expect run_command("unpack in.obj old") == refusal(1, "in.obj: it isn't a packed model")
+    expect run_command("report old") == refusal(1, "old: it isn't a packed model")
+    expect run_command("pack --min-patch 0 in.obj old").exit_code == 2
     expect run_command("pack missing old") == refusal(2, "\"missing\": no such file or folder")
     expect run_command("pack in.obj ./in.obj") == refusal(2, "the output would overwrite the input")
     expect run_command("unpack old old") == refusal(2, "the output would overwrite the input")
