@@ -4,6 +4,7 @@ import io
 import system
 import ./archive
 import ./mesh { Mesh }
+import ./model_file
 import ./obj
 import ./report
 import ./search
@@ -73,8 +74,8 @@ fn print_report(input: cli.FileOrDash) fails Failure {
 }
 
 fn read_model(input: cli.FileOrDash) -> Mesh fails Failure {
-  contents = obj.read(read(input)) catch obj.Malformed(e) {
-    fail :bad_input("{name_of(input)}: {e}")
+  contents = obj.read(read(input)) catch model_file.Malformed(e) {
+    fail :bad_input("{name_of(input)}: {e.message}")
   }
 
   if contents.has_extras {

@@ -40,7 +40,7 @@ test "what's written reads back" (triangles: List<Triangle>) {
 }
 
 fn refusal(last_line: Str) -> Text {
-  _ = read("{corners}{last_line}".replace("\n", "\r\n")) catch e { return "{e}" }
+  _ = read("{corners}{last_line}".replace("\n", "\r\n")) catch e { return e.message }
   "accepted"
 }
 
