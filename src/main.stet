@@ -8,13 +8,15 @@ import ./model_file
 import ./obj
 import ./report
 import ./search
+import ./stl
 
 // Compresses a triangle model without loss, storing each repeated patch once.
 data Options { command: Command }
 
 type Command =
-  | pack(model: cli.FileOrDash, packed: cli.FileOrDash, Packing)  // compress a model
-  | unpack(packed: cli.FileOrDash, model: cli.FileOrDash)  // restore a model
+  | pack(model: cli.FileOrDash, packed: cli.FileOrDash, Packing)  // compress an OBJ or STL file
+  // restore it, as STL if MODEL ends in .stl, or else as OBJ
+  | unpack(packed: cli.FileOrDash, model: cli.FileOrDash)
   | report(packed: cli.FileOrDash)  // list the repeats that were found
 
 data Packing {
@@ -62,7 +64,12 @@ fn pack(input: cli.FileOrDash, output: cli.FileOrDash, packing: Packing) fails F
 fn unpack(input: cli.FileOrDash, output: cli.FileOrDash) fails Failure {
   refuse_same_file(input, output)
   unpacked = decode(read(input), input)
-  save(output, add => obj.write(unpacked.model, add))
+  is_stl = output.text().ends_with_no_case_ascii(".stl")
+  save(output, add => if is_stl {
+    stl.write(unpacked.model, add)
+  } else {
+    obj.write(unpacked.model, add)
+  })
 }
 
 fn print_report(input: cli.FileOrDash) fails Failure {
@@ -74,7 +81,12 @@ fn print_report(input: cli.FileOrDash) fails Failure {
 }
 
 fn read_model(input: cli.FileOrDash) -> Mesh fails Failure {
-  contents = obj.read(read(input)) catch model_file.Malformed(e) {
+  file = read(input)
+  contents = (if stl.is_stl(file) {
+    stl.read(file)
+  } else {
+    obj.read(file)
+  }) catch model_file.Malformed(e) {
     fail :bad_input("{name_of(input)}: {e.message}")
   }
 

@@ -41,6 +41,17 @@ test "the report lists a repeat that's as small as the user allows" with scenari
   })
 }
 
+test "a model packs to the same bytes by way of STL" with scenarios {
+  with_tool(() => {
+    for command in ["pack in.obj first", "unpack first out.STL", "pack out.STL second"] {
+      expect run_command(command).exit_code == 0
+    }
+
+    expect size_of("out.STL") == 84 + 2 * 50
+      and read_file_bytes("first") == read_file_bytes("second")
+  })
+}
+
 test "a dash is standard input or output" with scenarios {
   with_tool(() => {
     expect run_command("pack - packed", input: square).exit_code == 0
