@@ -13,7 +13,7 @@ import ./differences
 import ./mesh { FaceId, Mesh }
 import ./range_coder { Damaged, Decoder, Encoder }
 import ./repeats { Repeat }
-import ./search { MinPatch }
+import ./search { ForcedSize }
 import ./surface { Surface, face_of }
 
 const signature = "FPAK"
@@ -41,11 +41,11 @@ pub data Packed {
   origins: List<FaceId>,  // For each face that unpacking gives, its position in the original.
 }
 
-pub fn pack(model: Mesh, min_patch: MinPatch = search.default_min_patch) -> Packed {
+pub fn pack(model: Mesh, forced_size: ForcedSize = search.max_forced_size) -> Packed {
   claim unpack(result.bytes) succeeds
   claim comparison.is_same_model(unpack(result.bytes).model, model, result.origins)
 
-  packed = encode(model, min_patch)
+  packed = encode(model, forced_size)
 
   // The original may be deleted once it's packed, so a bug has to show now.
   unpacked = unpack(packed.bytes) catch _ { panic("the packed model can't be read back") }
@@ -56,9 +56,9 @@ pub fn pack(model: Mesh, min_patch: MinPatch = search.default_min_patch) -> Pack
   packed
 }
 
-fn encode(model: Mesh, min_patch: MinPatch) -> Packed {
+fn encode(model: Mesh, forced_size: ForcedSize) -> Packed {
   linked = Surface.new(model)
-  found = search.find_copies(linked, min_patch)
+  found = search.find_copies(linked, forced_size)
 
   var encoder = Encoder.new(), count_code = NumberCode.new()
   count_code.put(edit encoder, found.is_stored.count(is_stored => is_stored))

@@ -2,14 +2,14 @@ import ./geometry { Placement, Symmetry, Triangle, max_coordinate }
 import ./samples { Near, ornament, place, placed }
 
 // Packs the triangles, and checks in a plain way that they come back.
-fn round_trip(triangles: [Triangle], min_patch: MinPatch = search.default_min_patch) -> Unpacked {
-  unpacked = unpack(pack(samples.mesh_of(triangles), min_patch).bytes)
+fn round_trip(triangles: [Triangle], forced_size: ForcedSize = search.max_forced_size) -> Unpacked {
+  unpacked = unpack(pack(samples.mesh_of(triangles), forced_size).bytes)
   expect samples.standard(samples.triangles_of(unpacked.model)) == samples.standard(triangles)
   unpacked
 }
 
 test "faces that overlap, repeat and have no area come back" (corners: List<[Near; 3]>) {
-  _ = round_trip(samples.crowded(corners), each(1, 3, 8))
+  _ = round_trip(samples.crowded(corners), each(1, 3, search.max_forced_size))
 }
 
 test "faces anywhere on the grid come back" (triangles: List<Triangle>) {
@@ -28,12 +28,12 @@ test "copies that touch, cross and coincide come back" (
     triangles.append(placed(triangles, placement))
   }
 
-  _ = round_trip(triangles, each(1, 3, 8))
+  _ = round_trip(triangles, each(1, 3, search.max_forced_size))
 }
 
 test "a sheet with chance repeats all over it comes back" (seed: u8) {
   triangles = samples.sheet(12, 12, (x, y) => samples.noise(seed, x, y, bits: 1))
-  expect round_trip(triangles, min_patch: 2).stored_count < triangles.size
+  expect round_trip(triangles, forced_size: 2).stored_count < triangles.size
 }
 
 test "a patch in all 96 placements is one repeat" {
@@ -53,7 +53,7 @@ test "copies in the far corners of the grid" {
   far = max_coordinate - (1 << 20)
   patch = placed(ornament(1, 2), Placement { symmetry: 0, offset: [far, far, far] })
   triangles = List.filled_by(48, symmetry => placed(patch, place(0, symmetry))).flatten()
-  expect round_trip(triangles).stored_count == 8
+  expect round_trip(triangles, forced_size: 8).stored_count == 8
 }
 
 fn sample_file() -> List<u8> {
@@ -82,4 +82,10 @@ test "a forged body with a correct checksum can't crash the reader" (changes: Li
   var body = copy body_of(file)
   for (position, byte) in changes { body[Int(position) % body.size] = byte }
   _ = unpack(sealed(body)) catch e { expect e == :damaged }
+}
+
+test "chance repeats in a nearly flat sheet don't make the file larger" {
+  // There are 3,721 heights of one bit each. Copying each match of 8 faces would take 8 KB.
+  model = samples.mesh_of(samples.sheet(60, 60, (x, y) => samples.noise(1, x, y, bits: 1)))
+  expect pack(model).bytes.size < 1200 and pack(model, forced_size: 8).bytes.size > 5000
 }

@@ -20,12 +20,12 @@ type Command =
   | report(packed: cli.FileOrDash)  // list the repeats that were found
 
 data Packing {
-  // the fewest triangles to cut out of a surface as a copy
-  min_patch: search.MinPatch = search.default_min_patch,
+  // copy any match of N or more triangles, even if that saves no room
+  forced_size: search.ForcedSize = search.max_forced_size,
 }
 
 Options is cli.Cli { command as "COMMAND" }
-Packing is cli.Cli { min_patch as "--min-patch N" }
+Packing is cli.Cli { forced_size as "--force-size N" }
 
 // Each case holds the message for the user.
 type Failure = bad_input(Text) | bad_request(Text) | write_failed(Text)
@@ -56,7 +56,7 @@ fn run(command: Command) fails Failure {
 fn pack(input: cli.FileOrDash, output: cli.FileOrDash, packing: Packing) fails Failure {
   refuse_same_file(input, output)
   model = read_model(input)
-  packed = archive.pack(model, packing.min_patch)
+  packed = archive.pack(model, packing.forced_size)
   save(output, add => add(packed.bytes))
   io.print_error(report.summary(packed.totals, packed.bytes.size))
 }

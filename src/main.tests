@@ -31,7 +31,7 @@ test "a model is packed and unpacked" with scenarios {
 
 test "the report lists a repeat that's as small as the user allows" with scenarios {
   with_tool(() => {
-    expect run_command("pack --min-patch 1 in.obj packed").exit_code == 0
+    expect run_command("pack --force-size 1 in.obj packed").exit_code == 0
     expect run_command("report packed").stdout.lines() == [
       "2 triangles in {size_of("packed")} bytes: 1 stored, and 1 copied by 1 repeat",
       "",
@@ -72,7 +72,7 @@ test "a run that fails says why, and leaves the files alone" with scenarios {
       == refusal(1, "standard input: line 1: a coordinate isn't a whole number")
     expect run_command("unpack in.obj old") == refusal(1, "in.obj: it isn't a packed model")
     expect run_command("report old") == refusal(1, "old: it isn't a packed model")
-    expect run_command("pack --min-patch 0 in.obj old").exit_code == 2
+    expect run_command("pack --force-size 0 in.obj old").exit_code == 2
     expect run_command("pack missing old") == refusal(2, "\"missing\": no such file or folder")
     expect run_command("pack in.obj ./in.obj") == refusal(2, "the output would overwrite the input")
     expect run_command("unpack old old") == refusal(2, "the output would overwrite the input")

@@ -7,12 +7,14 @@ import ./fingerprints
 import ./geometry { Placement }
 import ./growth { Match, Remaining, Seed }
 import ./mesh { FaceId }
+import ./savings { Estimates }
 import ./surface { Surface, face_of }
 
-// The fewest faces that are worth cutting out of a larger surface.
-pub type MinPatch = Int where it >= 1
+// A match with this many faces is kept even if it seems to save no room. The upper limit bounds the
+// work that's spent on a match that's then turned down.
+pub type ForcedSize = Int where 1 <= it <= max_forced_size
 
-pub const default_min_patch: MinPatch = 8
+pub const max_forced_size = 256
 
 pub data Copied {
   placement: Placement,
@@ -27,14 +29,16 @@ pub data Findings {
 
 // Faces with a rare neighborhood are tried first, since those tend to recur only where something
 // large does. Narrower neighborhoods then find the patches that are too small to hold a wide one.
-pub fn find_copies(model: Surface, min_patch: MinPatch) -> Findings {
+pub fn find_copies(model: Surface, forced_size: ForcedSize) -> Findings {
   single = fingerprints.of_faces(model)
   narrow = fingerprints.widened(model, single)
   wide = fingerprints.widened(model, narrow)
 
   var search = Search {
-    min_patch,
+    forced_size,
+    estimates: Estimates.new(model),
     remaining: Remaining.new(model),
+    is_turned_down: List.filled(model.face_count(), false),
     last_used: List.filled(model.face_count(), 0),
   }
 
@@ -48,8 +52,10 @@ pub fn find_copies(model: Surface, min_patch: MinPatch) -> Findings {
 }
 
 type Search {
-  min_patch: MinPatch,
+  forced_size: ForcedSize,
+  estimates: Estimates,
   remaining: Remaining,
+  is_turned_down: List<Bool>,  // The face was in a match that wasn't kept, and gets no more turns.
   last_used: List<u32>,  // For each face, the latest copy that was made of it, counting from 1.
   copies: List<Copied> = [],
   work: Int = 0,
@@ -60,8 +66,9 @@ type Search {
   trial: Match = Match {},
 }
 
-// Gives each face of the group one turn, against three others at most. A match that's worth keeping
-// removes as many faces as the largest trial grew over, so the work stays linear.
+// Gives each face of the group one turn, against three others at most. The work stays linear, since
+// a turn either removes as many faces as its largest trial had, or has only trials below the
+// forced size.
 fn Search.match_group(edit self, model: Surface, group: [FaceId]) {
   // A face that has shrunk to a point or a line would match in too many ways to be a useful seed.
   @waiting.clear()
@@ -72,6 +79,7 @@ fn Search.match_group(edit self, model: Surface, group: [FaceId]) {
   var favorite = @waiting.first() else return
   var removed = 0
   while @next_waiting() is some(face) {
+    if @is_turned_down[face] { continue }
     previous = @next_waiting() else return
     @waiting.push(previous)
 
@@ -85,7 +93,11 @@ fn Search.match_group(edit self, model: Surface, group: [FaceId]) {
       if @has_whole_match() { break }
     }
 
-    if not @is_worth_keeping() { continue }
+    if not @is_worth_keeping() {
+      for pair in @best.pairs { @is_turned_down[face_of(pair.target)] = true }
+      continue
+    }
+
     @try_plain_move(model)
     favorite = face_of(@best.pairs[0].source)
     @keep_best()
@@ -165,8 +177,10 @@ fn oddness(placement: Placement) -> Int {
 // Whether the best copy is a whole piece of what remains, so that no other could be larger.
 fn Search.has_whole_match(self) -> Bool { @best.pairs.size > 1 and @best.cut_edges == 0 }
 
-// Cutting a patch out leaves a hole to describe, but a piece that stands alone leaves none.
-fn Search.is_worth_keeping(self) -> Bool { @best.pairs.size >= @min_patch or @has_whole_match() }
+// A piece that stands alone would cost three points just to begin, so it's always worth copying.
+fn Search.is_worth_keeping(self) -> Bool {
+  @best.pairs.size >= @forced_size or @has_whole_match() or @estimates.saves_room(@best)
+}
 
 fn Search.keep_best(edit self) {
   faces = @best.pairs.map(pair => (face_of(pair.source), face_of(pair.target)))
