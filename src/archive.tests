@@ -1,3 +1,4 @@
+import codec
 import ./geometry { Placement, Symmetry, Triangle, max_coordinate }
 import ./samples { Near, ornament, place, placed }
 
@@ -56,10 +57,12 @@ test "copies in the far corners of the grid" {
   expect round_trip(triangles, forced_size: 8).stored_count == 8
 }
 
-fn sample_file() -> List<u8> {
+fn sample_model() -> List<Triangle> {
   patch = samples.sheet(3, 3, (x, y) => samples.noise(1, x, y, bits: 6))
-  pack(samples.mesh_of(patch + placed(patch, place(0, 1)) + placed(patch[..9], place(1, 25)))).bytes
+  patch + placed(patch, place(0, 1)) + placed(patch[..9], place(1, 25))
 }
+
+fn sample_file() -> List<u8> { pack(samples.mesh_of(sample_model()), forced_size: 8).bytes }
 
 test "a file that's cut short, made longer or changed in any bit is refused" {
   file = sample_file()
@@ -88,4 +91,14 @@ test "chance repeats in a nearly flat sheet don't make the file larger" {
   // There are 3,721 heights of one bit each. Copying each match of 8 faces would take 8 KB.
   model = samples.mesh_of(samples.sheet(60, 60, (x, y) => samples.noise(1, x, y, bits: 1)))
   expect pack(model).bytes.size < 1200 and pack(model, forced_size: 8).bytes.size > 5000
+}
+
+// Reading depends on every detail of the codes, so if this fails, the format needs a new version.
+test "a file that was packed in version 1 still unpacks" {
+  hex = "4650414b0114892c802e071000b31e4b485cbb65802c4c0087a313dd59ba2103d134d9003e3421"
+    + "a4c39fbf14d7a6f171b4c97bc3436e6a197ff3574004bc6471b2fe9dcca44a6130009c981dfb"
+
+  file = codec.from_hex(hex) else panic("it's valid hex")
+  expect samples.standard(samples.triangles_of(unpack(file).model))
+    == samples.standard(sample_model())
 }

@@ -58,3 +58,12 @@ test "copies can't take the model past its limit" {
   expect read_back(doublings[..30], 1).size == 30
   expect read_back(doublings, 1) fails Damaged {}
 }
+
+test "any placements either make exact copies or are refused" (placements: List<Placement>) {
+  triangles = expanded([repeat_of(0, 1, placements)]) catch Damaged(_) {
+    expect placements.any(placement => facet.any(point => Point.of(placement.apply(point)) is none))
+    return
+  }
+
+  expect triangles[1..] == placements.flat_map(placement => samples.placed([facet], placement))
+}

@@ -99,3 +99,43 @@ test "the work for each face is small, however many look alike" {
   limit = if kind == :book and side == 16 { 60 } else { 30 }
   expect findings_of(triangles).work <= limit * triangles.size
 }
+
+// Returns a triangle's lowest corner, and its shape as seen from there.
+fn split_position(triangle: Triangle) -> (List<Int>, List<Int>) {
+  numbers = samples.standard([triangle])[0]
+  (numbers[..3].list(), List.filled_by(9, i => numbers[i] - numbers[i % 3]))
+}
+
+// A plain version, which compares every pair of triangles under every symmetry. It returns the
+// most that one placement takes onto later ones, which is the largest patch if they are connected.
+fn most_with_one_placement(triangles: [Triangle]) -> Int {
+  var counts = Map<(Int, List<Int>), Int>()
+  targets = triangles.map(triangle => split_position(triangle))
+  for symmetry in 0..geometry.symmetry_count {
+    for i, turned in placed(triangles, place(0, symmetry)) {
+      (from, shape) = split_position(turned)
+      for j, (to, other_shape) in targets {
+        if i < j and shape == other_shape {
+          counts.increment((symmetry, List.filled_by(3, axis => to[axis] - from[axis])))
+        }
+      }
+    }
+  }
+
+  counts.values().max() else 0
+}
+
+test "a patch that's set into two different walls is as large as comparing every pair finds" (
+  seed: u8,
+  symmetry: Symmetry,
+  extent: (samples.Near, samples.Near),
+) {
+  (width, height) = (2 + extent.0 % 3, 1 + extent.1 % 3)
+  walls = [1, 2].map(wall => samples.sheet(5, 4, (x, y) => {
+    is_in_patch = 1 <= x <= 1 + width and y <= height
+    samples.noise(3 * Int(seed) + (if is_in_patch { 0 } else { wall }), x, y)
+  }))
+
+  triangles = walls[0] + placed(walls[1], place(1, symmetry))
+  expect findings_of(triangles, forced_size: 4).sizes() == [most_with_one_placement(triangles)]
+}
