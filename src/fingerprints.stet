@@ -1,6 +1,5 @@
 // Hashes of the neighborhood around each face, which ignore position, mirroring and quarter turns.
 // They only suggest where to look. A match is always confirmed by comparing coordinates.
-import arrays
 import parallel
 import splitmix
 import ./geometry { Point, minus }
@@ -39,9 +38,13 @@ pub fn widened(model: Surface, narrower: [Fingerprint]) -> List<Fingerprint> {
 // A symmetry only reorders and negates a segment's components, so this hashes their magnitudes in
 // a way that treats them all alike.
 inline fn of_segment(from: Point, to: Point) -> u64 {
-  [x, y, z] = arrays.map(minus(to, from), component => u64(component.abs()) +% splitmix.increment)
+  [dx, dy, dz] = minus(to, from)
+  (x, y, z) = (magnitude(dx), magnitude(dy), magnitude(dz))
   splitmix.mix(x *% y *% z +% (x +% y +% z).rotate_left(32))
 }
+
+// The constant keeps a component of zero from wiping out the product.
+inline fn magnitude(component: Int) -> u64 { u64(component.abs()) +% splitmix.increment }
 
 inline fn finish(sum: u64) -> Fingerprint { u32(splitmix.mix(sum) >> 32) }
 

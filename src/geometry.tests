@@ -1,5 +1,3 @@
-import arrays
-
 // Returns every vector that these steps can make of (1, 2, 3).
 fn reachable(steps: [Symmetry]) -> Set<Vector> {
   var found: List<Vector> = [[1, 2, 3]], done = 0
@@ -33,11 +31,13 @@ test "a placement can join opposite corners of the grid" {
   expect placement_between(far, far, each(0..symmetry_count), false).apply(far) == far
 }
 
+fn small_vector(n: [i8; 3]) -> Vector { [Int(n[0]) % 3, Int(n[1]) % 3, Int(n[2]) % 3] }
+
 test "the symmetries between vectors are those found by trying them all" (
   components: [[i8; 3]; 2],
   chosen: Symmetry,
 ) {
-  from = arrays.map(components, vector => arrays.map(vector, n => Int(n) % 3))
+  from = [small_vector(components[0]), small_vector(components[1])]
   to = [turn(chosen, from[0]), turn(chosen, from[1])]
   var found = List<Int>()
   for_each_symmetry_between(from, to, symmetry => found.push(symmetry))

@@ -1,5 +1,4 @@
 // Models for the tests, and plain ways to compare them.
-import arrays
 import splitmix
 import ./geometry { Placement, Point, Symmetry, Triangle }
 import ./mesh { Mesh }
@@ -67,7 +66,9 @@ pub fn ornament(seed: Int, side: Size) -> List<Triangle> {
 
 pub fn placed(triangles: [Triangle], placement: Placement) -> List<Triangle> {
   triangles.map(triangle => {
-    [a, b, c] = arrays.map(triangle, point => Point(placement.apply(point)))
+    a: Point = placement.apply(triangle[0])
+    b: Point = placement.apply(triangle[1])
+    c: Point = placement.apply(triangle[2])
     if placement.reverses_corners() { [a, c, b] } else { [a, b, c] }
   })
 }

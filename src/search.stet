@@ -70,7 +70,7 @@ type Search {
 // a turn either removes as many faces as its largest trial had, or has only trials below the
 // forced size.
 fn Search.match_group(edit self, model: Surface, group: [FaceId]) {
-  // A face that has shrunk to a point or a line would match in too many ways to be a useful seed.
+  // A face with two corners in one place would match in too many ways to be a useful seed.
   @waiting.clear()
   for face in group {
     if @remaining.has(face) and not model.has_repeated_corner(face) { @waiting.push(face) }

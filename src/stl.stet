@@ -1,7 +1,6 @@
 // Reads and writes STL files, both binary and text. The order of a triangle's corners says which
 // way it faces, so the normals in a file are ignored, and worked out again for writing.
-import arrays
-import ./geometry { Point, Triangle, max_coordinate, minus }
+import ./geometry { Axis, Point, Triangle, Vector, max_coordinate, minus }
 import ./mesh { Builder, Mesh }
 import ./model_file { Contents, Malformed, refuse }
 import ./numerals { BadCoordinate }
@@ -149,10 +148,11 @@ fn write_text<E>(model: Mesh, put: fn([u8]) fails E) {
 fn unit_normal(triangle: Triangle) -> [F64; 3] {
   u = minus(triangle[1], triangle[0])
   v = minus(triangle[2], triangle[0])
-  cross = arrays.map(
-    [(1, 2), (2, 0), (0, 1)],
-    ((i, j)) => F64(i128(u[i]) * i128(v[j]) - i128(u[j]) * i128(v[i])),
-  )
-  length = cross.sum(component => component * component).sqrt()
-  if length == 0.0 { cross } else { arrays.map(cross, component => component / length) }
+  (x, y, z) = (cross_term(u, v, 1, 2), cross_term(u, v, 2, 0), cross_term(u, v, 0, 1))
+  length = (x * x + y * y + z * z).sqrt()
+  if length == 0.0 { [0.0; 3] } else { [x / length, y / length, z / length] }
+}
+
+fn cross_term(u: Vector, v: Vector, i: Axis, j: Axis) -> F64 {
+  F64(i128(u[i]) * i128(v[j]) - i128(u[j]) * i128(v[i]))
 }
