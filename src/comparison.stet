@@ -41,7 +41,6 @@ pub fn matches(restored: Mesh, original: Mesh, origins: [FaceId]) -> Bool {
 
   var is_paired = List.filled(original.faces.size, false)
   for i, origin in origins {
-    invariant is_paired.size == original.faces.size
     invariant every id in 0..is_paired.size {
       is_paired[id] == any j in 0..i { origins[j] == id }
     }

@@ -128,8 +128,6 @@ pub proof fn fronts_are_kept(placement: Placement, a: Point, b: Point, c: Point,
     front = normal(a, b, c, source_axis(placement.symmetry, axis))
     normal(first, second, third, axis)
       == if is_negated(placement.symmetry, axis) { -front } else { front }
-  } by {
-    cases placement.symmetry
   }
 }
 
