@@ -14,3 +14,14 @@
 5. A patch that I moved, mirrored or quarter-turned is stored once, and finding it doesn't take a comparison of every pair.
 6. A damaged file is refused, and never gives me a wrong model.
 7. A run that fails leaves my files as they were.
+
+## Other rules
+- A patch is connected by shared edges. An ornament made of separate shells is listed as a repeat for each.
+- A piece of two or more triangles that stands alone is copied whenever a match for all of it is found. A single triangle is only copied with `--force-size 1`.
+- A match of 256 or more triangles is always copied. On a nearly flat surface, that can make the file larger than differences alone would.
+- The order of a triangle's corners decides which way it faces, whatever normal the file gives it.
+- The same triangles pack to the same bytes, whatever their order or format.
+- An OBJ file is refused if it has a face that isn't a triangle, a line, a curve, or a face above its vertices. Packing says so if it drops an OBJ file's names, materials or normals, or a color.
+- The input's format is told by its contents. The output is STL if its name ends in .stl, and otherwise OBJ. STL is binary, unless a 32-bit float would round a coordinate, and then it's text.
+- The output may replace an existing file, but never the input.
+- A model has at most 2^30 triangles, and has to fit in memory. Copies can be copied, so a tiny packed file can unpack to that many.
