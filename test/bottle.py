@@ -1,7 +1,8 @@
 #!/usr/bin/env python3
 """Packs a bottle of 1.3 million triangles with the built program, and checks what comes back
-with readers of its own."""
+with readers of its own. Also checks that it writes just what it did before it was tuned."""
 import collections
+import hashlib
 import os
 import pathlib
 import random
@@ -56,3 +57,7 @@ records = [stl[at:at + 50] for at in range(84, len(stl), 50)]
 random.Random(1).shuffle(records)
 pathlib.Path("shuffled.stl").write_bytes(stl[:84] + b"".join(records))
 assert run("pack", "shuffled.stl", "-") == pathlib.Path("packed").read_bytes()
+
+# These are the very files that the plain version wrote.
+written = b"".join(pathlib.Path(name).read_bytes() for name in ["packed", "out.obj", "out.stl"])
+assert hashlib.sha256(written).hexdigest().startswith("b4c97df8f97d219d")

@@ -1,0 +1,78 @@
+// Reads and writes the triangles of a Wavefront OBJ file.
+import ./mesh { Mesh, PointId }
+import ./model_file { Contents, Malformed, refuse }
+
+// These statements only name or decorate the triangles. Any other is refused, since skipping a
+// line or a curve would lose part of the model.
+const extras: List<Text> = [
+  "vn", "vt", "vp", "o", "g", "s", "mg", "usemtl", "mtllib", "usemap", "maplib",
+]
+
+pub fn read(file: [u8]) -> Contents fails Malformed {
+  var contents = Contents {}
+  model_file.for_each_line(file, line => add_statement(edit contents, line.cut('#').0))
+  contents
+}
+
+fn add_statement(edit contents: Contents, statement: [u8]) fails Malformed {
+  var words = statement.words()
+  keyword = words.next() else return
+  if keyword == "v" {
+    if contents.model.points.size == mesh.max_points { refuse("the model has too many vertices") }
+    contents.model.points.push(model_file.read_point(edit words))
+    if words.next() is not none { contents.has_extras = true }  // A weight or a color.
+  } else if keyword == "f" {
+    if contents.model.faces.size == mesh.max_faces { refuse("the model has too many triangles") }
+    face = read_face(edit words, contents.model.points.size)
+    contents.model.faces.push(face)
+  } else if extras.any(extra => extra.bytes == keyword) {
+    contents.has_extras = true
+  } else {
+    refuse("expected a vertex or a triangle of an OBJ file")
+  }
+}
+
+fn read_face(edit words: ByteWordParts, vertex_count: Size) -> mesh.Face fails Malformed {
+  var face = [PointId(0); 3]
+  for corner in 0..3 {
+    reference = words.next() else refuse("a face isn't a triangle")
+    face[corner] = vertex_id(reference, vertex_count)
+      else refuse("a face refers to a vertex that isn't defined above it")
+  }
+
+  if words.next() is not none { refuse("a face isn't a triangle") }
+  face
+}
+
+// A reference counts from 1, or back from the latest vertex if it's negative. The numbers of a
+// texture coordinate and a normal may follow it, after slashes.
+fn vertex_id(reference: [u8], vertex_count: Size) -> PointId? {
+  number = try reference.cut('/').0.to_int()
+  id = if number < 0 { vertex_count + number } else { number - 1 }
+  if 0 <= id < vertex_count { PointId(id) } else { none }
+}
+
+// Passes the file to `add` a line at a time.
+pub fn write<E>(model: Mesh, add: fn([u8]) fails E) {
+  var line = List<u8>()
+  for point in model.points {
+    set_line(edit line, 'v', point)
+    add(line)
+  }
+
+  for face in model.faces {
+    set_line(edit line, 'f', [Int(face[0]) + 1, Int(face[1]) + 1, Int(face[2]) + 1])
+    add(line)
+  }
+}
+
+fn set_line(edit line: List<u8>, keyword: u8, numbers: [Int; 3]) {
+  line.clear()
+  line.push(keyword)
+  for number in numbers {
+    line.push(' ')
+    line.extend_number(number, 10)
+  }
+
+  line.push('\n')
+}

@@ -1,0 +1,171 @@
+// Patches and their copies, as the packed file records them.
+//
+// Faces are numbered in the order that unpacking makes them: first the stored ones, and then each
+// repeat's copies. A patch can have any faces that were made before its repeat, even ones that are
+// copies themselves, so a mirrored half can be full of repeated facets.
+import ./codes { NumberCode, VectorCode }
+import ../geometry { Placement, Point, Symmetry, Vector, max_coordinate, minus }
+import ./mesh { Builder, Face, PointId }
+import ./range_coder { Chance, Damaged, Decoder, Encoder }
+
+// The faces from `start` up to, but not including, `end`.
+pub data Run { start: Size, end: Size } where start < end
+
+pub data Repeat {
+  patch: List<Run>,  // In rising order, with a gap after each run.
+  copies: List<Placement>,
+}
+
+pub fn Repeat.patch_size(self) -> Int { @patch.sum(run => run.end - run.start) }
+
+// Adds each repeat's copies to the faces that have been made so far.
+pub fn expand(edit built: Builder, repeats: [Repeat]) fails Damaged {
+  var local_ids = List<PointId>(), placed = List<PointId>()
+  for repeat in repeats {
+    patch = cut_out(built.mesh, repeat.patch, edit local_ids)
+    for placement in repeat.copies {
+      placed.clear()
+      for point in patch.points {
+        placed.push(built.add_point(Point.of(placement.apply(point)) else fail Damaged {}))
+      }
+
+      (second, third) = if placement.reverses_corners() { (2, 1) } else { (1, 2) }
+      for face in patch.faces {
+        built.add_face([placed[face[0]], placed[face[second]], placed[face[third]]])
+      }
+    }
+  }
+}
+
+// Returns a patch as a mesh of its own, so that a copy places each of its points just once.
+// `local_ids` is scratch space. What earlier calls left there is told apart by checking it.
+fn cut_out(model: mesh.Mesh, runs: [Run], edit local_ids: List<PointId>) -> mesh.Mesh {
+  local_ids.grow_to(model.points.size, 0)
+  var ids = List<PointId>(), faces = List<Face>()
+  for run in runs {
+    for face in model.faces[run.start..run.end] {
+      for id in face {
+        if ids.get(local_ids[id]) == id { continue }
+        local_ids[id] = PointId(ids.size)
+        ids.push(id)
+      }
+
+      faces.push([local_ids[face[0]], local_ids[face[1]], local_ids[face[2]]])
+    }
+  }
+
+  mesh.Mesh { points: ids.map(id => model.points[id]), faces }
+}
+
+const symmetry_bits = 6
+
+// What the writer and the reader have both learned so far. Copies often come in rows, so each
+// offset is coded as a step from the one before, and a step that's the same again takes one bit.
+type Codes {
+  repeat_counts: NumberCode = NumberCode.new(),
+  run_counts: NumberCode = NumberCode.new(),
+  first_starts: NumberCode = NumberCode.new(),
+  gaps: NumberCode = NumberCode.new(),
+  lengths: NumberCode = NumberCode.new(),
+  copy_counts: NumberCode = NumberCode.new(),
+  is_new_symmetry: Chance = Chance.new(),
+  symmetries: [Chance; 1 << symmetry_bits] = [Chance.new(); 1 << symmetry_bits],
+  is_inside_out: Chance = Chance.new(),
+  is_new_step: Chance = Chance.new(),
+  steps: VectorCode = VectorCode.new(),
+  last: Placement = Placement { symmetry: geometry.unturned, offset: [0, 0, 0] },
+  last_step: Vector = [0, 0, 0],
+}
+
+// Every repeat needs a face and a copy. Counts that can't be 0 are written less one.
+pub fn write(edit encoder: Encoder, repeats: [Repeat]) {
+  var known = Codes {}
+  known.repeat_counts.put(edit encoder, repeats.size)
+  for repeat in repeats {
+    known.put_patch(edit encoder, repeat.patch)
+    known.copy_counts.put(edit encoder, repeat.copies.size - 1)
+    for placement in repeat.copies { known.put_placement(edit encoder, placement) }
+  }
+}
+
+// Fails unless each patch has only faces that come before it, and the total is within the limit.
+pub fn read(edit decoder: Decoder, stored_count: Size) -> List<Repeat> fails Damaged {
+  require stored_count <= mesh.max_faces
+
+  var known = Codes {}, repeats = List<Repeat>(), face_count = stored_count
+  for _ in 0..known.repeat_counts.read(edit decoder) {
+    var repeat = Repeat { patch: known.read_patch(edit decoder, face_count), copies: [] }
+    patch_size = repeat.patch_size()
+    more_copies = known.copy_counts.read(edit decoder)
+    if more_copies >= (mesh.max_faces - face_count) / patch_size { fail Damaged {} }
+    for _ in 0..=more_copies { repeat.copies.push(known.read_placement(edit decoder)) }
+    face_count += patch_size * repeat.copies.size
+    repeats.push(repeat)
+  }
+
+  repeats
+}
+
+fn Codes.put_patch(edit self, edit encoder: Encoder, runs: [Run]) {
+  @run_counts.put(edit encoder, runs.size - 1)
+  for i, run in runs {
+    if i == 0 {
+      @first_starts.put(edit encoder, run.start)
+    } else {
+      @gaps.put(edit encoder, run.start - runs[i - 1].end - 1)
+    }
+
+    @lengths.put(edit encoder, run.end - run.start - 1)
+  }
+}
+
+fn Codes.read_patch(edit self, edit decoder: Decoder, face_count: Size) -> List<Run> fails Damaged {
+  var runs = List<Run>(), earliest = 0
+  for i in 0..=@run_counts.read(edit decoder) {
+    gap = if i == 0 { @first_starts.read(edit decoder) } else { @gaps.read(edit decoder) }
+    if gap >= face_count - earliest { fail Damaged {} }
+    start = earliest + gap
+    more_faces = @lengths.read(edit decoder)
+    if more_faces >= face_count - start { fail Damaged {} }
+    end = start + more_faces + 1
+    runs.push(Run { start, end })
+    earliest = end + 1
+  }
+
+  runs
+}
+
+fn Codes.put_placement(edit self, edit encoder: Encoder, placement: Placement) {
+  is_new_symmetry =
+    placement.symmetry != @last.symmetry or placement.is_inside_out != @last.is_inside_out
+  encoder.put_bit(edit @is_new_symmetry, is_new_symmetry)
+  if is_new_symmetry {
+    codes.put_symbol(edit encoder, edit @symmetries, symmetry_bits, placement.symmetry)
+    encoder.put_bit(edit @is_inside_out, placement.is_inside_out)
+  }
+
+  step = minus(placement.offset, @last.offset)
+  encoder.put_bit(edit @is_new_step, step != @last_step)
+  if step != @last_step { @steps.put(edit encoder, step) }
+  @last = placement
+  @last_step = step
+}
+
+fn Codes.read_placement(edit self, edit decoder: Decoder) -> Placement fails Damaged {
+  var placement = @last
+  if decoder.bit(edit @is_new_symmetry) {
+    symbol = codes.read_symbol(edit decoder, edit @symmetries, symmetry_bits)
+    placement.symmetry = Symmetry.of(symbol) else fail Damaged {}
+    placement.is_inside_out = decoder.bit(edit @is_inside_out)
+  }
+
+  placement.offset = if decoder.bit(edit @is_new_step) {
+    @steps.read_onto(edit decoder, @last.offset, 2 * max_coordinate)
+  } else {
+    geometry.Offset.of(geometry.plus(@last.offset, @last_step)) else fail Damaged {}
+  }
+
+  @last_step = minus(placement.offset, @last.offset)
+  @last = placement
+  placement
+}
