@@ -42,8 +42,8 @@ pub data Packed {
 }
 
 pub fn pack(model: Mesh, forced_size: ForcedSize = search.max_forced_size) -> Packed {
-  claim unpack(result.bytes) succeeds
-  claim comparison.is_same_model(unpack(result.bytes).model, model, result.origins)
+  tested claim unpack(result.bytes) succeeds
+  tested claim comparison.is_same_model(unpack(result.bytes).model, model, result.origins)
 
   packed = encode(model, forced_size)
 

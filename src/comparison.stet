@@ -2,6 +2,7 @@
 // that can't hide here.
 import ./geometry { Point }
 import ./mesh { Face, FaceId, Mesh }
+import ./point_list { Points }
 
 // `origins` pairs off the faces of the two meshes one to one, and each pair is the same triangle.
 pub spec fn is_same_model(restored: Mesh, original: Mesh, origins: [FaceId]) -> Bool {
@@ -22,18 +23,18 @@ pub spec fn is_same_model(restored: Mesh, original: Mesh, origins: [FaceId]) -> 
 }
 
 // The same corners in the same cyclic order, which is what decides the way a triangle faces.
-spec fn is_same_triangle(points: [Point], face: Face, other_points: [Point], other: Face) -> Bool {
-  (every k in 0..3 { face[k] < points.size and other[k] < other_points.size })
+spec fn is_same_triangle(points: Points, face: Face, other_points: Points, other: Face) -> Bool {
+  (every k in 0..3 { face[k] < points.count() and other[k] < other_points.count() })
     and (any shift in 0..3 {
-      points[face[0]] == other_points[other[shift]]
-        and points[face[1]] == other_points[other[(shift + 1) % 3]]
-        and points[face[2]] == other_points[other[(shift + 2) % 3]]
+      points.at(face[0]) == other_points.at(other[shift])
+        and points.at(face[1]) == other_points.at(other[(shift + 1) % 3])
+        and points.at(face[2]) == other_points.at(other[(shift + 2) % 3])
     })
 }
 
 pub fn matches(restored: Mesh, original: Mesh, origins: [FaceId]) -> Bool {
-  claim result == is_same_model(restored, original, origins)
-  claim never panics
+  tested claim result == is_same_model(restored, original, origins)
+  tested claim never panics
 
   if restored.faces.size != original.faces.size or origins.size != restored.faces.size {
     return false
@@ -60,14 +61,15 @@ pub fn matches(restored: Mesh, original: Mesh, origins: [FaceId]) -> Bool {
   true
 }
 
-fn faces_match(points: [Point], face: Face, other_points: [Point], other: Face) -> Bool {
-  claim result == is_same_triangle(points, face, other_points, other)
+fn faces_match(points: Points, face: Face, other_points: Points, other: Face) -> Bool {
+  tested claim result == is_same_triangle(points, face, other_points, other)
 
   (a, b, c) = corners(points, face) else return false
   theirs = corners(other_points, other) else return false
   theirs == (a, b, c) or theirs == (b, c, a) or theirs == (c, a, b)
 }
 
-inline fn corners(points: [Point], face: Face) -> (Point, Point, Point)? {
-  (try points.get(face[0]), try points.get(face[1]), try points.get(face[2]))
+inline fn corners(points: Points, face: Face) -> (Point, Point, Point)? {
+  if max(face[0], max(face[1], face[2])) >= points.count() { return none }
+  (points.at(face[0]), points.at(face[1]), points.at(face[2]))
 }

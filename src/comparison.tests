@@ -1,4 +1,4 @@
-const points: List<Point> = [[0, 0, 0], [4, 0, 0], [0, 4, 0], [0, 0, 4], [0, 0, 5]]
+const points = Points.of([[0, 0, 0], [4, 0, 0], [0, 4, 0], [0, 0, 4], [0, 0, 5]])
 
 fn is_match(faces: [Face], origins: [FaceId]) -> Bool {
   matches(Mesh { points, faces }, Mesh { points, faces: [[0, 1, 2], [0, 1, 3]] }, origins)

@@ -6,6 +6,7 @@ import ./border { Border, Gate }
 import ./codes { VectorCode }
 import ./geometry { Point, Vector, max_coordinate, minus, plus }
 import ./mesh { Builder, FaceId, PointId }
+import ./point_list { Points }
 import ./range_coder { Chance, Damaged, Decoder, Encoder }
 import ./surface { EdgeId, Surface, corner_of, edge_of, face_of, next_edge }
 
@@ -62,7 +63,7 @@ pub fn write(edit encoder: Encoder, model: Surface, take is_stored: List<Bool>) 
       if step == :point {
         codes.apexes.put(
           edit encoder,
-          minus(model.points[apex], predicted_apex(gate, model.points)),
+          minus(model.points.at(apex), predicted_apex(gate, model.points)),
         )
       }
 
@@ -138,18 +139,18 @@ fn step_to(apex: PointId, gate: Gate, piece: Border) -> Step {
 }
 
 // The point that makes a parallelogram with the face behind the gate.
-inline fn predicted_apex(gate: Gate, points: [Point]) -> Vector {
-  minus(plus(points[gate.from], points[gate.to]), points[gate.behind])
+inline fn predicted_apex(gate: Gate, points: Points) -> Vector {
+  minus(plus(points.at(gate.from), points.at(gate.to)), points.at(gate.behind))
 }
 
 // A gap is likely to close if its corner already has many faces, or if the point across it is near
 // the predicted one. A rim is likely to go on.
-inline fn context_at(gate: Gate, piece: Border, points: [Point]) -> Context {
+inline fn context_at(gate: Gate, piece: Border, points: Points) -> Context {
   (left, right) = (piece.left_of(gate), piece.right_of(gate))
   predicted = predicted_apex(gate, points)
-  gate_length = distance(points[gate.from], points[gate.to])
-  left_nearness = nearness(distance(points[left.from], predicted), gate_length)
-  right_nearness = nearness(distance(points[right.to], predicted), gate_length)
+  gate_length = distance(points.at(gate.from), points.at(gate.to))
+  left_nearness = nearness(distance(points.at(left.from), predicted), gate_length)
+  right_nearness = nearness(distance(points.at(right.to), predicted), gate_length)
   left_context = nearness_levels * Int(piece.faces_at(gate.from)) + left_nearness
   Context {
     left: left_context,

@@ -23,10 +23,10 @@ pub fn widened(model: Surface, narrower: [Fingerprint]) -> List<Fingerprint> {
     var sum = u64(narrower[face])
     for corner in 0..3 {
       edge = edge_of(FaceId(face), corner)
-      apex = model.points[model.apex(edge)]
+      apex = model.points.at(model.apex(edge))
       for other in model.neighbors(edge) {
         // The span between the two apexes shows how the faces fold.
-        span = of_segment(apex, model.points[model.apex(other)])
+        span = of_segment(apex, model.points.at(model.apex(other)))
         sum = sum +% splitmix.mix(span +% u64(narrower[face_of(other)]))
       }
     }

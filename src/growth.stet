@@ -94,12 +94,12 @@ inline fn Remaining.cross(edit self, model: Surface, edges: Pair, edit grown: Ma
     if not @has(face_of(source)) { continue }
 
     // Two corners are on the shared edge, and so are already known to match.
-    apex = grown.placement.apply(model.points[model.apex(source)])
+    apex = grown.placement.apply(model.points.at(model.apex(source)))
     is_along = model.start(source) == model.start(edges.source)
     for target in model.neighbors(edges.target) {
       if not @has(face_of(target)) or face_of(target) == face_of(source) { continue }
       if is_along != (model.start(target) == model.start(edges.target)) { continue }
-      if model.points[model.apex(target)] == apex {
+      if model.points.at(model.apex(target)) == apex {
         @add(Pair { source, target }, edit grown)
         break
       }

@@ -1,6 +1,7 @@
 // A model as a list of points, and a list of faces that refer to them.
 import splitmix
 import ./geometry { Point, Triangle }
+import ./point_list { Points }
 
 // Points, faces and the three edges of each face are all numbered in 32 bits.
 pub const max_faces = 1 << 30
@@ -11,11 +12,11 @@ pub type FaceId = u32
 pub type Face = [PointId; 3]
 
 // Faces may be repeated or have no area, and needn't form a surface.
-pub data Mesh { points: List<Point> = [], faces: List<Face> = [] }
+pub data Mesh { points: Points = Points {}, faces: List<Face> = [] }
 
 pub inline fn Mesh.triangle(self, id: Int) -> Triangle {
   face = @faces[id]
-  [@points[face[0]], @points[face[1]], @points[face[2]]]
+  [@points.at(face[0]), @points.at(face[1]), @points.at(face[2])]
 }
 
 // Builds a mesh in which faces that meet at a position share one point.
@@ -34,10 +35,10 @@ pub fn Builder.add_point(edit self, point: Point) -> PointId {
   slot = @slot_for(point)
   if @slots[slot] != vacant { return @slots[slot] }
 
-  id = u32(@mesh.points.size)
+  id = u32(@mesh.points.count())
   @mesh.points.push(point)
   @slots[slot] = id
-  if 2 * @mesh.points.size > @slots.size { @grow() }
+  if 2 * @mesh.points.count() > @slots.size { @grow() }
   id
 }
 
@@ -54,15 +55,18 @@ pub fn Builder.finish(take self) -> Mesh { take @mesh }
 fn Builder.slot_for(self, point: Point) -> Int {
   mask = @slots.size - 1
   var slot = hash(point) & mask
-  while @slots[slot] != vacant and @mesh.points[@slots[slot]] != point { slot = (slot + 1) & mask }
+  while @slots[slot] != vacant and @mesh.points.at(@slots[slot]) != point {
+    slot = (slot + 1) & mask
+  }
+
   slot
 }
 
 fn Builder.grow(edit self) {
   @slots = List.filled(4 * @slots.size, vacant)
   mask = @slots.size - 1
-  for id, point in @mesh.points {
-    var slot = hash(point) & mask
+  for id in 0..@mesh.points.count() {
+    var slot = hash(@mesh.points.at(id)) & mask
     while @slots[slot] != vacant { slot = (slot + 1) & mask }
     @slots[slot] = u32(id)
   }

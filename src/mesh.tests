@@ -6,7 +6,7 @@ test "a builder gives back its triangles, and has each point once" (
   triangles = samples.crowded(corners)
   model = samples.mesh_of(triangles)
   expect samples.triangles_of(model) == triangles
-  expect Set.of(model.points).size == model.points.size
+  expect Set.of(triangles.flat_map(triangle => triangle.list())).size == model.points.count()
 }
 
 test "a point keeps its id as the table grows" {

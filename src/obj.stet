@@ -18,12 +18,15 @@ fn add_statement(edit contents: Contents, statement: [u8]) fails Malformed {
   var words = statement.words()
   keyword = words.next() else return
   if keyword == "v" {
-    if contents.model.points.size == mesh.max_points { refuse("the model has too many vertices") }
+    if contents.model.points.count() == mesh.max_points {
+      refuse("the model has too many vertices")
+    }
+
     contents.model.points.push(model_file.read_point(edit words))
     if words.next() is not none { contents.has_extras = true }  // A weight or a color.
   } else if keyword == "f" {
     if contents.model.faces.size == mesh.max_faces { refuse("the model has too many triangles") }
-    face = read_face(edit words, contents.model.points.size)
+    face = read_face(edit words, contents.model.points.count())
     contents.model.faces.push(face)
   } else if extras.any(extra => extra.bytes == keyword) {
     contents.has_extras = true
@@ -55,8 +58,8 @@ fn vertex_id(reference: [u8], vertex_count: Size) -> PointId? {
 // Passes the file to `add` a line at a time.
 pub fn write<E>(model: Mesh, add: fn([u8]) fails E) {
   var line = List<u8>()
-  for point in model.points {
-    set_line(edit line, 'v', point)
+  for id in 0..model.points.count() {
+    set_line(edit line, 'v', model.points.at(id))
     add(line)
   }
 

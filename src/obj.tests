@@ -1,4 +1,5 @@
 import ./geometry { Triangle }
+import ./point_list { Points }
 import ./samples
 
 fn written(model: Mesh) -> List<u8> {
@@ -8,7 +9,11 @@ fn written(model: Mesh) -> List<u8> {
 }
 
 const corners = "v 0 0 0\nv 5 0 0\nv 0 -7 1\n"
-const one_triangle = Mesh { points: [[0, 0, 0], [5, 0, 0], [0, -7, 1]], faces: [[0, 1, 2]] }
+
+const one_triangle = Mesh {
+  points: Points.of([[0, 0, 0], [5, 0, 0], [0, -7, 1]]),
+  faces: [[0, 1, 2]],
+}
 
 test "a plain file" {
   expect read("{corners}f 1 2 3\n") == Contents { model: one_triangle }

@@ -25,7 +25,8 @@ pub fn expand(edit built: Builder, repeats: [Repeat]) fails Damaged {
     patch = cut_out(built.mesh, repeat.patch, edit local_ids)
     for placement in repeat.copies {
       placed.clear()
-      for point in patch.points {
+      for id in 0..patch.points.count() {
+        point = patch.points.at(id)
         placed.push(built.add_point(Point.of(placement.apply(point)) else fail Damaged {}))
       }
 
@@ -40,7 +41,7 @@ pub fn expand(edit built: Builder, repeats: [Repeat]) fails Damaged {
 // Returns a patch as a mesh of its own, so that a copy places each of its points just once.
 // `local_ids` is scratch space. What earlier calls left there is told apart by checking it.
 fn cut_out(model: mesh.Mesh, runs: [Run], edit local_ids: List<PointId>) -> mesh.Mesh {
-  local_ids.grow_to(model.points.size, 0)
+  local_ids.grow_to(model.points.count(), 0)
   var ids = List<PointId>(), faces = List<Face>()
   for run in runs {
     for face in model.faces[run.start..run.end] {
@@ -54,7 +55,7 @@ fn cut_out(model: mesh.Mesh, runs: [Run], edit local_ids: List<PointId>) -> mesh
     }
   }
 
-  mesh.Mesh { points: ids.map(id => model.points[id]), faces }
+  mesh.Mesh { points: model.points.select(ids), faces }
 }
 
 const symmetry_bits = 6

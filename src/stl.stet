@@ -109,9 +109,12 @@ fn add(edit built: Builder, triangle: Triangle) fails Malformed {
 
 // Passes the file to `put` a piece at a time. It's binary, unless a float would round a coordinate.
 pub fn write<E>(model: Mesh, put: fn([u8]) fails E) {
-  fits_floats = model.points.all(point => point.all(n => F64(F32(n)).to_int() == n))
+  fits_floats = model.points.narrow.all(point => point.all(n => is_float(n)))
+    and model.points.wide.all(point => point.all(n => is_float(n)))
   if fits_floats { write_binary(model, put) } else { write_text(model, put) }
 }
+
+inline fn is_float(n: Int) -> Bool { F64(F32(n)).to_int() == n }
 
 fn write_binary<E>(model: Mesh, put: fn([u8]) fails E) {
   put("facetpack".pad_end(comment_size))

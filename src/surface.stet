@@ -2,6 +2,7 @@
 import parallel
 import ./geometry { Point, Triangle }
 import ./mesh { Face, FaceId, Mesh, PointId }
+import ./point_list { Points }
 
 // One side of one face, which runs from a corner to the next: four times the face, plus the corner.
 pub type EdgeId = u32
@@ -22,7 +23,7 @@ pub inline fn previous_edge(edge: EdgeId) -> EdgeId {
 // order of the input makes no difference, and a patch that's only been moved has its faces in the
 // same order as the original.
 pub type Surface {
-  pub readonly points: List<Point>,
+  pub readonly points: Points,
   faces: List<LinkedFace>,
   pub readonly origins: List<FaceId>,  // Each face's position in the mesh that it came from.
 }
@@ -40,7 +41,7 @@ pub fn Surface.new(model: Mesh) -> Surface {
   parallel.sort_with(edit numbered, (a, b) => is_lower(a.0, b.0))
   var faces = numbered.map(((corners, _)) => LinkedFace { corners, next_in_ring: [0; 3] })
   origins = numbered.map(((_, origin)) => origin)
-  link_rings(edit faces, points.size)
+  link_rings(edit faces, points.count())
   Surface { points, faces, origins }
 }
 
@@ -55,7 +56,7 @@ pub inline fn Surface.apex(self, edge: EdgeId) -> PointId { @start(previous_edge
 
 // Returns the corners of an edge's face, beginning with that edge's.
 pub inline fn Surface.triangle(self, edge: EdgeId) -> Triangle {
-  [@points[@start(edge)], @points[@end(edge)], @points[@apex(edge)]]
+  [@points.at(@start(edge)), @points.at(@end(edge)), @points.at(@apex(edge))]
 }
 
 pub fn Surface.has_repeated_corner(self, face: FaceId) -> Bool {
@@ -85,17 +86,17 @@ pub Neighbors is Iterator {
 }
 
 // Returns the points in order with no repeats, and where each of the given ones is among them.
-fn distinct_points(points: [Point]) -> (List<Point>, List<PointId>) {
-  var numbered = List.filled_by(points.size, id => (points[id], PointId(id)))
+fn distinct_points(points: Points) -> (Points, List<PointId>) {
+  var numbered = List.filled_by(points.count(), id => (points.at(id), PointId(id)))
   parallel.sort_with(edit numbered, (a, b) => geometry.is_before(a.0, b.0))
 
-  var distinct = List<Point>(), ids = List.filled(points.size, PointId(0))
+  var distinct = List<Point>(), ids = List.filled(points.count(), PointId(0))
   for (point, id) in numbered {
     if distinct.last() != point { distinct.push(point) }
     ids[id] = PointId(distinct.size - 1)
   }
 
-  (distinct, ids)
+  (Points.of(distinct), ids)
 }
 
 fn lowest_rotation(face: Face) -> Face {

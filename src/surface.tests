@@ -34,8 +34,8 @@ test "neighbors are those found by comparing every pair of edges" (corners: List
 }
 
 test "faces meet at a position that the file lists twice" {
-  points: List<Point> = [[0, 0, 0], [1, 0, 0], [0, 1, 0], [0, 1, 0], [1, 0, 0], [1, 1, 0]]
+  points = Points.of([[0, 0, 0], [1, 0, 0], [0, 1, 0], [0, 1, 0], [1, 0, 0], [1, 1, 0]])
   surface = Surface.new(Mesh { points, faces: [[0, 1, 2], [3, 4, 5]] })
-  expect surface.points.size == 4
+  expect surface.points.count() == 4
   expect surface.neighbors(edge_of(0, 1)).list() == [edge_of(1, 0)]
 }

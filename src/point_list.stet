@@ -1,0 +1,48 @@
+// A list of points that takes half the room while their coordinates fit in 32 bits.
+import parallel
+import ./geometry { Point }
+
+pub type NarrowPoint = [i32; 3]
+
+// The points from the first that doesn't fit are in `wide`. So the test of an index against the
+// end of `narrow`, which any read would need, is all that the wide ones cost a model without them.
+pub data Points { narrow: List<NarrowPoint> = [], wide: List<Point> = [] }
+
+pub fn Points.of(list: [Point]) -> Points {
+  var points = Points {}
+  for point in list { points.push(point) }
+  points
+}
+
+pub inline fn Points.count(self) -> Int { @narrow.size + @wide.size }
+
+pub inline fn Points.are_narrow(self) -> Bool { @wide.is_empty() }
+
+pub inline fn Points.at(self, id: Size) -> Point {
+  require id < @count()
+
+  if id < @narrow.size { widened(@narrow[id]) } else { @wide[id - @narrow.size] }
+}
+
+pub inline fn Points.prefetch(self, id: Size) { @narrow.prefetch(id) }
+
+pub inline fn Points.push(edit self, point: Point) {
+  narrow = narrowed(point)
+  if @are_narrow() and widened(narrow) == point { @narrow.push(narrow) } else { @wide.push(point) }
+}
+
+// Returns the points that have these ids.
+pub fn Points.select(self, ids: [u32]) -> Points {
+  if @are_narrow() {
+    return Points { narrow: parallel.map(ids, id => @narrow[id]) }
+  }
+
+  Points { wide: parallel.map(ids, id => @at(id)) }
+}
+
+pub inline fn widened(point: NarrowPoint) -> Point { [Int(point[0]), Int(point[1]), Int(point[2])] }
+
+// Keeps the low 32 bits of each coordinate, so compare the result with the point before using it.
+inline fn narrowed(point: Point) -> NarrowPoint {
+  [i32.wrap(point[0]), i32.wrap(point[1]), i32.wrap(point[2])]
+}

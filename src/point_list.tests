@@ -1,0 +1,15 @@
+fn Points.all(self) -> List<Point> { List.filled_by(@count(), id => @at(id)) }
+
+test "points of any width read back" (before: List<NarrowPoint>, rest: List<Point>) {
+  list = before.map(point => widened(point)) + rest
+  points = Points.of(list)
+  expect points.all() == list and points.narrow.size >= before.size
+
+  backward = List.filled_by(list.size, i => u32(list.size - 1 - i))
+  expect points.select(backward).all() == list.reversed()
+}
+
+test "a point that's just too wide is kept whole" {
+  point: Point = [0, each(1 << 31, -(1 << 31) - 1), 0]
+  expect Points.of([point, [1, 2, 3]]).all() == [point, [1, 2, 3]]
+}
