@@ -1,5 +1,6 @@
 // A list of points that takes half the room while their coordinates fit in 32 bits.
 import parallel
+import ./bins
 import ./geometry { Point }
 
 pub type NarrowPoint = [i32; 3]
@@ -38,6 +39,29 @@ pub fn Points.select(self, ids: [u32]) -> Points {
   }
 
   Points { wide: parallel.map(ids, id => @at(id)) }
+}
+
+// Returns opposite corners of a box that holds all of the points.
+pub fn Points.bounds(self) -> (Point, Point) {
+  first: Point = if @count() == 0 { [0, 0, 0] } else { @at(0) }
+  boxes = bins.map_batches(@count(), (start, end) => {
+    var box = (first, first)
+    for id in start..end { box = stretched(box, @at(id)) }
+    box
+  })
+
+  var box = (first, first)
+  for (low, high) in boxes { box = stretched(stretched(box, low), high) }
+  box
+}
+
+inline fn stretched(box: (Point, Point), point: Point) -> (Point, Point) {
+  (low, high) = box
+  [x, y, z] = point
+  (
+    [min(low[0], x), min(low[1], y), min(low[2], z)],
+    [max(high[0], x), max(high[1], y), max(high[2], z)],
+  )
 }
 
 pub inline fn widened(point: NarrowPoint) -> Point { [Int(point[0]), Int(point[1]), Int(point[2])] }

@@ -3,6 +3,7 @@ import parallel
 import ./geometry { Point, Triangle }
 import ./mesh { Face, FaceId, Mesh, PointId }
 import ./point_list { Points }
+import ./point_order
 
 // One side of one face, which runs from a corner to the next: four times the face, plus the corner.
 pub type EdgeId = u32
@@ -32,7 +33,7 @@ pub type Surface {
 type LinkedFace { corners: Face, next_in_ring: [EdgeId; 3] }
 
 pub fn Surface.new(model: Mesh) -> Surface {
-  (points, point_ids) = distinct_points(model.points)
+  (points, point_ids) = point_order.distinct(model.points)
   var numbered = parallel.filled_by(model.faces.size, id => {
     face = model.faces[id]
     (lowest_rotation([point_ids[face[0]], point_ids[face[1]], point_ids[face[2]]]), FaceId(id))
@@ -83,20 +84,6 @@ pub Neighbors is Iterator {
     @count += 1
     following
   }
-}
-
-// Returns the points in order with no repeats, and where each of the given ones is among them.
-fn distinct_points(points: Points) -> (Points, List<PointId>) {
-  var numbered = List.filled_by(points.count(), id => (points.at(id), PointId(id)))
-  parallel.sort_with(edit numbered, (a, b) => geometry.is_before(a.0, b.0))
-
-  var distinct = List<Point>(), ids = List.filled(points.count(), PointId(0))
-  for (point, id) in numbered {
-    if distinct.last() != point { distinct.push(point) }
-    ids[id] = PointId(distinct.size - 1)
-  }
-
-  (Points.of(distinct), ids)
 }
 
 fn lowest_rotation(face: Face) -> Face {

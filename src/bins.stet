@@ -1,0 +1,70 @@
+// Moves items between the parts of a long list, on all cores.
+//
+// A thread can only write to its own part. So each first sorts what it has to send into bins, one
+// for each part, and then each part collects its bin from all of the senders.
+import parallel
+
+// Returns log2 of how many of these items go in a part. A part's work should stay in a core's
+// cache, but more than 512 bins would be slow to fill.
+pub fn part_shift(count: Size) -> Int {
+  width = u64(count).bit_width()
+  max(width / 2 + 1, width - 9)
+}
+
+pub fn part_count(count: Size) -> Size { count.ceil_div(1 << part_shift(count)) }
+
+// Cuts `0..count` into at most 64 batches, and returns `work(start, end)` for each.
+pub inline fn map_batches<U>(count: Size, work: pure fn(Size, Size) -> U) -> List<U> {
+  size = count / 64 + 8
+  parallel.filled_by(count.ceil_div(size), k => work(k * size, min(count, (k + 1) * size)))
+}
+
+pub type Bins<T> { items: List<T>, starts: List<u32> }
+
+// The items of each bin stay in their order.
+pub inline fn sort<T: Plain>(items: [T], bin_count: Size, bin_of: fn(T) -> Int) -> Bins<T> {
+  var starts = List.filled(bin_count + 2, u32(0)), sorted = copy items
+  for item in items { starts[bin_of(item) + 2] += 1 }
+  accumulate(edit starts)
+  for item in items {
+    edit next = starts[bin_of(item) + 1]
+    sorted[next] = item
+    next += 1
+  }
+
+  Bins { items: sorted, starts }
+}
+
+// Replaces each count with the total so far.
+pub fn accumulate(edit counts: [u32]) {
+  var total = u32(0)
+  for edit count in counts {
+    total += count
+    count = total
+  }
+}
+
+pub inline fn Bins.get<T: Plain>(self, bin: Size) -> [T] { @items[@starts[bin]..@starts[bin + 1]] }
+
+// Returns what each sender has in this bin, in the senders' order.
+pub fn collect<T: Plain>(senders: [Bins<T>], bin: Size) -> List<T> {
+  var items = List<T>()
+  items.reserve_exact(senders.sum(sender => sender.get(bin).size))
+  for sender in senders { items.extend(sender.get(bin)) }
+  items
+}
+
+// Returns where each of these sizes would start if they were laid end to end, and then their total.
+pub fn bounds(count: Size, size_of: fn(Size) -> Int) -> List<Int> {
+  var starts: List<Int> = [0]
+  for k in 0..count { starts.push(starts[k] + size_of(k)) }
+  starts
+}
+
+// Returns the lists end to end.
+pub fn joined(lists: [List<u32>]) -> List<u32> {
+  starts = bounds(lists.size, k => lists[k].size)
+  var all = List.filled(starts[lists.size], u32(0))
+  parallel.parts(edit all, starts, (k, edit part) => part.copy_from(lists[k]))
+  all
+}

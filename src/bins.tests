@@ -1,0 +1,12 @@
+test "each bin gets its items from all of the senders, in order" (items: List<u8>) {
+  senders = map_batches(items.size, (start, end) => sort(items[start..end], 4, n => Int(n % 4)))
+  for bin in 0..4 {
+    expect collect(senders, bin) == items.filter(n => Int(n % 4) == bin)
+  }
+}
+
+test "lists are joined in order" (lists: List<List<u32>>) {
+  expect joined(lists) == lists.flatten()
+}
+
+test "a list of any size has at most 512 parts" (count: Size) { expect part_count(count) <= 512 }
