@@ -19,7 +19,7 @@ pub inline fn map_batches<U>(count: Size, work: pure fn(Size, Size) -> U) -> Lis
   parallel.filled_by(count.ceil_div(size), k => work(k * size, min(count, (k + 1) * size)))
 }
 
-pub type Bins<T> { items: List<T>, starts: List<u32> }
+pub type Bins<T> { pub readonly items: List<T>, starts: List<u32> }
 
 // The items of each bin stay in their order.
 pub inline fn sort<T: Plain>(items: [T], bin_count: Size, bin_of: fn(T) -> Int) -> Bins<T> {
@@ -44,7 +44,9 @@ pub fn accumulate(edit counts: [u32]) {
   }
 }
 
-pub inline fn Bins.get<T: Plain>(self, bin: Size) -> [T] { @items[@starts[bin]..@starts[bin + 1]] }
+pub inline fn Bins.get<T: Plain>(self, bin: Size) -> edit [T] {
+  @items[@starts[bin]..@starts[bin + 1]]
+}
 
 // Returns what each sender has in this bin, in the senders' order.
 pub fn collect<T: Plain>(senders: [Bins<T>], bin: Size) -> List<T> {

@@ -1,5 +1,9 @@
 // A mesh that's been put in a standard order, with each face linked to those that share its edges.
+part linking
+
+import masks
 import parallel
+import ./bins { Bins }
 import ./geometry { Point, Triangle }
 import ./mesh { Face, FaceId, Mesh, PointId }
 import ./point_list { Points }
@@ -31,20 +35,6 @@ pub type Surface {
 
 // All the edges between the same two points form a ring, whichever way they run.
 type LinkedFace { corners: Face, next_in_ring: [EdgeId; 3] }
-
-pub fn Surface.new(model: Mesh) -> Surface {
-  (points, point_ids) = point_order.distinct(model.points)
-  var numbered = parallel.filled_by(model.faces.size, id => {
-    face = model.faces[id]
-    (lowest_rotation([point_ids[face[0]], point_ids[face[1]], point_ids[face[2]]]), FaceId(id))
-  })
-
-  parallel.sort_with(edit numbered, (a, b) => is_lower(a.0, b.0))
-  var faces = numbered.map(((corners, _)) => LinkedFace { corners, next_in_ring: [0; 3] })
-  origins = numbered.map(((_, origin)) => origin)
-  link_rings(edit faces, points.count())
-  Surface { points, faces, origins }
-}
 
 pub fn Surface.face_count(self) -> Size { @faces.size }
 
@@ -83,62 +73,5 @@ pub Neighbors is Iterator {
     @current = following
     @count += 1
     following
-  }
-}
-
-fn lowest_rotation(face: Face) -> Face {
-  var lowest = face
-  for rotation in [[face[1], face[2], face[0]], [face[2], face[0], face[1]]] {
-    if is_lower(rotation, lowest) { lowest = rotation }
-  }
-
-  lowest
-}
-
-inline fn is_lower(a: Face, b: Face) -> Bool {
-  if a[0] != b[0] { a[0] < b[0] } else if a[1] != b[1] { a[1] < b[1] } else { a[2] < b[2] }
-}
-
-// Groups the edges by their lower point with a counting sort, and then sorts each small group by
-// the higher point, which brings each ring's edges together.
-fn link_rings(edit faces: [LinkedFace], point_count: Size) {
-  var group_ends = List.filled(point_count, u32(0))
-  for_each_edge(faces, (_, lower, _) => { group_ends[lower] += 1 })
-
-  var total = u32(0)
-  for edit end in group_ends { total += replace(edit end, total) }
-
-  // An entry has the higher point in its high half, and the edge in its low half.
-  var entries = List.filled(total, u64(0))
-  for_each_edge(faces, (edge, lower, higher) => {
-    entries[group_ends[lower]] = (u64(higher) << 32) | u64(edge)
-    group_ends[lower] += 1
-  })
-
-  var start = 0
-  for end in group_ends {
-    entries[start..end].sort()
-    link_group(edit faces, entries[start..end])
-    start = end
-  }
-}
-
-inline fn for_each_edge(faces: [LinkedFace], visit: fn(EdgeId, PointId, PointId)) {
-  for id, face in faces {
-    for corner in 0..3 {
-      (a, b) = (face.corners[corner], face.corners[(corner + 1) % 3])
-      visit(edge_of(FaceId(id), corner), min(a, b), max(a, b))
-    }
-  }
-}
-
-fn link_group(edit faces: [LinkedFace], entries: [u64]) {
-  var ring_start = 0
-  for i, entry in entries {
-    is_last = i + 1 == entries.size or entries[i + 1] >> 32 != entry >> 32
-    edge = u32.wrap(entry)
-    following = entries[if is_last { ring_start } else { i + 1 }]
-    faces[face_of(edge)].next_in_ring[corner_of(edge)] = u32.wrap(following)
-    if is_last { ring_start = i + 1 }
   }
 }
