@@ -2,6 +2,7 @@
 // They only suggest where to look. A match is always confirmed by comparing coordinates.
 import parallel
 import splitmix
+import ./bins
 import ./geometry { Point, minus }
 import ./mesh { FaceId }
 import ./surface { Surface, edge_of, face_of }
@@ -49,34 +50,67 @@ inline fn magnitude(component: Int) -> u64 { u64(component.abs()) +% splitmix.in
 inline fn finish(sum: u64) -> Fingerprint { u32(splitmix.mix(sum) >> 32) }
 
 // Faces that have the same fingerprint. Sorting brings them together with no comparing of pairs.
+// The smallest groups come first, and each has its faces in rising order.
 pub type Groups { members: List<FaceId>, spans: List<Span> }
 
-data Span { start: u32, size: u32 }
+data Span { start: u32, size: u32, first: FaceId }
 
-// Groups these faces, which have to be in rising order. A face that's like no other is left out.
-pub fn group(faces: [FaceId], fingerprints: [Fingerprint]) -> Groups {
-  var keyed = faces.map(face => (fingerprints[face], face))
-  parallel.sort_by_int(edit keyed, ((fingerprint, _)) => Int(fingerprint))
+pub fn Groups.count(self) -> Size { @spans.size }
 
-  var spans = List<Span>(), start = 0
+pub inline fn Groups.get(self, index: Size) -> [FaceId] {
+  span = @spans[index]
+  @members[span.start..span.start + span.size]
+}
+
+data Keyed { fingerprint: Fingerprint, face: FaceId }
+
+// Groups the faces that are wanted. A face that's like no other is left out.
+pub fn group(fingerprints: [Fingerprint], is_wanted: pure fn(FaceId) -> Bool) -> Groups {
+  // Each bin is for the fingerprints that begin with the same bits.
+  bin_bits = u64(bins.part_count(fingerprints.size)).bit_width()
+  batches = bins.map_batches(fingerprints.size, (start, end) => {
+    var keyed = List.filled(end - start, Keyed { fingerprint: 0, face: 0 }), count = 0
+    for face in start..end {
+      keyed[count] = Keyed { fingerprint: fingerprints[face], face: FaceId(face) }
+      count += Int(is_wanted(FaceId(face)))
+    }
+
+    bins.sort(keyed[..count], 1 << bin_bits, item => Int(item.fingerprint) >> (32 - bin_bits))
+  })
+
+  var members = List<List<FaceId>>(), spans = List<Span>(), offset = u32(0)
+  for found in take parallel.filled_by(
+    1 << bin_bits,
+    bin => group_bin(bins.collect(batches, bin)),
+  ) {
+    for span in found.spans { spans.push(Span { ..span, start: span.start + offset }) }
+    offset += u32(found.members.size)
+    members.push(take found.members)
+  }
+
+  parallel.sort_by_int(edit spans, span => Int(span.size) * mesh.max_faces + Int(span.first))
+  Groups { members: bins.joined(members), spans }
+}
+
+fn group_bin(take items: List<Keyed>) -> Groups {
+  var keyed = items
+  keyed.sort_by_int(item => Int(item.fingerprint))
+
+  var members = List<FaceId>(), spans = List<Span>(), start = 0
   for end in 1..=keyed.size {
-    if end < keyed.size and keyed[end].0 == keyed[start].0 { continue }
+    if end < keyed.size and keyed[end].fingerprint == keyed[start].fingerprint { continue }
     if end - start > 1 {
-      spans.push(Span { start: u32(start), size: u32(end - start) })
+      spans.push(Span {
+        start: u32(members.size),
+        size: u32(end - start),
+        first: keyed[start].face,
+      })
+
+      for item in keyed[start..end] { members.push(item.face) }
     }
 
     start = end
   }
 
-  members = keyed.map(((_, face)) => face)
-  parallel.sort_by_int(
-    edit spans,
-    span => Int(span.size) * mesh.max_faces + Int(members[span.start]),
-  )
   Groups { members, spans }
-}
-
-// Visits the smallest groups first, each with its faces in rising order.
-pub fn Groups.for_each(self, visit: fn([FaceId])) {
-  for span in @spans { visit(@members[span.start..span.start + span.size]) }
 }

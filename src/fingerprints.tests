@@ -37,8 +37,7 @@ test "each widening sees one face further" {
 }
 
 test "groups come rarest first, without faces that are alone or weren't asked for" {
-  var found = List<List<FaceId>>()
-  group([0, 1, 2, 3, 4, 5, 7, 8], [5, 9, 5, 7, 9, 5, 7, 2, 2])
-    .for_each(members => found.push(members))
+  groups = group([5, 9, 5, 7, 9, 5, 7, 2, 2], face => face != 6)
+  found = List.filled_by(groups.count(), index => groups.get(index).list())
   expect found == [[1, 4], [7, 8], [0, 2, 5]]
 }

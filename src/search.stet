@@ -42,10 +42,9 @@ pub fn find_copies(model: Surface, forced_size: ForcedSize) -> Findings {
     last_used: List.filled(model.face_count(), 0),
   }
 
-  var faces = List.filled_by(model.face_count(), face => FaceId(face))
   for prints in [wide[..], narrow[..], single[..]] {
-    faces.retain(face => search.remaining.has(face))
-    fingerprints.group(faces, prints).for_each(group => search.match_group(model, group))
+    groups = fingerprints.group(prints, face => search.remaining.has(face))
+    for index in 0..groups.count() { search.match_group(model, groups.get(index)) }
   }
 
   Findings { is_stored: search.remaining.flags(), work: search.work, copies: take search.copies }
