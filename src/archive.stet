@@ -41,23 +41,23 @@ pub data Packed {
   origins: List<FaceId>,  // For each face that unpacking gives, its position in the original.
 }
 
-pub fn pack(model: Mesh, forced_size: ForcedSize = search.max_forced_size) -> Packed {
+pub fn pack(take model: Mesh, forced_size: ForcedSize = search.max_forced_size) -> Packed {
   tested claim unpack(result.bytes) succeeds
   tested claim comparison.is_same_model(unpack(result.bytes).model, model, result.origins)
 
-  packed = encode(model, forced_size)
+  linked = Surface.new(model)
+  packed = encode(linked, forced_size)
 
   // The original may be deleted once it's packed, so a bug has to show now.
   unpacked = unpack(packed.bytes) catch _ { panic("the packed model can't be read back") }
-  if not comparison.matches(unpacked.model, model, packed.origins) {
+  if not comparison.matches(unpacked.model, linked.mesh, packed.origins) {
     panic("the packed model differs from the original")
   }
 
   packed
 }
 
-fn encode(model: Mesh, forced_size: ForcedSize) -> Packed {
-  linked = Surface.new(model)
+fn encode(linked: Surface, forced_size: ForcedSize) -> Packed {
   found = search.find_copies(linked, forced_size)
 
   var encoder = Encoder.new(), count_code = NumberCode.new()
@@ -67,8 +67,12 @@ fn encode(model: Mesh, forced_size: ForcedSize) -> Packed {
   repeats.write(edit encoder, arranged.repeats)
   Packed {
     bytes: sealed(encoder.finish()),
-    totals: Totals { faces: model.faces.size, stored: stored.size, repeats: arranged.repeats.size },
-    origins: arranged.faces.map(face => linked.origins[face]),
+    totals: Totals {
+      faces: linked.face_count(),
+      stored: stored.size,
+      repeats: arranged.repeats.size,
+    },
+    origins: take arranged.faces,
   }
 }
 

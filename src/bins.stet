@@ -19,7 +19,7 @@ pub inline fn map_batches<U>(count: Size, work: pure fn(Size, Size) -> U) -> Lis
   parallel.filled_by(count.ceil_div(size), k => work(k * size, min(count, (k + 1) * size)))
 }
 
-pub type Bins<T> { pub readonly items: List<T>, starts: List<u32> }
+pub type Bins<T> { items: List<T>, starts: List<u32> }
 
 // The items of each bin stay in their order.
 pub inline fn sort<T: Plain>(items: [T], bin_count: Size, bin_of: fn(T) -> Int) -> Bins<T> {
@@ -44,9 +44,7 @@ pub fn accumulate(edit counts: [u32]) {
   }
 }
 
-pub inline fn Bins.get<T: Plain>(self, bin: Size) -> edit [T] {
-  @items[@starts[bin]..@starts[bin + 1]]
-}
+pub inline fn Bins.get<T: Plain>(self, bin: Size) -> [T] { @items[@starts[bin]..@starts[bin + 1]] }
 
 // Returns what each sender has in this bin, in the senders' order.
 pub fn collect<T: Plain>(senders: [Bins<T>], bin: Size) -> List<T> {
@@ -61,12 +59,4 @@ pub fn bounds(count: Size, size_of: fn(Size) -> Int) -> List<Int> {
   var starts: List<Int> = [0]
   for k in 0..count { starts.push(starts[k] + size_of(k)) }
   starts
-}
-
-// Returns the lists end to end.
-pub fn joined(lists: [List<u32>]) -> List<u32> {
-  starts = bounds(lists.size, k => lists[k].size)
-  var all = List.filled(starts[lists.size], u32(0))
-  parallel.parts(edit all, starts, (k, edit part) => part.copy_from(lists[k]))
-  all
 }

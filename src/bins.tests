@@ -5,8 +5,4 @@ test "each bin gets its items from all of the senders, in order" (items: List<u8
   }
 }
 
-test "lists are joined in order" (lists: List<List<u32>>) {
-  expect joined(lists) == lists.flatten()
-}
-
 test "a list of any size has at most 512 parts" (count: Size) { expect part_count(count) <= 512 }

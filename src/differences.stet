@@ -8,7 +8,8 @@ import ./geometry { Point, Vector, max_coordinate, minus, plus }
 import ./mesh { Builder, FaceId, PointId }
 import ./point_list { Points }
 import ./range_coder { Chance, Damaged, Decoder, Encoder }
-import ./surface { EdgeId, Surface, corner_of, edge_of, face_of, next_edge }
+import ./starts { Starts }
+import ./surface { EdgeId, Surface, corner_of, face_of, next_edge }
 
 type Step =
   | left   // A face that closes the gap to the gate on the left.
@@ -37,10 +38,10 @@ type Context { left: Size, right: Size, rim: Size }
 pub fn write(edit encoder: Encoder, model: Surface, take is_stored: List<Bool>) -> List<EdgeId> {
   var is_waiting = is_stored, order = List<EdgeId>()
   var codes = Codes {}, piece = Border.new(), last_start: Vector = [0, 0, 0]
-  for face in 0..model.face_count() {
-    if not replace(edit is_waiting[face], false) { continue }
-
-    first = edge_of(FaceId(face), 0)
+  var starts = Starts.new()
+  while starts.next(model, is_waiting) is some(face) {
+    is_waiting[face] = false
+    first = model.first_edge(face)
     [a, b, c] = model.triangle(first)
     codes.starts.put(edit encoder, minus(a, last_start))
     codes.first_edges.put(edit encoder, minus(b, a))
@@ -50,7 +51,7 @@ pub fn write(edit encoder: Encoder, model: Surface, take is_stored: List<Bool>) 
     piece.start([model.start(first), model.end(first), model.apex(first)])
 
     while piece.open_gate() is some(gate) {
-      context = context_at(gate, piece, model.points)
+      context = context_at(gate, piece, model.mesh.points)
       beyond = edge_beyond(model, original_edge(gate.edge, order), is_waiting) else {
         codes.put_step(edit encoder, context, :rim)
         piece.mark_rim()
@@ -63,7 +64,7 @@ pub fn write(edit encoder: Encoder, model: Surface, take is_stored: List<Bool>) 
       if step == :point {
         codes.apexes.put(
           edit encoder,
-          minus(model.points.at(apex), predicted_apex(gate, model.points)),
+          minus(model.point(apex), predicted_apex(gate, model.mesh.points)),
         )
       }
 

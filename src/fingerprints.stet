@@ -2,7 +2,8 @@
 // They only suggest where to look. A match is always confirmed by comparing coordinates.
 import parallel
 import splitmix
-import ./bins
+import ./bins { Bins }
+import ./face_order { Keyed, earlier, is_earlier, is_tied }
 import ./geometry { Point, minus }
 import ./mesh { FaceId }
 import ./surface { Surface, edge_of, face_of }
@@ -24,10 +25,10 @@ pub fn widened(model: Surface, narrower: [Fingerprint]) -> List<Fingerprint> {
     var sum = u64(narrower[face])
     for corner in 0..3 {
       edge = edge_of(FaceId(face), corner)
-      apex = model.points.at(model.apex(edge))
+      apex = model.point(model.apex(edge))
       for other in model.neighbors(edge) {
         // The span between the two apexes shows how the faces fold.
-        span = of_segment(apex, model.points.at(model.apex(other)))
+        span = of_segment(apex, model.point(model.apex(other)))
         sum = sum +% splitmix.mix(span +% u64(narrower[face_of(other)]))
       }
     }
@@ -50,67 +51,83 @@ inline fn magnitude(component: Int) -> u64 { u64(component.abs()) +% splitmix.in
 inline fn finish(sum: u64) -> Fingerprint { u32(splitmix.mix(sum) >> 32) }
 
 // Faces that have the same fingerprint. Sorting brings them together with no comparing of pairs.
-// The smallest groups come first, and each has its faces in rising order.
-pub type Groups { members: List<FaceId>, spans: List<Span> }
+// The smallest groups come first, and then those with the earliest face.
+pub type Groups { members: List<List<Keyed>>, spans: List<Span> }
 
-data Span { start: u32, size: u32, first: FaceId }
+data Span { first: Keyed, start: u32, size: u32, bin: u32 }
 
 pub fn Groups.count(self) -> Size { @spans.size }
 
-pub inline fn Groups.get(self, index: Size) -> [FaceId] {
+// The faces of a group are in no useful order.
+pub inline fn Groups.get(self, index: Size) -> [Keyed] {
   span = @spans[index]
-  @members[span.start..span.start + span.size]
+  @members[span.bin][span.start..span.start + span.size]
 }
 
-data Keyed { fingerprint: Fingerprint, face: FaceId }
+data Printed { fingerprint: Fingerprint, key: u32, face: FaceId }
+
+inline fn Printed.keyed(self) -> Keyed { (u64(@key) << 32) | u64(@face) }
 
 // Groups the faces that are wanted. A face that's like no other is left out.
-pub fn group(fingerprints: [Fingerprint], is_wanted: pure fn(FaceId) -> Bool) -> Groups {
+pub fn group(
+  model: Surface,
+  fingerprints: [Fingerprint],
+  is_wanted: pure fn(FaceId) -> Bool,
+) -> Groups {
   // Each bin is for the fingerprints that begin with the same bits.
   bin_bits = u64(bins.part_count(fingerprints.size)).bit_width()
   batches = bins.map_batches(fingerprints.size, (start, end) => {
-    var keyed = List.filled(end - start, Keyed { fingerprint: 0, face: 0 }), count = 0
-    for face in start..end {
-      keyed[count] = Keyed { fingerprint: fingerprints[face], face: FaceId(face) }
-      count += Int(is_wanted(FaceId(face)))
+    var printed = List<Printed>()
+    printed.reserve_exact(end - start)
+    for id in start..end {
+      face = FaceId(id)
+      if not is_wanted(face) { continue }
+      printed.push(Printed {
+        fingerprint: fingerprints[id],
+        key: u32(model.keyed(face) >> 32),
+        face,
+      })
     }
 
-    bins.sort(keyed[..count], 1 << bin_bits, item => Int(item.fingerprint) >> (32 - bin_bits))
+    bins.sort(printed, 1 << bin_bits, item => Int(item.fingerprint) >> (32 - bin_bits))
   })
 
-  var members = List<List<FaceId>>(), spans = List<Span>(), offset = u32(0)
-  for found in take parallel.filled_by(
-    1 << bin_bits,
-    bin => group_bin(bins.collect(batches, bin)),
-  ) {
-    for span in found.spans { spans.push(Span { ..span, start: span.start + offset }) }
-    offset += u32(found.members.size)
-    members.push(take found.members)
+  var members = List<List<Keyed>>(), spans = List<Span>()
+  for (bin_members, bin_spans) in take parallel.filled_by(1 << bin_bits, bin => {
+    group_bin(model, batches, bin)
+  }) {
+    members.push(bin_members)
+    spans.extend(bin_spans)
   }
 
-  parallel.sort_by_int(edit spans, span => Int(span.size) * mesh.max_faces + Int(span.first))
-  Groups { members: bins.joined(members), spans }
+  parallel.sort_with(edit spans, (a, b) => {
+    if a.size != b.size { a.size < b.size } else { is_earlier(model.mesh, a.first, b.first) }
+  })
+
+  Groups { members, spans }
 }
 
-fn group_bin(take items: List<Keyed>) -> Groups {
-  var keyed = items
-  keyed.sort_by_int(item => Int(item.fingerprint))
+fn group_bin(model: Surface, batches: [Bins<Printed>], bin: Size) -> (List<Keyed>, List<Span>) {
+  var printed = bins.collect(batches, bin)
+  printed.sort_by_int(item => Int(item.fingerprint))
 
-  var members = List<FaceId>(), spans = List<Span>(), start = 0
-  for end in 1..=keyed.size {
-    if end < keyed.size and keyed[end].fingerprint == keyed[start].fingerprint { continue }
+  var members = List<Keyed>(), spans = List<Span>(), start = 0
+  for end in 1..=printed.size {
+    if end < printed.size and printed[end].fingerprint == printed[start].fingerprint { continue }
     if end - start > 1 {
-      spans.push(Span {
-        start: u32(members.size),
-        size: u32(end - start),
-        first: keyed[start].face,
-      })
+      var first = printed[start].keyed()
+      offset = u32(members.size)
+      for item in printed[start..end] { members.push(item.keyed()) }
+      for keyed in members[Int(offset) + 1..] { first = min(first, keyed) }
+      for keyed in members[offset..] {
+        if keyed != first and is_tied(keyed, first) { first = earlier(model.mesh, first, keyed) }
+      }
 
-      for item in keyed[start..end] { members.push(item.face) }
+      spans.push(Span { first, start: offset, size: u32(end - start), bin: u32(bin) })
     }
 
     start = end
   }
 
-  Groups { members, spans }
+  (members, spans)
 }

@@ -6,10 +6,7 @@ fn fingerprints_of(triangles: [Triangle], widenings: Int) -> List<Fingerprint> {
   model = Surface.new(samples.mesh_of(triangles))
   var prints = of_faces(model)
   for _ in 0..widenings { prints = widened(model, prints) }
-
-  var in_order = List.filled(triangles.size, Fingerprint(0))
-  for face, origin in model.origins { in_order[origin] = prints[face] }
-  in_order
+  prints
 }
 
 test "position, mirroring and quarter turns make no difference" {
@@ -37,7 +34,11 @@ test "each widening sees one face further" {
 }
 
 test "groups come rarest first, without faces that are alone or weren't asked for" {
-  groups = group([5, 9, 5, 7, 9, 5, 7, 2, 2], face => face != 6)
-  found = List.filled_by(groups.count(), index => groups.get(index).list())
+  model = Surface.new(samples.mesh_of(List.filled_by(9, x => [[x, 0, 0], [x, 1, 0], [x, 0, 1]])))
+  groups = group(model, [5, 9, 5, 7, 9, 5, 7, 2, 2], face => face != 6)
+  found = List.filled_by(groups.count(), index => {
+    groups.get(index).map(keyed => face_order.face_in(keyed)).sorted()
+  })
+
   expect found == [[1, 4], [7, 8], [0, 2, 5]]
 }

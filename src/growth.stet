@@ -11,10 +11,10 @@ pub data Seed { pair: Pair, placement: Placement }
 
 // Adds a seed for each way to lay one face exactly on the other.
 pub fn add_seeds(model: Surface, source_face: FaceId, target_face: FaceId, edit seeds: List<Seed>) {
-  source = edge_of(source_face, 0)
+  source = model.first_edge(source_face)
   [a, b, c] = model.triangle(source)
-  for corner in 0..3 {
-    target = edge_of(target_face, corner)
+  first_target = model.first_edge(target_face)
+  for target in [first_target, next_edge(first_target), previous_edge(first_target)] {
     [p, q, r] = model.triangle(target)
     for is_reversed in [false, true] {
       (first, second) = if is_reversed { (q, p) } else { (p, q) }
@@ -94,12 +94,12 @@ inline fn Remaining.cross(edit self, model: Surface, edges: Pair, edit grown: Ma
     if not @has(face_of(source)) { continue }
 
     // Two corners are on the shared edge, and so are already known to match.
-    apex = grown.placement.apply(model.points.at(model.apex(source)))
+    apex = grown.placement.apply(model.point(model.apex(source)))
     is_along = model.start(source) == model.start(edges.source)
     for target in model.neighbors(edges.target) {
       if not @has(face_of(target)) or face_of(target) == face_of(source) { continue }
       if is_along != (model.start(target) == model.start(edges.target)) { continue }
-      if model.points.at(model.apex(target)) == apex {
+      if model.point(model.apex(target)) == apex {
         @add(Pair { source, target }, edit grown)
         break
       }

@@ -1,14 +1,10 @@
 import ./geometry { Symmetry, Triangle }
 import ./samples { Near }
 
-fn face_from(model: Surface, origin: Int) -> FaceId {
-  FaceId(model.origins.find(FaceId(origin)) else panic("the test names a face that exists"))
-}
-
 // Grows every seed between two of the triangles, which are given by their positions in the list.
 fn matches_between(model: Surface, first: Int, second: Int) -> List<Match> {
   var seeds = List<Seed>(), remaining = Remaining.new(model)
-  add_seeds(model, face_from(model, first), face_from(model, second), edit seeds)
+  add_seeds(model, FaceId(first), FaceId(second), edit seeds)
   seeds.map(seed => {
     var grown = Match {}
     remaining.grow(model, seed, edit grown)

@@ -1,235 +1,189 @@
-// Builds a surface. The points are cut into parts, and a core takes one part at a time, with the
-// faces and the edges whose lowest point is in it.
+// Links the edges of a surface into rings, on all cores.
+//
+// The faces are cut into parts, and so are the points. An edge is linked by the part that has its
+// lower point. Most files list faces and points in much the same order, so that's usually its own
+// face's part. If it isn't, the edge is sent there as a guest, and its link comes back in a reply.
 part of surface
 
 import hint
 
-pub fn Surface.new(model: Mesh) -> Surface {
-  (points, point_ids) = point_order.distinct(model.points)
-  parts = Parts { shift: bins.part_shift(points.count()), count: bins.part_count(points.count()) }
-  batches = bins.map_batches(model.faces.size, (start, end) => {
-    bins.sort(renumbered(model.faces, start, end, point_ids), parts.count, face => {
-      parts.of(face.corners[0])
-    })
-  })
+type Side { lower: PointId, higher: PointId, edge: EdgeId }
+type Reply { edge: EdgeId, next: EdgeId }
 
-  starts = bins.bounds(parts.count, part => batches.sum(batch => batch.get(part).size))
-  var faces = List.filled(model.faces.size, LinkedFace { corners: [0; 3], next_in_ring: [0; 3] })
-  var origins = List<List<FaceId>>(), guests = List<Bins<Guest>>()
-  for (part_origins, part_guests) in take parallel.map_parts(
-    edit faces,
-    starts,
-    (part, edit own) => {
-      (place_faces(edit own, batches, parts, part), guests_from(own, starts[part], parts, part))
-    },
-  ) {
-    origins.push(part_origins)
-    guests.push(part_guests)
+// `ranges` has the first point of each range of points, in order, and the part that it belongs to.
+type Parts { shift: Int, ranges: List<(PointId, Size)> } where 0 <= shift < 32
+
+// A part's range begins near the points that its first faces use.
+fn Parts.new(model: Mesh) -> Parts {
+  shift = bins.part_shift(model.faces.size) + 1
+  var ranges = List<(PointId, Size)>()
+  for faces in model.faces.chunks(1 << shift) {
+    sample = faces.first_items(9).map(([a, b, c]) => min(a, min(b, c))).sorted()
+    ranges.push((sample[sample.size / 2], ranges.size))
   }
 
-  replies = parallel.map_parts(edit faces, starts, (part, edit own) => {
-    link_part(edit own, starts[part], bins.collect(guests, part), parts, part)
+  ranges.sort()
+  if edit ranges.first() is some(lowest) { lowest.0 = 0 }
+  Parts { shift, ranges }
+}
+
+fn Parts.count(self) -> Size { @ranges.size }
+
+inline fn Parts.host_of(self, point: PointId) -> Size {
+  @ranges[@ranges.partition_point(((first, _)) => first <= point) - 1].1
+}
+
+// One part's faces, and the range of its points.
+type Part { faces: [Face], first_face: Size, first_point: PointId, point_count: u32 }
+
+fn Parts.get(self, model: Mesh, part: Size) -> Part {
+  index = @ranges.find_where(((_, owner)) => owner == part) else panic("each part has a range")
+  end = @ranges.get(index + 1)?.0 else PointId(model.points.count())
+  Part {
+    faces: model.faces.chunk_up_to(part, 1 << @shift),
+    first_face: part << @shift,
+    first_point: @ranges[index].0,
+    point_count: end - @ranges[index].0,
+  }
+}
+
+// The index of another part's point is at least `point_count`.
+inline fn Part.index(self, point: PointId) -> u32 { point -% @first_point }
+inline fn Part.has(self, side: Side) -> Bool { @index(side.lower) < @point_count }
+
+inline fn Part.sides(self, index: Size) -> [Side; 3] {
+  [a, b, c] = @faces[index]
+  edge = edge_of(FaceId(@first_face + index), 0)
+  [side(a, b, edge), side(b, c, edge + 1), side(c, a, edge + 2)]
+}
+
+inline fn side(from: PointId, to: PointId, edge: EdgeId) -> Side {
+  Side { lower: min(from, to), higher: max(from, to), edge }
+}
+
+inline fn Part.for_each_side(self, visit: fn(Side)) {
+  for index in 0..@faces.size {
+    [first, second, third] = @sides(index)
+    visit(first)
+    visit(second)
+    visit(third)
+  }
+}
+
+fn link_rings(model: Mesh) -> List<Links> {
+  parts = Parts.new(model)
+  guests = parallel.filled_by(parts.count(), part => guests_from(parts.get(model, part), parts))
+
+  var links = List.filled(model.faces.size, [EdgeId(0); 3])
+  starts = List.filled_by(parts.count() + 1, part => min(part << parts.shift, links.size))
+  replies = parallel.map_parts(edit links, starts, (part, edit own) => {
+    found = link_part(edit own, model, parts.get(model, part), bins.collect(guests, part))
+    bins.sort(found, parts.count(), reply => Int(face_of(reply.edge)) >> parts.shift)
   })
 
-  parallel.parts(edit faces, starts, (part, edit own) => {
+  parallel.parts(edit links, starts, (part, edit own) => {
     for host in replies {
       for reply in host.get(part) {
-        own[Int(reply.face) - starts[part]].next_in_ring[1] = reply.next
+        own[Int(face_of(reply.edge)) - starts[part]][corner_of(reply.edge)] = reply.next
       }
     }
   })
 
-  Surface { points, faces, origins: bins.joined(origins) }
+  links
 }
 
-type Parts { shift: Int, count: Size } where 0 <= shift < 32
-
-inline fn Parts.of(self, point: PointId) -> Int { Int(point) >> @shift }
-inline fn Parts.size(self) -> Int { 1 << @shift }
-inline fn Parts.index(self, point: PointId) -> Int { Int(point) & (@size() - 1) }
-
-type Numbered { corners: Face, origin: FaceId }
-
-fn renumbered(faces: [Face], start: Size, end: Size, ids: [PointId]) -> List<Numbered> {
-  List.filled_by(end - start, i => {
-    [a, b, c] = faces[start + i]
-    Numbered { corners: lowest_rotation(ids[a], ids[b], ids[c]), origin: FaceId(start + i) }
-  })
+fn guests_from(part: Part, parts: Parts) -> Bins<Side> {
+  var guests = List<Side>()
+  part.for_each_side(one => if not part.has(one) { guests.push(one) })
+  bins.sort(guests, parts.count(), guest => parts.host_of(guest.lower))
 }
 
-// Two corners are enough to tell the rotations apart, unless they're all the same.
-inline fn lowest_rotation(a: PointId, b: PointId, c: PointId) -> Face {
-  lowest = min(paired(a, b), min(paired(b, c), paired(c, a)))
-  (first, second) = (u32(lowest >> 32), u32.wrap(lowest))
-  [first, second, a ^ b ^ c ^ first ^ second]
-}
-
-inline fn paired(high: u32, low: u32) -> u64 { (u64(high) << 32) | u64(low) }
-
-// Up to this many faces or edges at a point are handled in a quick way, and more are sorted.
-const few = 16
-
-// Fills in a part's faces in order, and returns their origins.
-fn place_faces(
-  edit own: [LinkedFace],
-  batches: [Bins<Numbered>],
-  parts: Parts,
-  part: Size,
-) -> List<FaceId> {
-  var sorted =
-    bins.sort(bins.collect(batches, part), parts.size(), face => { parts.index(face.corners[0]) })
-
-  for point in 0..parts.size() {
-    edit row = sorted.get(point)
-    if row.size > few {
-      row.sort_by(face => later_corners(face))
-      continue
-    }
-
-    for i in 1..row.size {
-      face = copy row[i]
-      var at = i
-      while at > 0 and later_corners(face) < later_corners(row[at - 1]) {
-        row[at] = row[at - 1]
-        at -= 1
+// Links the edges whose lower point is in this part, either in `own` or by a reply.
+simd fn link_part(edit own: [Links], model: Mesh, part: Part, guests: [Side]) -> List<Reply> {
+  rows = Rows.new(part, guests)
+  var replies = List<Reply>(), crowded = List<Side>()
+  for index in 0..part.faces.size {
+    sides = part.sides(index)
+    for corner in 0..3 {
+      if not part.has(sides[corner]) { continue }
+      match rows.twin(part, sides[corner]) {
+        some(twin) => own[index][corner] = twin
+        none => crowded.push(sides[corner])
       }
-
-      row[at] = face
     }
   }
 
-  for i, face in sorted.items { own[i].corners = face.corners }
-  sorted.items.map(face => face.origin)
-}
-
-inline fn later_corners(face: Numbered) -> u64 { paired(face.corners[1], face.corners[2]) }
-
-// A face's first and last edges have its lowest point. Its middle edge is a guest of a later part,
-// if both of its points are beyond this one.
-type Guest { lower: PointId, higher: PointId, face: FaceId, home: u32 }
-
-// Tells a guest's face which edge follows it.
-type Reply { face: FaceId, next: EdgeId, home: u32 }
-
-fn guests_from(own: [LinkedFace], first: Size, parts: Parts, part: Size) -> Bins<Guest> {
-  var guests = List.filled(own.size, Guest { lower: 0, higher: 0, face: 0, home: 0 }), count = 0
-  for i, face in own {
-    [_, b, c] = face.corners
-    guests[count] = Guest {
-      lower: min(b, c),
-      higher: max(b, c),
-      face: FaceId(first + i),
-      home: u32(part),
-    }
-
-    count += Int(parts.of(min(b, c)) != part)
-  }
-
-  bins.sort(guests[..count], parts.count, guest => parts.of(guest.lower))
-}
-
-// Links the edges whose lower point is in this part.
-simd fn link_part(
-  edit own: [LinkedFace],
-  first: Size,
-  guests: [Guest],
-  parts: Parts,
-  part: Size,
-) -> Bins<Reply> {
-  fans = Fans.new(own, first, guests, parts, part)
-  for i in 0..own.size {
-    edit face = own[i]
-    [a, b, c] = face.corners
-    edge = edge_of(FaceId(first + i), 0)
-    face.next_in_ring[0] = fans.following(parts.index(a), b, edge)
-    face.next_in_ring[2] = fans.following(parts.index(a), c, edge + 2)
-    if parts.of(min(b, c)) == part {
-      face.next_in_ring[1] = fans.following(parts.index(min(b, c)), max(b, c), edge + 1)
+  replies.reserve_exact(guests.size + crowded.size)
+  for guest in guests {
+    match rows.twin(part, guest) {
+      some(twin) => replies.push(Reply { edge: guest.edge, next: twin })
+      none => crowded.push(guest)
     }
   }
 
-  replies = guests.map(guest => Reply {
-    face: guest.face,
-    next: fans.following(parts.index(guest.lower), guest.higher, edge_of(guest.face, 1)),
-    home: guest.home,
-  })
-
-  bins.sort(replies, parts.count, reply => Int(reply.home))
+  link_crowded(model, crowded, edit replies)
+  replies
 }
 
 // For each point of a part, a row with the edges that it's the lower point of, and their higher
-// points. A row is in order of its edges, or if it has more than a few, first by higher point.
-type Fans { starts: List<u32>, highers: List<PointId>, edges: List<EdgeId> }
+// points.
+type Rows { starts: List<u32>, highers: List<PointId>, edges: List<EdgeId> }
 
-fn Fans.new(own: [LinkedFace], first: Size, guests: [Guest], parts: Parts, part: Size) -> Fans {
-  var starts = List.filled(parts.size() + 2, u32(0))
-  for_each_edge(own, first, guests, parts, part, (point, _, _) => { starts[point + 2] += 1 })
+const lanes = 16
+
+fn Rows.new(part: Part, guests: [Side]) -> Rows {
+  var starts = List.filled(Int(part.point_count) + 2, u32(0))
+  for_each_hosted(part, guests, one => { starts[Int(part.index(one.lower)) + 2] += 1 })
   bins.accumulate(edit starts)
 
   // The spare items let any row be read as a whole vector.
-  size = Int(starts[parts.size() + 1]) + few
+  size = Int(starts[starts.size - 1]) + lanes
   var highers = List.filled(size, PointId(0)), edges = List.filled(size, EdgeId(0))
-  for_each_edge(own, first, guests, parts, part, (point, higher, edge) => {
-    at = starts[point + 1]
-    (highers[at], edges[at]) = (higher, edge)
-    starts[point + 1] = at + 1
+  for_each_hosted(part, guests, one => {
+    edit next = starts[Int(part.index(one.lower)) + 1]
+    (highers[next], edges[next]) = (one.higher, one.edge)
+    next += 1
   })
 
-  for point in 0..parts.size() {
-    (start, end) = (Int(starts[point]), Int(starts[point + 1]))
-    if end - start <= few { continue }
-    row = List.filled_by(end - start, i => paired(highers[start + i], edges[start + i])).sorted()
-    for i, entry in row {
-      (highers[start + i], edges[start + i]) = (u32(entry >> 32), u32.wrap(entry))
+  Rows { starts, highers, edges }
+}
+
+inline fn for_each_hosted(part: Part, guests: [Side], visit: fn(Side)) {
+  for guest in guests { visit(guest) }
+  part.for_each_side(one => if part.has(one) { visit(one) })
+}
+
+// Returns the other edge between the same two points, or this one if it's alone. Returns none if
+// there are several, or if the row is too long for a vector.
+inline fn Rows.twin(self, part: Part, of: Side) -> EdgeId? {
+  point = Int(part.index(of.lower))
+  start = Int(@starts[point])
+  size = Int(@starts[point + 1]) - start
+  if not 0 <= size <= lanes { return none }
+
+  (highers, edges) = (@highers[start..start + lanes], @edges[start..start + lanes])
+  ring = u64(masks.bitmask_x16(k => highers[k] == of.higher)) & ((u64(1) << size) - 1)
+  second = masks.clear_first_set_bit(ring)
+  if second == 0 { return of.edge }
+  if masks.clear_first_set_bit(second) != 0 { return none }
+  edges[ring.trailing_zeros()] ^ edges[second.trailing_zeros()] ^ of.edge
+}
+
+// Links whole rings of any size, each in the standard order of its faces and their corners.
+fn link_crowded(model: Mesh, take crowded: List<Side>, edit replies: List<Reply>) {
+  hint.no_inline()
+  for ring in crowded
+      .sorted_by(one => (one.lower, one.higher))
+      .chunks_by(one => (one.lower, one.higher)) {
+    var ranked = ring.map(one => {
+      face = face_of(one.edge)
+      turn = (corner_of(one.edge) + 3 - face_order.first_corner(model, face)) % 3
+      (Rank.of(model, face), turn, one.edge)
+    })
+
+    ranked.sort_with((a, b) => if a.0.face == b.0.face { a.1 < b.1 } else { a.0.is_before(b.0) })
+    for i, (_, _, edge) in ranked {
+      replies.push(Reply { edge, next: ranked[(i + 1) % ranked.size].2 })
     }
   }
-
-  Fans { starts, highers, edges }
-}
-
-// Visits a part's edges in rising order, each with its lower point's index and its higher point.
-inline fn for_each_edge(
-  own: [LinkedFace],
-  first: Size,
-  guests: [Guest],
-  parts: Parts,
-  part: Size,
-  visit: fn(Int, PointId, EdgeId),
-) {
-  for guest in guests {
-    visit(parts.index(guest.lower), guest.higher, edge_of(guest.face, 1))
-  }
-
-  for i, face in own {
-    [a, b, c] = face.corners
-    edge = edge_of(FaceId(first + i), 0)
-    visit(parts.index(a), b, edge)
-    if parts.of(min(b, c)) == part { visit(parts.index(min(b, c)), max(b, c), edge + 1) }
-    visit(parts.index(a), c, edge + 2)
-  }
-}
-
-// Returns the next higher edge between the same two points, or else the lowest.
-inline fn Fans.following(self, point: Int, higher: PointId, edge: EdgeId) -> EdgeId {
-  (start, end) = (Int(@starts[point]), Int(@starts[point + 1]))
-  size = end - start
-  if not 0 <= size <= few {
-    return following_in_sorted(@highers[start..end], @edges[start..end], higher, edge)
-  }
-
-  (highers, edges) = (@highers[start..start + few], @edges[start..start + few])
-  ring = u64(masks.bitmask_x16(k => highers[k] == higher)) & ((u64(1) << size) - 1)
-  later = ring & u64(masks.bitmask_x16(k => edges[k] > edge))
-  edges[(later | (ring << few)).trailing_zeros() % few]
-}
-
-fn following_in_sorted(
-  highers: [PointId],
-  edges: [EdgeId],
-  higher: PointId,
-  edge: EdgeId,
-) -> EdgeId {
-  hint.no_inline()
-  ring = edges[highers.partition_point(h => h < higher)..highers.partition_point(h => h <= higher)]
-  ring.get(ring.partition_point(other => other <= edge)) else ring[0]
 }

@@ -1,7 +1,6 @@
 // A model as a list of points, and a list of faces that refer to them.
-import splitmix
 import ./geometry { Point, Triangle }
-import ./point_list { Points }
+import ./point_list { Points, hash }
 
 // Points, faces and the three edges of each face are all numbered in 32 bits.
 pub const max_faces = 1 << 30
@@ -54,7 +53,7 @@ pub fn Builder.finish(take self) -> Mesh { take @mesh }
 // Returns the slot that holds the point's id, or else the vacant one where it belongs.
 fn Builder.slot_for(self, point: Point) -> Int {
   mask = @slots.size - 1
-  var slot = hash(point) & mask
+  var slot = Int(hash(point) >> 16) & mask
   while @slots[slot] != vacant and @mesh.points.at(@slots[slot]) != point {
     slot = (slot + 1) & mask
   }
@@ -66,14 +65,8 @@ fn Builder.grow(edit self) {
   @slots = List.filled(4 * @slots.size, vacant)
   mask = @slots.size - 1
   for id in 0..@mesh.points.count() {
-    var slot = hash(@mesh.points.at(id)) & mask
+    var slot = Int(hash(@mesh.points.at(id)) >> 16) & mask
     while @slots[slot] != vacant { slot = (slot + 1) & mask }
     @slots[slot] = u32(id)
   }
-}
-
-fn hash(point: Point) -> Int {
-  var state = u64(0)
-  for coordinate in point { state = splitmix.mix(state +% u64.wrap(coordinate)) }
-  Int.wrap(state)
 }

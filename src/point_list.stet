@@ -1,5 +1,6 @@
 // A list of points that takes half the room while their coordinates fit in 32 bits.
 import parallel
+import splitmix
 import ./bins
 import ./geometry { Point }
 
@@ -61,6 +62,14 @@ inline fn stretched(box: (Point, Point), point: Point) -> (Point, Point) {
   (
     [min(low[0], x), min(low[1], y), min(low[2], z)],
     [max(high[0], x), max(high[1], y), max(high[2], z)],
+  )
+}
+
+// Every bit of the hash depends on all three coordinates.
+pub inline fn hash(point: Point) -> u64 {
+  [x, y, z] = point
+  splitmix.mix(
+    u64.wrap(x) *% 0x9e37_79b9_7f4a_7c15 +% u64.wrap(y) *% 0xc2b2_ae3d_27d4_eb4f +% u64.wrap(z)
   )
 }
 

@@ -26,7 +26,7 @@ pub fn Estimates.new(model: Surface) -> Estimates {
       edge = edge_of(FaceId(face), corner)
       [from, to, apex] = model.triangle(edge)
       other = model.neighbors(edge).first() else continue
-      bits += bits_for(minus(plus(apex, model.points.at(model.apex(other))), plus(from, to)))
+      bits += bits_for(minus(plus(apex, model.point(model.apex(other))), plus(from, to)))
     }
 
     u16(bits)

@@ -3,6 +3,7 @@
 // Each copy's faces are removed as it's found, and its patch stays, to be matched again. So a
 // bottle with two mirror planes is cut to a half, then to a quarter, and then loses the facets that
 // repeat within that quarter. Unpacking puts the copies back in the opposite order.
+import ./face_order { Keyed, face_in }
 import ./fingerprints
 import ./geometry { Placement }
 import ./growth { Match, Remaining, Seed }
@@ -43,7 +44,7 @@ pub fn find_copies(model: Surface, forced_size: ForcedSize) -> Findings {
   }
 
   for prints in [wide[..], narrow[..], single[..]] {
-    groups = fingerprints.group(prints, face => search.remaining.has(face))
+    groups = fingerprints.group(model, prints, face => search.remaining.has(face))
     for index in 0..groups.count() { search.match_group(model, groups.get(index)) }
   }
 
@@ -68,12 +69,14 @@ type Search {
 // Gives each face of the group one turn, against three others at most. The work stays linear, since
 // a turn either removes as many faces as its largest trial had, or has only trials below the
 // forced size.
-fn Search.match_group(edit self, model: Surface, group: [FaceId]) {
+fn Search.match_group(edit self, model: Surface, group: [Keyed]) {
   // A face with two corners in one place would match in too many ways to be a useful seed.
-  @waiting.clear()
-  for face in group {
-    if @remaining.has(face) and not model.has_repeated_corner(face) { @waiting.push(face) }
-  }
+  var members = group.filter(keyed => {
+    @remaining.has(face_in(keyed)) and not model.has_repeated_corner(face_in(keyed))
+  })
+
+  face_order.sort(model.mesh, edit members)
+  @waiting = members.map(keyed => face_in(keyed))
 
   var favorite = @waiting.first() else return
   var removed = 0
@@ -140,12 +143,9 @@ fn Search.try_pair(edit self, model: Surface, partner: FaceId, face: FaceId) {
 // where a move would do. In that case the move takes its first face to the copy's first face.
 fn Search.try_plain_move(edit self, model: Surface) {
   if oddness(@best.placement) == 0 { return }
-  var (source, target) = (@best.pairs[0].source, @best.pairs[0].target)
-  for pair in @best.pairs {
-    (source, target) = (min(source, pair.source), min(target, pair.target))
-  }
-
-  @try_pair(model, face_of(source), face_of(target))
+  source = model.earliest(@best.pairs.size, i => face_of(@best.pairs[i].source))
+  target = model.earliest(@best.pairs.size, i => face_of(@best.pairs[i].target))
+  @try_pair(model, source, target)
 }
 
 // Of two matches of one size, the one with the cleaner cut leaves more that can still be matched.

@@ -1,13 +1,13 @@
-// A mesh that's been put in a standard order, with each face linked to those that share its edges.
+// A mesh with each face linked to those that share its edges.
 part linking
 
 import masks
 import parallel
 import ./bins { Bins }
+import ./face_order { Keyed, Rank }
 import ./geometry { Point, Triangle }
 import ./mesh { Face, FaceId, Mesh, PointId }
-import ./point_list { Points }
-import ./point_order
+import ./welding
 
 // One side of one face, which runs from a corner to the next: four times the face, plus the corner.
 pub type EdgeId = u32
@@ -24,22 +24,43 @@ pub inline fn previous_edge(edge: EdgeId) -> EdgeId {
   if edge % 4 == 0 { edge + 2 } else { edge - 1 }
 }
 
-// The points are distinct and sorted by position, and the faces are sorted by their points. So the
-// order of the input makes no difference, and a patch that's only been moved has its faces in the
-// same order as the original.
-pub type Surface {
-  pub readonly points: Points,
-  faces: List<LinkedFace>,
-  pub readonly origins: List<FaceId>,  // Each face's position in the mesh that it came from.
+// The mesh has the faces that it was given, in their order, and has each point once.
+pub type Surface { pub readonly mesh: Mesh, links: List<Links>, keys: face_order.Keys }
+
+// All the edges between the same two points form a ring, whichever way they run. For each of a
+// face's edges, this has the next in its ring.
+type Links = [EdgeId; 3]
+
+pub fn Surface.new(take model: Mesh) -> Surface {
+  var welded = model
+  welding.weld(edit welded)
+  links = link_rings(welded)
+  keys = face_order.Keys.new(welded.points)
+  Surface { mesh: welded, links, keys }
 }
 
-// All the edges between the same two points form a ring, whichever way they run.
-type LinkedFace { corners: Face, next_in_ring: [EdgeId; 3] }
+pub fn Surface.face_count(self) -> Size { @mesh.faces.size }
 
-pub fn Surface.face_count(self) -> Size { @faces.size }
+pub inline fn Surface.point(self, id: PointId) -> Point { @mesh.points.at(id) }
+
+pub inline fn Surface.keyed(self, face: FaceId) -> Keyed { @keys.keyed(@mesh, face) }
+
+// Returns the first in the standard order of `face_at(0)` to `face_at(count - 1)`.
+pub inline fn Surface.earliest(self, count: Size, face_at: pure fn(Size) -> FaceId) -> FaceId {
+  require count > 0
+
+  var first = @keyed(face_at(0))
+  for i in 1..count { first = face_order.earlier(@mesh, first, @keyed(face_at(i))) }
+  face_order.face_in(first)
+}
+
+// The edge that a face begins with, in the standard order.
+pub fn Surface.first_edge(self, face: FaceId) -> EdgeId {
+  edge_of(face, face_order.first_corner(@mesh, face))
+}
 
 pub inline fn Surface.start(self, edge: EdgeId) -> PointId {
-  @faces[face_of(edge)].corners[corner_of(edge)]
+  @mesh.faces[face_of(edge)][corner_of(edge)]
 }
 
 pub inline fn Surface.end(self, edge: EdgeId) -> PointId { @start(next_edge(edge)) }
@@ -47,11 +68,11 @@ pub inline fn Surface.apex(self, edge: EdgeId) -> PointId { @start(previous_edge
 
 // Returns the corners of an edge's face, beginning with that edge's.
 pub inline fn Surface.triangle(self, edge: EdgeId) -> Triangle {
-  [@points.at(@start(edge)), @points.at(@end(edge)), @points.at(@apex(edge))]
+  [@point(@start(edge)), @point(@end(edge)), @point(@apex(edge))]
 }
 
 pub fn Surface.has_repeated_corner(self, face: FaceId) -> Bool {
-  [a, b, c] = @faces[face].corners
+  [a, b, c] = @mesh.faces[face]
   a == b or b == c or c == a
 }
 
@@ -59,16 +80,16 @@ pub fn Surface.has_repeated_corner(self, face: FaceId) -> Bool {
 // linear even if a million faces share an edge, and can only cost some compression.
 const max_neighbors = 7
 
-pub type Neighbors { faces: [LinkedFace], first: EdgeId, current: EdgeId, count: Int = 0 }
+pub type Neighbors { links: [Links], first: EdgeId, current: EdgeId, count: Int = 0 }
 
 // Returns the other edges that join the same two points.
 pub inline fn Surface.neighbors(self, edge: EdgeId) -> Neighbors {
-  Neighbors { faces: @faces, first: edge, current: edge }
+  Neighbors { links: @links, first: edge, current: edge }
 }
 
 pub Neighbors is Iterator {
   inline fn next(edit self) -> EdgeId? {
-    following = @faces[face_of(@current)].next_in_ring[corner_of(@current)]
+    following = @links[face_of(@current)][corner_of(@current)]
     if following == @first or @count == max_neighbors { return none }
     @current = following
     @count += 1

@@ -1,23 +1,30 @@
+import ./point_list { Points }
 import ./samples { Near }
 
 fn Surface.triangles(self) -> List<Triangle> {
   List.filled_by(@face_count(), id => @triangle(edge_of(FaceId(id), 0)))
 }
 
-test "each face is the one that it says it came from" (corners: List<[Near; 3]>) {
+test "each face is the one that it was" (corners: List<[Near; 3]>) {
   triangles = samples.crowded(corners)
-  surface = Surface.new(samples.mesh_of(triangles))
-  expect surface.origins.sorted() == List.filled_by(triangles.size, id => FaceId(id))
-  for id, triangle in surface.triangles() {
-    expect samples.standard([triangle]) == samples.standard([triangles[surface.origins[id]]])
-  }
+  expect Surface.new(samples.mesh_of(triangles)).triangles() == triangles
+}
+
+// Each face in the standard order, followed by its first edge's neighbors.
+fn Surface.spelled(self) -> List<Triangle> {
+  var faces = List.filled_by(@face_count(), face => @keyed(FaceId(face)))
+  face_order.sort(@mesh, edit faces)
+  faces.flat_map(keyed => {
+    edge = @first_edge(face_order.face_in(keyed))
+    [@triangle(edge)] + @neighbors(edge).map(other => @triangle(other))
+  })
 }
 
 test "the order of the input makes no difference" (corners: List<[Near; 3]>) {
   triangles = samples.crowded(corners)
   reordered = triangles.reversed().map(triangle => samples.rotated(triangle))
-  expect Surface.new(samples.mesh_of(triangles)).triangles()
-    == Surface.new(samples.mesh_of(reordered)).triangles()
+  expect Surface.new(samples.mesh_of(triangles)).spelled()
+    == Surface.new(samples.mesh_of(reordered)).spelled()
 }
 
 test "neighbors are those found by comparing every pair of edges" (corners: List<[Near; 3]>) {
@@ -36,6 +43,6 @@ test "neighbors are those found by comparing every pair of edges" (corners: List
 test "faces meet at a position that the file lists twice" {
   points = Points.of([[0, 0, 0], [1, 0, 0], [0, 1, 0], [0, 1, 0], [1, 0, 0], [1, 1, 0]])
   surface = Surface.new(Mesh { points, faces: [[0, 1, 2], [3, 4, 5]] })
-  expect surface.points.count() == 4
+  expect surface.mesh.points.count() == 4
   expect surface.neighbors(edge_of(0, 1)).list() == [edge_of(1, 0)]
 }

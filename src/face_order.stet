@@ -1,0 +1,109 @@
+// The standard order of a model's faces, which doesn't depend on their order in the file.
+//
+// A face begins at its lowest corner, by x, then y, then z, and faces go in order of their corners.
+// The faces stay where the file had them, since neighbors there tend to be close in memory. Only
+// the few whose order matters are ever compared.
+import hint
+import parallel
+import sorted/numbers
+import ./geometry { Point, Triangle, is_before }
+import ./mesh { FaceId, Mesh }
+import ./point_list { Points }
+
+pub fn first_corner(model: Mesh, face: FaceId) -> Int {
+  [a, b, c] = model.triangle(face)
+  if is_lower([b, c, a], [a, b, c]) {
+    if is_lower([c, a, b], [b, c, a]) { 2 } else { 1 }
+  } else {
+    if is_lower([c, a, b], [a, b, c]) { 2 } else { 0 }
+  }
+}
+
+inline fn is_lower(a: Triangle, b: Triangle) -> Bool {
+  if a[0] != b[0] { return is_before(a[0], b[0]) }
+  if a[1] != b[1] { is_before(a[1], b[1]) } else { is_before(a[2], b[2]) }
+}
+
+// All that decides a face's place in the order.
+pub type Rank { corners: Triangle, pub readonly face: FaceId }
+
+pub fn Rank.of(model: Mesh, face: FaceId) -> Rank {
+  corners = model.triangle(face)
+  first = first_corner(model, face)
+  Rank { corners: [corners[first], corners[(first + 1) % 3], corners[(first + 2) % 3]], face }
+}
+
+pub fn Rank.is_before(self, other: Rank) -> Bool {
+  if @corners == other.corners { @face < other.face } else { is_lower(@corners, other.corners) }
+}
+
+// A face in the low half, and its key in the high half. A lower key means an earlier face.
+pub type Keyed = u64
+
+pub inline fn face_in(keyed: Keyed) -> FaceId { u32.wrap(keyed) }
+pub inline fn is_tied(a: Keyed, b: Keyed) -> Bool { (a ^ b) >> 32 == 0 }
+
+// A point's key is its place in the box around all of them, with the bits of x, y and z end to end
+// as far as 32 will hold them. A face has the key of its lowest corner.
+pub type Keys { of_points: List<u32> }
+
+pub fn Keys.new(points: Points) -> Keys {
+  (low, high) = points.bounds()
+  var kept = [Shift(0); 3], dropped = [Shift(0); 3], room = 32
+  for axis in 0..3 {
+    width = u64(high[axis] - low[axis]).bit_width()
+    kept[axis] = min(width, room)
+    dropped[axis] = width - kept[axis]
+    room -= kept[axis]
+  }
+
+  of_points = parallel.filled_by(points.count(), id => {
+    point = points.at(id)
+    var key = u64(0)
+    for axis in 0..3 {
+      key = (key << kept[axis]) | (u64(point[axis] - low[axis]) >> dropped[axis])
+    }
+
+    u32(key)
+  })
+
+  Keys { of_points }
+}
+
+type Shift = Int where 0 <= it < 64
+
+pub inline fn Keys.keyed(self, model: Mesh, face: FaceId) -> Keyed {
+  [a, b, c] = model.faces[face]
+  (u64(min(@of_points[a], min(@of_points[b], @of_points[c]))) << 32) | u64(face)
+}
+
+pub inline fn is_earlier(model: Mesh, a: Keyed, b: Keyed) -> Bool {
+  if is_tied(a, b) { is_earlier_face(model, face_in(a), face_in(b)) } else { a < b }
+}
+
+fn is_earlier_face(model: Mesh, a: FaceId, b: FaceId) -> Bool {
+  hint.no_inline()
+  Rank.of(model, a).is_before(Rank.of(model, b))
+}
+
+pub inline fn earlier(model: Mesh, a: Keyed, b: Keyed) -> Keyed {
+  if is_earlier(model, b, a) { b } else { a }
+}
+
+// Puts the faces in the standard order.
+pub fn sort(model: Mesh, edit faces: [Keyed]) {
+  numbers.sort_u64s(edit faces)
+  var start = 0
+  for end in 1..=faces.size {
+    if end < faces.size and is_tied(faces[end], faces[start]) { continue }
+    if end - start > 1 { sort_tied(model, edit faces[start..end]) }
+    start = end
+  }
+}
+
+// The same, for faces that have one key.
+pub fn sort_tied(model: Mesh, edit faces: [Keyed]) {
+  var ranks = faces.map(keyed => Rank.of(model, face_in(keyed)))
+  ranks.sort_with((a, b) => a.is_before(b))
+  for i, rank in ranks { faces[i] = (faces[i] >> 32 << 32) | u64(rank.face) }
+}
