@@ -3,6 +3,7 @@ import ./geometry { Placement }
 import ./mesh { FaceId }
 import ./repeats { Repeat, Run }
 import ./search { Copied }
+import ./surface { face_of }
 
 pub data Arrangement {
   repeats: List<Repeat>,
@@ -12,19 +13,20 @@ pub data Arrangement {
 // `stored` has the faces that aren't copies, in the order that they were written.
 pub fn arrange(take stored: List<FaceId>, take copies: List<Copied>) -> Arrangement {
   var faces = stored
-  var positions = List.filled(faces.size + copies.sum(copied => copied.faces.size), not_made)
+  var positions = List.filled(faces.size + copies.sum(copied => copied.pairs.size), not_made)
   for position, face in faces { positions[face] = FaceId(position) }
 
   var repeats = List<Repeat>()
   for group in grouped_by_patch(copies) {
     // Each copy's faces are made in the order of its patch's.
-    var patch = List.filled_by(group[0].faces.size, i => (positions[group[0].faces[i].0], i))
+    var patch =
+      List.filled_by(group[0].pairs.size, i => (positions[face_of(group[0].pairs[i].source)], i))
     patch.sort_by_int(((position, _)) => Int(position))
     if patch.last()?.0 == not_made { panic("a patch is used before it's made") }
 
     for copied in group {
       for (_, i) in patch {
-        target = copied.faces[i].1
+        target = face_of(copied.pairs[i].target)
         positions[target] = FaceId(faces.size)
         faces.push(target)
       }
@@ -50,8 +52,8 @@ fn grouped_by_patch(take copies: List<Copied>) -> List<List<Copied>> {
   var groups = List<List<Copied>>(), group_of = Map<List<FaceId>, Size>()
   while copies.pop() is some(last) {
     var copied = last
-    copied.faces.sort_by_int(((source, _)) => Int(source))
-    index = group_of.get_or_insert(copied.faces.map(((source, _)) => source), groups.size)
+    copied.pairs.sort_by_int(pair => Int(pair.source))
+    index = group_of.get_or_insert(copied.pairs.map(pair => face_of(pair.source)), groups.size)
     if index == groups.size { groups.push([]) }
     groups[index].push(copied)
   }

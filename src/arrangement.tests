@@ -1,10 +1,20 @@
+import ./growth { Pair }
 import ./samples { place }
+
+fn copy_of(placement: Placement, faces: [(FaceId, FaceId)]) -> Copied {
+  pairs = faces.map(((from, to)) => Pair {
+    source: surface.edge_of(from, 0),
+    target: surface.edge_of(to, 0),
+  })
+
+  Copied { placement, pairs }
+}
 
 test "copies of one patch share a repeat, which comes before any patch that has them" {
   found: List<Copied> = [
-    Copied { placement: place(9), faces: [(4, 6), (0, 7)] },
-    Copied { placement: place(2), faces: [(0, 3), (1, 2)] },
-    Copied { placement: place(1), faces: [(1, 4), (0, 5)] },
+    copy_of(place(9), [(4, 6), (0, 7)]),
+    copy_of(place(2), [(0, 3), (1, 2)]),
+    copy_of(place(1), [(1, 4), (0, 5)]),
   ]
 
   expect arrange([1, 0], found) == Arrangement {

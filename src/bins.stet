@@ -19,7 +19,7 @@ pub inline fn map_batches<U>(count: Size, work: pure fn(Size, Size) -> U) -> Lis
   parallel.filled_by(count.ceil_div(size), k => work(k * size, min(count, (k + 1) * size)))
 }
 
-pub type Bins<T> { items: List<T>, starts: List<u32> }
+pub type Bins<T> { pub readonly items: List<T>, starts: List<u32> }
 
 // The items of each bin stay in their order.
 pub inline fn sort<T: Plain>(items: [T], bin_count: Size, bin_of: fn(T) -> Int) -> Bins<T> {
@@ -59,4 +59,17 @@ pub fn bounds(count: Size, size_of: fn(Size) -> Int) -> List<Int> {
   var starts: List<Int> = [0]
   for k in 0..count { starts.push(starts[k] + size_of(k)) }
   starts
+}
+
+// Fills `items` with all that the senders have, one bin after another.
+pub fn collect_all<T: Plain>(senders: [Bins<T>], bin_count: Size, edit items: [T]) {
+  starts = bounds(bin_count, bin => senders.sum(sender => sender.get(bin).size))
+  parallel.parts(edit items, starts, (bin, edit part) => {
+    var at = 0
+    for sender in senders {
+      sent = sender.get(bin)
+      part[at..at + sent.size].copy_from(sent)
+      at += sent.size
+    }
+  })
 }

@@ -68,15 +68,26 @@ pub inline fn turn(symmetry: Symmetry, v: Vector) -> Vector {
 
 // Visits each symmetry that takes both of the `from` vectors to the `to` vectors.
 pub inline fn for_each_symmetry_between(from: [Vector; 2], to: [Vector; 2], visit: fn(Symmetry)) {
-  for first in 0..symmetry_count by 8 {
-    // Most axis orders can be ruled out before any signs are tried.
-    reordered = turn(first, from[0])
-    if [0, 1, 2].any(axis => reordered[axis].abs() != to[0][axis].abs()) { continue }
-    for symmetry in first..first + 8 {
-      if turn(symmetry, from[0]) == to[0] and turn(symmetry, from[1]) == to[1] { visit(symmetry) }
+  for order in 0..6 {
+    // Bit n stays set if negating the axes that n has a bit for would do.
+    var signs = u8(0xff)
+    for axis in 0..3 {
+      source = axis_orders[order][axis]
+      (first, second) = (from[0][source], from[1][source])
+      is_same = (first == to[0][axis]) & (second == to[1][axis])
+      is_opposite = (-first == to[0][axis]) & (-second == to[1][axis])
+      signs &= (u8(is_same) * ~negating[axis]) | (u8(is_opposite) * negating[axis])
+    }
+
+    while signs != 0 {
+      visit(8 * order + signs.trailing_zeros())
+      signs &= signs - 1
     }
   }
 }
+
+// For each axis, the numbers from 0 to 7 that have its bit, as a mask.
+const negating: [u8; 3] = [0b1010_1010, 0b1100_1100, 0b1111_0000]
 
 // Where a copy goes: its patch is turned or mirrored about the origin, and then moved.
 pub data Placement { symmetry: Symmetry, offset: Offset, is_inside_out: Bool = false }

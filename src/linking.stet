@@ -7,8 +7,9 @@ part of surface
 
 import hint
 
-type Side { lower: PointId, higher: PointId, edge: EdgeId }
-type Reply { edge: EdgeId, next: EdgeId }
+// `key` is twice the higher point, plus 1 if the edge runs toward it.
+type Side { lower: PointId, key: u32, edge: EdgeId }
+type Reply { edge: EdgeId, next: EdgeId, is_unusual: Bool = false }
 
 // `ranges` has the first point of each range of points, in order, and the part that it belongs to.
 type Parts { shift: Int, ranges: List<(PointId, Size)> } where 0 <= shift < 32
@@ -58,7 +59,7 @@ inline fn Part.sides(self, index: Size) -> [Side; 3] {
 }
 
 inline fn side(from: PointId, to: PointId, edge: EdgeId) -> Side {
-  Side { lower: min(from, to), higher: max(from, to), edge }
+  Side { lower: min(from, to), key: (max(from, to) <<% 1) | u32(from < to), edge }
 }
 
 inline fn Part.for_each_side(self, visit: fn(Side)) {
@@ -70,7 +71,8 @@ inline fn Part.for_each_side(self, visit: fn(Side)) {
   }
 }
 
-fn link_rings(model: Mesh) -> List<Links> {
+// Returns a surface's `twins` and `unusual_links`.
+fn link_rings(model: Mesh) -> (List<Links>, List<Links>) {
   parts = Parts.new(model)
   guests = parallel.filled_by(parts.count(), part => guests_from(parts.get(model, part), parts))
 
@@ -84,12 +86,25 @@ fn link_rings(model: Mesh) -> List<Links> {
   parallel.parts(edit links, starts, (part, edit own) => {
     for host in replies {
       for reply in host.get(part) {
-        own[Int(face_of(reply.edge)) - starts[part]][corner_of(reply.edge)] = reply.next
+        own[Int(face_of(reply.edge)) - starts[part]][corner_of(reply.edge)] = if reply.is_unusual {
+          unusual
+        } else {
+          reply.next
+        }
       }
     }
   })
 
-  links
+  var unusual_links = List<Links>()
+  for host in replies {
+    for reply in host.items {
+      if not reply.is_unusual { continue }
+      if unusual_links.is_empty() { unusual_links = List.filled(links.size, [EdgeId(0); 3]) }
+      unusual_links[face_of(reply.edge)][corner_of(reply.edge)] = reply.next
+    }
+  }
+
+  (links, unusual_links)
 }
 
 fn guests_from(part: Part, parts: Parts) -> Bins<Side> {
@@ -100,15 +115,15 @@ fn guests_from(part: Part, parts: Parts) -> Bins<Side> {
 
 // Links the edges whose lower point is in this part, either in `own` or by a reply.
 simd fn link_part(edit own: [Links], model: Mesh, part: Part, guests: [Side]) -> List<Reply> {
-  rows = Rows.new(part, guests)
-  var replies = List<Reply>(), crowded = List<Side>()
+  rows = Rows.new(model, part, guests)
+  var replies = List<Reply>(), crowded = List<EdgeId>()
   for index in 0..part.faces.size {
     sides = part.sides(index)
     for corner in 0..3 {
       if not part.has(sides[corner]) { continue }
       match rows.twin(part, sides[corner]) {
         some(twin) => own[index][corner] = twin
-        none => crowded.push(sides[corner])
+        none => crowded.push(sides[corner].edge)
       }
     }
   }
@@ -117,7 +132,7 @@ simd fn link_part(edit own: [Links], model: Mesh, part: Part, guests: [Side]) ->
   for guest in guests {
     match rows.twin(part, guest) {
       some(twin) => replies.push(Reply { edge: guest.edge, next: twin })
-      none => crowded.push(guest)
+      none => crowded.push(guest.edge)
     }
   }
 
@@ -125,27 +140,29 @@ simd fn link_part(edit own: [Links], model: Mesh, part: Part, guests: [Side]) ->
   replies
 }
 
-// For each point of a part, a row with the edges that it's the lower point of, and their higher
-// points.
-type Rows { starts: List<u32>, highers: List<PointId>, edges: List<EdgeId> }
+// For each point of a part, a row with the edges that it's the lower point of, and their keys.
+type Rows { starts: List<u32>, keys: List<PointId>, edges: List<EdgeId>, longest: RowSize }
+
+type RowSize = Int where 0 <= it <= lanes
 
 const lanes = 16
 
-fn Rows.new(part: Part, guests: [Side]) -> Rows {
+fn Rows.new(model: Mesh, part: Part, guests: [Side]) -> Rows {
   var starts = List.filled(Int(part.point_count) + 2, u32(0))
   for_each_hosted(part, guests, one => { starts[Int(part.index(one.lower)) + 2] += 1 })
   bins.accumulate(edit starts)
 
   // The spare items let any row be read as a whole vector.
   size = Int(starts[starts.size - 1]) + lanes
-  var highers = List.filled(size, PointId(0)), edges = List.filled(size, EdgeId(0))
+  var keys = List.filled(size, PointId(0)), edges = List.filled(size, EdgeId(0))
   for_each_hosted(part, guests, one => {
     edit next = starts[Int(part.index(one.lower)) + 1]
-    (highers[next], edges[next]) = (one.higher, one.edge)
+    (keys[next], edges[next]) = (one.key, one.edge)
     next += 1
   })
 
-  Rows { starts, highers, edges }
+  // The keys can only tell 2^31 points apart.
+  Rows { starts, keys, edges, longest: if model.points.count() <= 1 << 31 { lanes } else { 0 } }
 }
 
 inline fn for_each_hosted(part: Part, guests: [Side], visit: fn(Side)) {
@@ -154,36 +171,42 @@ inline fn for_each_hosted(part: Part, guests: [Side], visit: fn(Side)) {
 }
 
 // Returns the other edge between the same two points, or this one if it's alone. Returns none if
-// there are several, or if the row is too long for a vector.
+// the ring is unusual, or if the row is too long for a vector.
 inline fn Rows.twin(self, part: Part, of: Side) -> EdgeId? {
   point = Int(part.index(of.lower))
   start = Int(@starts[point])
   size = Int(@starts[point + 1]) - start
-  if not 0 <= size <= lanes { return none }
+  if not 0 <= size <= @longest { return none }
 
-  (highers, edges) = (@highers[start..start + lanes], @edges[start..start + lanes])
-  ring = u64(masks.bitmask_x16(k => highers[k] == of.higher)) & ((u64(1) << size) - 1)
+  (keys, edges) = (@keys[start..start + lanes], @edges[start..start + lanes])
+  ring = u64(masks.bitmask_x16(k => (keys[k] | 1) == (of.key | 1))) & ((u64(1) << size) - 1)
   second = masks.clear_first_set_bit(ring)
   if second == 0 { return of.edge }
   if masks.clear_first_set_bit(second) != 0 { return none }
-  edges[ring.trailing_zeros()] ^ edges[second.trailing_zeros()] ^ of.edge
+  (i, j) = (ring.trailing_zeros(), second.trailing_zeros())
+  if keys[i] == keys[j] { none } else { edges[i] ^ edges[j] ^ of.edge }
 }
 
 // Links whole rings of any size, each in the standard order of its faces and their corners.
-fn link_crowded(model: Mesh, take crowded: List<Side>, edit replies: List<Reply>) {
+fn link_crowded(model: Mesh, crowded: [EdgeId], edit replies: List<Reply>) {
   hint.no_inline()
-  for ring in crowded
-      .sorted_by(one => (one.lower, one.higher))
-      .chunks_by(one => (one.lower, one.higher)) {
-    var ranked = ring.map(one => {
-      face = face_of(one.edge)
-      turn = (corner_of(one.edge) + 3 - face_order.first_corner(model, face)) % 3
-      (Rank.of(model, face), turn, one.edge)
+  var sides = crowded.map(edge => {
+    face = model.faces[face_of(edge)]
+    (from, to) = (face[corner_of(edge)], face[next_corner(edge)])
+    ((min(from, to), max(from, to)), from, edge)
+  })
+
+  sides.sort_by(((ends, _, _)) => ends)
+  for ring in sides.chunks_by(((ends, _, _)) => ends) {
+    var ranked = ring.map(((_, _, edge)) => {
+      turn = (corner_of(edge) + 3 - face_order.first_corner(model, face_of(edge))) % 3
+      (Rank.of(model, face_of(edge)), turn, edge)
     })
 
     ranked.sort_with((a, b) => if a.0.face == b.0.face { a.1 < b.1 } else { a.0.is_before(b.0) })
+    is_unusual = ring.size > 2 or ring.size == 2 and ring[0].1 == ring[1].1
     for i, (_, _, edge) in ranked {
-      replies.push(Reply { edge, next: ranked[(i + 1) % ranked.size].2 })
+      replies.push(Reply { edge, next: ranked[(i + 1) % ranked.size].2, is_unusual })
     }
   }
 }

@@ -2,7 +2,7 @@
 import parallel
 import splitmix
 import ./bins
-import ./geometry { Point }
+import ./geometry { Axis, Offset, Placement, Point, Vector }
 
 pub type NarrowPoint = [i32; 3]
 
@@ -78,4 +78,37 @@ pub inline fn widened(point: NarrowPoint) -> Point { [Int(point[0]), Int(point[1
 // Keeps the low 32 bits of each coordinate, so compare the result with the point before using it.
 inline fn narrowed(point: Point) -> NarrowPoint {
   [i32.wrap(point[0]), i32.wrap(point[1]), i32.wrap(point[2])]
+}
+
+// A placement, in a form that's quick to apply to many points.
+pub type Mover { axes: [Axis; 3], signs: [Sign; 3], offset: Offset, pub readonly is_reversed: Bool }
+
+type Sign = Int where -1 <= it <= 1
+
+pub inline fn Mover.new(placement: Placement) -> Mover {
+  var mover = Mover {
+    axes: [0; 3],
+    signs: [1; 3],
+    offset: placement.offset,
+    is_reversed: placement.reverses_corners(),
+  }
+
+  for axis in 0..3 {
+    mover.axes[axis] = geometry.source_axis(placement.symmetry, axis)
+    if geometry.is_negated(placement.symmetry, axis) { mover.signs[axis] = -1 }
+  }
+
+  mover
+}
+
+// Whether the placement takes one of the points to the other.
+pub inline fn Mover.takes(self, points: [NarrowPoint], from: Size, to: Size) -> Bool {
+  require from < points.size, to < points.size
+
+  var miss = 0
+  for axis in 0..3 {
+    miss |= (@offset[axis] + @signs[axis] * Int(points[from][@axes[axis]])) ^ Int(points[to][axis])
+  }
+
+  miss == 0
 }

@@ -13,3 +13,13 @@ test "a point that's just too wide is kept whole" {
   point: Point = [0, each(1 << 31, -(1 << 31) - 1), 0]
   expect Points.of([point, [1, 2, 3]]).all() == [point, [1, 2, 3]]
 }
+
+test "a mover takes a point just where its placement does" (
+  points: [NarrowPoint; 2],
+  symmetry: geometry.Symmetry,
+) {
+  placement = geometry.placement_between(widened(points[0]), widened(points[1]), symmetry, false)
+  expect Mover.new(placement).takes(points, 0, 1)
+  expect Mover.new(placement).takes(points, 1, 1)
+    == (placement.apply(widened(points[1])) == widened(points[1]))
+}

@@ -6,7 +6,7 @@ import ./samples
 fn pays(triangles: [Triangle], cut_edges: Int) -> Bool {
   edges = List.filled_by(triangles.size, face => edge_of(FaceId(face), 0))
   found = Match { pairs: edges.map(edge => Pair { source: edge, target: edge }), cut_edges }
-  Estimates.new(Surface.new(samples.mesh_of(triangles))).saves_room(found)
+  saves_room(Surface.new(samples.mesh_of(triangles)), found)
 }
 
 test "a small detailed patch pays for its copy, unless its cut is long" {

@@ -3,13 +3,14 @@
 // Each copy's faces are removed as it's found, and its patch stays, to be matched again. So a
 // bottle with two mirror planes is cut to a half, then to a quarter, and then loses the facets that
 // repeat within that quarter. Unpacking puts the copies back in the opposite order.
+import parallel
 import ./face_order { Keyed, face_in }
 import ./fingerprints
 import ./geometry { Placement }
-import ./growth { Match, Remaining, Seed }
+import ./growth { Pair }
 import ./mesh { FaceId }
-import ./savings { Estimates }
 import ./surface { Surface, face_of }
+import ./trials { Trier, Turn }
 
 // A match with this many faces is kept even if it seems to save no room. The upper limit bounds the
 // work that's spent on a match that's then turned down.
@@ -17,10 +18,8 @@ pub type ForcedSize = Int where 1 <= it <= max_forced_size
 
 pub const max_forced_size = 256
 
-pub data Copied {
-  placement: Placement,
-  faces: List<(FaceId, FaceId)>,  // Each face of the patch, and the face that it's copied to.
-}
+// Each pair has a face of the patch, and the face that it's copied to.
+pub data Copied { placement: Placement, pairs: List<Pair> }
 
 pub data Findings {
   copies: List<Copied>,  // In the order that they were found.
@@ -37,34 +36,35 @@ pub fn find_copies(model: Surface, forced_size: ForcedSize) -> Findings {
 
   var search = Search {
     forced_size,
-    estimates: Estimates.new(model),
-    remaining: Remaining.new(model),
+    triers: List.filled(trier_count, Trier.new(model)),
     is_turned_down: List.filled(model.face_count(), false),
     last_used: List.filled(model.face_count(), 0),
   }
 
   for prints in [wide[..], narrow[..], single[..]] {
-    groups = fingerprints.group(model, prints, face => search.remaining.has(face))
+    groups = fingerprints.group(model, prints, face => search.has(face))
     for index in 0..groups.count() { search.match_group(model, groups.get(index)) }
   }
 
-  Findings { is_stored: search.remaining.flags(), work: search.work, copies: take search.copies }
+  is_stored = parallel.filled_by(model.face_count(), face => search.has(FaceId(face)))
+  Findings { is_stored, work: search.triers.sum(trier => trier.work), copies: take search.copies }
 }
+
+const trier_count = 4
 
 type Search {
   forced_size: ForcedSize,
-  estimates: Estimates,
-  remaining: Remaining,
+  triers: List<Trier>,  // The first does whatever isn't shared among the cores.
   is_turned_down: List<Bool>,  // The face was in a match that wasn't kept, and gets no more turns.
   last_used: List<u32>,  // For each face, the latest copy that was made of it, counting from 1.
   copies: List<Copied> = [],
-  work: Int = 0,
-  // The rest is scratch space.
-  waiting: List<FaceId> = [],
-  seeds: List<Seed> = [],
-  best: Match = Match {},
-  trial: Match = Match {},
+  waiting: List<FaceId> = [],  // This is scratch space.
 }
+
+inline fn Search.has(self, face: FaceId) -> Bool { @triers[0].remaining.has(face) }
+
+// Matches of this size are worth growing side by side.
+fn large_size(model: Surface) -> Size { max(model.face_count() / 1024, max_forced_size) }
 
 // Gives each face of the group one turn, against three others at most. The work stays linear, since
 // a turn either removes as many faces as its largest trial had, or has only trials below the
@@ -72,7 +72,7 @@ type Search {
 fn Search.match_group(edit self, model: Surface, group: [Keyed]) {
   // A face with two corners in one place would match in too many ways to be a useful seed.
   var members = group.filter(keyed => {
-    @remaining.has(face_in(keyed)) and not model.has_repeated_corner(face_in(keyed))
+    @has(face_in(keyed)) and not model.has_repeated_corner(face_in(keyed))
   })
 
   face_order.sort(model.mesh, edit members)
@@ -87,26 +87,20 @@ fn Search.match_group(edit self, model: Surface, group: [Keyed]) {
 
     // The source of the last match keeps scattered copies together in one repeat. The face that's
     // halfway back folds a regular pattern in two. The nearest is likeliest to be in a like place.
-    @best.pairs.clear()
-    partners = [favorite, @waiting[@waiting.size / 2], previous]
-    for i, partner in partners {
-      if partner == face or partners[..i].has(partner) or not @remaining.has(partner) { continue }
-      @try_pair(model, partner, face)
-      if @has_whole_match() { break }
-    }
-
-    if not @is_worth_keeping() {
-      for pair in @best.pairs { @is_turned_down[face_of(pair.target)] = true }
+    turn = Turn { face, partners: [favorite, @waiting[@waiting.size / 2], previous] }
+    @triers[0].take_turn(model, @last_used, turn, large_size(model))
+    trials.finish_large(edit @triers, model)
+    if not @triers[0].is_worth_keeping(model, @forced_size) {
+      for pair in @triers[0].best.pairs { @is_turned_down[face_of(pair.target)] = true }
       continue
     }
 
     @try_plain_move(model)
-    favorite = face_of(@best.pairs[0].source)
-    @keep_best()
-
-    removed += @best.pairs.size
+    favorite = face_of(@triers[0].best.pairs[0].source)
+    removed += @triers[0].best.pairs.size
+    @keep_best(model)
     if 4 * removed >= @waiting.size {
-      @waiting.retain(other => @remaining.has(other))
+      @waiting.retain(other => @triers[0].remaining.has(other))
       removed = 0
     }
   }
@@ -115,75 +109,31 @@ fn Search.match_group(edit self, model: Surface, group: [Keyed]) {
 fn Search.next_waiting(edit self) -> FaceId? {
   loop {
     face = try @waiting.pop()
-    if @remaining.has(face) { return face }
-  }
-}
-
-// The face that was copied from more recently is the source, so that a patch in use stays whole.
-fn Search.try_pair(edit self, model: Surface, partner: FaceId, face: FaceId) {
-  (source, target) = if @last_used[face] > @last_used[partner] {
-    (face, partner)
-  } else {
-    (partner, face)
-  }
-
-  @work += 1
-  @seeds.clear()
-  growth.add_seeds(model, source, target, edit @seeds)
-  @seeds.sort_by(seed => oddness(seed.placement))
-  for seed in @seeds {
-    @remaining.grow(model, seed, edit @trial)
-    @work += @trial.pairs.size
-    if is_better(@trial, @best) { swap(edit @trial, edit @best) }
-    if @has_whole_match() { return }
+    if @has(face) { return face }
   }
 }
 
 // A patch with symmetry of its own matches in several ways, and its seed may have picked a turn
 // where a move would do. In that case the move takes its first face to the copy's first face.
 fn Search.try_plain_move(edit self, model: Surface) {
-  if oddness(@best.placement) == 0 { return }
-  source = model.earliest(@best.pairs.size, i => face_of(@best.pairs[i].source))
-  target = model.earliest(@best.pairs.size, i => face_of(@best.pairs[i].target))
-  @try_pair(model, source, target)
+  best = @triers[0].best
+  if trials.oddness(best.placement) == 0 { return }
+  source = model.earliest(best.pairs.size, i => face_of(best.pairs[i].source))
+  target = model.earliest(best.pairs.size, i => face_of(best.pairs[i].target))
+  @triers[0].try_pair(model, @last_used, source, target, large_size(model))
+  trials.finish_large(edit @triers, model)
 }
 
-// Of two matches of one size, the one with the cleaner cut leaves more that can still be matched.
-fn is_better(found: Match, other: Match) -> Bool {
-  if found.pairs.size != other.pairs.size { return found.pairs.size > other.pairs.size }
-  if found.cut_edges != other.cut_edges { return found.cut_edges < other.cut_edges }
-
-  // Mirrored halves part along a plane, but turned ones may part anywhere.
-  kinds = (found.placement.kind(), other.placement.kind())
-  if found.cut_edges > 0 and kinds is (:mirrored, :turned) | (:turned, :mirrored) {
-    return kinds.0 == :mirrored
+fn Search.keep_best(edit self, model: Surface) {
+  var pairs = @triers[0].best.pairs.take()
+  pairs.shrink_to_fit()
+  number = u32(@copies.size + 1)
+  for pair in pairs { @last_used[face_of(pair.source)] = number }
+  if pairs.size >= large_size(model) {
+    @triers.parallel_each((_, edit trier) => trier.remaining.remove_targets(pairs))
+  } else {
+    for edit trier in @triers { trier.remaining.remove_targets(pairs) }
   }
 
-  oddness(found.placement) < oddness(other.placement)
-}
-
-// Of two ways to describe a copy, a designer would expect the one for which this is lower.
-fn oddness(placement: Placement) -> Int {
-  kind = match placement.kind() {
-    :moved => 0
-    :turned => 1
-    :mirrored => 2
-  }
-
-  if placement.is_inside_out { kind + 3 } else { kind }
-}
-
-// Whether the best copy is a whole piece of what remains, so that no other could be larger.
-fn Search.has_whole_match(self) -> Bool { @best.pairs.size > 1 and @best.cut_edges == 0 }
-
-// A piece that stands alone would cost three points just to begin, so it's always worth copying.
-fn Search.is_worth_keeping(self) -> Bool {
-  @best.pairs.size >= @forced_size or @has_whole_match() or @estimates.saves_room(@best)
-}
-
-fn Search.keep_best(edit self) {
-  faces = @best.pairs.map(pair => (face_of(pair.source), face_of(pair.target)))
-  for (source, _) in faces { @last_used[source] = u32(@copies.size + 1) }
-  @remaining.remove_targets(@best)
-  @copies.push(Copied { placement: @best.placement, faces })
+  @copies.push(Copied { placement: @triers[0].best.placement, pairs })
 }

@@ -6,7 +6,7 @@ fn findings_of(triangles: [Triangle], forced_size: ForcedSize = max_forced_size)
 }
 
 fn Findings.stored(self) -> Int { @is_stored.count(is_stored => is_stored) }
-fn Findings.sizes(self) -> List<Int> { @copies.map(copied => copied.faces.size) }
+fn Findings.sizes(self) -> List<Int> { @copies.map(copied => copied.pairs.size) }
 
 test "each ornament is stored once, however its copies are placed" (
   copies: List<(Bool, Symmetry, Bool)>,
@@ -61,7 +61,7 @@ test "a symmetric ornament that's only been moved is said to be moved" {
   stud = half + placed(half, place(0, symmetry: 2))
   studs =
     List.filled_by(10, n => placed(stud, Placement { symmetry: 0, offset: [0, 0, n * 10_000_000] }))
-  whole = findings_of(studs.flatten()).copies.filter(copied => copied.faces.size == stud.size)
+  whole = findings_of(studs.flatten()).copies.filter(copied => copied.pairs.size == stud.size)
   expect whole.size == 9 and whole.all(copied => copied.placement.kind() == :moved)
 }
 

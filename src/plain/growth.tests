@@ -1,5 +1,5 @@
 // Grows a pair of matching faces into a pair of matching patches.
-import ../geometry { Placement, minus, placement_between }
+import ../geometry { Placement, Symmetry, Vector, minus, placement_between, symmetry_count, turn }
 import ./mesh { FaceId }
 import ./surface { EdgeId, Surface, edge_of, face_of, next_edge, previous_edge }
 
@@ -20,7 +20,7 @@ pub fn add_seeds(model: Surface, source_face: FaceId, target_face: FaceId, edit 
       (first, second) = if is_reversed { (q, p) } else { (p, q) }
       from = [minus(b, a), minus(c, a)]
       to = [minus(second, first), minus(r, first)]
-      geometry.for_each_symmetry_between(from, to, symmetry => {
+      for_each_symmetry_between(from, to, symmetry => {
         is_inside_out = is_reversed != geometry.is_mirror(symmetry)
         placement = placement_between(a, first, symmetry, is_inside_out)
         seeds.push(Seed { pair: Pair { source, target }, placement })
@@ -123,4 +123,16 @@ fn Remaining.edges_to_others(self, model: Surface, face: FaceId) -> Int {
   }
 
   count
+}
+
+// Visits each symmetry that takes both of the `from` vectors to the `to` vectors.
+inline fn for_each_symmetry_between(from: [Vector; 2], to: [Vector; 2], visit: fn(Symmetry)) {
+  for first in 0..symmetry_count by 8 {
+    // Most axis orders can be ruled out before any signs are tried.
+    reordered = turn(first, from[0])
+    if [0, 1, 2].any(axis => reordered[axis].abs() != to[0][axis].abs()) { continue }
+    for symmetry in first..first + 8 {
+      if turn(symmetry, from[0]) == to[0] and turn(symmetry, from[1]) == to[1] { visit(symmetry) }
+    }
+  }
 }
