@@ -1,133 +1,254 @@
 // Hashes of the neighborhood around each face, which ignore position, mirroring and quarter turns.
 // They only suggest where to look. A match is always confirmed by comparing coordinates.
+import hint
 import parallel
 import splitmix
-import ./bins { Bins }
-import ./face_order { Keyed, earlier, is_earlier, is_tied }
 import ./geometry { Point, minus }
-import ./mesh { FaceId }
-import ./surface { Surface, edge_of, face_of }
+import ./mesh { Face, FaceId }
+import ./point_list { NarrowPoint }
+import ./surface { Links, Surface, apex_corner, edge_of, face_of }
 
 pub type Fingerprint = u32
 
 // Returns a fingerprint of each face by itself.
 pub fn of_faces(model: Surface) -> List<Fingerprint> {
-  parallel.filled_by(model.face_count(), face => {
-    [a, b, c] = model.triangle(edge_of(FaceId(face), 0))
-    finish(of_segment(a, b) +% of_segment(b, c) +% of_segment(c, a))
-  })
+  var prints = List.filled(model.face_count(), Fingerprint(0))
+  prints.parallel_chunks(chunk_size, (start, edit chunk) => fill_single(model, start, edit chunk))
+  prints
 }
 
-// Returns fingerprints that reach one face further than these do. The neighbors' hashes are added
-// up, so that their order doesn't count.
+// Returns fingerprints that reach one face further than these do.
 pub fn widened(model: Surface, narrower: [Fingerprint]) -> List<Fingerprint> {
-  parallel.filled_by(model.face_count(), face => {
-    var sum = u64(narrower[face])
-    for corner in 0..3 {
-      edge = edge_of(FaceId(face), corner)
-      apex = model.point(model.apex(edge))
-      for other in model.neighbors(edge) {
-        // The span between the two apexes shows how the faces fold.
-        span = of_segment(apex, model.point(model.apex(other)))
-        sum = sum +% splitmix.mix(span +% u64(narrower[face_of(other)]))
-      }
+  var prints = List.filled(model.face_count(), Fingerprint(0))
+  prints.parallel_chunks(chunk_size, (start, edit chunk) => {
+    var no_tags = List<Tags>()
+    fill_wider(model, narrower, start, edit chunk, edit no_tags)
+  })
+
+  prints
+}
+
+// Widens the fingerprints of single faces, and also returns each face's tags.
+pub fn widened_with_tags(model: Surface, single: [Fingerprint]) -> (List<Fingerprint>, List<Tags>) {
+  var prints = List.filled(single.size, Fingerprint(0)), tags = List.filled(single.size, Tags(0))
+  parallel.each_index(single.size.ceil_div(chunk_size), k => {
+    edit chunk = prints.chunk_up_to(k, chunk_size)
+    edit chunk_tags = tags.chunk_up_to(k, chunk_size)
+    fill_wider(model, single, k * chunk_size, edit chunk, edit chunk_tags)
+  })
+
+  (prints, tags)
+}
+
+const chunk_size = 1 << 14
+
+// For each of a face's edges, 10 bits of a hash of what's beyond it. Two faces can only match
+// together with a neighbor if they have a tag in common.
+pub type Tags = u32
+
+// These flags stand in for tags that can't be given.
+const any_tag: Tags = 1 << 30
+const repeated_corner: Tags = 1 << 31
+
+pub inline fn has_repeated_corner(tags: Tags) -> Bool { tags >= repeated_corner }
+
+pub inline fn may_share_tag(a: Tags, b: Tags) -> Bool {
+  lowest_bits: Tags = 1 + (1 << 10) + (1 << 20)
+  var zeros = Tags(0), turned = a & (any_tag - 1)
+  for _ in 0..3 {
+    difference = turned ^ b
+    zeros |= (difference -% lowest_bits) & ~difference
+    turned = ((turned >> 10) | (turned <<% 20)) & (any_tag - 1)
+  }
+
+  ((zeros & (lowest_bits << 9)) | ((a | b) >> 30)) != 0
+}
+
+inline fn tag_of(term: u64) -> Tags { u32(term >> 54) }
+
+// Faces are hashed in blocks. The segments for a block's first edges are gathered in one row, and
+// so on, and then vector code works along the rows.
+const block_size = 32
+
+type Segments {
+  x: [[Int; block_size]; 3] = [[0; block_size]; 3],
+  y: [[Int; block_size]; 3] = [[0; block_size]; 3],
+  z: [[Int; block_size]; 3] = [[0; block_size]; 3],
+}
+
+inline fn Segments.set(edit self, corner: Int, i: Int, from: NarrowPoint, to: NarrowPoint) {
+  @x[corner][i] = Int(to[0]) - Int(from[0])
+  @y[corner][i] = Int(to[1]) - Int(from[1])
+  @z[corner][i] = Int(to[2]) - Int(from[2])
+}
+
+// Returns the hashes of eight segments, as `of_segment` would.
+inline fn Segments.hashes(self, corner: Int, start: Int) -> [u64; 8] {
+  require 0 <= corner < 3, 0 <= start <= block_size - 8
+
+  var hashes = [u64(0); 8]
+  for k in 0..8 {
+    hashes[k] = of_vector(@x[corner][start + k], @y[corner][start + k], @z[corner][start + k])
+  }
+
+  hashes
+}
+
+simd fn fill_single(model: Surface, first: Size, edit prints: [Fingerprint]) {
+  points = model.mesh.points.narrow[..]
+  var segments = Segments {}, done = 0
+  while done + block_size <= prints.size and model.mesh.points.are_narrow() {
+    faces = model.mesh.faces[first + done..first + done + block_size]
+    for i in 0..block_size {
+      [a, b, c] = faces[i]
+      segments.set(0, i, points[a], points[b])
+      segments.set(1, i, points[b], points[c])
+      segments.set(2, i, points[c], points[a])
     }
 
-    finish(sum)
-  })
+    edit block = prints[done..done + block_size]
+    for start in 0..block_size by 8 {
+      (one, two, three) =
+        (segments.hashes(0, start), segments.hashes(1, start), segments.hashes(2, start))
+      for k in 0..8 { block[start + k] = finish(one[k] +% two[k] +% three[k]) }
+    }
+
+    done += block_size
+  }
+
+  for i in done..prints.size {
+    [a, b, c] = model.mesh.triangle(first + i)
+    prints[i] = finish(of_segment(a, b) +% of_segment(b, c) +% of_segment(c, a))
+  }
+}
+
+// Fills in `tags` too, unless it's empty.
+simd fn fill_wider(
+  model: Surface,
+  narrower: [Fingerprint],
+  first: Size,
+  edit prints: [Fingerprint],
+  edit tags: [Tags],
+) {
+  var segments = Segments {}, beyond = [[u64(0); block_size]; 3], done = 0
+  var block_tags = [Tags(0); block_size]
+  while done + block_size <= prints.size and model.mesh.points.are_narrow() {
+    var odd = gather(
+      model.mesh.faces,
+      model.twins,
+      model.mesh.points.narrow,
+      narrower,
+      first + done,
+      edit segments,
+      edit beyond,
+    )
+    own = narrower[first + done..first + done + block_size]
+    edit block = prints[done..done + block_size]
+    for start in 0..block_size by 8 {
+      var sums = [u64(0); 8], row_tags = [u64(0); 8]
+      for k in 0..8 { sums[k] = u64(own[start + k]) }
+      for corner in 0..3 {
+        spans = segments.hashes(corner, start)
+        for k in 0..8 {
+          term = splitmix.mix(spans[k] +% beyond[corner][start + k])
+          sums[k] = sums[k] +% term
+          row_tags[k] = (row_tags[k] <<% 10) | u64(tag_of(term))
+        }
+      }
+
+      for k in 0..8 { block[start + k] = finish(sums[k]) }
+      for k in 0..8 { block_tags[start + k] = u32.wrap(row_tags[k]) }
+    }
+
+    while odd != 0 {
+      i = odd.trailing_zeros()
+      (block[i], block_tags[i]) = wider(model, narrower, FaceId(first + done + i))
+      odd &= odd - 1
+    }
+
+    if not tags.is_empty() { tags[done..done + block_size].copy_from(block_tags) }
+    done += block_size
+  }
+
+  for i in done..prints.size {
+    (print, face_tags) = wider(model, narrower, FaceId(first + i))
+    prints[i] = print
+    if not tags.is_empty() { tags[i] = face_tags }
+  }
+}
+
+// Gathers the span from each apex to the one across its edge, and that face's fingerprint. Returns
+// a bit for each face that has an edge with no plain twin, and so has to be hashed by itself.
+simd fn gather(
+  faces: [Face],
+  twins: [Links],
+  points: [NarrowPoint],
+  narrower: [Fingerprint],
+  first: Size,
+  edit segments: Segments,
+  edit beyond: [[u64; block_size]; 3],
+) -> u32 {
+  require twins.size == faces.size, narrower.size == faces.size, first + block_size <= faces.size
+
+  hint.no_inline()
+
+  var odd = u32(0)
+  for i in 0..block_size {
+    for corner in 0..3 {
+      twin = twins[first + i][corner]
+      other = Int(face_of(twin))
+      if twin == surface.unusual or other == first + i {
+        odd |= u32(1) << i
+        continue
+      }
+
+      apex = faces[first + i][(corner + 2) % 3]
+      segments.set(corner, i, points[apex], points[faces[other][apex_corner(twin)]])
+      beyond[corner][i] = u64(narrower[other])
+    }
+  }
+
+  odd
+}
+
+// The neighbors' hashes are added up, so that their order doesn't count.
+fn wider(model: Surface, narrower: [Fingerprint], face: FaceId) -> (Fingerprint, Tags) {
+  hint.no_inline()
+  var sum = u64(narrower[face]), tags = Tags(0), flags = Tags(0)
+  for corner in 0..3 {
+    edge = edge_of(face, corner)
+    apex = model.point(model.apex(edge))
+    var term = u64(0)
+    for other in model.neighbors(edge) {
+      // The span between the two apexes shows how the faces fold.
+      span = of_segment(apex, model.point(model.apex(other)))
+      term = splitmix.mix(span +% u64(narrower[face_of(other)]))
+      sum = sum +% term
+    }
+
+    tags = (tags << 10) | tag_of(term)
+    if model.twin(edge) == surface.unusual { flags = any_tag }
+  }
+
+  if model.has_repeated_corner(face) { flags = repeated_corner }
+  (finish(sum), tags | flags)
 }
 
 // A symmetry only reorders and negates a segment's components, so this hashes their magnitudes in
 // a way that treats them all alike.
 inline fn of_segment(from: Point, to: Point) -> u64 {
   [dx, dy, dz] = minus(to, from)
+  of_vector(dx, dy, dz)
+}
+
+inline fn of_vector(dx: Int, dy: Int, dz: Int) -> u64 {
   (x, y, z) = (magnitude(dx), magnitude(dy), magnitude(dz))
   splitmix.mix(x *% y *% z +% (x +% y +% z).rotate_left(32))
 }
 
 // The constant keeps a component of zero from wiping out the product.
-inline fn magnitude(component: Int) -> u64 { u64(component.abs()) +% splitmix.increment }
+inline fn magnitude(component: Int) -> u64 {
+  u64.wrap(max(component, 0 -% component)) +% splitmix.increment
+}
 
 inline fn finish(sum: u64) -> Fingerprint { u32(splitmix.mix(sum) >> 32) }
-
-// Faces that have the same fingerprint. Sorting brings them together with no comparing of pairs.
-// The smallest groups come first, and then those with the earliest face.
-pub type Groups { members: List<List<Keyed>>, spans: List<Span> }
-
-data Span { first: Keyed, start: u32, size: u32, bin: u32 }
-
-pub fn Groups.count(self) -> Size { @spans.size }
-
-// The faces of a group are in no useful order.
-pub inline fn Groups.get(self, index: Size) -> [Keyed] {
-  span = @spans[index]
-  @members[span.bin][span.start..span.start + span.size]
-}
-
-data Printed { fingerprint: Fingerprint, key: u32, face: FaceId }
-
-inline fn Printed.keyed(self) -> Keyed { (u64(@key) << 32) | u64(@face) }
-
-// Groups the faces that are wanted. A face that's like no other is left out.
-pub fn group(
-  model: Surface,
-  fingerprints: [Fingerprint],
-  is_wanted: pure fn(FaceId) -> Bool,
-) -> Groups {
-  // Each bin is for the fingerprints that begin with the same bits.
-  bin_bits = u64(bins.part_count(fingerprints.size)).bit_width()
-  batches = bins.map_batches(fingerprints.size, (start, end) => {
-    var printed = List<Printed>()
-    printed.reserve_exact(end - start)
-    for id in start..end {
-      face = FaceId(id)
-      if not is_wanted(face) { continue }
-      printed.push(Printed {
-        fingerprint: fingerprints[id],
-        key: u32(model.keyed(face) >> 32),
-        face,
-      })
-    }
-
-    bins.sort(printed, 1 << bin_bits, item => Int(item.fingerprint) >> (32 - bin_bits))
-  })
-
-  var members = List<List<Keyed>>(), spans = List<Span>()
-  for (bin_members, bin_spans) in take parallel.filled_by(1 << bin_bits, bin => {
-    group_bin(model, batches, bin)
-  }) {
-    members.push(bin_members)
-    spans.extend(bin_spans)
-  }
-
-  parallel.sort_with(edit spans, (a, b) => {
-    if a.size != b.size { a.size < b.size } else { is_earlier(model.mesh, a.first, b.first) }
-  })
-
-  Groups { members, spans }
-}
-
-fn group_bin(model: Surface, batches: [Bins<Printed>], bin: Size) -> (List<Keyed>, List<Span>) {
-  var printed = bins.collect(batches, bin)
-  printed.sort_by_int(item => Int(item.fingerprint))
-
-  var members = List<Keyed>(), spans = List<Span>(), start = 0
-  for end in 1..=printed.size {
-    if end < printed.size and printed[end].fingerprint == printed[start].fingerprint { continue }
-    if end - start > 1 {
-      var first = printed[start].keyed()
-      offset = u32(members.size)
-      for item in printed[start..end] { members.push(item.keyed()) }
-      for keyed in members[Int(offset) + 1..] { first = min(first, keyed) }
-      for keyed in members[offset..] {
-        if keyed != first and is_tied(keyed, first) { first = earlier(model.mesh, first, keyed) }
-      }
-
-      spans.push(Span { first, start: offset, size: u32(end - start), bin: u32(bin) })
-    }
-
-    start = end
-  }
-
-  (members, spans)
-}

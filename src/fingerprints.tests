@@ -33,12 +33,25 @@ test "each widening sees one face further" {
   expect changed == [6, 12, 24]
 }
 
-test "groups come rarest first, without faces that are alone or weren't asked for" {
-  model = Surface.new(samples.mesh_of(List.filled_by(9, x => [[x, 0, 0], [x, 1, 0], [x, 0, 1]])))
-  groups = group(model, [5, 9, 5, 7, 9, 5, 7, 2, 2], face => face != 6)
-  found = List.filled_by(groups.count(), index => {
-    groups.get(index).map(keyed => face_order.face_in(keyed)).sorted()
-  })
-
-  expect found == [[1, 4], [7, 8], [0, 2, 5]]
+test "blocks get the fingerprints and tags that their faces would one at a time" (
+  corners: List<[samples.Near; 3]>,
+) {
+  model = Surface.new(samples.mesh_of(samples.ornament(1, 6) + samples.crowded(corners)))
+  single = of_faces(model)
+  (prints, tags) = widened_with_tags(model, single)
+  for face in 0..single.size {
+    expect (prints[face], tags[face]) == wider(model, single, FaceId(face))
+  }
 }
+
+test "tags are shared in any position" (a: [u8; 3], b: [u8; 3], scale: Bool) {
+  (first, second) = (a.map(n => tag_from(n, scale)), b.map(n => tag_from(n, scale)))
+  expect may_share_tag(joined(first), joined(second)) == first.any(tag => second.has(tag))
+  expect may_share_tag(joined(first), any_tag) and may_share_tag(any_tag, joined(second))
+}
+
+fn tag_from(n: u8, is_high: Bool) -> Tags {
+  Tags(n % 8) << (if is_high { 7 } else { 0 })
+}
+
+fn joined(tags: [Tags]) -> Tags { (tags[0] << 20) | (tags[1] << 10) | tags[2] }

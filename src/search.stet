@@ -5,8 +5,9 @@
 // repeat within that quarter. Unpacking puts the copies back in the opposite order.
 import parallel
 import ./face_order { Keyed, face_in }
-import ./fingerprints
+import ./fingerprints { Tags }
 import ./geometry { Placement }
+import ./grouping
 import ./growth { Pair }
 import ./mesh { FaceId }
 import ./surface { Surface, face_of }
@@ -31,18 +32,19 @@ pub data Findings {
 // large does. Narrower neighborhoods then find the patches that are too small to hold a wide one.
 pub fn find_copies(model: Surface, forced_size: ForcedSize) -> Findings {
   single = fingerprints.of_faces(model)
-  narrow = fingerprints.widened(model, single)
+  (narrow, tags) = fingerprints.widened_with_tags(model, single)
   wide = fingerprints.widened(model, narrow)
 
   var search = Search {
     forced_size,
+    tags,
     triers: List.filled(trier_count, Trier.new(model)),
     is_turned_down: List.filled(model.face_count(), false),
     last_used: List.filled(model.face_count(), 0),
   }
 
   for prints in [wide[..], narrow[..], single[..]] {
-    groups = fingerprints.group(model, prints, face => search.has(face))
+    groups = grouping.group(model, prints, face => search.has(face))
     for index in 0..groups.count() { search.match_group(model, groups.get(index)) }
   }
 
@@ -54,6 +56,7 @@ const trier_count = 4
 
 type Search {
   forced_size: ForcedSize,
+  tags: List<Tags>,
   triers: List<Trier>,  // The first does whatever isn't shared among the cores.
   is_turned_down: List<Bool>,  // The face was in a match that wasn't kept, and gets no more turns.
   last_used: List<u32>,  // For each face, the latest copy that was made of it, counting from 1.
@@ -72,7 +75,7 @@ fn large_size(model: Surface) -> Size { max(model.face_count() / 1024, max_force
 fn Search.match_group(edit self, model: Surface, group: [Keyed]) {
   // A face with two corners in one place would match in too many ways to be a useful seed.
   var members = group.filter(keyed => {
-    @has(face_in(keyed)) and not model.has_repeated_corner(face_in(keyed))
+    @has(face_in(keyed)) and not fingerprints.has_repeated_corner(@tags[face_in(keyed)])
   })
 
   face_order.sort(model.mesh, edit members)
