@@ -13,6 +13,12 @@ data Span { first: Keyed, start: u32, size: u32, bin: u32 }
 
 pub fn Groups.count(self) -> Size { @spans.size }
 
+pub inline fn Groups.size(self, index: Size) -> Size { @spans[index].size }
+
+pub inline fn Groups.prefetch(self, index: Int) {
+  if @spans.get(index) is some(span) { @members[span.bin].prefetch(span.start) }
+}
+
 // The faces of a group are in no useful order.
 pub inline fn Groups.get(self, index: Size) -> [Keyed] {
   span = @spans[index]

@@ -3,14 +3,19 @@
 // Each copy's faces are removed as it's found, and its patch stays, to be matched again. So a
 // bottle with two mirror planes is cut to a half, then to a quarter, and then loses the facets that
 // repeat within that quarter. Unpacking puts the copies back in the opposite order.
+part previews
+
 import parallel
+import ./bins
 import ./face_order { Keyed, face_in }
-import ./fingerprints { Tags }
+import ./face_set { FaceSet }
+import ./fingerprints { Fingerprint, Tags }
 import ./geometry { Placement }
-import ./grouping
-import ./growth { Pair }
+import ./grouping { Groups }
+import ./growth { Pair, Remaining }
 import ./mesh { FaceId }
-import ./surface { Surface, face_of }
+import ./savings
+import ./surface { Surface, edge_of, face_of }
 import ./trials { Trier, Turn }
 
 // A match with this many faces is kept even if it seems to save no room. The upper limit bounds the
@@ -36,17 +41,20 @@ pub fn find_copies(model: Surface, forced_size: ForcedSize) -> Findings {
   wide = fingerprints.widened(model, narrow)
 
   var search = Search {
-    forced_size,
-    tags,
+    known: Known {
+      forced_size,
+      tags,
+      turned_down: FaceSet.new(model.face_count()),
+      sources: FaceSet.new(model.face_count()),
+      last_used: List.filled(model.face_count(), 0),
+    },
     triers: List.filled(trier_count, Trier.new(model)),
-    is_turned_down: List.filled(model.face_count(), false),
-    last_used: List.filled(model.face_count(), 0),
   }
 
-  for prints in [wide[..], narrow[..], single[..]] {
-    groups = grouping.group(model, prints, face => search.has(face))
-    for index in 0..groups.count() { search.match_group(model, groups.get(index)) }
-  }
+  search.match_by(model, wide)
+  search.match_by(model, narrow)
+  search.known.can_skip_lone_faces = forced_size > 1 and not savings.could_save_on_one_face(model)
+  search.match_by(model, single)
 
   is_stored = parallel.filled_by(model.face_count(), face => search.has(FaceId(face)))
   Findings { is_stored, work: search.triers.sum(trier => trier.work), copies: take search.copies }
@@ -55,13 +63,77 @@ pub fn find_copies(model: Surface, forced_size: ForcedSize) -> Findings {
 const trier_count = 4
 
 type Search {
+  known: Known,
+  triers: List<Trier>,  // The first does whatever isn't shared among the cores.
+  copies: List<Copied> = [],
+  quiet_faces: Int = 0,       // How many faces the groups have had since a match was kept.
+  waiting: List<Keyed> = [],  // This is scratch space.
+}
+
+// What the cores all read.
+type Known {
   forced_size: ForcedSize,
   tags: List<Tags>,
-  triers: List<Trier>,  // The first does whatever isn't shared among the cores.
-  is_turned_down: List<Bool>,  // The face was in a match that wasn't kept, and gets no more turns.
-  last_used: List<u32>,  // For each face, the latest copy that was made of it, counting from 1.
-  copies: List<Copied> = [],
-  waiting: List<FaceId> = [],  // This is scratch space.
+  turned_down: FaceSet,  // These were in a match that wasn't kept, and get no more turns.
+  sources: FaceSet,
+  last_used: List<u32>,  // For each source, the latest copy that was made of it, counting from 1.
+  can_skip_lone_faces: Bool = false,  // It's the last round, and no match of one face is kept.
+}
+
+// Whether a turn is sure to change nothing that matters. With no tag in common, its match has one
+// face at most. That's the turn's own unless it's the source, and it has no turn to come.
+inline fn Known.is_idle(self, turn: Turn, own_tags: Tags, partners_tags: [Tags; 3]) -> Bool {
+  if not @can_skip_lone_faces { return false }
+  var may_share = false
+  for tags in partners_tags { may_share |= fingerprints.may_share_tag(own_tags, tags) }
+  not may_share
+    and (not @sources.has(turn.face)
+      or turn.partners.all(partner => @last_used[turn.face] <= @last_used[partner]))
+}
+
+// Groups are previewed in batches that grow while nothing is kept, which bounds the wasted work.
+fn Search.match_by(edit self, model: Surface, prints: [Fingerprint]) {
+  groups = grouping.group(model, prints, face => @has(face))
+  smallest_batch = 1 << (bins.part_shift(model.face_count()) / 4 * 3)
+  var next = 0
+  while next < groups.count() {
+    var end = next, faces = 0
+    budget = if @quiet_faces < smallest_batch { 0 } else { min(@quiet_faces, largest_batch) }
+    while end < groups.count() and faces <= budget {
+      faces += groups.size(end)
+      end += 1
+    }
+
+    @quiet_faces += faces
+    if end > next + 1 {
+      next = @match_ahead(model, groups, next, end)
+    } else {
+      @match_group(model, groups.get(next))
+      next += 1
+    }
+  }
+}
+
+const largest_batch = 1 << 17
+
+// Replaces `faces` with those of the group that can take a turn, in the standard order. A face with
+// two corners in one place would match in too many ways to be a useful seed.
+fn line_up(
+  model: Surface,
+  remaining: Remaining,
+  known: Known,
+  group: [Keyed],
+  edit faces: List<Keyed>,
+) {
+  faces.clear()
+  for keyed in group {
+    if remaining.has(face_in(keyed)) { faces.push(keyed) }
+  }
+
+  if faces.size < 2 { return }
+  for keyed in faces { known.tags.prefetch(face_in(keyed)) }
+  face_order.sort(model.mesh, edit faces)
+  faces.retain(keyed => not fingerprints.has_repeated_corner(known.tags[face_in(keyed)]))
 }
 
 inline fn Search.has(self, face: FaceId) -> Bool { @triers[0].remaining.has(face) }
@@ -71,30 +143,30 @@ fn large_size(model: Surface) -> Size { max(model.face_count() / 1024, max_force
 
 // Gives each face of the group one turn, against three others at most. The work stays linear, since
 // a turn either removes as many faces as its largest trial had, or has only trials below the
-// forced size.
-fn Search.match_group(edit self, model: Surface, group: [Keyed]) {
-  // A face with two corners in one place would match in too many ways to be a useful seed.
-  var members = group.filter(keyed => {
-    @has(face_in(keyed)) and not fingerprints.has_repeated_corner(@tags[face_in(keyed)])
-  })
+// forced size. The turns go from the last face to the first, and `from` resumes them.
+fn Search.match_group(edit self, model: Surface, group: [Keyed], from: FaceId? = none) {
+  line_up(model, @triers[0].remaining, @known, group, edit @waiting)
+  if @waiting.find_where(keyed => face_in(keyed) == from) is some(i) { @waiting.truncate(i + 1) }
 
-  face_order.sort(model.mesh, edit members)
-  @waiting = members.map(keyed => face_in(keyed))
-
-  var favorite = @waiting.first() else return
-  var removed = 0
-  while @next_waiting() is some(face) {
-    if @is_turned_down[face] { continue }
-    previous = @next_waiting() else return
-    @waiting.push(previous)
+  var favorite = face_in(@waiting.first() else return), removed = 0
+  while @last_waiting() is some(face) {
+    @waiting.pop()
+    if @known.turned_down.has(face) { continue }
+    previous = @last_waiting() else return
 
     // The source of the last match keeps scattered copies together in one repeat. The face that's
     // halfway back folds a regular pattern in two. The nearest is likeliest to be in a like place.
-    turn = Turn { face, partners: [favorite, @waiting[@waiting.size / 2], previous] }
-    @triers[0].take_turn(model, @last_used, turn, large_size(model))
+    halfway = face_in(@waiting[@waiting.size / 2])
+    turn = Turn { face, partners: [favorite, halfway, previous] }
+    tags = @known.tags[..]
+    if @known.is_idle(turn, tags[face], [tags[favorite], tags[halfway], tags[previous]]) {
+      continue
+    }
+
+    @triers[0].take_turn(model, @known.last_used, turn, large_size(model))
     trials.finish_large(edit @triers, model)
-    if not @triers[0].is_worth_keeping(model, @forced_size) {
-      for pair in @triers[0].best.pairs { @is_turned_down[face_of(pair.target)] = true }
+    if not @triers[0].is_worth_keeping(model, @known.forced_size) {
+      @turn_down_best()
       continue
     }
 
@@ -103,17 +175,23 @@ fn Search.match_group(edit self, model: Surface, group: [Keyed]) {
     removed += @triers[0].best.pairs.size
     @keep_best(model)
     if 4 * removed >= @waiting.size {
-      @waiting.retain(other => @triers[0].remaining.has(other))
+      @waiting.retain(other => @triers[0].remaining.has(face_in(other)))
       removed = 0
     }
   }
 }
 
-fn Search.next_waiting(edit self) -> FaceId? {
+// Drops the removed faces from the end of the line, and returns the one that's then last.
+fn Search.last_waiting(edit self) -> FaceId? {
   loop {
-    face = try @waiting.pop()
+    face = face_in(try @waiting.last())
     if @has(face) { return face }
+    @waiting.pop()
   }
+}
+
+fn Search.turn_down_best(edit self) {
+  for pair in @triers[0].best.pairs { @known.turned_down.add(face_of(pair.target)) }
 }
 
 // A patch with symmetry of its own matches in several ways, and its seed may have picked a turn
@@ -123,7 +201,7 @@ fn Search.try_plain_move(edit self, model: Surface) {
   if trials.oddness(best.placement) == 0 { return }
   source = model.earliest(best.pairs.size, i => face_of(best.pairs[i].source))
   target = model.earliest(best.pairs.size, i => face_of(best.pairs[i].target))
-  @triers[0].try_pair(model, @last_used, source, target, large_size(model))
+  @triers[0].try_pair(model, @known.last_used, source, target, large_size(model))
   trials.finish_large(edit @triers, model)
 }
 
@@ -131,12 +209,23 @@ fn Search.keep_best(edit self, model: Surface) {
   var pairs = @triers[0].best.pairs.take()
   pairs.shrink_to_fit()
   number = u32(@copies.size + 1)
-  for pair in pairs { @last_used[face_of(pair.source)] = number }
   if pairs.size >= large_size(model) {
-    @triers.parallel_each((_, edit trier) => trier.remaining.remove_targets(pairs))
+    _ = parallel.both_complete(
+      () => @known.add_sources(pairs, number),
+      () => @triers.parallel_each((_, edit trier) => trier.remaining.remove_targets(pairs)),
+    )
   } else {
+    @known.add_sources(pairs, number)
     for edit trier in @triers { trier.remaining.remove_targets(pairs) }
   }
 
+  @quiet_faces = 0
   @copies.push(Copied { placement: @triers[0].best.placement, pairs })
+}
+
+fn Known.add_sources(edit self, pairs: [Pair], number: u32) {
+  for pair in pairs {
+    @sources.add(face_of(pair.source))
+    @last_used[face_of(pair.source)] = number
+  }
 }

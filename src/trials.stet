@@ -1,4 +1,5 @@
 // Tries a face against its partners, to find the best match that it's in.
+import ./face_set { FaceSet }
 import ./geometry { Placement }
 import ./growth { Match, Remaining, Seed }
 import ./mesh { FaceId }
@@ -12,14 +13,17 @@ pub data Turn { face: FaceId, partners: [FaceId; 3] }
 pub type Trier {
   pub remaining: Remaining,
   pub best: Match = Match {},
-  pub work: Int = 0,  // How many pairs of faces were tried as seeds or grown over.
+  pub likely_turned_down: FaceSet,  // The faces that its own previews have turned down.
+  pub work: Int = 0,                // How many pairs of faces were tried as seeds or grown over.
   // The seeds whose matches reached the limit. `best` leaves them out, and any of them beats it.
   large: List<Seed> = [],
   seeds: List<Seed> = [],
   trial: Match = Match {},
 }
 
-pub fn Trier.new(model: Surface) -> Trier { Trier { remaining: Remaining.new(model) } }
+pub fn Trier.new(model: Surface) -> Trier {
+  Trier { remaining: Remaining.new(model), likely_turned_down: FaceSet.new(model.face_count()) }
+}
 
 // `last_used` has, for each face, the latest copy that was made of it, counting from 1.
 pub fn Trier.take_turn(edit self, model: Surface, last_used: [u32], turn: Turn, limit: Size) {
