@@ -1,4 +1,5 @@
 // The fast program has to write the same bytes as the plain one, and refuse the same files.
+import crc
 import random
 import ./archive
 import ./geometry { Placement, Symmetry, Triangle }
@@ -10,13 +11,15 @@ import ./plain/stl as plain_stl
 import ./samples { Near, placed }
 import ./search { ForcedSize }
 import ./stl
+import ./welding
 
 // Returns the OBJ and STL files that a packed one unpacks to, or none if it's refused.
 fn unpacked_files(packed: [u8]) -> (List<u8>, List<u8>)? {
-  unpacked = archive.unpack(packed) catch _ { return none }
+  var model = (archive.unpack(packed) catch _ { return none }).model
   var as_obj = List<u8>(), as_stl = List<u8>()
-  obj.write(unpacked.model, piece => as_obj.extend(piece))
-  stl.write(unpacked.model, piece => as_stl.extend(piece))
+  stl.write(model, piece => as_stl.extend(piece))
+  welding.weld(edit model)
+  obj.write(model, piece => as_obj.extend(piece))
   (as_obj, as_stl)
 }
 
@@ -88,4 +91,13 @@ fn any_wall(edit rng: random.Rng) -> List<Triangle> {
 test "walls with ornaments, chance repeats and flaws" (seed: u32) {
   var rng = random.new(seed)
   expect_agreement(any_wall(edit rng), [1, 2, 5, 20, 256, 256][rng.below(6)])
+}
+
+test "a forged file is read in the same way" (seed: u32) {
+  var rng = random.new(seed)
+  patch = samples.sheet(4, 4, (x, y) => samples.noise(seed, x, y, bits: 3))
+  var file = archive.pack(samples.mesh_of(patch + placed(patch, samples.place(0, 1)))).bytes
+  file[5 + rng.below(file.size - 9)] ^= u8(1) << rng.below(8)
+  file.store_le32(file.size - 4, crc.crc32(0, file[..file.size - 4]))
+  expect unpacked_files(file) == plain_unpacked_files(file)
 }

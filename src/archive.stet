@@ -10,6 +10,7 @@ import ./arrangement
 import ./codes { NumberCode }
 import ./comparison
 import ./differences
+import ./expansion
 import ./mesh { FaceId, Mesh }
 import ./range_coder { Damaged, Decoder, Encoder }
 import ./repeats { Repeat }
@@ -26,7 +27,8 @@ pub table Unreadable | message: Str {
   damaged            | "it's damaged or incomplete"
 }
 
-// The model's first faces are the stored ones, and the repeats made the rest.
+// The model's first faces are the stored ones, and the repeats made the rest. The copies have
+// points of their own, even where they touch.
 pub data Unpacked { model: Mesh, stored_count: Size, repeats: List<Repeat> }
 
 pub data Totals { faces: Size, stored: Size, repeats: Size }
@@ -99,9 +101,8 @@ fn decode(body: [u8]) -> Unpacked fails Damaged {
   var decoder = Decoder.new(body), count_code = NumberCode.new()
   stored_count = count_code.read(edit decoder)
   if stored_count > mesh.max_faces { fail Damaged {} }
-  var built = differences.read(edit decoder, stored_count)
+  stored = differences.read(edit decoder, stored_count)
   listed = repeats.read(edit decoder, stored_count)
   if not decoder.is_at_end() { fail Damaged {} }
-  repeats.expand(edit built, listed)
-  Unpacked { model: built.finish(), stored_count, repeats: listed }
+  Unpacked { model: expansion.expand(stored, listed), stored_count, repeats: listed }
 }

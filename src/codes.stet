@@ -1,6 +1,7 @@
 // Codes for symbols, numbers and vectors, which learn what's common as they go. A reader has to
 // use a fresh code for the same values, in the same order, as the writer did.
-import ./geometry { Vector }
+import hint
+import ./geometry { Axis, Vector }
 import ./range_coder { Chance, Damaged, Decoder, Encoder }
 
 // Writes a symbol from its highest bit down, with a chance for each prefix. `tree` needs a chance
@@ -34,25 +35,63 @@ pub type NumberCode {
 
 pub fn NumberCode.new() -> NumberCode { NumberCode {} }
 
+// On a grid, some components are 0 for so long that there's nothing more to learn from them.
+inline fn NumberCode.is_sure_of_zero(self) -> Bool {
+  var is_sure = true
+  for depth in reverse 0..width_bits { is_sure = is_sure and @widths[1 << depth].is_sure_of_zero() }
+  is_sure
+}
+
 pub fn NumberCode.put(edit self, edit encoder: Encoder, number: Int) {
   require number >= 0
 
-  width = u64(number).bit_width()
-  put_symbol(edit encoder, edit @widths, width_bits, width)
-  if width <= 1 { return }
+  @put_inline(edit encoder, u64(number))
+}
 
-  raw_bits = max(width - 1 - learned_bits, 0)
-  put_symbol(edit encoder, edit @high_bits[width], width - 1 - raw_bits, number >> raw_bits)
-  encoder.put_raw(u64(number), raw_bits)
+inline fn NumberCode.put_inline(edit self, edit encoder: Encoder, number: u64) {
+  width = number.bit_width()
+  if width == 0 {
+    if @is_sure_of_zero() and encoder.skip_sure_zeros(width_bits) { return }
+    put_symbol(edit encoder, edit @widths, width_bits, 0)
+    return
+  }
+
+  // The low bits of the width and the rest of the number are hard to predict.
+  var node = 1
+  for i in reverse 0..width_bits {
+    bit = (width >> i) & 1
+    if i >= 4 {
+      encoder.put_bit(edit @widths[node], bit == 1)
+    } else {
+      encoder.put_even_bit(edit @widths[node], bit == 1)
+    }
+
+    node = 2 * node + bit
+  }
+
+  if width == 1 { return }
+  edit tree = @high_bits[width]
+  encoder.put_even_bit(edit tree[1], (number >> (width - 2)) & 1 == 1)
+  if width == 2 { return }
+  encoder.put_even_bit(
+    edit tree[2 + Int((number >> (width - 2)) & 1)],
+    (number >> (width - 3)) & 1 == 1,
+  )
+  encoder.put_raw(number, width - 3)
 }
 
 pub fn NumberCode.read(edit self, edit decoder: Decoder) -> Int fails Damaged {
-  width = read_symbol(edit decoder, edit @widths, width_bits)
-  if width <= 1 { return width }
+  @read_after_width(edit decoder, read_symbol(edit decoder, edit @widths, width_bits))
+}
 
-  raw_bits = max(width - 1 - learned_bits, 0)
-  high = read_symbol(edit decoder, edit @high_bits[width], width - 1 - raw_bits)
-  (1 << (width - 1)) | (high << raw_bits) | Int(decoder.raw(raw_bits))
+inline fn NumberCode.read_after_width(edit self, edit decoder: Decoder, width: Int) -> Int
+    fails Damaged {
+  if width <= 1 { return width }
+  edit tree = @high_bits[width]
+  top_two = 2 + Int(decoder.even_bit(edit tree[1]))
+  if width == 2 { return top_two }
+  top_three = 2 * top_two + Int(decoder.even_bit(edit tree[top_two]))
+  (top_three << (width - 3)) | Int(decoder.raw(width - 3))
 }
 
 // A component is 0, or has one of 32 pairs of widths.
@@ -69,32 +108,51 @@ type ComponentCode { magnitude: NumberCode = NumberCode {}, is_negative: Chance 
 
 pub fn VectorCode.new() -> VectorCode { VectorCode {} }
 
-pub fn VectorCode.put(edit self, edit encoder: Encoder, vector: Vector) {
+pub simd fn VectorCode.put(edit self, edit encoder: Encoder, vector: Vector) {
   for axis, component in vector {
     edit code = @components[3 * @last_scale + axis]
-    code.magnitude.put(edit encoder, component.abs())
-    if component != 0 { encoder.put_bit(edit code.is_negative, component < 0) }
-    @last_scale = scale(component.abs())
+    magnitude = u64(component.abs())
+    code.magnitude.put_inline(edit encoder, magnitude)
+    if magnitude != 0 { encoder.put_even_bit(edit code.is_negative, component < 0) }
+    @last_scale = scale(magnitude.bit_width())
   }
 }
 
 // Returns `base` plus the next vector, and fails if a component of that is beyond the limit.
-pub fn VectorCode.read_onto(edit self, edit decoder: Decoder, base: Vector, limit: Int) -> Vector
-    fails Damaged {
+pub inline fn VectorCode.read_onto(
+  edit self,
+  edit decoder: Decoder,
+  base: Vector,
+  limit: Int,
+) -> Vector fails Damaged {
   require limit >= 0
 
-  var sum = base
-  for axis in 0..3 {
-    edit code = @components[3 * @last_scale + axis]
-    magnitude = code.magnitude.read(edit decoder)
-    is_negative = magnitude != 0 and decoder.bit(edit code.is_negative)
-    @last_scale = scale(magnitude)
-    sum[axis] = base[axis].checked_add(if is_negative { -magnitude } else { magnitude })
-      else fail Damaged {}
-  }
-
-  if not geometry.is_within(sum, limit) { fail Damaged {} }
-  sum
+  x = base[0].checked_add(@read_component(edit decoder, 0)) else fail Damaged {}
+  y = base[1].checked_add(@read_component(edit decoder, 1)) else fail Damaged {}
+  z = base[2].checked_add(@read_component(edit decoder, 2)) else fail Damaged {}
+  if not geometry.is_within([x, y, z], limit) { fail Damaged {} }
+  [x, y, z]
 }
 
-fn scale(magnitude: Int) -> Size { (u64(magnitude).bit_width() + 1) / 2 }
+inline fn VectorCode.read_component(edit self, edit decoder: Decoder, axis: Axis) -> Int
+    fails Damaged {
+  edit code = @components[3 * @last_scale + axis]
+  component = if code.magnitude.is_sure_of_zero() and decoder.skip_sure_zeros(width_bits) {
+    0
+  } else {
+    code.read(edit decoder)
+  }
+
+  @last_scale = scale(u64(component.abs()).bit_width())
+  component
+}
+
+simd fn ComponentCode.read(edit self, edit decoder: Decoder) -> Int fails Damaged {
+  hint.no_inline()
+  width = read_symbol(edit decoder, edit @magnitude.widths, width_bits)
+  if width == 0 { return 0 }
+  magnitude = @magnitude.read_after_width(edit decoder, width)
+  (1 - 2 * Int(decoder.even_bit(edit @is_negative))) * magnitude
+}
+
+inline fn scale(width: Int) -> Size { (width + 1) / 2 }

@@ -1,4 +1,6 @@
 import ./geometry { Offset, max_coordinate }
+import ./plain/codes as plain_codes
+import ./plain/range_coder as plain_coder
 
 test "numbers of every width read back" {
   numbers =
@@ -36,4 +38,19 @@ test "a sum that's out of range is damage" {
 
 test "a small vector that keeps coming is nearly free" {
   expect encoded(List.filled(1000, [3, 0, -7])).size < 40
+}
+
+test "long runs of zeros, and what ends them, are coded as the plain version does" (
+  ends: [i16; 4],
+) {
+  vectors = ends.flat_map(n => List.filled(250, [0, Int(n), 0]) + [[Int(n), 0, 1]])
+  var encoder = plain_coder.Encoder.new(), plain = plain_codes.VectorCode.new()
+  for vector in vectors { plain.put(edit encoder, vector) }
+  bytes = encoder.finish()
+  expect encoded(vectors) == bytes
+
+  var decoder = Decoder.new(bytes), code = VectorCode.new()
+  for vector in vectors {
+    expect code.read_onto(edit decoder, [0, 0, 0], 1 << 15) == vector
+  }
 }

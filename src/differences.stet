@@ -1,21 +1,23 @@
 // Codes the faces that aren't copies, by coordinate differences.
 //
 // Each connected piece begins with one face, whose corners are each coded from the one before.
-// Then, for each gate in the piece's border, a step says what lies beyond it.
-import ./border { Border, Gate }
+// Then, for each gate in the piece's border, a step says what lies beyond it. That's the first
+// of these whose bit is set:
+//
+//   left    a face that closes the gap to the gate on the left
+//   right   the same on the right
+//   rim     no face
+//
+// If none is, it's a face whose apex follows, as its difference from a guess.
+import hint
+import ./border { Border, FaceCount, Gate }
 import ./codes { VectorCode }
 import ./geometry { Point, Vector, max_coordinate, minus, plus }
-import ./mesh { Builder, FaceId, PointId }
+import ./mesh { Builder, Mesh, PointId }
 import ./point_list { Points }
 import ./range_coder { Chance, Damaged, Decoder, Encoder }
 import ./starts { Starts }
-import ./surface { EdgeId, Surface, corner_of, face_of, next_edge }
-
-type Step =
-  | left   // A face that closes the gap to the gate on the left.
-  | right  // The same on the right.
-  | rim    // No face.
-  | point  // A face whose apex follows, as its difference from `predicted_apex`.
+import ./surface { EdgeId, Surface, face_of, next_edge, previous_edge }
 
 const nearness_levels = 4
 const side_contexts = nearness_levels * (border.max_face_count + 1)
@@ -30,15 +32,15 @@ type Codes {
   apexes: VectorCode = VectorCode.new(),
 }
 
-// Which chances to use at a gate.
-type Context { left: Size, right: Size, rim: Size }
-
 // Writes the faces that are marked as stored. Returns them in the order that `read` will add them,
 // each as the edge that it will begin with.
 pub fn write(edit encoder: Encoder, model: Surface, take is_stored: List<Bool>) -> List<EdgeId> {
-  var is_waiting = is_stored, order = List<EdgeId>()
-  var codes = Codes {}, piece = Border.new(), last_start: Vector = [0, 0, 0]
-  var starts = Starts.new()
+  var is_waiting = is_stored, order = List<EdgeId>(), starts = Starts.new()
+  count = is_waiting.count(waits => waits)
+  order.reserve(count)
+  var codes = Codes {}
+  var piece = Border.new(model.mesh.points.count(), count)
+  var last_start: Vector = [0, 0, 0]
   while starts.next(model, is_waiting) is some(face) {
     is_waiting[face] = false
     first = model.first_edge(face)
@@ -48,137 +50,163 @@ pub fn write(edit encoder: Encoder, model: Surface, take is_stored: List<Bool>) 
     codes.first_edges.put(edit encoder, minus(c, b))
     last_start = a
     order.push(first)
-    piece.start([model.start(first), model.end(first), model.apex(first)])
-
-    while piece.open_gate() is some(gate) {
-      context = context_at(gate, piece, model.mesh.points)
-      beyond = edge_beyond(model, original_edge(gate.edge, order), is_waiting) else {
-        codes.put_step(edit encoder, context, :rim)
-        piece.mark_rim()
-        continue
-      }
-
-      apex = model.apex(beyond)
-      step = step_to(apex, gate, piece)
-      codes.put_step(edit encoder, context, step)
-      if step == :point {
-        codes.apexes.put(
-          edit encoder,
-          minus(model.point(apex), predicted_apex(gate, model.mesh.points)),
-        )
-      }
-
-      is_waiting[face_of(beyond)] = false
-      order.push(beyond)
-      piece.attach(apex)
-    }
+    piece.start(
+      [model.start(first), model.end(first), model.apex(first)],
+      [first, next_edge(first), previous_edge(first)],
+    )
+    write_piece(edit encoder, edit codes, edit piece, model, edit is_waiting, edit order)
   }
 
   order
 }
 
+simd fn write_piece(
+  edit encoder: Encoder,
+  edit codes: Codes,
+  edit piece: Border,
+  model: Surface,
+  edit is_waiting: [Bool],
+  edit order: List<EdgeId>,
+) {
+  hint.no_inline()
+  points = model.mesh.points
+  while piece.open_gate() is some(gate) {
+    beyond = edge_beyond(model, gate.edge, is_waiting)
+    is_rim = beyond == gate.edge
+    apex = model.apex(beyond)
+    guess = Guess.at(gate, points)
+
+    left = piece.left_of(gate).from
+    left_context = guess.context(points.at(left), piece.faces_at(gate.from))
+    encoder.put_bit(edit codes.is_left[left_context], not is_rim and apex == left)
+    if is_rim or apex != left {
+      right = piece.right_of(gate).to
+      right_context = guess.context(points.at(right), piece.faces_at(gate.to))
+      encoder.put_bit(edit codes.is_right[right_context], not is_rim and apex == right)
+      if is_rim or apex != right {
+        encoder.put_bit(edit codes.is_rim[rim_context(left_context, gate, piece)], is_rim)
+        if is_rim {
+          piece.mark_rim()
+          continue
+        }
+
+        prefetch_around(model, piece, beyond, apex)
+        codes.apexes.put(edit encoder, minus(points.at(apex), guess.apex))
+      }
+    }
+
+    is_waiting[face_of(beyond)] = false
+    order.push(beyond)
+    piece.attach(gate, apex, next_edge(beyond), previous_edge(beyond))
+  }
+}
+
+// The spiral will come by again a little further out, and most files list faces and points in rows.
+inline fn prefetch_around(model: Surface, piece: Border, edge: EdgeId, point: PointId) {
+  for step in [-6, 6] {
+    model.mesh.faces.prefetch(Int(face_of(edge)) + step)
+    model.twins.prefetch(Int(face_of(edge)) + step)
+    model.mesh.points.narrow.prefetch(Int(point) + step)
+    piece.prefetch(Int(point) + step)
+  }
+}
+
+// Finds an edge that runs the other way, on a face that has yet to be written. Returns the edge
+// itself if there's none.
+inline fn edge_beyond(model: Surface, edge: EdgeId, is_waiting: [Bool]) -> EdgeId {
+  twin = model.twin(edge)
+  if twin == surface.unusual { return unusual_edge_beyond(model, edge, is_waiting) }
+  if is_waiting[face_of(twin)] { twin } else { edge }
+}
+
+fn unusual_edge_beyond(model: Surface, edge: EdgeId, is_waiting: [Bool]) -> EdgeId {
+  hint.no_inline()
+  for other in model.neighbors(edge) {
+    if is_waiting[face_of(other)] and model.start(other) == model.end(edge) { return other }
+  }
+
+  edge
+}
+
 // Reads this many faces into a new mesh.
-pub fn read(edit decoder: Decoder, face_count: Size) -> Builder fails Damaged {
-  var built = Builder.new()
-  var codes = Codes {}, piece = Border.new(), last_start: Vector = [0, 0, 0]
+pub fn read(edit decoder: Decoder, face_count: Size) -> Mesh fails Damaged {
+  // A forged count mustn't take much memory. Few real faces take under a sixteenth of a bit.
+  expected = min(face_count, 128 * decoder.bytes_left())
+  var built = Builder.new(expected)
+  var codes = Codes {}, piece = Border.new(0, expected), last_start: Vector = [0, 0, 0]
   while built.mesh.faces.size < face_count {
     a = codes.starts.read_onto(edit decoder, last_start, max_coordinate)
     b = codes.first_edges.read_onto(edit decoder, a, max_coordinate)
     c = codes.first_edges.read_onto(edit decoder, b, max_coordinate)
     last_start = a
-    first = [built.add_point(a), built.add_point(b), built.add_point(c)]
-    built.add_face(first)
+    built.add_triangle([a, b, c])
+    first = built.mesh.faces[built.mesh.faces.size - 1]
+    for point in first { piece.add_point(point) }
     piece.start(first)
+    read_piece(edit decoder, edit codes, edit piece, edit built, face_count)
+  }
 
-    while piece.open_gate() is some(gate) {
-      apex = match codes.read_step(edit decoder, context_at(gate, piece, built.mesh.points)) {
-        :left => piece.left_of(gate).from
-        :right => piece.right_of(gate).to
-        :point => {
-          predicted = predicted_apex(gate, built.mesh.points)
-          built.add_point(codes.apexes.read_onto(edit decoder, predicted, max_coordinate))
-        }
-        :rim => {
+  built.finish()
+}
+
+simd fn read_piece(
+  edit decoder: Decoder,
+  edit codes: Codes,
+  edit piece: Border,
+  edit built: Builder,
+  face_count: Size,
+) fails Damaged {
+  hint.no_inline()
+  while piece.open_gate() is some(gate) {
+    guess = Guess.at(gate, built.mesh.points)
+    var apex = piece.left_of(gate).from
+    left_context = guess.context(built.mesh.points.at(apex), piece.faces_at(gate.from))
+    if not decoder.bit(edit codes.is_left[left_context]) {
+      apex = piece.right_of(gate).to
+      right_context = guess.context(built.mesh.points.at(apex), piece.faces_at(gate.to))
+      if not decoder.bit(edit codes.is_right[right_context]) {
+        built.prefetch(guess.apex)
+        if decoder.bit(edit codes.is_rim[rim_context(left_context, gate, piece)]) {
           piece.mark_rim()
           continue
         }
+
+        apex = built.add_point(codes.apexes.read_onto(edit decoder, guess.apex, max_coordinate))
+        piece.add_point(apex)
       }
-
-      if built.mesh.faces.size == face_count { fail Damaged {} }
-      built.add_face([gate.to, gate.from, apex])
-      piece.attach(apex)
     }
-  }
 
-  built
-}
-
-// Translates an edge from the order of writing to the surface's own.
-fn original_edge(edge: EdgeId, order: [EdgeId]) -> EdgeId {
-  var original = order[face_of(edge)]
-  for _ in 0..corner_of(edge) { original = next_edge(original) }
-  original
-}
-
-// Finds an edge that runs the other way, on a face that has yet to be written.
-fn edge_beyond(model: Surface, edge: EdgeId, is_waiting: [Bool]) -> EdgeId? {
-  for other in model.neighbors(edge) {
-    if is_waiting[face_of(other)] and model.start(other) == model.end(edge) { return other }
-  }
-
-  none
-}
-
-fn step_to(apex: PointId, gate: Gate, piece: Border) -> Step {
-  if apex == piece.left_of(gate).from {
-    :left
-  } else if apex == piece.right_of(gate).to {
-    :right
-  } else {
-    :point
+    if built.mesh.faces.size == face_count { fail Damaged {} }
+    built.add_face([gate.to, gate.from, apex])
+    piece.attach(gate, apex)
   }
 }
 
-// The point that makes a parallelogram with the face behind the gate.
-inline fn predicted_apex(gate: Gate, points: Points) -> Vector {
-  minus(plus(points.at(gate.from), points.at(gate.to)), points.at(gate.behind))
+// `apex` makes a parallelogram with the face behind the gate.
+type Guess { apex: Vector, gate_length: u64 }
+
+inline fn Guess.at(gate: Gate, points: Points) -> Guess {
+  (from, to) = (points.at(gate.from), points.at(gate.to))
+  Guess { apex: minus(plus(from, to), points.at(gate.behind)), gate_length: distance(from, to) }
 }
 
-// A gap is likely to close if its corner already has many faces, or if the point across it is near
-// the predicted one. A rim is likely to go on.
-inline fn context_at(gate: Gate, piece: Border, points: Points) -> Context {
-  (left, right) = (piece.left_of(gate), piece.right_of(gate))
-  predicted = predicted_apex(gate, points)
-  gate_length = distance(points.at(gate.from), points.at(gate.to))
-  left_nearness = nearness(distance(points.at(left.from), predicted), gate_length)
-  right_nearness = nearness(distance(points.at(right.to), predicted), gate_length)
-  left_context = nearness_levels * Int(piece.faces_at(gate.from)) + left_nearness
-  Context {
-    left: left_context,
-    right: nearness_levels * Int(piece.faces_at(gate.to)) + right_nearness,
-    rim: 4 * left_context + 2 * Int(left.state == :rim) + Int(right.state == :rim),
-  }
+// Returns which chance to use for a gap on one side. It's likely to close if its corner already has
+// many faces, or if the point across it is near the predicted one.
+inline fn Guess.context(self, across: Point, faces_at_corner: FaceCount) -> Int {
+  miss = distance(across, @apex)
+  (quarter, half) = (@gate_length / 4, @gate_length / 2)
+  nearness = Int(miss > quarter) + Int(miss > 3 * quarter) + Int(miss > 3 * half)
+  nearness_levels * Int(faces_at_corner) + nearness
 }
 
-inline fn nearness(miss: Int, gate_length: Int) -> Int {
-  Int(miss > gate_length / 4) + Int(miss > gate_length / 4 * 3) + Int(miss > gate_length / 2 * 3)
+// A rim is likely to go on.
+inline fn rim_context(left_context: Int, gate: Gate, piece: Border) -> Int {
+  4 * left_context
+    + 2 * Int(piece.left_of(gate).state == :rim)
+    + Int(piece.right_of(gate).state == :rim)
 }
 
-inline fn distance(a: Vector, b: Vector) -> Int {
+inline fn distance(a: Vector, b: Vector) -> u64 {
   [x, y, z] = minus(a, b)
-  max(x.abs(), max(y.abs(), z.abs()))
-}
-
-fn Codes.put_step(edit self, edit encoder: Encoder, context: Context, step: Step) {
-  encoder.put_bit(edit @is_left[context.left], step == :left)
-  if step == :left { return }
-  encoder.put_bit(edit @is_right[context.right], step == :right)
-  if step == :right { return }
-  encoder.put_bit(edit @is_rim[context.rim], step == :rim)
-}
-
-fn Codes.read_step(edit self, edit decoder: Decoder, context: Context) -> Step fails Damaged {
-  if decoder.bit(edit @is_left[context.left]) { return :left }
-  if decoder.bit(edit @is_right[context.right]) { return :right }
-  if decoder.bit(edit @is_rim[context.rim]) { :rim } else { :point }
+  u64(max(x.abs(), max(y.abs(), z.abs())))
 }

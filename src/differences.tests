@@ -9,7 +9,7 @@ fn coded_size(triangles: [Triangle]) -> Size {
   bytes = encoder.finish()
 
   var decoder = Decoder.new(bytes)
-  restored = samples.triangles_of(read(edit decoder, triangles.size).mesh)
+  restored = samples.triangles_of(read(edit decoder, triangles.size))
   expect decoder.is_at_end()
   expect restored == order.map(edge => model.triangle(edge))
   expect samples.standard(restored) == samples.standard(triangles)

@@ -9,6 +9,7 @@ import ./obj
 import ./report
 import ./search
 import ./stl
+import ./welding
 
 // Compresses a triangle model without loss, storing each repeated patch once.
 data Options { command: Command }
@@ -63,13 +64,10 @@ fn pack(input: cli.FileOrDash, output: cli.FileOrDash, packing: Packing) fails F
 
 fn unpack(input: cli.FileOrDash, output: cli.FileOrDash) fails Failure {
   refuse_same_file(input, output)
-  unpacked = decode(read(input), input)
+  var model = decode(read(input), input).model
   is_stl = output.text().ends_with_no_case_ascii(".stl")
-  save(output, add => if is_stl {
-    stl.write(unpacked.model, add)
-  } else {
-    obj.write(unpacked.model, add)
-  })
+  if not is_stl { welding.weld(edit model) }
+  save(output, add => if is_stl { stl.write(model, add) } else { obj.write(model, add) })
 }
 
 fn print_report(input: cli.FileOrDash) fails Failure {

@@ -66,7 +66,7 @@ inline fn stretched(box: (Point, Point), point: Point) -> (Point, Point) {
 }
 
 // Every bit of the hash depends on all three coordinates.
-pub inline fn hash(point: Point) -> u64 {
+pub inline fn hash(point: Vector) -> u64 {
   [x, y, z] = point
   splitmix.mix(
     u64.wrap(x) *% 0x9e37_79b9_7f4a_7c15 +% u64.wrap(y) *% 0xc2b2_ae3d_27d4_eb4f +% u64.wrap(z)
@@ -99,6 +99,14 @@ pub inline fn Mover.new(placement: Placement) -> Mover {
   }
 
   mover
+}
+
+pub inline fn Mover.apply(self, points: [NarrowPoint], id: Size) -> Vector {
+  require id < points.size
+
+  var moved: Vector = @offset
+  for axis in 0..3 { moved[axis] += @signs[axis] * Int(points[id][@axes[axis]]) }
+  moved
 }
 
 // Whether the placement takes one of the points to the other.

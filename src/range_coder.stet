@@ -3,6 +3,8 @@
 // The output is one long fraction, in big-endian 32-bit words. Each choice narrows the range that
 // the fraction lies in, and a word is written whenever the range is down to 32 bits.
 
+import hint
+
 // The input isn't anything that an encoder wrote.
 pub data Damaged {}
 
@@ -17,10 +19,38 @@ pub fn Chance.new() -> Chance { Chance {} }
 
 // Each step is at most half of what's left, so neither bit ever becomes impossible.
 inline fn Chance.learn(edit self, bit: Bool) {
-  shift = learning_shifts[@updates]
-  if @updates < 15 { @updates += 1 }
+  if @updates == 15 { @move(bit, learning_shifts[15]) } else { @move(bit, @next_shift()) }
+}
+
+inline fn Chance.move(edit self, bit: Bool, shift: u8) {
   @of_zero = if bit { @of_zero - (@of_zero >> shift) } else { @of_zero + (~@of_zero >> shift) }
 }
+
+inline fn Chance.next_shift(edit self) -> u8 {
+  shift = learning_shifts[@updates]
+  @updates = min(@updates + 1, 15)
+  shift
+}
+
+// The same as `learn`, with no branch. `ones` is all ones if the bit is, and otherwise 0.
+inline fn Chance.learn_evenly(edit self, ones: u64) {
+  step = ((u64(@of_zero) ^ ~ones) & 0xffff) >> @next_shift()
+  @of_zero = u16.wrap(u64(@of_zero) +% ((step ^ ones) -% ones))
+}
+
+// This is where a run of zeros ends up, since the next step would be less than 1.
+const surest: u16 = 0xffff - 31
+
+pub inline fn Chance.is_sure_of_zero(self) -> Bool { @of_zero == surest }
+
+// What's left of a range after this many zeros, if each one's chance is sure of it.
+inline fn after_sure_zeros(range: u64, count: Int) -> u64 {
+  var left = range
+  for _ in 0..count { left = (left >> 16) * u64(surest) }
+  left
+}
+
+inline fn all_ones_if(bit: Bool) -> u64 { 0 -% u64(bit) }
 
 const min_range: u64 = 1 << 32
 
@@ -35,12 +65,32 @@ pub fn Encoder.new() -> Encoder { Encoder {} }
 
 pub inline fn Encoder.put_bit(edit self, edit chance: Chance, bit: Bool) {
   split = (@range >> 16) * u64(chance.of_zero)
-  @narrow(if bit { split } else { 0 }, if bit { @range - split } else { split })
-  chance.learn(bit)
+  if bit {
+    @narrow(split, @range - split)
+    chance.learn(true)
+  } else {
+    @shrink(split)
+    chance.learn(false)
+  }
+}
+
+// The same as `put_bit`, and quicker for a bit that the processor can't predict.
+pub inline fn Encoder.put_even_bit(edit self, edit chance: Chance, bit: Bool) {
+  split = (@range >> 16) * u64(chance.of_zero)
+  ones = all_ones_if(bit)
+  @narrow(split & ones, split ^ ((split ^ (@range - split)) & ones))
+  chance.learn_evenly(ones)
+}
+
+// Writes zeros whose chances are sure of them, unless a word would be due. Returns whether it did.
+pub inline fn Encoder.skip_sure_zeros(edit self, count: Int) -> Bool {
+  left = after_sure_zeros(@range, count)
+  if left >= min_range { @range = left }
+  left >= min_range
 }
 
 // Writes the low bits of a value as they are, for when they can't be guessed.
-pub fn Encoder.put_raw(edit self, value: u64, count: BitCount) {
+pub inline fn Encoder.put_raw(edit self, value: u64, count: BitCount) {
   for shift in 0..count by raw_step {
     bits = min(count - shift, raw_step)
     unit = @range >> bits
@@ -57,15 +107,26 @@ pub fn Encoder.finish(take self) -> List<u8> {
 inline fn Encoder.narrow(edit self, start: u64, size: u64) {
   @low = @low +% start
   if @low < start { carry(edit @output) }
+  @shrink(size)
+}
+
+inline fn Encoder.shrink(edit self, size: u64) {
   @range = size
-  if @range < min_range {
-    @output.put_be32(u32(@low >> 32))
+  if size < min_range {
+    hint.cold_path()
+    put_word(edit @output, u32(@low >> 32))
     @low = @low <<% 32
-    @range <<= 32
+    @range = size << 32
   }
 }
 
+fn put_word(edit output: List<u8>, word: u32) {
+  hint.no_inline()
+  output.put_be32(word)
+}
+
 fn carry(edit output: [u8]) {
+  hint.no_inline()
   for i in reverse 0..output.size {
     output[i] = output[i] +% 1
     if output[i] != 0 { return }
@@ -83,13 +144,37 @@ pub fn Decoder.new(input: [u8]) -> Decoder fails Damaged {
 
 pub inline fn Decoder.bit(edit self, edit chance: Chance) -> Bool fails Damaged {
   split = (@range >> 16) * u64(chance.of_zero)
+  if @position >= split {
+    @narrow(split, @range - split)
+    chance.learn(true)
+    true
+  } else {
+    @narrow(0, split)
+    chance.learn(false)
+    false
+  }
+}
+
+// The same as `bit`, and quicker for one that the processor can't predict.
+pub inline fn Decoder.even_bit(edit self, edit chance: Chance) -> Bool fails Damaged {
+  split = (@range >> 16) * u64(chance.of_zero)
   bit = @position >= split
-  @narrow(if bit { split } else { 0 }, if bit { @range - split } else { split })
-  chance.learn(bit)
+  ones = all_ones_if(bit)
+  @narrow(split & ones, split ^ ((split ^ (@range - split)) & ones))
+  chance.learn_evenly(ones)
   bit
 }
 
-pub fn Decoder.raw(edit self, count: BitCount) -> u64 fails Damaged {
+// Reads bits whose chances are sure of zero, if they're all 0 and no word is due. Returns whether
+// it did.
+pub inline fn Decoder.skip_sure_zeros(edit self, count: Int) -> Bool {
+  left = after_sure_zeros(@range, count)
+  if left < min_range or @position >= left { return false }
+  @range = left
+  true
+}
+
+pub inline fn Decoder.raw(edit self, count: BitCount) -> u64 fails Damaged {
   var value = u64(0)
   for shift in 0..count by raw_step {
     bits = min(count - shift, raw_step)
@@ -103,6 +188,8 @@ pub fn Decoder.raw(edit self, count: BitCount) -> u64 fails Damaged {
   value
 }
 
+pub fn Decoder.bytes_left(self) -> Size { @rest.size }
+
 // Whether this is just where the encoder finished.
 pub fn Decoder.is_at_end(self) -> Bool { @rest.is_empty() and @position == 0 }
 
@@ -110,6 +197,7 @@ inline fn Decoder.narrow(edit self, start: u64, size: u64) fails Damaged {
   @position -= start
   @range = size
   if @range < min_range {
+    hint.cold_path()
     word = @rest.be32(0) else fail Damaged {}
     @rest = @rest[4..]
     @position = (@position << 32) | u64(word)

@@ -1,12 +1,13 @@
 import random
 
-type Step = bit(Bool) | raw(u64, BitCount)
+type Step = bit(Bool) | even_bit(Bool) | raw(u64, BitCount)
 
 fn encoded(steps: [Step]) -> List<u8> {
   var encoder = Encoder.new(), chance = Chance.new()
   for step in steps {
     match step {
       :bit(bit) => encoder.put_bit(edit chance, bit)
+      :even_bit(bit) => encoder.put_even_bit(edit chance, bit)
       :raw(value, count) => encoder.put_raw(value, count)
     }
   }
@@ -19,6 +20,7 @@ fn reads_back(input: [u8], steps: [Step]) -> Bool {
   for step in steps {
     is_same = match step {
       :bit(bit) => decoder.bit(edit chance) == bit
+      :even_bit(bit) => decoder.even_bit(edit chance) == bit
       :raw(value, count) => decoder.raw(count) == value % (1 << count)
     }
 
@@ -29,6 +31,10 @@ fn reads_back(input: [u8], steps: [Step]) -> Bool {
 }
 
 test "what's written reads back" (steps: List<Step>) { expect reads_back(encoded(steps), steps) }
+
+test "an even bit is written like any other" (bits: List<Bool>) {
+  expect encoded(bits.map(bit => Step.even_bit(bit))) == encoded(bits.map(bit => Step.bit(bit)))
+}
 
 test "a long stream, with many carries" {
   var rng = random.new(1)

@@ -4,8 +4,8 @@
 // repeat's copies. A patch can have any faces that were made before its repeat, even ones that are
 // copies themselves, so a mirrored half can be full of repeated facets.
 import ./codes { NumberCode, VectorCode }
-import ./geometry { Placement, Point, Symmetry, Vector, max_coordinate, minus }
-import ./mesh { Builder, Face, PointId }
+import ./geometry { Placement, Symmetry, Vector, max_coordinate, minus }
+import ./mesh
 import ./range_coder { Chance, Damaged, Decoder, Encoder }
 
 // The faces from `start` up to, but not including, `end`.
@@ -17,46 +17,6 @@ pub data Repeat {
 }
 
 pub fn Repeat.patch_size(self) -> Int { @patch.sum(run => run.end - run.start) }
-
-// Adds each repeat's copies to the faces that have been made so far.
-pub fn expand(edit built: Builder, repeats: [Repeat]) fails Damaged {
-  var local_ids = List<PointId>(), placed = List<PointId>()
-  for repeat in repeats {
-    patch = cut_out(built.mesh, repeat.patch, edit local_ids)
-    for placement in repeat.copies {
-      placed.clear()
-      for id in 0..patch.points.count() {
-        point = patch.points.at(id)
-        placed.push(built.add_point(Point.of(placement.apply(point)) else fail Damaged {}))
-      }
-
-      (second, third) = if placement.reverses_corners() { (2, 1) } else { (1, 2) }
-      for face in patch.faces {
-        built.add_face([placed[face[0]], placed[face[second]], placed[face[third]]])
-      }
-    }
-  }
-}
-
-// Returns a patch as a mesh of its own, so that a copy places each of its points just once.
-// `local_ids` is scratch space. What earlier calls left there is told apart by checking it.
-fn cut_out(model: mesh.Mesh, runs: [Run], edit local_ids: List<PointId>) -> mesh.Mesh {
-  local_ids.grow_to(model.points.count(), 0)
-  var ids = List<PointId>(), faces = List<Face>()
-  for run in runs {
-    for face in model.faces[run.start..run.end] {
-      for id in face {
-        if ids.get(local_ids[id]) == id { continue }
-        local_ids[id] = PointId(ids.size)
-        ids.push(id)
-      }
-
-      faces.push([local_ids[face[0]], local_ids[face[1]], local_ids[face[2]]])
-    }
-  }
-
-  mesh.Mesh { points: model.points.select(ids), faces }
-}
 
 const symmetry_bits = 6
 
