@@ -4,8 +4,9 @@ import io
 import system
 import ./archive
 import ./mesh { Mesh }
-import ./model_file
+import ./model_file { Contents, NeedsWholeFile }
 import ./obj
+import ./pieces
 import ./report
 import ./search
 import ./stl
@@ -79,15 +80,7 @@ fn print_report(input: cli.FileOrDash) fails Failure {
 }
 
 fn read_model(input: cli.FileOrDash) -> Mesh fails Failure {
-  file = read(input)
-  contents = (if stl.is_stl(file) {
-    stl.read(file)
-  } else {
-    obj.read(file)
-  }) catch model_file.Malformed(e) {
-    fail :bad_input("{name_of(input)}: {e.message}")
-  }
-
+  contents = read_large_file(input) else parse(read(input), input)
   if contents.has_extras {
     io.print_error(
       "facetpack: only the triangles are kept, and not names, colors, materials or normals"
@@ -95,6 +88,37 @@ fn read_model(input: cli.FileOrDash) -> Mesh fails Failure {
   }
 
   take contents.model
+}
+
+// Returns none unless it's a plain file that's worth reading in pieces, and that succeeds. If
+// anything goes wrong, reading the whole file will say what.
+fn read_large_file(input: cli.FileOrDash) -> Contents? {
+  path = try input.path()
+  stat = try (io.stat(path) catch _ { none })
+  if stat.kind != :file or stat.size <= pieces.piece_size { return none }
+
+  file = io.open(path) catch _ { return none }
+  file.fail_if_changed(() => pieces.read(file.size(), fill: (at, edit buffer) => {
+    count = file.read_at(at, edit buffer) catch _ { 0 }
+    if count != buffer.size { fail NeedsWholeFile {} }
+  })) catch _ {
+    return none
+  }
+}
+
+fn parse(file: [u8], input: cli.FileOrDash) -> Contents fails Failure {
+  if file.size > pieces.piece_size {
+    {
+      return pieces.read(
+        file.size,
+        fill: (at, edit buffer) => buffer.copy_from(file[at..at + buffer.size]),
+      )
+    } catch NeedsWholeFile(_) {}
+  }
+
+  (if stl.is_stl(file) { stl.read(file) } else { obj.read(file) }) catch model_file.Malformed(e) {
+    fail :bad_input("{name_of(input)}: {e.message}")
+  }
 }
 
 fn decode(bytes: [u8], input: cli.FileOrDash) -> archive.Unpacked fails Failure {

@@ -10,7 +10,10 @@ pub data Contents {
 
 pub data Malformed { message: Text }
 
-const line_ends = ascii_set("\r\n")
+// A file that's being read in pieces has something that only the reader of a whole file can handle.
+pub data NeedsWholeFile {}
+
+pub const line_ends = ascii_set("\r\n")
 const byte_order_mark: [u8; 3] = [0xef, 0xbb, 0xbf]
 
 pub fn without_byte_order_mark(file: [u8]) -> [u8] { file.strip_prefix(byte_order_mark) else file }

@@ -1,6 +1,8 @@
 // Reads and writes the triangles of a Wavefront OBJ file.
+part obj_pieces
+
 import ./mesh { Mesh, PointId }
-import ./model_file { Contents, Malformed, refuse }
+import ./model_file { Contents, Malformed, NeedsWholeFile, refuse }
 
 // These statements only name or decorate the triangles. Any other is refused, since skipping a
 // line or a curve would lose part of the model.

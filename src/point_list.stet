@@ -33,6 +33,16 @@ pub inline fn Points.push(edit self, point: Point) {
   if @are_narrow() and widened(narrow) == point { @narrow.push(narrow) } else { @wide.push(point) }
 }
 
+pub fn Points.extend(edit self, more: Points) {
+  if @are_narrow() {
+    @narrow.extend(more.narrow)
+  } else {
+    for point in more.narrow { @wide.push(widened(point)) }
+  }
+
+  @wide.extend(more.wide)
+}
+
 // Returns the points that have these ids.
 pub fn Points.select(self, ids: [u32]) -> Points {
   if @are_narrow() {

@@ -1,15 +1,18 @@
 // Reads and writes STL files, both binary and text. The order of a triangle's corners says which
 // way it faces, so the normals in a file are ignored, and worked out again for writing.
+part stl_pieces
+
 import ./geometry { Axis, Point, Triangle, Vector, max_coordinate, minus }
-import ./mesh { Builder, Mesh }
-import ./model_file { Contents, Malformed, refuse }
+import ./mesh { Builder, Face, Mesh, PointId }
+import ./model_file { Contents, Malformed, NeedsWholeFile, refuse }
 import ./numerals { BadCoordinate }
+import ./point_list { Points }
 
 // A binary file has an 80-byte comment and a count. Then each triangle has a record, with a normal
 // and three corners as 32-bit floats, and two bytes that may hold a color.
 const comment_size = 80
-const header_size = 84
-const record_size = 50
+pub const header_size = 84
+pub const record_size = 50
 
 pub fn is_stl(file: [u8]) -> Bool {
   is_binary(file)
@@ -17,10 +20,10 @@ pub fn is_stl(file: [u8]) -> Bool {
 }
 
 // A binary file may begin with "solid" too. One that's been cut short is known by its zero bytes.
-fn is_binary(file: [u8]) -> Bool { has_binary_size(file) or file.has(0) }
+fn is_binary(file: [u8]) -> Bool { has_binary_size(file, file.size) or file.has(0) }
 
-fn has_binary_size(file: [u8]) -> Bool {
-  file.le32(comment_size) is some(count) and file.size == header_size + record_size * Int(count)
+pub fn has_binary_size(header: [u8], file_size: Size) -> Bool {
+  header.le32(comment_size) is some(count) and file_size == header_size + record_size * Int(count)
 }
 
 pub fn read(file: [u8]) -> Contents fails Malformed {
@@ -28,7 +31,7 @@ pub fn read(file: [u8]) -> Contents fails Malformed {
 }
 
 fn read_binary(file: [u8]) -> Contents fails Malformed {
-  if not has_binary_size(file) {
+  if not has_binary_size(file, file.size) {
     refuse("it isn't text, and it isn't a complete binary STL file")
   }
 
@@ -50,15 +53,18 @@ fn corners_of(record: [u8]) -> Triangle fails BadCoordinate {
 }
 
 fn point_at(record: [u8], start: Size) -> Point fails BadCoordinate {
-  var point = [0; 3]
-  for axis in 0..3 {
-    value = F64(F32.from_bits(record.load_le32(start + 4 * axis)))
-    if value.is_nan() { fail :not_a_number }
-    if value != value.floor() { fail :not_whole }
-    point[axis] = value.to_int(-max_coordinate, max_coordinate) else fail :too_large
-  }
+  point_from([record.load_le32(start), record.load_le32(start + 4), record.load_le32(start + 8)])
+}
 
-  point
+inline fn point_from(bits: Bits) -> Point fails BadCoordinate {
+  [coordinate_from(bits[0]), coordinate_from(bits[1]), coordinate_from(bits[2])]
+}
+
+inline fn coordinate_from(bits: u32) -> Int fails BadCoordinate {
+  value = F64(F32.from_bits(bits))
+  if value.is_nan() { fail :not_a_number }
+  if value != value.floor() { fail :not_whole }
+  value.to_int(-max_coordinate, max_coordinate) else fail :too_large
 }
 
 const facet_keywords: List<Text> = [

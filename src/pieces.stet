@@ -1,0 +1,108 @@
+// Reads a model's file a piece at a time on all cores, without ever holding all of it.
+import cores
+import ./mesh { PointId }
+import ./model_file { Contents, NeedsWholeFile }
+import ./obj
+import ./stl
+
+// Small enough to stay in a core's cache.
+pub const piece_size = 1 << 18
+
+// `fill(at, buffer)` has to fill the buffer with the file's bytes from `at`. This fails for a text
+// STL file, a very long line or anything that's to be refused. Those are left to the readers of
+// whole files, which can say what's wrong and where.
+pub fn read(
+  file_size: Size,
+  size: Size = piece_size,
+  fill: concurrent fn(Size, edit [u8]) fails NeedsWholeFile,
+) -> Contents fails NeedsWholeFile {
+  var header = List.filled(min(file_size, stl.header_size), u8(0))
+  fill(0, edit header)
+  if stl.has_binary_size(header, file_size) {
+    read_stl((file_size - stl.header_size) / stl.record_size, size, fill)
+  } else {
+    read_obj(file_size, size, fill)
+  }
+}
+
+fn read_obj(
+  file_size: Size,
+  size: Size,
+  fill: concurrent fn(Size, edit [u8]) fails NeedsWholeFile,
+) -> Contents fails NeedsWholeFile {
+  cores.fold(
+    List.filled_by(file_size.ceil_div(size), k => k * size),
+    :in_order,
+    with_room(faces: file_size / 24),
+    start => {
+      var bytes = List.filled(min(size + size / 16, file_size - start), u8(0))
+      fill(start, edit bytes)
+      obj.read_piece(own_lines(bytes, size, start == 0, start + bytes.size == file_size))
+    },
+    (edit all, take piece) => append(edit all, piece.placed_after(all.model.points.count())),
+  )
+}
+
+// A piece has the lines that begin after a line ending in its first `size` bytes.
+fn own_lines(bytes: [u8], size: Size, is_first: Bool, reaches_end: Bool) -> [u8]
+    fails NeedsWholeFile {
+  cut = min(size, bytes.size)
+  end = cut + bytes[cut..].find_in_or_end(model_file.line_ends)
+  if end == bytes.size and not reaches_end { fail NeedsWholeFile {} }
+  if is_first { return model_file.without_byte_order_mark(bytes[..end]) }
+  bytes[bytes.find_in_or_end(model_file.line_ends)..end]
+}
+
+fn read_stl(
+  count: Size,
+  size: Size,
+  fill: concurrent fn(Size, edit [u8]) fails NeedsWholeFile,
+) -> Contents fails NeedsWholeFile {
+  // Triangles only share points within a piece, so each piece is several buffers long.
+  per_buffer = size.ceil_div(stl.record_size)
+  per_piece = 12 * per_buffer
+  cores.fold(
+    List.filled_by(count.ceil_div(per_piece), k => k * per_piece),
+    :in_order,
+    with_room(faces: count),
+    first => {
+      end = min(first + per_piece, count)
+      var piece = stl.Piece.new(end - first)
+      var buffer = List.filled(per_buffer * stl.record_size, u8(0))
+      for start in first..end by per_buffer {
+        edit records = buffer[..min(per_buffer, end - start) * stl.record_size]
+        fill(stl.header_size + start * stl.record_size, edit records)
+        piece.add_records(records)
+      }
+
+      piece.finish()
+    },
+    (edit all, take piece) => {
+      (first_face, first_point) = (all.model.faces.size, all.model.points.count())
+      append(edit all, piece)
+      shift = PointId(first_point)
+      for edit face in all.model.faces[first_face..] {
+        for edit corner in face { corner += shift }
+      }
+    },
+  )
+}
+
+// Room that's never used takes no memory.
+fn with_room(faces: Size) -> Contents {
+  var contents = Contents {}
+  contents.model.faces.reserve(faces)
+  contents.model.points.narrow.reserve(faces)
+  contents
+}
+
+fn append(edit all: Contents, piece: Contents) fails NeedsWholeFile {
+  if all.model.faces.size + piece.model.faces.size > mesh.max_faces
+      or all.model.points.count() + piece.model.points.count() > mesh.max_points {
+    fail NeedsWholeFile {}
+  }
+
+  all.model.faces.extend(piece.model.faces)
+  all.model.points.extend(piece.model.points)
+  if piece.has_extras { all.has_extras = true }
+}
