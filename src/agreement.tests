@@ -3,24 +3,18 @@ import crc
 import random
 import ./archive
 import ./geometry { Placement, Symmetry, Triangle }
-import ./obj
 import ./plain/archive as plain_archive
 import ./plain/mesh as plain_mesh
 import ./plain/obj as plain_obj
 import ./plain/stl as plain_stl
+import ./printout
 import ./samples { Near, placed }
 import ./search { ForcedSize }
-import ./stl
-import ./welding
 
 // Returns the OBJ and STL files that a packed one unpacks to, or none if it's refused.
 fn unpacked_files(packed: [u8]) -> (List<u8>, List<u8>)? {
-  var model = (archive.unpack(packed) catch _ { return none }).model
-  var as_obj = List<u8>(), as_stl = List<u8>()
-  stl.write(model, piece => as_stl.extend(piece))
-  welding.weld(edit model)
-  obj.write(model, piece => as_obj.extend(piece))
-  (as_obj, as_stl)
+  model = (archive.unpack(packed) catch _ { return none }).model
+  (samples.bytes_of(printout.as_obj(model)), samples.bytes_of(printout.as_stl(model)))
 }
 
 fn plain_unpacked_files(packed: [u8]) -> (List<u8>, List<u8>)? {

@@ -1,5 +1,7 @@
 // The facetpack command. Only this module touches files.
 import cli
+import cores
+import file_changes
 import io
 import system
 import ./archive
@@ -7,10 +9,10 @@ import ./mesh { Mesh }
 import ./model_file { Contents, NeedsWholeFile }
 import ./obj
 import ./pieces
+import ./printout { Printout }
 import ./report
 import ./search
 import ./stl
-import ./welding
 
 // Compresses a triangle model without loss, storing each repeated patch once.
 data Options { command: Command }
@@ -65,10 +67,9 @@ fn pack(input: cli.FileOrDash, output: cli.FileOrDash, packing: Packing) fails F
 
 fn unpack(input: cli.FileOrDash, output: cli.FileOrDash) fails Failure {
   refuse_same_file(input, output)
-  var model = decode(read(input), input).model
+  model = decode(read(input), input).model
   is_stl = output.text().ends_with_no_case_ascii(".stl")
-  if not is_stl { welding.weld(edit model) }
-  save(output, add => if is_stl { stl.write(model, add) } else { obj.write(model, add) })
+  save_printout(output, if is_stl { printout.as_stl(model) } else { printout.as_obj(model) })
 }
 
 fn print_report(input: cli.FileOrDash) fails Failure {
@@ -138,6 +139,31 @@ fn read(input: cli.FileOrDash) -> List<u8> fails Failure {
 // A file is replaced whole or not at all.
 fn save(output: cli.FileOrDash, fill: fn(fn([u8]) fails io.Error) fails io.Error) fails Failure {
   io.save_or_print(output.path(), fill) catch e { fail :write_failed("{e}") }
+}
+
+// A plain file is written by one core while the others make its next pieces.
+fn save_printout(output: cli.FileOrDash, file: Printout) fails Failure {
+  numbers = file.piece_numbers()
+  if numbers.size == 1 or output.path() is not some(path) or not is_plain_or_missing(path) {
+    return save(output, add => file.write(add))
+  }
+
+  file_changes.save_by_writer(path, f: (edit writer) => {
+    writer = cores.fold(
+      numbers,
+      :in_order,
+      writer.take(),
+      number => file.piece(number),
+      (edit out, take piece) => out.add(piece),
+    )
+  }) catch e {
+    fail :write_failed("{e}")
+  }
+}
+
+fn is_plain_or_missing(path: Path) -> Bool {
+  found = io.stat_no_follow(path) catch _ { return false }
+  found is none or found?.kind == :file
 }
 
 fn refuse_same_file(input: cli.FileOrDash, output: cli.FileOrDash) fails Failure {

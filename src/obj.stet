@@ -1,8 +1,10 @@
 // Reads and writes the triangles of a Wavefront OBJ file.
 part obj_pieces
 
+import hint
 import ./mesh { Mesh, PointId }
 import ./model_file { Contents, Malformed, NeedsWholeFile, refuse }
+import ./point_list { Points }
 
 // These statements only name or decorate the triangles. Any other is refused, since skipping a
 // line or a curve would lose part of the model.
@@ -57,27 +59,75 @@ fn vertex_id(reference: [u8], vertex_count: Size) -> PointId? {
   if 0 <= id < vertex_count { PointId(id) } else { none }
 }
 
-// Passes the file to `add` a line at a time.
-pub fn write<E>(model: Mesh, add: fn([u8]) fails E) {
-  var line = List<u8>()
-  for id in 0..model.points.count() {
-    set_line(edit line, 'v', model.points.at(id))
-    add(line)
-  }
-
-  for face in model.faces {
-    set_line(edit line, 'f', [Int(face[0]) + 1, Int(face[1]) + 1, Int(face[2]) + 1])
-    add(line)
-  }
+// Returns a range of a file's lines, of which there's one for each point and then one for each
+// face.
+pub fn lines(model: Mesh, start: Size, end: Size) -> List<u8> {
+  count = model.points.count()
+  longest_number = if model.points.are_narrow() { 11 } else { 19 }
+  var bytes = List.filled((end - start) * (5 + 3 * longest_number) + 8, u8(0))
+  var size = format_points(model.points, min(start, count), min(end, count), edit bytes)
+  size += format_faces(model.faces[max(start - count, 0)..max(end - count, 0)], edit bytes[size..])
+  bytes.truncate(size)
+  bytes
 }
 
-fn set_line(edit line: List<u8>, keyword: u8, numbers: [Int; 3]) {
-  line.clear()
-  line.push(keyword)
-  for number in numbers {
-    line.push(' ')
-    line.extend_number(number, 10)
+simd fn format_points(points: Points, start: Size, end: Size, edit buffer: [u8]) -> Size {
+  var at = 0
+  for id in start..end {
+    buffer[at] = 'v'
+    at += 1
+    for coordinate in points.at(id) {
+      buffer.store_le16(at, u16(' ') | (u16('-') << 8))
+      at = put_digits(edit buffer, at + 1 + Int(coordinate < 0), u64(coordinate.abs()))
+    }
+
+    buffer[at] = '\n'
+    at += 1
   }
 
-  line.push('\n')
+  at
+}
+
+simd fn format_faces(faces: [mesh.Face], edit buffer: [u8]) -> Size {
+  var at = 0
+  for face in faces {
+    buffer[at] = 'f'
+    at += 1
+    for id in face {
+      buffer[at] = ' '
+      at = put_digits(edit buffer, at + 1, u64(id) + 1)
+    }
+
+    buffer[at] = '\n'
+    at += 1
+  }
+
+  at
+}
+
+// Each has the values of four digits, with the first in its lowest byte.
+const digit_values = List.filled_by(10_000, n => {
+  u32(n / 1000 + ((n / 100 % 10) << 8) + ((n / 10 % 10) << 16) + ((n % 10) << 24))
+})
+
+// Returns where the digits end. It may also change a few bytes after them.
+inline fn put_digits(edit buffer: [u8], at: Size, number: u64) -> Size {
+  if number >= 100_000_000 { return put_many_digits(edit buffer, at, number) }
+  high = u32(number) / 10_000
+  digits = u64(digit_values[high]) | (u64(digit_values[u32(number) % 10_000]) << 32)
+  leading_zeros = (digits | (1 << 56)).trailing_zeros() / 8
+  buffer.store_le64(at, (digits | each_zero) >> (8 * leading_zeros))
+  at + 8 - leading_zeros
+}
+
+fn put_many_digits(edit buffer: [u8], at: Size, number: u64) -> Size {
+  hint.no_inline()
+  end = at + number.ilog10() + 1
+  var rest = number
+  for i in reverse at..end {
+    buffer[i] = '0' + u8(rest % 10)
+    rest /= 10
+  }
+
+  end
 }

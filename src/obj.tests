@@ -1,12 +1,8 @@
 import ./geometry { Triangle }
-import ./point_list { Points }
+import ./printout
 import ./samples
 
-fn written(model: Mesh) -> List<u8> {
-  var file = List<u8>()
-  write(model, piece => file.extend(piece))
-  file
-}
+fn written(model: Mesh) -> List<u8> { samples.bytes_of(printout.as_obj(model)) }
 
 const corners = "v 0 0 0\nv 5 0 0\nv 0 -7 1\n"
 

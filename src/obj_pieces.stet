@@ -9,11 +9,11 @@ pub type Piece {
 }
 
 // The usual kinds of line are read quickly, and the rest as a whole file's are.
-pub fn read_piece(lines: [u8]) -> Piece fails NeedsWholeFile {
+pub fn read_piece(text: [u8]) -> Piece fails NeedsWholeFile {
   var piece = Piece {}, at = 0
-  while at < lines.size {
-    at = read_usual_lines(lines, at, edit piece)
-    line = lines[at..at + lines[at..].find_in_or_end(model_file.line_ends)]
+  while at < text.size {
+    at = read_usual_lines(text, at, edit piece)
+    line = text[at..at + text[at..].find_in_or_end(model_file.line_ends)]
     if line.has(0) { fail NeedsWholeFile {} }
     piece.add_statement(line.cut('#').0) catch Malformed(_) { fail NeedsWholeFile {} }
     at += line.size + 1
@@ -63,11 +63,11 @@ const window_size = 32
 
 // Reads lines such as "v 1 -2 3.000" and "f 1 2/2/2 3//3", whose numbers have up to 8 digits, until
 // it comes to another kind or nears the end. Returns where it stopped.
-simd fn read_usual_lines(lines: [u8], start: Size, edit piece: Piece) -> Size {
+simd fn read_usual_lines(text: [u8], start: Size, edit piece: Piece) -> Size {
   edit model = piece.contents.model
   var at = start
-  while at + 4 * window_size <= lines.size and model.points.are_narrow() {
-    line = lines[at..at + 4 * window_size]
+  while at + 4 * window_size <= text.size and model.points.are_narrow() {
+    line = text[at..at + 4 * window_size]
     var end = 0
     if line.starts_with("f ") {
       (a, after_a) = reference_at(line, 2)

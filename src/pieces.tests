@@ -2,6 +2,7 @@ import random
 import ./geometry { Triangle }
 import ./plain/obj as plain_obj
 import ./plain/stl as plain_stl
+import ./printout
 import ./samples { Near }
 
 // Returns a file's triangles and whether it has extras, or none if the pieces can't tell.
@@ -101,10 +102,10 @@ test "a line that's too long for a piece, or a text STL file, is left to be read
 }
 
 test "a binary STL file reads as it does whole" (corners: List<[Near; 3]>, seed: u32) {
-  var rng = random.new(seed), file = List<u8>()
+  var rng = random.new(seed)
   wide: Triangle = [[0, 0, 0], [1 << 40, 0, 0], [0, -1, 0]]
   triangles = samples.crowded(corners) + [wide] + samples.ornament(1, 3)
-  stl.write(samples.mesh_of(triangles), piece => file.extend(piece))
+  var file = samples.bytes_of(printout.as_stl(samples.mesh_of(triangles)))
   expect read_in_pieces(file, 100) == (triangles, false)
   spoil(edit rng, edit file)
   expect read_in_pieces(file, 100) == read_plainly(file)

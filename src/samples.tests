@@ -2,6 +2,7 @@
 import splitmix
 import ./geometry { Placement, Point, Symmetry, Triangle }
 import ./mesh { Mesh }
+import ./printout { Printout }
 
 // One of only 12 points, so that generated triangles often share edges, repeat or have no area.
 pub type Near = Int where 0 <= it < 12
@@ -76,4 +77,10 @@ pub fn placed(triangles: [Triangle], placement: Placement) -> List<Triangle> {
 // The nth of a row of places that are far enough apart for any ornament.
 pub fn place(n: Int, symmetry: Symmetry = 0, is_inside_out: Bool = false) -> Placement {
   Placement { symmetry, offset: [n * 10_000_000, 0, 0], is_inside_out }
+}
+
+pub fn bytes_of(file: Printout) -> List<u8> {
+  var bytes = List<u8>()
+  file.write(piece => bytes.extend(piece))
+  bytes
 }

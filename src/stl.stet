@@ -2,7 +2,8 @@
 // way it faces, so the normals in a file are ignored, and worked out again for writing.
 part stl_pieces
 
-import ./geometry { Axis, Point, Triangle, Vector, max_coordinate, minus }
+import ./bins
+import ./geometry { Point, Triangle, max_coordinate, minus }
 import ./mesh { Builder, Face, Mesh, PointId }
 import ./model_file { Contents, Malformed, NeedsWholeFile, refuse }
 import ./numerals { BadCoordinate }
@@ -113,55 +114,78 @@ fn add(edit built: Builder, triangle: Triangle) fails Malformed {
   built.add_triangle(triangle)
 }
 
-// Passes the file to `put` a piece at a time. It's binary, unless a float would round a coordinate.
-pub fn write<E>(model: Mesh, put: fn([u8]) fails E) {
-  fits_floats = model.points.narrow.all(point => point.all(n => is_float(n)))
-    and model.points.wide.all(point => point.all(n => is_float(n)))
-  if fits_floats { write_binary(model, put) } else { write_text(model, put) }
-}
-
-inline fn is_float(n: Int) -> Bool { F64(F32(n)).to_int() == n }
-
-fn write_binary<E>(model: Mesh, put: fn([u8]) fails E) {
-  put("facetpack".pad_end(comment_size))
-  put(u32(model.faces.size).le_bytes())
-
-  var record = List<u8>()
-  for face in 0..model.faces.size {
-    triangle = model.triangle(face)
-    record.clear()
-    for component in unit_normal(triangle) { record.put_le32(F32(component).bits()) }
-    for point in triangle {
-      for coordinate in point { record.put_le32(F32(coordinate).bits()) }
+pub fn fits_floats(points: Points) -> Bool {
+  batches = bins.map_batches(points.count(), (start, end) => {
+    var all_fit = true
+    for id in start..end {
+      for coordinate in points.at(id) { all_fit &= is_float(coordinate) }
     }
 
-    record.put_le16(0)
-    put(record)
+    all_fit
+  })
+
+  not batches.has(false)
+}
+
+inline fn is_float(n: Int) -> Bool { n.abs() <= 1 << 24 or F64(F32(n)).to_int() == n }
+
+// Returns the part of a binary file that has this range of faces. The first part has the header.
+pub fn records(model: Mesh, start: Size, end: Size) -> List<u8> {
+  var bytes = List<u8>()
+  if start == 0 {
+    bytes = concat(["facetpack".pad_end(comment_size), u32(model.faces.size).le_bytes()])
+  }
+
+  first = bytes.size
+  bytes.grow_by((end - start) * record_size, 0)
+  format_records(model.points, model.faces[start..end], edit bytes[first..])
+  bytes
+}
+
+simd fn format_records(points: Points, faces: [Face], edit buffer: [u8]) {
+  for i, [a, b, c] in faces {
+    edit record = buffer[i * record_size..(i + 1) * record_size]
+    triangle = [points.at(a), points.at(b), points.at(c)]
+    normal = unit_normal(triangle)
+    for axis in 0..3 {
+      record.store_le32(4 * axis, F32(normal[axis]).bits())
+      for corner in 0..3 {
+        record.store_le32(12 + 12 * corner + 4 * axis, F32(triangle[corner][axis]).bits())
+      }
+    }
   }
 }
 
-fn write_text<E>(model: Mesh, put: fn([u8]) fails E) {
-  put("solid model\n")
-  for face in 0..model.faces.size {
+// The same, for a text file.
+pub fn facets(model: Mesh, start: Size, end: Size) -> List<u8> {
+  var text = if start == 0 { "solid model\n" } else { "" }
+  for face in start..end {
     triangle = model.triangle(face)
     [i, j, k] = unit_normal(triangle)
-    put("facet normal {i.to_fixed(6)} {j.to_fixed(6)} {k.to_fixed(6)}\n  outer loop\n")
-    for [x, y, z] in triangle { put("    vertex {x} {y} {z}\n") }
-    put("  endloop\nendfacet\n")
+    text.add("facet normal {i.to_fixed(6)} {j.to_fixed(6)} {k.to_fixed(6)}\n  outer loop\n")
+    for [x, y, z] in triangle { text.add("    vertex {x} {y} {z}\n") }
+    text.add("  endloop\nendfacet\n")
   }
 
-  put("endsolid model\n")
+  if end == model.faces.size { text.add("endsolid model\n") }
+  text.into_bytes()
 }
 
 // A triangle with no area gets a normal of zero.
-fn unit_normal(triangle: Triangle) -> [F64; 3] {
+inline fn unit_normal(triangle: Triangle) -> [F64; 3] {
   u = minus(triangle[1], triangle[0])
   v = minus(triangle[2], triangle[0])
-  (x, y, z) = (cross_term(u, v, 1, 2), cross_term(u, v, 2, 0), cross_term(u, v, 0, 1))
+  (x, y, z) = (
+    cross_term(u[1], v[2], u[2], v[1]),
+    cross_term(u[2], v[0], u[0], v[2]),
+    cross_term(u[0], v[1], u[1], v[0]),
+  )
   length = (x * x + y * y + z * z).sqrt()
   if length == 0.0 { [0.0; 3] } else { [x / length, y / length, z / length] }
 }
 
-fn cross_term(u: Vector, v: Vector, i: Axis, j: Axis) -> F64 {
-  F64(i128(u[i]) * i128(v[j]) - i128(u[j]) * i128(v[i]))
+// Returns a * b - c * d, which is only rounded at the end.
+inline fn cross_term(a: Int, b: Int, c: Int, d: Int) -> F64 {
+  exact = i128(a) * i128(b) - i128(c) * i128(d)
+  if Int.of(exact) is some(small) { F64(small) } else { F64(exact) }
 }

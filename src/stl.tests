@@ -1,9 +1,8 @@
+import ./printout
 import ./samples { Near }
 
 fn written(triangles: [Triangle]) -> List<u8> {
-  var file = List<u8>()
-  write(samples.mesh_of(triangles), piece => file.extend(piece))
-  file
+  samples.bytes_of(printout.as_stl(samples.mesh_of(triangles)))
 }
 
 fn triangles_in(file: [u8]) -> List<Triangle> { samples.triangles_of(read(file).model) }

@@ -20,15 +20,15 @@ pub fn Piece.new(face_count: Size) -> Piece {
   Piece { faces: List.filled(face_count, [0; 3]), points: [] }
 }
 
-pub simd fn Piece.add_records(edit self, records: [u8]) {
-  added = records.size / record_size
+pub simd fn Piece.add_records(edit self, bytes: [u8]) {
+  added = bytes.size / record_size
   @points.grow_to(@point_count + 3 * added, [0; 3])
   edit faces = @faces[@face_count..@face_count + added]
   edit points = @points[..]
   edit recent = @recent[..1 << slot_bits]
   var count = @point_count, colors = @colors
   for i in 0..added {
-    record = records[i * record_size..(i + 1) * record_size]
+    record = bytes[i * record_size..(i + 1) * record_size]
     colors |= record.load_le16(record_size - 2)
     for corner in 0..3 {
       at = 12 + 12 * corner

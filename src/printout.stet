@@ -1,0 +1,53 @@
+// A model as the file that unpacking writes, in numbered pieces that any core can make.
+import parallel
+import ./mesh { Mesh }
+import ./obj
+import ./stl
+import ./welding
+
+// `piece_size` counts lines or triangles.
+pub type Printout { model: Mesh, format: Format, piece_size: Size } where piece_size > 0
+
+type Format = obj | binary_stl | text_stl
+
+// Enough to fill a few hundred kilobytes, which stay in a core's cache.
+const usual_piece_size = 8192
+
+// The file has each point once.
+pub fn as_obj(take model: Mesh, piece_size: Size = usual_piece_size) -> Printout {
+  var welded = model
+  welding.weld(edit welded)
+  Printout { model: welded, format: :obj, piece_size }
+}
+
+// The file is binary, unless a float would round a coordinate.
+pub fn as_stl(take model: Mesh, piece_size: Size = usual_piece_size) -> Printout {
+  format: Format = if stl.fits_floats(model.points) { :binary_stl } else { :text_stl }
+  Printout { model, format, piece_size }
+}
+
+fn Printout.item_count(self) -> Int {
+  @model.faces.size + (if @format == :obj { @model.points.count() } else { 0 })
+}
+
+// Even an empty model has a piece, for any header.
+pub fn Printout.piece_numbers(self) -> List<Size> {
+  List.filled_by(max(@item_count().ceil_div(@piece_size), 1), number => number)
+}
+
+pub fn Printout.piece(self, number: Size) -> List<u8> {
+  start = number * @piece_size
+  end = min(start + @piece_size, @item_count())
+  match @format {
+    :obj => obj.lines(@model, start, end)
+    :binary_stl => stl.records(@model, start, end)
+    :text_stl => stl.facets(@model, start, end)
+  }
+}
+
+// Makes a batch of pieces at a time, and passes them to `add` in order.
+pub fn Printout.write<E>(self, add: fn([u8]) fails E) {
+  for batch in @piece_numbers().chunks(16) {
+    for piece in parallel.map(batch, number => @piece(number)) { add(piece) }
+  }
+}
