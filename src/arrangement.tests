@@ -17,7 +17,7 @@ test "copies of one patch share a repeat, which comes before any patch that has 
     copy_of(place(1), [(1, 4), (0, 5)]),
   ]
 
-  expect arrange([1, 0], found) == Arrangement {
+  expect arrange([1, 0], found, large_size: each(1, 100)) == Arrangement {
     repeats: [
       Repeat { patch: [Run { start: 0, end: 2 }], copies: [place(1), place(2)] },
       Repeat { patch: [Run { start: 1, end: 3 }], copies: [place(9)] },
@@ -27,5 +27,6 @@ test "copies of one patch share a repeat, which comes before any patch that has 
 }
 
 test "runs" {
-  expect runs_of([2, 3, 4, 6, 9, 10]).map(run => (run.start, run.end)) == [(2, 5), (6, 7), (9, 11)]
+  order = [2, 3, 4, 6, 9, 10].map(position => u64(position + 1) << 32)
+  expect runs_of(order).map(run => (run.start, run.end)) == [(2, 5), (6, 7), (9, 11)]
 }

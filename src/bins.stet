@@ -61,10 +61,14 @@ pub fn bounds(count: Size, size_of: fn(Size) -> Int) -> List<Int> {
   starts
 }
 
+// The same, for what the senders have in each bin.
+pub fn bin_bounds<T: Plain>(senders: [Bins<T>], bin_count: Size) -> List<Int> {
+  bounds(bin_count, bin => senders.sum(sender => sender.get(bin).size))
+}
+
 // Fills `items` with all that the senders have, one bin after another.
 pub fn collect_all<T: Plain>(senders: [Bins<T>], bin_count: Size, edit items: [T]) {
-  starts = bounds(bin_count, bin => senders.sum(sender => sender.get(bin).size))
-  parallel.parts(edit items, starts, (bin, edit part) => {
+  parallel.parts(edit items, bin_bounds(senders, bin_count), (bin, edit part) => {
     var at = 0
     for sender in senders {
       sent = sender.get(bin)

@@ -1,5 +1,6 @@
 // Decides whether a model came back unchanged. It shares no logic with the packer, so a mistake in
 // that can't hide here.
+import parallel
 import ./geometry { Point }
 import ./mesh { Face, FaceId, Mesh }
 import ./point_list { Points }
@@ -40,34 +41,62 @@ pub fn matches(restored: Mesh, original: Mesh, origins: [FaceId]) -> Bool {
     return false
   }
 
-  var is_paired = List.filled(original.faces.size, false)
-  for i, origin in origins {
-    invariant every id in 0..is_paired.size {
-      is_paired[id] == any j in 0..i { origins[j] == id }
-    }
+  block_count = origins.size.ceil_div(block_size)
+  (is_one_to_one, verdicts) = parallel.both_complete(
+    () => has_no_repeats(origins),
+    () => parallel.filled_by(block_count, block => {
+      start = block * block_size
+      all_match(restored, original, origins, start, min(start + block_size, origins.size))
+    }),
+  )
 
+  is_one_to_one and not verdicts.has(false)
+}
+
+const block_size = 1 << 14
+
+// Also returns false if an origin is out of range.
+fn has_no_repeats(origins: [FaceId]) -> Bool {
+  var is_paired = List.filled(origins.size, false)
+  for origin in origins {
     if origin >= is_paired.size or is_paired[origin] { return false }
     is_paired[origin] = true
-    if not faces_match(
-      restored.points,
-      restored.faces[i],
-      original.points,
-      original.faces[origin],
-    ) {
-      return false
-    }
   }
 
   true
 }
 
-fn faces_match(points: Points, face: Face, other_points: Points, other: Face) -> Bool {
-  tested claim result == is_same_triangle(points, face, other_points, other)
+simd fn all_match(
+  restored: Mesh,
+  original: Mesh,
+  origins: [FaceId],
+  start: Size,
+  end: Size,
+) -> Bool {
+  require end <= origins.size, origins.size == restored.faces.size
 
-  (a, b, c) = corners(points, face) else return false
-  theirs = corners(other_points, other) else return false
-  theirs == (a, b, c) or theirs == (b, c, a) or theirs == (c, a, b)
+  for i in start..end {
+    if origins.get(i + 16) is some(later) { original.faces.prefetch(later) }
+    if origins.get(i + 8) is some(soon) and original.faces.get(soon) is some(face) {
+      for corner in 0..3 { original.points.prefetch(face[corner]) }
+    }
+
+    other = original.faces.get(origins[i]) else return false
+    if not faces_match(restored.points, restored.faces[i], original.points, other) { return false }
+  }
+
+  true
 }
+
+inline fn faces_match(points: Points, face: Face, other_points: Points, other: Face) -> Bool {
+  (a, b, c) = corners(points, face) else return false
+  (p, q, r) = corners(other_points, other) else return false
+  (is_same(a, p) and is_same(b, q) and is_same(c, r))
+    or (is_same(a, q) and is_same(b, r) and is_same(c, p))
+    or (is_same(a, r) and is_same(b, p) and is_same(c, q))
+}
+
+inline fn is_same(a: Point, b: Point) -> Bool { (a[0] == b[0]) & (a[1] == b[1]) & (a[2] == b[2]) }
 
 inline fn corners(points: Points, face: Face) -> (Point, Point, Point)? {
   if max(face[0], max(face[1], face[2])) >= points.count() { return none }
