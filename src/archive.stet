@@ -6,15 +6,16 @@
 //             (differences.stet), and then the repeats (repeats.stet)
 //   4 bytes   the CRC-32 of everything before it, little-endian
 import crc
+import parallel
 import ./arrangement
 import ./codes { NumberCode }
 import ./comparison
 import ./differences
 import ./expansion
 import ./mesh { FaceId, Mesh }
-import ./range_coder { Damaged, Decoder, Encoder }
+import ./range_coder { Bookmark, Damaged, Decoder, Encoder }
 import ./repeats { Repeat }
-import ./search { ForcedSize }
+import ./search { Copied, Findings, ForcedSize }
 import ./surface { Surface, face_of }
 
 const signature = "FPAK"
@@ -48,30 +49,50 @@ pub fn pack(take model: Mesh, forced_size: ForcedSize = search.max_forced_size) 
   tested claim comparison.is_same_model(unpack(result.bytes).model, model, result.origins)
 
   linked = Surface.new(model)
-  packed = encode(linked, forced_size)
+  var packing = Packing.new(linked, search.find_copies(linked, forced_size))
 
-  // The original may be deleted once it's packed, so a bug has to show now.
-  unpacked = unpack(packed.bytes) catch _ { panic("the packed model can't be read back") }
-  if not comparison.matches(unpacked.model, linked.mesh, packed.origins) {
+  // The original may be deleted once it's packed, so a bug has to show now. The bytes are unpacked
+  // on another core as they're written.
+  var unpacking = Unpacking {}, packed: Packed? = none
+  batch_size = packing.stored.face_count / 24 + 64
+  while packed is none {
+    unpacking.early.extend(packing.encoder.settled_after(unpacking.early.size))
+    (packed, _) = parallel.both_complete(
+      () => packing.advance(linked, batch_size),
+      () => unpacking.read_early() catch _ { panic("the packed model can't be read back") },
+    )
+  }
+
+  done = packed else panic("the loop ended")
+  unpacked = unpacking.finish(done.bytes) catch _ { panic("the packed model can't be read back") }
+  if not comparison.matches(unpacked.model, linked.mesh, done.origins) {
     panic("the packed model differs from the original")
   }
 
-  packed
+  done
 }
 
-fn encode(linked: Surface, forced_size: ForcedSize) -> Packed {
-  found = search.find_copies(linked, forced_size)
+type Packing { encoder: Encoder, stored: differences.Writer, copies: List<Copied> }
 
+fn Packing.new(linked: Surface, take found: Findings) -> Packing {
+  stored = differences.Writer.new(linked, take found.is_stored)
   var encoder = Encoder.new(), count_code = NumberCode.new()
-  count_code.put(edit encoder, found.is_stored.count(is_stored => is_stored))
-  stored = differences.write(edit encoder, linked, take found.is_stored)
-  arranged = arrangement.arrange(stored.map(edge => face_of(edge)), take found.copies)
-  repeats.write(edit encoder, arranged.repeats)
+  count_code.put(edit encoder, stored.face_count)
+  Packing { encoder, stored, copies: take found.copies }
+}
+
+// Writes this many more of the stored faces. If that's all of them, it finishes the file.
+fn Packing.advance(edit self, linked: Surface, face_count: Size) -> Packed? {
+  if not @stored.write(edit @encoder, linked, face_count) { return none }
+  var order = @stored.take_order()
+  for edit edge in order { edge = face_of(edge) }
+  arranged = arrangement.arrange(order, @copies.take())
+  repeats.write(edit @encoder, arranged.repeats)
   Packed {
-    bytes: sealed(encoder.finish()),
+    bytes: sealed(replace(edit @encoder, Encoder.new()).finish()),
     totals: Totals {
       faces: linked.face_count(),
-      stored: stored.size,
+      stored: @stored.face_count,
       repeats: arranged.repeats.size,
     },
     origins: take arranged.faces,
@@ -84,9 +105,7 @@ fn sealed(body: [u8]) -> List<u8> {
   bytes
 }
 
-pub fn unpack(bytes: [u8]) -> Unpacked fails Unreadable {
-  decode(body_of(bytes)) catch Damaged(_) { fail :damaged }
-}
+pub fn unpack(bytes: [u8]) -> Unpacked fails Unreadable { (Unpacking {}).finish(bytes) }
 
 fn body_of(bytes: [u8]) -> [u8] fails Unreadable {
   rest = bytes.strip_prefix(signature) else fail :not_packed
@@ -97,11 +116,42 @@ fn body_of(bytes: [u8]) -> [u8] fails Unreadable {
   rest[1..rest.size - checksum_size]
 }
 
-fn decode(body: [u8]) -> Unpacked fails Damaged {
+// A file that's being unpacked. `early` is the start of its body, if that came before the rest.
+type Unpacking { early: List<u8> = [], begun: Begun? = none }
+
+type Begun { stored: differences.Reader, bookmark: Bookmark }
+
+fn Begun.new(body: [u8]) -> Begun fails Damaged {
   var decoder = Decoder.new(body), count_code = NumberCode.new()
   stored_count = count_code.read(edit decoder)
   if stored_count > mesh.max_faces { fail Damaged {} }
-  stored = differences.read(edit decoder, stored_count)
+  Begun {
+    stored: differences.Reader.new(stored_count, body.size),
+    bookmark: decoder.bookmark(body),
+  }
+}
+
+// Reads as many of the stored faces as the early bytes are sure to hold.
+fn Unpacking.read_early(edit self) fails Damaged {
+  if @early.size < differences.longest_step { return }
+  if @begun is none { @begun = Begun.new(@early) }
+  edit begun = @begun else return
+  var decoder = Decoder.resume(@early, begun.bookmark)
+  begun.stored.read(edit decoder, margin: differences.longest_step)
+  begun.bookmark = decoder.bookmark(@early)
+}
+
+fn Unpacking.finish(take self, bytes: [u8]) -> Unpacked fails Unreadable {
+  body = body_of(bytes)
+  if not body.starts_with(@early) { fail :damaged }
+  decode(body, (take @begun) else Begun.new(body)) catch Damaged(_) { fail :damaged }
+}
+
+fn decode(body: [u8], take begun: Begun) -> Unpacked fails Damaged {
+  var decoder = Decoder.resume(body, begun.bookmark), reader = take begun.stored
+  reader.read(edit decoder)
+  stored = reader.finish()
+  stored_count = stored.faces.size
   listed = repeats.read(edit decoder, stored_count)
   if not decoder.is_at_end() { fail Damaged {} }
   Unpacked { model: expansion.expand(stored, listed), stored_count, repeats: listed }

@@ -32,33 +32,55 @@ type Codes {
   apexes: VectorCode = VectorCode.new(),
 }
 
-// Writes the faces that are marked as stored. Returns them in the order that `read` will add them,
-// each as the edge that it will begin with.
-pub fn write(edit encoder: Encoder, model: Surface, take is_stored: List<Bool>) -> List<EdgeId> {
-  var is_waiting = is_stored, order = List<EdgeId>(), starts = Starts.new()
-  count = is_waiting.count(waits => waits)
-  order.reserve(count)
-  var codes = Codes {}
-  var piece = Border.new(model.mesh.points.count(), count)
-  var last_start: Vector = [0, 0, 0]
-  while starts.next(model, is_waiting) is some(face) {
-    is_waiting[face] = false
+// Writes the faces that are marked as stored.
+pub type Writer {
+  // The faces so far, in the order that a reader adds them, each as the edge that it begins with.
+  order: List<EdgeId> = [],
+  pub readonly face_count: Size,
+  is_waiting: List<Bool>,
+  starts: Starts = Starts.new(),
+  codes: Codes = Codes {},
+  piece: Border,
+  last_start: Vector = [0, 0, 0],
+}
+
+pub fn Writer.new(model: Surface, take is_stored: List<Bool>) -> Writer {
+  face_count = is_stored.count(is_kept => is_kept)
+  var writer = Writer {
+    face_count,
+    is_waiting: is_stored,
+    piece: Border.new(model.mesh.points.count(), face_count),
+  }
+
+  writer.order.reserve(face_count)
+  writer
+}
+
+// Writes up to this many more faces, and returns whether it has finished.
+pub fn Writer.write(edit self, edit encoder: Encoder, model: Surface, more: Size) -> Bool {
+  limit = @order.size + more
+  loop {
+    write_piece(edit encoder, edit @codes, edit @piece, model, edit @is_waiting, edit @order, limit)
+    if @order.size >= limit { return false }
+    if @order.size == @face_count { return true }
+
+    face = @starts.next(model, @is_waiting) else panic("a face is still waiting")
+    @is_waiting[face] = false
     first = model.first_edge(face)
     [a, b, c] = model.triangle(first)
-    codes.starts.put(edit encoder, minus(a, last_start))
-    codes.first_edges.put(edit encoder, minus(b, a))
-    codes.first_edges.put(edit encoder, minus(c, b))
-    last_start = a
-    order.push(first)
-    piece.start(
+    @codes.starts.put(edit encoder, minus(a, @last_start))
+    @codes.first_edges.put(edit encoder, minus(b, a))
+    @codes.first_edges.put(edit encoder, minus(c, b))
+    @last_start = a
+    @order.push(first)
+    @piece.start(
       [model.start(first), model.end(first), model.apex(first)],
       [first, next_edge(first), previous_edge(first)],
     )
-    write_piece(edit encoder, edit codes, edit piece, model, edit is_waiting, edit order)
   }
-
-  order
 }
+
+pub fn Writer.take_order(edit self) -> List<EdgeId> { @order.take() }
 
 simd fn write_piece(
   edit encoder: Encoder,
@@ -67,10 +89,11 @@ simd fn write_piece(
   model: Surface,
   edit is_waiting: [Bool],
   edit order: List<EdgeId>,
+  limit: Size,
 ) {
   hint.no_inline()
   points = model.mesh.points
-  while piece.open_gate() is some(gate) {
+  while order.size < limit and piece.open_gate() is some(gate) {
     beyond = edge_beyond(model, gate.edge, is_waiting)
     is_rim = beyond == gate.edge
     apex = model.apex(beyond)
@@ -128,26 +151,44 @@ fn unusual_edge_beyond(model: Surface, edge: EdgeId, is_waiting: [Bool]) -> Edge
   edge
 }
 
-// Reads this many faces into a new mesh.
-pub fn read(edit decoder: Decoder, face_count: Size) -> Mesh fails Damaged {
-  // A forged count mustn't take much memory. Few real faces take under a sixteenth of a bit.
-  expected = min(face_count, 128 * decoder.bytes_left())
-  var built = Builder.new(expected)
-  var codes = Codes {}, piece = Border.new(0, expected), last_start: Vector = [0, 0, 0]
-  while built.mesh.faces.size < face_count {
-    a = codes.starts.read_onto(edit decoder, last_start, max_coordinate)
-    b = codes.first_edges.read_onto(edit decoder, a, max_coordinate)
-    c = codes.first_edges.read_onto(edit decoder, b, max_coordinate)
-    last_start = a
-    built.add_triangle([a, b, c])
-    first = built.mesh.faces[built.mesh.faces.size - 1]
-    for point in first { piece.add_point(point) }
-    piece.start(first)
-    read_piece(edit decoder, edit codes, edit piece, edit built, face_count)
-  }
-
-  built.finish()
+// Reads a known number of faces into a new mesh.
+pub type Reader {
+  pub readonly face_count: Size,
+  built: Builder,
+  codes: Codes = Codes {},
+  piece: Border,
+  last_start: Vector = [0, 0, 0],
 }
+
+// Room is made for the faces that this many bytes could well hold, so that a forged count can't
+// take much memory. Few real faces take under a sixteenth of a bit.
+pub fn Reader.new(face_count: Size, byte_count: Size) -> Reader {
+  expected = min(face_count, 128 * byte_count)
+  Reader { face_count, built: Builder.new(expected), piece: Border.new(0, expected) }
+}
+
+// No step takes this many bytes. The longest has nine components, each with 9 coded bits of at most
+// two bytes and 60 raw ones.
+pub const longest_step = 256
+
+// Reads all of the faces, or stops before any step for which fewer than `margin` bytes are left.
+pub fn Reader.read(edit self, edit decoder: Decoder, margin: Size = 0) fails Damaged {
+  loop {
+    read_piece(edit decoder, edit @codes, edit @piece, edit @built, @face_count, margin)
+    if decoder.bytes_left() < margin or @built.mesh.faces.size == @face_count { return }
+
+    a = @codes.starts.read_onto(edit decoder, @last_start, max_coordinate)
+    b = @codes.first_edges.read_onto(edit decoder, a, max_coordinate)
+    c = @codes.first_edges.read_onto(edit decoder, b, max_coordinate)
+    @last_start = a
+    @built.add_triangle([a, b, c])
+    first = @built.mesh.faces[@built.mesh.faces.size - 1]
+    for point in first { @piece.add_point(point) }
+    @piece.start(first)
+  }
+}
+
+pub fn Reader.finish(take self) -> Mesh { (take @built).finish() }
 
 simd fn read_piece(
   edit decoder: Decoder,
@@ -155,9 +196,10 @@ simd fn read_piece(
   edit piece: Border,
   edit built: Builder,
   face_count: Size,
+  margin: Size,
 ) fails Damaged {
   hint.no_inline()
-  while piece.open_gate() is some(gate) {
+  while decoder.bytes_left() >= margin and piece.open_gate() is some(gate) {
     guess = Guess.at(gate, built.mesh.points)
     var apex = piece.left_of(gate).from
     left_context = guess.context(built.mesh.points.at(apex), piece.faces_at(gate.from))

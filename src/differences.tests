@@ -1,6 +1,19 @@
 import ./geometry { Triangle }
 import ./samples { Near }
 
+// Writes a few faces at a time.
+fn write(edit encoder: Encoder, model: Surface, is_stored: [Bool]) -> List<EdgeId> {
+  var writer = Writer.new(model, is_stored)
+  while not writer.write(edit encoder, model, 3) {}
+  writer.take_order()
+}
+
+fn read(edit decoder: Decoder, face_count: Size) -> Mesh fails Damaged {
+  var reader = Reader.new(face_count, decoder.bytes_left())
+  reader.read(edit decoder)
+  reader.finish()
+}
+
 // Checks that the triangles come back in the order that `write` reports, and returns their size.
 fn coded_size(triangles: [Triangle]) -> Size {
   model = Surface.new(samples.mesh_of(triangles))

@@ -6,6 +6,7 @@ import ./mesh { Face, Mesh, PointId }
 import ./point_list { Mover, Points }
 import ./range_coder { Damaged }
 import ./repeats { Repeat, Run }
+import ./welding
 
 // Adds each repeat's copies to the stored faces. Every copy gets new points, in the order that its
 // patch first uses them. The work on a patch of `large_size` faces is shared among the cores.
@@ -102,7 +103,11 @@ fn cut_out(model: Mesh, runs: [Run], edit local_ids: List<PointId>) -> Mesh {
     points.push(model.points.at(id))
   }
 
-  Mesh { points, faces }
+  // Seams between copies would otherwise multiply, until a patch had twice the points that it
+  // needs.
+  var patch = Mesh { points, faces }
+  if patch.faces.size >= 1024 and 8 * Int(count) > 5 * patch.faces.size { welding.weld(edit patch) }
+  patch
 }
 
 fn place_points(pieces: [Mesh], placement: Placement, edit points: Points) fails Damaged {

@@ -19,23 +19,19 @@ pub fn Chance.new() -> Chance { Chance {} }
 
 // Each step is at most half of what's left, so neither bit ever becomes impossible.
 inline fn Chance.learn(edit self, bit: Bool) {
-  if @updates == 15 { @move(bit, learning_shifts[15]) } else { @move(bit, @next_shift()) }
+  if @updates == 15 {
+    @move(bit, learning_shifts[15])
+  } else {
+    hint.cold_path()
+    @move(bit, learning_shifts[@updates])
+    @updates += 1
+  }
 }
 
+// The goal for a 1 makes the step round toward zero, as it does for a 0.
 inline fn Chance.move(edit self, bit: Bool, shift: u8) {
-  @of_zero = if bit { @of_zero - (@of_zero >> shift) } else { @of_zero + (~@of_zero >> shift) }
-}
-
-inline fn Chance.next_shift(edit self) -> u8 {
-  shift = learning_shifts[@updates]
-  @updates = min(@updates + 1, 15)
-  shift
-}
-
-// The same as `learn`, with no branch. `ones` is all ones if the bit is, and otherwise 0.
-inline fn Chance.learn_evenly(edit self, ones: u64) {
-  step = ((u64(@of_zero) ^ ~ones) & 0xffff) >> @next_shift()
-  @of_zero = u16.wrap(u64(@of_zero) +% ((step ^ ones) -% ones))
+  goal = if bit { (1 << shift) - 1 } else { 0xffff }
+  @of_zero = u16.wrap(Int(@of_zero) + ((goal - Int(@of_zero)) >> shift))
 }
 
 // This is where a run of zeros ends up, since the next step would be less than 1.
@@ -49,8 +45,6 @@ inline fn after_sure_zeros(range: u64, count: Int) -> u64 {
   for _ in 0..count { left = (left >> 16) * u64(surest) }
   left
 }
-
-inline fn all_ones_if(bit: Bool) -> u64 { 0 -% u64(bit) }
 
 const min_range: u64 = 1 << 32
 
@@ -77,9 +71,9 @@ pub inline fn Encoder.put_bit(edit self, edit chance: Chance, bit: Bool) {
 // The same as `put_bit`, and quicker for a bit that the processor can't predict.
 pub inline fn Encoder.put_even_bit(edit self, edit chance: Chance, bit: Bool) {
   split = (@range >> 16) * u64(chance.of_zero)
-  ones = all_ones_if(bit)
-  @narrow(split & ones, split ^ ((split ^ (@range - split)) & ones))
-  chance.learn_evenly(ones)
+  above = @range - split
+  @narrow(if bit { split } else { 0 }, if bit { above } else { split })
+  chance.learn(bit)
 }
 
 // Writes zeros whose chances are sure of them, unless a word would be due. Returns whether it did.
@@ -96,6 +90,12 @@ pub inline fn Encoder.put_raw(edit self, value: u64, count: BitCount) {
     unit = @range >> bits
     @narrow(((value >> shift) & ((1 << bits) - 1)) * unit, unit)
   }
+}
+
+// Returns the bytes from `start` on that no later carry can change.
+pub fn Encoder.settled_after(self, start: Size) -> [u8] {
+  rest = @output[start..]
+  rest[..rest.find_last_where(byte => byte != 0xff) else 0]
 }
 
 pub fn Encoder.finish(take self) -> List<u8> {
@@ -159,9 +159,9 @@ pub inline fn Decoder.bit(edit self, edit chance: Chance) -> Bool fails Damaged 
 pub inline fn Decoder.even_bit(edit self, edit chance: Chance) -> Bool fails Damaged {
   split = (@range >> 16) * u64(chance.of_zero)
   bit = @position >= split
-  ones = all_ones_if(bit)
-  @narrow(split & ones, split ^ ((split ^ (@range - split)) & ones))
-  chance.learn_evenly(ones)
+  above = @range - split
+  @narrow(if bit { split } else { 0 }, if bit { above } else { split })
+  chance.learn(bit)
   bit
 }
 
@@ -175,20 +175,33 @@ pub inline fn Decoder.skip_sure_zeros(edit self, count: Int) -> Bool {
 }
 
 pub inline fn Decoder.raw(edit self, count: BitCount) -> u64 fails Damaged {
+  if count <= raw_step { return @raw_part(count) }
   var value = u64(0)
-  for shift in 0..count by raw_step {
-    bits = min(count - shift, raw_step)
-    unit = @range >> bits
-    part = @position / unit
-    if part >> bits != 0 { fail Damaged {} }
-    @narrow(part * unit, unit)
-    value |= part << shift
-  }
-
+  for shift in 0..count by raw_step { value |= @raw_part(min(count - shift, raw_step)) << shift }
   value
 }
 
-pub fn Decoder.bytes_left(self) -> Size { @rest.size }
+inline fn Decoder.raw_part(edit self, bits: BitCount) -> u64 fails Damaged {
+  unit = @range >> bits
+  part = @position / unit
+  if part >> bits != 0 { fail Damaged {} }
+  @narrow(part * unit, unit)
+  part
+}
+
+// Where a decoder had got to, so that it can go on once there's more input.
+pub type Bookmark { at: Size, position: u64, range: u64 }
+
+// `input` is all that it has been given.
+pub fn Decoder.bookmark(self, input: [u8]) -> Bookmark {
+  Bookmark { at: input.size - @rest.size, position: @position, range: @range }
+}
+
+pub fn Decoder.resume(input: [u8], from: Bookmark) -> Decoder {
+  Decoder { rest: input[from.at..], position: from.position, range: from.range }
+}
+
+pub inline fn Decoder.bytes_left(self) -> Size { @rest.size }
 
 // Whether this is just where the encoder finished.
 pub fn Decoder.is_at_end(self) -> Bool { @rest.is_empty() and @position == 0 }

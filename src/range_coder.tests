@@ -2,7 +2,9 @@ import random
 
 type Step = bit(Bool) | even_bit(Bool) | raw(u64, BitCount)
 
-fn encoded(steps: [Step]) -> List<u8> {
+fn encoded(steps: [Step]) -> List<u8> { encoder_after(steps).finish() }
+
+fn encoder_after(steps: [Step]) -> Encoder {
   var encoder = Encoder.new(), chance = Chance.new()
   for step in steps {
     match step {
@@ -12,7 +14,7 @@ fn encoded(steps: [Step]) -> List<u8> {
     }
   }
 
-  encoder.finish()
+  encoder
 }
 
 fn reads_back(input: [u8], steps: [Step]) -> Bool {
@@ -63,4 +65,20 @@ test "a stream that's cut short is refused" {
   steps = List.filled(5, Step.raw(12_345_678, 30))
   whole = encoded(steps)
   for size in 0..whole.size { expect reads_back(whole[..size], steps) fails Damaged {} }
+}
+
+test "what's settled stays as it is" (steps: List<Step>) {
+  var settled = List<u8>()
+  for count in 0..steps.size {
+    settled.extend(encoder_after(steps[..count]).settled_after(settled.size))
+  }
+
+  expect encoded(steps).starts_with(settled)
+}
+
+test "a carry that makes the last byte full takes nothing back" {
+  var encoder = Encoder { output: [7, 0xfe] }
+  expect encoder.settled_after(0) == [7]
+  carry(edit encoder.output)
+  expect encoder.settled_after(1).is_empty()
 }

@@ -26,7 +26,16 @@ pub fn weld(edit model: Mesh) {
     }
   }
 
-  model.points = model.points.select(kept)
+  // Packing's own check compares with the welded model, so this step has to check itself.
+  welded = model.points.select(kept)
+  has_moved = bins.map_batches(ids.size, (start, end) => {
+    var moved = false
+    for id in start..end { moved |= welded.at(ids[id]) != model.points.at(id) }
+    moved
+  })
+
+  if has_moved.has(true) { panic("welding moved a point") }
+  model.points = welded
   model.faces.parallel_chunks(1 << 14, (_, edit faces) => {
     for edit face in faces { face = [ids[face[0]], ids[face[1]], ids[face[2]]] }
   })
