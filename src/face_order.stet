@@ -6,7 +6,7 @@
 import hint
 import parallel
 import sorted/numbers
-import ./geometry { Point, Triangle, is_before }
+import ./geometry { Point, Triangle, Vector, is_before }
 import ./mesh { FaceId, Mesh }
 import ./point_list { Points }
 
@@ -43,31 +43,39 @@ pub type Keyed = u64
 pub inline fn face_in(keyed: Keyed) -> FaceId { u32.wrap(keyed) }
 pub inline fn is_tied(a: Keyed, b: Keyed) -> Bool { (a ^ b) >> 32 == 0 }
 
-// A point's key is its place in the box around all of them, with the bits of x, y and z end to end
-// as far as 32 will hold them. A face has the key of its lowest corner.
-pub type Keys { of_points: List<u32> }
+// A point's fine key is its place in the box around all of them, with the bits of x, y and z end to
+// end as far as 64 will hold them. Its key is the high half of that. A face has its lowest
+// corner's.
+pub type Keys { of_points: List<u32>, low: Vector, dropped: [Shift; 3], shifts: [Shift; 3] }
 
 pub fn Keys.new(points: Points) -> Keys {
   (low, high) = points.bounds()
-  var kept = [Shift(0); 3], dropped = [Shift(0); 3], room = 32
+  var keys = Keys { of_points: [], low, dropped: [0; 3], shifts: [0; 3] }, room = 64
   for axis in 0..3 {
     width = u64(high[axis] - low[axis]).bit_width()
-    kept[axis] = min(width, room)
-    dropped[axis] = width - kept[axis]
-    room -= kept[axis]
+    keys.dropped[axis] = max(width - room, 0)
+    room = max(room - width, 0)
+    keys.shifts[axis] = room % 64
   }
 
-  of_points = parallel.filled_by(points.count(), id => {
-    point = points.at(id)
-    var key = u64(0)
-    for axis in 0..3 {
-      key = (key << kept[axis]) | (u64(point[axis] - low[axis]) >> dropped[axis])
-    }
+  of_points = parallel.filled_by(points.count(), id => u32(keys.of_point(points.at(id)) >> 32))
+  keys.of_points = of_points
+  keys
+}
 
-    u32(key)
-  })
+inline fn Keys.of_point(self, point: Point) -> u64 {
+  var key = u64(0)
+  for axis in 0..3 {
+    key |= u64(point[axis] - @low[axis]) >> @dropped[axis] <<% @shifts[axis]
+  }
 
-  Keys { of_points }
+  key
+}
+
+pub inline fn Keys.fine(self, model: Mesh, face: FaceId) -> u64 {
+  [a, b, c] = model.faces[face]
+  points = model.points
+  min(@of_point(points.at(a)), min(@of_point(points.at(b)), @of_point(points.at(c))))
 }
 
 type Shift = Int where 0 <= it < 64
@@ -77,11 +85,11 @@ pub inline fn Keys.keyed(self, model: Mesh, face: FaceId) -> Keyed {
   (u64(min(@of_points[a], min(@of_points[b], @of_points[c]))) << 32) | u64(face)
 }
 
-pub inline fn is_earlier(model: Mesh, a: Keyed, b: Keyed) -> Bool {
+inline fn is_earlier(model: Mesh, a: Keyed, b: Keyed) -> Bool {
   if is_tied(a, b) { is_earlier_face(model, face_in(a), face_in(b)) } else { a < b }
 }
 
-fn is_earlier_face(model: Mesh, a: FaceId, b: FaceId) -> Bool {
+pub fn is_earlier_face(model: Mesh, a: FaceId, b: FaceId) -> Bool {
   hint.no_inline()
   Rank.of(model, a).is_before(Rank.of(model, b))
 }
@@ -91,19 +99,46 @@ pub inline fn earlier(model: Mesh, a: Keyed, b: Keyed) -> Keyed {
 }
 
 // Puts the faces in the standard order.
-pub fn sort(model: Mesh, edit faces: [Keyed]) {
+pub fn Keys.sort(self, model: Mesh, edit faces: [Keyed]) {
   numbers.sort_u64s(edit faces)
+
+  // Faces whose keys tie are given the rest of their fine keys. That's done in stages for all of
+  // them, so that their cache misses overlap.
+  var tied = List<Keyed>(), ties = List<(Size, Size)>()
+  for_each_tie(faces, (start, end) => ties.push((start, end)))
+  for (start, end) in ties { tied.extend(faces[start..end]) }
+  for keyed in tied { model.faces.prefetch(face_in(keyed)) }
+  for keyed in tied {
+    for point in model.faces[face_in(keyed)] { model.points.prefetch(point) }
+  }
+
+  for edit keyed in tied { keyed = rekeyed(keyed, @fine(model, face_in(keyed)) <<% 32) }
+
+  var at = 0
+  for (start, end) in ties {
+    edit run = tied[at..at + end - start]
+    run.sort()
+    for i, keyed in run { faces[start + i] = rekeyed(keyed, faces[start + i]) }
+    for_each_tie(run, (from, to) => sort_by_rank(model, edit faces[start + from..start + to]))
+    at += run.size
+  }
+}
+
+// Returns the face with the key in the other's high half.
+inline fn rekeyed(face: Keyed, other: u64) -> Keyed { (other >> 32 << 32) | u64(face_in(face)) }
+
+// Visits the range of each run of two or more faces that have one key.
+inline fn for_each_tie(faces: [Keyed], visit: fn(Size, Size)) {
   var start = 0
   for end in 1..=faces.size {
     if end < faces.size and is_tied(faces[end], faces[start]) { continue }
-    if end - start > 1 { sort_tied(model, edit faces[start..end]) }
+    if end - start > 1 { visit(start, end) }
     start = end
   }
 }
 
-// The same, for faces that have one key.
-pub fn sort_tied(model: Mesh, edit faces: [Keyed]) {
+fn sort_by_rank(model: Mesh, edit faces: [Keyed]) {
   var ranks = faces.map(keyed => Rank.of(model, face_in(keyed)))
   ranks.sort_with((a, b) => a.is_before(b))
-  for i, rank in ranks { faces[i] = (faces[i] >> 32 << 32) | u64(rank.face) }
+  for i, rank in ranks { faces[i] = rekeyed(u64(rank.face), faces[i]) }
 }

@@ -8,7 +8,7 @@ test "faces sort by their corners, with or without far ones that blur their keys
   model = samples.mesh_of(triangles)
   keys = Keys.new(model.points)
   var faces = List.filled_by(triangles.size, face => keys.keyed(model, FaceId(face)))
-  sort(model, edit faces)
+  keys.sort(model, edit faces)
   spelled = faces.map(keyed => Rank.of(model, face_in(keyed)).corners.flat_map(p => p.list()))
   expect spelled == samples.standard(triangles)
   for i in 1..faces.size {

@@ -1,7 +1,7 @@
-// Brings together the faces that have the same fingerprint, by sorting, with no comparing of pairs.
+// Brings together the faces that have the same fingerprint, by hashing, with no comparing of pairs.
 import parallel
 import ./bins { Bins }
-import ./face_order { Keyed, earlier, is_earlier, is_tied }
+import ./face_order { Keyed, earlier, face_in, is_earlier_face, is_tied }
 import ./fingerprints { Fingerprint }
 import ./mesh { FaceId }
 import ./surface { Surface }
@@ -9,9 +9,12 @@ import ./surface { Surface }
 // The smallest groups come first, and then those with the earliest face.
 pub type Groups { members: List<List<Keyed>>, spans: List<Span> }
 
-data Span { first: Keyed, start: u32, size: u32, bin: u32 }
+// `key` is the fine key of the earliest face, which is `first`.
+data Span { key: u64, first: FaceId, start: u32, size: u32, bin: u32 }
 
 pub fn Groups.count(self) -> Size { @spans.size }
+
+pub fn Groups.face_count(self) -> Int { @members.sum(list => list.size) }
 
 pub inline fn Groups.size(self, index: Size) -> Size { @spans[index].size }
 
@@ -62,33 +65,87 @@ pub fn group(
   }
 
   parallel.sort_with(edit spans, (a, b) => {
-    if a.size != b.size { a.size < b.size } else { is_earlier(model.mesh, a.first, b.first) }
+    if a.size != b.size { return a.size < b.size }
+    if a.key != b.key { a.key < b.key } else { is_earlier_face(model.mesh, a.first, b.first) }
   })
 
   Groups { members, spans }
 }
 
 fn group_bin(model: Surface, batches: [Bins<Printed>], bin: Size) -> (List<Keyed>, List<Span>) {
-  var printed = bins.collect(batches, bin)
-  printed.sort_by_int(item => Int(item.fingerprint))
+  var (sizes, group_of) = number_groups(batches, bin)
 
-  var members = List<Keyed>(), spans = List<Span>(), start = 0
-  for end in 1..=printed.size {
-    if end < printed.size and printed[end].fingerprint == printed[start].fingerprint { continue }
-    if end - start > 1 {
-      var first = printed[start].keyed()
-      offset = u32(members.size)
-      for item in printed[start..end] { members.push(item.keyed()) }
-      for keyed in members[Int(offset) + 1..] { first = min(first, keyed) }
-      for keyed in members[offset..] {
-        if keyed != first and is_tied(keyed, first) { first = earlier(model.mesh, first, keyed) }
-      }
-
-      spans.push(Span { first, start: offset, size: u32(end - start), bin: u32(bin) })
+  // Each size becomes the place for its group's next face.
+  var spans = List<Span>(), total = u32(0)
+  for edit size in sizes {
+    if size == 1 {
+      size = alone
+      continue
     }
 
-    start = end
+    spans.push(Span { key: 0, first: 0, start: total, size, bin: u32(bin) })
+    total += replace(edit size, total)
   }
 
+  var members = List.filled(total, Keyed(0)), at = 0
+  for batch in batches {
+    for item in batch.get(bin) {
+      edit next = sizes[group_of[at]]
+      at += 1
+      if next == alone { continue }
+      members[next] = item.keyed()
+      next += 1
+    }
+  }
+
+  for edit span in spans {
+    span.first = earliest(model, members[span.start..span.start + span.size])
+    model.mesh.faces.prefetch(span.first)
+  }
+
+  for edit span in spans { span.key = model.fine_key(span.first) }
   (members, spans)
+}
+
+const alone = u32.max_value()
+
+// Numbers a bin's distinct fingerprints. Returns how many faces each has, and each face's number.
+fn number_groups(batches: [Bins<Printed>], bin: Size) -> (List<u32>, List<u32>) {
+  count = batches.sum(batch => batch.get(bin).size)
+
+  // A hash table with linear probing. A slot has a fingerprint in its low half, and 1 more than its
+  // number in its high half.
+  var slots = List.filled(2 << u64(count).bit_width(), u64(0))
+  var sizes = List<u32>(), group_of = List.filled(count, u32(0)), at = 0
+  mask = slots.size - 1
+  for batch in batches {
+    for item in batch.get(bin) {
+      var slot = Int(item.fingerprint) & mask
+      while (slots[slot] != 0) & (u32.wrap(slots[slot]) != item.fingerprint) {
+        slot = (slot + 1) & mask
+      }
+
+      if slots[slot] == 0 {
+        sizes.push(0)
+        slots[slot] = (u64(sizes.size) << 32) | u64(item.fingerprint)
+      }
+
+      number = u32(slots[slot] >> 32) - 1
+      sizes[number] += 1
+      group_of[at] = number
+      at += 1
+    }
+  }
+
+  (sizes, group_of)
+}
+
+inline fn earliest(model: Surface, faces: [Keyed]) -> FaceId {
+  var first = faces.min() else panic("a group has faces")
+  lowest = first
+  for keyed in faces {
+    if keyed != lowest and is_tied(keyed, lowest) { first = earlier(model.mesh, first, keyed) }
+  }
+
+  face_in(first)
 }

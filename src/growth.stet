@@ -249,23 +249,19 @@ simd fn cross_plain(
 ) -> Progress {
   require twins.size == faces.size, faces.size <= 32 * states.size
 
+  // The loop only looks ahead, so nothing has asked for the first crossings' memory.
+  for crossing in level.first_items(lookahead) { prefetch_faces(faces, twins, crossing) }
+  for crossing in level.first_items(lookahead / 2) { prefetch_apexes(faces, points, crossing) }
+
   count = min(level.size, block_size)
   var pairs = 0, next = 0, doubtful = 0, done = 0
   while done < count {
     crossing = level[done]
     (from, to) = (face_of(crossing.source), face_of(crossing.target))
     if crossing.source == surface.unusual { break }
-    if done + lookahead < level.size {
-      ahead = level[done + lookahead]
-      faces.prefetch(face_of(ahead.source))
-      twins.prefetch(face_of(ahead.source))
-      faces.prefetch(face_of(ahead.target))
-      twins.prefetch(face_of(ahead.target))
-      near = level[done + lookahead / 2]
-      if near.source != surface.unusual {
-        points.prefetch(faces[face_of(near.source)][apex_corner(near.source)])
-        points.prefetch(faces[face_of(near.target)][apex_corner(near.target)])
-      }
+    if done + lookahead / 2 < level.size {
+      prefetch_apexes(faces, points, level[done + lookahead / 2])
+      if done + lookahead < level.size { prefetch_faces(faces, twins, level[done + lookahead]) }
     }
 
     (source_last, target_last) = (apex_corner(crossing.source), apex_corner(crossing.target))
@@ -306,3 +302,17 @@ simd fn cross_plain(
 
 // How many crossings ahead a large match asks for the memory that it will need.
 const lookahead = 16
+
+inline fn prefetch_faces(faces: [Face], twins: [Links], crossing: Crossing) {
+  for edge in [crossing.source, crossing.target] {
+    faces.prefetch(face_of(edge))
+    twins.prefetch(face_of(edge))
+  }
+}
+
+inline fn prefetch_apexes(faces: [Face], points: [NarrowPoint], crossing: Crossing) {
+  if crossing.source == surface.unusual { return }
+  for edge in [crossing.source, crossing.target] {
+    points.prefetch(faces[face_of(edge)][apex_corner(edge)])
+  }
+}

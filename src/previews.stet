@@ -59,16 +59,13 @@ fn preview(
     for keyed in faces { tags.push(known.tags[face_in(keyed)]) }
 
     for i in reverse 1..faces.size {
-      turn = Turn {
-        face: face_in(faces[i]),
-        partners: [face_in(faces[0]), face_in(faces[i / 2]), face_in(faces[i - 1])],
-      }
-
-      if known.turned_down.has(turn.face)
-          or known.is_idle(turn, tags[i], [tags[0], tags[i / 2], tags[i - 1]]) {
-        continue
-      }
-
+      partners = [face_in(faces[0]), face_in(faces[i / 2]), face_in(faces[i - 1])]
+      turn = known.narrowed(Turn { face: face_in(faces[i]), partners }, tags[i], [
+        tags[0],
+        tags[i / 2],
+        tags[i - 1],
+      ]) else continue
+      if known.turned_down.has(turn.face) { continue }
       found.turns.push(Previewed { group: u32(group), turn, outcome: :unknown })
     }
   }
@@ -84,9 +81,11 @@ fn preview(
     }
 
     first = u32(found.targets.size)
-    for pair in trier.best.pairs {
-      found.targets.push(face_of(pair.target))
-      trier.likely_turned_down.add(face_of(pair.target))
+    for pair in trier.best.pairs { found.targets.push(face_of(pair.target)) }
+
+    // A wrong guess is made good by one core alone, so only guess if it could save a lot.
+    if trier.best.pairs.size >= 8 {
+      for face in found.targets[first..] { trier.likely_turned_down.add(face) }
     }
 
     previewed.outcome = :turned_down(first, u32(found.targets.size))
@@ -114,7 +113,9 @@ inline fn prefetch_turns(model: Surface, known: Known, coming: [Previewed]) {
 
 inline fn for_each_face(turn: Turn, visit: fn(FaceId)) {
   visit(turn.face)
-  for partner in turn.partners { visit(partner) }
+  for partner in turn.partners {
+    if partner != turn.face { visit(partner) }
+  }
 }
 
 // Takes a turn just as far as it takes to tell.

@@ -80,21 +80,33 @@ type Known {
   can_skip_lone_faces: Bool = false,  // It's the last round, and no match of one face is kept.
 }
 
-// Whether a turn is sure to change nothing that matters. With no tag in common, its match has one
-// face at most. That's the turn's own unless it's the source, and it has no turn to come.
-inline fn Known.is_idle(self, turn: Turn, own_tags: Tags, partners_tags: [Tags; 3]) -> Bool {
-  if not @can_skip_lone_faces { return false }
-  var may_share = false
-  for tags in partners_tags { may_share |= fingerprints.may_share_tag(own_tags, tags) }
-  not may_share
-    and (not @sources.has(turn.face)
-      or turn.partners.all(partner => @last_used[turn.face] <= @last_used[partner]))
+// Returns the turn without the partners that are sure to make no difference, or none if that's all.
+// With no tag in common, a match has one face at most. Turning that down only affects the turn's
+// own face, which has no turn to come, unless that face is the source.
+inline fn Known.narrowed(self, turn: Turn, own_tags: Tags, partners_tags: [Tags; 3]) -> Turn? {
+  if not @can_skip_lone_faces { return turn }
+  if @sources.has(turn.face)
+      and turn.partners.any(partner => @last_used[turn.face] > @last_used[partner]) {
+    return turn
+  }
+
+  var narrowed = turn, has_any = false
+  for i in 0..3 {
+    may_share = fingerprints.may_share_tag(own_tags, partners_tags[i])
+    narrowed.partners[i] = if may_share { turn.partners[i] } else { turn.face }
+    has_any |= may_share
+  }
+
+  if has_any { narrowed } else { none }
 }
 
 // Groups are previewed in batches that grow while nothing is kept, which bounds the wasted work.
 fn Search.match_by(edit self, model: Surface, prints: [Fingerprint]) {
   groups = grouping.group(model, prints, face => @has(face))
   smallest_batch = 1 << (bins.part_shift(model.face_count()) / 4 * 3)
+
+  // In a larger batch, more turns would be ruled out by others that a different core is taking.
+  largest_batch = max(groups.face_count() / 48, smallest_batch)
   var next = 0
   while next < groups.count() {
     var end = next, faces = 0
@@ -114,8 +126,6 @@ fn Search.match_by(edit self, model: Surface, prints: [Fingerprint]) {
   }
 }
 
-const largest_batch = 1 << 17
-
 // Replaces `faces` with those of the group that can take a turn, in the standard order. A face with
 // two corners in one place would match in too many ways to be a useful seed.
 fn line_up(
@@ -132,7 +142,7 @@ fn line_up(
 
   if faces.size < 2 { return }
   for keyed in faces { known.tags.prefetch(face_in(keyed)) }
-  face_order.sort(model.mesh, edit faces)
+  model.sort(edit faces)
   faces.retain(keyed => not fingerprints.has_repeated_corner(known.tags[face_in(keyed)]))
 }
 
@@ -157,11 +167,12 @@ fn Search.match_group(edit self, model: Surface, group: [Keyed], from: FaceId? =
     // The source of the last match keeps scattered copies together in one repeat. The face that's
     // halfway back folds a regular pattern in two. The nearest is likeliest to be in a like place.
     halfway = face_in(@waiting[@waiting.size / 2])
-    turn = Turn { face, partners: [favorite, halfway, previous] }
     tags = @known.tags[..]
-    if @known.is_idle(turn, tags[face], [tags[favorite], tags[halfway], tags[previous]]) {
-      continue
-    }
+    turn = @known.narrowed(Turn { face, partners: [favorite, halfway, previous] }, tags[face], [
+      tags[favorite],
+      tags[halfway],
+      tags[previous],
+    ]) else continue
 
     @triers[0].take_turn(model, @known.last_used, turn, large_size(model))
     trials.finish_large(edit @triers, model)

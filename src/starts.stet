@@ -29,7 +29,7 @@ pub fn Starts.next(edit self, model: Surface, is_waiting: [Bool]) -> FaceId? {
       @taken += 1
     }
 
-    if @tied.size > 1 { face_order.sort_tied(model.mesh, edit @tied) }
+    if @tied.size > 1 { model.sort(edit @tied) }
     @tied.reverse()
   }
 }

@@ -3,7 +3,7 @@ import ./samples { Near }
 test "each start is the earliest face that's still waiting" (faces: List<([Near; 3], Bool)>) {
   model = Surface.new(samples.mesh_of(samples.crowded(faces.map(((corners, _)) => corners))))
   var in_order = List.filled_by(faces.size, face => model.keyed(FaceId(face)))
-  face_order.sort(model.mesh, edit in_order)
+  model.sort(edit in_order)
 
   var is_waiting = faces.map(((_, is_stored)) => is_stored), starts = Starts.new()
   for keyed in in_order {

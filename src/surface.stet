@@ -55,6 +55,11 @@ pub inline fn Surface.point(self, id: PointId) -> Point { @mesh.points.at(id) }
 
 pub inline fn Surface.keyed(self, face: FaceId) -> Keyed { @keys.keyed(@mesh, face) }
 
+pub inline fn Surface.fine_key(self, face: FaceId) -> u64 { @keys.fine(@mesh, face) }
+
+// Puts the faces in the standard order.
+pub fn Surface.sort(self, edit faces: [Keyed]) { @keys.sort(@mesh, edit faces) }
+
 // Returns the first in the standard order of `face_at(0)` to `face_at(count - 1)`.
 pub inline fn Surface.earliest(self, count: Size, face_at: pure fn(Size) -> FaceId) -> FaceId {
   require count > 0

@@ -13,7 +13,7 @@ test "each face is the one that it was" (corners: List<[Near; 3]>) {
 // Each face in the standard order, followed by its first edge's neighbors.
 fn Surface.spelled(self) -> List<Triangle> {
   var faces = List.filled_by(@face_count(), face => @keyed(FaceId(face)))
-  face_order.sort(@mesh, edit faces)
+  @sort(edit faces)
   faces.flat_map(keyed => {
     edge = @first_edge(face_order.face_in(keyed))
     [@triangle(edge)] + @neighbors(edge).map(other => @triangle(other))
