@@ -49,27 +49,31 @@ pub fn pack(take model: Mesh, forced_size: ForcedSize = search.max_forced_size) 
   tested claim comparison.is_same_model(unpack(result.bytes).model, model, result.origins)
 
   linked = Surface.new(model)
-  var packing = Packing.new(linked, search.find_copies(linked, forced_size))
+  (packed, unpacking) = encode(linked, search.find_copies(linked, forced_size))
+  original = linked.into_mesh()
 
-  // The original may be deleted once it's packed, so a bug has to show now. The bytes are unpacked
-  // on another core as they're written.
-  var unpacking = Unpacking {}, packed: Packed? = none
-  batch_size = packing.stored.face_count / 24 + 64
-  while packed is none {
-    unpacking.early.extend(packing.encoder.settled_after(unpacking.early.size))
-    (packed, _) = parallel.both_complete(
-      () => packing.advance(linked, batch_size),
-      () => unpacking.read_early() catch _ { panic("the packed model can't be read back") },
-    )
-  }
-
-  done = packed else panic("the loop ended")
-  unpacked = unpacking.finish(done.bytes) catch _ { panic("the packed model can't be read back") }
-  if not comparison.matches(unpacked.model, linked.mesh, done.origins) {
+  // The original may be deleted once it's packed, so a bug has to show now.
+  unpacked = unpacking.finish(packed.bytes) catch _ { panic("the packed model can't be read back") }
+  if not comparison.matches(unpacked.model, original, packed.origins) {
     panic("the packed model differs from the original")
   }
 
-  done
+  packed
+}
+
+// Also begins to unpack the bytes, on another core, as they're written.
+fn encode(linked: Surface, take found: Findings) -> (Packed, Unpacking) {
+  var packing = Packing.new(linked, found), unpacking = Unpacking {}
+  batch_size = packing.stored.face_count / 32 + 64
+  loop {
+    unpacking.early.extend(packing.encoder.settled_after(unpacking.early.size))
+    (finished, _) = parallel.both_complete(
+      () => packing.advance(linked, batch_size),
+      () => unpacking.read_early() catch _ { panic("the packed model can't be read back") },
+    )
+
+    if take finished is some(packed) { return (packed, unpacking) }
+  }
 }
 
 type Packing { encoder: Encoder, stored: differences.Writer, copies: List<Copied> }

@@ -17,14 +17,15 @@ pub fn of_faces(model: Surface) -> List<Fingerprint> {
   prints
 }
 
-// Returns fingerprints that reach one face further than these do.
-pub fn widened(model: Surface, narrower: [Fingerprint]) -> List<Fingerprint> {
-  var prints = List.filled(model.face_count(), Fingerprint(0))
-  prints.parallel_chunks(chunk_size, (start, edit chunk) => {
-    var no_tags = List<Tags>()
-    fill_wider(model, narrower, start, edit chunk, edit no_tags)
-  })
-
+// Returns fingerprints for a range of faces, which reach one face further than these do.
+pub fn widened(
+  model: Surface,
+  narrower: [Fingerprint],
+  start: Size,
+  end: Size,
+) -> List<Fingerprint> {
+  var prints = List.filled(end - start, Fingerprint(0)), no_tags = List<Tags>()
+  fill_wider(model, narrower, start, edit prints, edit no_tags)
   prints
 }
 

@@ -5,7 +5,7 @@ import ./samples
 fn fingerprints_of(triangles: [Triangle], widenings: Int) -> List<Fingerprint> {
   model = Surface.new(samples.mesh_of(triangles))
   var prints = of_faces(model)
-  for _ in 0..widenings { prints = widened(model, prints) }
+  for _ in 0..widenings { prints = widened(model, prints, 0, prints.size) }
   prints
 }
 

@@ -33,21 +33,23 @@ data Printed { fingerprint: Fingerprint, key: u32, face: FaceId }
 inline fn Printed.keyed(self) -> Keyed { (u64(@key) << 32) | u64(@face) }
 
 // Groups the faces that are wanted. A face that's like no other is left out.
+// `prints_of(start, end)` gives the fingerprints of a range of faces.
 pub fn group(
   model: Surface,
-  fingerprints: [Fingerprint],
+  prints_of: pure fn(Size, Size) -> List<Fingerprint>,
   is_wanted: pure fn(FaceId) -> Bool,
 ) -> Groups {
   // Each bin is for the fingerprints that begin with the same bits.
-  bin_bits = u64(bins.part_count(fingerprints.size)).bit_width()
-  batches = bins.map_batches(fingerprints.size, (start, end) => {
+  bin_bits = u64(bins.part_count(model.face_count())).bit_width()
+  batches = bins.map_batches(model.face_count(), (start, end) => {
+    prints = prints_of(start, end)
     var printed = List<Printed>()
     printed.reserve_exact(end - start)
     for id in start..end {
       face = FaceId(id)
       if not is_wanted(face) { continue }
       printed.push(Printed {
-        fingerprint: fingerprints[id],
+        fingerprint: prints[id - start],
         key: u32(model.keyed(face) >> 32),
         face,
       })

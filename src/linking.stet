@@ -117,22 +117,21 @@ fn guests_from(part: Part, parts: Parts) -> Bins<Side> {
 simd fn link_part(edit own: [Links], model: Mesh, part: Part, guests: [Side]) -> List<Reply> {
   rows = Rows.new(model, part, guests)
   var replies = List<Reply>(), crowded = List<EdgeId>()
-  for index in 0..part.faces.size {
-    sides = part.sides(index)
-    for corner in 0..3 {
-      if not part.has(sides[corner]) { continue }
-      match rows.twin(part, sides[corner]) {
-        some(twin) => own[index][corner] = twin
-        none => crowded.push(sides[corner].edge)
+  if link_own(edit own, part, rows.starts, rows.keys, rows.edges, rows.longest) {
+    part.for_each_side(one => {
+      if own[Int(face_of(one.edge)) - part.first_face][corner_of(one.edge)] == unusual {
+        crowded.push(one.edge)
       }
-    }
+    })
   }
 
   replies.reserve_exact(guests.size + crowded.size)
   for guest in guests {
-    match rows.twin(part, guest) {
-      some(twin) => replies.push(Reply { edge: guest.edge, next: twin })
-      none => crowded.push(guest.edge)
+    twin = twin_in(rows.starts, rows.keys, rows.edges, rows.longest, part.index(guest.lower), guest)
+    if twin == unusual {
+      crowded.push(guest.edge)
+    } else {
+      replies.push(Reply { edge: guest.edge, next: twin })
     }
   }
 
@@ -170,21 +169,60 @@ inline fn for_each_hosted(part: Part, guests: [Side], visit: fn(Side)) {
   part.for_each_side(one => if part.has(one) { visit(one) })
 }
 
-// Returns the other edge between the same two points, or this one if it's alone. Returns none if
-// the ring is unusual, or if the row is too long for a vector.
-inline fn Rows.twin(self, part: Part, of: Side) -> EdgeId? {
-  point = Int(part.index(of.lower))
-  start = Int(@starts[point])
-  size = Int(@starts[point + 1]) - start
-  if not 0 <= size <= @longest { return none }
+// Links the edges that the part hosts for its own faces. Returns whether any was left as `unusual`.
+simd fn link_own(
+  edit own: [Links],
+  part: Part,
+  starts: [u32],
+  keys: [u32],
+  edges: [EdgeId],
+  longest: RowSize,
+) -> Bool {
+  require own.size == part.faces.size,
+    starts.size == Int(part.point_count) + 2,
+    keys.size == edges.size
 
-  (keys, edges) = (@keys[start..start + lanes], @edges[start..start + lanes])
-  ring = u64(masks.bitmask_x16(k => (keys[k] | 1) == (of.key | 1))) & ((u64(1) << size) - 1)
-  second = masks.clear_first_set_bit(ring)
-  if second == 0 { return of.edge }
-  if masks.clear_first_set_bit(second) != 0 { return none }
-  (i, j) = (ring.trailing_zeros(), second.trailing_zeros())
-  if keys[i] == keys[j] { none } else { edges[i] ^ edges[j] ^ of.edge }
+  hint.no_inline()
+
+  var highest = EdgeId(0)
+  for index in 0..own.size {
+    face = part.faces[index]
+    for corner in 0..3 {
+      one = side(
+        face[corner],
+        face[(corner + 1) % 3],
+        edge_of(FaceId(part.first_face + index), corner),
+      )
+      if not part.has(one) { continue }
+      twin = twin_in(starts, keys, edges, longest, part.index(one.lower), one)
+      own[index][corner] = twin
+      highest = max(highest, twin)
+    }
+  }
+
+  highest == unusual
+}
+
+// Returns the other edge between the same two points, or this one if it's alone. Returns `unusual`
+// if its ring is, or if the row is too long for a vector.
+inline fn twin_in(
+  starts: [u32],
+  keys: [u32],
+  edges: [EdgeId],
+  longest: RowSize,
+  row: u32,
+  of: Side,
+) -> EdgeId {
+  start = Int(starts[row])
+  size = Int(starts[Int(row) + 1]) - start
+  if not 0 <= size <= longest { return unusual }
+
+  row_keys = keys[start..start + lanes]
+  in_row = (u64(1) << size) - 1
+  along = u64(masks.bitmask_x16(k => row_keys[k] == of.key)) & in_row
+  against = u64(masks.bitmask_x16(k => row_keys[k] == (of.key ^ 1))) & in_row
+  if (masks.clear_first_set_bit(along) | masks.clear_first_set_bit(against)) != 0 { return unusual }
+  if against == 0 { of.edge } else { edges[start + against.trailing_zeros()] }
 }
 
 // Links whole rings of any size, each in the standard order of its faces and their corners.

@@ -98,6 +98,7 @@ fn read_large_file(input: cli.FileOrDash) -> Contents? {
   stat = try (io.stat(path) catch _ { none })
   if stat.kind != :file or stat.size <= pieces.piece_size { return none }
 
+  cores.use_huge_pages()
   file = io.open(path) catch _ { return none }
   file.fail_if_changed(() => pieces.read(file.size(), fill: (at, edit buffer) => {
     count = file.read_at(at, edit buffer) catch _ { 0 }

@@ -38,7 +38,6 @@ pub data Findings {
 pub fn find_copies(model: Surface, forced_size: ForcedSize) -> Findings {
   single = fingerprints.of_faces(model)
   (narrow, tags) = fingerprints.widened_with_tags(model, single)
-  wide = fingerprints.widened(model, narrow)
 
   var search = Search {
     known: Known {
@@ -51,10 +50,10 @@ pub fn find_copies(model: Surface, forced_size: ForcedSize) -> Findings {
     triers: List.filled(trier_count, Trier.new(model)),
   }
 
-  search.match_by(model, wide)
-  search.match_by(model, narrow)
+  search.match_by(model, (start, end) => fingerprints.widened(model, narrow, start, end))
+  search.match_by(model, (start, end) => narrow[start..end].list())
   search.known.can_skip_lone_faces = forced_size > 1 and not savings.could_save_on_one_face(model)
-  search.match_by(model, single)
+  search.match_by(model, (start, end) => single[start..end].list())
 
   is_stored = parallel.filled_by(model.face_count(), face => search.has(FaceId(face)))
   Findings { is_stored, work: search.triers.sum(trier => trier.work), copies: take search.copies }
@@ -101,8 +100,8 @@ inline fn Known.narrowed(self, turn: Turn, own_tags: Tags, partners_tags: [Tags;
 }
 
 // Groups are previewed in batches that grow while nothing is kept, which bounds the wasted work.
-fn Search.match_by(edit self, model: Surface, prints: [Fingerprint]) {
-  groups = grouping.group(model, prints, face => @has(face))
+fn Search.match_by(edit self, model: Surface, prints_of: pure fn(Size, Size) -> List<Fingerprint>) {
+  groups = grouping.group(model, prints_of, face => @has(face))
   smallest_batch = 1 << (bins.part_shift(model.face_count()) / 4 * 3)
 
   // In a larger batch, more turns would be ruled out by others that a different core is taking.

@@ -49,6 +49,8 @@ pub fn Surface.new(take model: Mesh) -> Surface {
   Surface { mesh: welded, twins, unusual_links, keys }
 }
 
+pub fn Surface.into_mesh(take self) -> Mesh { take @mesh }
+
 pub fn Surface.face_count(self) -> Size { @mesh.faces.size }
 
 pub inline fn Surface.point(self, id: PointId) -> Point { @mesh.points.at(id) }
