@@ -1,6 +1,7 @@
 // A model as a list of points, and a list of faces that refer to them.
 import hint
-import ./geometry { Point, Triangle, Vector, minus }
+import sorted/numbers
+import ./geometry { Point, Triangle, Vector }
 import ./point_list { Points, hash }
 
 // Points, faces and the three edges of each face are all numbered in 32 bits.
@@ -31,11 +32,18 @@ pub type Builder {
   // close share a cache line. If that bucket is full, the others that are tried are anywhere.
   cell_shift: CellShift = 0,
   expected_faces: Size,
+  pending: Pending = Pending {},
 }
+
+// The latest id isn't stored until its memory has had time to arrive.
+type Pending { bucket: Size = 0, slot: Size = 0, id: PointId = 0 }
+
+inline fn Builder.store_pending(edit self) { @ids[@pending.bucket][@pending.slot] = @pending.id }
 
 type CellShift = Int where 0 <= it < 64
 
 const buckets_per_cell = 8
+const points_per_cell = 16  // At most, on average.
 
 pub fn Builder.new(expected_faces: Size = 0) -> Builder {
   var builder = Builder { tags: [], ids: [], expected_faces }
@@ -49,8 +57,12 @@ pub fn Builder.new(expected_faces: Size = 0) -> Builder {
 pub inline fn Builder.prefetch(self, near: Vector) { @tags.prefetch(@first_of_cell(near)) }
 
 inline fn Builder.first_of_cell(self, point: Vector) -> Int {
-  cell = [point[0] >> @cell_shift, point[1] >> @cell_shift, point[2] >> @cell_shift]
-  Int(hash(cell).mul_high(u64(@tags.size / buckets_per_cell))) * buckets_per_cell
+  Int(hash(cell_of(point, @cell_shift)).mul_high(u64(@tags.size / buckets_per_cell)))
+    * buckets_per_cell
+}
+
+inline fn cell_of(point: Vector, shift: CellShift) -> Vector {
+  [point[0] >> shift, point[1] >> shift, point[2] >> shift]
 }
 
 // Returns the point's id, which is the next unused one if the point is new.
@@ -92,8 +104,9 @@ inline fn Builder.find_or_insert(edit self, point: Point, id: PointId) -> PointI
     used = (tags.bit_width() + 7) / 8
     if used < 8 {
       @tags[bucket] = tags | (tag << (8 * used))
+      @store_pending()
+      @pending = Pending { bucket, slot: used, id }
       @ids.prefetch(bucket)
-      @ids[bucket][used] = id
       return id
     }
 
@@ -107,8 +120,9 @@ inline fn Builder.find_or_insert(edit self, point: Point, id: PointId) -> PointI
   }
 }
 
-fn Builder.find_in(self, bucket: Size, tag: u64, point: Point) -> PointId? {
+fn Builder.find_in(edit self, bucket: Size, tag: u64, point: Point) -> PointId? {
   hint.no_inline()
+  @store_pending()
   for slot, id in @ids[bucket] {
     if (@tags[bucket] >> (8 * slot)) & 0xff == tag and @mesh.points.at(id) == point { return id }
   }
@@ -119,18 +133,27 @@ fn Builder.find_in(self, bucket: Size, tag: u64, point: Point) -> PointId? {
 // The table goes straight to its expected size, once there are enough points to size the cells by.
 fn Builder.grow(edit self) {
   hint.no_inline()
-  count = @mesh.points.count()
-  steps = List.filled_by(min(count - 1, 1023), i => {
-    minus(@mesh.points.at(count - 1 - i), @mesh.points.at(count - 2 - i)).map(n => n.abs()).max()
-      else 0
-  })
+  if @mesh.points.count() < sample_size { return @resize(4 * @tags.size) }
+  @cell_shift = 0
+  while @cell_shift < 62 and sample_size <= points_per_cell * @cells_used(@cell_shift + 1) {
+    @cell_shift += 1
+  }
 
-  @cell_shift = u64(steps.sorted()[steps.size / 2]).bit_width() + 1
-  @resize(max(4 * @tags.size, if count < 1024 { 0 } else { @expected_faces / 6 }))
+  @resize(max(4 * @tags.size, @expected_faces / 6))
+}
+
+const sample_size = 1 << 14
+
+fn Builder.cells_used(self, shift: CellShift) -> Size {
+  var cells = List.filled_by(sample_size, id => hash(cell_of(@mesh.points.at(id), shift)))
+  numbers.sort_u64s(edit cells)
+  cells.dedup()
+  cells.size
 }
 
 fn Builder.resize(edit self, buckets: Size) {
   @tags = List.filled(buckets, 0)
   @ids = List.filled(buckets, [0; 8])
+  @pending = Pending {}
   for id in 0..@mesh.points.count() { _ = @find_or_insert(@mesh.points.at(id), PointId(id)) }
 }

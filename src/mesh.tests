@@ -12,6 +12,6 @@ test "a builder gives back its triangles, and has each point once" (
 test "a point keeps its id as the table grows" {
   var builder = Builder.new()
   for _ in 0..2 {
-    for i in 0..5000 { expect builder.add_point([i % 7, i / 7, -i]) == u32(i) }
+    for i in 0..20_000 { expect builder.add_point([i % 7, i / 7, -i]) == u32(i) }
   }
 }
