@@ -200,9 +200,20 @@ fn Remaining.cross(edit self, model: Surface, crossing: Crossing, edit grown: Ma
   }
 
   edges = copy @unusual[crossing.target]
+  var free = [EdgeId(0); surface.max_neighbors], free_count = 0
+  for target in model.neighbors(edges.target) {
+    state = state_of(@states, face_of(target))
+    if state < as_target { @doubtful.push(face_of(target)) }
+    if state != as_remaining { continue }
+    free[free_count] = target
+    free_count += 1
+  }
+
+  if free_count == 0 { return }
   for source in model.neighbors(edges.source) {
+    if not @has(face_of(source)) { continue }
     is_along = model.start(source) == model.start(edges.source)
-    for target in model.neighbors(edges.target) {
+    for target in free[..free_count] {
       if is_along != (model.start(target) == model.start(edges.target)) { continue }
       if @can_add(model, Pair { source, target }, grown.placement) {
         @add(model, Pair { source, target }, edit grown)
@@ -210,8 +221,6 @@ fn Remaining.cross(edit self, model: Surface, crossing: Crossing, edit grown: Ma
       }
     }
   }
-
-  for target in model.neighbors(edges.target) { @doubtful.push(face_of(target)) }
 }
 
 // Two corners are on the edge that was crossed, and so are already known to match.
