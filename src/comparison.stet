@@ -34,8 +34,8 @@ spec fn is_same_triangle(points: Points, face: Face, other_points: Points, other
 }
 
 pub fn matches(restored: Mesh, original: Mesh, origins: [FaceId]) -> Bool {
-  tested claim result == is_same_model(restored, original, origins)
-  tested claim never panics
+  claim result == is_same_model(restored, original, origins)
+  claim never panics
 
   if restored.faces.size != original.faces.size or origins.size != restored.faces.size {
     return false
@@ -50,6 +50,18 @@ pub fn matches(restored: Mesh, original: Mesh, origins: [FaceId]) -> Bool {
     }),
   )
 
+  prove every i in 0..origins.size {
+    if verdicts[i / block_size] {
+      origins[i] < original.faces.size
+        and is_same_triangle(
+          restored.points,
+          restored.faces[i],
+          original.points,
+          original.faces[origins[i]],
+        )
+    }
+  }
+
   is_one_to_one and not verdicts.has(false)
 }
 
@@ -57,8 +69,16 @@ const block_size = 1 << 14
 
 // Also returns false if an origin is out of range.
 fn has_no_repeats(origins: [FaceId]) -> Bool {
+  claim result == (every i in 0..origins.size {
+    origins[i] < origins.size and (every j in 0..i { origins[i] != origins[j] })
+  })
+
   var is_paired = List.filled(origins.size, false)
-  for origin in origins {
+  for i, origin in origins {
+    invariant every id in 0..is_paired.size {
+      is_paired[id] == any j in 0..i { origins[j] == id }
+    }
+
     if origin >= is_paired.size or is_paired[origin] { return false }
     is_paired[origin] = true
   }
@@ -74,6 +94,15 @@ simd fn all_match(
   end: Size,
 ) -> Bool {
   require end <= origins.size, origins.size == restored.faces.size
+  claim result == (every i in start..end {
+    origins[i] < original.faces.size
+      and is_same_triangle(
+        restored.points,
+        restored.faces[i],
+        original.points,
+        original.faces[origins[i]],
+      )
+  })
 
   for i in start..end {
     if origins.get(i + 16) is some(later) { original.faces.prefetch(later) }
@@ -89,6 +118,8 @@ simd fn all_match(
 }
 
 inline fn faces_match(points: Points, face: Face, other_points: Points, other: Face) -> Bool {
+  claim result == is_same_triangle(points, face, other_points, other)
+
   (a, b, c) = corners(points, face) else return false
   (p, q, r) = corners(other_points, other) else return false
   (is_same(a, p) and is_same(b, q) and is_same(c, r))
