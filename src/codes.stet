@@ -1,6 +1,5 @@
 // Codes for symbols, numbers and vectors, which learn what's common as they go. A reader has to
 // use a fresh code for the same values, in the same order, as the writer did.
-import hint
 import ./geometry { Axis, Vector }
 import ./range_coder { Chance, Damaged, Decoder, Encoder }
 
@@ -148,7 +147,6 @@ inline fn VectorCode.read_component(edit self, edit decoder: Decoder, axis: Axis
 }
 
 simd fn ComponentCode.read(edit self, edit decoder: Decoder) -> Int fails Damaged {
-  hint.no_inline()
   width = read_symbol(edit decoder, edit @magnitude.widths, width_bits)
   if width == 0 { return 0 }
   magnitude = @magnitude.read_after_width(edit decoder, width)

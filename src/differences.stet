@@ -9,7 +9,6 @@
 //   rim     no face
 //
 // If none is, it's a face whose apex follows, as its difference from a guess.
-import hint
 import ./border { Border, FaceCount, Gate }
 import ./codes { VectorCode }
 import ./geometry { Point, Vector, max_coordinate, minus, plus }
@@ -91,7 +90,6 @@ simd fn write_piece(
   edit order: List<EdgeId>,
   limit: Size,
 ) {
-  hint.no_inline()
   points = model.mesh.points
   while order.size < limit and piece.open_gate() is some(gate) {
     beyond = edge_beyond(model, gate.edge, is_waiting)
@@ -143,7 +141,6 @@ inline fn edge_beyond(model: Surface, edge: EdgeId, is_waiting: [Bool]) -> EdgeI
 }
 
 fn unusual_edge_beyond(model: Surface, edge: EdgeId, is_waiting: [Bool]) -> EdgeId {
-  hint.no_inline()
   for other in model.neighbors(edge) {
     if is_waiting[face_of(other)] and model.start(other) == model.end(edge) { return other }
   }
@@ -198,7 +195,6 @@ simd fn read_piece(
   face_count: Size,
   margin: Size,
 ) fails Damaged {
-  hint.no_inline()
   while decoder.bytes_left() >= margin and piece.open_gate() is some(gate) {
     guess = Guess.at(gate, built.mesh.points)
     var apex = piece.left_of(gate).from

@@ -3,7 +3,6 @@
 // A face begins at its lowest corner, by x, then y, then z, and faces go in order of their corners.
 // The faces stay where the file had them, since neighbors there tend to be close in memory. Only
 // the few whose order matters are ever compared.
-import hint
 import parallel
 import sorted/numbers
 import ./geometry { Point, Triangle, Vector, is_before }
@@ -90,7 +89,6 @@ inline fn is_earlier(model: Mesh, a: Keyed, b: Keyed) -> Bool {
 }
 
 pub fn is_earlier_face(model: Mesh, a: FaceId, b: FaceId) -> Bool {
-  hint.no_inline()
   Rank.of(model, a).is_before(Rank.of(model, b))
 }
 

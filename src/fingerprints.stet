@@ -1,6 +1,5 @@
 // Hashes of the neighborhood around each face, which ignore position, mirroring and quarter turns.
 // They only suggest where to look. A match is always confirmed by comparing coordinates.
-import hint
 import parallel
 import splitmix
 import ./geometry { Point, minus }
@@ -191,8 +190,6 @@ simd fn gather(
 ) -> u32 {
   require twins.size == faces.size, narrower.size == faces.size, first + block_size <= faces.size
 
-  hint.no_inline()
-
   var odd = u32(0)
   for i in 0..block_size {
     for corner in 0..3 {
@@ -214,7 +211,6 @@ simd fn gather(
 
 // The neighbors' hashes are added up, so that their order doesn't count.
 fn wider(model: Surface, narrower: [Fingerprint], face: FaceId) -> (Fingerprint, Tags) {
-  hint.no_inline()
   var sum = u64(narrower[face]), tags = Tags(0), flags = Tags(0)
   for corner in 0..3 {
     edge = edge_of(face, corner)

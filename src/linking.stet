@@ -5,8 +5,6 @@
 // face's part. If it isn't, the edge is sent there as a guest, and its link comes back in a reply.
 part of surface
 
-import hint
-
 // `key` is twice the higher point, plus 1 if the edge runs toward it.
 type Side { lower: PointId, key: u32, edge: EdgeId }
 type Reply { edge: EdgeId, next: EdgeId, is_unusual: Bool = false }
@@ -182,8 +180,6 @@ simd fn link_own(
     starts.size == Int(part.point_count) + 2,
     keys.size == edges.size
 
-  hint.no_inline()
-
   var highest = EdgeId(0)
   for index in 0..own.size {
     face = part.faces[index]
@@ -227,7 +223,6 @@ inline fn twin_in(
 
 // Links whole rings of any size, each in the standard order of its faces and their corners.
 fn link_crowded(model: Mesh, crowded: [EdgeId], edit replies: List<Reply>) {
-  hint.no_inline()
   var sides = crowded.map(edge => {
     face = model.faces[face_of(edge)]
     (from, to) = (face[corner_of(edge)], face[next_corner(edge)])

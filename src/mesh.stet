@@ -1,5 +1,4 @@
 // A model as a list of points, and a list of faces that refer to them.
-import hint
 import sorted/numbers
 import ./geometry { Point, Triangle, Vector }
 import ./point_list { Points, hash }
@@ -121,7 +120,6 @@ inline fn Builder.find_or_insert(edit self, point: Point, id: PointId) -> PointI
 }
 
 fn Builder.find_in(edit self, bucket: Size, tag: u64, point: Point) -> PointId? {
-  hint.no_inline()
   @store_pending()
   for slot, id in @ids[bucket] {
     if (@tags[bucket] >> (8 * slot)) & 0xff == tag and @mesh.points.at(id) == point { return id }
@@ -132,7 +130,6 @@ fn Builder.find_in(edit self, bucket: Size, tag: u64, point: Point) -> PointId? 
 
 // The table goes straight to its expected size, once there are enough points to size the cells by.
 fn Builder.grow(edit self) {
-  hint.no_inline()
   if @mesh.points.count() < sample_size { return @resize(4 * @tags.size) }
   @cell_shift = 0
   while @cell_shift < 62 and sample_size <= points_per_cell * @cells_used(@cell_shift + 1) {

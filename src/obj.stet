@@ -1,7 +1,6 @@
 // Reads and writes the triangles of a Wavefront OBJ file.
 part obj_pieces
 
-import hint
 import ./mesh { Mesh, PointId }
 import ./model_file { Contents, Malformed, NeedsWholeFile, refuse }
 import ./point_list { Points }
@@ -121,7 +120,6 @@ inline fn put_digits(edit buffer: [u8], at: Size, number: u64) -> Size {
 }
 
 fn put_many_digits(edit buffer: [u8], at: Size, number: u64) -> Size {
-  hint.no_inline()
   end = at + number.ilog10() + 1
   var rest = number
   for i in reverse at..end {

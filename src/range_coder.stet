@@ -3,8 +3,6 @@
 // The output is one long fraction, in big-endian 32-bit words. Each choice narrows the range that
 // the fraction lies in, and a word is written whenever the range is down to 32 bits.
 
-import hint
-
 // The input isn't anything that an encoder wrote.
 pub data Damaged {}
 
@@ -22,7 +20,6 @@ inline fn Chance.learn(edit self, bit: Bool) {
   if @updates == 15 {
     @move(bit, learning_shifts[15])
   } else {
-    hint.cold_path()
     @move(bit, learning_shifts[@updates])
     @updates += 1
   }
@@ -113,20 +110,15 @@ inline fn Encoder.narrow(edit self, start: u64, size: u64) {
 inline fn Encoder.shrink(edit self, size: u64) {
   @range = size
   if size < min_range {
-    hint.cold_path()
     put_word(edit @output, u32(@low >> 32))
     @low = @low <<% 32
     @range = size << 32
   }
 }
 
-fn put_word(edit output: List<u8>, word: u32) {
-  hint.no_inline()
-  output.put_be32(word)
-}
+fn put_word(edit output: List<u8>, word: u32) { output.put_be32(word) }
 
 fn carry(edit output: [u8]) {
-  hint.no_inline()
   for i in reverse 0..output.size {
     output[i] = output[i] +% 1
     if output[i] != 0 { return }
@@ -210,7 +202,6 @@ inline fn Decoder.narrow(edit self, start: u64, size: u64) fails Damaged {
   @position -= start
   @range = size
   if @range < min_range {
-    hint.cold_path()
     word = @rest.be32(0) else fail Damaged {}
     @rest = @rest[4..]
     @position = (@position << 32) | u64(word)
