@@ -74,11 +74,7 @@ fn has_no_repeats(origins: [FaceId]) -> Bool {
   })
 
   var is_paired = List.filled(origins.size, false)
-  for i, origin in origins {
-    invariant every id in 0..is_paired.size {
-      is_paired[id] == any j in 0..i { origins[j] == id }
-    }
-
+  for origin in origins {
     if origin >= is_paired.size or is_paired[origin] { return false }
     is_paired[origin] = true
   }
