@@ -110,13 +110,11 @@ inline fn Encoder.narrow(edit self, start: u64, size: u64) {
 inline fn Encoder.shrink(edit self, size: u64) {
   @range = size
   if size < min_range {
-    put_word(edit @output, u32(@low >> 32))
+    @output.put_be32(u32(@low >> 32))
     @low = @low <<% 32
     @range = size << 32
   }
 }
-
-fn put_word(edit output: List<u8>, word: u32) { output.put_be32(word) }
 
 fn carry(edit output: [u8]) {
   for i in reverse 0..output.size {
