@@ -26,25 +26,37 @@ The report lists the repeats, those that make the most triangles first. Each lin
 - `-` stands for standard input or output.
 - The exit code is 1 for a malformed or damaged input, 2 for a bad command line or a file that can't be read, and 3 if the output can't be written.
 
-| Sample bottle | OBJ | xz | facetpack | Packing | Unpacking |
+| Sample bottle | Triangles | OBJ | Packed | Packing | Unpacking |
 |-|-:|-:|-:|-:|-:|
-| 48 thousand triangles | 1.4 MB | 113 KB | 6 KB | under 0.1 s | under 0.1 s |
-| 1.3 million | 43 MB | 2.7 MB | 66 KB | 1.4 s, 150 MB | 0.3 s |
-| 20 million | 714 MB | | 709 KB | 23 s, 2 GB | 3 s |
+| `bottle.py` | 48 thousand | 1.4 MB | 6 KB | 0.02 s, 12 MB | 0.01 s, 8 MB |
+| `bottle.py 64` | 1.3 million | 43 MB | 66 KB | 0.35 s, 125 MB | 0.15 s, 70 MB |
+| `bottle.py 128` | 5.2 million | 182 MB | 186 KB | 1.1 s, 410 MB | 0.4 s, 180 MB |
+| `bottle.py 256` | 21 million | 751 MB | 722 KB | 6 s, 1.5 GB | 1.8 s, 730 MB |
+| `textured.py 500` | 3 million | 102 MB | 2.2 MB | 1.0 s, 290 MB | 0.5 s, 120 MB |
+
+The scripts are in examples/, and the times are for four cores. xz makes 113 KB of the first bottle, and 2.7 MB of the second. A file whose faces are in random order packs several times slower.
 
 ## How it works
-1. `surface` sorts the triangles and links those that share an edge.
-2. `fingerprints` hashes each triangle's neighborhood, ignoring position, mirroring and quarter turns, and groups equal hashes by sorting.
-3. `search` tries each triangle against at most three others of its group, rarest group first. `growth` spreads each exact match across shared edges, and the largest is peeled off the model. It's greedy, so it may not find the best possible set of repeats.
-4. `differences` and `repeats` write what's left and the copies, through a range coder. The file's layout is in src/archive.stet.
+1. `pieces` reads the file on all cores, `welding` merges the points that are in one place, and `surface` links the triangles that share an edge. They stay in the file's order, and `face_order` breaks every tie in a way that doesn't depend on it.
+2. `fingerprints` hashes each triangle's neighborhood, ignoring position, mirroring and quarter turns, and `grouping` brings equal hashes together.
+3. `search` tries each triangle against at most three others of its group, rarest group first. `growth` spreads each exact match across shared edges, and the largest is peeled off the model. It's greedy, so it may not find the best possible set of repeats. `previews` works out its turns ahead of time, on all cores.
+4. `differences` and `repeats` write what's left and the copies, through a range coder, while another core unpacks the bytes to check them. The file's layout is in src/archive.stet.
+5. To unpack, `expansion` puts the copies back, and `printout` formats the file on all cores while it's being written.
+
+src/plain/ has the program as it was before it was tuned. It's easier to read, and only the tests use it.
 
 ## How sure it is
-**Checked on every run of `pack`.** The packed bytes are unpacked and compared with the model that was read, and a difference stops the program before anything is saved. It's proved that packing can't skip this check, and that it passes only if the two models' triangles pair off one to one, with the same coordinates and the same facing.
+**Checked on every run of `pack`.** The packed bytes are unpacked and compared with the model that was read, after its points have been merged. The merging checks that it moved no point. A difference stops the program before anything is saved.
 
-**Proved.** Each placement keeps distances. The rule for the order of a copy's corners keeps its front on the same side as its patch's, unless it's marked as inside out.
+**Proved.**
+- That comparison passes just when the two models' triangles pair off one to one, as the packer says they do, with the same coordinates and the same facing.
+- Each placement keeps distances. The rule for the order of a copy's corners keeps its front on the same side as its patch's, unless it's marked as inside out.
 
 **Only tested.**
+- That packing can't skip the check, and that what it compares is the model that was read and what `unpack` would give.
 - That the check always passes, including on repeated, overlapping and zero-area triangles.
+- That the program writes the same files as the plain version, byte for byte.
+- That the quicker code that applies a placement to many points agrees with the proved rule.
 - Reading and writing OBJ and STL, which are outside the check.
 - Which repeats are found, that the work stays linear, and the report.
 - That a damaged file is refused, which relies on a CRC-32, and that a forged one doesn't crash the reader.
