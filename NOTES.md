@@ -23,6 +23,7 @@
 - The order of a triangle's corners decides which way it faces, whatever normal the file gives it.
 - The same triangles pack to the same bytes, whatever their order or format.
 - An OBJ file is refused if it has a face that isn't a triangle, a line, a curve, or a face above its vertices. Packing says so if it drops an OBJ file's names, materials or normals, or a color.
+- Each vertex or face of a text file needs a line of its own. A file is refused if `v`, `f` or `vertex` and three numbers come later in a line, even as part of a name, though not in an OBJ comment.
 - The input's format is told by its contents. The output is STL if its name ends in .stl, and otherwise OBJ. STL is binary, unless a 32-bit float would round a coordinate, and then it's text.
 - The output may replace an existing file, but never the input.
 - A model has at most 2^30 triangles, and has to fit in memory. Copies can be copied, so a tiny packed file can unpack to that many.

@@ -41,3 +41,28 @@ pub fn read_point(edit words: ByteWordParts) -> geometry.Point fails Malformed {
 
   point
 }
+
+// Passes over the rest of a line, such as a name or a normal, and returns whether it had any words.
+// Fails if they have a keyword and three numbers, since those would be part of a triangle.
+pub fn skip_rest(words: ByteWordParts, is_keyword: pure fn([u8]) -> Bool) -> Bool fails Malformed {
+  var rest = copy words, has_words = false
+  while rest.next() is some(word) {
+    has_words = true
+    if is_keyword(word) and starts_with_three_numbers(rest) {
+      refuse("each vertex or face needs a line of its own")
+    }
+  }
+
+  has_words
+}
+
+fn starts_with_three_numbers(words: ByteWordParts) -> Bool {
+  var rest = copy words
+  for _ in 0..3 {
+    if not looks_like_number(rest.next() else return false) { return false }
+  }
+
+  true
+}
+
+fn looks_like_number(word: [u8]) -> Bool { word.first() is some('0'..='9' | '-' | '+' | '.') }

@@ -26,16 +26,21 @@ fn add_statement(edit contents: Contents, statement: [u8]) fails Malformed {
     }
 
     contents.model.points.push(model_file.read_point(edit words))
-    if words.next() is not none { contents.has_extras = true }  // A weight or a color.
+    if skip_rest(words) { contents.has_extras = true }  // A weight or a color.
   } else if keyword == "f" {
     if contents.model.faces.size == mesh.max_faces { refuse("the model has too many triangles") }
     face = read_face(edit words, contents.model.points.count())
     contents.model.faces.push(face)
   } else if extras.any(extra => extra.bytes == keyword) {
+    _ = skip_rest(words)
     contents.has_extras = true
   } else {
     refuse("expected a vertex or a triangle of an OBJ file")
   }
+}
+
+fn skip_rest(words: ByteWordParts) -> Bool fails Malformed {
+  model_file.skip_rest(words, word => word == "v" or word == "f")
 }
 
 fn read_face(edit words: ByteWordParts, vertex_count: Size) -> mesh.Face fails Malformed {

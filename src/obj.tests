@@ -56,3 +56,13 @@ test "a face has to refer to a vertex" {
   expect refusal("f 1 2 {each("0", "4", "-4", "x", "-9223372036854775808")}")
     == "line 4: a face refers to a vertex that isn't defined above it"
 }
+
+test "a vertex or a face that follows another statement on its line is refused" {
+  first = each("v 1 2 3", "v 1 2 3 0.5", "vn 0 0 1", "vt 0 0", "g lid", "s off", "usemtl glass")
+  expect refusal("{first} {each("f 1 2 3", "f -1/1 -2/1 -3/1", "v .0 +5 -6")}")
+    == "line 4: each vertex or face needs a line of its own"
+}
+
+test "a name may have a v or an f, and a comment may have anything" {
+  expect refusal(each("o bottle v 2", "g f 1 2 lid", "v 1 2 3 # f 1 2 3")) == "accepted"
+}

@@ -92,14 +92,14 @@ fn TextReader.add_line(edit self, line: [u8]) fails Malformed {
   keyword = words.next() else return
   if @is_in_solid and @facet_line == 0 and keyword.equals_no_case_ascii("endsolid") {
     @is_in_solid = false
-    return
+    return skip_rest(words)
   }
 
   expected = if @is_in_solid { facet_keywords[@facet_line][..] } else { "solid" }
   if not keyword.equals_no_case_ascii(expected) { refuse("expected {expected}") }
   if @is_in_solid { @facet_line = (@facet_line + 1) % facet_keywords.size }
   @is_in_solid = true
-  if expected != "vertex" { return }
+  if expected != "vertex" { return skip_rest(words) }
 
   @corners.push(model_file.read_point(edit words))
   if words.next() is not none { refuse("a vertex has more than three coordinates") }
@@ -107,6 +107,10 @@ fn TextReader.add_line(edit self, line: [u8]) fails Malformed {
     add(edit @built, [a, b, c])
     @corners.clear()
   }
+}
+
+fn skip_rest(words: ByteWordParts) fails Malformed {
+  _ = model_file.skip_rest(words, word => word.equals_no_case_ascii("vertex"))
 }
 
 fn add(edit built: Builder, triangle: Triangle) fails Malformed {

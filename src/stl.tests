@@ -71,3 +71,29 @@ test "anything that can't be kept exactly is refused" {
   expect refusal("solid\n{facet_text.replace("endloop", "vertex 1 1 1")}")
     == "line 7: expected endloop"
 }
+
+test "a facet that shares a line with anything else is refused" {
+  on_one_line = facet_text.replace("\n", " ")
+  problem = "each vertex or face needs a line of its own"
+  expect refusal("solid x {on_one_line}\nendsolid x\n") == "line 1: {problem}"
+  expect refusal("solid\n{facet_text.trim()} {on_one_line}\nendsolid\n") == "line 8: {problem}"
+  expect refusal("solid\nendsolid x solid y {on_one_line.upper_ascii()}endsolid y\n")
+    == "line 2: {problem}"
+}
+
+test "a name may have any keyword, and a normal needn't be a number" {
+  name = each("facet", "vertex", "cut facet vertex 2", "vertex 1 2 x")
+  text = facet_text.replace("normal 0 0 0", each("normal nan -nan(ind) 1.#QNAN", ""))
+  expect triangles_in("solid {name}\n{text}endsolid {name}\n") == [facet]
+}
+
+test "whichever lines run together, every facet is read or the file is refused" {
+  lines = "solid a\n{facet_text}{facet_text}endsolid a\nsolid b\n{facet_text}endsolid b".lines()
+  (first, end) = (each(0..lines.size), each(0..lines.size))
+  var file = ""
+  for i, line in lines {
+    file.add("{line}{if first <= i < end { " " } else { "\n" }}")
+  }
+
+  expect (triangles_in(file) catch _ { return }) == [facet, facet, facet]
+}

@@ -38,3 +38,14 @@ pub fn read_point(edit words: ByteWordParts) -> geometry.Point fails Malformed {
 
   point
 }
+
+// Fails if a keyword and three numbers come after the first word of a line.
+pub fn refuse_run_on(line: [u8], keywords: [Str]) fails Malformed {
+  words = line.words().list()
+  for at in 1..words.size - 3 {
+    if keywords.any(keyword => keyword.bytes == words[at])
+        and words[at + 1..at + 4].all(word => "0123456789-+.".bytes.has(word[0])) {
+      refuse("each vertex or face needs a line of its own")
+    }
+  }
+}

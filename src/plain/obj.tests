@@ -17,6 +17,7 @@ pub fn read(file: [u8]) -> Contents fails Malformed {
 fn add_statement(edit contents: Contents, statement: [u8]) fails Malformed {
   var words = statement.words()
   keyword = words.next() else return
+  model_file.refuse_run_on(statement, ["v", "f"])
   if keyword == "v" {
     if contents.model.points.size == mesh.max_points { refuse("the model has too many vertices") }
     contents.model.points.push(model_file.read_point(edit words))

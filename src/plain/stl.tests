@@ -83,6 +83,7 @@ fn read_text(file: [u8]) -> Contents fails Malformed {
 fn TextReader.add_line(edit self, line: [u8]) fails Malformed {
   var words = line.words()
   keyword = words.next() else return
+  model_file.refuse_run_on(line.lower_ascii(), ["vertex"])
   if @is_in_solid and @facet_line == 0 and keyword.equals_no_case_ascii("endsolid") {
     @is_in_solid = false
     return
