@@ -19,6 +19,20 @@ pub inline fn Mesh.triangle(self, id: Int) -> Triangle {
   [@points.at(face[0]), @points.at(face[1]), @points.at(face[2])]
 }
 
+// Face for face and corner for corner, the two are in the same places. Their ids may differ.
+pub spec fn has_same_corners(model: Mesh, other: Mesh) -> Bool {
+  model.faces.size == other.faces.size
+    and (every i in 0..model.faces.size {
+      every k in 0..3 {
+        position(model.points, model.faces[i][k]) == position(other.points, other.faces[i][k])
+      }
+    })
+}
+
+spec fn position(points: Points, id: PointId) -> Point? {
+  if id < points.count() { points.at(id) } else { none }
+}
+
 // Builds a mesh in which faces that meet at a position share one point.
 pub type Builder {
   pub readonly mesh: Mesh = Mesh {},

@@ -42,6 +42,8 @@ pub type Links = [EdgeId; 3]
 pub const unusual: EdgeId = u32.max_value()
 
 pub fn Surface.new(take model: Mesh) -> Surface {
+  claim mesh.has_same_corners(result.mesh, model)
+
   var welded = model
   welding.weld(edit welded)
   (twins, unusual_links) = link_rings(welded)

@@ -1,12 +1,14 @@
 // Merges the points of a mesh that are in one place.
 import parallel
 import ./bins
-import ./mesh { Mesh, PointId }
+import ./mesh { Face, Mesh, PointId }
 import ./point_list { Points, hash }
 
 // Keeps the first of the points in each place, in their order, and leaves the triangles as they
 // are.
 pub fn weld(edit model: Mesh) {
+  claim mesh.has_same_corners(model, old model)
+
   repeated = repeated_points(model.points)
   if repeated.all(list => list.is_empty()) { return }
 
@@ -26,19 +28,64 @@ pub fn weld(edit model: Mesh) {
     }
   }
 
-  // Packing's own check compares with the welded model, so this step has to check itself.
+  // The claim rests on this check, and not on how the points were found.
   welded = model.points.select(kept)
-  has_moved = bins.map_batches(ids.size, (start, end) => {
-    var moved = false
-    for id in start..end { moved |= welded.at(ids[id]) != model.points.at(id) }
-    moved
+  if not stays_in_place(model.points, welded, ids) { panic("welding moved a point") }
+  model.points = welded
+  renumber(edit model.faces, ids)
+}
+
+fn stays_in_place(points: Points, welded: Points, ids: [PointId]) -> Bool {
+  require ids.size == points.count()
+  claim if result {
+    every id in 0..ids.size {
+      ids[id] < welded.count() and welded.at(ids[id]) == points.at(id)
+    }
+  }
+
+  verdicts = parallel.filled_by(ids.size.ceil_div(block_size), block => {
+    start = block * block_size
+    all_stay(points, welded, ids, start, min(start + block_size, ids.size))
   })
 
-  if has_moved.has(true) { panic("welding moved a point") }
-  model.points = welded
-  model.faces.parallel_chunks(1 << 14, (_, edit faces) => {
-    for edit face in faces { face = [ids[face[0]], ids[face[1]], ids[face[2]]] }
+  prove every id in 0..ids.size {
+    if verdicts[id / block_size] {
+      ids[id] < welded.count() and welded.at(ids[id]) == points.at(id)
+    }
+  }
+
+  not verdicts.has(false)
+}
+
+const block_size = 1 << 14
+
+fn all_stay(points: Points, welded: Points, ids: [PointId], start: Size, end: Size) -> Bool {
+  require end <= ids.size, ids.size == points.count()
+  claim result == (every id in start..end {
+    ids[id] < welded.count() and welded.at(ids[id]) == points.at(id)
   })
+
+  for id in start..end {
+    if ids[id] >= welded.count() or welded.at(ids[id]) != points.at(id) { return false }
+  }
+
+  true
+}
+
+fn renumber(edit faces: [Face], ids: [PointId]) {
+  claim every i in 0..faces.size { is_renumbered(faces[i], (old faces)[i], ids) }
+
+  faces.parallel_chunks(block_size, (_, edit part) => renumber_part(edit part, ids))
+}
+
+inline fn renumber_part(edit faces: [Face], ids: [PointId]) {
+  claim every i in 0..faces.size { is_renumbered(faces[i], (old faces)[i], ids) }
+
+  for edit face in faces { face = [ids[face[0]], ids[face[1]], ids[face[2]]] }
+}
+
+spec fn is_renumbered(face: Face, was: Face, ids: [PointId]) -> Bool {
+  every k in 0..3 { was[k] < ids.size and face[k] == ids[was[k]] }
 }
 
 data Hashed { hash: u32, id: PointId }
