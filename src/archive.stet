@@ -11,12 +11,12 @@ import ./arrangement
 import ./codes { NumberCode }
 import ./comparison
 import ./differences
-import ./expansion
 import ./mesh { FaceId, Mesh }
-import ./range_coder { Bookmark, Damaged, Decoder, Encoder }
-import ./repeats { Repeat }
+import ./range_coder { Encoder }
+import ./repeats
 import ./search { Copied, Findings, ForcedSize }
 import ./surface { Surface, face_of }
+import ./unpacking { Unpacked, Unpacking }
 
 const signature = "FPAK"
 const version: u8 = 1
@@ -28,14 +28,14 @@ pub table Unreadable | message: Str {
   damaged            | "it's damaged or incomplete"
 }
 
-// The model's first faces are the stored ones, and the repeats made the rest. The copies have
-// points of their own, even where they touch.
-pub data Unpacked { model: Mesh, stored_count: Size, repeats: List<Repeat> }
-
 pub data Totals { faces: Size, stored: Size, repeats: Size }
 
-pub fn Unpacked.totals(self) -> Totals {
-  Totals { faces: @model.faces.size, stored: @stored_count, repeats: @repeats.size }
+pub fn Totals.of(unpacked: Unpacked) -> Totals {
+  Totals {
+    faces: unpacked.model.faces.size,
+    stored: unpacked.stored_count,
+    repeats: unpacked.repeats.size,
+  }
 }
 
 pub data Packed {
@@ -45,15 +45,19 @@ pub data Packed {
 }
 
 pub fn pack(take model: Mesh, forced_size: ForcedSize = search.max_forced_size) -> Packed {
-  tested claim unpack(result.bytes) succeeds
-  tested claim comparison.is_same_model(unpack(result.bytes).model, model, result.origins)
+  claim unpack(result.bytes) never fails _
+  tested claim unpack(result.bytes) succeeds  // It doesn't panic either.
+  claim if unpack(result.bytes) returns unpacked {
+    comparison.is_same_model(unpacked.model, model, result.origins)
+  }
 
   linked = Surface.new(model)
-  (packed, unpacking) = encode(linked, search.find_copies(linked, forced_size))
+  (packed, checking) = encode(linked, search.find_copies(linked, forced_size))
   original = linked.into_mesh()
 
   // The original may be deleted once it's packed, so a bug has to show now.
-  unpacked = unpacking.finish(packed.bytes) catch _ { panic("the packed model can't be read back") }
+  unpacked = (checking.finish(body_of(packed.bytes)) catch _ { none })
+    else panic("the packed model can't be read back")
   if not comparison.matches(unpacked.model, original, packed.origins) {
     panic("the packed model differs from the original")
   }
@@ -63,16 +67,14 @@ pub fn pack(take model: Mesh, forced_size: ForcedSize = search.max_forced_size) 
 
 // Also begins to unpack the bytes, on another core, as they're written.
 fn encode(linked: Surface, take found: Findings) -> (Packed, Unpacking) {
-  var packing = Packing.new(linked, found), unpacking = Unpacking {}
+  var packing = Packing.new(linked, found), checking = Unpacking.new()
   batch_size = packing.stored.face_count / 32 + 64
   loop {
-    unpacking.early.extend(packing.encoder.settled_after(unpacking.early.size))
-    (finished, _) = parallel.both_complete(
-      () => packing.advance(linked, batch_size),
-      () => unpacking.read_early() catch _ { panic("the packed model can't be read back") },
-    )
+    checking.add(packing.encoder.settled_after(checking.early.size))
+    (finished, _) =
+      parallel.both_complete(() => packing.advance(linked, batch_size), () => checking.read_early())
 
-    if take finished is some(packed) { return (packed, unpacking) }
+    if take finished is some(packed) { return (packed, checking) }
   }
 }
 
@@ -109,7 +111,15 @@ fn sealed(body: [u8]) -> List<u8> {
   bytes
 }
 
-pub fn unpack(bytes: [u8]) -> Unpacked fails Unreadable { (Unpacking {}).finish(bytes) }
+pub fn unpack(bytes: [u8]) -> Unpacked fails Unreadable {
+  claim if succeeds {
+    body_of(bytes) returns body and unpacking.outcome(body) == result
+  }
+
+  claim if body_of(bytes) returns body and unpacking.outcome(body) is not none { succeeds }
+
+  Unpacking.new().finish(body_of(bytes)) else fail :damaged
+}
 
 fn body_of(bytes: [u8]) -> [u8] fails Unreadable {
   rest = bytes.strip_prefix(signature) else fail :not_packed
@@ -118,45 +128,4 @@ fn body_of(bytes: [u8]) -> [u8] fails Unreadable {
   end = bytes.size - checksum_size
   if crc.crc32(0, bytes[..end]) != bytes.load_le32(end) { fail :damaged }
   rest[1..rest.size - checksum_size]
-}
-
-// A file that's being unpacked. `early` is the start of its body, if that came before the rest.
-type Unpacking { early: List<u8> = [], begun: Begun? = none }
-
-type Begun { stored: differences.Reader, bookmark: Bookmark }
-
-fn Begun.new(body: [u8]) -> Begun fails Damaged {
-  var decoder = Decoder.new(body), count_code = NumberCode.new()
-  stored_count = count_code.read(edit decoder)
-  if stored_count > mesh.max_faces { fail Damaged {} }
-  Begun {
-    stored: differences.Reader.new(stored_count, body.size),
-    bookmark: decoder.bookmark(body),
-  }
-}
-
-// Reads as many of the stored faces as the early bytes are sure to hold.
-fn Unpacking.read_early(edit self) fails Damaged {
-  if @early.size < differences.longest_step { return }
-  if @begun is none { @begun = Begun.new(@early) }
-  edit begun = @begun else return
-  var decoder = Decoder.resume(@early, begun.bookmark)
-  begun.stored.read(edit decoder, margin: differences.longest_step)
-  begun.bookmark = decoder.bookmark(@early)
-}
-
-fn Unpacking.finish(take self, bytes: [u8]) -> Unpacked fails Unreadable {
-  body = body_of(bytes)
-  if not body.starts_with(@early) { fail :damaged }
-  decode(body, (take @begun) else Begun.new(body)) catch Damaged(_) { fail :damaged }
-}
-
-fn decode(body: [u8], take begun: Begun) -> Unpacked fails Damaged {
-  var decoder = Decoder.resume(body, begun.bookmark), reader = take begun.stored
-  reader.read(edit decoder)
-  stored = reader.finish()
-  stored_count = stored.faces.size
-  listed = repeats.read(edit decoder, stored_count)
-  if not decoder.is_at_end() { fail Damaged {} }
-  Unpacked { model: expansion.expand(stored, listed), stored_count, repeats: listed }
 }

@@ -102,21 +102,3 @@ test "a file that was packed in version 1 still unpacks" {
   expect samples.standard(samples.triangles_of(unpack(file).model))
     == samples.standard(sample_model())
 }
-
-test "a file unpacks the same if any of its start came early, unless that differs" (
-  triangles: List<Triangle>,
-  cuts: [u16; 2],
-) {
-  file = pack(samples.mesh_of(ornament(1, 12) + triangles)).bytes
-  body = body_of(file)
-  var unpacking = Unpacking {}
-  for size in cuts.map(cut => 1 + Int(cut) % body.size).sorted() {
-    unpacking.early = body[..size].list()
-    unpacking.read_early()
-  }
-
-  var misled = copy unpacking
-  misled.early[0] ^= 1
-  expect misled.finish(file) fails :damaged
-  expect unpacking.finish(file) == unpack(file)
-}

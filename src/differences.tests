@@ -67,3 +67,25 @@ test "more faces than the count allows are damage" {
   var decoder = Decoder.new(bytes)
   expect read(edit decoder, 7) fails Damaged {}
 }
+
+test "the faces read the same, wherever the reader has to wait for more bytes" (
+  triangles: List<Triangle>,
+  cuts: [u16; 2],
+) {
+  model = Surface.new(samples.mesh_of(samples.ornament(1, 12) + triangles))
+  var encoder = Encoder.new()
+  order = write(edit encoder, model, List.filled(model.face_count(), true))
+  bytes = encoder.finish()
+
+  var reader = Reader.new(order.size, bytes.size), bookmark = Decoder.new(bytes).bookmark(bytes)
+  for size in cuts.map(cut => 8 + Int(cut) % (bytes.size - 8)).sorted() {
+    var early = Decoder.resume(bytes[..size], bookmark)
+    reader.read(edit early, margin: longest_step)
+    bookmark = early.bookmark(bytes[..size])
+  }
+
+  var decoder = Decoder.resume(bytes, bookmark)
+  reader.read(edit decoder)
+  expect decoder.is_at_end()
+  expect samples.triangles_of(reader.finish()) == order.map(edge => model.triangle(edge))
+}

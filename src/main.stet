@@ -13,6 +13,7 @@ import ./printout { Printout }
 import ./report
 import ./search
 import ./stl
+import ./unpacking { Unpacked }
 
 // Compresses a triangle model without loss, storing each repeated patch once.
 data Options { command: Command }
@@ -123,7 +124,7 @@ fn parse(file: [u8], input: cli.FileOrDash) -> Contents fails Failure {
   }
 }
 
-fn decode(bytes: [u8], input: cli.FileOrDash) -> archive.Unpacked fails Failure {
+fn decode(bytes: [u8], input: cli.FileOrDash) -> Unpacked fails Failure {
   archive.unpack(bytes) catch archive.Unreadable(e) {
     fail :bad_input("{name_of(input)}: {e.message}")
   }

@@ -1,8 +1,9 @@
 // Describes a packed model and its repeats to the designer.
-import ./archive { Totals, Unpacked }
+import ./archive { Totals }
 import ./geometry { Axis, Placement, Vector }
 import ./mesh { Mesh }
 import ./repeats { Repeat }
+import ./unpacking { Unpacked }
 
 pub fn summary(totals: Totals, packed_size: Size) -> Text {
   copied = totals.faces - totals.stored
@@ -12,7 +13,7 @@ pub fn summary(totals: Totals, packed_size: Size) -> Text {
 
 // Passes the report to `add` a piece at a time. The repeats that make the most faces come first.
 pub fn write<E>(unpacked: Unpacked, packed_size: Size, add: fn([u8]) fails E) {
-  add("{summary(unpacked.totals(), packed_size)}\n")
+  add("{summary(Totals.of(unpacked), packed_size)}\n")
   for i, repeat in unpacked.repeats.sorted_by(each => -each.patch_size() * each.copies.size) {
     (low, high) = bounds(unpacked.model, repeat)
     add(
