@@ -111,16 +111,34 @@ fn cut_out(model: Mesh, runs: [Run], edit local_ids: List<PointId>) -> Mesh {
 }
 
 fn place_points(pieces: [Mesh], placement: Placement, edit points: Points) fails Damaged {
+  for piece in pieces { add_placed(piece.points, placement, edit points) }
+}
+
+fn add_placed(patch: Points, placement: Placement, edit points: Points) fails Damaged {
+  spec first = (old points).count()
+  claim points.starts_with(old points)
+  claim if succeeds {
+    points.count() == first + patch.count()
+      and (every id in 0..patch.count() { points.at(first + id) == placement.apply(patch.at(id)) })
+  }
+
   mover = Mover.new(placement)
-  for piece in pieces {
-    narrow = piece.points.narrow[..]
-    for id in 0..narrow.size {
-      points.push(Point.of(mover.apply(narrow, id)) else fail Damaged {})
+  narrow = patch.narrow[..]
+  for id in 0..narrow.size {
+    invariant points.starts_with(old points) and points.count() == first + id
+    invariant every i in 0..id { points.at(first + i) == placement.apply(patch.at(i)) }
+
+    proof point_list.movers_follow_placements(placement, narrow, id, id)
+    points.push(Point.of(mover.apply(narrow, id)) else fail Damaged {})
+  }
+
+  for id, point in patch.wide {
+    invariant points.starts_with(old points) and points.count() == first + narrow.size + id
+    invariant every i in 0..narrow.size + id {
+      points.at(first + i) == placement.apply(patch.at(i))
     }
 
-    for point in piece.points.wide {
-      points.push(Point.of(placement.apply(point)) else fail Damaged {})
-    }
+    points.push(Point.of(placement.apply(point)) else fail Damaged {})
   }
 }
 
@@ -137,6 +155,11 @@ fn place_faces_in_parallel(pieces: [Mesh], placement: Placement, first: Size, ed
 
 fn place_faces(patch: [Face], placement: Placement, first: PointId, edit faces: [Face]) {
   require faces.size == patch.size
+  claim every i, face in patch {
+    faces[i][0] == first + face[0]
+      and faces[i][1] == first + face[if placement.reverses_corners() { 2 } else { 1 }]
+      and faces[i][2] == first + face[if placement.reverses_corners() { 1 } else { 2 }]
+  }
 
   if placement.reverses_corners() {
     for i, [a, b, c] in patch { faces[i] = [first + a, first + c, first + b] }

@@ -26,9 +26,16 @@ pub inline fn Points.at(self, id: Size) -> Point {
   if id < @narrow.size { widened(@narrow[id]) } else { @wide[id - @narrow.size] }
 }
 
+pub spec fn Points.starts_with(self, first: Points) -> Bool {
+  first.count() <= @count() and (every id in 0..first.count() { @at(id) == first.at(id) })
+}
+
 pub inline fn Points.prefetch(self, id: Size) { @narrow.prefetch(id) }
 
 pub inline fn Points.push(edit self, point: Point) {
+  claim @starts_with(old self) and @count() == (old self).count() + 1
+  claim @at(@count() - 1) == point
+
   narrow = narrowed(point)
   if @are_narrow() and widened(narrow) == point { @narrow.push(narrow) } else { @wide.push(point) }
 }
@@ -122,11 +129,25 @@ pub inline fn Mover.apply(self, points: [NarrowPoint], id: Size) -> Vector {
 // Whether the placement takes one of the points to the other.
 pub inline fn Mover.takes(self, points: [NarrowPoint], from: Size, to: Size) -> Bool {
   require from < points.size, to < points.size
+  claim result == (@apply(points, from) == widened(points[to]))
 
-  var miss = 0
-  for axis in 0..3 {
-    miss |= (@offset[axis] + @signs[axis] * Int(points[from][@axes[axis]])) ^ Int(points[to][axis])
-  }
+  moved = @apply(points, from)
+  target = widened(points[to])
+  (moved[0] == target[0]) & (moved[1] == target[1]) & (moved[2] == target[2])
+}
 
-  miss == 0
+// So what's proved of a placement, in geometry.stet, is true of its mover.
+pub proof fn movers_follow_placements(
+  placement: Placement,
+  points: [NarrowPoint],
+  from: Size,
+  to: Size,
+) {
+  require from < points.size, to < points.size
+
+  spec mover = Mover.new(placement)
+  spec placed = placement.apply(widened(points[from]))
+  claim mover.apply(points, from) == placed
+  claim mover.takes(points, from, to) == (placed == widened(points[to]))
+  claim mover.is_reversed == placement.reverses_corners()
 }
