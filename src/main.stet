@@ -60,7 +60,7 @@ fn run(command: Command) fails Failure {
 
 fn pack(input: cli.FileOrDash, output: cli.FileOrDash, packing: Packing) fails Failure {
   refuse_same_file(input, output)
-  model = read_model(input)
+  model = read_model(input, output)
   packed = archive.pack(model, packing.forced_size)
   save(output, add => add(packed.bytes))
   io.print_error(report.summary(packed.totals, packed.bytes.size))
@@ -68,21 +68,21 @@ fn pack(input: cli.FileOrDash, output: cli.FileOrDash, packing: Packing) fails F
 
 fn unpack(input: cli.FileOrDash, output: cli.FileOrDash) fails Failure {
   refuse_same_file(input, output)
-  model = decode(read(input), input).model
+  model = decode(read(input, output.path()), input).model
   is_stl = output.text().ends_with_no_case_ascii(".stl")
   save_printout(output, if is_stl { printout.as_stl(model) } else { printout.as_obj(model) })
 }
 
 fn print_report(input: cli.FileOrDash) fails Failure {
-  bytes = read(input)
+  bytes = read(input, none)
   unpacked = decode(bytes, input)
   io.with_stdout(add => report.write(unpacked, bytes.size, add)) catch e {
     fail :write_failed("{e}")
   }
 }
 
-fn read_model(input: cli.FileOrDash) -> Mesh fails Failure {
-  contents = read_large_file(input) else parse(read(input), input)
+fn read_model(input: cli.FileOrDash, output: cli.FileOrDash) -> Mesh fails Failure {
+  contents = read_large_file(input) else parse(read(input, output.path()), input)
   if contents.has_extras {
     io.print_error(
       "facetpack: only the triangles are kept, and not names, colors, materials or normals"
@@ -134,8 +134,18 @@ fn name_of(input: cli.FileOrDash) -> Str {
   if input.path() is none { "standard input" } else { input.text() }
 }
 
-fn read(input: cli.FileOrDash) -> List<u8> fails Failure {
-  io.reader_or_stdin(input.path()).read_all() catch e { fail :bad_request("{e}") }
+// Standard input has no path, so only here can it be seen to be the output's own file.
+fn read(input: cli.FileOrDash, output: Path?) -> List<u8> fails Failure {
+  {
+    if input.path() is none and output is some(path) and io.open_stdin() is some(file) {
+      if io.stat(path) is some(stat) and stat.is_same_file(file.stat()) { refuse_overwrite() }
+      return file.read_all()
+    }
+
+    io.reader_or_stdin(input.path()).read_all()
+  } catch io.Error(e) {
+    fail :bad_request("{e}")
+  }
 }
 
 // A file is replaced whole or not at all.
@@ -171,5 +181,9 @@ fn is_plain_or_missing(path: Path) -> Bool {
 fn refuse_same_file(input: cli.FileOrDash, output: cli.FileOrDash) fails Failure {
   (some(from), some(to)) = (input.path(), output.path()) else return
   is_same = io.is_same_file(from, to) catch e { fail :bad_request("{e}") }
-  if is_same { fail :bad_request("the output would overwrite the input") }
+  if is_same { refuse_overwrite() }
+}
+
+fn refuse_overwrite() -> never fails Failure {
+  fail :bad_request("the output would overwrite the input")
 }

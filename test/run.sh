@@ -34,6 +34,14 @@ ln -s in.obj link.obj
 expect_exit 2 "$PROGRAM" pack in.obj link.obj
 expect_text err 'overwrite'
 
+expect_exit 2 "$PROGRAM" pack - link.obj < in.obj
+expect_text err 'overwrite'
+diff in.obj out.obj
+expect_exit 2 "$PROGRAM" unpack - packed < packed
+expect_text err 'overwrite'
+expect_exit 0 "$PROGRAM" pack - again < in.obj
+cmp packed again
+
 expect_exit 2 "$PROGRAM" pack missing packed
 expect_text err 'no such file or folder'
 
