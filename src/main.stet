@@ -35,6 +35,11 @@ Packing is cli.Cli { forced_size as "--force-size N" }
 // Each case holds the message for the user.
 type Failure = bad_input(Text) | bad_request(Text) | write_failed(Text)
 
+// Nothing else writes a file, and these only do once the output has been told apart from the input.
+claim never uses files except [files.read, save_packed, save_printout]
+claim before save_packed(output, _) { refuse_same_file(_, output) returned _ }
+claim before save_printout(output, _) { refuse_same_file(_, output) returned _ }
+
 fn main() -> u8 {
   options = cli.read<Options>("facetpack") catch e { return cli.report(e) }
   run(options.command) catch failure {
@@ -51,6 +56,11 @@ fn main() -> u8 {
 }
 
 fn run(command: Command) fails Failure {
+  // A run that refuses its input or its command line has written no file.
+  claim if fails :bad_input(_) or fails :bad_request(_) {
+    save_packed never called and save_printout never called
+  }
+
   match command {
     :pack(model, packed, packing) => pack(model, packed, packing)
     :unpack(packed, model) => unpack(packed, model)
@@ -59,14 +69,27 @@ fn run(command: Command) fails Failure {
 }
 
 fn pack(input: cli.FileOrDash, output: cli.FileOrDash, packing: Packing) fails Failure {
+  claim if succeeds { save_packed returned _ }
+  claim before save_packed(_, bytes) {
+    last read_model returned model_read
+      and last archive.pack(given, _) returned made
+      and identical(given, model_read)
+      and bytes == made.bytes
+  }
+
   refuse_same_file(input, output)
   model = read_model(input, output)
   packed = archive.pack(model, packing.forced_size)
-  save(output, add => add(packed.bytes))
+  save_packed(output, packed.bytes)
   io.print_error(report.summary(packed.totals, packed.bytes.size))
 }
 
 fn unpack(input: cli.FileOrDash, output: cli.FileOrDash) fails Failure {
+  claim if succeeds { save_printout returned _ }
+  claim before save_printout(_, file) {
+    last archive.unpack returned unpacked and mesh.has_same_corners(file.model, unpacked.model)
+  }
+
   refuse_same_file(input, output)
   model = decode(read(input, output.path()), input).model
   is_stl = output.text().ends_with_no_case_ascii(".stl")
@@ -146,6 +169,10 @@ fn read(input: cli.FileOrDash, output: Path?) -> List<u8> fails Failure {
   } catch io.Error(e) {
     fail :bad_request("{e}")
   }
+}
+
+fn save_packed(output: cli.FileOrDash, bytes: [u8]) fails Failure {
+  save(output, add => add(bytes))
 }
 
 // A file is replaced whole or not at all.

@@ -6,7 +6,8 @@ import ./stl
 import ./welding
 
 // `piece_size` counts lines or triangles.
-pub type Printout { model: Mesh, format: Format, piece_size: Size } where piece_size > 0
+pub type Printout { pub readonly model: Mesh, format: Format, piece_size: Size }
+  where piece_size > 0
 
 type Format = obj | binary_stl | text_stl
 
@@ -15,6 +16,8 @@ const usual_piece_size = 8192
 
 // The file has each point once.
 pub fn as_obj(take model: Mesh, piece_size: Size = usual_piece_size) -> Printout {
+  claim mesh.has_same_corners(result.model, model)
+
   var welded = model
   welding.weld(edit welded)
   Printout { model: welded, format: :obj, piece_size }
@@ -22,6 +25,8 @@ pub fn as_obj(take model: Mesh, piece_size: Size = usual_piece_size) -> Printout
 
 // The file is binary, unless a float would round a coordinate.
 pub fn as_stl(take model: Mesh, piece_size: Size = usual_piece_size) -> Printout {
+  claim mesh.has_same_corners(result.model, model)
+
   format: Format = if stl.fits_floats(model.points) { :binary_stl } else { :text_stl }
   Printout { model, format, piece_size }
 }
