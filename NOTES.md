@@ -6,6 +6,7 @@
 - **Which way does a mirrored patch face?** A true mirror image still faces outward, so its corners are listed in reverse. Some exporters leave them as they were, which turns the patch inside out. Both count as copies, and each comes back facing as it did.
 - **Is every repeat worth recording?** A smooth surface is full of tiny chance matches, and recording them all made some files nine times larger. So a small match is left out unless it seems to save room, or `--force-size` asks for it.
 - **How large can a coordinate be?** The spec gives no limit. The program takes 18 digits, so that the arithmetic on them is exact in 64 bits.
+- **How much may a small file ask for?** The spec sets no limit, and a forged file of 300 bytes can ask for 2^30 triangles. So `unpack` and `report` refuse more than 2^24, or 1,024 for each byte of the file if that's more. A real model that's larger and very regular needs `--max-triangles` to come back.
 
 ## Rules that always hold
 1. I get back exactly the triangles that I packed: none is lost, none is added, and one that I had twice comes back twice.
@@ -26,4 +27,4 @@
 - Each vertex or face of a text file needs a line of its own. A file is refused if `v`, `f` or `vertex` and three numbers come later in a line, even as part of a name, though not in an OBJ comment.
 - The input's format is told by its contents. The output is STL if its name ends in .stl, and otherwise OBJ. STL is binary, unless a 32-bit float would round a coordinate, and then it's text.
 - The output may replace an existing file, but never the input.
-- A model has at most 2^30 triangles, and has to fit in memory. Copies can be copied, so a tiny packed file can unpack to that many.
+- A model has at most 2^30 triangles, and has to fit in memory.

@@ -23,8 +23,9 @@ The report lists the repeats, those that make the most triangles first. Each lin
 
 - A model is an OBJ or STL file of triangles, whose coordinates are whole numbers of up to 18 digits. `12.000` is fine, but `12.5` is refused. Only the triangles are kept.
 - A match of under 256 triangles is left out if it seems to cost more than it saves. To see smaller ones, pack with `--force-size 4`, say.
+- A packed file is refused if it asks for more than 2^24 triangles, and more than 1,024 for each of its bytes. If you trust it, set another limit with `--max-triangles N`.
 - `-` stands for standard input or output.
-- The exit code is 1 for a malformed or damaged input, 2 for a bad command line or a file that can't be read, and 3 if the output can't be written.
+- The exit code is 1 for a malformed, damaged or oversized input, 2 for a bad command line or a file that can't be read, and 3 if the output can't be written.
 
 | Sample bottle | Triangles | OBJ | Packed | Packing | Unpacking |
 |-|-:|-:|-:|-:|-:|

@@ -26,6 +26,7 @@ pub table Unreadable | message: Str {
   not_packed         | "it isn't a packed model"
   other_version      | "it was packed in a format that this version doesn't know"
   damaged            | "it's damaged or incomplete"
+  too_large          | "it holds more triangles than the limit"
 }
 
 pub data Totals { faces: Size, stored: Size, repeats: Size }
@@ -111,14 +112,31 @@ fn sealed(body: [u8]) -> List<u8> {
   bytes
 }
 
-pub fn unpack(bytes: [u8]) -> Unpacked fails Unreadable {
+// Copies can be copied, so a few bytes can ask for all of the memory. Real models have under a
+// hundred faces for each byte.
+pub fn usual_limit(file_size: Size) -> Size {
+  min(max(1 << 24, 1024 * min(file_size, mesh.max_faces)), mesh.max_faces)
+}
+
+pub fn unpack(bytes: [u8], limit: Size = mesh.max_faces) -> Unpacked fails Unreadable {
   claim if succeeds {
     body_of(bytes) returns body and unpacking.outcome(body) == result
   }
 
-  claim if body_of(bytes) returns body and unpacking.outcome(body) is not none { succeeds }
+  claim if body_of(bytes) returns body and unpacking.outcome(body) is not none {
+    succeeds or (fails :too_large and limit < mesh.max_faces)
+  }
 
-  Unpacking.new().finish(body_of(bytes)) else fail :damaged
+  unpacked = Unpacking.new().finish(body_of(bytes), limit) catch unpacking.TooLarge(_) {
+    fail :too_large
+  }
+
+  unpacked else fail :damaged
+}
+
+// So the claims of `pack` hold under any limit that doesn't refuse the file.
+pub proof fn a_limit_changes_no_model(bytes: [u8], limit: Size) {
+  claim if unpack(bytes, limit) returns limited and unpack(bytes) returns whole { limited == whole }
 }
 
 fn body_of(bytes: [u8]) -> [u8] fails Unreadable {

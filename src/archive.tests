@@ -102,3 +102,33 @@ test "a file that was packed in version 1 still unpacks" {
   expect samples.standard(samples.triangles_of(unpack(file).model))
     == samples.standard(sample_model())
 }
+
+test "a model is refused just if it has more faces than the limit" {
+  (file, count) = (sample_file(), sample_model().size)
+  expect unpack(file, each(count, count + 1)) == unpack(file)
+  for limit in 0..count { expect unpack(file, limit) fails :too_large }
+}
+
+// One triangle, which is then doubled this many times.
+fn forged_file(doublings: Size) -> List<u8> {
+  linked = Surface.new(samples.mesh_of(ornament(1, 1)[..1]))
+  var stored = differences.Writer.new(linked, [true])
+  var encoder = Encoder.new(), count_code = NumberCode.new()
+  count_code.put(edit encoder, 1)
+  _ = stored.write(edit encoder, linked, 2)
+  repeats.write(edit encoder, List.filled_by(doublings, i => {
+    repeats.Repeat { patch: [repeats.Run { start: 0, end: 1 << i }], copies: [place(1 << i)] }
+  }))
+
+  sealed(encoder.finish())
+}
+
+test "a tiny file that asks for a huge model is refused before it's made" {
+  expect unpack(forged_file(5)).model.faces.size == 32
+  file = forged_file(each(25, 30))
+  expect file.size < 400 and unpack(file, usual_limit(file.size)) fails :too_large
+}
+
+test "the usual limit grows with the file" {
+  expect [0, 722_000, 1 << 56].map(size => usual_limit(size)) == [1 << 24, 739_328_000, 1 << 30]
+}

@@ -21,16 +21,22 @@ data Options { command: Command }
 type Command =
   | pack(model: cli.FileOrDash, packed: cli.FileOrDash, Packing)  // compress an OBJ or STL file
   // restore it, as STL if MODEL ends in .stl, or else as OBJ
-  | unpack(packed: cli.FileOrDash, model: cli.FileOrDash)
-  | report(packed: cli.FileOrDash)  // list the repeats that were found
+  | unpack(packed: cli.FileOrDash, model: cli.FileOrDash, Reading)
+  | report(packed: cli.FileOrDash, Reading)  // list the repeats that were found
 
 data Packing {
   // copy any match of N or more triangles, even if that saves no room
   forced_size: search.ForcedSize = search.max_forced_size,
 }
 
+data Reading {
+  // refuse a file of more than N triangles; by default, 2^24 or 1,024 for each byte of the file
+  limit: Size?,
+}
+
 Options is cli.Cli { command as "COMMAND" }
 Packing is cli.Cli { forced_size as "--force-size N" }
+Reading is cli.Cli { limit as "--max-triangles N" }
 
 // Each case holds the message for the user.
 type Failure = bad_input(Text) | bad_request(Text) | write_failed(Text)
@@ -63,8 +69,8 @@ fn run(command: Command) fails Failure {
 
   match command {
     :pack(model, packed, packing) => pack(model, packed, packing)
-    :unpack(packed, model) => unpack(packed, model)
-    :report(packed) => print_report(packed)
+    :unpack(packed, model, reading) => unpack(packed, model, reading)
+    :report(packed, reading) => print_report(packed, reading)
   }
 }
 
@@ -84,21 +90,21 @@ fn pack(input: cli.FileOrDash, output: cli.FileOrDash, packing: Packing) fails F
   io.print_error(report.summary(packed.totals, packed.bytes.size))
 }
 
-fn unpack(input: cli.FileOrDash, output: cli.FileOrDash) fails Failure {
+fn unpack(input: cli.FileOrDash, output: cli.FileOrDash, reading: Reading) fails Failure {
   claim if succeeds { save_printout returned _ }
   claim before save_printout(_, file) {
     last archive.unpack returned unpacked and mesh.has_same_corners(file.model, unpacked.model)
   }
 
   refuse_same_file(input, output)
-  model = decode(read(input, output.path()), input).model
+  model = decode(read(input, output.path()), input, reading).model
   is_stl = output.text().ends_with_no_case_ascii(".stl")
   save_printout(output, if is_stl { printout.as_stl(model) } else { printout.as_obj(model) })
 }
 
-fn print_report(input: cli.FileOrDash) fails Failure {
+fn print_report(input: cli.FileOrDash, reading: Reading) fails Failure {
   bytes = read(input, none)
-  unpacked = decode(bytes, input)
+  unpacked = decode(bytes, input, reading)
   io.with_stdout(add => report.write(unpacked, bytes.size, add)) catch e {
     fail :write_failed("{e}")
   }
@@ -147,9 +153,16 @@ fn parse(file: [u8], input: cli.FileOrDash) -> Contents fails Failure {
   }
 }
 
-fn decode(bytes: [u8], input: cli.FileOrDash) -> Unpacked fails Failure {
-  archive.unpack(bytes) catch archive.Unreadable(e) {
-    fail :bad_input("{name_of(input)}: {e.message}")
+fn decode(bytes: [u8], input: cli.FileOrDash, reading: Reading) -> Unpacked fails Failure {
+  limit = reading.limit else archive.usual_limit(bytes.size)
+  archive.unpack(bytes, limit) catch archive.Unreadable(e) {
+    advice = if e == :too_large {
+      " of {limit.with_commas()}, which --max-triangles can raise"
+    } else {
+      ""
+    }
+
+    fail :bad_input("{name_of(input)}: {e.message}{advice}")
   }
 }
 

@@ -1,7 +1,10 @@
 // These tests run the real main on a simulated machine.
+import crc
 import server/scenarios {
   CommandResult, check_all_or_nothing, read_file, read_file_bytes, run_command, write_file,
 }
+import ./codes
+import ./range_coder
 import ./samples
 
 const square = "v 0 0 0\nv 9 0 0\nv 9 9 0\nv 0 9 0\nf 1 2 3\nf 1 3 4\n"
@@ -131,5 +134,28 @@ test "whatever fails while a large file is read, the output is the old file or t
   with_tool(() => {
     write_file("in.obj", spread_out_file())
     check_all_or_nothing("pack in.obj old")
+  })
+}
+
+test "a file with too many triangles is refused, unless the user allows them" with scenarios {
+  with_tool(() => {
+    expect run_command("pack in.obj packed").exit_code == 0
+    too_large =
+      "packed: it holds more triangles than the limit of 1, which --max-triangles can raise"
+    expect run_command("unpack --max-triangles 1 packed old") == refusal(1, too_large)
+    expect run_command("report --max-triangles 1 packed") == refusal(1, too_large)
+    expect read_file("old") == "precious"
+    expect run_command("unpack --max-triangles 2 packed -") == CommandResult { stdout: square }
+  })
+}
+
+test "a tiny file can't ask for a billion triangles" with scenarios {
+  var encoder = range_coder.Encoder.new(), count_code = codes.NumberCode.new()
+  count_code.put(edit encoder, mesh.max_faces)
+  var file = concat(["FPAK", [1], encoder.finish()])
+  file.put_le32(crc.crc32(0, file))
+  with_tool(() => {
+    run = run_command(each("unpack - old", "report -"), input: file)
+    expect run.exit_code == 1 and run.stderr.contains("the limit of 16,777,216,")
   })
 }

@@ -16,7 +16,9 @@ pub data Repeat {
   copies: List<Placement>,
 }
 
-pub fn Repeat.patch_size(self) -> Int { @patch.sum(run => run.end - run.start) }
+pub fn Repeat.patch_size(self) -> Int { size_of(@patch) }
+
+fn size_of(patch: [Run]) -> Int { patch.sum(run => run.end - run.start) }
 
 const symmetry_bits = 6
 
@@ -55,16 +57,39 @@ pub fn read(edit decoder: Decoder, stored_count: Size) -> List<Repeat> fails Dam
 
   var known = Codes {}, repeats = List<Repeat>(), face_count = stored_count
   for _ in 0..known.repeat_counts.read(edit decoder) {
-    var repeat = Repeat { patch: known.read_patch(edit decoder, face_count), copies: [] }
-    patch_size = repeat.patch_size()
-    more_copies = known.copy_counts.read(edit decoder)
-    if more_copies >= (mesh.max_faces - face_count) / patch_size { fail Damaged {} }
-    for _ in 0..=more_copies { repeat.copies.push(known.read_placement(edit decoder)) }
-    face_count += patch_size * repeat.copies.size
+    (patch, copy_count) = known.read_head(edit decoder, face_count)
+    var repeat = Repeat { patch, copies: [] }
+    for _ in 0..copy_count { repeat.copies.push(known.read_placement(edit decoder)) }
+    face_count += repeat.patch_size() * copy_count
     repeats.push(repeat)
   }
 
   repeats
+}
+
+// Whether the repeats ask for a model of more faces than the limit. It keeps none of them, since a
+// byte can list thousands of copies.
+pub fn exceed(from: Decoder, stored_count: Size, limit: Size) -> Bool fails Damaged {
+  require stored_count <= mesh.max_faces
+
+  var decoder = copy from, known = Codes {}, face_count = stored_count
+  for _ in 0..known.repeat_counts.read(edit decoder) {
+    (patch, copy_count) = known.read_head(edit decoder, face_count)
+    face_count += size_of(patch) * copy_count
+    if face_count > limit { return true }
+    for _ in 0..copy_count { _ = known.read_placement(edit decoder) }
+  }
+
+  false
+}
+
+// Returns a repeat's patch, and how many copies it has.
+fn Codes.read_head(edit self, edit decoder: Decoder, face_count: Size) -> (List<Run>, Size)
+    fails Damaged {
+  patch = @read_patch(edit decoder, face_count)
+  more_copies = @copy_counts.read(edit decoder)
+  if more_copies >= (mesh.max_faces - face_count) / size_of(patch) { fail Damaged {} }
+  (patch, more_copies + 1)
 }
 
 fn Codes.put_patch(edit self, edit encoder: Encoder, runs: [Run]) {

@@ -13,6 +13,9 @@ import ./repeats { Repeat }
 // points of their own, even where they touch.
 pub data Unpacked { model: Mesh, stored_count: Size, repeats: List<Repeat> }
 
+// The file asks for more faces than the reader was told to allow.
+pub data TooLarge {}
+
 const stage_size = 1 << 12
 
 // The reader makes room by how many bytes it has seen, so it waits for this many or for the end.
@@ -20,7 +23,8 @@ const first_stage_end = 16 * stage_size
 
 // What a body unpacks to, or none if it's damaged.
 pub spec fn outcome(body: [u8]) -> Unpacked? {
-  last_stage(try after_stages(body[..body.size - body.size % stage_size]), body)
+  progress = try after_stages(body[..body.size - body.size % stage_size])
+  with_copies(try last_stage(progress, body), body)
 }
 
 spec fn after_stages(start: [u8]) -> Progress? {
@@ -53,12 +57,37 @@ pub fn Unpacking.read_early(edit self) {
   @done = @early.size - @early.size % stage_size
 }
 
-// Returns none if the body is damaged, or doesn't start with the early bytes.
-pub fn Unpacking.finish(take self, body: [u8]) -> Unpacked? {
-  claim result == if body.starts_with(@early) { outcome(body) } else { none }
+// Returns none if the body is damaged, or doesn't start with the early bytes. No room is made for
+// more faces than the limit.
+pub fn Unpacking.finish(take self, body: [u8], limit: Size = mesh.max_faces) -> Unpacked?
+    fails TooLarge {
+  claim if succeeds {
+    result == if body.starts_with(@early) { outcome(body) } else { none }
+  }
+
+  claim if fails { limit < mesh.max_faces }
 
   if not body.starts_with(@early) { return none }
-  last_stage(try catch_up(take @progress, @done, body), body)
+  is_limited = limit < mesh.max_faces
+  if is_limited and stores_more_than(limit, body) { fail TooLarge {} }
+  stored = try last_stage(try catch_up(take @progress, @done, body), body)
+  if is_limited and copies_more_than(limit, stored, body) { fail TooLarge {} }
+  with_copies(stored, body)
+}
+
+// These two leave any damage to be found by the stage that reads it.
+fn stores_more_than(limit: Size, body: [u8]) -> Bool {
+  (read_count(body).0 > limit) catch Damaged(_) { false }
+}
+
+fn copies_more_than(limit: Size, stored: Stored, body: [u8]) -> Bool {
+  repeats.exceed(
+    Decoder.resume(body, stored.end),
+    stored.model.faces.size,
+    limit,
+  ) catch Damaged(_) {
+    false
+  }
 }
 
 fn catch_up(take from: Progress?, done: Size, known: [u8]) -> Progress? {
@@ -82,13 +111,16 @@ type Progress { begun: Begun? = none }
 type Begun { stored: differences.Reader, bookmark: Bookmark }
 
 fn Begun.new(known: [u8]) -> Begun fails Damaged {
+  (stored_count, bookmark) = read_count(known)
+  Begun { stored: differences.Reader.new(stored_count, known.size), bookmark }
+}
+
+// Returns how many faces are stored, and where they start.
+fn read_count(known: [u8]) -> (Size, Bookmark) fails Damaged {
   var decoder = Decoder.new(known), count_code = NumberCode.new()
   stored_count = count_code.read(edit decoder)
   if stored_count > mesh.max_faces { fail Damaged {} }
-  Begun {
-    stored: differences.Reader.new(stored_count, known.size),
-    bookmark: decoder.bookmark(known),
-  }
+  (stored_count, decoder.bookmark(known))
 }
 
 // Reads as many of the stored faces as the known bytes are sure to hold.
@@ -105,16 +137,24 @@ fn next_stage(take progress: Progress, known: [u8]) -> Progress? {
   }
 }
 
-fn last_stage(take progress: Progress, body: [u8]) -> Unpacked? {
-  decode(body, (take progress.begun) else Begun.new(body)) catch Damaged(_) { none }
+type Stored { model: Mesh, end: Bookmark }
+
+fn last_stage(take progress: Progress, body: [u8]) -> Stored? {
+  {
+    var begun = (take progress.begun) else Begun.new(body)
+    var decoder = Decoder.resume(body, begun.bookmark)
+    begun.stored.read(edit decoder)
+    Stored { model: (take begun.stored).finish(), end: decoder.bookmark(body) }
+  } catch Damaged(_) {
+    none
+  }
 }
 
-fn decode(body: [u8], take begun: Begun) -> Unpacked fails Damaged {
-  var decoder = Decoder.resume(body, begun.bookmark), reader = take begun.stored
-  reader.read(edit decoder)
-  stored = reader.finish()
-  stored_count = stored.faces.size
-  listed = repeats.read(edit decoder, stored_count)
-  if not decoder.is_at_end() { fail Damaged {} }
-  Unpacked { model: expansion.expand(stored, listed), stored_count, repeats: listed }
+fn with_copies(take stored: Stored, body: [u8]) -> Unpacked? {
+  var decoder = Decoder.resume(body, stored.end)
+  stored_count = stored.model.faces.size
+  listed = repeats.read(edit decoder, stored_count) catch Damaged(_) { return none }
+  if not decoder.is_at_end() { return none }
+  model = expansion.expand(take stored.model, listed) catch Damaged(_) { return none }
+  Unpacked { model, stored_count, repeats: listed }
 }
