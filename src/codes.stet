@@ -16,8 +16,17 @@ pub inline fn put_symbol(edit encoder: Encoder, edit tree: [Chance], bits: Int, 
 
 pub inline fn read_symbol(edit decoder: Decoder, edit tree: [Chance], bits: Int) -> Int
     fails Damaged {
+  require 0 <= bits <= 8 and tree.size == 1 << bits
+  claim never panics
+  claim if succeeds { 0 <= result < 1 << bits }
+
   var node = 1
-  for _ in 0..bits { node = 2 * node + Int(decoder.bit(edit tree[node])) }
+  for depth in 0..bits {
+    invariant 1 << depth <= node < 2 << depth
+
+    node = 2 * node + Int(decoder.bit(edit tree[node]))
+  }
+
   node - (1 << bits)
 }
 
@@ -80,11 +89,18 @@ inline fn NumberCode.put_inline(edit self, edit encoder: Encoder, number: u64) {
 }
 
 pub fn NumberCode.read(edit self, edit decoder: Decoder) -> Int fails Damaged {
+  claim never panics
+  claim if succeeds { result >= 0 }
+
   @read_after_width(edit decoder, read_symbol(edit decoder, edit @widths, width_bits))
 }
 
 inline fn NumberCode.read_after_width(edit self, edit decoder: Decoder, width: Int) -> Int
     fails Damaged {
+  require 0 <= width < 64
+  claim never panics
+  claim if succeeds { result >= 0 }
+
   if width <= 1 { return width }
   edit tree = @high_bits[width]
   top_two = 2 + Int(decoder.even_bit(edit tree[1]))
@@ -102,6 +118,7 @@ pub type VectorCode {
   components: List<ComponentCode> = List.filled(3 * scale_count, ComponentCode {}),
   last_scale: Size = 0,
 }
+  claim @components.size == 3 * scale_count and @last_scale < scale_count
 
 type ComponentCode { magnitude: NumberCode = NumberCode {}, is_negative: Chance = Chance.new() }
 
@@ -125,6 +142,8 @@ pub inline fn VectorCode.read_onto(
   limit: Int,
 ) -> Vector fails Damaged {
   require limit >= 0
+  claim never panics
+  claim if succeeds { geometry.is_within(result, limit) }
 
   x = base[0].checked_add(@read_component(edit decoder, 0)) else fail Damaged {}
   y = base[1].checked_add(@read_component(edit decoder, 1)) else fail Damaged {}
@@ -147,6 +166,9 @@ inline fn VectorCode.read_component(edit self, edit decoder: Decoder, axis: Axis
 }
 
 simd fn ComponentCode.read(edit self, edit decoder: Decoder) -> Int fails Damaged {
+  claim never panics
+  claim if succeeds { result > Int.min_value() }
+
   width = read_symbol(edit decoder, edit @magnitude.widths, width_bits)
   if width == 0 { return 0 }
   magnitude = @magnitude.read_after_width(edit decoder, width)

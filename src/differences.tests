@@ -77,11 +77,11 @@ test "the faces read the same, wherever the reader has to wait for more bytes" (
   order = write(edit encoder, model, List.filled(model.face_count(), true))
   bytes = encoder.finish()
 
-  var reader = Reader.new(order.size, bytes.size), bookmark = Decoder.new(bytes).bookmark(bytes)
+  var reader = Reader.new(order.size, bytes.size), bookmark = Decoder.new(bytes).bookmark()
   for size in cuts.map(cut => 8 + Int(cut) % (bytes.size - 8)).sorted() {
     var early = Decoder.resume(bytes[..size], bookmark)
     reader.read(edit early, margin: longest_step)
-    bookmark = early.bookmark(bytes[..size])
+    bookmark = early.bookmark()
   }
 
   var decoder = Decoder.resume(bytes, bookmark)

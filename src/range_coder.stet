@@ -124,15 +124,20 @@ fn carry(edit output: [u8]) {
 }
 
 // `position` is how far into the range the fraction lies.
-pub type Decoder { rest: [u8], position: u64, range: u64 }
+pub type Decoder { rest: [u8], pub readonly input_size: Size, position: u64, range: u64 }
+  claim @position < @range and @range >= min_range and @rest.size <= @input_size
 
 pub fn Decoder.new(input: [u8]) -> Decoder fails Damaged {
+  claim if succeeds { result.input_size == input.size }
+
   position = input.be64(0) else fail Damaged {}
   if position == u64.max_value() { fail Damaged {} }
-  Decoder { rest: input[8..], position, range: u64.max_value() }
+  Decoder { rest: input[8..], input_size: input.size, position, range: u64.max_value() }
 }
 
 pub inline fn Decoder.bit(edit self, edit chance: Chance) -> Bool fails Damaged {
+  claim never panics
+
   split = (@range >> 16) * u64(chance.of_zero)
   if @position >= split {
     @narrow(split, @range - split)
@@ -147,6 +152,8 @@ pub inline fn Decoder.bit(edit self, edit chance: Chance) -> Bool fails Damaged 
 
 // The same as `bit`, and quicker for one that the processor can't predict.
 pub inline fn Decoder.even_bit(edit self, edit chance: Chance) -> Bool fails Damaged {
+  claim never panics
+
   split = (@range >> 16) * u64(chance.of_zero)
   bit = @position >= split
   above = @range - split
@@ -165,6 +172,9 @@ pub inline fn Decoder.skip_sure_zeros(edit self, count: Int) -> Bool {
 }
 
 pub inline fn Decoder.raw(edit self, count: BitCount) -> u64 fails Damaged {
+  claim never panics
+  claim if succeeds { result < 1 << count }
+
   if count <= raw_step { return @raw_part(count) }
   var value = u64(0)
   for shift in 0..count by raw_step { value |= @raw_part(min(count - shift, raw_step)) << shift }
@@ -172,6 +182,10 @@ pub inline fn Decoder.raw(edit self, count: BitCount) -> u64 fails Damaged {
 }
 
 inline fn Decoder.raw_part(edit self, bits: BitCount) -> u64 fails Damaged {
+  proved require bits <= raw_step
+  claim never panics
+  claim if succeeds { result < 1 << bits }
+
   unit = @range >> bits
   part = @position / unit
   if part >> bits != 0 { fail Damaged {} }
@@ -180,15 +194,22 @@ inline fn Decoder.raw_part(edit self, bits: BitCount) -> u64 fails Damaged {
 }
 
 // Where a decoder had got to, so that it can go on once there's more input.
-pub type Bookmark { at: Size, position: u64, range: u64 }
+pub type Bookmark { pub readonly at: Size, position: u64, range: u64 }
+  claim @position < @range and @range >= min_range
 
-// `input` is all that it has been given.
-pub fn Decoder.bookmark(self, input: [u8]) -> Bookmark {
-  Bookmark { at: input.size - @rest.size, position: @position, range: @range }
+pub fn Decoder.bookmark(self) -> Bookmark {
+  Bookmark { at: @input_size - @rest.size, position: @position, range: @range }
 }
 
 pub fn Decoder.resume(input: [u8], from: Bookmark) -> Decoder {
-  Decoder { rest: input[from.at..], position: from.position, range: from.range }
+  require from.at <= input.size
+
+  Decoder {
+    rest: input[from.at..],
+    input_size: input.size,
+    position: from.position,
+    range: from.range,
+  }
 }
 
 pub inline fn Decoder.bytes_left(self) -> Size { @rest.size }
@@ -197,12 +218,15 @@ pub inline fn Decoder.bytes_left(self) -> Size { @rest.size }
 pub fn Decoder.is_at_end(self) -> Bool { @rest.is_empty() and @position == 0 }
 
 inline fn Decoder.narrow(edit self, start: u64, size: u64) fails Damaged {
-  @position -= start
-  @range = size
-  if @range < min_range {
+  proved require start <= @position < start + size
+
+  if size < min_range {
     word = @rest.be32(0) else fail Damaged {}
     @rest = @rest[4..]
-    @position = (@position << 32) | u64(word)
-    @range <<= 32
+    @position = ((@position - start) << 32) | u64(word)
+    @range = size << 32
+  } else {
+    @position -= start
+    @range = size
   }
 }

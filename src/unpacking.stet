@@ -120,7 +120,7 @@ fn read_count(known: [u8]) -> (Size, Bookmark) fails Damaged {
   var decoder = Decoder.new(known), count_code = NumberCode.new()
   stored_count = count_code.read(edit decoder)
   if stored_count > mesh.max_faces { fail Damaged {} }
-  (stored_count, decoder.bookmark(known))
+  (stored_count, decoder.bookmark())
 }
 
 // Reads as many of the stored faces as the known bytes are sure to hold.
@@ -130,7 +130,7 @@ fn next_stage(take progress: Progress, known: [u8]) -> Progress? {
     var begun = (take progress.begun) else Begun.new(known)
     var decoder = Decoder.resume(known, begun.bookmark)
     begun.stored.read(edit decoder, margin: differences.longest_step)
-    begun.bookmark = decoder.bookmark(known)
+    begun.bookmark = decoder.bookmark()
     Progress { begun }
   } catch Damaged(_) {
     none
@@ -144,7 +144,7 @@ fn last_stage(take progress: Progress, body: [u8]) -> Stored? {
     var begun = (take progress.begun) else Begun.new(body)
     var decoder = Decoder.resume(body, begun.bookmark)
     begun.stored.read(edit decoder)
-    Stored { model: (take begun.stored).finish(), end: decoder.bookmark(body) }
+    Stored { model: (take begun.stored).finish(), end: decoder.bookmark() }
   } catch Damaged(_) {
     none
   }
