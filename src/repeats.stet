@@ -18,7 +18,31 @@ pub data Repeat {
 
 pub fn Repeat.patch_size(self) -> Int { size_of(@patch) }
 
-fn size_of(patch: [Run]) -> Int { patch.sum(run => run.end - run.start) }
+fn size_of(patch: [Run]) -> Int {
+  claim result == faces_in(patch)
+
+  patch.sum(run => run.end - run.start)
+}
+
+// How many faces there are once these repeats have been made.
+pub spec fn faces_after(repeats: [Repeat], stored_count: Int) -> Int {
+  stored_count + repeats.sum(repeat => faces_in(repeat.patch) * repeat.copies.size)
+}
+
+pub spec fn faces_in(patch: [Run]) -> Int { patch.sum(run => run.end - run.start) }
+
+// The patch has at least one face, and only some of this many.
+pub spec fn is_patch_of(patch: [Run], face_count: Int) -> Bool {
+  1 <= faces_in(patch) <= face_count and (every run in patch { run.end <= face_count })
+}
+
+// Each patch has only faces that come before it, and the total is within the limit.
+pub spec fn can_be_made(repeats: [Repeat], stored_count: Int) -> Bool {
+  faces_after(repeats, stored_count) <= mesh.max_faces
+    and (every i in 0..repeats.size {
+      is_patch_of(repeats[i].patch, faces_after(repeats[..i], stored_count))
+    })
+}
 
 const symmetry_bits = 6
 
@@ -39,6 +63,7 @@ type Codes {
   last: Placement = Placement { symmetry: geometry.unturned, offset: [0, 0, 0] },
   last_step: Vector = [0, 0, 0],
 }
+  claim geometry.is_within(@last_step, 4 * max_coordinate)
 
 // Every repeat needs a face and a copy. Counts that can't be 0 are written less one.
 pub fn write(edit encoder: Encoder, repeats: [Repeat]) {
@@ -51,12 +76,17 @@ pub fn write(edit encoder: Encoder, repeats: [Repeat]) {
   }
 }
 
-// Fails unless each patch has only faces that come before it, and the total is within the limit.
 pub fn read(edit decoder: Decoder, stored_count: Size) -> List<Repeat> fails Damaged {
   require stored_count <= mesh.max_faces
+  claim never panics
+  claim if succeeds { can_be_made(result, stored_count) }
 
   var known = Codes {}, repeats = List<Repeat>(), face_count = stored_count
   for _ in 0..known.repeat_counts.read(edit decoder) {
+    invariant face_count == faces_after(repeats, stored_count)
+      and can_be_made(repeats, stored_count)
+    invariant repeats.size <= face_count
+
     (patch, copy_count) = known.read_head(edit decoder, face_count)
     var repeat = Repeat { patch, copies: [] }
     for _ in 0..copy_count { repeat.copies.push(known.read_placement(edit decoder)) }
@@ -71,6 +101,7 @@ pub fn read(edit decoder: Decoder, stored_count: Size) -> List<Repeat> fails Dam
 // byte can list thousands of copies.
 pub fn exceed(from: Decoder, stored_count: Size, limit: Size) -> Bool fails Damaged {
   require stored_count <= mesh.max_faces
+  claim never panics
 
   var decoder = copy from, known = Codes {}, face_count = stored_count
   for _ in 0..known.repeat_counts.read(edit decoder) {
@@ -86,6 +117,14 @@ pub fn exceed(from: Decoder, stored_count: Size, limit: Size) -> Bool fails Dama
 // Returns a repeat's patch, and how many copies it has.
 fn Codes.read_head(edit self, edit decoder: Decoder, face_count: Size) -> (List<Run>, Size)
     fails Damaged {
+  require face_count <= mesh.max_faces
+  claim never panics
+  claim if succeeds {
+    is_patch_of(result.0, face_count)
+      and result.1 >= 1
+      and face_count + faces_in(result.0) * result.1 <= mesh.max_faces
+  }
+
   patch = @read_patch(edit decoder, face_count)
   more_copies = @copy_counts.read(edit decoder)
   if more_copies >= (mesh.max_faces - face_count) / size_of(patch) { fail Damaged {} }
@@ -106,8 +145,15 @@ fn Codes.put_patch(edit self, edit encoder: Encoder, runs: [Run]) {
 }
 
 fn Codes.read_patch(edit self, edit decoder: Decoder, face_count: Size) -> List<Run> fails Damaged {
+  require face_count <= mesh.max_faces
+  claim never panics
+  claim if succeeds { is_patch_of(result, face_count) }
+
   var runs = List<Run>(), earliest = 0
   for i in 0..=@run_counts.read(edit decoder) {
+    invariant if i > 0 { is_patch_of(runs, earliest - 1) } else { runs.is_empty() }
+    invariant runs.size <= earliest <= face_count + 1
+
     gap = if i == 0 { @first_starts.read(edit decoder) } else { @gaps.read(edit decoder) }
     if gap >= face_count - earliest { fail Damaged {} }
     start = earliest + gap
@@ -138,6 +184,8 @@ fn Codes.put_placement(edit self, edit encoder: Encoder, placement: Placement) {
 }
 
 fn Codes.read_placement(edit self, edit decoder: Decoder) -> Placement fails Damaged {
+  claim never panics
+
   var placement = @last
   if decoder.bit(edit @is_new_symmetry) {
     symbol = codes.read_symbol(edit decoder, edit @symmetries, symmetry_bits)
