@@ -29,6 +29,19 @@ pub const max_face_count = 7
 pub type FaceCount = u8 where it <= max_face_count
 
 pub type Border { gates: List<Gate> = [], current: GateId = 0, corners: List<Corner> = [] }
+  claim every gate in @gates { is_among(gate, @gates.size, @corners.size) }
+
+// The gate only refers to gates and points that there are.
+spec fn is_among(gate: Gate, gate_count: Int, point_count: Int) -> Bool {
+  gate.previous < gate_count
+    and gate.next < gate_count
+    and gate.from < point_count
+    and gate.to < point_count
+    and gate.behind < point_count
+}
+
+pub spec fn Border.gate_count(self) -> Int { @gates.size }
+pub spec fn Border.point_count(self) -> Int { @corners.size }
 
 // Points beyond this count have to be added.
 pub fn Border.new(point_count: Size, expected_gates: Size = 0) -> Border {
@@ -66,6 +79,8 @@ pub fn Border.start(edit self, face: Face, edges: [EdgeId; 3] = [0; 3]) {
 
 // Returns the gate that `attach` or `mark_rim` will act on, or none if the piece is complete.
 pub inline fn Border.open_gate(edit self) -> Gate? {
+  claim if result is some(gate) { @gates.get(@current) == gate }
+
   while (try @gates.get(@current)).state != :open { @current += 1 }
   @gates[@current]
 }
@@ -88,6 +103,9 @@ pub inline fn Border.attach(
   outward_edge: EdgeId = 0,
   inward_edge: EdgeId = 0,
 ) {
+  proved require @gates.get(@current) == gate
+  claim @gate_count() <= (old self).gate_count() + 1 and @point_count() == (old self).point_count()
+
   id = @current
   closes_left = @left_of(gate).from == apex
   closes_right = @right_of(gate).to == apex
@@ -143,6 +161,8 @@ fn Border.gate_leaving(self, point: PointId) -> GateId? {
 }
 
 inline fn Border.link(edit self, first: GateId, second: GateId) {
+  claim @gates.size == old @gates.size and @corners.size == old @corners.size
+
   @gates[first].next = second
   @gates[second].previous = first
   @corners[@gates[second].from].last_gate = second

@@ -11,7 +11,7 @@
 // If none is, it's a face whose apex follows, as its difference from a guess.
 import ./border { Border, FaceCount, Gate }
 import ./codes { VectorCode }
-import ./geometry { Point, Vector, max_coordinate, minus, plus }
+import ./geometry { Point, Triangle, Vector, max_coordinate, minus, plus }
 import ./mesh { Builder, Mesh, PointId }
 import ./point_list { Points }
 import ./range_coder { Chance, Damaged, Decoder, Encoder }
@@ -156,10 +156,20 @@ pub type Reader {
   piece: Border,
   last_start: Vector = [0, 0, 0],
 }
+  claim @face_count <= mesh.max_faces and are_in_step(@piece, @built.mesh, @face_count)
+
+spec fn are_in_step(piece: Border, model: Mesh, face_count: Size) -> Bool {
+  model.is_sound()
+    and model.faces.size <= face_count
+    and piece.point_count() == model.points.count()
+    and piece.gate_count() <= model.faces.size + 2
+}
 
 // Room is made for the faces that this many bytes could well hold, so that a forged count can't
 // take much memory. Few real faces take under a sixteenth of a bit.
 pub fn Reader.new(face_count: Size, byte_count: Size) -> Reader {
+  require face_count <= mesh.max_faces
+
   expected = min(face_count, 128 * byte_count)
   Reader { face_count, built: Builder.new(expected), piece: Border.new(0, expected) }
 }
@@ -170,6 +180,8 @@ pub const longest_step = 256
 
 // Reads all of the faces, or stops before any step for which fewer than `margin` bytes are left.
 pub fn Reader.read(edit self, edit decoder: Decoder, margin: Size = 0) fails Damaged {
+  claim never panics
+
   loop {
     read_piece(edit decoder, edit @codes, edit @piece, edit @built, @face_count, margin)
     if decoder.bytes_left() < margin or @built.mesh.faces.size == @face_count { return }
@@ -178,14 +190,30 @@ pub fn Reader.read(edit self, edit decoder: Decoder, margin: Size = 0) fails Dam
     b = @codes.first_edges.read_onto(edit decoder, a, max_coordinate)
     c = @codes.first_edges.read_onto(edit decoder, b, max_coordinate)
     @last_start = a
-    @built.add_triangle([a, b, c])
-    first = @built.mesh.faces[@built.mesh.faces.size - 1]
-    for point in first { @piece.add_point(point) }
-    @piece.start(first)
+    start_piece(edit @piece, edit @built, [a, b, c])
   }
 }
 
-pub fn Reader.finish(take self) -> Mesh { (take @built).finish() }
+fn start_piece(edit piece: Border, edit built: Builder, triangle: Triangle) {
+  proved require are_in_step(piece, built.mesh, mesh.max_faces - 1)
+  claim never panics
+  claim are_in_step(piece, built.mesh, old built.mesh.faces.size + 1)
+
+  var face = [PointId(0); 3]
+  for corner in 0..3 {
+    face[corner] = built.add_point(triangle[corner])
+    piece.add_point(face[corner])
+  }
+
+  built.add_face(face)
+  piece.start(face)
+}
+
+pub fn Reader.finish(take self) -> Mesh {
+  claim result.is_sound() and result.faces.size <= mesh.max_faces
+
+  (take @built).finish()
+}
 
 simd fn read_piece(
   edit decoder: Decoder,
@@ -195,7 +223,13 @@ simd fn read_piece(
   face_count: Size,
   margin: Size,
 ) fails Damaged {
+  proved require face_count <= mesh.max_faces and are_in_step(piece, built.mesh, face_count)
+  claim never panics
+  claim are_in_step(piece, built.mesh, face_count)
+
   while decoder.bytes_left() >= margin and piece.open_gate() is some(gate) {
+    invariant are_in_step(piece, built.mesh, face_count)
+
     guess = Guess.at(gate, built.mesh.points)
     var apex = piece.left_of(gate).from
     left_context = guess.context(built.mesh.points.at(apex), piece.faces_at(gate.from))
@@ -209,6 +243,7 @@ simd fn read_piece(
           continue
         }
 
+        if built.mesh.faces.size == face_count { fail Damaged {} }
         apex = built.add_point(codes.apexes.read_onto(edit decoder, guess.apex, max_coordinate))
         piece.add_point(apex)
       }

@@ -19,6 +19,17 @@ pub inline fn Mesh.triangle(self, id: Int) -> Triangle {
   [@points.at(face[0]), @points.at(face[1]), @points.at(face[2])]
 }
 
+pub spec fn uses_only(faces: [Face], point_count: Int) -> Bool {
+  every face in faces {
+    face[0] < point_count and face[1] < point_count and face[2] < point_count
+  }
+}
+
+// Every corner is one of the points, and there are no more of those than the faces could use.
+pub spec fn Mesh.is_sound(self) -> Bool {
+  uses_only(@faces, @points.count()) and @points.count() <= 3 * @faces.size
+}
+
 // Face for face and corner for corner, the two are in the same places. Their ids may differ.
 pub spec fn has_same_corners(model: Mesh, other: Mesh) -> Bool {
   model.faces.size == other.faces.size
@@ -34,24 +45,43 @@ spec fn position(points: Points, id: PointId) -> Point? {
 }
 
 // Builds a mesh in which faces that meet at a position share one point.
-pub type Builder {
-  pub readonly mesh: Mesh = Mesh {},
-  // A hash table of the points, in buckets of eight, which are on average half full at most. Each
-  // byte of `tags` has a little of a point's hash, or is 0 if its slot is vacant. So a point that's
-  // new, as most are, is known to be by reading one word.
+pub type Builder { pub readonly mesh: Mesh = Mesh {}, table: Table, expected_faces: Size }
+  claim @table.ids_are_below(@mesh.points.count()) and @expected_faces <= max_faces
+
+// A hash table of the points, in buckets of eight, which are on average half full at most. Each
+// byte of `tags` has a little of a point's hash, or is 0 if its slot is vacant. So a point that's
+// new, as most are, is known to be by reading one word.
+type Table {
   tags: List<u64>,
   ids: List<[PointId; 8]>,
   // A point's first bucket is one of the few that belong to its cell of space. So points that are
   // close share a cache line. If that bucket is full, the others that are tried are anywhere.
-  cell_shift: CellShift = 0,
-  expected_faces: Size,
+  cell_shift: CellShift,
   pending: Pending = Pending {},
+}
+  claim @tags.size == @ids.size and @tags.size >= buckets_per_cell
+  claim @pending.bucket < @ids.size and @pending.slot < 8
+
+// A vacant slot has the id 0.
+spec fn Table.ids_are_below(self, count: Int) -> Bool {
+  @pending.id < max(count, 1)
+    and (every bucket in 0..@ids.size {
+      (count > 0 or @tags[bucket] == 0)
+        and (every slot in 0..8 { @ids[bucket][slot] < max(count, 1) })
+    })
+}
+
+fn Table.new(buckets: Size, cell_shift: CellShift) -> Table {
+  require buckets >= buckets_per_cell
+  claim result.ids_are_below(0)
+
+  Table { tags: List.filled(buckets, 0), ids: List.filled(buckets, [0; 8]), cell_shift }
 }
 
 // The latest id isn't stored until its memory has had time to arrive.
 type Pending { bucket: Size = 0, slot: Size = 0, id: PointId = 0 }
 
-inline fn Builder.store_pending(edit self) { @ids[@pending.bucket][@pending.slot] = @pending.id }
+inline fn Table.store_pending(edit self) { @ids[@pending.bucket][@pending.slot] = @pending.id }
 
 type CellShift = Int where 0 <= it < 64
 
@@ -59,17 +89,24 @@ const buckets_per_cell = 8
 const points_per_cell = 16  // At most, on average.
 
 pub fn Builder.new(expected_faces: Size = 0) -> Builder {
-  var builder = Builder { tags: [], ids: [], expected_faces }
+  require expected_faces <= max_faces
+  claim never panics
+  claim result.mesh.faces.is_empty() and result.mesh.points.count() == 0
+
+  var builder = Builder { table: Table.new(2 * buckets_per_cell, 0), expected_faces }
   builder.mesh.faces.reserve(expected_faces)
   builder.mesh.points.narrow.reserve(expected_faces)
-  builder.resize(2 * buckets_per_cell)
   builder
 }
 
 // Asks for the memory that adding a point near this one will need.
-pub inline fn Builder.prefetch(self, near: Vector) { @tags.prefetch(@first_of_cell(near)) }
+pub inline fn Builder.prefetch(self, near: Vector) {
+  @table.tags.prefetch(@table.first_of_cell(near))
+}
 
-inline fn Builder.first_of_cell(self, point: Vector) -> Int {
+inline fn Table.first_of_cell(self, point: Vector) -> Int {
+  claim 0 <= result <= @tags.size - buckets_per_cell
+
   Int(hash(cell_of(point, @cell_shift)).mul_high(u64(@tags.size / buckets_per_cell)))
     * buckets_per_cell
 }
@@ -80,11 +117,18 @@ inline fn cell_of(point: Vector, shift: CellShift) -> Vector {
 
 // Returns the point's id, which is the next unused one if the point is new.
 pub inline fn Builder.add_point(edit self, point: Point) -> PointId {
+  require @mesh.points.count() < max_points
+  claim never panics
+  claim @mesh.points.starts_with(old @mesh.points) and @mesh.faces == old @mesh.faces
+  claim result <= old @mesh.points.count()
+    and @mesh.points.count() == max(old @mesh.points.count(), result + 1)
+  claim @mesh.points.at(result) == point
+
   id = PointId(@mesh.points.count())
-  found = @find_or_insert(point, id)
+  found = @table.find_or_insert(@mesh.points, point, id)
   if found == id {
     @mesh.points.push(point)
-    if id >= 4 * @tags.size { @grow() }
+    if id >= 4 * @table.tags.size { @grow() }
   }
 
   found
@@ -93,9 +137,15 @@ pub inline fn Builder.add_point(edit self, point: Point) -> PointId {
 pub inline fn Builder.add_face(edit self, face: Face) { @mesh.faces.push(face) }
 
 pub fn Builder.add_triangle(edit self, triangle: Triangle) {
-  var face = [PointId(0); 3]
-  for corner in 0..3 { face[corner] = @add_point(triangle[corner]) }
-  @add_face(face)
+  claim if (old @mesh).is_sound() { @mesh.is_sound() }
+  claim @mesh.points.starts_with(old @mesh.points)
+  claim @mesh.faces.size == old @mesh.faces.size + 1 and (old @mesh.faces).is_prefix_of(@mesh.faces)
+  claim @mesh.triangle(@mesh.faces.size - 1) == triangle
+
+  a = @add_point(triangle[0])
+  b = @add_point(triangle[1])
+  c = @add_point(triangle[2])
+  @add_face([a, b, c])
 }
 
 pub fn Builder.finish(take self) -> Mesh { take @mesh }
@@ -103,7 +153,12 @@ pub fn Builder.finish(take self) -> Mesh { take @mesh }
 const each_byte: u64 = 0x0101_0101_0101_0101
 
 // Returns the id that the table has for the point, after giving it this one if it had none.
-inline fn Builder.find_or_insert(edit self, point: Point, id: PointId) -> PointId {
+inline fn Table.find_or_insert(edit self, points: Points, point: Point, id: PointId) -> PointId {
+  proved require @ids_are_below(points.count())
+  claim never panics
+  claim result == id or (result < points.count() and points.at(result) == point)
+  claim @ids_are_below(max(points.count(), result + 1))
+
   hashed = hash(point)
   tag = max(hashed & 0xff, 1)
   var bucket = @first_of_cell(point) + Int(hashed >> 8) % buckets_per_cell, is_first = true
@@ -111,7 +166,7 @@ inline fn Builder.find_or_insert(edit self, point: Point, id: PointId) -> PointI
     tags = @tags[bucket]
     difference = tags ^ (tag *% each_byte)
     if (difference -% each_byte) & ~difference & (each_byte << 7) != 0 {
-      if @find_in(bucket, tag, point) is some(found) { return found }
+      if @find_in(points, bucket, tag, point) is some(found) { return found }
     }
 
     used = (tags.bit_width() + 7) / 8
@@ -133,10 +188,15 @@ inline fn Builder.find_or_insert(edit self, point: Point, id: PointId) -> PointI
   }
 }
 
-fn Builder.find_in(edit self, bucket: Size, tag: u64, point: Point) -> PointId? {
+fn Table.find_in(edit self, points: Points, bucket: Size, tag: u64, point: Point) -> PointId? {
+  proved require @ids_are_below(points.count()) and bucket < @ids.size and tag > 0
+  claim never panics
+  claim if result is some(id) { id < points.count() and points.at(id) == point }
+  claim @ids_are_below(points.count())
+
   @store_pending()
   for slot, id in @ids[bucket] {
-    if (@tags[bucket] >> (8 * slot)) & 0xff == tag and @mesh.points.at(id) == point { return id }
+    if (@tags[bucket] >> (8 * slot)) & 0xff == tag and points.at(id) == point { return id }
   }
 
   none
@@ -144,27 +204,31 @@ fn Builder.find_in(edit self, bucket: Size, tag: u64, point: Point) -> PointId? 
 
 // The table goes straight to its expected size, once there are enough points to size the cells by.
 fn Builder.grow(edit self) {
-  if @mesh.points.count() < sample_size { return @resize(4 * @tags.size) }
-  @cell_shift = 0
-  while @cell_shift < 62 and sample_size <= points_per_cell * @cells_used(@cell_shift + 1) {
-    @cell_shift += 1
+  require 4 * @table.tags.size <= @mesh.points.count() <= max_points
+  claim never panics
+
+  var buckets = 4 * @table.tags.size, shift: CellShift = 0
+  if @mesh.points.count() >= sample_size {
+    while shift < 62 and sample_size <= points_per_cell * cells_used(@mesh.points, shift + 1) {
+      shift += 1
+    }
+
+    buckets = max(buckets, @expected_faces / 6)
   }
 
-  @resize(max(4 * @tags.size, @expected_faces / 6))
+  @table = Table.new(buckets, shift)
+  for id in 0..@mesh.points.count() {
+    _ = @table.find_or_insert(@mesh.points, @mesh.points.at(id), PointId(id))
+  }
 }
 
 const sample_size = 1 << 14
 
-fn Builder.cells_used(self, shift: CellShift) -> Size {
-  var cells = List.filled_by(sample_size, id => hash(cell_of(@mesh.points.at(id), shift)))
+fn cells_used(points: Points, shift: CellShift) -> Size {
+  require points.count() >= sample_size
+
+  var cells = List.filled_by(sample_size, id => hash(cell_of(points.at(id), shift)))
   numbers.sort_u64s(edit cells)
   cells.dedup()
   cells.size
-}
-
-fn Builder.resize(edit self, buckets: Size) {
-  @tags = List.filled(buckets, 0)
-  @ids = List.filled(buckets, [0; 8])
-  @pending = Pending {}
-  for id in 0..@mesh.points.count() { _ = @find_or_insert(@mesh.points.at(id), PointId(id)) }
 }
