@@ -20,14 +20,38 @@ pub inline fn map_batches<U>(count: Size, work: pure fn(Size, Size) -> U) -> Lis
 }
 
 pub type Bins<T> { pub readonly items: List<T>, starts: List<u32> }
+  claim every k in 1..@starts.size { @starts[k - 1] <= @starts[k] <= @items.size }
+
+pub spec fn Bins.count<T: Plain>(self) -> Int { @starts.size - 2 }
 
 // The items of each bin stay in their order.
-pub inline fn sort<T: Plain>(items: [T], bin_count: Size, bin_of: fn(T) -> Int) -> Bins<T> {
+pub inline fn sort<T: Plain>(items: [T], bin_count: Size, bin_of: pure fn(T) -> Size) -> Bins<T> {
+  require items.size <= u32.max_value()
+  claim result.count() == bin_count and result.items.size == items.size
+  claim every item in result.items { items.has(item) }
+
   var starts = List.filled(bin_count + 2, u32(0)), sorted = copy items
-  for item in items { starts[bin_of(item) + 2] += 1 }
+  for i, item in items {
+    invariant every k in 0..starts.size { starts[k] == items[..i].count(x => bin_of(x) == k - 2) }
+
+    starts[bin_of(item) + 2] += 1
+  }
+
+  prove every k in 0..starts.size { starts[..k + 1].sum() == items.count(x => bin_of(x) < k - 1) }
+  prove starts.sum() <= items.size by { prove starts[..starts.size] == starts }
   accumulate(edit starts)
-  for item in items {
-    edit next = starts[bin_of(item) + 1]
+  prove every k in 0..starts.size { starts[k] == items.count(x => bin_of(x) < k - 1) }
+  for i, item in items {
+    invariant every k in 0..starts.size {
+      starts[k] == items.count(x => bin_of(x) < k - 1) + items[..i].count(x => bin_of(x) == k - 1)
+    }
+
+    invariant every x in sorted { items.has(x) }
+
+    bin = bin_of(item)
+    prove items[..i].count(x => bin_of(x) == bin) < items.count(x => bin_of(x) == bin)
+    prove items.count(x => bin_of(x) < bin) + items.count(x => bin_of(x) == bin) <= items.size
+    edit next = starts[bin + 1]
     sorted[next] = item
     next += 1
   }
@@ -37,8 +61,14 @@ pub inline fn sort<T: Plain>(items: [T], bin_count: Size, bin_of: fn(T) -> Int) 
 
 // Replaces each count with the total so far.
 pub fn accumulate(edit counts: [u32]) {
+  claim every k in 0..counts.size { counts[k] == (old counts)[..k + 1].sum() }
+
   var total = u32(0)
-  for edit count in counts {
+  for k, edit count in counts {
+    invariant total == (old counts)[..k].sum()
+
+    prove (old counts)[..k + 1].sum() <= (old counts).sum()
+
     total += count
     count = total
   }
@@ -48,9 +78,28 @@ pub inline fn Bins.get<T: Plain>(self, bin: Size) -> [T] { @items[@starts[bin]..
 
 // Returns what each sender has in this bin, in the senders' order.
 pub fn collect<T: Plain>(senders: [Bins<T>], bin: Size) -> List<T> {
-  var items = List<T>()
-  items.reserve_exact(senders.sum(sender => sender.get(bin).size))
-  for sender in senders { items.extend(sender.get(bin)) }
+  claim result.size <= senders.sum(sender => sender.items.size)
+  claim every item in result { senders.any(sender => sender.items.has(item)) }
+
+  var items = List<T>(), size = 0
+  for i, sender in senders {
+    invariant 0
+      <= size
+      <= senders[..i].sum(one => one.items.size)
+      <= senders.sum(one => one.items.size)
+
+    size += sender.get(bin).size
+  }
+
+  items.reserve_exact(size)
+  for i, sender in senders {
+    invariant items.size
+      <= senders[..i].sum(one => one.items.size)
+      <= senders.sum(one => one.items.size)
+
+    items.extend(sender.get(bin))
+  }
+
   items
 }
 

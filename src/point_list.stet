@@ -52,6 +52,9 @@ pub fn Points.extend(edit self, more: Points) {
 
 // Returns the points that have these ids.
 pub fn Points.select(self, ids: [u32]) -> Points {
+  claim result.count() == ids.size
+  claim every i, id in ids { id < @count() and result.at(i) == @at(id) }
+
   if @are_narrow() {
     return Points { narrow: parallel.map(ids, id => @narrow[id]) }
   }

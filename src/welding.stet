@@ -1,25 +1,66 @@
 // Merges the points of a mesh that are in one place.
 import parallel
-import ./bins
+import ./bins { Bins }
 import ./mesh { Face, Mesh, PointId }
 import ./point_list { Points, hash }
 
 // Keeps the first of the points in each place, in their order, and leaves the triangles as they
 // are.
 pub fn weld(edit model: Mesh) {
+  require model.points.count() <= mesh.max_points
   claim mesh.has_same_corners(model, old model)
+  claim if (old model).is_sound() { model.is_sound() }
 
   repeated = repeated_points(model.points)
   if repeated.all(list => list.is_empty()) { return }
 
-  // Until a point gets its new id, this has 1 more than the id of the first in its place, or 0.
-  var ids = List.filled(model.points.count(), PointId(0)), kept = List<PointId>()
-  for list in repeated {
-    for (id, first) in list { ids[id] = first + 1 }
+  (kept, ids) = numbered(model.points, repeated)
+  model.points = model.points.select(kept)
+  renumber(edit model.faces, ids)
+}
+
+// A point, and an earlier one in the same place.
+type Twins = (PointId, PointId)
+
+spec fn are_twins(points: Points, pairs: [Twins]) -> Bool {
+  every pair in pairs {
+    pair.1 < pair.0 < points.count() and points.at(pair.0) == points.at(pair.1)
+  }
+}
+
+// Returns the points that are kept, and each point's place among them.
+fn numbered(points: Points, repeated: [List<Twins>]) -> (List<PointId>, List<PointId>) {
+  proved require points.count() <= mesh.max_points
+  proved require every list in repeated { are_twins(points, list) }
+  claim never panics
+  claim result.0.size <= points.count() and result.1.size == points.count()
+  claim every id in result.0 { id < points.count() }
+  claim every id, place in result.1 {
+    place < result.0.size and points.at(result.0[place]) == points.at(id)
   }
 
-  kept.reserve_exact(ids.size - repeated.sum(list => list.size))
+  // Until a point gets its new id, this has 1 more than the id of the first in its place, or 0.
+  var ids = List.filled(points.count(), PointId(0)), kept = List<PointId>(), unique = ids.size
+  for list in repeated {
+    invariant every id in 0..ids.size { is_marked(points, id, ids[id]) }
+
+    unique = max(unique - list.size, 0)
+    for (id, first) in list {
+      invariant every other in 0..ids.size { is_marked(points, other, ids[other]) }
+
+      ids[id] = first + 1
+    }
+  }
+
+  kept.reserve_exact(unique)
   for id in 0..ids.size {
+    invariant kept.size <= id and (every one in kept { one < id })
+    invariant every done in 0..id {
+      ids[done] < kept.size and points.at(kept[ids[done]]) == points.at(done)
+    }
+
+    invariant every later in id..ids.size { is_marked(points, later, ids[later]) }
+
     if ids[id] == 0 {
       ids[id] = PointId(kept.size)
       kept.push(PointId(id))
@@ -28,54 +69,17 @@ pub fn weld(edit model: Mesh) {
     }
   }
 
-  // The claim rests on this check, and not on how the points were found.
-  welded = model.points.select(kept)
-  if not stays_in_place(model.points, welded, ids) { panic("welding moved a point") }
-  model.points = welded
-  renumber(edit model.faces, ids)
+  (kept, ids)
 }
 
-fn stays_in_place(points: Points, welded: Points, ids: [PointId]) -> Bool {
-  require ids.size == points.count()
-  claim if result {
-    every id in 0..ids.size {
-      ids[id] < welded.count() and welded.at(ids[id]) == points.at(id)
-    }
-  }
-
-  verdicts = parallel.filled_by(ids.size.ceil_div(block_size), block => {
-    start = block * block_size
-    all_stay(points, welded, ids, start, min(start + block_size, ids.size))
-  })
-
-  prove every id in 0..ids.size {
-    if verdicts[id / block_size] {
-      ids[id] < welded.count() and welded.at(ids[id]) == points.at(id)
-    }
-  }
-
-  not verdicts.has(false)
-}
-
-const block_size = 1 << 14
-
-fn all_stay(points: Points, welded: Points, ids: [PointId], start: Size, end: Size) -> Bool {
-  require end <= ids.size, ids.size == points.count()
-  claim result == (every id in start..end {
-    ids[id] < welded.count() and welded.at(ids[id]) == points.at(id)
-  })
-
-  for id in start..end {
-    if ids[id] >= welded.count() or welded.at(ids[id]) != points.at(id) { return false }
-  }
-
-  true
+spec fn is_marked(points: Points, id: Int, mark: Int) -> Bool {
+  mark == 0 or (0 < mark <= id < points.count() and points.at(mark - 1) == points.at(id))
 }
 
 fn renumber(edit faces: [Face], ids: [PointId]) {
   claim every i in 0..faces.size { is_renumbered(faces[i], (old faces)[i], ids) }
 
-  faces.parallel_chunks(block_size, (_, edit part) => renumber_part(edit part, ids))
+  faces.parallel_chunks(1 << 14, (_, edit part) => renumber_part(edit part, ids))
 }
 
 inline fn renumber_part(edit faces: [Face], ids: [PointId]) {
@@ -91,39 +95,58 @@ spec fn is_renumbered(face: Face, was: Face, ids: [PointId]) -> Bool {
 data Hashed { hash: u32, id: PointId }
 
 // Pairs each point that isn't the first in its place with the one that is.
-fn repeated_points(points: Points) -> List<List<(PointId, PointId)>> {
+fn repeated_points(points: Points) -> List<List<Twins>> {
+  require points.count() <= mesh.max_points
+  claim never panics
+  claim every list in result { are_twins(points, list) }
+
   bin_bits = u64(bins.part_count(points.count())).bit_width()
-  batches = bins.map_batches(points.count(), (start, end) => {
-    hashed = List.filled_by(end - start, i => {
-      Hashed { hash: u32(hash(points.at(start + i)) >> 32), id: PointId(start + i) }
-    })
+  batches = bins.map_batches(points.count(), (start, end) => hashed(points, start, end, bin_bits))
+  prove every batch in batches {
+    batch.count() == 1 << bin_bits and batch.items.size <= points.count() / 64 + 8
+  }
 
-    bins.sort(hashed, 1 << bin_bits, item => Int(item.hash) >> (32 - bin_bits))
-  })
-
+  prove batches.sum(batch => batch.items.size) <= batches.size * (points.count() / 64 + 8)
   parallel.filled_by(1 << bin_bits, bin => repeated_among(points, bins.collect(batches, bin)))
 }
 
-fn repeated_among(points: Points, items: [Hashed]) -> List<(PointId, PointId)> {
+fn hashed(points: Points, start: Size, end: Size, bin_bits: Int) -> Bins<Hashed> {
+  require start <= end <= points.count() <= mesh.max_points, 0 <= bin_bits <= 32
+  claim never panics
+  claim result.count() == 1 << bin_bits and result.items.size == end - start
+  claim every item in result.items { item.id < end }
+
+  items = List.filled_by(end - start, i => {
+    Hashed { hash: u32(hash(points.at(start + i)) >> 32), id: PointId(start + i) }
+  })
+
+  bins.sort(items, 1 << bin_bits, item => Int(item.hash) >> (32 - bin_bits))
+}
+
+fn repeated_among(points: Points, items: [Hashed]) -> List<Twins> {
+  proved require items.size < u32.max_value() and (every item in items { item.id < points.count() })
+  claim never panics
+  claim are_twins(points, result)
+
   // A hash table with linear probing, whose slots count items from 1.
   var slots = List.filled(4 << u64(items.size).bit_width(), u32(0))
-  var repeated = List<(PointId, PointId)>()
+  var repeated = List<Twins>()
   mask = slots.size - 1
   for i, item in items {
-    var slot = Int(item.hash) & mask
-    loop {
+    for step in 0..slots.size {
+      slot = (Int(item.hash) + step) & mask
       if slots[slot] == 0 {
         slots[slot] = u32(i + 1)
         break
       }
 
       other = items[slots[slot] - 1]
-      if other.hash == item.hash and points.at(other.id) == points.at(item.id) {
+      if other.hash == item.hash
+          and other.id < item.id
+          and points.at(other.id) == points.at(item.id) {
         repeated.push((item.id, other.id))
         break
       }
-
-      slot = (slot + 1) & mask
     }
   }
 
