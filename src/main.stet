@@ -111,6 +111,8 @@ fn print_report(input: cli.FileOrDash, reading: Reading) fails Failure {
 }
 
 fn read_model(input: cli.FileOrDash, output: cli.FileOrDash) -> Mesh fails Failure {
+  claim if succeeds { result.is_valid() }
+
   contents = read_large_file(input) else parse(read(input, output.path()), input)
   if contents.has_extras {
     io.print_error(

@@ -25,6 +25,11 @@ pub spec fn uses_only(faces: [Face], point_count: Int) -> Bool {
   }
 }
 
+// Every corner is one of the points, and both counts are within their limits.
+pub spec fn Mesh.is_valid(self) -> Bool {
+  uses_only(@faces, @points.count()) and @points.count() <= max_points and @faces.size <= max_faces
+}
+
 // Every corner is one of the points, and there are no more of those than the faces could use.
 pub spec fn Mesh.is_sound(self) -> Bool {
   uses_only(@faces, @points.count()) and @points.count() <= 3 * @faces.size

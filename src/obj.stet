@@ -12,12 +12,28 @@ const extras: List<Text> = [
 ]
 
 pub fn read(file: [u8]) -> Contents fails Malformed {
+  claim if succeeds { result.model.is_valid() }
+
   var contents = Contents {}
-  model_file.for_each_line(file, line => add_statement(edit contents, line.cut('#').0))
+  model_file.for_each_line(file, line => {
+    invariant contents.model.is_valid()
+
+    add_statement(edit contents, line.cut('#').0)
+  })
+
   contents
 }
 
 fn add_statement(edit contents: Contents, statement: [u8]) fails Malformed {
+  claim if (old contents).model.is_valid() { contents.model.is_valid() }
+  claim contents.model.points.count() >= (old contents).model.points.count()
+  claim every limit: Size {
+    if contents.model.points.count() <= limit
+        and mesh.uses_only((old contents).model.faces, limit) {
+      mesh.uses_only(contents.model.faces, limit)
+    }
+  }
+
   var words = statement.words()
   keyword = words.next() else return
   if keyword == "v" {
@@ -44,6 +60,10 @@ fn skip_rest(words: ByteWordParts) -> Bool fails Malformed {
 }
 
 fn read_face(edit words: ByteWordParts, vertex_count: Size) -> mesh.Face fails Malformed {
+  claim if succeeds {
+    every id in result { id < vertex_count }
+  }
+
   var face = [PointId(0); 3]
   for corner in 0..3 {
     reference = words.next() else refuse("a face isn't a triangle")

@@ -7,6 +7,9 @@ pub type Piece {
   // The corners that count back from a vertex, each with its place from the piece's first vertex.
   relative: List<(Size, Int)> = [],
 }
+  claim @earlier_needed >= 0
+  claim mesh.uses_only(@contents.model.faces, @earlier_needed + @contents.model.points.count())
+  claim every entry in @relative { entry.1 < @contents.model.points.count() }
 
 // The usual kinds of line are read quickly, and the rest as a whole file's are.
 pub fn read_piece(text: [u8]) -> Piece fails NeedsWholeFile {
@@ -24,6 +27,10 @@ pub fn read_piece(text: [u8]) -> Piece fails NeedsWholeFile {
 
 // Returns the piece's contents, given how many vertices come before it.
 pub fn Piece.placed_after(take self, earlier: Size) -> Contents fails NeedsWholeFile {
+  claim if succeeds {
+    mesh.uses_only(result.model.faces, earlier + result.model.points.count())
+  }
+
   if earlier < @earlier_needed { fail NeedsWholeFile {} }
   var contents = take @contents
   for (corner, place) in @relative {
@@ -46,9 +53,9 @@ fn Piece.add_statement(edit self, statement: [u8]) fails Malformed {
       refuse("it's out of range")
     }
 
+    @earlier_needed = max(@earlier_needed, number.abs() - count)
     if number > 0 {
       face[corner] = PointId(number - 1)
-      @earlier_needed = max(@earlier_needed, number - count)
     } else {
       @relative.push((3 * @contents.model.faces.size + corner, count + number))
     }

@@ -1,6 +1,6 @@
 // Reads a model's file a piece at a time on all cores, without ever holding all of it.
 import cores
-import ./mesh { PointId }
+import ./mesh
 import ./model_file { Contents, NeedsWholeFile }
 import ./obj
 import ./stl
@@ -16,30 +16,34 @@ pub fn read(
   size: Size = piece_size,
   fill: concurrent fn(Size, edit [u8]) fails NeedsWholeFile,
 ) -> Contents fails NeedsWholeFile {
+  claim if succeeds { result.model.is_valid() }
+
   var header = List.filled(min(file_size, stl.header_size), u8(0))
   fill(0, edit header)
-  if stl.has_binary_size(header, file_size) {
+  joined = if stl.has_binary_size(header, file_size) {
     read_stl((file_size - stl.header_size) / stl.record_size, size, fill)
   } else {
     read_obj(file_size, size, fill)
   }
+
+  take joined.contents
 }
 
 fn read_obj(
   file_size: Size,
   size: Size,
   fill: concurrent fn(Size, edit [u8]) fails NeedsWholeFile,
-) -> Contents fails NeedsWholeFile {
+) -> Joined fails NeedsWholeFile {
   cores.fold(
     List.filled_by(file_size.ceil_div(size), k => k * size),
     :in_order,
-    with_room(faces: file_size / 24),
+    Joined.with_room(faces: file_size / 24),
     start => {
       var bytes = List.filled(min(size + size / 16, file_size - start), u8(0))
       fill(start, edit bytes)
       obj.read_piece(own_lines(bytes, size, start == 0, start + bytes.size == file_size))
     },
-    (edit all, take piece) => append(edit all, piece.placed_after(all.model.points.count())),
+    (edit all, take piece) => all.add_obj(piece),
   )
 }
 
@@ -57,14 +61,14 @@ fn read_stl(
   count: Size,
   size: Size,
   fill: concurrent fn(Size, edit [u8]) fails NeedsWholeFile,
-) -> Contents fails NeedsWholeFile {
+) -> Joined fails NeedsWholeFile {
   // Triangles only share points within a piece, so each piece is several buffers long.
   per_buffer = size.ceil_div(stl.record_size)
   per_piece = 12 * per_buffer
   cores.fold(
     List.filled_by(count.ceil_div(per_piece), k => k * per_piece),
     :in_order,
-    with_room(faces: count),
+    Joined.with_room(faces: count),
     first => {
       end = min(first + per_piece, count)
       var piece = stl.Piece.new(end - first)
@@ -77,32 +81,43 @@ fn read_stl(
 
       piece.finish()
     },
-    (edit all, take piece) => {
-      (first_face, first_point) = (all.model.faces.size, all.model.points.count())
-      append(edit all, piece)
-      shift = PointId(first_point)
-      for edit face in all.model.faces[first_face..] {
-        for edit corner in face { corner += shift }
-      }
-    },
+    (edit all, take piece) => all.add_stl(piece),
   )
 }
 
+// The pieces so far.
+type Joined { contents: Contents }
+  claim @contents.model.is_valid()
+
 // Room that's never used takes no memory.
-fn with_room(faces: Size) -> Contents {
+fn Joined.with_room(faces: Size) -> Joined {
   var contents = Contents {}
   contents.model.faces.reserve(faces)
   contents.model.points.narrow.reserve(faces)
-  contents
+  Joined { contents }
 }
 
-fn append(edit all: Contents, piece: Contents) fails NeedsWholeFile {
-  if all.model.faces.size + piece.model.faces.size > mesh.max_faces
-      or all.model.points.count() + piece.model.points.count() > mesh.max_points {
+fn Joined.add_obj(edit self, take piece: obj.Piece) fails NeedsWholeFile {
+  @append(piece.placed_after(@contents.model.points.count()))
+}
+
+fn Joined.add_stl(edit self, take piece: stl.Finished) fails NeedsWholeFile {
+  @append(piece.placed_after(@contents.model.points.count()))
+}
+
+fn Joined.append(edit self, piece: Contents) fails NeedsWholeFile {
+  proved require mesh.uses_only(
+    piece.model.faces,
+    @contents.model.points.count() + piece.model.points.count(),
+  )
+
+  edit model = @contents.model
+  if model.faces.size + piece.model.faces.size > mesh.max_faces
+      or model.points.count() + piece.model.points.count() > mesh.max_points {
     fail NeedsWholeFile {}
   }
 
-  all.model.faces.extend(piece.model.faces)
-  all.model.points.extend(piece.model.points)
-  if piece.has_extras { all.has_extras = true }
+  model.faces.extend(piece.model.faces)
+  model.points.extend(piece.model.points)
+  if piece.has_extras { @contents.has_extras = true }
 }

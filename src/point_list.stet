@@ -41,6 +41,9 @@ pub inline fn Points.push(edit self, point: Point) {
 }
 
 pub fn Points.extend(edit self, more: Points) {
+  claim @starts_with(old self) and @count() == (old self).count() + more.count()
+  claim every id in 0..more.count() { @at((old self).count() + id) == more.at(id) }
+
   if @are_narrow() {
     @narrow.extend(more.narrow)
   } else {

@@ -28,10 +28,14 @@ pub fn has_binary_size(header: [u8], file_size: Size) -> Bool {
 }
 
 pub fn read(file: [u8]) -> Contents fails Malformed {
+  claim if succeeds { result.model.is_valid() }
+
   if is_binary(file) { read_binary(file) } else { read_text(file) }
 }
 
 fn read_binary(file: [u8]) -> Contents fails Malformed {
+  claim if succeeds { result.model.is_valid() }
+
   if not has_binary_size(file, file.size) {
     refuse("it isn't text, and it isn't a complete binary STL file")
   }
@@ -79,8 +83,11 @@ type TextReader {
   facet_line: Size = 0,  // Which of `facet_keywords` comes next.
   corners: List<Point> = [],
 }
+  claim @built.mesh.is_sound() and @built.mesh.faces.size <= mesh.max_faces
 
 fn read_text(file: [u8]) -> Contents fails Malformed {
+  claim if succeeds { result.model.is_valid() }
+
   var reader = TextReader {}
   model_file.for_each_line(file, line => reader.add_line(line))
   if reader.is_in_solid { refuse("the file ends before endsolid") }

@@ -11,6 +11,8 @@ pub type Piece {
   recent: List<PointId> = List.filled(1 << slot_bits, 0),
   colors: u16 = 0,  // All of the records' last two bytes, or'ed together.
 }
+  claim every id in @recent { id < max(@point_count, 1) }
+  claim @face_count <= @faces.size and mesh.uses_only(@faces[..@face_count], @point_count)
 
 type Bits = [u32; 3]
 
@@ -52,12 +54,35 @@ pub simd fn Piece.add_records(edit self, bytes: [u8]) {
   @face_count += added
 }
 
-pub simd fn Piece.finish(take self) -> Contents fails NeedsWholeFile {
+pub simd fn Piece.finish(take self) -> Finished fails NeedsWholeFile {
   var points = Points {}
   points.narrow.reserve_exact(@point_count)
-  for bits in @points[..@point_count] {
+  for i, bits in @points[..@point_count] {
+    invariant points.count() == i
+
     points.push(point_from(bits) catch BadCoordinate(_) { fail NeedsWholeFile {} })
   }
 
-  Contents { model: Mesh { points, faces: take @faces }, has_extras: @colors != 0 }
+  var faces = take @faces
+  faces.truncate(@face_count)
+  Finished { contents: Contents { model: Mesh { points, faces }, has_extras: @colors != 0 } }
+}
+
+pub type Finished { contents: Contents }
+  claim mesh.uses_only(@contents.model.faces, @contents.model.points.count())
+
+// Returns the piece's contents, given how many points come before it.
+pub fn Finished.placed_after(take self, earlier: Size) -> Contents fails NeedsWholeFile {
+  claim if succeeds {
+    mesh.uses_only(result.model.faces, earlier + result.model.points.count())
+  }
+
+  if earlier + @contents.model.points.count() > mesh.max_points { fail NeedsWholeFile {} }
+  var contents = take @contents
+  shift = PointId(earlier)
+  for edit face in contents.model.faces {
+    face = [face[0] + shift, face[1] + shift, face[2] + shift]
+  }
+
+  contents
 }
