@@ -46,6 +46,7 @@ pub data Packed {
 }
 
 pub fn pack(take model: Mesh, forced_size: ForcedSize = search.max_forced_size) -> Packed {
+  proved require model.is_valid()
   claim unpack(result.bytes) never fails _
   tested claim unpack(result.bytes) succeeds  // It doesn't panic either.
   claim if unpack(result.bytes) returns unpacked {
@@ -119,6 +120,8 @@ pub fn usual_limit(file_size: Size) -> Size {
 }
 
 pub fn unpack(bytes: [u8], limit: Size = mesh.max_faces) -> Unpacked fails Unreadable {
+  claim never panics
+  claim if succeeds { result.model.is_valid() }
   claim if succeeds {
     body_of(bytes) returns body and unpacking.outcome(body) == result
   }

@@ -55,8 +55,10 @@ pub fn Points.extend(edit self, more: Points) {
 
 // Returns the points that have these ids.
 pub fn Points.select(self, ids: [u32]) -> Points {
+  proved require every id in ids { id < @count() }
+  claim never panics
   claim result.count() == ids.size
-  claim every i, id in ids { id < @count() and result.at(i) == @at(id) }
+  claim every i, id in ids { result.at(i) == @at(id) }
 
   if @are_narrow() {
     return Points { narrow: parallel.map(ids, id => @narrow[id]) }

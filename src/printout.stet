@@ -16,6 +16,7 @@ const usual_piece_size = 8192
 
 // The file has each point once.
 pub fn as_obj(take model: Mesh, piece_size: Size = usual_piece_size) -> Printout {
+  proved require model.is_valid()
   claim mesh.has_same_corners(result.model, model)
 
   var welded = model

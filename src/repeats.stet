@@ -18,10 +18,18 @@ pub data Repeat {
 
 pub fn Repeat.patch_size(self) -> Int { size_of(@patch) }
 
-fn size_of(patch: [Run]) -> Int {
+pub fn size_of(patch: [Run]) -> Int {
   claim result == faces_in(patch)
 
-  patch.sum(run => run.end - run.start)
+  var size = 0
+  for i, run in patch {
+    invariant size == faces_in(patch[..i])
+
+    prove faces_in(patch[..i + 1]) <= faces_in(patch)
+    size += run.end - run.start
+  }
+
+  size
 }
 
 // How many faces there are once these repeats have been made.

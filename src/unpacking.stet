@@ -29,6 +29,9 @@ pub spec fn outcome(body: [u8]) -> Unpacked? {
 
 spec fn after_stages(start: [u8]) -> Progress? {
   decreases start.size
+  claim if result is some(progress) {
+    progress.begun is not some(begun) or begun.bookmark.at <= start.size
+  }
 
   if start.size < stage_size { return Progress {} }
   next_stage(try after_stages(start[..start.size - stage_size]), start)
@@ -65,6 +68,8 @@ pub fn Unpacking.finish(take self, body: [u8], limit: Size = mesh.max_faces) -> 
     result == if body.starts_with(@early) { outcome(body) } else { none }
   }
 
+  claim never panics
+  claim if succeeds and result is some(unpacked) { unpacked.model.is_valid() }
   claim if fails { limit < mesh.max_faces }
 
   if not body.starts_with(@early) { return none }
@@ -108,6 +113,10 @@ fn catch_up(take from: Progress?, done: Size, known: [u8]) -> Progress? {
 
 type Progress { begun: Begun? = none }
 
+fn Progress.is_within(self, size: Size) -> Bool {
+  @begun is not some(begun) or begun.bookmark.at <= size
+}
+
 type Begun { stored: differences.Reader, bookmark: Bookmark }
 
 fn Begun.new(known: [u8]) -> Begun fails Damaged {
@@ -125,6 +134,10 @@ fn read_count(known: [u8]) -> (Size, Bookmark) fails Damaged {
 
 // Reads as many of the stored faces as the known bytes are sure to hold.
 fn next_stage(take progress: Progress, known: [u8]) -> Progress? {
+  require progress.is_within(known.size)
+  claim never panics
+  claim if result is some(next) { next.is_within(known.size) }
+
   if known.size < first_stage_end { return progress }
   {
     var begun = (take progress.begun) else Begun.new(known)
@@ -138,8 +151,13 @@ fn next_stage(take progress: Progress, known: [u8]) -> Progress? {
 }
 
 type Stored { model: Mesh, end: Bookmark }
+  claim @model.is_sound() and @model.faces.size <= mesh.max_faces
 
 fn last_stage(take progress: Progress, body: [u8]) -> Stored? {
+  require progress.is_within(body.size)
+  claim never panics
+  claim if result is some(stored) { stored.end.at <= body.size }
+
   {
     var begun = (take progress.begun) else Begun.new(body)
     var decoder = Decoder.resume(body, begun.bookmark)
@@ -151,6 +169,10 @@ fn last_stage(take progress: Progress, body: [u8]) -> Stored? {
 }
 
 fn with_copies(take stored: Stored, body: [u8]) -> Unpacked? {
+  require stored.end.at <= body.size
+  claim never panics
+  claim if result is some(unpacked) { unpacked.model.is_valid() }
+
   var decoder = Decoder.resume(body, stored.end)
   stored_count = stored.model.faces.size
   listed = repeats.read(edit decoder, stored_count) catch Damaged(_) { return none }

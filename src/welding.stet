@@ -7,8 +7,9 @@ import ./point_list { Points, hash }
 // Keeps the first of the points in each place, in their order, and leaves the triangles as they
 // are.
 pub fn weld(edit model: Mesh) {
-  require model.points.count() <= mesh.max_points
-  claim mesh.has_same_corners(model, old model)
+  proved require model.is_valid()
+  claim never panics
+  claim mesh.has_same_corners(model, old model) and model.is_valid()
   claim if (old model).is_sound() { model.is_sound() }
 
   repeated = repeated_points(model.points)
@@ -77,19 +78,13 @@ spec fn is_marked(points: Points, id: Int, mark: Int) -> Bool {
 }
 
 fn renumber(edit faces: [Face], ids: [PointId]) {
-  claim every i in 0..faces.size { is_renumbered(faces[i], (old faces)[i], ids) }
+  proved require mesh.uses_only(faces, ids.size)
+  claim never panics
+  claim every i in 0..faces.size {
+    every k in 0..3 { faces[i][k] == ids[(old faces)[i][k]] }
+  }
 
-  faces.parallel_chunks(1 << 14, (_, edit part) => renumber_part(edit part, ids))
-}
-
-inline fn renumber_part(edit faces: [Face], ids: [PointId]) {
-  claim every i in 0..faces.size { is_renumbered(faces[i], (old faces)[i], ids) }
-
-  for edit face in faces { face = [ids[face[0]], ids[face[1]], ids[face[2]]] }
-}
-
-spec fn is_renumbered(face: Face, was: Face, ids: [PointId]) -> Bool {
-  every k in 0..3 { was[k] < ids.size and face[k] == ids[was[k]] }
+  faces.parallel_each((_, edit face) => { face = [ids[face[0]], ids[face[1]], ids[face[2]]] })
 }
 
 data Hashed { hash: u32, id: PointId }
