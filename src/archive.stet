@@ -47,11 +47,8 @@ pub data Packed {
 
 pub fn pack(take model: Mesh, forced_size: ForcedSize = search.max_forced_size) -> Packed {
   proved require model.is_valid()
-  claim unpack(result.bytes) never fails _
-  tested claim unpack(result.bytes) succeeds  // It doesn't panic either.
-  claim if unpack(result.bytes) returns unpacked {
-    comparison.is_same_model(unpacked.model, model, result.origins)
-  }
+  claim unpack(result.bytes) succeeds
+  claim comparison.is_same_model(unpack(result.bytes).model, model, result.origins)
 
   linked = Surface.new(model)
   (packed, checking) = encode(linked, search.find_copies(linked, forced_size))
