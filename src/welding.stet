@@ -136,10 +136,8 @@ fn repeated_among(points: Points, items: [Hashed]) -> List<Twins> {
       }
 
       other = items[slots[slot] - 1]
-      if other.hash == item.hash
-          and other.id < item.id
-          and points.at(other.id) == points.at(item.id) {
-        repeated.push((item.id, other.id))
+      if other.hash == item.hash and points.at(other.id) == points.at(item.id) {
+        if other.id < item.id { repeated.push((item.id, other.id)) }
         break
       }
     }
