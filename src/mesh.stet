@@ -45,6 +45,11 @@ pub spec fn has_same_corners(model: Mesh, other: Mesh) -> Bool {
     })
 }
 
+// Counts through the corners of each face in turn.
+pub spec fn Mesh.corner(self, n: Int) -> Point? {
+  if 0 <= n < 3 * @faces.size { position(@points, @faces[n / 3][n % 3]) } else { none }
+}
+
 spec fn position(points: Points, id: PointId) -> Point? {
   if id < points.count() { points.at(id) } else { none }
 }

@@ -2,7 +2,7 @@
 part obj_pieces
 
 import ./mesh { Mesh, PointId }
-import ./model_file { Contents, Malformed, NeedsWholeFile, refuse }
+import ./model_file { Contents, Lines, Malformed, NeedsWholeFile, refuse }
 import ./point_list { Points }
 
 // These statements only name or decorate the triangles. Any other is refused, since skipping a
@@ -14,12 +14,12 @@ const extras: List<Text> = [
 pub fn read(file: [u8]) -> Contents fails Malformed {
   claim if succeeds { result.model.is_valid() }
 
-  var contents = Contents {}
-  model_file.for_each_line(file, line => {
+  var contents = Contents {}, lines = Lines.of(file)
+  while lines.next() is some(line) {
     invariant contents.model.is_valid()
 
-    add_statement(edit contents, line.cut('#').0)
-  })
+    add_statement(edit contents, line.cut('#').0) catch e { lines.refuse(e) }
+  }
 
   contents
 }
@@ -42,21 +42,17 @@ fn add_statement(edit contents: Contents, statement: [u8]) fails Malformed {
     }
 
     contents.model.points.push(model_file.read_point(edit words))
-    if skip_rest(words) { contents.has_extras = true }  // A weight or a color.
+    if model_file.skip_rest(words, :obj) { contents.has_extras = true }  // A weight or a color.
   } else if keyword == "f" {
     if contents.model.faces.size == mesh.max_faces { refuse("the model has too many triangles") }
     face = read_face(edit words, contents.model.points.count())
     contents.model.faces.push(face)
   } else if extras.any(extra => extra.bytes == keyword) {
-    _ = skip_rest(words)
+    _ = model_file.skip_rest(words, :obj)
     contents.has_extras = true
   } else {
     refuse("expected a vertex or a triangle of an OBJ file")
   }
-}
-
-fn skip_rest(words: ByteWordParts) -> Bool fails Malformed {
-  model_file.skip_rest(words, word => word == "v" or word == "f")
 }
 
 fn read_face(edit words: ByteWordParts, vertex_count: Size) -> mesh.Face fails Malformed {

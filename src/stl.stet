@@ -5,7 +5,7 @@ part stl_pieces
 import ./bins
 import ./geometry { Point, Triangle, max_coordinate, minus }
 import ./mesh { Builder, Face, Mesh, PointId }
-import ./model_file { Contents, Malformed, NeedsWholeFile, refuse }
+import ./model_file { Contents, Lines, Malformed, NeedsWholeFile, refuse }
 import ./numerals { BadCoordinate }
 import ./point_list { Points }
 
@@ -84,43 +84,102 @@ type TextReader {
   corners: List<Point> = [],
 }
   claim @built.mesh.is_sound() and @built.mesh.faces.size <= mesh.max_faces
+  claim @facet_line < facet_keywords.size and (@is_in_solid or @facet_line == 0)
+  claim @corners.size == if @facet_line is 3 | 4 { @facet_line - 2 } else { 0 }
 
+spec fn is_vertex(line: [u8]) -> Bool {
+  line.word_list().first() is some(keyword) and keyword.equals_no_case_ascii("vertex")
+}
+
+spec fn vertex_count(lines: [List<u8>]) -> Int { lines.count(line => is_vertex(line)) }
+
+// The line either is this corner and nothing else, or has no vertex anywhere in it.
+spec fn is_read(line: [u8], corner: Point?) -> Bool {
+  words = line.word_list()
+  if not is_vertex(line) { return not model_file.has_statement(words, :stl) }
+  words.size == 4 and corner is some(point) and model_file.spells_point(words[1..], point)
+}
+
+// The model's corners are just the file's vertices, in their order.
 fn read_text(file: [u8]) -> Contents fails Malformed {
+  spec all = model_file.lines_in(model_file.without_byte_order_mark(file))
   claim if succeeds { result.model.is_valid() }
+  claim if succeeds { 3 * result.model.faces.size == vertex_count(all) }
+  claim if succeeds {
+    every i, line in all { is_read(line, result.model.corner(vertex_count(all[..i]))) }
+  }
 
-  var reader = TextReader {}
-  model_file.for_each_line(file, line => reader.add_line(line))
+  var reader = TextReader {}, lines = Lines.of(file)
+  while lines.next() is some(line) {
+    invariant reader.corner_count() == vertex_count(lines.all[..lines.count])
+    invariant every i in 0..lines.count {
+      is_read(lines.all[i], reader.corner(vertex_count(lines.all[..i])))
+        and (if is_vertex(lines.all[i]) { vertex_count(lines.all[..i]) < reader.corner_count() })
+    }
+
+    reader.add_line(line) catch e { lines.refuse(e) }
+  }
+
   if reader.is_in_solid { refuse("the file ends before endsolid") }
   Contents { model: (take reader.built).finish() }
 }
 
+spec fn TextReader.corner_count(self) -> Int { 3 * @built.mesh.faces.size + @corners.size }
+
+spec fn TextReader.corner(self, n: Int) -> Point? {
+  made = 3 * @built.mesh.faces.size
+  if n < made { @built.mesh.corner(n) } else { @corners.get(n - made) }
+}
+
 fn TextReader.add_line(edit self, line: [u8]) fails Malformed {
+  claim if succeeds {
+    @corner_count() == (old self).corner_count() + Int(is_vertex(line))
+  }
+
+  claim if succeeds {
+    every n in 0..(old self).corner_count() { @corner(n) == (old self).corner(n) }
+  }
+
+  claim if succeeds { is_read(line, @corner((old self).corner_count())) }
+
   var words = line.words()
   keyword = words.next() else return
   if @is_in_solid and @facet_line == 0 and keyword.equals_no_case_ascii("endsolid") {
     @is_in_solid = false
-    return skip_rest(words)
+    _ = model_file.skip_rest(words, :stl)
+    return
   }
 
   expected = if @is_in_solid { facet_keywords[@facet_line][..] } else { "solid" }
   if not keyword.equals_no_case_ascii(expected) { refuse("expected {expected}") }
+  if expected == "vertex" {
+    corner = model_file.read_point(edit words)
+    if words.next() is not none { refuse("a vertex has more than three coordinates") }
+    if @corners is [a, b] {
+      add(edit @built, [a, b, corner])
+      @corners.clear()
+    } else {
+      @corners.push(corner)
+    }
+  } else {
+    _ = model_file.skip_rest(words, :stl)
+  }
+
   if @is_in_solid { @facet_line = (@facet_line + 1) % facet_keywords.size }
   @is_in_solid = true
-  if expected != "vertex" { return skip_rest(words) }
-
-  @corners.push(model_file.read_point(edit words))
-  if words.next() is not none { refuse("a vertex has more than three coordinates") }
-  if @corners is [a, b, c] {
-    add(edit @built, [a, b, c])
-    @corners.clear()
-  }
-}
-
-fn skip_rest(words: ByteWordParts) fails Malformed {
-  _ = model_file.skip_rest(words, word => word.equals_no_case_ascii("vertex"))
 }
 
 fn add(edit built: Builder, triangle: Triangle) fails Malformed {
+  spec made = 3 * (old built).mesh.faces.size
+  claim if succeeds { built.mesh.faces.size == (old built).mesh.faces.size + 1 }
+  claim if succeeds {
+    every k in 0..3 { built.mesh.corner(made + k) == triangle[k] }
+  }
+
+  claim if (old built).mesh.is_sound() {
+    every n in 0..made { built.mesh.corner(n) == (old built).mesh.corner(n) }
+  }
+
   if built.mesh.faces.size == mesh.max_faces { refuse("the model has too many triangles") }
   built.add_triangle(triangle)
 }
