@@ -1,4 +1,5 @@
 // Reads coordinates from text exactly, with no floats that could round them.
+import arrays
 import ./geometry { max_coordinate }
 
 pub table BadCoordinate | message: Str {
@@ -13,6 +14,8 @@ const digits = ascii_set("0123456789")
 // Accepts any way that an exporter might write a whole number, such as 120, 120.000 or 1.2e+02.
 pub fn coordinate(word: [u8]) -> Int fails BadCoordinate {
   claim if succeeds { -max_coordinate <= result <= max_coordinate }
+  claim never panics
+  claim terminates
 
   value = word.to_int() else decimal(word)
   if not -max_coordinate <= value <= max_coordinate { fail :too_large }
@@ -27,31 +30,62 @@ fn decimal(word: [u8]) -> Int fails BadCoordinate {
     fail :not_a_number
   }
 
-  // The number is `significant` times ten to the power `scale`.
-  var significant = 0, significant_digits = 0, trailing_zeros = 0
+  // The number is `read.significant` times ten to the power `scale`.
   var scale = (if exponent is some(text) { power(text) } else { 0 }) - fraction.size
-  for part in [whole, fraction] {
-    for digit in part {
-      if digit == '0' {
-        if significant > 0 { trailing_zeros += 1 }
-        continue
-      }
+  var read = Digits {}
+  read.add(whole)
+  read.add(fraction)
+  if read.significant == 0 { return 0 }
+  scale += read.trailing_zeros
+  if scale < 0 { fail :not_whole }
+  if read.count + scale > max_digits { fail :too_large }
+  magnitude = shifted(read.significant, read.count, scale)
+  if mantissa.starts_with("-") { -magnitude } else { magnitude }
+}
 
-      significant_digits += trailing_zeros + 1
-      if significant_digits <= max_digits {
-        significant = significant * Int(10).pow(trailing_zeros + 1) + Int(digit - '0')
-      }
+// `count` digits lie between the leading and the trailing zeros. Only the first 18 are kept.
+type Digits { significant: Int = 0, count: Size = 0, trailing_zeros: Size = 0 }
+  claim 0 <= @significant < powers_of_ten[min(@count, max_digits)]
 
-      trailing_zeros = 0
+const powers_of_ten: [Int; max_digits + 1] = arrays.filled_by(n => Int(10).pow(n))
+
+fn Digits.add(edit self, text: [u8]) {
+  proved require every digit in text { '0' <= digit <= '9' }
+  proved require @count + @trailing_zeros <= Size.max_items()
+  claim never panics
+  claim terminates
+  claim @count + @trailing_zeros <= old @count + old @trailing_zeros + text.size
+
+  for i, digit in text {
+    invariant 0 <= @significant < powers_of_ten[min(@count, max_digits)]
+    invariant @count + @trailing_zeros <= old @count + old @trailing_zeros + i
+
+    if digit == '0' {
+      if @significant > 0 { @trailing_zeros += 1 }
+      continue
     }
+
+    places = @trailing_zeros + 1
+    if @count + places <= max_digits {
+      @significant = shifted(@significant, @count, places) + Int(digit - '0')
+    }
+
+    @count += places
+    @trailing_zeros = 0
+  }
+}
+
+// Puts zeros after a number of `count` digits.
+fn shifted(number: Int, count: Size, zeros: Size) -> Int {
+  proved require count + zeros <= max_digits and 0 <= number < powers_of_ten[count]
+  claim never panics
+  claim 0 <= result <= powers_of_ten[count + zeros] - powers_of_ten[zeros]
+
+  prove number * powers_of_ten[zeros] <= powers_of_ten[count + zeros] - powers_of_ten[zeros] by {
+    cases zeros
   }
 
-  if significant == 0 { return 0 }
-  scale += trailing_zeros
-  if scale < 0 { fail :not_whole }
-  if significant_digits + scale > max_digits { fail :too_large }
-  magnitude = significant * Int(10).pow(scale)
-  if mantissa.starts_with("-") { -magnitude } else { magnitude }
+  number * powers_of_ten[zeros]
 }
 
 // An exponent that's too long for a Size is read as the largest one, which gives the same verdict.

@@ -11,22 +11,130 @@ const extras: List<Text> = [
   "vn", "vt", "vp", "o", "g", "s", "mg", "usemtl", "mtllib", "usemap", "maplib",
 ]
 
+// The words of a line, up to any comment.
+spec fn words_of(line: [u8]) -> List<List<u8>> {
+  line[..line.find_where(byte => byte == '#') else line.size].word_list()
+}
+
+spec fn is_a(keyword: [u8], words: [List<u8>]) -> Bool { words.size > 0 and words[0] == keyword }
+
+spec fn count_of(keyword: [u8], lines: [List<u8>]) -> Int {
+  lines.count(line => is_a(keyword, words_of(line)))
+}
+
+// The words are the model's next point or its next face, or else they have neither.
+spec fn is_read(words: [List<u8>], model: Mesh, points_above: Int, faces_above: Int) -> Bool {
+  if is_a("v", words) {
+    0 <= points_above < model.points.count()
+      and model_file.spells_point(words[1..], model.points.at(points_above))
+      and not model_file.has_statement(words[4..], :obj)
+  } else if is_a("f", words) {
+    0 <= faces_above < model.faces.size
+      and spells_face(words[1..], model.faces[faces_above], points_above)
+  } else {
+    not model_file.has_statement(words, :obj)
+  }
+}
+
+proof fn stays_read(
+  words: [List<u8>],
+  model: Mesh,
+  later: Mesh,
+  points_above: Int,
+  faces_above: Int,
+) {
+  require is_read(words, model, points_above, faces_above)
+  require later.points.starts_with(model.points) and model.faces.is_prefix_of(later.faces)
+
+  claim is_read(words, later, points_above, faces_above)
+}
+
+spec fn spells_face(words: [List<u8>], face: mesh.Face, points_above: Int) -> Bool {
+  words.size == 3 and (every k in 0..3 { refers_to(words[k], face[k], points_above) })
+}
+
+spec fn refers_to(word: [u8], id: Int, points_above: Int) -> Bool {
+  number = parsed_int(word[..word.find_where(byte => byte == '/') else word.size])
+  id < points_above and (number == id + 1 or number == id - points_above)
+}
+
+// The model has just the file's vertices and faces, in their order.
 pub fn read(file: [u8]) -> Contents fails Malformed {
+  spec all = model_file.lines_in(model_file.without_byte_order_mark(file))
   claim if succeeds { result.model.is_valid() }
+  claim if succeeds {
+    result.model.points.count() == count_of("v", all)
+      and result.model.faces.size == count_of("f", all)
+  }
+
+  claim if succeeds {
+    every i, line in all {
+      is_read(words_of(line), result.model, count_of("v", all[..i]), count_of("f", all[..i]))
+    }
+  }
 
   var contents = Contents {}, lines = Lines.of(file)
   while lines.next() is some(line) {
     invariant contents.model.is_valid()
+    invariant contents.model.points.count() == count_of("v", lines.all[..lines.count])
+    invariant contents.model.faces.size == count_of("f", lines.all[..lines.count])
+    invariant every i in 0..lines.count {
+      is_read(
+        words_of(lines.all[i]),
+        contents.model,
+        count_of("v", lines.all[..i]),
+        count_of("f", lines.all[..i]),
+      )
+    }
 
-    add_statement(edit contents, line.cut('#').0) catch e { lines.refuse(e) }
+    statement = line.cut('#').0
+    spec before = contents.model
+    prove statement.word_list() == words_of(line)
+    add_statement(edit contents, statement) catch e { lines.refuse(e) }
+    prove every i in 0..lines.count - 1 {
+      is_read(
+        words_of(lines.all[i]),
+        contents.model,
+        count_of("v", lines.all[..i]),
+        count_of("f", lines.all[..i]),
+      )
+    } by {
+      stays_read(
+        words_of(lines.all[i]),
+        before,
+        contents.model,
+        count_of("v", lines.all[..i]),
+        count_of("f", lines.all[..i]),
+      )
+    }
+
+    prove count_of("v", lines.all[..lines.count - 1]) == before.points.count()
+    prove is_read(
+      words_of(lines.all[lines.count - 1]),
+      contents.model,
+      before.points.count(),
+      before.faces.size,
+    )
   }
 
   contents
 }
 
 fn add_statement(edit contents: Contents, statement: [u8]) fails Malformed {
+  spec was = (old contents).model
+  spec all = statement.word_list()
+  claim if succeeds {
+    is_read(all, contents.model, was.points.count(), was.faces.size)
+  }
+
+  claim if succeeds {
+    contents.model.points.count() == was.points.count() + Int(is_a("v", all))
+      and contents.model.faces.size == was.faces.size + Int(is_a("f", all))
+  }
+
+  claim contents.model.points.starts_with(was.points)
+    and was.faces.is_prefix_of(contents.model.faces)
   claim if (old contents).model.is_valid() { contents.model.is_valid() }
-  claim contents.model.points.count() >= (old contents).model.points.count()
   claim every limit: Size {
     if contents.model.points.count() <= limit
         and mesh.uses_only((old contents).model.faces, limit) {
@@ -56,19 +164,26 @@ fn add_statement(edit contents: Contents, statement: [u8]) fails Malformed {
 }
 
 fn read_face(edit words: ByteWordParts, vertex_count: Size) -> mesh.Face fails Malformed {
-  claim if succeeds {
-    every id in result { id < vertex_count }
-  }
+  claim if succeeds { spells_face((old words).remaining(), result, vertex_count) }
 
-  var face = [PointId(0); 3]
-  for corner in 0..3 {
-    reference = words.next() else refuse("a face isn't a triangle")
-    face[corner] = vertex_id(reference, vertex_count)
-      else refuse("a face refers to a vertex that isn't defined above it")
-  }
-
+  a = read_corner(edit words, vertex_count)
+  b = read_corner(edit words, vertex_count)
+  c = read_corner(edit words, vertex_count)
   if words.next() is not none { refuse("a face isn't a triangle") }
-  face
+  [a, b, c]
+}
+
+fn read_corner(edit words: ByteWordParts, vertex_count: Size) -> PointId fails Malformed {
+  spec before = (old words).remaining()
+  claim if succeeds {
+    before.size > 0
+      and refers_to(before[0], result, vertex_count)
+      and words.remaining() == before[1..]
+  }
+
+  reference = words.next() else refuse("a face isn't a triangle")
+  vertex_id(reference, vertex_count)
+    else refuse("a face refers to a vertex that isn't defined above it")
 }
 
 // A reference counts from 1, or back from the latest vertex if it's negative. The numbers of a
