@@ -8,6 +8,7 @@ import ./welding
 // `piece_size` counts lines or triangles.
 pub type Printout { pub readonly model: Mesh, format: Format, piece_size: Size }
   where piece_size > 0
+  claim if @format == :binary_stl { stl.are_all_floats(@model.points) }
 
 type Format = obj | binary_stl | text_stl
 

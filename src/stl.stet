@@ -2,7 +2,7 @@
 // way it faces, so the normals in a file are ignored, and worked out again for writing.
 part stl_pieces
 
-import ./bins
+import parallel
 import ./geometry { Point, Triangle, max_coordinate, minus }
 import ./mesh { Builder, Face, Mesh, PointId }
 import ./model_file { Contents, Lines, Malformed, NeedsWholeFile, refuse }
@@ -35,6 +35,9 @@ pub fn read(file: [u8]) -> Contents fails Malformed {
 
 fn read_binary(file: [u8]) -> Contents fails Malformed {
   claim if succeeds { result.model.is_valid() }
+  claim if succeeds {
+    file.size == header_size + record_size * result.model.faces.size
+  }
 
   if not has_binary_size(file, file.size) {
     refuse("it isn't text, and it isn't a complete binary STL file")
@@ -185,22 +188,53 @@ fn add(edit built: Builder, triangle: Triangle) fails Malformed {
 }
 
 pub fn fits_floats(points: Points) -> Bool {
-  batches = bins.map_batches(points.count(), (start, end) => {
-    var all_fit = true
-    for id in start..end {
-      for coordinate in points.at(id) { all_fit &= is_float(coordinate) }
-    }
+  claim if result { are_all_floats(points) }
 
-    all_fit
+  verdicts = parallel.filled_by(points.count().ceil_div(block_size), block => {
+    all_fit(points, block * block_size, min((block + 1) * block_size, points.count()))
   })
 
-  not batches.has(false)
+  prove every id in 0..points.count() {
+    if verdicts[id / block_size] { are_floats(points.at(id)) }
+  }
+
+  not verdicts.has(false)
 }
 
-inline fn is_float(n: Int) -> Bool { n.abs() <= 1 << 24 or F64(F32(n)).to_int() == n }
+const block_size = 1 << 14
+
+fn all_fit(points: Points, start: Size, end: Size) -> Bool {
+  require end <= points.count()
+  claim result == (every id in start..end { are_floats(points.at(id)) })
+
+  for id in start..end {
+    [x, y, z] = points.at(id)
+    if not (is_float(x) and is_float(y) and is_float(z)) { return false }
+  }
+
+  true
+}
+
+// No coordinate would be rounded.
+pub spec fn are_all_floats(points: Points) -> Bool {
+  every id in 0..points.count() { are_floats(points.at(id)) }
+}
+
+spec fn are_floats(point: Point) -> Bool {
+  every n in point { F64(F32(n)).to_int() == n }
+}
+
+inline fn is_float(n: Int) -> Bool { F64(F32(n)).to_int() == n }
 
 // Returns the part of a binary file that has this range of faces. The first part has the header.
 pub fn records(model: Mesh, start: Size, end: Size) -> List<u8> {
+  spec header = if start == 0 { header_size } else { 0 }
+  claim result.size == header + (end - start) * record_size
+  claim if start == 0 { result.load_le32(comment_size) == model.faces.size }
+  claim every i in 0..end - start {
+    holds_face(result[header..], i, model.points, model.faces[start + i])
+  }
+
   var bytes = List<u8>()
   if start == 0 {
     bytes = concat(["facetpack".pad_end(comment_size), u32(model.faces.size).le_bytes()])
@@ -213,17 +247,49 @@ pub fn records(model: Mesh, start: Size, end: Size) -> List<u8> {
 }
 
 simd fn format_records(points: Points, faces: [Face], edit buffer: [u8]) {
+  require buffer.size == faces.size * record_size
+  claim every i in 0..faces.size { holds_face(buffer, i, points, faces[i]) }
+
   for i, [a, b, c] in faces {
+    invariant every done in 0..i { holds_face(buffer, done, points, faces[done]) }
+
     edit record = buffer[i * record_size..(i + 1) * record_size]
     triangle = [points.at(a), points.at(b), points.at(c)]
-    normal = unit_normal(triangle)
-    for axis in 0..3 {
-      record.store_le32(4 * axis, F32(normal[axis]).bits())
-      for corner in 0..3 {
-        record.store_le32(12 + 12 * corner + 4 * axis, F32(triangle[corner][axis]).bits())
-      }
-    }
+    put_record(edit record, unit_normal(triangle), triangle)
   }
+}
+
+inline fn put_record(edit record: [u8], normal: [F64; 3], triangle: Triangle) {
+  require record.size == record_size
+  claim every k in 0..3 { holds_point(record, 12 + 12 * k, triangle[k]) }
+
+  for axis in 0..3 { record.store_le32(4 * axis, F32(normal[axis]).bits()) }
+  put_point(edit record[12..24], triangle[0])
+  put_point(edit record[24..36], triangle[1])
+  put_point(edit record[36..48], triangle[2])
+}
+
+inline fn put_point(edit bytes: [u8], point: Point) {
+  claim holds_point(bytes, 0, point)
+
+  bytes.store_le32(0, F32(point[0]).bits())
+  bytes.store_le32(4, F32(point[1]).bits())
+  bytes.store_le32(8, F32(point[2]).bits())
+}
+
+// The record with this index has the face's corners in their order, each as three floats.
+spec fn holds_face(records: [u8], index: Int, points: Points, face: Face) -> Bool {
+  every k in 0..3 {
+    face[k] < points.count()
+      and holds_point(records, index * record_size + 12 + 12 * k, points.at(face[k]))
+  }
+}
+
+spec fn holds_point(bytes: [u8], at: Int, point: Point) -> Bool {
+  0 <= at <= bytes.size - 12
+    and bytes.load_le32(at) == F32(point[0]).bits()
+    and bytes.load_le32(at + 4) == F32(point[1]).bits()
+    and bytes.load_le32(at + 8) == F32(point[2]).bits()
 }
 
 // The same, for a text file.
