@@ -16,6 +16,18 @@ fn read_in_pieces(file: [u8], size: Size) -> (List<Triangle>, Bool)? {
   (samples.triangles_of(contents.model), contents.has_extras)
 }
 
+// The readers of whole files have the proofs, and the plain ones share no code with the pieces.
+fn read_whole(file: [u8]) -> (List<Triangle>, Bool)? {
+  contents = (if stl.is_stl(file) { stl.read(file) } else { obj.read(file) }) catch _ {
+    expect read_plainly(file) is none
+    return none
+  }
+
+  found = (samples.triangles_of(contents.model), contents.has_extras)
+  expect read_plainly(file) == found
+  found
+}
+
 fn read_plainly(file: [u8]) -> (List<Triangle>, Bool)? {
   contents = (if plain_stl.is_stl(file) {
     plain_stl.read(file)
@@ -77,17 +89,17 @@ fn spoil(edit rng: random.Rng, edit file: [u8]) {
 test "an OBJ file reads as it does whole, and is only given up on if it's refused" (seed: u32) {
   var rng = random.new(seed), file = any_obj(edit rng)
   size = 3200 + rng.below(500)
-  expect read_in_pieces(file, size) is not none and read_in_pieces(file, size) == read_plainly(file)
+  expect read_in_pieces(file, size) is not none and read_in_pieces(file, size) == read_whole(file)
   for _ in 0..5 {
     var spoiled = copy file
     spoil(edit rng, edit spoiled)
-    expect read_in_pieces(spoiled, size) == read_plainly(spoiled)
+    expect read_in_pieces(spoiled, size) == read_whole(spoiled)
   }
 }
 
 test "a piece may begin and end anywhere in a line" {
   file = "v 1 2 3\r\nv 4 5 6\r\n\r\nv 7 8 9\r\nf 1 -2 3\r\n".repeat(20)
-  expect read_in_pieces(file, each(160..210)) == read_plainly(file)
+  expect read_in_pieces(file, each(160..210)) == read_whole(file)
 }
 
 test "a face can't use a vertex that's below it, in any piece" {
@@ -108,5 +120,11 @@ test "a binary STL file reads as it does whole" (corners: List<[Near; 3]>, seed:
   var file = samples.bytes_of(printout.as_stl(samples.mesh_of(triangles)))
   expect read_in_pieces(file, 100) == (triangles, false)
   spoil(edit rng, edit file)
-  expect read_in_pieces(file, 100) == read_plainly(file)
+  expect read_in_pieces(file, 100) == read_whole(file)
+}
+
+test "a face that's run onto another line isn't lost in a piece" {
+  filler = "v 1 2 3\n".repeat(50)
+  line = "{each("v 4 5 6", "vn 0 0 1", "g lid", "f 3 2 1")} f 1 2 3"
+  expect read_in_pieces("{filler}{line}\n{filler}", each(400, 4000)) is none
 }

@@ -14,6 +14,13 @@ fn expect_plain_files(triangles: [Triangle], piece_size: Size) {
   plain.clear()
   plain_stl.write(built.mesh, piece => plain.extend(piece))
   expect samples.bytes_of(as_stl(samples.mesh_of(triangles), piece_size)) == plain
+
+  // A slip that both versions share would show here.
+  model = samples.mesh_of(triangles)
+  expect samples.triangles_of(obj.read(samples.bytes_of(as_obj(model, piece_size))).model)
+    == triangles
+  expect samples.triangles_of(stl.read(samples.bytes_of(as_stl(model, piece_size))).model)
+    == triangles
 }
 
 test "the pieces make the files that the plain version wrote" (
