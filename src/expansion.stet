@@ -151,14 +151,11 @@ fn quarters(runs: [Run], size: Size) -> List<List<Run>> {
   for i, run in runs {
     invariant parts.sum(one => faces_in(one)) + faces_in(part) == faces_in(runs[..i])
     invariant is_cut_from(part, runs) and (every one in parts { is_cut_from(one, runs) })
-    invariant room > 0 and parts.size + part.size <= faces_in(runs[..i])
 
-    prove faces_in(runs[..i + 1]) <= size
     var start = run.start
     while start < run.end {
       invariant parts.sum(one => faces_in(one)) + faces_in(part)
         == faces_in(runs[..i]) + start - run.start
-      invariant is_cut_from(part, runs) and (every one in parts { is_cut_from(one, runs) })
       invariant room > 0 and parts.size + part.size <= faces_in(runs[..i]) + start - run.start
 
       end = start + min(run.end - start, room)
@@ -192,12 +189,7 @@ fn cut_out(model: Mesh, runs: [Run], edit local_ids: List<PointId>) -> Mesh {
 
   if local_ids.size < model.points.count() { local_ids = List.filled(2 * model.points.count(), 0) }
   var faces = List<Face>()
-  for i, run in runs {
-    invariant faces.size == faces_in(runs[..i]) and mesh.uses_only(faces, model.points.count())
-
-    prove faces_in(runs[..i + 1]) <= faces_in(runs)
-    faces.extend(model.faces[run.start..run.end])
-  }
+  for run in runs { faces.extend(model.faces[run.start..run.end]) }
 
   ids = renumber(edit faces, edit local_ids, proof_only(model.points.count()))
   var points = Points {}
@@ -233,9 +225,6 @@ inline fn renumber(
 
   var ids = List.filled(3 * faces.size, PointId(0)), count = PointId(0)
   for i in 0..faces.size {
-    invariant count <= 3 * i and are_numbered(ids, count, local_ids, point_count)
-    invariant mesh.uses_only(faces[..i], count) and mesh.uses_only(faces[i..], point_count)
-
     [a, b, c] = faces[i]
     first = number(a, edit ids, edit count, edit local_ids, point_count)
     second = number(b, edit ids, edit count, edit local_ids, point_count)
@@ -279,12 +268,7 @@ fn place_points(pieces: [Mesh], placement: Placement, edit points: Points) fails
   claim never panics
   claim if succeeds { points.count() == (old points).count() + points_in(pieces) }
 
-  for i, piece in pieces {
-    invariant points.count() == (old points).count() + points_in(pieces[..i])
-
-    prove points_in(pieces[..i + 1]) <= points_in(pieces)
-    add_placed(piece.points, placement, edit points)
-  }
+  for piece in pieces { add_placed(piece.points, placement, edit points) }
 }
 
 spec fn points_in(pieces: [Mesh]) -> Int { pieces.sum(piece => piece.points.count()) }
@@ -309,9 +293,6 @@ fn add_placed(patch: Points, placement: Placement, edit points: Points) fails Da
 
   for id, point in patch.wide {
     invariant points.starts_with(old points) and points.count() == first + narrow.size + id
-    invariant every i in 0..narrow.size + id {
-      points.at(first + i) == placement.apply(patch.at(i))
-    }
 
     points.push(Point.of(placement.apply(point)) else fail Damaged {})
   }
@@ -330,8 +311,6 @@ fn place_faces_in_parallel(pieces: [Mesh], placement: Placement, first: Size, ed
         and firsts[k] == first + points_in(pieces[..k])
     }
 
-    prove points_in(pieces[..i + 1]) <= points_in(pieces)
-    prove pieces[..i + 1].sum(one => one.faces.size) <= faces.size
     face_starts.push(face_starts[i] + piece.faces.size)
     firsts.push(firsts[i] + piece.points.count())
   }

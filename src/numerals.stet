@@ -56,10 +56,7 @@ fn Digits.add(edit self, text: [u8]) {
   claim terminates
   claim @count + @trailing_zeros <= old @count + old @trailing_zeros + text.size
 
-  for i, digit in text {
-    invariant 0 <= @significant < powers_of_ten[min(@count, max_digits)]
-    invariant @count + @trailing_zeros <= old @count + old @trailing_zeros + i
-
+  for digit in text {
     if digit == '0' {
       if @significant > 0 { @trailing_zeros += 1 }
       continue
@@ -80,10 +77,6 @@ fn shifted(number: Int, count: Size, zeros: Size) -> Int {
   proved require count + zeros <= max_digits and 0 <= number < powers_of_ten[count]
   claim never panics
   claim 0 <= result <= powers_of_ten[count + zeros] - powers_of_ten[zeros]
-
-  prove number * powers_of_ten[zeros] <= powers_of_ten[count + zeros] - powers_of_ten[zeros] by {
-    cases zeros
-  }
 
   number * powers_of_ten[zeros]
 }

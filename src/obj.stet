@@ -36,19 +36,6 @@ spec fn is_read(words: [List<u8>], model: Mesh, points_above: Int, faces_above: 
   }
 }
 
-proof fn stays_read(
-  words: [List<u8>],
-  model: Mesh,
-  later: Mesh,
-  points_above: Int,
-  faces_above: Int,
-) {
-  require is_read(words, model, points_above, faces_above)
-  require later.points.starts_with(model.points) and model.faces.is_prefix_of(later.faces)
-
-  claim is_read(words, later, points_above, faces_above)
-}
-
 spec fn spells_face(words: [List<u8>], face: mesh.Face, points_above: Int) -> Bool {
   words.size == 3 and (every k in 0..3 { refers_to(words[k], face[k], points_above) })
 }
@@ -75,7 +62,6 @@ pub fn read(file: [u8]) -> Contents fails Malformed {
 
   var contents = Contents {}, lines = Lines.of(file)
   while lines.next() is some(line) {
-    invariant contents.model.is_valid()
     invariant contents.model.points.count() == count_of("v", lines.all[..lines.count])
     invariant contents.model.faces.size == count_of("f", lines.all[..lines.count])
     invariant every i in 0..lines.count {
@@ -88,33 +74,8 @@ pub fn read(file: [u8]) -> Contents fails Malformed {
     }
 
     statement = line.cut('#').0
-    spec before = contents.model
     prove statement.word_list() == words_of(line)
     add_statement(edit contents, statement) catch e { lines.refuse(e) }
-    prove every i in 0..lines.count - 1 {
-      is_read(
-        words_of(lines.all[i]),
-        contents.model,
-        count_of("v", lines.all[..i]),
-        count_of("f", lines.all[..i]),
-      )
-    } by {
-      stays_read(
-        words_of(lines.all[i]),
-        before,
-        contents.model,
-        count_of("v", lines.all[..i]),
-        count_of("f", lines.all[..i]),
-      )
-    }
-
-    prove count_of("v", lines.all[..lines.count - 1]) == before.points.count()
-    prove is_read(
-      words_of(lines.all[lines.count - 1]),
-      contents.model,
-      before.points.count(),
-      before.faces.size,
-    )
   }
 
   contents

@@ -46,11 +46,7 @@ fn numbered(points: Points, repeated: [List<Twins>]) -> (List<PointId>, List<Poi
     invariant every id in 0..ids.size { is_marked(points, id, ids[id]) }
 
     unique = max(unique - list.size, 0)
-    for (id, first) in list {
-      invariant every other in 0..ids.size { is_marked(points, other, ids[other]) }
-
-      ids[id] = first + 1
-    }
+    for (id, first) in list { ids[id] = first + 1 }
   }
 
   kept.reserve_exact(unique)
@@ -59,8 +55,6 @@ fn numbered(points: Points, repeated: [List<Twins>]) -> (List<PointId>, List<Poi
     invariant every done in 0..id {
       ids[done] < kept.size and points.at(kept[ids[done]]) == points.at(done)
     }
-
-    invariant every later in id..ids.size { is_marked(points, later, ids[later]) }
 
     if ids[id] == 0 {
       ids[id] = PointId(kept.size)
