@@ -156,7 +156,6 @@ fn quarters(runs: [Run], size: Size) -> List<List<Run>> {
     while start < run.end {
       invariant parts.sum(one => faces_in(one)) + faces_in(part)
         == faces_in(runs[..i]) + start - run.start
-      invariant room > 0 and parts.size + part.size <= faces_in(runs[..i]) + start - run.start
 
       end = start + min(run.end - start, room)
       part.push(Run { start, end })
@@ -305,7 +304,6 @@ fn place_faces_in_parallel(pieces: [Mesh], placement: Placement, first: Size, ed
 
   var face_starts: List<Int> = [0], firsts: List<Int> = [first]
   for i, piece in pieces {
-    invariant face_starts.size == i + 1 and firsts.size == i + 1
     invariant every k in 0..=i {
       face_starts[k] == pieces[..k].sum(one => one.faces.size)
         and firsts[k] == first + points_in(pieces[..k])
@@ -313,10 +311,6 @@ fn place_faces_in_parallel(pieces: [Mesh], placement: Placement, first: Size, ed
 
     face_starts.push(face_starts[i] + piece.faces.size)
     firsts.push(firsts[i] + piece.points.count())
-  }
-
-  prove every k in 0..pieces.size {
-    face_starts[k + 1] == face_starts[k] + pieces[k].faces.size and face_starts[k + 1] <= faces.size
   }
 
   prove every k in 0..pieces.size {

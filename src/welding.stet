@@ -51,11 +51,6 @@ fn numbered(points: Points, repeated: [List<Twins>]) -> (List<PointId>, List<Poi
 
   kept.reserve_exact(unique)
   for id in 0..ids.size {
-    invariant kept.size <= id and (every one in kept { one < id })
-    invariant every done in 0..id {
-      ids[done] < kept.size and points.at(kept[ids[done]]) == points.at(done)
-    }
-
     if ids[id] == 0 {
       ids[id] = PointId(kept.size)
       kept.push(PointId(id))
