@@ -220,13 +220,12 @@ pub fn Decoder.is_at_end(self) -> Bool { @rest.is_empty() and @position == 0 }
 inline fn Decoder.narrow(edit self, start: u64, size: u64) fails Damaged {
   proved require start <= @position < start + size
 
+  if size < min_range and @rest.size < 4 { fail Damaged {} }
+  @position -= start
+  @range = size
   if size < min_range {
-    word = @rest.be32(0) else fail Damaged {}
+    @position = (@position << 32) | u64(@rest.load_be32(0))
+    @range <<= 32
     @rest = @rest[4..]
-    @position = ((@position - start) << 32) | u64(word)
-    @range = size << 32
-  } else {
-    @position -= start
-    @range = size
   }
 }
