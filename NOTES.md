@@ -6,7 +6,7 @@
 - **Which way does a mirrored patch face?** A true mirror image still faces outward, so its corners are listed in reverse. Some exporters leave them as they were, which turns the patch inside out. Both count as copies, and each comes back facing as it did.
 - **Is every repeat worth recording?** A smooth surface is full of tiny chance matches, and recording them all made some files nine times larger. So a small match is left out unless it seems to save room, or `--force-size` asks for it.
 - **How large can a coordinate be?** The spec gives no limit. The program takes 18 digits, so that the arithmetic on them is exact in 64 bits.
-- **How much may a small file ask for?** The spec sets no limit, and a forged file of 300 bytes can ask for 2^30 triangles. So `unpack` and `report` refuse more than 2^24, or 1,024 for each byte of the file if that's more. A real model that's larger and very regular needs `--max-triangles` to come back.
+- **How much may a small file ask for?** The spec sets no limit, and a forged file of under 400 bytes can ask for 2^30 triangles. So `unpack` and `report` refuse more than 2^24, or 1,024 for each byte of the file if that's more. A real model that's larger and very regular needs `--max-triangles` to come back.
 
 ## Rules that always hold
 1. I get back exactly the triangles that I packed: none is lost, none is added, and one that I had twice comes back twice.

@@ -41,24 +41,30 @@ The scripts are in examples/, and the times are for four cores. xz makes 113 KB 
 1. `pieces` reads the file on all cores, `welding` merges the points that are in one place, and `surface` links the triangles that share an edge. They stay in the file's order, and `face_order` breaks every tie in a way that doesn't depend on it.
 2. `fingerprints` hashes each triangle's neighborhood, ignoring position, mirroring and quarter turns, and `grouping` brings equal hashes together.
 3. `search` tries each triangle against at most three others of its group, rarest group first. `growth` spreads each exact match across shared edges, and the largest is peeled off the model. It's greedy, so it may not find the best possible set of repeats. `previews` works out its turns ahead of time, on all cores.
-4. `differences` and `repeats` write what's left and the copies, through a range coder, while another core unpacks the bytes to check them. The file's layout is in src/archive.stet.
+4. `differences` and `repeats` write what's left and the copies, through a range coder, while `unpacking` reads the bytes back on another core to check them. The file's layout is in src/archive.stet.
 5. To unpack, `expansion` puts the copies back, and `printout` formats the file on all cores while it's being written.
 
 src/plain/ has the program as it was before it was tuned. It's easier to read, and only the tests use it.
 
 ## How sure it is
-**Checked on every run of `pack`.** The packed bytes are unpacked and compared with the model that was read, after its points have been merged. The merging checks that it moved no point. A difference stops the program before anything is saved.
+**Checked on every run of `pack`.** The packed bytes are unpacked and compared with the model that was read. A difference stops the program before anything is saved.
 
-**Proved.**
-- That comparison passes just when the two models' triangles pair off one to one, as the packer says they do, with the same coordinates and the same facing.
-- Each placement keeps distances. The rule for the order of a copy's corners keeps its front on the same side as its patch's, unless it's marked as inside out.
+**Proved.** Each point says where its proof stops.
+- If `pack` saves a file, that file unpacks to exactly the triangles that were read, one for one, with the same coordinates and the same facing. This rests on the check above: what's proved is that it can't be skipped, that it gets what `unpack` would, and that it passes only for the same model. A limit on triangles may refuse the file, but can't change its model.
+- No packed file, however it was damaged or forged, makes the decoder panic. That leaves out running out of memory or time, and the code that formats the output or the report.
+- Merging the points that are in one place moves no corner, either in packing or in unpacking.
+- A text STL file that's accepted gives just its vertices as corners, in their order. An OBJ file that's read whole gives just its vertices and faces, but one of over 256 KB is usually read in pieces, which is only tested. Neither reader passes over a keyword and three numbers, outside a comment. Working out a numeral's value is only tested.
+- In every model that's read or unpacked, each corner is one of its points.
+- STL is only written as binary if a float holds every coordinate exactly, and each record then has its triangle's corners in order. That the pieces of the output add up to the whole file is only tested.
+- Each placement keeps distances, and keeps a copy's front on the same side as its patch's, unless it's marked as inside out. The tuned code that places points and orders corners follows that same rule.
+- Files are written only by the two functions that save the output, and never in a run that refuses its input or its command line.
 
 **Only tested.**
-- That packing can't skip the check, and that what it compares is the model that was read and what `unpack` would give.
-- That the check always passes, including on repeated, overlapping and zero-area triangles.
+- That packing finishes without a panic, and so that its check always passes. The tests include repeated, overlapping and zero-area triangles, at real size too.
+- That valid files are accepted, and that their format is told correctly.
+- Reading OBJ in pieces, the coordinates that are read from binary STL, and writing OBJ and text STL. These are outside the check, so they're compared with the plain version, with the readers of whole files, and with readers in Python.
 - That the program writes the same files as the plain version, byte for byte.
-- That the quicker code that applies a placement to many points agrees with the proved rule.
-- Reading and writing OBJ and STL, which are outside the check.
 - Which repeats are found, that the work stays linear, and the report.
-- That a damaged file is refused, which relies on a CRC-32, and that a forged one doesn't crash the reader.
-- That a failed run, a kill or a power cut leaves the old output or the new one, and never a part.
+- That a damaged file is refused, which relies on a CRC-32, and that one which asks for too many triangles is refused before they're made.
+- That the output never replaces the input.
+- That a failed read or write, a kill or a power cut leaves the old output or the new one, and never a part. That includes inputs and outputs of several pieces.
