@@ -1,5 +1,4 @@
 // Reads coordinates from text exactly, with no floats that could round them.
-import arrays
 import ./geometry { max_coordinate }
 
 pub table BadCoordinate | message: Str {
@@ -47,7 +46,7 @@ fn decimal(word: [u8]) -> Int fails BadCoordinate {
 type Digits { significant: Int = 0, count: Size = 0, trailing_zeros: Size = 0 }
   claim 0 <= @significant < powers_of_ten[min(@count, max_digits)]
 
-const powers_of_ten: [Int; max_digits + 1] = arrays.filled_by(n => Int(10).pow(n))
+const powers_of_ten = List.filled_by(max_digits + 1, n => Int(10).pow(n))
 
 fn Digits.add(edit self, text: [u8]) {
   proved require every digit in text { '0' <= digit <= '9' }
