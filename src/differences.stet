@@ -257,6 +257,7 @@ simd fn read_piece(
 
 // `apex` makes a parallelogram with the face behind the gate.
 type Guess { apex: Vector, gate_length: u64 }
+  claim geometry.is_within(@apex, 3 * max_coordinate) and @gate_length <= 2 * max_coordinate
 
 inline fn Guess.at(gate: Gate, points: Points) -> Guess {
   (from, to) = (points.at(gate.from), points.at(gate.to))
@@ -266,6 +267,9 @@ inline fn Guess.at(gate: Gate, points: Points) -> Guess {
 // Returns which chance to use for a gap on one side. It's likely to close if its corner already has
 // many faces, or if the point across it is near the predicted one.
 inline fn Guess.context(self, across: Point, faces_at_corner: FaceCount) -> Int {
+  claim never panics
+  claim 0 <= result < side_contexts
+
   miss = distance(across, @apex)
   (quarter, half) = (@gate_length / 4, @gate_length / 2)
   nearness = Int(miss > quarter) + Int(miss > 3 * quarter) + Int(miss > 3 * half)
