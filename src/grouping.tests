@@ -10,3 +10,18 @@ test "groups come rarest first, without faces that are alone or weren't asked fo
 
   expect found == [[1, 4], [7, 8], [0, 2, 5]]
 }
+
+// Comparing every pair would go over a test's limits.
+test "whatever the fingerprints are, they're numbered in few steps" {
+  (kind, count) = (each(samples.Crowding.all), 100_000)
+  printed = List.filled_by(2 * count, i => Printed {
+    fingerprint: samples.crowded_hash(kind, i % count),
+    key: 0,
+    face: FaceId(i),
+  })
+
+  (sizes, group_of) = number_groups([bins.sort(printed, 1, _ => 0)], 0)
+  distinct = if kind == :equal { 1 } else { count }
+  expect sizes == List.filled(distinct, u32(2 * count / distinct))
+  expect group_of == List.filled_by(2 * count, i => u32(i % distinct))
+}

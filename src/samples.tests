@@ -84,3 +84,15 @@ pub fn bytes_of(file: Printout) -> List<u8> {
   file.write(piece => bytes.extend(piece))
   bytes
 }
+
+// The ways that a file could pick its hashes to crowd a table.
+pub type Crowding = equal | low_bits_equal | narrow_range | wrapping_around
+
+pub fn crowded_hash(kind: Crowding, n: Int) -> u32 {
+  match kind {
+    :equal => 7
+    :low_bits_equal => u32.wrap((n << 20) + (n >> 12))
+    :narrow_range => u32.wrap((n << 28) + (n >> 4))
+    :wrapping_around => ~u32.wrap((n << 28) + (n >> 4))
+  }
+}
