@@ -111,28 +111,40 @@ fn group_bin(model: Surface, batches: [Bins<Printed>], bin: Size) -> (List<Keyed
 
 const alone = u32.max_value()
 
+// A file can pick its fingerprints. So one that finds this many slots taken goes in a Map, which is
+// slower but can't be crowded.
+const max_probes = 32
+
 // Numbers a bin's distinct fingerprints. Returns how many faces each has, and each face's number.
 fn number_groups(batches: [Bins<Printed>], bin: Size) -> (List<u32>, List<u32>) {
   count = batches.sum(batch => batch.get(bin).size)
 
   // A hash table with linear probing. A slot has a fingerprint in its low half, and 1 more than its
   // number in its high half.
-  var slots = List.filled(2 << u64(count).bit_width(), u64(0))
+  var slots = List.filled(2 << u64(count).bit_width(), u64(0)), spilled = Map<Fingerprint, u64>()
   var sizes = List<u32>(), group_of = List.filled(count, u32(0)), at = 0
   mask = slots.size - 1
   for batch in batches {
     for item in batch.get(bin) {
-      var slot = Int(item.fingerprint) & mask
-      while (slots[slot] != 0) & (u32.wrap(slots[slot]) != item.fingerprint) {
+      var slot = Int(item.fingerprint) & mask, probes = 0
+      while (slots[slot] != 0) & (u32.wrap(slots[slot]) != item.fingerprint)
+          and probes < max_probes {
         slot = (slot + 1) & mask
+        probes += 1
       }
 
-      if slots[slot] == 0 {
+      edit entry = if probes < max_probes {
+        slots[slot]
+      } else {
+        spilled.get_or_insert(item.fingerprint, 0)
+      }
+
+      if entry == 0 {
         sizes.push(0)
-        slots[slot] = (u64(sizes.size) << 32) | u64(item.fingerprint)
+        entry = (u64(sizes.size) << 32) | u64(item.fingerprint)
       }
 
-      number = u32(slots[slot] >> 32) - 1
+      number = u32(entry >> 32) - 1
       sizes[number] += 1
       group_of[at] = number
       at += 1

@@ -57,6 +57,7 @@ spec fn position(points: Points, id: PointId) -> Point? {
 // Builds a mesh in which faces that meet at a position share one point.
 pub type Builder { pub readonly mesh: Mesh = Mesh {}, table: Table, expected_faces: Size }
   claim @table.ids_are_below(@mesh.points.count()) and @expected_faces <= max_faces
+  claim every point, id in @table.spilled { @mesh.points.has_at(id, point) }
 
 // A hash table of the points, in buckets of eight, which are on average half full at most. Each
 // byte of `tags` has a little of a point's hash, or is 0 if its slot is vacant. So a point that's
@@ -68,6 +69,9 @@ type Table {
   // close share a cache line. If that bucket is full, the others that are tried are anywhere.
   cell_shift: CellShift,
   pending: Pending = Pending {},
+  // A file can pick its points' hashes. So a point that finds `max_probes` buckets full goes here,
+  // which is slower but can't be crowded.
+  spilled: Map<Point, PointId> = Map(),
 }
   claim @tags.size == @ids.size and @tags.size >= buckets_per_cell
   claim @pending.bucket < @ids.size and @pending.slot < 8
@@ -83,7 +87,7 @@ spec fn Table.ids_are_below(self, count: Int) -> Bool {
 
 fn Table.new(buckets: Size, cell_shift: CellShift) -> Table {
   require buckets >= buckets_per_cell
-  claim result.ids_are_below(0)
+  claim result.ids_are_below(0) and result.spilled.is_empty()
 
   Table { tags: List.filled(buckets, 0), ids: List.filled(buckets, [0; 8]), cell_shift }
 }
@@ -96,6 +100,7 @@ inline fn Table.store_pending(edit self) { @ids[@pending.bucket][@pending.slot] 
 type CellShift = Int where 0 <= it < 64
 
 const buckets_per_cell = 8
+const max_probes = 8
 const points_per_cell = 16  // At most, on average.
 
 pub fn Builder.new(expected_faces: Size = 0) -> Builder {
@@ -165,14 +170,18 @@ const each_byte: u64 = 0x0101_0101_0101_0101
 // Returns the id that the table has for the point, after giving it this one if it had none.
 inline fn Table.find_or_insert(edit self, points: Points, point: Point, id: PointId) -> PointId {
   proved require @ids_are_below(points.count())
+  proved require every other, known in @spilled { points.has_at(known, other) }
   claim never panics
   claim result == id or (result < points.count() and points.at(result) == point)
   claim @ids_are_below(max(points.count(), result + 1))
+  claim every other, known in @spilled {
+    points.has_at(known, other) or (known == result and other == point)
+  }
 
   hashed = hash(point)
   tag = max(hashed & 0xff, 1)
-  var bucket = @first_of_cell(point) + Int(hashed >> 8) % buckets_per_cell, is_first = true
-  loop {
+  var bucket = @first_of_cell(point) + Int(hashed >> 8) % buckets_per_cell
+  for probe in 0..max_probes {
     tags = @tags[bucket]
     difference = tags ^ (tag *% each_byte)
     if (difference -% each_byte) & ~difference & (each_byte << 7) != 0 {
@@ -188,14 +197,14 @@ inline fn Table.find_or_insert(edit self, points: Points, point: Point, id: Poin
       return id
     }
 
-    bucket = if is_first {
+    bucket = if probe == 0 {
       Int(hashed.mul_high(u64(@tags.size)))
     } else {
       (bucket + 1) % @tags.size
     }
-
-    is_first = false
   }
+
+  @spilled.get_or_insert(point, id)
 }
 
 fn Table.find_in(edit self, points: Points, bucket: Size, tag: u64, point: Point) -> PointId? {

@@ -26,6 +26,10 @@ pub inline fn Points.at(self, id: Size) -> Point {
   if id < @narrow.size { widened(@narrow[id]) } else { @wide[id - @narrow.size] }
 }
 
+pub spec fn Points.has_at(self, id: Size, point: Point) -> Bool {
+  id < @count() and @at(id) == point
+}
+
 pub spec fn Points.starts_with(self, first: Points) -> Bool {
   first.count() <= @count() and (every id in 0..first.count() { @at(id) == first.at(id) })
 }

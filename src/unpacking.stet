@@ -44,7 +44,7 @@ pub type Unpacking {
   progress: Progress? = Progress {},
 }
   claim @done <= @early.size and @done % stage_size == 0
-  claim @progress == after_stages(@early[..@done])
+  claim identical(@progress, after_stages(@early[..@done]))
 
 pub fn Unpacking.new() -> Unpacking {
   claim result.early.is_empty()
@@ -97,12 +97,12 @@ fn copies_more_than(limit: Size, stored: Stored, body: [u8]) -> Bool {
 
 fn catch_up(take from: Progress?, done: Size, known: [u8]) -> Progress? {
   proved require done <= known.size and done % stage_size == 0
-  proved require from == after_stages(known[..done])
-  claim result == after_stages(known[..known.size - known.size % stage_size])
+  proved require identical(from, after_stages(known[..done]))
+  claim identical(result, after_stages(known[..known.size - known.size % stage_size]))
 
   var progress = from, end = done
   while end + stage_size <= known.size {
-    invariant end % stage_size == 0 and progress == after_stages(known[..end])
+    invariant end % stage_size == 0 and identical(progress, after_stages(known[..end]))
 
     end += stage_size
     progress = if take progress is some(sound) { next_stage(sound, known[..end]) } else { none }

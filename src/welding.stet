@@ -1,6 +1,7 @@
 // Merges the points of a mesh that are in one place.
 import parallel
 import ./bins { Bins }
+import ./geometry { Point }
 import ./mesh { Face, Mesh, PointId }
 import ./point_list { Points, hash }
 
@@ -107,6 +108,10 @@ fn hashed(points: Points, start: Size, end: Size, bin_bits: Int) -> Bins<Hashed>
   bins.sort(items, 1 << bin_bits, item => Int(item.hash) >> (32 - bin_bits))
 }
 
+// A file can pick its points' hashes. So a point that finds this many slots taken goes in a Map,
+// which is slower but can't be crowded.
+const max_probes = 16
+
 fn repeated_among(points: Points, items: [Hashed]) -> List<Twins> {
   proved require items.size < u32.max_value() and (every item in items { item.id < points.count() })
   claim never panics
@@ -114,10 +119,18 @@ fn repeated_among(points: Points, items: [Hashed]) -> List<Twins> {
 
   // A hash table with linear probing, whose slots count items from 1.
   var slots = List.filled(4 << u64(items.size).bit_width(), u32(0))
-  var repeated = List<Twins>()
+  var repeated = List<Twins>(), spilled = Map<Point, PointId>()
   mask = slots.size - 1
   for i, item in items {
-    for step in 0..slots.size {
+    invariant every point, id in spilled { points.has_at(id, point) }
+
+    for step in 0..=max_probes {
+      if step == max_probes {
+        first = spilled.get_or_insert(points.at(item.id), item.id)
+        if first < item.id { repeated.push((item.id, first)) }
+        break
+      }
+
       slot = (Int(item.hash) + step) & mask
       if slots[slot] == 0 {
         slots[slot] = u32(i + 1)
