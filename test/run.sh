@@ -42,6 +42,11 @@ expect_text err 'overwrite'
 expect_exit 0 "$PROGRAM" pack - again < in.obj
 cmp packed again
 
+expect_exit 2 "$PROGRAM" pack - in.obj <> in.obj
+diff in.obj out.obj
+expect_exit 2 sh -c '"$0" report packed >> packed' "$PROGRAM"
+cmp packed again
+
 expect_exit 2 "$PROGRAM" pack missing packed
 expect_text err 'no such file or folder'
 
