@@ -76,6 +76,7 @@ fn run(command: Command) fails Failure {
 
 fn pack(input: cli.FileOrDash, output: cli.FileOrDash, packing: Packing) fails Failure {
   claim if succeeds { save_packed returned _ }
+  claim before save_packed(to, _) { refuse_same_file(input, to) returned _ }
   claim before save_packed(_, bytes) {
     last read_model returned model_read
       and last archive.pack(given, _) returned made
@@ -92,6 +93,7 @@ fn pack(input: cli.FileOrDash, output: cli.FileOrDash, packing: Packing) fails F
 
 fn unpack(input: cli.FileOrDash, output: cli.FileOrDash, reading: Reading) fails Failure {
   claim if succeeds { save_printout returned _ }
+  claim before save_printout(to, _) { refuse_same_file(input, to) returned _ }
   claim before save_printout(_, file) {
     last archive.unpack returned unpacked and mesh.has_same_corners(file.model, unpacked.model)
   }
@@ -103,6 +105,8 @@ fn unpack(input: cli.FileOrDash, output: cli.FileOrDash, reading: Reading) fails
 }
 
 fn print_report(input: cli.FileOrDash, reading: Reading) fails Failure {
+  claim before io.with_stdout(_) { refuse_same_file(input, _) returned _ }
+
   bytes = read(input, none)
   unpacked = decode(bytes, input, reading)
   io.with_stdout(add => report.write(unpacked, bytes.size, add)) catch e {
