@@ -85,7 +85,7 @@ fn pack(input: cli.FileOrDash, output: cli.FileOrDash, packing: Packing) fails F
   }
 
   refuse_same_file(input, output)
-  model = read_model(input, output)
+  model = read_model(input)
   packed = archive.pack(model, packing.forced_size)
   save_packed(output, packed.bytes)
   io.print_error(report.summary(packed.totals, packed.bytes.size))
@@ -99,7 +99,7 @@ fn unpack(input: cli.FileOrDash, output: cli.FileOrDash, reading: Reading) fails
   }
 
   refuse_same_file(input, output)
-  model = decode(read(input, output.path()), input, reading).model
+  model = decode(read(input), input, reading).model
   is_stl = output.text().ends_with_no_case_ascii(".stl")
   save_printout(output, if is_stl { printout.as_stl(model) } else { printout.as_obj(model) })
 }
@@ -107,17 +107,18 @@ fn unpack(input: cli.FileOrDash, output: cli.FileOrDash, reading: Reading) fails
 fn print_report(input: cli.FileOrDash, reading: Reading) fails Failure {
   claim before io.with_stdout(_) { refuse_same_file(input, _) returned _ }
 
-  bytes = read(input, none)
+  refuse_same_file(input, none)
+  bytes = read(input)
   unpacked = decode(bytes, input, reading)
   io.with_stdout(add => report.write(unpacked, bytes.size, add)) catch e {
     fail :write_failed("{e}")
   }
 }
 
-fn read_model(input: cli.FileOrDash, output: cli.FileOrDash) -> Mesh fails Failure {
+fn read_model(input: cli.FileOrDash) -> Mesh fails Failure {
   claim if succeeds { result.is_valid() }
 
-  contents = read_large_file(input) else parse(read(input, output.path()), input)
+  contents = read_large_file(input) else parse(read(input), input)
   if contents.has_extras {
     io.print_error(
       "facetpack: only the triangles are kept, and not names, colors, materials or normals"
@@ -176,18 +177,8 @@ fn name_of(input: cli.FileOrDash) -> Str {
   if input.path() is none { "standard input" } else { input.text() }
 }
 
-// Standard input has no path, so only here can it be seen to be the output's own file.
-fn read(input: cli.FileOrDash, output: Path?) -> List<u8> fails Failure {
-  {
-    if input.path() is none and output is some(path) and io.open_stdin() is some(file) {
-      if io.stat(path) is some(stat) and stat.is_same_file(file.stat()) { refuse_overwrite() }
-      return file.read_all()
-    }
-
-    io.reader_or_stdin(input.path()).read_all()
-  } catch io.Error(e) {
-    fail :bad_request("{e}")
-  }
+fn read(input: cli.FileOrDash) -> List<u8> fails Failure {
+  io.reader_or_stdin(input.path()).read_all() catch e { fail :bad_request("{e}") }
 }
 
 fn save_packed(output: cli.FileOrDash, bytes: [u8]) fails Failure {
@@ -224,12 +215,31 @@ fn is_plain_or_missing(path: Path) -> Bool {
   found is none or found?.kind == :file
 }
 
-fn refuse_same_file(input: cli.FileOrDash, output: cli.FileOrDash) fails Failure {
-  (some(from), some(to)) = (input.path(), output.path()) else return
-  is_same = io.is_same_file(from, to) catch e { fail :bad_request("{e}") }
-  if is_same { refuse_overwrite() }
+// With no output, it's standard output that's compared.
+fn refuse_same_file(input: cli.FileOrDash, output: cli.FileOrDash?) fails Failure {
+  stats = (stat_of_input(input.path()), stat_of_output(output?.path())) catch e {
+    fail :bad_request("{e}")
+  }
+
+  if stats is (some(from), some(to)) and from.is_same_file(to) {
+    fail :bad_request("the output would overwrite the input")
+  }
 }
 
-fn refuse_overwrite() -> never fails Failure {
-  fail :bad_request("the output would overwrite the input")
+fn stat_of_input(path: Path?) -> system.Stat? fails io.Error {
+  if path is some(name) { return io.stat(name) }
+
+  // This needs no /dev, but doesn't see a file that's open for writing too.
+  if Stdin.stat_file() is :ok(stat) { stat } else { stat_of_stream("/dev/stdin") }
+}
+
+fn stat_of_output(path: Path?) -> system.Stat? fails io.Error {
+  if path is some(name) { io.stat(name) } else { stat_of_stream("/dev/stdout") }
+}
+
+// Only a plain file counts, since a terminal loses nothing by being both input and output. A stream
+// still works where the system won't say what it leads to.
+fn stat_of_stream(name: Path) -> system.Stat? {
+  stat = try (io.stat(name) catch _ { none })
+  if stat.kind == :file { stat } else { none }
 }
