@@ -139,3 +139,15 @@ test "a patch that's set into two different walls is as large as comparing every
   triangles = walls[0] + placed(walls[1], place(1, symmetry))
   expect findings_of(triangles, forced_size: 4).sizes() == [most_with_one_placement(triangles)]
 }
+
+// With two heights, a face and its nine nearest can only lie in about a thousand ways.
+test "each of many tiles with a relief of two heights is stored once" {
+  tiles =
+    List.filled_by(300, n => samples.sheet(8, 8, (x, y) => 50 * samples.noise(n, x, y, bits: 1)))
+  var triangles = List<Triangle>()
+  for n, tile in tiles {
+    triangles.append(placed(tile, place(n)) + placed(tile, place(-1 - n * 127 % 300)))
+  }
+
+  expect findings_of(triangles).stored() == 300 * 128
+}
