@@ -28,6 +28,16 @@ pub fn widened(
   prints
 }
 
+// The same, for every face.
+pub fn all_widened(model: Surface, narrower: [Fingerprint]) -> List<Fingerprint> {
+  var prints = List.filled(narrower.size, Fingerprint(0))
+  prints.parallel_chunks(chunk_size, (start, edit chunk) => {
+    chunk.copy_from(widened(model, narrower, start, start + chunk.size))
+  })
+
+  prints
+}
+
 // Widens the fingerprints of single faces, and also returns each face's tags.
 pub fn widened_with_tags(model: Surface, single: [Fingerprint]) -> (List<Fingerprint>, List<Tags>) {
   var prints = List.filled(single.size, Fingerprint(0)), tags = List.filled(single.size, Tags(0))

@@ -50,6 +50,7 @@ pub fn find_copies(model: Surface, forced_size: ForcedSize) -> Findings {
     triers: List.filled(trier_count, Trier.new(model)),
   }
 
+  search.match_by_widest(model, narrow)
   search.match_by(model, (start, end) => fingerprints.widened(model, narrow, start, end))
   search.match_by(model, (start, end) => narrow[start..end].list())
   search.known.can_skip_lone_faces = forced_size > 1 and not savings.could_save_on_one_face(model)
@@ -57,6 +58,13 @@ pub fn find_copies(model: Surface, forced_size: ForcedSize) -> Findings {
 
   is_stored = parallel.filled_by(model.face_count(), face => search.has(FaceId(face)))
   Findings { is_stored, work: search.triers.sum(trier => trier.work), copies: take search.copies }
+}
+
+// These fingerprints reach four faces out. In a relief that has only a few heights, any smaller
+// neighborhood recurs so often by chance that a face would seldom be tried against its twin.
+fn Search.match_by_widest(edit self, model: Surface, narrow: [Fingerprint]) {
+  three_out = fingerprints.all_widened(model, fingerprints.all_widened(model, narrow))
+  @match_by(model, (start, end) => fingerprints.widened(model, three_out, start, end))
 }
 
 const trier_count = 4

@@ -60,4 +60,4 @@ assert run("pack", "shuffled.stl", "-") == pathlib.Path("packed").read_bytes()
 
 # These are the very files that the plain version wrote.
 written = b"".join(pathlib.Path(name).read_bytes() for name in ["packed", "out.obj", "out.stl"])
-assert hashlib.sha256(written).hexdigest().startswith("b4c97df8f97d219d")
+assert hashlib.sha256(written).hexdigest().startswith("8bd272316c8d155b")

@@ -9,9 +9,9 @@ import sys
 
 TEXTURED = pathlib.Path(__file__).resolve().parent.parent / "examples" / "textured.py"
 DIGESTS = {
-    "200 200 0": "5bedada97207d093",
-    "150 12 0": "385d7320ed33db45",
-    "100 2000 20": "4cb67196312cc39d",
+    "200 200 0": "58fef93934bc68d5",
+    "150 12 0": "de7cb4f27557ccc1",
+    "100 2000 20": "9106ca4e94a97a0a",
 }
 
 

@@ -33,6 +33,7 @@ pub fn find_copies(model: Surface, forced_size: ForcedSize) -> Findings {
   single = fingerprints.of_faces(model)
   narrow = fingerprints.widened(model, single)
   wide = fingerprints.widened(model, narrow)
+  widest = fingerprints.widened(model, fingerprints.widened(model, wide))
 
   var search = Search {
     forced_size,
@@ -43,7 +44,7 @@ pub fn find_copies(model: Surface, forced_size: ForcedSize) -> Findings {
   }
 
   var faces = List.filled_by(model.face_count(), face => FaceId(face))
-  for prints in [wide[..], narrow[..], single[..]] {
+  for prints in [widest[..], wide[..], narrow[..], single[..]] {
     faces.retain(face => search.remaining.has(face))
     fingerprints.group(faces, prints).for_each(group => search.match_group(model, group))
   }
