@@ -12,7 +12,7 @@ A lossless compressor for triangle models with integer coordinates, such as a pe
 
 The report lists the repeats, those that make the most triangles first. Each line says where a copy has the patch's point (x, y, z). A patch can include copies of smaller ones.
 
-    47,864 triangles in 6,021 bytes: 3,049 stored, and 44,815 copied by 62 repeats
+    47,864 triangles in 5,721 bytes: 3,019 stored, and 44,845 copied by 60 repeats
 
     Repeat 1: 1 copy of the 20,208 triangles between (-25333, -25333, 0) and (22000, 25333, 110000)
       turned to (-x, -y, z)
@@ -29,18 +29,18 @@ The report lists the repeats, those that make the most triangles first. Each lin
 
 | Sample bottle | Triangles | OBJ | Packed | Packing | Unpacking |
 |-|-:|-:|-:|-:|-:|
-| `bottle.py` | 48 thousand | 1.4 MB | 6 KB | 0.02 s, 12 MB | 0.01 s, 8 MB |
-| `bottle.py 64` | 1.3 million | 43 MB | 66 KB | 0.35 s, 125 MB | 0.15 s, 70 MB |
-| `bottle.py 128` | 5.2 million | 182 MB | 186 KB | 1.1 s, 410 MB | 0.4 s, 180 MB |
-| `bottle.py 256` | 21 million | 751 MB | 722 KB | 6 s, 1.5 GB | 1.8 s, 730 MB |
-| `textured.py 500` | 3 million | 102 MB | 2.2 MB | 1.0 s, 290 MB | 0.5 s, 120 MB |
+| `bottle.py` | 48 thousand | 1.4 MB | 6 KB | 0.01 s, 13 MB | 0.01 s, 8 MB |
+| `bottle.py 64` | 1.3 million | 43 MB | 63 KB | 0.2 s, 120 MB | 0.06 s, 60 MB |
+| `bottle.py 128` | 5.2 million | 182 MB | 195 KB | 0.6 s, 450 MB | 0.2 s, 230 MB |
+| `bottle.py 256` | 21 million | 751 MB | 717 KB | 2.8 s, 1.6 GB | 0.6 s, 760 MB |
+| `textured.py 500` | 3 million | 102 MB | 2.2 MB | 0.5 s, 290 MB | 0.25 s, 120 MB |
 
 The scripts are in examples/, and the times are for four cores. xz makes 113 KB of the first bottle, and 2.7 MB of the second. A file whose faces are in random order packs several times slower.
 
 ## How it works
 1. `pieces` reads the file on all cores, `welding` merges the points that are in one place, and `surface` links the triangles that share an edge. They stay in the file's order, and `face_order` breaks every tie in a way that doesn't depend on it.
-2. `fingerprints` hashes each triangle's neighborhood, ignoring position, mirroring and quarter turns, and `grouping` brings equal hashes together.
-3. `search` tries each triangle against at most three others of its group, rarest group first. `growth` spreads each exact match across shared edges, and the largest is peeled off the model. It's greedy, so it may not find the best possible set of repeats. `previews` works out its turns ahead of time, on all cores.
+2. `fingerprints` hashes each triangle's neighborhood, out to four triangles away and then two, one and none, ignoring position, mirroring and quarter turns, and `grouping` brings equal hashes together.
+3. `search` tries each triangle against at most three others of its group, rarest group first. `growth` spreads each exact match across shared edges, and the largest is peeled off the model. It's greedy, so it can miss a repeat, or find it in parts. `previews` works out its turns ahead of time, on all cores.
 4. `differences` and `repeats` write what's left and the copies, through a range coder, while `unpacking` reads the bytes back on another core to check them. The file's layout is in src/archive.stet.
 5. To unpack, `expansion` puts the copies back, and `printout` formats the file on all cores while it's being written.
 
@@ -50,21 +50,21 @@ src/plain/ has the program as it was before it was tuned. It's easier to read, a
 **Checked on every run of `pack`.** The packed bytes are unpacked and compared with the model that was read. A difference stops the program before anything is saved.
 
 **Proved.** Each point says where its proof stops.
-- If `pack` saves a file, that file unpacks to exactly the triangles that were read, one for one, with the same coordinates and the same facing. This rests on the check above: what's proved is that it can't be skipped, that it gets what `unpack` would, and that it passes only for the same model. A limit on triangles may refuse the file, but can't change its model.
+- The bytes that `pack` hands over to be saved unpack to exactly the triangles that were read, one for one, with the same coordinates and the same facing. This rests on the check above: what's proved is that it can't be skipped, that it gets what `unpack` would, and that it passes only for the same model. A limit on triangles may refuse the file, but can't change its model. Writing those bytes to the file is only tested.
 - No packed file, however it was damaged or forged, makes the decoder panic. That leaves out running out of memory or time, and the code that formats the output or the report.
 - Merging the points that are in one place moves no corner, either in packing or in unpacking.
-- A text STL file that's accepted gives just its vertices as corners, in their order. An OBJ file that's read whole gives just its vertices and faces, but one of over 256 KB is usually read in pieces, which is only tested. Neither reader passes over a keyword and three numbers, outside a comment. Working out a numeral's value is only tested.
+- A text STL file that's accepted gives just its vertices as corners, in their order. An OBJ file that's read whole gives just its vertices and faces, but one of over 256 KB is usually read in pieces, which is only tested. Neither reader passes over a keyword and three numbers, outside a comment. Working out a numeral's value is only tested, and so is passing the reader's model on to the packer.
 - In every model that's read or unpacked, each corner is one of its points.
 - STL is only written as binary if a float holds every coordinate exactly, and each record then has its triangle's corners in order. That the pieces of the output add up to the whole file is only tested.
 - Each placement keeps distances, and keeps a copy's front on the same side as its patch's, unless it's marked as inside out. The tuned code that places points and orders corners follows that same rule.
-- Files are written only by the two functions that save the output, and never in a run that refuses its input or its command line.
+- Files are written only by the two functions that save the output, and never in a run that refuses its input or its command line. No command saves or prints its output before comparing it with its input, but that comparison is only tested.
 
 **Only tested.**
 - That packing finishes without a panic, and so that its check always passes. The tests include repeated, overlapping and zero-area triangles, at real size too.
 - That valid files are accepted, and that their format is told correctly.
 - Reading OBJ in pieces, the coordinates that are read from binary STL, and writing OBJ and text STL. These are outside the check, so they're compared with the plain version, with the readers of whole files, and with readers in Python.
 - That the program writes the same files as the plain version, byte for byte.
-- Which repeats are found, that the work stays linear, and the report.
+- Which repeats are found, that the work stays linear, even if a file picks its hashes to collide, and the report.
 - That a damaged file is refused, which relies on a CRC-32, and that one which asks for too many triangles is refused before they're made.
-- That the output never replaces the input.
+- That the output never goes to the input's file, by any name, link or redirection.
 - That a failed read or write, a kill or a power cut leaves the old output or the new one, and never a part. That includes inputs and outputs of several pieces.

@@ -111,7 +111,7 @@ fn sealed(body: [u8]) -> List<u8> {
 }
 
 // Copies can be copied, so a few bytes can ask for all of the memory. Real models have under a
-// hundred faces for each byte.
+// hundred faces for each byte, unless they're as regular as a flat sheet.
 pub fn usual_limit(file_size: Size) -> Size {
   min(max(1 << 24, 1024 * min(file_size, mesh.max_faces)), mesh.max_faces)
 }
