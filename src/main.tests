@@ -159,3 +159,14 @@ test "a tiny file can't ask for a billion triangles" with scenarios {
     expect run.exit_code == 1 and run.stderr.contains("the limit of 16,777,216,")
   })
 }
+
+test "a failed export doesn't replace a packed model" with scenarios {
+  triangle = "v 0 0 0\nv 1 0 0\nv 0 1 0\nf 1 2 3\n"
+  export = each("", "# bottle\no glass\nv 0 0 0\nv 5 0 0\nv 0 5 0\n", "solid cap\nendsolid cap\n")
+  with_tool(() => {
+    expect run_command("pack - old.fpak", input: triangle).exit_code == 0
+    expect run_command("pack - old.fpak", input: export)
+      == refusal(1, "standard input: it has no triangles")
+    expect run_command("unpack old.fpak -") == CommandResult { stdout: triangle }
+  })
+}
