@@ -46,6 +46,11 @@ claim never uses files except [files.read, save_packed, save_printout]
 claim before save_packed(output, _) { refuse_same_file(_, output) returned _ }
 claim before save_printout(output, _) { refuse_same_file(_, output) returned _ }
 
+// No file is ever replaced by a packed model that has nothing in it.
+claim before save_packed(_, bytes) {
+  archive.unpack(bytes) returns unpacked and unpacked.model.faces.size > 0
+}
+
 fn main() -> u8 {
   options = cli.read<Options>("facetpack") catch e { return cli.report(e) }
   run(options.command) catch failure {

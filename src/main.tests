@@ -170,3 +170,21 @@ test "a failed export doesn't replace a packed model" with scenarios {
     expect run_command("unpack old.fpak -") == CommandResult { stdout: triangle }
   })
 }
+
+test "an input with no triangles is refused, whatever its format and however it's read"
+    with scenarios {
+  vertices = "v 1 2 3\n".repeat(pieces.piece_size / 4)
+  texts = ["", "\n", "# bottle", "usemtl glass\nvn 0 0 1\n", "solid\nendsolid\n", vertices[..]]
+  files = texts.map(text => copy text.bytes) + [List.filled(stl.header_size, u8(0))]
+  file = files[each(0..files.size)]
+  (input, name) = each(("-", "standard input"), ("export", "export"))
+  with_tool(() => {
+    write_file("export", file)
+    for output in ["old", "new", "-"] {
+      expect run_command("pack {input} {output}", input: file)
+        == refusal(1, "{name}: it has no triangles")
+    }
+
+    expect read_file("old") == "precious" and read_file("new") is none
+  })
+}
