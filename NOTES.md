@@ -8,7 +8,6 @@
 - **How large can a coordinate be?** The spec gives no limit. The program takes 18 digits, so that the arithmetic on them is exact in 64 bits.
 - **How much may a small file ask for?** The spec sets no limit, and a forged file of under 400 bytes can ask for 2^30 triangles. So `unpack` and `report` refuse more than 2^24, or 1,024 for each byte of the file if that's more. So a real model can need `--max-triangles` to come back: a flat sheet of 17.4 million triangles packs to 13 KB with no warning, and is then refused. The alternatives are a warning from `pack`, or no limit unless one is asked for.
 - **How hard should it look for repeats?** The spec asks for small neighborhoods, and these reach four triangles out. Where even those recur by chance, repeats are missed or found in parts. Of 200 tiles embossed with flat blocks six squares wide, a second set nearly doubles the file. Wider neighborhoods would find more, and slow every run.
-- **Is an empty input a model?** It's packed as one of no triangles, since that's how an empty model unpacks as OBJ. So if an exporter dies before it writes to a pipe, `pack - old.fpak` succeeds and replaces old.fpak. The alternative is to refuse it.
 
 ## Rules that always hold
 1. I get back exactly the triangles that I packed: none is lost, none is added, and one that I had twice comes back twice.
@@ -26,6 +25,7 @@
 - A match of 256 or more triangles is always copied. On a nearly flat surface, that can make the file larger than differences alone would.
 - The order of a triangle's corners decides which way it faces, whatever normal the file gives it.
 - The same triangles pack to the same bytes, whatever their order or format.
+- An empty model that was packed by an earlier version still unpacks.
 - An OBJ file is refused if it has a face that isn't a triangle, a line, a curve, or a face above its vertices. Packing says so if it drops an OBJ file's names, materials or normals, or a color.
 - Each vertex or face of a text file needs a line of its own. A file is refused if `v`, `f` or `vertex` and three numbers come later in a line, even as part of a name, though not in an OBJ comment.
 - The input's format is told by its contents. The output is STL if its name ends in .stl, and otherwise OBJ. STL is binary, unless a 32-bit float would round a coordinate, and then it's text.

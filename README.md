@@ -22,10 +22,11 @@ The report lists the repeats, those that make the most triangles first. Each lin
     ...
 
 - A model is an OBJ or STL file of triangles, whose coordinates are whole numbers of up to 18 digits. `12.000` is fine, but `12.5` is refused. Only the triangles are kept.
+- `pack` refuses an input that has no triangles, which is what a failed export often leaves. But an OBJ file that's cut off among its faces can look whole, and is then packed as it stands, so check that the export succeeded.
 - A match of under 256 triangles is left out if it seems to cost more than it saves. To see smaller ones, pack with `--force-size 4`, say.
 - A packed file is refused if it asks for more than 2^24 triangles, and more than 1,024 for each of its bytes. If you trust it, set another limit with `--max-triangles N`.
 - `-` stands for standard input or output.
-- The exit code is 1 for a malformed, damaged or oversized input, 2 for a bad command line or a file that can't be read, and 3 if the output can't be written.
+- The exit code is 1 for an empty, malformed, damaged or oversized input, 2 for a bad command line or a file that can't be read, and 3 if the output can't be written.
 
 | Sample bottle | Triangles | OBJ | Packed | Packing | Unpacking |
 |-|-:|-:|-:|-:|-:|
@@ -51,6 +52,7 @@ src/plain/ has the program as it was before it was tuned. It's easier to read, a
 
 **Proved.** Each point says where its proof stops.
 - The bytes that `pack` hands over to be saved unpack to exactly the triangles that were read, one for one, with the same coordinates and the same facing. This rests on the check above: what's proved is that it can't be skipped, that it gets what `unpack` would, and that it passes only for the same model. A limit on triangles may refuse the file, but can't change its model. Writing those bytes to the file is only tested.
+- Those bytes always hold at least one triangle.
 - No packed file, however it was damaged or forged, makes the decoder panic. That leaves out running out of memory or time, and the code that formats the output or the report.
 - Merging the points that are in one place moves no corner, either in packing or in unpacking.
 - A text STL file that's accepted gives just its vertices as corners, in their order. An OBJ file that's read whole gives just its vertices and faces, but one of over 256 KB is usually read in pieces, which is only tested. Neither reader passes over a keyword and three numbers, outside a comment. Working out a numeral's value is only tested, and so is passing the reader's model on to the packer.

@@ -48,7 +48,7 @@ claim before save_printout(output, _) { refuse_same_file(_, output) returned _ }
 
 // No file is ever replaced by a packed model that has nothing in it.
 claim before save_packed(_, bytes) {
-  archive.unpack(bytes) returns unpacked and unpacked.model.faces.size > 0
+  if archive.unpack(bytes) returns unpacked { unpacked.model.faces.size > 0 }
 }
 
 fn main() -> u8 {
@@ -121,9 +121,12 @@ fn print_report(input: cli.FileOrDash, reading: Reading) fails Failure {
 }
 
 fn read_model(input: cli.FileOrDash) -> Mesh fails Failure {
-  claim if succeeds { result.is_valid() }
+  claim if succeeds { result.is_valid() and result.faces.size > 0 }
 
   contents = read_large_file(input) else parse(read(input), input)
+
+  // This is what an export leaves if it fails before its first face.
+  if contents.model.faces.is_empty() { fail :bad_input("{name_of(input)}: it has no triangles") }
   if contents.has_extras {
     io.print_error(
       "facetpack: only the triangles are kept, and not names, colors, materials or normals"

@@ -1,4 +1,5 @@
 // These tests run the real main on a simulated machine.
+import codec
 import crc
 import server/scenarios {
   CommandResult, check_all_or_nothing, read_file, read_file_bytes, run_command, write_file,
@@ -186,5 +187,14 @@ test "an input with no triangles is refused, whatever its format and however it'
     }
 
     expect read_file("old") == "precious" and read_file("new") is none
+  })
+}
+
+test "an empty model that an earlier version packed still opens" with scenarios {
+  file = codec.from_hex("4650414b010000000000000000c37c8048") else panic("it's valid hex")
+  with_tool(() => {
+    expect run_command("unpack - old", input: file) == CommandResult {} and read_file("old") == ""
+    expect run_command("report -", input: file)
+      == CommandResult { stdout: "0 triangles in 17 bytes: 0 stored, and 0 copied by 0 repeats\n" }
   })
 }

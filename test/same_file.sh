@@ -38,5 +38,9 @@ for from in input input.hard input.soft '- < input' '- <> input' '/dev/stdin < i
   done
 done
 
-# A device, such as a terminal, can be both, since writing to it loses nothing.
-"$PROGRAM" pack - - < /dev/null > /dev/null 2> err
+# A device, such as a terminal, can be both, since writing to it loses nothing. So this run gets as
+# far as reading its input.
+code=0
+"$PROGRAM" pack - - < /dev/null > /dev/null 2> err || code=$?
+[ $code = 1 ]
+grep -q 'no triangles' err
