@@ -48,6 +48,7 @@ pub data Packed {
 pub fn pack(take model: Mesh, forced_size: ForcedSize = search.max_forced_size) -> Packed {
   proved require model.is_valid()
   claim unpack(result.bytes) succeeds
+  claim unpack(result.bytes, usual_limit(result.bytes.size)) succeeds
   claim comparison.is_same_model(unpack(result.bytes).model, model, result.origins)
 
   linked = Surface.new(model)

@@ -169,6 +169,11 @@ fn parse(file: [u8], input: cli.FileOrDash) -> Contents fails Failure {
 }
 
 fn decode(bytes: [u8], input: cli.FileOrDash, reading: Reading) -> Unpacked fails Failure {
+  // With no option, the limit is the one that `archive.pack` claims to meet.
+  claim before archive.unpack(given, allowed) {
+    given == bytes and (reading.limit is not none or allowed == archive.usual_limit(bytes.size))
+  }
+
   limit = reading.limit else archive.usual_limit(bytes.size)
   archive.unpack(bytes, limit) catch archive.Unreadable(e) {
     advice = if e == :too_large {
