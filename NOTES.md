@@ -6,17 +6,17 @@
 - **Which way does a mirrored patch face?** A true mirror image still faces outward, so its corners are listed in reverse. Some exporters leave them as they were, which turns the patch inside out. Both count as copies, and each comes back facing as it did.
 - **Is every repeat worth recording?** A smooth surface is full of tiny chance matches, and recording them all made some files nine times larger. So a small match is left out unless it seems to save room, or `--force-size` asks for it.
 - **How large can a coordinate be?** The spec gives no limit. The program takes 18 digits, so that the arithmetic on them is exact in 64 bits.
-- **How much may a small file ask for?** The spec sets no limit, and a forged file of under 400 bytes can ask for 2^30 triangles. So `unpack` and `report` refuse more than 2^24, or 1,024 for each byte of the file if that's more. So a real model can need `--max-triangles` to come back: a flat sheet of 17.4 million triangles packs to 13 KB with no warning, and is then refused. The alternatives are a warning from `pack`, or no limit unless one is asked for.
 - **How hard should it look for repeats?** The spec asks for small neighborhoods, and these reach four triangles out. Where even those recur by chance, repeats are missed or found in parts. Of 200 tiles embossed with flat blocks six squares wide, a second set nearly doubles the file. Wider neighborhoods would find more, and slow every run.
 
 ## Rules that always hold
-1. I get back exactly the triangles that I packed: none is lost, none is added, and one that I had twice comes back twice.
+1. Every file that `pack` writes opens in `unpack` and `report` with no option, and I get back exactly the triangles that I packed: none is lost, none is added, and one that I had twice comes back twice.
 2. Every triangle faces the way it did, in mirrored copies too.
 3. A patch is a copy only if every coordinate matches exactly. Nothing is ever rounded.
 4. Each triangle is produced once, even where repeats overlap.
 5. A repeat that's found is stored once, whether I moved, mirrored or quarter-turned it, and no model makes the program compare every pair of its triangles or points.
 6. A damaged file is refused, and never gives me a wrong model.
 7. A run that fails leaves my files as they were.
+8. A file that I packed with an earlier version opens as it did then, even an empty one.
 
 ## Other rules
 - A patch is connected by shared edges. An ornament made of separate shells is listed as a repeat for each.
@@ -25,9 +25,9 @@
 - A match of 256 or more triangles is always copied. On a nearly flat surface, that can make the file larger than differences alone would.
 - The order of a triangle's corners decides which way it faces, whatever normal the file gives it.
 - The same triangles pack to the same bytes, whatever their order or format.
-- An empty model that was packed by an earlier version still unpacks.
 - An OBJ file is refused if it has a face that isn't a triangle, a line, a curve, or a face above its vertices. Packing says so if it drops an OBJ file's names, materials or normals, or a color.
 - Each vertex or face of a text file needs a line of its own. A file is refused if `v`, `f` or `vertex` and three numbers come later in a line, even as part of a name, though not in an OBJ comment.
 - The input's format is told by its contents. The output is STL if its name ends in .stl, and otherwise OBJ. STL is binary, unless a 32-bit float would round a coordinate, and then it's text.
 - The output may replace an existing file, but never the input, even by way of a link or a redirected stream.
+- Earlier versions take a padded file for a damaged one.
 - A model has at most 2^30 triangles, and has to fit in memory.

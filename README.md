@@ -24,7 +24,7 @@ The report lists the repeats, those that make the most triangles first. Each lin
 - A model is an OBJ or STL file of triangles, whose coordinates are whole numbers of up to 18 digits. `12.000` is fine, but `12.5` is refused. Only the triangles are kept.
 - `pack` refuses an input that has no triangles, which is what a failed export often leaves. But an OBJ file that's cut off among its faces can look whole, and is then packed as it stands, so check that the export succeeded.
 - A match of under 256 triangles is left out if it seems to cost more than it saves. To see smaller ones, pack with `--force-size 4`, say.
-- A packed file is refused if it asks for more than 2^24 triangles, and more than 1,024 for each of its bytes. If you trust it, set another limit with `--max-triangles N`.
+- A packed file is refused if it asks for more than 2^24 triangles, and more than 1,024 for each of its bytes. If you trust it, set another limit with `--max-triangles N`. `pack` never writes such a file: a model as regular as a huge flat sheet is padded to one byte for each 1,024 triangles.
 - `-` stands for standard input or output.
 - The exit code is 1 for an empty, malformed, damaged or oversized input, 2 for a bad command line or a file that can't be read, and 3 if the output can't be written.
 
@@ -48,11 +48,12 @@ The scripts are in examples/, and the times are for four cores. xz makes 113 KB 
 src/plain/ has the program as it was before it was tuned. It's easier to read, and only the tests use it.
 
 ## How sure it is
-**Checked on every run of `pack`.** The packed bytes are unpacked and compared with the model that was read. A difference stops the program before anything is saved.
+**Checked on every run of `pack`.** The packed bytes are unpacked, under the default limit, and compared with the model that was read. A difference stops the program before anything is saved.
 
 **Proved.** Each point says where its proof stops.
-- The bytes that `pack` hands over to be saved unpack to exactly the triangles that were read, one for one, with the same coordinates and the same facing. This rests on the check above: what's proved is that it can't be skipped, that it gets what `unpack` would, and that it passes only for the same model. A limit on triangles may refuse the file, but can't change its model. Writing those bytes to the file is only tested.
-- Those bytes always hold at least one triangle.
+- The bytes that `pack` hands over to be saved unpack to exactly the triangles that were read, one for one, with the same coordinates and the same facing. This rests on the check above: what's proved is that it can't be skipped, that it gets what `unpack` would, and that it passes only for the same model. `--max-triangles` may refuse the file, but can't change its model. Writing those bytes to the file is only tested.
+- Those bytes hold at least one triangle. They also pass the limit that `unpack` and `report` have with no option, which rests on the same check.
+- Padding makes a file large enough for that limit to allow its triangles. Only a file that was too small grows, and just to one byte for each 1,024 triangles, rounded up.
 - No packed file, however it was damaged or forged, makes the decoder panic. That leaves out running out of memory or time, and the code that formats the output or the report.
 - Merging the points that are in one place moves no corner, either in packing or in unpacking.
 - A text STL file that's accepted gives just its vertices as corners, in their order. An OBJ file that's read whole gives just its vertices and faces, but one of over 256 KB is usually read in pieces, which is only tested. Neither reader passes over a keyword and three numbers, outside a comment. Working out a numeral's value is only tested, and so is passing the reader's model on to the packer.

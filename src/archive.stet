@@ -3,7 +3,8 @@
 //   4 bytes   "FPAK"
 //   1 byte    the version of the format, which is 1
 //   the body  one range-coded stream, with the number of stored faces, those faces
-//             (differences.stet), and then the repeats (repeats.stet)
+//             (differences.stet), and then the repeats (repeats.stet).
+//             Zeros follow if the file would be too small for its faces (`least_body_size`).
 //   4 bytes   the CRC-32 of everything before it, little-endian
 import crc
 import parallel
@@ -21,6 +22,7 @@ import ./unpacking { Unpacked, Unpacking }
 const signature = "FPAK"
 const version: u8 = 1
 const checksum_size = 4
+const frame_size = signature.size + 1 + checksum_size
 
 pub table Unreadable | message: Str {
   not_packed         | "it isn't a packed model"
@@ -56,7 +58,8 @@ pub fn pack(take model: Mesh, forced_size: ForcedSize = search.max_forced_size) 
   original = linked.into_mesh()
 
   // The original may be deleted once it's packed, so a bug has to show now.
-  unpacked = (checking.finish(body_of(packed.bytes)) catch _ { none })
+  limit = usual_limit(packed.bytes.size)
+  unpacked = (checking.finish(body_of(packed.bytes), limit) catch _ { none })
     else panic("the packed model can't be read back")
   if not comparison.matches(unpacked.model, original, packed.origins) {
     panic("the packed model differs from the original")
@@ -95,7 +98,7 @@ fn Packing.advance(edit self, linked: Surface, face_count: Size) -> Packed? {
   arranged = arrangement.arrange(order, @copies.take())
   repeats.write(edit @encoder, arranged.repeats)
   Packed {
-    bytes: sealed(replace(edit @encoder, Encoder.new()).finish()),
+    bytes: file_of(replace(edit @encoder, Encoder.new()).finish(), linked.face_count()),
     totals: Totals {
       faces: linked.face_count(),
       stored: @stored.face_count,
@@ -103,6 +106,19 @@ fn Packing.advance(edit self, linked: Surface, face_count: Size) -> Packed? {
     },
     origins: take arranged.faces,
   }
+}
+
+fn file_of(take stream: List<u8>, face_count: Size) -> List<u8> {
+  require face_count <= mesh.max_faces
+  claim usual_limit(result.size) >= face_count
+
+  // Only a file that would be refused grows, and only to a byte for each 1,024 faces.
+  spec unpadded = (old stream).size + frame_size
+  claim result.size
+    == if face_count <= usual_limit(unpadded) { unpadded } else { face_count.ceil_div(1024) }
+
+  stream.grow_to(least_body_size(face_count), 0)
+  sealed(stream)
 }
 
 fn sealed(body: [u8]) -> List<u8> {
@@ -114,7 +130,15 @@ fn sealed(body: [u8]) -> List<u8> {
 // Copies can be copied, so a few bytes can ask for all of the memory. Real models have under a
 // hundred faces for each byte, unless they're as regular as a flat sheet.
 pub fn usual_limit(file_size: Size) -> Size {
-  min(max(1 << 24, 1024 * min(file_size, mesh.max_faces)), mesh.max_faces)
+  min(max(faces_in_any_file, faces_per_byte * min(file_size, mesh.max_faces)), mesh.max_faces)
+}
+
+const faces_in_any_file = 1 << 24
+const faces_per_byte = 1024
+
+// The size that a body is padded to, so that the usual limit allows its faces.
+pub fn least_body_size(face_count: Size) -> Size {
+  if face_count <= faces_in_any_file { 0 } else { face_count.ceil_div(faces_per_byte) - frame_size }
 }
 
 pub fn unpack(bytes: [u8], limit: Size = mesh.max_faces) -> Unpacked fails Unreadable {
@@ -125,7 +149,7 @@ pub fn unpack(bytes: [u8], limit: Size = mesh.max_faces) -> Unpacked fails Unrea
   }
 
   claim if body_of(bytes) returns body and unpacking.outcome(body) is not none {
-    succeeds or (fails :too_large and limit < mesh.max_faces)
+    succeeds or (fails :too_large and limit < mesh.max_faces and unpacking.exceeds(body, limit))
   }
 
   unpacked = Unpacking.new().finish(body_of(bytes), limit) catch unpacking.TooLarge(_) {

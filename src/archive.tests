@@ -109,26 +109,54 @@ test "a model is refused just if it has more faces than the limit" {
   for limit in 0..count { expect unpack(file, limit) fails :too_large }
 }
 
-// One triangle, which is then doubled this many times.
-fn forged_file(doublings: Size) -> List<u8> {
+// One triangle, which is then doubled until there are this many.
+fn forged_file(face_count: Size) -> List<u8> {
   linked = Surface.new(samples.mesh_of(ornament(1, 1)[..1]))
   var stored = differences.Writer.new(linked, [true])
   var encoder = Encoder.new(), count_code = NumberCode.new()
   count_code.put(edit encoder, 1)
   _ = stored.write(edit encoder, linked, 2)
-  repeats.write(edit encoder, List.filled_by(doublings, i => {
-    repeats.Repeat { patch: [repeats.Run { start: 0, end: 1 << i }], copies: [place(1 << i)] }
+  repeats.write(edit encoder, List.filled_by(u64(face_count - 1).bit_width(), i => {
+    end = min(1 << i, face_count - (1 << i))
+    repeats.Repeat { patch: [repeats.Run { start: 0, end }], copies: [place(0)] }
   }))
 
   sealed(encoder.finish())
 }
 
 test "a tiny file that asks for a huge model is refused before it's made" {
-  expect unpack(forged_file(5)).model.faces.size == 32
-  file = forged_file(each(25, 30))
+  expect unpack(forged_file(32)).model.faces.size == 32
+  file = forged_file(1 << each(25, 30))
   expect file.size < 400 and unpack(file, usual_limit(file.size)) fails :too_large
 }
 
 test "the usual limit grows with the file" {
   expect [0, 722_000, 1 << 56].map(size => usual_limit(size)) == [1 << 24, 739_328_000, 1 << 30]
+}
+
+test "a file is padded just if it would be refused" {
+  sizes = [(100, 1 << 24), (100, (1 << 24) + 1), (19_991, 20_480_000), (19_991, 20_480_001)].map(
+    ((size, face_count)) => file_of(List.filled(size, 1), face_count).size
+  )
+  expect sizes == [109, 16_385, 20_000, 20_001]
+}
+
+test "a padded file opens, but not with any other padding" {
+  count = (1 << 24) + 1
+  file = file_of(body_of(forged_file(count)), count)
+  expect unpack(file, usual_limit(file.size)).model.faces.size == count
+  expect unpack(file, count - 1) fails :too_large
+
+  body = body_of(file)
+  shorter = body[..body.size - 1]
+  for other in [copy shorter, shorter + [1], body + [0], body_of(sample_file()) + [0]] {
+    expect unpack(sealed(other)) fails :damaged
+  }
+}
+
+test "a file that an earlier version left unpadded still opens under a higher limit" {
+  count = (1 << 24) + 1
+  file = forged_file(count)
+  expect unpack(file, usual_limit(file.size)) fails :too_large
+  expect unpack(file, count).model.faces.size == count
 }

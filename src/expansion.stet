@@ -47,7 +47,7 @@ spec fn is_made_up_to(model: Mesh, made: Int) -> Bool {
     and model.points.count() <= 3 * made
 }
 
-fn added_faces(repeats: [Repeat]) -> Size {
+pub fn added_faces(repeats: [Repeat]) -> Size {
   proved require faces_after(repeats, 0) <= mesh.max_faces
   proved require every repeat in repeats { faces_in(repeat.patch) <= mesh.max_faces }
   claim never panics

@@ -214,8 +214,10 @@ pub fn Decoder.resume(input: [u8], from: Bookmark) -> Decoder {
 
 pub inline fn Decoder.bytes_left(self) -> Size { @rest.size }
 
-// Whether this is just where the encoder finished.
-pub fn Decoder.is_at_end(self) -> Bool { @rest.is_empty() and @position == 0 }
+// Whether this is just where the encoder finished, with nothing after it but any zeros allowed.
+pub fn Decoder.is_at_end(self, allow_zeros: Bool = false) -> Bool {
+  @position == 0 and (@rest.is_empty() or (allow_zeros and @rest.all(byte => byte == 0)))
+}
 
 inline fn Decoder.narrow(edit self, start: u64, size: u64) fails Damaged {
   proved require start <= @position < start + size

@@ -2,6 +2,7 @@
 //
 // Each stage ends at a fixed place in the body, and sees no byte beyond it. So a body goes through
 // the very same calls whether it came all at once or a little at a time.
+import ./archive
 import ./codes { NumberCode }
 import ./differences
 import ./expansion
@@ -22,9 +23,16 @@ const stage_size = 1 << 12
 const first_stage_end = 16 * stage_size
 
 // What a body unpacks to, or none if it's damaged.
-pub spec fn outcome(body: [u8]) -> Unpacked? {
-  progress = try after_stages(body[..body.size - body.size % stage_size])
-  with_copies(try last_stage(progress, body), body)
+pub spec fn outcome(body: [u8]) -> Unpacked? { with_copies(try stored_in(body), body) }
+
+// Whether a body asks for more faces than the limit.
+pub spec fn exceeds(body: [u8], limit: Size) -> Bool {
+  stores_more_than(limit, body)
+    or (stored_in(body) is some(stored) and copies_more_than(limit, stored, body))
+}
+
+spec fn stored_in(body: [u8]) -> Stored? {
+  last_stage(try after_stages(body[..body.size - body.size % stage_size]), body)
 }
 
 spec fn after_stages(start: [u8]) -> Progress? {
@@ -70,7 +78,7 @@ pub fn Unpacking.finish(take self, body: [u8], limit: Size = mesh.max_faces) -> 
 
   claim never panics
   claim if succeeds and result is some(unpacked) { unpacked.model.is_valid() }
-  claim if fails { limit < mesh.max_faces }
+  claim if fails { limit < mesh.max_faces and exceeds(body, limit) }
 
   if not body.starts_with(@early) { return none }
   is_limited = limit < mesh.max_faces
@@ -176,7 +184,8 @@ fn with_copies(take stored: Stored, body: [u8]) -> Unpacked? {
   var decoder = Decoder.resume(body, stored.end)
   stored_count = stored.model.faces.size
   listed = repeats.read(edit decoder, stored_count) catch Damaged(_) { return none }
-  if not decoder.is_at_end() { return none }
+  is_padded = body.size == archive.least_body_size(stored_count + expansion.added_faces(listed))
+  if not decoder.is_at_end(allow_zeros: is_padded) { return none }
   model = expansion.expand(take stored.model, listed) catch Damaged(_) { return none }
   Unpacked { model, stored_count, repeats: listed }
 }

@@ -44,11 +44,18 @@ pub fn pack(model: Mesh, forced_size: ForcedSize) -> Packed {
   stored = differences.write(edit encoder, linked, take found.is_stored)
   arranged = arrangement.arrange(stored.map(edge => face_of(edge)), take found.copies)
   repeats.write(edit encoder, arranged.repeats)
+  var body = encoder.finish()
+  while is_too_small(body.size, model.faces.size) { body.push(0) }
   Packed {
-    bytes: sealed(encoder.finish()),
+    bytes: sealed(body),
     totals: Totals { faces: model.faces.size, stored: stored.size, repeats: arranged.repeats.size },
     origins: arranged.faces.map(face => linked.origins[face]),
   }
+}
+
+// A file has nine bytes besides its body.
+fn is_too_small(body_size: Int, face_count: Size) -> Bool {
+  face_count > 1 << 24 and face_count > 1024 * (body_size + 9)
 }
 
 fn sealed(body: [u8]) -> List<u8> {
@@ -76,7 +83,11 @@ fn decode(body: [u8]) -> Unpacked fails Damaged {
   if stored_count > mesh.max_faces { fail Damaged {} }
   var built = differences.read(edit decoder, stored_count)
   listed = repeats.read(edit decoder, stored_count)
-  if not decoder.is_at_end() { fail Damaged {} }
+  padding = decoder.after_end() else fail Damaged {}
+  face_count = stored_count + listed.sum(repeat => repeat.patch_size() * repeat.copies.size)
+  is_just_enough =
+    is_too_small(body.size - 1, face_count) and not is_too_small(body.size, face_count)
+  if padding.any(byte => byte != 0 or not is_just_enough) { fail Damaged {} }
   repeats.expand(edit built, listed)
   Unpacked { model: built.finish(), stored_count, repeats: listed }
 }

@@ -103,8 +103,10 @@ pub fn Decoder.raw(edit self, count: BitCount) -> u64 fails Damaged {
   value
 }
 
-// Whether this is just where the encoder finished.
-pub fn Decoder.is_at_end(self) -> Bool { @rest.is_empty() and @position == 0 }
+// Returns the bytes that are left, if this is just where the encoder finished.
+pub fn Decoder.after_end(self) -> [u8]? {
+  if @position == 0 { @rest } else { none }
+}
 
 inline fn Decoder.narrow(edit self, start: u64, size: u64) fails Damaged {
   @position -= start
