@@ -5,6 +5,7 @@ import server/scenarios {
   CommandResult, check_all_or_nothing, read_file, read_file_bytes, run_command, write_file,
 }
 import ./codes
+import ./geometry { Placement, Symmetry, Triangle }
 import ./range_coder
 import ./samples
 
@@ -196,5 +197,48 @@ test "an empty model that an earlier version packed still opens" with scenarios 
     expect run_command("unpack - old", input: file) == CommandResult {} and read_file("old") == ""
     expect run_command("report -", input: file)
       == CommandResult { stdout: "0 triangles in 17 bytes: 0 stored, and 0 copied by 0 repeats\n" }
+  })
+}
+
+// Three strips of 12 triangles, which differ only in where they step.
+fn stepped_strips() -> List<List<Triangle>> {
+  [[0, 0, 0, 0, 0, 0, 1], [0, 0, 1, 1, 1, 1, 0], [0, 0, 1, 1, 1, 1, 1]].map(heights => {
+    samples.sheet(6, 1, (x, _) => heights[x], spacing: 1)
+  })
+}
+
+fn along_x(x: Int, symmetry: Symmetry = 0, is_inside_out: Bool = false) -> Placement {
+  Placement { symmetry, offset: [x, 0, 0], is_inside_out }
+}
+
+// The placements are for each of the strips in turn.
+fn strips_file(placements: [Placement]) -> List<u8> {
+  strips = stepped_strips()
+  placed = List.filled_by(placements.size, n => samples.placed(strips[n % 3], placements[n]))
+  samples.bytes_of(printout.as_obj(samples.mesh_of(placed.flatten())))
+}
+
+test "three like strips that are each placed twice are each stored once" with scenarios {
+  with_tool(() => {
+    write_file("strips.obj", strips_file(List.filled_by(6, n => along_x(20 * n))))
+    packing = run_command("pack strips.obj packed")
+    expect packing == CommandResult {
+      stderr: "72 triangles in {size_of("packed")} bytes: 36 stored, and 36 copied by 3 repeats\n",
+    }
+
+    limited = run_command("unpack --max-triangles 71 packed -")
+    expect limited.exit_code == 1 and limited.stdout == "" and limited.stderr.contains("limit")
+  })
+}
+
+test "three like strips that are also turned and mirrored are each stored once" with scenarios {
+  moved = [0, 20, 60, 80, 40, 140].map(x => along_x(x))
+  others = [along_x(120, 34), along_x(100, 17), along_x(160, 1, is_inside_out: true)]
+  with_tool(() => {
+    write_file("turned.obj", strips_file(moved + others))
+    packing = run_command("pack turned.obj packed")
+    expect packing == CommandResult {
+      stderr: "108 triangles in {size_of("packed")} bytes: 36 stored, and 72 copied by 3 repeats\n",
+    }
   })
 }

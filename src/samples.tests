@@ -37,14 +37,19 @@ pub fn standard(triangles: [Triangle]) -> List<List<Int>> {
     .sorted()
 }
 
-// A sheet of squares, each cut in two, with corners 100 apart and at the given heights.
-pub fn sheet(columns: Size, rows: Size, height: fn(Int, Int) -> Int) -> List<Triangle> {
+// A sheet of squares, each cut in two, with corners at the given heights.
+pub fn sheet(
+  columns: Size,
+  rows: Size,
+  height: fn(Int, Int) -> Int,
+  spacing: Int = 100,
+) -> List<Triangle> {
   var triangles = List<Triangle>()
   for x in 0..columns {
     for y in 0..rows {
       corners = [(x, y), (x + 1, y), (x + 1, y + 1), (x, y + 1)].map(((i, j)) => Point([
-        100 * i,
-        100 * j,
+        spacing * i,
+        spacing * j,
         height(i, j),
       ]))
       triangles.push([corners[0], corners[1], corners[2]])
