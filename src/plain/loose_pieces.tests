@@ -47,7 +47,7 @@ fn lowest_when_turned(points: [Point], symmetry: geometry.Symmetry) -> Point {
 }
 
 // Leaves out single triangles, and the pieces that are exempt.
-fn pieces_of(triangles: [Triangle]) -> List<Piece> {
+pub fn pieces_of(triangles: [Triangle]) -> List<Piece> {
   var on_edge = Map<(Point, Point), List<Int>>()
   for face, triangle in triangles {
     for edge in edges_of(triangle) { on_edge.get_or_insert(edge, []).push(face) }
