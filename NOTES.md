@@ -13,14 +13,17 @@
 2. Every triangle faces the way it did, in mirrored copies too.
 3. A patch is a copy only if every coordinate matches exactly. Nothing is ever rounded.
 4. Each triangle is produced once, even where repeats overlap.
-5. A repeat that's found is stored once, whether I moved, mirrored or quarter-turned it, and no model makes the program compare every pair of its triangles or points.
+5. Of loose pieces that are exact copies of one another (moved, mirrored, quarter-turned or inside out), at most one has any stored triangles, however many others resemble them and whatever `--force-size` is. The report lists the rest in one repeat, as copies of the whole piece. The one that's kept is still searched, within itself and against the rest of the model. No model makes the program compare every pair of its pieces, triangles or points.
+   - A loose piece is two or more triangles that are joined by shared edges, and share no edge with the rest of the model.
+   - A piece is exempt if more than eight of its triangles share an edge, or if one has two corners in the same place.
 6. A damaged file is refused, and never gives me a wrong model.
 7. A run that fails leaves my files as they were.
 8. A file that I packed with an earlier version opens as it did then, even an empty one.
 
 ## Other rules
 - A patch is connected by shared edges. An ornament made of separate shells is listed as a repeat for each.
-- A piece of two or more triangles that stands alone is copied whenever a match for all of it is found. A single triangle is only copied with `--force-size 1`.
+- If a loose piece is a copy in several ways, the report gives the plainest: moved, then turned, then mirrored, and inside out last.
+- A single triangle is only copied with `--force-size 1`.
 - Where more than eight triangles share an edge, a repeat across it may be missed.
 - A match of 256 or more triangles is always copied. On a nearly flat surface, that can make the file larger than differences alone would.
 - The order of a triangle's corners decides which way it faces, whatever normal the file gives it.

@@ -23,7 +23,8 @@ The report lists the repeats, those that make the most triangles first. Each lin
 
 - A model is an OBJ or STL file of triangles, whose coordinates are whole numbers of up to 18 digits. `12.000` is fine, but `12.5` is refused. Only the triangles are kept.
 - `pack` refuses an input that has no triangles, which is what a failed export often leaves. But an OBJ file that's cut off among its faces can look whole, and is then packed as it stands, so check that the export succeeded.
-- A match of under 256 triangles is left out if it seems to cost more than it saves. To see smaller ones, pack with `--force-size 4`, say.
+- A loose piece is two or more triangles that are joined by shared edges, and share no edge with the rest. Of loose pieces that are exact copies, at most one is stored, and one repeat lists the others. That isn't promised for a piece in which more than eight triangles share an edge, or a triangle has two corners in the same place.
+- An ornament that's joined to a wall may be missed, or found in parts. Such a match of under 256 triangles is left out if it seems to cost more than it saves. To see smaller ones, pack with `--force-size 4`, say.
 - A packed file is refused if it asks for more than 2^24 triangles, and more than 1,024 for each of its bytes. If you trust it, set another limit with `--max-triangles N`. `pack` never writes such a file: a model as regular as a huge flat sheet is padded to one byte for each 1,024 triangles.
 - `-` stands for standard input or output.
 - The exit code is 1 for an empty, malformed, damaged or oversized input, 2 for a bad command line or a file that can't be read, and 3 if the output can't be written.
@@ -40,10 +41,11 @@ The scripts are in examples/, and the times are for four cores. xz makes 113 KB 
 
 ## How it works
 1. `pieces` reads the file on all cores, `welding` merges the points that are in one place, and `surface` links the triangles that share an edge. They stay in the file's order, and `face_order` breaks every tie in a way that doesn't depend on it.
-2. `fingerprints` hashes each triangle's neighborhood, out to four triangles away and then two, one and none, ignoring position, mirroring and quarter turns, and `grouping` brings equal hashes together.
-3. `search` tries each triangle against at most three others of its group, rarest group first. `growth` spreads each exact match across shared edges, and the largest is peeled off the model. It's greedy, so it can miss a repeat, or find it in parts. `previews` works out its turns ahead of time, on all cores.
-4. `differences` and `repeats` write what's left and the copies, through a range coder, while `unpacking` reads the bytes back on another core to check them. The file's layout is in src/archive.stet.
-5. To unpack, `expansion` puts the copies back, and `printout` formats the file on all cores while it's being written.
+2. `loose_pieces` takes the model apart, and `shapes` gives each piece a hash that's the same for all of its copies. `loose_copies` matches a piece against the first with its hash, and takes it off the model if every coordinate agrees.
+3. `fingerprints` hashes each triangle's neighborhood, out to four triangles away and then two, one and none, ignoring position, mirroring and quarter turns, and `grouping` brings equal hashes together.
+4. `search` tries each triangle that's left against at most three others of its group, rarest group first. `growth` spreads each exact match across shared edges, and the largest is peeled off the model. It's greedy, so it can miss a repeat, or find it in parts. `previews` works out its turns ahead of time, on all cores.
+5. `differences` and `repeats` write what's left and the copies, through a range coder, while `unpacking` reads the bytes back on another core to check them. The file's layout is in src/archive.stet.
+6. To unpack, `expansion` puts the copies back, and `printout` formats the file on all cores while it's being written.
 
 src/plain/ has the program as it was before it was tuned. It's easier to read, and only the tests use it.
 
@@ -67,7 +69,8 @@ src/plain/ has the program as it was before it was tuned. It's easier to read, a
 - That valid files are accepted, and that their format is told correctly.
 - Reading OBJ in pieces, the coordinates that are read from binary STL, and writing OBJ and text STL. These are outside the check, so they're compared with the plain version, with the readers of whole files, and with readers in Python.
 - That the program writes the same files as the plain version, byte for byte.
-- Which repeats are found, that the work stays linear, even if a file picks its hashes to collide, and the report.
+- That copies of a loose piece are stored once, and listed in one repeat. The tests compare the packed file with what trying every pair of pieces finds.
+- Which other repeats are found, that the work stays linear, even if a file picks its hashes to collide, and the report.
 - That a damaged file is refused, which relies on a CRC-32, and that one which asks for too many triangles is refused before they're made.
 - That the output never goes to the input's file, by any name, link or redirection.
 - That a failed read or write, a kill or a power cut leaves the old output or the new one, and never a part. That includes inputs and outputs of several pieces.

@@ -1,7 +1,7 @@
 import random
 import ./archive
-import ./geometry { Placement, Point, Triangle }
-import ./plain/loose_pieces as plain { Piece }
+import ./geometry { Point, Triangle }
+import ./plain/loose_pieces as plain
 import ./samples { Near, place, placed }
 import ./search { ForcedSize }
 import ./unpacking { Unpacked }
@@ -22,11 +22,11 @@ fn expect_stored_once(triangles: [Triangle], forced_size: ForcedSize = 256) -> U
 }
 
 // For each repeat, returns the faces of its patch and then those of each copy.
-fn faces_of_repeats(unpacked: Unpacked) -> List<List<Piece>> {
-  var listed = List<List<Piece>>(), made = unpacked.stored_count
+fn faces_of_repeats(unpacked: Unpacked) -> List<List<plain.Piece>> {
+  var listed = List<List<plain.Piece>>(), made = unpacked.stored_count
   for repeat in unpacked.repeats {
     patch = repeat.patch.flat_map(run => List.filled_by(run.end - run.start, i => run.start + i))
-    var faces: List<Piece> = [patch]
+    var faces: List<plain.Piece> = [patch]
     for _ in repeat.copies {
       faces.push(List.filled_by(patch.size, i => made + i))
       made += patch.size
@@ -82,10 +82,7 @@ test "of loose pieces that are copies, one at most is stored, and one repeat has
   _ = expect_stored_once(any_model(edit rng), [1, 2, 5, 256][rng.below(4)])
 }
 
-test "so it is with tangled pieces" (
-  corners: List<[Near; 3]>,
-  copies: [(geometry.Symmetry, Bool); 3],
-) {
+test "so it is with tangled pieces" (corners: List<[Near; 3]>, copies: [(Symmetry, Bool); 3]) {
   tangle = samples.crowded(corners.first_items(30))
   triangles = List.filled_by(3, n => placed(tangle, place(n, copies[n].0, copies[n].1))).flatten()
   _ = expect_stored_once(triangles, each(1, 256))
@@ -98,4 +95,41 @@ test "the piece that's kept is searched within itself, and against a wall" {
   pieces = List.filled_by(3, n => placed(piece, place(n + 1, 9 * n))).flatten()
   expect expect_stored_once(pieces).stored_count == half.size
   expect expect_stored_once(pieces + wall).stored_count == wall.size
+}
+
+// Returns each match's sources, targets and placement.
+fn matches_in(
+  model: Surface,
+  weights_for: fn(Size) -> Weights,
+) -> List<(plain.Piece, plain.Piece, Placement)> {
+  var matches = List<(plain.Piece, plain.Piece, Placement)>()
+  _ = find(model, weights_for, (take found) => {
+    sources = found.pairs.map(pair => Int(surface.face_of(pair.source))).sorted()
+    targets = found.pairs.map(pair => Int(surface.face_of(pair.target))).sorted()
+    matches.push((sources, targets, found.placement))
+  })
+
+  matches.sorted_by(((_, targets, _)) => targets[0])
+}
+
+test "the same copies are found if every piece and every view has one hash" (seed: u32) {
+  var rng = random.new(seed)
+  model = Surface.new(samples.mesh_of(any_model(edit rng)))
+  expect matches_in(model, _ => [0, 0, 0]) == matches_in(model, shapes.nth_weights)
+}
+
+test "pieces that have one hash at first aren't compared in pairs" {
+  strips = List.filled_by(1000, n => {
+    placed(samples.sheet(3, 1, (x, _) => if x == 3 { 1 + n / 2 } else { 0 }), place(n))
+  })
+
+  model = Surface.new(samples.mesh_of(strips.flatten()))
+  var count = 0
+  work = find(
+    model,
+    round => if round == 0 { [0, 0, 0] } else { shapes.nth_weights(round) },
+    (take _) => { count += 1 },
+  )
+
+  expect count == 500 and work <= 4 * model.face_count()
 }

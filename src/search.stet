@@ -12,9 +12,11 @@ import ./face_set { FaceSet }
 import ./fingerprints { Fingerprint, Tags }
 import ./geometry { Placement }
 import ./grouping { Groups }
-import ./growth { Pair, Remaining }
+import ./growth { Match, Pair, Remaining }
+import ./loose_copies
 import ./mesh { FaceId }
 import ./savings
+import ./shapes
 import ./surface { Surface, edge_of, face_of }
 import ./trials { Trier, Turn }
 
@@ -33,7 +35,9 @@ pub data Findings {
   work: Int,  // How many pairs of faces were tried as seeds or grown over.
 }
 
-// Faces with a rare neighborhood are tried first, since those tend to recur only where something
+// Copies of whole loose pieces go first, before any other match can take a part of one.
+//
+// Faces with a rare neighborhood are tried next, since those tend to recur only where something
 // large does. Narrower neighborhoods then find the patches that are too small to hold a wide one.
 pub fn find_copies(model: Surface, forced_size: ForcedSize) -> Findings {
   single = fingerprints.of_faces(model)
@@ -50,6 +54,7 @@ pub fn find_copies(model: Surface, forced_size: ForcedSize) -> Findings {
     triers: List.filled(trier_count, Trier.new(model)),
   }
 
+  search.match_loose_pieces(model)
   search.match_by_widest(model, narrow)
   search.match_by(model, (start, end) => fingerprints.widened(model, narrow, start, end))
   search.match_by(model, (start, end) => narrow[start..end].list())
@@ -58,6 +63,15 @@ pub fn find_copies(model: Surface, forced_size: ForcedSize) -> Findings {
 
   is_stored = parallel.filled_by(model.face_count(), face => search.has(FaceId(face)))
   Findings { is_stored, work: search.triers.sum(trier => trier.work), copies: take search.copies }
+}
+
+fn Search.match_loose_pieces(edit self, model: Surface) {
+  work = loose_copies.find(model, shapes.nth_weights, (take found) => {
+    if found.pairs.size >= large_size(model) { found.sort_by_part(model) }
+    @keep(model, found)
+  })
+
+  @triers[0].work += work
 }
 
 // These fingerprints reach four faces out. In a relief that has only a few heights, any smaller
@@ -191,7 +205,7 @@ fn Search.match_group(edit self, model: Surface, group: [Keyed], from: FaceId? =
     @try_plain_move(model)
     favorite = face_of(@triers[0].best.pairs[0].source)
     removed += @triers[0].best.pairs.size
-    @keep_best(model)
+    @keep(model, replace(edit @triers[0].best, Match {}))
     if 4 * removed >= @waiting.size {
       @waiting.retain(other => @triers[0].remaining.has(face_in(other)))
       removed = 0
@@ -223,8 +237,8 @@ fn Search.try_plain_move(edit self, model: Surface) {
   trials.finish_large(edit @triers, model)
 }
 
-fn Search.keep_best(edit self, model: Surface) {
-  var pairs = @triers[0].best.pairs.take()
+fn Search.keep(edit self, model: Surface, take found: Match) {
+  var pairs = take found.pairs
   pairs.shrink_to_fit()
   number = u32(@copies.size + 1)
   if pairs.size >= large_size(model) {
@@ -238,7 +252,7 @@ fn Search.keep_best(edit self, model: Surface) {
   }
 
   @quiet_faces = 0
-  @copies.push(Copied { placement: @triers[0].best.placement, pairs })
+  @copies.push(Copied { placement: found.placement, pairs })
 }
 
 fn Known.add_sources(edit self, pairs: [Pair], number: u32) {

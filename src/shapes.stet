@@ -5,6 +5,7 @@
 // hash is the lowest of its views'. Unlike a sum of fingerprints, that depends on where each face
 // is, so pieces that are made of the same parts still differ.
 import splitmix
+import ./bins
 import ./face_order { Keyed, face_in }
 import ./geometry { Placement, Point, Symmetry, Vector, minus, plus, symmetry_count, turn }
 import ./mesh { Mesh }
@@ -16,10 +17,12 @@ pub fn nth_weights(n: Size) -> Weights { [weight(3 * n + 1), weight(3 * n + 2), 
 
 fn weight(n: Size) -> Int { Int(splitmix.mix(u64(n)) >> 1) | 1 }
 
-data View { symmetry: Symmetry, is_reversed: Bool }
-
-// `low` and `high` are corners of the box around the piece, and `views` are those that give `hash`.
-pub type Shape { pub readonly hash: u64, low: Point, high: Point, views: List<View> }
+pub type Shape {
+  pub readonly hash: u64,
+  low: Point,  // These are opposite corners of the box around the piece.
+  high: Point,
+  views: [u64; 2],  // A bit for each symmetry that gives the hash, in order and then reversed.
+}
 
 pub fn Shape.of(model: Mesh, piece: [Keyed], weights: Weights) -> Shape {
   (low, high, total) = measure(model, piece)
@@ -35,47 +38,55 @@ pub fn Shape.of(model: Mesh, piece: [Keyed], weights: Weights) -> Shape {
   }
 
   lowest = quick.min()
-  var shape = Shape { hash: u64.max_value(), low, high, views: [] }
+  var shape = Shape { hash: u64.max_value(), low, high, views: [0, 0] }
   for symmetry in 0..symmetry_count {
     if quick[symmetry] != lowest { continue }
     (in_order, reversed) = hashes(model, piece, turn(symmetry, weights), twice_center)
-    shape.add_view(View { symmetry, is_reversed: false }, in_order)
-    shape.add_view(View { symmetry, is_reversed: true }, reversed)
+    shape.add_view(symmetry, is_reversed: false, hash: in_order)
+    shape.add_view(symmetry, is_reversed: true, hash: reversed)
   }
 
   shape
 }
 
-fn Shape.add_view(edit self, view: View, hash: u64) {
-  if hash > @hash { return }
-  if hash < @hash { @views.clear() }
-  @hash = hash
-  @views.push(view)
+fn Shape.add_view(edit self, symmetry: Symmetry, is_reversed: Bool, hash: u64) {
+  if hash < @hash { (@hash, @views) = (hash, [0, 0]) }
+  if hash == @hash { @views[Int(is_reversed)] |= u64(1) << symmetry }
 }
 
-// If the other piece is a copy of this one, every placement that makes it is among these. Both
-// shapes need the same weights.
-pub fn Shape.placements_onto(self, other: Shape) -> List<Placement> {
-  goal = other.views[0]
-  @views.map(view => {
-    symmetry = symmetry_between(view.symmetry, goal.symmetry)
-    var corner = @low
-    for axis in 0..3 {
-      source = geometry.source_axis(symmetry, axis)
-      if geometry.is_negated(symmetry, axis) { corner[source] = @high[source] }
-    }
+// Returns the one placement of this kind that could make the other piece a copy of this one, or
+// none if their views rule it out. Both shapes need the same weights.
+pub inline fn Shape.placement_onto(
+  self,
+  other: Shape,
+  symmetry: Symmetry,
+  is_inside_out: Bool,
+) -> Placement? {
+  side = Int(@views[0] == 0)
+  other_side = side ^ Int(is_inside_out != geometry.is_mirror(symmetry))
+  view = composed[symmetry][@views[side].trailing_zeros()]
+  if (other.views[other_side] >> view) & 1 == 0 { return none }
 
-    is_inside_out = (view.is_reversed != goal.is_reversed) != geometry.is_mirror(symmetry)
-    geometry.placement_between(corner, other.low, symmetry, is_inside_out)
-  })
+  var corner = @low
+  for axis in 0..3 {
+    source = geometry.source_axis(symmetry, axis)
+    if geometry.is_negated(symmetry, axis) { corner[source] = @high[source] }
+  }
+
+  geometry.placement_between(corner, other.low, symmetry, is_inside_out)
 }
 
-// Returns the symmetry that has to follow the first to make the second.
-fn symmetry_between(first: Symmetry, second: Symmetry) -> Symmetry {
-  (from, to) = (turn(first, [1, 2, 3]), turn(second, [1, 2, 3]))
-  var found = geometry.unturned
-  geometry.for_each_symmetry_between([from, from], [to, to], symmetry => { found = symmetry })
-  found
+// `composed[a][b]` is the symmetry that does b and then a.
+const composed: List<List<Symmetry>> =
+  List.filled_by(symmetry_count, a => List.filled_by(symmetry_count, b => compose(a, b)))
+
+fn compose(second: Symmetry, first: Symmetry) -> Symmetry {
+  goal = turn(second, turn(first, [1, 2, 3]))
+  for symmetry in 0..symmetry_count {
+    if turn(symmetry, [1, 2, 3]) == goal { return symmetry }
+  }
+
+  panic("two symmetries make a third")
 }
 
 // Returns opposite corners of the piece's box, and the sum of its faces' corners, which may wrap.
@@ -97,6 +108,17 @@ fn measure(model: Mesh, piece: [Keyed]) -> (Point, Point, Vector) {
 
 // Returns the sum of the faces' hashes, and what it would be if each had its corners reversed.
 fn hashes(model: Mesh, piece: [Keyed], weights: Vector, twice_center: Vector) -> (u64, u64) {
+  if piece.size < 1 << 16 { return sum_hashes(model, piece, weights, twice_center) }
+  batches = bins.map_batches(piece.size, (start, end) => {
+    sum_hashes(model, piece[start..end], weights, twice_center)
+  })
+
+  var total = (u64(0), u64(0))
+  for sums in batches { total = (total.0 +% sums.0, total.1 +% sums.1) }
+  total
+}
+
+fn sum_hashes(model: Mesh, piece: [Keyed], weights: Vector, twice_center: Vector) -> (u64, u64) {
   center = dot(weights, twice_center)
   var in_order = u64(0), reversed = u64(0)
   for keyed in piece {

@@ -7,6 +7,10 @@ fn shape_of(triangles: [Triangle]) -> Shape {
   Shape.of(samples.mesh_of(triangles), faces, nth_weights(0))
 }
 
+fn Shape.placements_onto(self, other: Shape) -> List<Placement> {
+  List.filled_by(96, n => n).filter_map(n => @placement_onto(other, n / 2, n % 2 == 1))
+}
+
 test "a copy has its piece's hash, and the placements are those that trying all 96 finds" (
   first: [Near; 3],
   more: List<[Near; 3]>,
@@ -21,7 +25,7 @@ test "a copy has its piece's hash, and the placements are those that trying all 
   expect from.hash == to.hash
 
   faces = List.filled_by(piece.size, face => face)
-  expect from.placements_onto(to).sorted_by(found => (found.symmetry, found.is_inside_out))
+  expect from.placements_onto(to)
     == plain.placements(piece + other, faces, faces.map(face => face + piece.size))
 }
 

@@ -60,4 +60,4 @@ assert run("pack", "shuffled.stl", "-") == pathlib.Path("packed").read_bytes()
 
 # These are the very files that the plain version wrote.
 written = b"".join(pathlib.Path(name).read_bytes() for name in ["packed", "out.obj", "out.stl"])
-assert hashlib.sha256(written).hexdigest().startswith("8bd272316c8d155b")
+assert hashlib.sha256(written).hexdigest().startswith("7d22dc9c379f17ca")

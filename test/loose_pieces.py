@@ -24,7 +24,7 @@ def write(plates):
             (i, j, k), (a, b, c) = rng.sample(range(3), 3), rng.choices([-1, 1], k=3)
             for x, y in itertools.product(range(rows), range(width)):
                 point = (100 * x, 100 * y, plate[x][y])
-                file.write(f"v {a * point[i] + 10_000 * n} {b * point[j]} {c * point[k]}\n")
+                file.write(f"v {a * point[i] + 50_000 * n} {b * point[j]} {c * point[k]}\n")
             for x, y in itertools.product(range(rows - 1), range(width - 1)):
                 v = (x - rows) * width + y
                 file.write(f"f {v} {v + width} {v + width + 1}\nf {v} {v + width + 1} {v + 1}\n")
@@ -54,3 +54,6 @@ def strip(ridges):
 
 check([tile() for _ in range(200)], sets=4)
 check([strip(ridges) for ridges in itertools.combinations(range(17), 8)], sets=2)
+
+# A piece of 2^16 triangles is hashed on all cores.
+check([[[rng.randrange(1000) for _ in range(190)] for _ in range(190)] for _ in range(2)], sets=3)

@@ -28,8 +28,9 @@ pub fn placements(triangles: [Triangle], from: Piece, to: Piece) -> List<Placeme
     start = lowest_when_turned(corners, symmetry)
     for is_inside_out in [false, true] {
       placement = geometry.placement_between(start, lowest, symmetry, is_inside_out)
-      if corners.all(corner => Point.of(placement.apply(corner)) is some(p) and target_corners.has(p))
-          and samples.standard(samples.placed(source, placement)) == wanted {
+      if corners.all(
+        corner => Point.of(placement.apply(corner)) is some(p) and target_corners.has(p)
+      ) and samples.standard(samples.placed(source, placement)) == wanted {
         found.push(placement)
       }
     }

@@ -5,10 +5,12 @@
 // repeat within that quarter. Unpacking puts the copies back in the opposite order.
 import ./fingerprints
 import ../geometry { Placement }
-import ./growth { Match, Remaining, Seed }
+import ./growth { Match, Pair, Remaining, Seed }
+import ./loose_pieces
 import ./mesh { FaceId }
+import ../samples
 import ./savings { Estimates }
-import ./surface { Surface, face_of }
+import ./surface { Surface, edge_of, face_of }
 
 // A match with this many faces is kept even if it seems to save no room. The upper limit bounds the
 // work that's spent on a match that's then turned down.
@@ -27,7 +29,9 @@ pub data Findings {
   work: Int,  // How many pairs of faces were tried as seeds or grown over.
 }
 
-// Faces with a rare neighborhood are tried first, since those tend to recur only where something
+// Copies of whole loose pieces go first, before any other match can take a part of one.
+//
+// Faces with a rare neighborhood are tried next, since those tend to recur only where something
 // large does. Narrower neighborhoods then find the patches that are too small to hold a wide one.
 pub fn find_copies(model: Surface, forced_size: ForcedSize) -> Findings {
   single = fingerprints.of_faces(model)
@@ -43,6 +47,7 @@ pub fn find_copies(model: Surface, forced_size: ForcedSize) -> Findings {
     last_used: List.filled(model.face_count(), 0),
   }
 
+  search.match_loose_pieces(model)
   var faces = List.filled_by(model.face_count(), face => FaceId(face))
   for prints in [widest[..], wide[..], narrow[..], single[..]] {
     faces.retain(face => search.remaining.has(face))
@@ -65,6 +70,26 @@ type Search {
   seeds: List<Seed> = [],
   best: Match = Match {},
   trial: Match = Match {},
+}
+
+// Each piece is copied from the first of its set, in the plainest way. The smallest go first.
+fn Search.match_loose_pieces(edit self, model: Surface) {
+  triangles = List.filled_by(model.face_count(), face => model.triangle(edge_of(FaceId(face), 0)))
+  copies = loose_pieces.sets_of_copies(triangles)
+    .flat_map(set => set[1..].map(piece => (copy set[0], copy piece)))
+
+  for (from, to) in copies.sorted_by(((_, piece)) => (piece.size, piece[0])) {
+    placement = loose_pieces.placements(triangles, from, to).sorted_by(each => oddness(each))[0]
+    sources = from.sorted_by(face => samples.standard(samples.placed([triangles[face]], placement)))
+    targets = to.sorted_by(face => samples.standard([triangles[face]]))
+    pairs = List.filled_by(from.size, i => Pair {
+      source: edge_of(FaceId(sources[i]), 0),
+      target: edge_of(FaceId(targets[i]), 0),
+    })
+
+    @best = Match { placement, pairs }
+    @keep_best()
+  }
 }
 
 // Gives each face of the group one turn, against three others at most. The work stays linear, since
