@@ -1,12 +1,7 @@
 # Notes
 
 ## Open questions about the spec
-- **Which files hold a model?** The spec names no format. The program reads and writes Wavefront OBJ and STL.
-- **Is anything but the triangles part of the model?** The spec only promises the triangles, so names, materials, colors, texture coordinates, stored normals and unused vertices aren't kept.
-- **Which way does a mirrored patch face?** A true mirror image still faces outward, so its corners are listed in reverse. Some exporters leave them as they were, which turns the patch inside out. Both count as copies, and each comes back facing as it did.
-- **Is every repeat worth recording?** A smooth surface is full of tiny chance matches, and recording them all made some files nine times larger. So a small match is left out unless it seems to save room, or `--force-size` asks for it.
-- **How large can a coordinate be?** The spec gives no limit. The program takes 18 digits, so that the arithmetic on them is exact in 64 bits.
-- **How hard should it look for repeats?** The spec asks for small neighborhoods, and these reach four triangles out. Where even those recur by chance, repeats are missed or found in parts. Of 200 tiles embossed with flat blocks six squares wide, a second set nearly doubles the file. Wider neighborhoods would find more, and slow every run.
+None.
 
 ## Rules that always hold
 1. Every file that `pack` writes opens in `unpack` and `report` with no option, and I get back exactly the triangles that I packed: none is lost, none is added, and one that I had twice comes back twice.
@@ -21,6 +16,12 @@
 8. A file that I packed with an earlier version opens as it did then, even an empty one.
 
 ## Other rules
+- A model is read and written as Wavefront OBJ or STL.
+- Only the triangles are kept, and not names, materials, colors, texture coordinates, stored normals or unused vertices.
+- A coordinate has at most 18 digits, so that the arithmetic on it is exact in 64 bits.
+- A true mirror image still faces outward, so its corners are listed in reverse. Some exporters leave them as they were, which turns the patch inside out. Both count as copies.
+- A small match that isn't a whole piece is left out unless it seems to save room, or `--force-size` asks for it.
+- Neighborhoods reach four triangles out. Where even those recur by chance, an ornament that's joined to a wall may be missed, or found in parts.
 - A patch is connected by shared edges. An ornament made of separate shells is listed as a repeat for each.
 - If a loose piece is a copy in several ways, the report gives the plainest: moved, then turned, then mirrored, and inside out last.
 - A single triangle is only copied with `--force-size 1`.
