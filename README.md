@@ -12,7 +12,7 @@ A lossless compressor for triangle models with integer coordinates, such as a pe
 
 The report lists the repeats, those that make the most triangles first. Each line says where a copy has the patch's point (x, y, z). A patch can include copies of smaller ones.
 
-    47,864 triangles in 5,721 bytes: 3,019 stored, and 44,845 copied by 60 repeats
+    47,864 triangles in 5,713 bytes: 3,019 stored, and 44,845 copied by 60 repeats
 
     Repeat 1: 1 copy of the 20,208 triangles between (-25333, -25333, 0) and (22000, 25333, 110000)
       turned to (-x, -y, z)
@@ -55,7 +55,7 @@ src/plain/ has the program as it was before it was tuned. It's easier to read, a
 **Proved.** Each point says where its proof stops.
 - The bytes that `pack` hands over to be saved unpack to exactly the triangles that were read, one for one, with the same coordinates and the same facing. This rests on the check above: what's proved is that it can't be skipped, that it gets what `unpack` would, and that it passes only for the same model. `--max-triangles` may refuse the file, but can't change its model. Writing those bytes to the file is only tested.
 - Those bytes hold at least one triangle. They also pass the limit that `unpack` and `report` have with no option, which rests on the same check.
-- Padding makes a file large enough for that limit to allow its triangles. Only a file that was too small grows, and just to one byte for each 1,024 triangles, rounded up.
+- Padding makes a file large enough for that limit to allow its triangles. Only a file that was too small grows, and just to one byte for each 1,024 triangles, rounded up. That it's given the model's true count, and that the summary has the padded size, is only tested.
 - No packed file, however it was damaged or forged, makes the decoder panic. That leaves out running out of memory or time, and the code that formats the output or the report.
 - Merging the points that are in one place moves no corner, either in packing or in unpacking.
 - A text STL file that's accepted gives just its vertices as corners, in their order. An OBJ file that's read whole gives just its vertices and faces, but one of over 256 KB is usually read in pieces, which is only tested. Neither reader passes over a keyword and three numbers, outside a comment. Working out a numeral's value is only tested, and so is passing the reader's model on to the packer.
