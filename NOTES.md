@@ -1,7 +1,8 @@
 # Notes
 
 ## Open questions about the spec
-None.
+- Should `o lid # f 1 2 3` be refused? It was a comment, but `#` is now part of the name. It's refused as a run-on face, since `usemtl Material #25 f 1 2 3` would otherwise lose a triangle.
+- Should `s off` bring the warning about dropped things? It still does, as any `s` line is dropped, though many exporters write it for every part.
 
 ## Rules that always hold
 1. Every file that `pack` writes opens in `unpack` and `report` with no option, and I get back exactly the triangles that I packed: none is lost, none is added, and one that I had twice comes back twice.
@@ -14,10 +15,17 @@ None.
 6. A damaged file is refused, and never gives me a wrong model.
 7. A run that fails leaves my files as they were.
 8. A file that I packed with an earlier version opens as it did then, even an empty one.
+9. Every triangle comes back with exactly the tags that it had, even if it's a copy of a triangle with other tags, or the same triangle is in two parts.
+   - Its tags are its part, group and material: the names on the latest `o`, `g` and `usemtl` lines above it.
+10. Unpacking each part in turn, the unnamed one included, gives every triangle of the model exactly once.
+11. Tags never change which triangles are stored and which are copied.
 
 ## Other rules
 - A model is read and written as Wavefront OBJ or STL.
-- Only the triangles are kept, and not names, materials, colors, texture coordinates, stored normals or unused vertices.
+- Only the triangles, their tags and the `mtllib` names are kept, and not colors, texture coordinates, smoothing, stored normals, unused vertices or an STL solid's name.
+- A name is the whole rest of its line, so `g left right` is one group, and `mtllib a.mtl b.mtl` is one name. An `mtllib` line with no name is dropped.
+- A name of over 1,024 bytes is refused even if no triangle has it, and on an `mtllib` line too.
+- STL output isn't sorted by tags. It warns only if a triangle that it holds had a tag.
 - A coordinate has at most 18 digits, so that the arithmetic on it is exact in 64 bits.
 - A true mirror image still faces outward, so its corners are listed in reverse. Some exporters leave them as they were, which turns the patch inside out. Both count as copies.
 - A small match that isn't a whole piece is left out unless it seems to save room, or `--force-size` asks for it.
@@ -28,10 +36,10 @@ None.
 - Where more than eight triangles share an edge, a repeat across it may be missed.
 - A match of 256 or more triangles is always copied. On a nearly flat surface, that can make the file larger than differences alone would.
 - The order of a triangle's corners decides which way it faces, whatever normal the file gives it.
-- The same triangles pack to the same bytes, whatever their order or format.
-- An OBJ file is refused if it has a face that isn't a triangle, a line, a curve, or a face above its vertices. Packing says so if it drops an OBJ file's names, materials or normals, or a color.
-- Each vertex or face of a text file needs a line of its own. A file is refused if `v`, `f` or `vertex` and three numbers come later in a line, even as part of a name, though not in an OBJ comment.
+- The same triangles with the same tags pack to the same bytes, whatever their order or format. The order of the `mtllib` names does count.
+- An OBJ file is refused if it has a face that isn't a triangle, a line, a curve, or a face above its vertices. Packing says so if it drops any other kind of OBJ line, such as a normal, or a color.
+- Each vertex or face of a text file needs a line of its own. A file is refused if `v`, `f` or `vertex` and three numbers come later in a line, even as part of a name, though not in an OBJ comment. A word such as `50ml` is no number, in OBJ or in STL.
 - The input's format is told by its contents. The output is STL if its name ends in .stl, and otherwise OBJ. STL is binary, unless a 32-bit float would round a coordinate, and then it's text.
 - The output may replace an existing file, but never the input, even by way of a link or a redirected stream.
-- Earlier versions take a padded file for a damaged one.
+- Earlier versions take a padded file for a damaged one, and refuse one with tags or `mtllib` names as a format that they don't know.
 - A model has at most 2^30 triangles, and has to fit in memory.
