@@ -121,11 +121,14 @@ spec fn starts_statement(words: [List<u8>], at: Int, format: TextFormat) -> Bool
     words[at].equals_no_case_ascii("vertex")
   } else {
     words[at] == "v" or words[at] == "f"
-  }) and are_three_numbers(words[at + 1..])
+  }) and are_three_numbers(words[at + 1..], words[at] == "f")
 }
 
-spec fn are_three_numbers(words: [List<u8>]) -> Bool {
-  words.size >= 3 and (every k in 0..3 { words[k].first() is some('0'..='9' | '-' | '+' | '.') })
+spec fn are_three_numbers(words: [List<u8>], in_face: Bool) -> Bool {
+  words.size >= 3
+    and (every k in 0..3 {
+      words[k].size <= Size.max_items() and is_number(words[k], in_face, is_last: k == 2)
+    })
 }
 
 fn is_keyword(word: [u8], format: TextFormat) -> Bool {
@@ -135,7 +138,14 @@ fn is_keyword(word: [u8], format: TextFormat) -> Bool {
   }
 }
 
-fn looks_like_number(word: [u8]) -> Bool { word.first() is some('0'..='9' | '-' | '+' | '.') }
+// A face's numbers may have more after a slash, and a comment may touch a statement's last number.
+fn is_number(word: [u8], in_face: Bool, is_last: Bool) -> Bool {
+  claim never panics
+  claim terminates
+
+  bare = if is_last { word.cut('#').0 } else { word }
+  numerals.is_number(if in_face { bare.cut('/').0 } else { bare })
+}
 
 // Passes over the rest of a line, such as a name or a normal, and returns whether it had any words.
 pub fn skip_rest(words: ByteWordParts, format: TextFormat) -> Bool fails Malformed {
@@ -149,7 +159,7 @@ pub fn skip_rest(words: ByteWordParts, format: TextFormat) -> Bool fails Malform
     invariant every at in 0..min(done, all.size - 3) { not starts_statement(all, at, format) }
 
     has_words = true
-    if is_keyword(word, format) and starts_with_three_numbers(rest) {
+    if is_keyword(word, format) and starts_with_three_numbers(rest, in_face: word == "f") {
       refuse("each vertex or face needs a line of its own")
     }
 
@@ -159,11 +169,11 @@ pub fn skip_rest(words: ByteWordParts, format: TextFormat) -> Bool fails Malform
   has_words
 }
 
-fn starts_with_three_numbers(words: ByteWordParts) -> Bool {
-  claim result == are_three_numbers(words.remaining())
+fn starts_with_three_numbers(words: ByteWordParts, in_face: Bool) -> Bool {
+  claim result == are_three_numbers(words.remaining(), in_face)
 
   var rest = copy words
-  looks_like_number(rest.next() else return false)
-    and looks_like_number(rest.next() else return false)
-    and looks_like_number(rest.next() else return false)
+  is_number(rest.next() else return false, in_face, is_last: false)
+    and is_number(rest.next() else return false, in_face, is_last: false)
+    and is_number(rest.next() else return false, in_face, is_last: true)
 }

@@ -21,6 +21,15 @@ pub fn coordinate(word: [u8]) -> Int fails BadCoordinate {
   value
 }
 
+// Whether it's a number at all, even if it wouldn't do as a coordinate.
+pub fn is_number(word: [u8]) -> Bool {
+  claim never panics
+  claim terminates
+
+  _ = coordinate(word) catch e { return e != :not_a_number }
+  true
+}
+
 fn decimal(word: [u8]) -> Int fails BadCoordinate {
   (mantissa, exponent) = word.cut_in(ascii_set("eE"))
   (whole, after_point) = without_sign(mantissa).cut('.')

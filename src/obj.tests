@@ -66,3 +66,13 @@ test "a vertex or a face that follows another statement on its line is refused" 
 test "a name may have a v or an f, and a comment may have anything" {
   expect refusal(each("o bottle v 2", "g f 1 2 lid", "v 1 2 3 # f 1 2 3")) == "accepted"
 }
+
+test "a word that only begins like a number doesn't make a vertex or a face" {
+  rest = each("v 2 50ml 2026", "f 1 2 3rd", "v - 1 2", "v 1.2.3 4 5", "v 1/2 3 4", "v 1 2 3e")
+  expect refusal("o bottle {rest}") == "accepted"
+}
+
+test "a run-on vertex or face is refused however its numbers are written" {
+  rest = each("v 1.5 2e-3 3.", "v 1e99 0 0", "f 1//1 2/2/2 +3/x", "f 1 2 3# lid", "v 1 2 3 lid")
+  expect refusal("o bottle {rest}") == "line 4: each vertex or face needs a line of its own"
+}

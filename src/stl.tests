@@ -82,7 +82,7 @@ test "a facet that shares a line with anything else is refused" {
 }
 
 test "a name may have any keyword, and a normal needn't be a number" {
-  name = each("facet", "vertex", "cut facet vertex 2", "vertex 1 2 x")
+  name = each("facet", "vertex", "cut facet vertex 2", "vertex 1 2 x", "vertex 2 50ml 2026")
   text = facet_text.replace("normal 0 0 0", each("normal nan -nan(ind) 1.#QNAN", ""))
   expect triangles_in("solid {name}\n{text}endsolid {name}\n") == [facet]
 }

@@ -43,8 +43,12 @@ pub fn read_point(edit words: ByteWordParts) -> geometry.Point fails Malformed {
 pub fn refuse_run_on(line: [u8], keywords: [Str]) fails Malformed {
   words = line.words().list()
   for at in 1..words.size - 3 {
+    numbers = [words[at + 1], words[at + 2], words[at + 3].cut('#').0].map(word => {
+      if words[at] == "f" { word.cut('/').0 } else { word }
+    })
+
     if keywords.any(keyword => keyword.bytes == words[at])
-        and words[at + 1..at + 4].all(word => "0123456789-+.".bytes.has(word[0])) {
+        and numbers.all(word => numerals.is_number(word)) {
       refuse("each vertex or face needs a line of its own")
     }
   }
