@@ -5,6 +5,7 @@ import file_changes
 import io
 import system
 import ./archive
+import ./labels { Labels }
 import ./mesh { Mesh }
 import ./model_file { Contents, NeedsWholeFile }
 import ./obj
@@ -127,7 +128,7 @@ fn read_model(input: cli.FileOrDash) -> Mesh fails Failure {
 
   // This is what an export leaves if it fails before its first face.
   if contents.model.faces.is_empty() { fail :bad_input("{name_of(input)}: it has no triangles") }
-  if contents.has_extras {
+  if contents.has_extras or contents.labels != Labels {} {
     io.print_error(
       "facetpack: only the triangles are kept, and not names, colors, materials or normals"
     )

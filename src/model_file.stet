@@ -1,11 +1,13 @@
 // What the readers of OBJ and STL files have in common.
 import ./geometry { Point }
+import ./labels { Labels }
 import ./mesh { Mesh }
 import ./numerals
 
 pub data Contents {
   model: Mesh = Mesh {},
-  has_extras: Bool = false,  // The file also has things that aren't kept, such as materials.
+  labels: Labels = Labels {},
+  has_extras: Bool = false,  // The file also has things that aren't kept, such as normals.
 }
 
 pub data Malformed { message: Text }

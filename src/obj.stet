@@ -1,15 +1,14 @@
 // Reads and writes the triangles of a Wavefront OBJ file.
 part obj_pieces
 
+import ./labels { Change, Kind, Name }
 import ./mesh { Mesh, PointId }
 import ./model_file { Contents, Lines, Malformed, NeedsWholeFile, refuse }
 import ./point_list { Points }
 
-// These statements only name or decorate the triangles. Any other is refused, since skipping a
-// line or a curve would lose part of the model.
-const extras: List<Text> = [
-  "vn", "vt", "vp", "o", "g", "s", "mg", "usemtl", "mtllib", "usemap", "maplib",
-]
+// These statements only decorate the triangles, and are dropped. No other is, since skipping a line
+// or a curve would lose part of the model.
+const extras: List<Text> = ["vn", "vt", "vp", "s", "mg", "usemap", "maplib"]
 
 // The words of a line, up to any comment.
 spec fn words_of(line: [u8]) -> List<List<u8>> {
@@ -73,17 +72,15 @@ pub fn read(file: [u8]) -> Contents fails Malformed {
       )
     }
 
-    statement = line.cut('#').0
-    prove statement.word_list() == words_of(line)
-    add_statement(edit contents, statement) catch e { lines.refuse(e) }
+    add_line(edit contents, line) catch e { lines.refuse(e) }
   }
 
   contents
 }
 
-fn add_statement(edit contents: Contents, statement: [u8]) fails Malformed {
+fn add_line(edit contents: Contents, line: [u8]) fails Malformed {
   spec was = (old contents).model
-  spec all = statement.word_list()
+  spec all = words_of(line)
   claim if succeeds {
     is_read(all, contents.model, was.points.count(), was.faces.size)
   }
@@ -103,6 +100,8 @@ fn add_statement(edit contents: Contents, statement: [u8]) fails Malformed {
     }
   }
 
+  statement = line.cut('#').0
+  prove statement.word_list() == all
   var words = statement.words()
   keyword = words.next() else return
   if keyword == "v" {
@@ -119,9 +118,32 @@ fn add_statement(edit contents: Contents, statement: [u8]) fails Malformed {
   } else if extras.any(extra => extra.bytes == keyword) {
     _ = model_file.skip_rest(words, :obj)
     contents.has_extras = true
+  } else if kind_set_by(keyword) is some(kind) {
+    name = read_name(line, keyword, words)
+    contents.labels.changes.push(Change { kind, name, faces_above: contents.model.faces.size })
+  } else if keyword == labels.library_keyword {
+    name = read_name(line, keyword, words)
+    if not name.is_empty() { contents.labels.libraries.push(name) }
   } else {
     refuse("expected a vertex or a triangle of an OBJ file")
   }
+}
+
+fn kind_set_by(keyword: [u8]) -> Kind? {
+  Kind.all.first_where(kind => kind.keyword.bytes == keyword)
+}
+
+// `words` are those between the keyword and any `#`. The name goes on past that, and so does the
+// search for a vertex or a face that's been run onto it.
+fn read_name(line: [u8], keyword: [u8], words: ByteWordParts) -> Name fails Malformed {
+  name = line.trim_start()[keyword.size..].trim()
+  _ = model_file.skip_rest(words, :obj)
+  if name.has('#') { _ = model_file.skip_rest(name.words(), :obj) }
+  if name.size > labels.max_name_size {
+    refuse("a name has more than {labels.max_name_size.with_commas()} bytes")
+  }
+
+  name
 }
 
 fn read_face(edit words: ByteWordParts, vertex_count: Size) -> mesh.Face fails Malformed {

@@ -1,6 +1,6 @@
 import ./geometry { Triangle }
 import ./printout
-import ./samples
+import ./samples { change }
 
 fn written(model: Mesh) -> List<u8> { samples.bytes_of(printout.as_obj(model)) }
 
@@ -32,7 +32,11 @@ test "what exporters write" {
     "f 1//1 -2/1/1 -1",
   ]
 
-  expect read(lines.join(end)) == Contents { model: one_triangle, has_extras: true }
+  expect read(lines.join(end)) == Contents {
+    model: one_triangle,
+    labels: labels.Labels { changes: [change(:part, "bottle", 0)], libraries: ["glass.mtl".bytes] },
+    has_extras: true,
+  }
 }
 
 test "what's written reads back" (triangles: List<Triangle>) {
@@ -75,4 +79,35 @@ test "a word that only begins like a number doesn't make a vertex or a face" {
 test "a run-on vertex or face is refused however its numbers are written" {
   rest = each("v 1.5 2e-3 3.", "v 1e99 0 0", "f 1//1 2/2/2 +3/x", "f 1 2 3# lid", "v 1 2 3 lid")
   expect refusal("o bottle {rest}") == "line 4: each vertex or face needs a line of its own"
+}
+
+test "a name is the rest of its line, without the blanks at its ends" {
+  kind = each(Kind.all)
+  (rest, name) = each(
+    ("", ""),
+    (" \t", ""),
+    ("\t inner  face \t", "inner  face"),
+    (" Material #25", "Material #25"),
+    (" # 7", "# 7"),
+    ("#7", "#7"),
+  )
+
+  expect read("{corners}f 1 2 3\n {kind.keyword}{rest}\r\n")
+    == Contents { model: one_triangle, labels: labels.Labels { changes: [change(kind, name, 1)] } }
+}
+
+test "a name needn't be UTF-8, and an mtllib line needn't have one" {
+  name: Name = [0xa0, 'c', 0xe9, 0x85]
+  expect read(concat(["mtllib\nmtllib ", name])).labels.libraries == [name]
+}
+
+test "a name of over 1,024 bytes is refused" {
+  line = "{each("o", "g", "usemtl", "mtllib")}  #{"x".repeat(1023)}"
+  expect refusal("{line}  ") == "accepted"
+  expect refusal("{line}x") == "line 4: a name has more than 1,024 bytes"
+}
+
+test "a # in a name doesn't hide a run-on vertex or face" {
+  expect refusal("usemtl Material #25 {each("f 1 2 3", "v 1 2 3", "f 1 2 3#")}")
+    == "line 4: each vertex or face needs a line of its own"
 }

@@ -18,7 +18,7 @@ pub fn read_piece(text: [u8]) -> Piece fails NeedsWholeFile {
     at = read_usual_lines(text, at, edit piece)
     line = text[at..at + text[at..].find_in_or_end(model_file.line_ends)]
     if line.has(0) { fail NeedsWholeFile {} }
-    piece.add_statement(line.cut('#').0) catch Malformed(_) { fail NeedsWholeFile {} }
+    piece.add_line(line) catch Malformed(_) { fail NeedsWholeFile {} }
     at += line.size + 1
   }
 
@@ -41,9 +41,9 @@ pub fn Piece.placed_after(take self, earlier: Size) -> Contents fails NeedsWhole
   contents
 }
 
-fn Piece.add_statement(edit self, statement: [u8]) fails Malformed {
-  var words = statement.words()
-  if words.next() != "f".bytes { return add_statement(edit @contents, statement) }
+fn Piece.add_line(edit self, line: [u8]) fails Malformed {
+  var words = line.cut('#').0.words()
+  if words.next() != "f".bytes { return add_line(edit @contents, line) }
 
   var face = [PointId(0); 3]
   count = @contents.model.points.count()

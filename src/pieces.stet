@@ -105,7 +105,7 @@ fn Joined.add_stl(edit self, take piece: stl.Finished) fails NeedsWholeFile {
   @append(piece.placed_after(@contents.model.points.count()))
 }
 
-fn Joined.append(edit self, piece: Contents) fails NeedsWholeFile {
+fn Joined.append(edit self, take piece: Contents) fails NeedsWholeFile {
   proved require mesh.uses_only(
     piece.model.faces,
     @contents.model.points.count() + piece.model.points.count(),
@@ -117,6 +117,7 @@ fn Joined.append(edit self, piece: Contents) fails NeedsWholeFile {
     fail NeedsWholeFile {}
   }
 
+  @contents.labels.append(take piece.labels, model.faces.size)
   model.faces.extend(piece.model.faces)
   model.points.extend(piece.model.points)
   if piece.has_extras { @contents.has_extras = true }

@@ -2,33 +2,45 @@ import random
 import ./geometry { Triangle }
 import ./plain/obj as plain_obj
 import ./plain/stl as plain_stl
+import ./plain/tags as plain_tags
 import ./printout
 import ./samples { Near }
 
-// Returns a file's triangles and whether it has extras, or none if the pieces can't tell.
-fn read_in_pieces(file: [u8], size: Size) -> (List<Triangle>, Bool)? {
+// A file's triangles, their tags, and whether it has extras.
+type Found = (List<Triangle>, plain_tags.Tagging, Bool)
+
+fn found_in(contents: Contents) -> Found {
+  (
+    samples.triangles_of(contents.model),
+    samples.plain_tagging(contents.labels, contents.model.faces.size),
+    contents.has_extras,
+  )
+}
+
+// Returns none if the pieces can't tell.
+fn read_in_pieces(file: [u8], size: Size) -> Found? {
   contents = read(file.size, size, (at, edit buffer) => {
     buffer.copy_from(file[at..at + buffer.size])
   }) catch _ {
     return none
   }
 
-  (samples.triangles_of(contents.model), contents.has_extras)
+  found_in(contents)
 }
 
 // The readers of whole files have the proofs, and the plain ones share no code with the pieces.
-fn read_whole(file: [u8]) -> (List<Triangle>, Bool)? {
+fn read_whole(file: [u8]) -> Found? {
   contents = (if stl.is_stl(file) { stl.read(file) } else { obj.read(file) }) catch _ {
     expect read_plainly(file) is none
     return none
   }
 
-  found = (samples.triangles_of(contents.model), contents.has_extras)
+  found = found_in(contents)
   expect read_plainly(file) == found
   found
 }
 
-fn read_plainly(file: [u8]) -> (List<Triangle>, Bool)? {
+fn read_plainly(file: [u8]) -> Found? {
   contents = (if plain_stl.is_stl(file) {
     plain_stl.read(file)
   } else {
@@ -39,6 +51,7 @@ fn read_plainly(file: [u8]) -> (List<Triangle>, Bool)? {
 
   (
     List.filled_by(contents.model.faces.size, id => contents.model.triangle(id)),
+    contents.tagging else plain_tags.untagged(contents.model.faces.size),
     contents.has_extras,
   )
 }
@@ -51,6 +64,12 @@ fn any_obj(edit rng: random.Rng) -> List<u8> {
   ending = one_of(edit rng, ["\n", "\n", "\r\n", "\r"])
   var file = one_of(edit rng, ["", "\u{feff}"]), count = 0
   for _ in 0..rng.below(300) {
+    while rng.below(10) == 0 {
+      file.add(one_of(edit rng, ["o", "g", " g", "usemtl", "mtllib"]))
+      file.add(one_of(edit rng, ["", " ", " cap", "\tcut  glass ", " Material #25", " v 2 50ml 6"]))
+      file.add(ending)
+    }
+
     is_odd = rng.below(8) == 0
     is_face = count > 0 and rng.below(2) == 0
     file.add(if is_face { "f" } else { "v" })
@@ -118,7 +137,7 @@ test "a binary STL file reads as it does whole" (corners: List<[Near; 3]>, seed:
   wide: Triangle = [[0, 0, 0], [1 << 40, 0, 0], [0, -1, 0]]
   triangles = samples.crowded(corners) + [wide] + samples.ornament(1, 3)
   var file = samples.bytes_of(printout.as_stl(samples.mesh_of(triangles)))
-  expect read_in_pieces(file, 100) == (triangles, false)
+  expect read_in_pieces(file, 100) == (triangles, plain_tags.untagged(triangles.size), false)
   spoil(edit rng, edit file)
   expect read_in_pieces(file, 100) == read_whole(file)
 }

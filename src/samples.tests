@@ -1,7 +1,9 @@
 // Models for the tests, and plain ways to compare them.
 import splitmix
 import ./geometry { Placement, Point, Symmetry, Triangle }
+import ./labels { Change, Kind, Labels }
 import ./mesh { Mesh }
+import ./plain/tags as plain_tags
 import ./printout { Printout }
 
 // One of only 12 points, so that generated triangles often share edges, repeat or have no area.
@@ -82,6 +84,28 @@ pub fn placed(triangles: [Triangle], placement: Placement) -> List<Triangle> {
 // The nth of a row of places that are far enough apart for any ornament.
 pub fn place(n: Int, symmetry: Symmetry = 0, is_inside_out: Bool = false) -> Placement {
   Placement { symmetry, offset: [n * 10_000_000, 0, 0], is_inside_out }
+}
+
+pub fn change(kind: Kind, name: Str, faces_above: Size) -> Change {
+  Change { kind, name: name.bytes, faces_above }
+}
+
+// Gives each face the latest name of each kind above it.
+pub fn plain_tagging(given: Labels, face_count: Size) -> plain_tags.Tagging {
+  plain_tags.Tagging {
+    of_faces: List.filled_by(face_count, face => plain_tags.Tags {
+      part: latest_name(given, :part, face),
+      group: latest_name(given, :group, face),
+      material: latest_name(given, :material, face),
+    }),
+    libraries: Set.of(given.libraries).keys(),
+  }
+}
+
+fn latest_name(given: Labels, kind: Kind, face: Size) -> List<u8> {
+  latest =
+    given.changes.last_where(one => one.kind == kind and one.faces_above <= face) else return []
+  latest.name
 }
 
 pub fn bytes_of(file: Printout) -> List<u8> {

@@ -2,10 +2,12 @@
 import ../geometry
 import ./mesh { Mesh }
 import ../numerals
+import ./tags { Tagging }
 
 pub data Contents {
   model: Mesh = Mesh {},
-  has_extras: Bool = false,  // The file also has things that aren't kept, such as materials.
+  tagging: Tagging? = none,  // STL has none.
+  has_extras: Bool = false,  // The file also has things that aren't kept, such as normals.
 }
 
 pub data Malformed { message: Text }

@@ -1,17 +1,39 @@
 // Reads and writes the triangles of a Wavefront OBJ file.
 import ./mesh { Mesh, PointId }
 import ./model_file { Contents, Malformed, refuse }
+import ./tags { Tagging, Tags }
 
-// These statements only name or decorate the triangles. Any other is refused, since skipping a
-// line or a curve would lose part of the model.
-const extras: List<Text> = [
-  "vn", "vt", "vp", "o", "g", "s", "mg", "usemtl", "mtllib", "usemap", "maplib",
-]
+// These statements only decorate the triangles, and are dropped. No other is, since skipping a line
+// or a curve would lose part of the model.
+const extras: List<Text> = ["vn", "vt", "vp", "s", "mg", "usemap", "maplib"]
 
 pub fn read(file: [u8]) -> Contents fails Malformed {
-  var contents = Contents {}
-  model_file.for_each_line(file, line => add_statement(edit contents, line.cut('#').0))
-  contents
+  var contents = Contents {}, tagging = Tagging {}, latest = Tags {}
+  model_file.for_each_line(file, line => {
+    if name_after("o", line) is some(name) {
+      latest.part = name
+    } else if name_after("g", line) is some(name) {
+      latest.group = name
+    } else if name_after("usemtl", line) is some(name) {
+      latest.material = name
+    } else if name_after("mtllib", line) is some(name) {
+      if not name.is_empty() { tagging.libraries.push_unique(name) }
+    } else {
+      add_statement(edit contents, line.cut('#').0)
+      tagging.of_faces.grow_to(contents.model.faces.size, latest)
+    }
+  })
+
+  Contents { ..contents, tagging }
+}
+
+// Returns none unless the line begins with this keyword.
+fn name_after(keyword: Str, line: [u8]) -> List<u8>? fails Malformed {
+  rest = try line.trim().strip_prefix(keyword)
+  if rest.first() is some(next) and not next.is_space() and next != '#' { return none }
+  model_file.refuse_run_on(line, ["v", "f"])
+  if rest.trim().size > 1024 { refuse("a name has more than 1,024 bytes") }
+  rest.trim()
 }
 
 fn add_statement(edit contents: Contents, statement: [u8]) fails Malformed {
