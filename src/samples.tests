@@ -1,10 +1,12 @@
 // Models for the tests, and plain ways to compare them.
+import random
 import splitmix
 import ./geometry { Placement, Point, Symmetry, Triangle }
 import ./labels { Change, Kind, Labels }
 import ./mesh { Mesh }
 import ./plain/tags as plain_tags
 import ./printout { Printout }
+import ./tagging { Tagging }
 
 // One of only 12 points, so that generated triangles often share edges, repeat or have no area.
 pub type Near = Int where 0 <= it < 12
@@ -88,6 +90,34 @@ pub fn place(n: Int, symmetry: Symmetry = 0, is_inside_out: Bool = false) -> Pla
 
 pub fn change(kind: Kind, name: Str, faces_above: Size) -> Change {
   Change { kind, name: name.bytes, faces_above }
+}
+
+pub const names: List<List<u8>> = ["", "cap", "cap 2", "Cap", "glass", "Material #25", [0xe9]]
+
+// Some names are set again, or have no face below them.
+pub fn any_labels(edit rng: random.Rng, face_count: Size) -> Labels {
+  var given = Labels {}
+  rarity = [2, 5, 40][rng.below(3)]
+  for faces_above in 0..=face_count {
+    while rng.below(rarity) == 0 {
+      (kind, name) = (Kind.all[rng.below(3)], names[rng.below(names.size)])
+      given.changes.push(Change { kind, name, faces_above })
+    }
+  }
+
+  for _ in 0..rng.below(4) { given.libraries.push(names[1 + rng.below(3)]) }
+  given
+}
+
+pub fn spelled_out(tagged: Tagging) -> plain_tags.Tagging {
+  plain_tags.Tagging {
+    of_faces: List.filled_by(tagged.face_count(), face => plain_tags.Tags {
+      part: tagged.name(tagged.tags_of(face), :part),
+      group: tagged.name(tagged.tags_of(face), :group),
+      material: tagged.name(tagged.tags_of(face), :material),
+    }),
+    libraries: tagged.libraries,
+  }
 }
 
 // Gives each face the latest name of each kind above it.

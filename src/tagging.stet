@@ -1,0 +1,87 @@
+// The part, group and material of each of a model's faces.
+import ./labels { Change, Kind, Labels, Name }
+
+// For each kind of tag, its name's place among a tagging's names.
+pub type Tags = [NameId; 3]
+pub type NameId = u32
+
+pub const no_tags: Tags = [0; 3]
+
+// Orders tags by part, then group, then material.
+pub fn sort_key(tags: Tags) -> (NameId, NameId, NameId) { (tags[0], tags[1], tags[2]) }
+
+// The faces from `start` up to, but not including, `end`.
+pub data Span { start: Size, end: Size, tags: Tags } where start < end
+
+pub fn Span.size(self) -> Size { @end - @start }
+
+pub type Tagging {
+  pub readonly libraries: List<Name> = [],
+  // In rising order, so the empty name is first, and names can be compared by their ids.
+  pub readonly names: List<Name> = [[]],
+  // From the first face to the last, with no gaps. Neighbors have different tags.
+  pub readonly spans: List<Span> = [],
+}
+
+// The names that no face has are dropped.
+pub fn Tagging.of(given: Labels, face_count: Size) -> Tagging {
+  named = named_spans(given.changes, face_count)
+  var ids = Map<Name, NameId>()
+  ids[[]] = 0
+  for span in named {
+    for name in span.names { _ = ids.get_or_insert(name, 0) }
+  }
+
+  names = ids.keys().sorted()
+  for id, name in names { ids[name] = NameId(id) }
+
+  var made = Tagging { libraries: Set.of(given.libraries).keys(), names }
+  for span in named {
+    made.extend_to(span.end, [ids[span.names[0]], ids[span.names[1]], ids[span.names[2]]])
+  }
+
+  made
+}
+
+pub fn Tagging.untagged(face_count: Size) -> Tagging {
+  var made = Tagging {}
+  if face_count > 0 { made.extend_to(face_count, no_tags) }
+  made
+}
+
+// It starts where the one before it ends.
+type NamedSpan { end: Size, names: [[u8]; 3] }
+
+fn named_spans(changes: [Change], face_count: Size) -> List<NamedSpan> {
+  var spans = List<NamedSpan>(), names: [[u8]; 3] = [[], [], []], done = 0
+  for change in changes {
+    if change.faces_above > done {
+      spans.push(NamedSpan { end: change.faces_above, names })
+      done = change.faces_above
+    }
+
+    names[Int(change.kind)] = change.name
+  }
+
+  if face_count > done { spans.push(NamedSpan { end: face_count, names }) }
+  spans
+}
+
+// Adds faces that have these tags.
+fn Tagging.extend_to(edit self, end: Size, tags: Tags) {
+  if edit @spans.last() is some(last) and last.tags == tags {
+    last.end = end
+  } else {
+    @spans.push(Span { start: @face_count(), end, tags })
+  }
+}
+
+pub fn Tagging.face_count(self) -> Size { @spans.last()?.end else 0 }
+
+pub fn Tagging.has_tags(self) -> Bool { @spans.any(span => span.tags != no_tags) }
+
+pub fn Tagging.tags_of(self, face: Size) -> Tags {
+  @spans[@spans.partition_point(span => span.end <= face)].tags
+}
+
+pub fn Tagging.name(self, tags: Tags, kind: Kind) -> [u8] { @names[tags[Int(kind)]] }
