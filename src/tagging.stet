@@ -1,5 +1,10 @@
 // The part, group and material of each of a model's faces.
+part tag_codes
+
+import ./codes { NumberCode }
 import ./labels { Change, Kind, Labels, Name }
+import ./mesh
+import ./range_coder { Chance, Damaged, Decoder, Encoder }
 
 // For each kind of tag, its name's place among a tagging's names.
 pub type Tags = [NameId; 3]

@@ -30,3 +30,38 @@ test "each face has the latest names above it" (seed: u32, face_count: u8) {
   expect samples.spelled_out(Tagging.of(given, face_count))
     == samples.plain_tagging(given, face_count)
 }
+
+fn written(tagged: Tagging) -> List<u8> {
+  var encoder = Encoder.new()
+  tagged.write(edit encoder)
+  encoder.finish()
+}
+
+fn read_back(bytes: [u8], face_count: Size) -> Tagging fails Damaged {
+  var decoder = Decoder.new(bytes)
+  read(edit decoder, face_count)
+}
+
+test "what's written reads back" (seed: u32, face_count: u8) {
+  var rng = random.new(seed)
+  tagged = Tagging.of(samples.any_labels(edit rng, face_count), face_count)
+  expect read_back(written(tagged), face_count) == tagged
+}
+
+test "a name that no OBJ file could have had is damage" {
+  name = each("cap\nf 1 2 3", "cap\rg", "a\u{0}", " cap", "cap\t", "x".repeat(1025))
+  given = each(Labels { changes: [change(:part, name, 0)] }, Labels { libraries: [name.bytes] })
+  expect read_back(written(Tagging.of(given, 1)), 1) fails Damaged {}
+}
+
+test "names that are repeated or out of order are damage, and so are too many faces" {
+  spans: List<Span> = [Span { start: 0, end: 1, tags: no_tags }]
+  forged = each(
+    Tagging { libraries: [['a'], ['b'], ['a']], spans },
+    Tagging { names: [[], ['a'], ['a']], spans },
+    Tagging { names: [[], ['b'], ['a']], spans },
+    Tagging.untagged(2),
+  )
+
+  expect read_back(written(forged), 1) fails Damaged {}
+}
