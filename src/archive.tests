@@ -1,4 +1,5 @@
 import codec
+import random
 import ./geometry { Placement, Symmetry, Triangle, max_coordinate }
 import ./samples { Near, ornament, place, placed }
 
@@ -62,10 +63,26 @@ fn sample_model() -> List<Triangle> {
   patch + placed(patch, place(0, 1)) + placed(patch[..9], place(1, 25))
 }
 
-fn sample_file() -> List<u8> { pack(samples.mesh_of(sample_model()), forced_size: 8).bytes }
+fn sample_labels() -> Labels {
+  Labels {
+    changes: [
+      samples.change(:part, "gem 1", 2),
+      samples.change(:material, "ruby", 2),
+      samples.change(:part, "gem 2", 18),
+      samples.change(:group, "tip", 30),
+      samples.change(:part, "gem 1", 36),
+    ],
+    libraries: ["shop.mtl", "gems.mtl"],
+  }
+}
+
+fn sample_file(version: Version = :untagged) -> List<u8> {
+  given = if version == :tagged { sample_labels() } else { Labels {} }
+  pack(samples.mesh_of(sample_model()), 8, given).bytes
+}
 
 test "a file that's cut short, made longer or changed in any bit is refused" {
-  file = sample_file()
+  file = sample_file(each(Version.all))
   for size in 0..file.size { expect unpack(file[..size]) fails _ }
   expect unpack(file + [0]) fails :damaged
   for bit in 0..8 * file.size {
@@ -77,14 +94,15 @@ test "a file that's cut short, made longer or changed in any bit is refused" {
 
 test "other files are told apart from damaged ones" {
   expect unpack("v 0 0 0\n") fails :not_packed
-  expect unpack(concat(["FPAK", [2, 0, 0, 0, 0]])) fails :other_version
+  expect unpack(concat(["FPAK", [each(0, 3), 0, 0, 0, 0]])) fails :other_version
 }
 
 test "a forged body with a correct checksum can't crash the reader" (changes: List<(u16, u8)>) {
-  file = sample_file()
+  version = each(Version.all)
+  file = sample_file(version)
   var body = copy body_of(file)
   for (position, byte) in changes { body[Int(position) % body.size] = byte }
-  _ = unpack(sealed(body)) catch e { expect e == :damaged }
+  _ = unpack(sealed(body, version)) catch e { expect e == :damaged }
 }
 
 test "chance repeats in a nearly flat sheet don't make the file larger" {
@@ -121,7 +139,7 @@ fn forged_file(face_count: Size) -> List<u8> {
     repeats.Repeat { patch: [repeats.Run { start: 0, end }], copies: [place(0)] }
   }))
 
-  sealed(encoder.finish())
+  sealed(encoder.finish(), :untagged)
 }
 
 test "a tiny file that asks for a huge model is refused before it's made" {
@@ -136,21 +154,21 @@ test "the usual limit grows with the file" {
 
 test "a file is padded just if it would be refused" {
   sizes = [(100, 1 << 24), (100, (1 << 24) + 1), (19_991, 20_480_000), (19_991, 20_480_001)].map(
-    ((size, face_count)) => file_of(List.filled(size, 1), face_count).size
+    ((size, face_count)) => file_of(List.filled(size, 1), face_count, :untagged).size
   )
   expect sizes == [109, 16_385, 20_000, 20_001]
 }
 
 test "a padded file opens, but not with any other padding" {
   count = (1 << 24) + 1
-  file = file_of(body_of(forged_file(count)), count)
+  file = file_of(body_of(forged_file(count)), count, :untagged)
   expect unpack(file, usual_limit(file.size)).model.faces.size == count
   expect unpack(file, count - 1) fails :too_large
 
   body = body_of(file)
   shorter = body[..body.size - 1]
   for other in [copy shorter, shorter + [1], body + [0], body_of(sample_file()) + [0]] {
-    expect unpack(sealed(other)) fails :damaged
+    expect unpack(sealed(other, :untagged)) fails :damaged
   }
 }
 
@@ -159,4 +177,36 @@ test "a file that an earlier version left unpadded still opens under a higher li
   file = forged_file(count)
   expect unpack(file, usual_limit(file.size)) fails :too_large
   expect unpack(file, count).model.faces.size == count
+}
+
+// Faces that repeat and have no area, with a copy that may touch or coincide with them.
+fn crowded_pair(corners: [[Near; 3]], edit rng: random.Rng) -> List<Triangle> {
+  patch = samples.crowded(corners.first_items(30))
+  patch + placed(patch, Placement {
+    symmetry: rng.below(2) * rng.below(48),
+    offset: [rng.below(4), 0, 0],
+  })
+}
+
+test "each face comes back with its tags, and they don't change what's stored or copied" (
+  corners: List<[Near; 3]>,
+  seed: u32,
+) {
+  var rng = random.new(seed)
+  triangles = crowded_pair(corners, edit rng)
+  given = samples.any_labels(edit rng, triangles.size)
+  forced_size = each(1, 3, search.max_forced_size)
+  unpacked = unpack(pack(samples.mesh_of(triangles), forced_size, given).bytes)
+  (before, after) =
+    (samples.plain_tagging(given, triangles.size), samples.spelled_out(unpacked.tagging))
+  expect after.libraries == before.libraries
+  expect samples.standard_tagged(samples.triangles_of(unpacked.model), after.of_faces)
+    == samples.standard_tagged(triangles, before.of_faces)
+  expect Unpacked { ..unpacked, tagging: Tagging.untagged(triangles.size) }
+    == round_trip(triangles, forced_size)
+}
+
+test "names that no face has leave a file as it was" {
+  changes = [samples.change(:group, "", 0), samples.change(:part, "spare", sample_model().size)]
+  expect pack(samples.mesh_of(sample_model()), 8, Labels { changes }).bytes == sample_file()
 }

@@ -4,6 +4,7 @@ import parallel
 import ./geometry { Point }
 import ./mesh { Face, FaceId, Mesh }
 import ./point_list { Points }
+import ./tagging { Tagging }
 
 // `origins` pairs off the faces of the two meshes one to one, and each pair is the same triangle.
 pub spec fn is_same_model(restored: Mesh, original: Mesh, origins: [FaceId]) -> Bool {
@@ -128,4 +129,32 @@ inline fn is_same(a: Point, b: Point) -> Bool { (a[0] == b[0]) & (a[1] == b[1]) 
 inline fn corners(points: Points, face: Face) -> (Point, Point, Point)? {
   if max(face[0], max(face[1], face[2])) >= points.count() { return none }
   (points.at(face[0]), points.at(face[1]), points.at(face[2]))
+}
+
+// Whether each face has the tags of its origin, and the libraries are the same.
+pub fn tags_match(restored: Tagging, original: Tagging, origins: [FaceId]) -> Bool {
+  if restored.face_count() != origins.size
+      or restored.libraries != original.libraries
+      or restored.names != original.names {
+    return false
+  }
+
+  verdicts = parallel.map(restored.spans, span => {
+    all_have(original, origins[span.start..span.end], span.tags)
+  })
+
+  not verdicts.has(false)
+}
+
+fn all_have(tagged: Tagging, faces: [FaceId], tags: tagging.Tags) -> Bool {
+  var start = 0, end = 0  // These faces are known to have them.
+  for face in faces {
+    if start <= face < end { continue }
+    if face >= tagged.face_count() { return false }
+    span = tagged.span_of(face)
+    if span.tags != tags { return false }
+    (start, end) = (span.start, span.end)
+  }
+
+  true
 }

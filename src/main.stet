@@ -5,8 +5,7 @@ import file_changes
 import io
 import system
 import ./archive
-import ./labels { Labels }
-import ./mesh { Mesh }
+import ./mesh
 import ./model_file { Contents, NeedsWholeFile }
 import ./obj
 import ./pieces
@@ -84,15 +83,16 @@ fn pack(input: cli.FileOrDash, output: cli.FileOrDash, packing: Packing) fails F
   claim if succeeds { save_packed returned _ }
   claim before save_packed(to, _) { refuse_same_file(input, to) returned _ }
   claim before save_packed(_, bytes) {
-    last read_model returned model_read
-      and last archive.pack(given, _) returned made
-      and identical(given, model_read)
+    last read_model returned file
+      and last archive.pack(model, _, labels) returned made
+      and identical(model, file.model)
+      and identical(labels, file.labels)
       and bytes == made.bytes
   }
 
   refuse_same_file(input, output)
-  model = read_model(input)
-  packed = archive.pack(model, packing.forced_size)
+  contents = read_model(input)
+  packed = archive.pack(take contents.model, packing.forced_size, contents.labels)
   save_packed(output, packed.bytes)
   io.print_error(report.summary(packed.totals, packed.bytes.size))
 }
@@ -121,20 +121,20 @@ fn print_report(input: cli.FileOrDash, reading: Reading) fails Failure {
   }
 }
 
-fn read_model(input: cli.FileOrDash) -> Mesh fails Failure {
-  claim if succeeds { result.is_valid() and result.faces.size > 0 }
+fn read_model(input: cli.FileOrDash) -> Contents fails Failure {
+  claim if succeeds { result.model.is_valid() and result.model.faces.size > 0 }
 
   contents = read_large_file(input) else parse(read(input), input)
 
   // This is what an export leaves if it fails before its first face.
   if contents.model.faces.is_empty() { fail :bad_input("{name_of(input)}: it has no triangles") }
-  if contents.has_extras or contents.labels != Labels {} {
+  if contents.has_extras {
     io.print_error(
-      "facetpack: only the triangles are kept, and not names, colors, materials or normals"
+      "facetpack: only the triangles are kept, with their tags, and not colors, textures, smoothing or normals"
     )
   }
 
-  take contents.model
+  contents
 }
 
 // Returns none unless it's a plain file that's worth reading in pieces, and that succeeds. If

@@ -65,10 +65,15 @@ test "a dash is standard input or output" with scenarios {
   })
 }
 
-test "the user is told when the file has more than triangles" with scenarios {
+test "the user is told when the file has something that's dropped, and only then" with scenarios {
   with_tool(() => {
-    run = run_command("pack - packed", input: "usemtl glass\n{square}")
-    expect run.exit_code == 0 and run.stderr.starts_with("facetpack: only the triangles are kept")
+    for line in ["vn 0 0 1", "vt 0 0", "s 1", "v 0 0 0 1 1 1"] {
+      run = run_command("pack - packed", input: "{square}{line}")
+      expect run.exit_code == 0 and run.stderr.starts_with("facetpack: only the triangles are kept")
+    }
+
+    tagged = "mtllib shop.mtl\no cap\ng top\nusemtl glass\n{square}o spare"
+    expect run_command("pack - packed", input: tagged).stderr.starts_with("2 triangles in ")
   })
 }
 

@@ -41,6 +41,16 @@ pub fn standard(triangles: [Triangle]) -> List<List<Int>> {
     .sorted()
 }
 
+// The same, for triangles that have tags.
+pub fn standard_tagged(
+  triangles: [Triangle],
+  tags: [plain_tags.Tags],
+) -> List<(plain_tags.Tags, List<Int>)> {
+  require tags.size == triangles.size
+
+  List.filled_by(tags.size, face => (copy tags[face], standard([triangles[face]])[0])).sorted()
+}
+
 // A sheet of squares, each cut in two, with corners at the given heights.
 pub fn sheet(
   columns: Size,
@@ -112,9 +122,9 @@ pub fn any_labels(edit rng: random.Rng, face_count: Size) -> Labels {
 pub fn spelled_out(tagged: Tagging) -> plain_tags.Tagging {
   plain_tags.Tagging {
     of_faces: List.filled_by(tagged.face_count(), face => plain_tags.Tags {
-      part: tagged.name(tagged.tags_of(face), :part),
-      group: tagged.name(tagged.tags_of(face), :group),
-      material: tagged.name(tagged.tags_of(face), :material),
+      part: tagged.name(tagged.span_of(face).tags, :part),
+      group: tagged.name(tagged.span_of(face).tags, :group),
+      material: tagged.name(tagged.span_of(face).tags, :material),
     }),
     libraries: tagged.libraries,
   }

@@ -1,9 +1,10 @@
 // The part, group and material of each of a model's faces.
 part tag_codes
 
+import ./bins
 import ./codes { NumberCode }
 import ./labels { Change, Kind, Labels, Name }
-import ./mesh
+import ./mesh { FaceId }
 import ./range_coder { Chance, Damaged, Decoder, Encoder }
 
 // For each kind of tag, its name's place among a tagging's names.
@@ -19,6 +20,7 @@ pub fn sort_key(tags: Tags) -> (NameId, NameId, NameId) { (tags[0], tags[1], tag
 pub data Span { start: Size, end: Size, tags: Tags } where start < end
 
 pub fn Span.size(self) -> Size { @end - @start }
+pub inline fn Span.has(self, face: Int) -> Bool { @start <= face < @end }
 
 pub type Tagging {
   pub readonly libraries: List<Name> = [],
@@ -85,8 +87,30 @@ pub fn Tagging.face_count(self) -> Size { @spans.last()?.end else 0 }
 
 pub fn Tagging.has_tags(self) -> Bool { @spans.any(span => span.tags != no_tags) }
 
-pub fn Tagging.tags_of(self, face: Size) -> Tags {
-  @spans[@spans.partition_point(span => span.end <= face)].tags
+pub fn Tagging.span_of(self, face: Size) -> Span {
+  @spans[@spans.partition_point(span => span.end <= face)]
 }
 
 pub fn Tagging.name(self, tags: Tags, kind: Kind) -> [u8] { @names[tags[Int(kind)]] }
+
+// Returns the tagging of a model whose faces are these of this one's.
+pub fn Tagging.reordered(self, origins: [FaceId]) -> Tagging {
+  batches = bins.map_batches(origins.size, (start, end) => @spans_among(origins, start, end))
+  var made = Tagging { libraries: @libraries, names: @names }
+  for batch in batches {
+    for span in batch { made.extend_to(span.end, span.tags) }
+  }
+
+  made
+}
+
+fn Tagging.spans_among(self, origins: [FaceId], start: Size, end: Size) -> List<Span> {
+  var spans = List<Span>(), at = start
+  while at < end {
+    (first, source) = (at, @span_of(origins[at]))
+    while at < end and source.has(origins[at]) { at += 1 }
+    spans.push(Span { start: first, end: at, tags: source.tags })
+  }
+
+  spans
+}

@@ -2,17 +2,18 @@
 //
 // Each stage ends at a fixed place in the body, and sees no byte beyond it. So a body goes through
 // the very same calls whether it came all at once or a little at a time.
-import ./archive
+import ./archive { Version }
 import ./codes { NumberCode }
 import ./differences
 import ./expansion
 import ./mesh { Mesh }
 import ./range_coder { Bookmark, Damaged, Decoder }
 import ./repeats { Repeat }
+import ./tagging { Tagging }
 
 // The model's first faces are the stored ones, and the repeats made the rest. The copies have
 // points of their own, even where they touch.
-pub data Unpacked { model: Mesh, stored_count: Size, repeats: List<Repeat> }
+pub data Unpacked { model: Mesh, stored_count: Size, repeats: List<Repeat>, tagging: Tagging }
 
 // The file asks for more faces than the reader was told to allow.
 pub data TooLarge {}
@@ -23,7 +24,9 @@ const stage_size = 1 << 12
 const first_stage_end = 16 * stage_size
 
 // What a body unpacks to, or none if it's damaged.
-pub spec fn outcome(body: [u8]) -> Unpacked? { with_copies(try stored_in(body), body) }
+pub spec fn outcome(body: [u8], version: Version) -> Unpacked? {
+  with_copies(try stored_in(body), body, version)
+}
 
 // Whether a body asks for more faces than the limit.
 pub spec fn exceeds(body: [u8], limit: Size) -> Bool {
@@ -70,10 +73,14 @@ pub fn Unpacking.read_early(edit self) {
 
 // Returns none if the body is damaged, or doesn't start with the early bytes. No room is made for
 // more faces than the limit.
-pub fn Unpacking.finish(take self, body: [u8], limit: Size = mesh.max_faces) -> Unpacked?
-    fails TooLarge {
+pub fn Unpacking.finish(
+  take self,
+  body: [u8],
+  version: Version,
+  limit: Size = mesh.max_faces,
+) -> Unpacked? fails TooLarge {
   claim if succeeds {
-    result == if body.starts_with(@early) { outcome(body) } else { none }
+    result == if body.starts_with(@early) { outcome(body, version) } else { none }
   }
 
   claim never panics
@@ -85,7 +92,7 @@ pub fn Unpacking.finish(take self, body: [u8], limit: Size = mesh.max_faces) -> 
   if is_limited and stores_more_than(limit, body) { fail TooLarge {} }
   stored = try last_stage(try catch_up(take @progress, @done, body), body)
   if is_limited and copies_more_than(limit, stored, body) { fail TooLarge {} }
-  with_copies(stored, body)
+  with_copies(stored, body, version)
 }
 
 // These two leave any damage to be found by the stage that reads it.
@@ -176,7 +183,7 @@ fn last_stage(take progress: Progress, body: [u8]) -> Stored? {
   }
 }
 
-fn with_copies(take stored: Stored, body: [u8]) -> Unpacked? {
+fn with_copies(take stored: Stored, body: [u8], version: Version) -> Unpacked? {
   require stored.end.at <= body.size
   claim never panics
   claim if result is some(unpacked) { unpacked.model.is_valid() }
@@ -184,8 +191,14 @@ fn with_copies(take stored: Stored, body: [u8]) -> Unpacked? {
   var decoder = Decoder.resume(body, stored.end)
   stored_count = stored.model.faces.size
   listed = repeats.read(edit decoder, stored_count) catch Damaged(_) { return none }
-  is_padded = body.size == archive.least_body_size(stored_count + expansion.added_faces(listed))
+  face_count = stored_count + expansion.added_faces(listed)
+  tagged = match version {
+    :untagged => Tagging.untagged(face_count)
+    :tagged => tagging.read(edit decoder, face_count) catch Damaged(_) { return none }
+  }
+
+  is_padded = body.size == archive.least_body_size(face_count)
   if not decoder.is_at_end(allow_zeros: is_padded) { return none }
   model = expansion.expand(take stored.model, listed) catch Damaged(_) { return none }
-  Unpacked { model, stored_count, repeats: listed }
+  Unpacked { model, stored_count, repeats: listed, tagging: tagged }
 }

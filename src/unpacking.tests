@@ -27,11 +27,11 @@ test "a body unpacks the same if any of its start came early, unless that differ
 
   var changed = copy body
   changed[0] ^= 1
-  expect (copy early).finish(changed) is none
+  expect (copy early).finish(changed, :untagged) is none
 
-  unpacked = early.finish(body) else panic("it isn't damaged")
+  unpacked = early.finish(body, :untagged) else panic("it isn't damaged")
   expect samples.standard(samples.triangles_of(unpacked.model)) == samples.standard(triangles)
-  expect Unpacking.new().finish(body) == unpacked
+  expect Unpacking.new().finish(body, :untagged) == unpacked
 }
 
 test "damage that an early stage finds isn't forgotten" {
@@ -39,5 +39,5 @@ test "damage that an early stage finds isn't forgotten" {
   var early = Unpacking.new()
   early.add(body[..first_stage_end])
   early.read_early()
-  expect early.progress is none and early.finish(body) is none
+  expect early.progress is none and early.finish(body, :untagged) is none
 }
