@@ -13,6 +13,7 @@ import ./arrangement
 import ./codes { NumberCode }
 import ./comparison
 import ./differences
+import ./duplicates
 import ./labels { Labels }
 import ./mesh { FaceId, Mesh }
 import ./range_coder { Encoder }
@@ -117,10 +118,14 @@ fn Packing.advance(edit self, linked: Surface, tagged: Tagging, face_count: Size
   if not @stored.write(edit @encoder, linked, face_count) { return none }
   var order = @stored.take_order()
   for edit edge in order { edge = face_of(edge) }
-  arranged = arrangement.arrange(order, @copies.take())
+  var arranged = arrangement.arrange(order, @copies.take())
   repeats.write(edit @encoder, arranged.repeats)
   version = version_for(tagged)
-  if version == :tagged { tagged.reordered(arranged.faces).write(edit @encoder) }
+  if version == :tagged {
+    duplicates.sort_by_tags(edit arranged.faces, linked, tagged)
+    tagged.reordered(arranged.faces).write(edit @encoder)
+  }
+
   Packed {
     bytes: file_of(replace(edit @encoder, Encoder.new()).finish(), linked.face_count(), version),
     totals: Totals {
