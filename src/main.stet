@@ -23,6 +23,7 @@ type Command =
   // restore it, as STL if MODEL ends in .stl, or else as OBJ
   | unpack(packed: cli.FileOrDash, model: cli.FileOrDash, Reading)
   | report(packed: cli.FileOrDash, Reading)  // list the repeats that were found
+  | parts(packed: cli.FileOrDash, Reading)   // list the parts, groups and materials
 
 data Packing {
   // copy any match of N or more triangles, even if that saves no room
@@ -76,6 +77,7 @@ fn run(command: Command) fails Failure {
     :pack(model, packed, packing) => pack(model, packed, packing)
     :unpack(packed, model, reading) => unpack(packed, model, reading)
     :report(packed, reading) => print_report(packed, reading)
+    :parts(packed, reading) => print_parts(packed, reading)
   }
 }
 
@@ -117,6 +119,16 @@ fn print_report(input: cli.FileOrDash, reading: Reading) fails Failure {
   bytes = read(input)
   unpacked = decode(bytes, input, reading)
   io.with_stdout(add => report.write(unpacked, bytes.size, add)) catch e {
+    fail :write_failed("{e}")
+  }
+}
+
+fn print_parts(input: cli.FileOrDash, reading: Reading) fails Failure {
+  claim before io.with_stdout(_) { refuse_same_file(input, _) returned _ }
+
+  refuse_same_file(input, none)
+  unpacked = decode(read(input), input, reading)
+  io.with_stdout(add => report.write_parts(unpacked.tagging, add)) catch e {
     fail :write_failed("{e}")
   }
 }

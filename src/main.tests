@@ -83,6 +83,8 @@ test "a run that fails says why, and leaves the files alone" with scenarios {
       == refusal(1, "standard input: line 1: a coordinate isn't a whole number")
     expect run_command("unpack in.obj old") == refusal(1, "in.obj: it isn't a packed model")
     expect run_command("report old") == refusal(1, "old: it isn't a packed model")
+    expect run_command("parts old") == refusal(1, "old: it isn't a packed model")
+    expect run_command("parts missing") == refusal(2, "\"missing\": no such file or folder")
     expect run_command("pack --force-size 0 in.obj old").exit_code == 2
     expect run_command("pack missing old") == refusal(2, "\"missing\": no such file or folder")
     expect run_command("pack in.obj ./in.obj") == refusal(2, "the output would overwrite the input")
@@ -151,6 +153,7 @@ test "a file with too many triangles is refused, unless the user allows them" wi
       "packed: it holds more triangles than the limit of 1, which --max-triangles can raise"
     expect run_command("unpack --max-triangles 1 packed old") == refusal(1, too_large)
     expect run_command("report --max-triangles 1 packed") == refusal(1, too_large)
+    expect run_command("parts --max-triangles 1 packed") == refusal(1, too_large)
     expect read_file("old") == "precious"
     expect run_command("unpack --max-triangles 2 packed -") == CommandResult { stdout: square }
   })
@@ -162,7 +165,7 @@ test "a tiny file can't ask for a billion triangles" with scenarios {
   var file = concat(["FPAK", [1], encoder.finish()])
   file.put_le32(crc.crc32(0, file))
   with_tool(() => {
-    run = run_command(each("unpack - old", "report -"), input: file)
+    run = run_command(each("unpack - old", "report -", "parts -"), input: file)
     expect run.exit_code == 1 and run.stderr.contains("the limit of 16,777,216,")
   })
 }
@@ -202,6 +205,7 @@ test "an empty model that an earlier version packed still opens" with scenarios 
     expect run_command("unpack - old", input: file) == CommandResult {} and read_file("old") == ""
     expect run_command("report -", input: file)
       == CommandResult { stdout: "0 triangles in 17 bytes: 0 stored, and 0 copied by 0 repeats\n" }
+    expect run_command("parts -", input: file) == CommandResult {}
   })
 }
 
@@ -245,5 +249,92 @@ test "three like strips that are also turned and mirrored are each stored once" 
     expect packing == CommandResult {
       stderr: "108 triangles in {size_of("packed")} bytes: 36 stored, and 72 copied by 3 repeats\n",
     }
+  })
+}
+
+// The left gem is a mirrored copy of the right one, with other tags.
+const bottle = """
+  mtllib shop.mtl
+  v 0 0 0
+  v 9 0 0
+  v 0 8 0
+  v 0 0 7
+  v 20 0 0
+  v 23 0 0
+  v 23 2 1
+  v 20 5 0
+  v -20 0 0
+  v -23 0 0
+  v -23 2 1
+  v -20 5 0
+  f 1 3 2
+  o glass
+  g wall
+  usemtl Material #25
+  f 1 2 4
+  o right gem
+  usemtl ruby
+  f 5 6 7
+  f 5 7 8
+  o spare
+  mtllib gems.mtl
+  mtllib shop.mtl
+  o left gem
+  g
+  f 9 11 10
+  usemtl gold
+  f 9 12 11
+  o glass
+  g wall
+  usemtl Material #26
+  f 2 3 4
+  usemtl Material #25
+  f 3 1 4
+
+  """
+
+fn with_bottle(scene: fn()) {
+  with_tool(() => {
+    write_file("bottle.obj", bottle)
+    packing = run_command("pack bottle.obj bottle.fpak")
+    expect packing == CommandResult {
+      stderr: "8 triangles in {size_of("bottle.fpak")} bytes: 6 stored, and 2 copied by 1 repeat\n",
+    }
+
+    scene()
+  })
+}
+
+test "each combination of tags is listed" with scenarios {
+  stdout = """
+    1 triangle: no tags
+    2 triangles: part glass, group wall, material Material #25
+    1 triangle: part glass, group wall, material Material #26
+    1 triangle: part left gem, material gold
+    1 triangle: part left gem, material ruby
+    2 triangles: part right gem, group wall, material ruby
+
+    """
+
+  with_bottle(() => {
+    expect run_command("parts bottle.fpak") == CommandResult { stdout }
+  })
+}
+
+test "one triangle can be in several parts" with scenarios {
+  input = "v 0 0 0\r\nv 1 0 0\r\nv 0 1 0\r\no  bottle v 2 50ml 2026 \r\nf 1 2 3\r\n"
+    + "o Liquid\r\ng inner  face\r\nf 2 3 1\r\no\r\nf 1 3 2\r\n"
+    + "g\r\no bottle v 2 50ml 2026\r\nf 3 1 2\r\n"
+  stdout = """
+    1 triangle: group inner  face
+    1 triangle: part Liquid, group inner  face
+    2 triangles: part bottle v 2 50ml 2026
+
+    """
+
+  with_tool(() => {
+    packing = run_command("pack - twice.fpak", input)
+    expect packing.exit_code == 0 and packing.stderr.starts_with("4 triangles")
+    expect run_command("parts twice.fpak") == CommandResult { stdout }
   })
 }

@@ -1,8 +1,10 @@
-// Describes a packed model and its repeats to the designer.
+// Describes a packed model, its repeats and its parts to the designer.
 import ./archive { Totals }
 import ./geometry { Axis, Placement, Vector }
+import ./labels { Kind }
 import ./mesh { Mesh }
 import ./repeats { Repeat }
+import ./tagging { Tagging, Tags }
 import ./unpacking { Unpacked }
 
 pub fn summary(totals: Totals, packed_size: Size) -> Text {
@@ -54,6 +56,21 @@ fn formula(placement: Placement, axis: Axis) -> Text {
   term = "{sign}{["x", "y", "z"][geometry.source_axis(placement.symmetry, axis)]}"
   offset = placement.offset[axis]
   if offset == 0 { term } else if offset > 0 { "{term} + {offset}" } else { "{term} - {-offset}" }
+}
+
+// Passes `add` a line for each combination of tags.
+pub fn write_parts<E>(tagged: Tagging, add: fn([u8]) fails E) {
+  sorted = tagged.spans.sorted_by(span => tagging.sort_key(span.tags))
+  for spans in sorted.chunks_by(span => span.tags) {
+    count = counted(spans.sum(span => span.size()), "triangle", "triangles")
+    add(concat([count, ": ", tags_text(tagged, spans[0].tags), "\n"]))
+  }
+}
+
+fn tags_text(tagged: Tagging, tags: Tags) -> List<u8> {
+  kinds = Kind.all.filter(kind => not tagged.name(tags, kind).is_empty())
+  if kinds.is_empty() { return "no tags".bytes }
+  kinds.map(kind => concat([kind.name, " ", tagged.name(tags, kind)])).join(", ")
 }
 
 fn counted(count: Int, one: Str, many: Str) -> Text {

@@ -35,6 +35,7 @@ for from in input input.hard input.soft '- < input' '- <> input' '/dev/stdin < i
 
   for to in '>> $out' '1<> $out'; do
     check packed "report $from $to"
+    check packed "parts $from $to"
   done
 done
 
