@@ -7,20 +7,24 @@ import ./plain/archive as plain_archive
 import ./plain/mesh as plain_mesh
 import ./plain/obj as plain_obj
 import ./plain/stl as plain_stl
-import ./printout
+import ./plain/tags as plain_tags
 import ./samples { Near, placed }
 import ./search { ForcedSize }
 
 // Returns the OBJ and STL files that a packed one unpacks to, or none if it's refused.
 fn unpacked_files(packed: [u8]) -> (List<u8>, List<u8>)? {
   model = (archive.unpack(packed) catch _ { return none }).model
-  (samples.bytes_of(printout.as_obj(model)), samples.bytes_of(printout.as_stl(model)))
+  (samples.obj_file(model), samples.stl_file(model))
 }
 
 fn plain_unpacked_files(packed: [u8]) -> (List<u8>, List<u8>)? {
   unpacked = plain_archive.unpack(packed) catch _ { return none }
   var as_obj = List<u8>(), as_stl = List<u8>()
-  plain_obj.write(unpacked.model, piece => as_obj.extend(piece))
+  plain_obj.write(
+    unpacked.model,
+    plain_tags.untagged(unpacked.model.faces.size),
+    piece => as_obj.extend(piece),
+  )
   plain_stl.write(unpacked.model, piece => as_stl.extend(piece))
   (as_obj, as_stl)
 }

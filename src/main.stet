@@ -107,9 +107,18 @@ fn unpack(input: cli.FileOrDash, output: cli.FileOrDash, reading: Reading) fails
   }
 
   refuse_same_file(input, output)
-  model = decode(read(input), input, reading).model
+  unpacked = decode(read(input), input, reading)
   is_stl = output.text().ends_with_no_case_ascii(".stl")
-  save_printout(output, if is_stl { printout.as_stl(model) } else { printout.as_obj(model) })
+  file = if is_stl {
+    printout.as_stl(take unpacked.model, unpacked.tagging)
+  } else {
+    printout.as_obj(take unpacked.model, unpacked.tagging)
+  }
+
+  save_printout(output, file)
+  if is_stl and file.tagging.has_tags() {
+    io.print_error("facetpack: STL has no tags, so the parts, groups and materials are left out")
+  }
 }
 
 fn print_report(input: cli.FileOrDash, reading: Reading) fails Failure {

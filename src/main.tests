@@ -108,7 +108,7 @@ test "whatever fails while unpacking, the output is the old file or the new one"
 
 // A sheet that unpacks to several pieces, in any format.
 fn sheet_file(height: Int) -> List<u8> {
-  samples.bytes_of(printout.as_obj(samples.mesh_of(samples.sheet(65, 64, (_, _) => height))))
+  samples.obj_file(samples.mesh_of(samples.sheet(65, 64, (_, _) => height)))
 }
 
 test "whatever fails while a model of several pieces is saved, it's the old file or the new"
@@ -224,7 +224,7 @@ fn along_x(x: Int, symmetry: Symmetry = 0, is_inside_out: Bool = false) -> Place
 fn strips_file(placements: [Placement]) -> List<u8> {
   strips = stepped_strips()
   placed = List.filled_by(placements.size, n => samples.placed(strips[n % 3], placements[n]))
-  samples.bytes_of(printout.as_obj(samples.mesh_of(placed.flatten())))
+  samples.obj_file(samples.mesh_of(placed.flatten()))
 }
 
 test "three like strips that are each placed twice are each stored once" with scenarios {
@@ -336,5 +336,60 @@ test "one triangle can be in several parts" with scenarios {
     packing = run_command("pack - twice.fpak", input)
     expect packing.exit_code == 0 and packing.stderr.starts_with("4 triangles")
     expect run_command("parts twice.fpak") == CommandResult { stdout }
+  })
+}
+
+test "an OBJ file has its faces in order of their tags" with scenarios {
+  stdout = """
+    mtllib shop.mtl
+    mtllib gems.mtl
+    v -23 0 0
+    v -20 0 0
+    v -23 2 1
+    v -20 5 0
+    v 0 0 0
+    v 0 0 7
+    v 0 8 0
+    v 9 0 0
+    v 23 0 0
+    v 20 0 0
+    v 23 2 1
+    v 20 5 0
+    f 8 5 7
+    o glass
+    g wall
+    usemtl Material #25
+    f 5 6 7
+    f 6 5 8
+    usemtl Material #26
+    f 8 7 6
+    o left gem
+    g
+    usemtl gold
+    f 3 2 4
+    usemtl ruby
+    f 1 2 3
+    o right gem
+    g wall
+    usemtl ruby
+    f 9 11 10
+    f 11 12 10
+
+    """
+
+  with_bottle(() => {
+    expect run_command("unpack bottle.fpak -") == CommandResult { stdout }
+  })
+}
+
+const stl_warning = "facetpack: STL has no tags, so the parts, groups and materials are left out\n"
+
+test "STL is written as if there were no tags, with a warning if there were" with scenarios {
+  untagged = bottle.lines().filter(line => line[0] is 'v' | 'f' | 'm').join("\n")
+  with_bottle(() => {
+    expect run_command("unpack bottle.fpak tagged.stl") == CommandResult { stderr: stl_warning }
+    expect run_command("pack - packed", input: untagged).exit_code == 0
+    expect run_command("unpack packed untagged.stl") == CommandResult {}
+    expect read_file_bytes("tagged.stl") == read_file_bytes("untagged.stl")
   })
 }

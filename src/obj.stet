@@ -1,10 +1,11 @@
-// Reads and writes the triangles of a Wavefront OBJ file.
+// Reads and writes the triangles of a Wavefront OBJ file, and their tags.
 part obj_pieces
 
 import ./labels { Change, Kind, Name }
 import ./mesh { Mesh, PointId }
 import ./model_file { Contents, Lines, Malformed, NeedsWholeFile, refuse }
 import ./point_list { Points }
+import ./tagging { Span, Tagging }
 
 // These statements only decorate the triangles, and are dropped. No other is, since skipping a line
 // or a curve would lose part of the model.
@@ -178,15 +179,53 @@ fn vertex_id(reference: [u8], vertex_count: Size) -> PointId? {
 }
 
 // Returns a range of a file's lines, of which there's one for each point and then one for each
-// face.
-pub fn lines(model: Mesh, start: Size, end: Size) -> List<u8> {
+// face. The libraries go with the first line, and the lines that set tags with the face below them.
+pub fn lines(model: Mesh, tagged: Tagging, start: Size, end: Size) -> List<u8> {
   count = model.points.count()
   longest_number = if model.points.are_narrow() { 11 } else { 19 }
   var bytes = List.filled((end - start) * (5 + 3 * longest_number) + 8, u8(0))
-  var size = format_points(model.points, min(start, count), min(end, count), edit bytes)
-  size += format_faces(model.faces[max(start - count, 0)..max(end - count, 0)], edit bytes[size..])
+  var size = 0
+  if start == 0 {
+    for name in tagged.libraries {
+      size = put_name(edit bytes, size, labels.library_keyword, name)
+    }
+  }
+
+  size += format_points(model.points, min(start, count), min(end, count), edit bytes[size..])
+  var face = max(start - count, 0)
+  while face < end - count {
+    span = tagged.span_of(face)
+    if face == span.start { size = put_tags(edit bytes, size, tagged, span) }
+    stop = min(span.end, end - count)
+    size += format_faces(model.faces[face..stop], edit bytes[size..])
+    face = stop
+  }
+
   bytes.truncate(size)
   bytes
+}
+
+// Some importers forget the group and the material at an `o` line, so those are then repeated.
+fn put_tags(edit buffer: List<u8>, at: Size, tagged: Tagging, span: Span) -> Size {
+  above = if span.start == 0 { tagging.no_tags } else { tagged.span_of(span.start - 1).tags }
+  is_new_part = tagged.name(span.tags, :part) != tagged.name(above, :part)
+  var end = at
+  for kind in Kind.all {
+    name = tagged.name(span.tags, kind)
+    if name != tagged.name(above, kind) or (is_new_part and not name.is_empty()) {
+      end = put_name(edit buffer, end, kind.keyword, name)
+    }
+  }
+
+  end
+}
+
+// Returns where the line ends. The buffer grows by as much, so it still has room for the numbers.
+fn put_name(edit buffer: List<u8>, at: Size, keyword: Str, name: [u8]) -> Size {
+  line = concat([keyword, if name.is_empty() { "" } else { " " }, name, "\n"])
+  buffer.grow_by(line.size, 0)
+  buffer[at..at + line.size].copy_from(line)
+  at + line.size
 }
 
 simd fn format_points(points: Points, start: Size, end: Size, edit buffer: [u8]) -> Size {

@@ -1,8 +1,7 @@
 import ./geometry { Triangle }
-import ./printout
 import ./samples { change }
 
-fn written(model: Mesh) -> List<u8> { samples.bytes_of(printout.as_obj(model)) }
+fn written(model: Mesh) -> List<u8> { samples.obj_file(model) }
 
 const corners = "v 0 0 0\nv 5 0 0\nv 0 -7 1\n"
 

@@ -3,7 +3,6 @@ import ./geometry { Triangle }
 import ./plain/obj as plain_obj
 import ./plain/stl as plain_stl
 import ./plain/tags as plain_tags
-import ./printout
 import ./samples { Near }
 
 // A file's triangles, their tags, and whether it has extras.
@@ -136,7 +135,7 @@ test "a binary STL file reads as it does whole" (corners: List<[Near; 3]>, seed:
   var rng = random.new(seed)
   wide: Triangle = [[0, 0, 0], [1 << 40, 0, 0], [0, -1, 0]]
   triangles = samples.crowded(corners) + [wide] + samples.ornament(1, 3)
-  var file = samples.bytes_of(printout.as_stl(samples.mesh_of(triangles)))
+  var file = samples.stl_file(samples.mesh_of(triangles))
   expect read_in_pieces(file, 100) == (triangles, plain_tags.untagged(triangles.size), false)
   spoil(edit rng, edit file)
   expect read_in_pieces(file, 100) == read_whole(file)

@@ -2,12 +2,18 @@
 import parallel
 import ./mesh { Mesh }
 import ./obj
+import ./selection
 import ./stl
+import ./tagging { Tagging }
 import ./welding
 
 // `piece_size` counts lines or triangles.
-pub type Printout { pub readonly model: Mesh, format: Format, piece_size: Size }
-  where piece_size > 0
+pub type Printout {
+  pub readonly model: Mesh,
+  pub readonly tagging: Tagging,
+  format: Format,
+  piece_size: Size,
+} where piece_size > 0
   claim if @format == :binary_stl { stl.are_all_floats(@model.points) }
 
 type Format = obj | binary_stl | text_stl
@@ -15,22 +21,24 @@ type Format = obj | binary_stl | text_stl
 // Enough to fill a few hundred kilobytes, which stay in a core's cache.
 const usual_piece_size = 8192
 
-// The file has each point once.
-pub fn as_obj(take model: Mesh, piece_size: Size = usual_piece_size) -> Printout {
+// The file has each point once, and the faces in order of their tags.
+pub fn as_obj(take model: Mesh, tagged: Tagging, piece_size: Size = usual_piece_size) -> Printout {
   proved require model.is_valid()
   claim mesh.has_same_corners(result.model, model)
 
   var welded = model
   welding.weld(edit welded)
-  Printout { model: welded, format: :obj, piece_size }
+  spans = tagging.sorted_by_tags(tagged.spans)
+  selection.keep_faces(edit welded, spans)
+  Printout { model: welded, tagging: tagged.select(spans), format: :obj, piece_size }
 }
 
 // The file is binary, unless a float would round a coordinate.
-pub fn as_stl(take model: Mesh, piece_size: Size = usual_piece_size) -> Printout {
+pub fn as_stl(take model: Mesh, tagged: Tagging, piece_size: Size = usual_piece_size) -> Printout {
   claim mesh.has_same_corners(result.model, model)
 
   format: Format = if stl.fits_floats(model.points) { :binary_stl } else { :text_stl }
-  Printout { model, format, piece_size }
+  Printout { model, tagging: tagged, format, piece_size }
 }
 
 fn Printout.item_count(self) -> Int {
@@ -46,7 +54,7 @@ pub fn Printout.piece(self, number: Size) -> List<u8> {
   start = number * @piece_size
   end = min(start + @piece_size, @item_count())
   match @format {
-    :obj => obj.lines(@model, start, end)
+    :obj => obj.lines(@model, @tagging, start, end)
     :binary_stl => stl.records(@model, start, end)
     :text_stl => stl.facets(@model, start, end)
   }

@@ -1,26 +1,38 @@
+import random
 import ./geometry { Triangle }
+import ./labels { Kind, Labels }
 import ./plain/mesh as plain_mesh
 import ./plain/obj as plain_obj
 import ./plain/stl as plain_stl
+import ./plain/tags as plain_tags
 import ./point_list { NarrowPoint, widened }
-import ./samples
+import ./samples { Near }
 
-fn expect_plain_files(triangles: [Triangle], piece_size: Size) {
+fn expect_plain_files(triangles: [Triangle], piece_size: Size, given: Labels = Labels {}) {
+  (model, tagged) = (samples.mesh_of(triangles), Tagging.of(given, triangles.size))
+  obj_file = samples.bytes_of(as_obj(model, tagged, piece_size))
+  stl_file = samples.bytes_of(as_stl(model, tagged, piece_size))
+
   var built = plain_mesh.Builder.new(), plain = List<u8>()
   for triangle in triangles { built.add_triangle(triangle) }
-  plain_obj.write(built.mesh, piece => plain.extend(piece))
-  expect samples.bytes_of(as_obj(samples.mesh_of(triangles), piece_size)) == plain
+  spelled = samples.plain_tagging(given, triangles.size)
+  plain_obj.write(built.mesh, spelled, piece => plain.extend(piece))
+  expect obj_file == plain
 
   plain.clear()
   plain_stl.write(built.mesh, piece => plain.extend(piece))
-  expect samples.bytes_of(as_stl(samples.mesh_of(triangles), piece_size)) == plain
+  expect stl_file == plain
 
   // A slip that both versions share would show here.
-  model = samples.mesh_of(triangles)
-  expect samples.triangles_of(obj.read(samples.bytes_of(as_obj(model, piece_size))).model)
-    == triangles
-  expect samples.triangles_of(stl.read(samples.bytes_of(as_stl(model, piece_size))).model)
-    == triangles
+  faces = List.filled_by(triangles.size, face => (copy spelled.of_faces[face], triangles[face]))
+  expect tagged_faces(obj_file) == faces.sorted_by(face => copy face.0)
+  expect samples.triangles_of(stl.read(stl_file).model) == triangles
+}
+
+fn tagged_faces(obj_file: [u8]) -> List<(plain_tags.Tags, Triangle)> {
+  contents = obj.read(obj_file)
+  of_faces = samples.plain_tagging(contents.labels, contents.model.faces.size).of_faces
+  List.filled_by(of_faces.size, face => (copy of_faces[face], contents.model.triangle(face)))
 }
 
 test "the pieces make the files that the plain version wrote" (
@@ -41,7 +53,19 @@ test "floats of any size, and numbers of any length" (numbers: List<(i8, u8)>) {
 
 test "the longest lines fit" {
   narrow: NarrowPoint = [i32.min_value(); 3]
+  name = "x".repeat(labels.max_name_size)
+  changes = Kind.all.map(kind => samples.change(kind, name, 0))
   for point in [widened(narrow), [-geometry.max_coordinate; 3]] {
     expect_plain_files([[point; 3]], 1)
+    expect_plain_files([[point; 3]], each(1, 2), Labels { changes, libraries: [name.bytes] })
   }
+}
+
+test "faces are written under their tags, wherever the pieces end" (
+  corners: List<[Near; 3]>,
+  seed: u32,
+) {
+  var rng = random.new(seed)
+  triangles = samples.crowded(corners) + samples.ornament(1, 3)
+  expect_plain_files(triangles, 1 + rng.below(9), samples.any_labels(edit rng, triangles.size))
 }

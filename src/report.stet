@@ -60,7 +60,7 @@ fn formula(placement: Placement, axis: Axis) -> Text {
 
 // Passes `add` a line for each combination of tags.
 pub fn write_parts<E>(tagged: Tagging, add: fn([u8]) fails E) {
-  sorted = tagged.spans.sorted_by(span => tagging.sort_key(span.tags))
+  sorted = tagging.sorted_by_tags(tagged.spans)
   for spans in sorted.chunks_by(span => span.tags) {
     count = counted(spans.sum(span => span.size()), "triangle", "triangles")
     add(concat([count, ": ", tags_text(tagged, spans[0].tags), "\n"]))

@@ -1,9 +1,6 @@
-import ./printout
 import ./samples { Near }
 
-fn written(triangles: [Triangle]) -> List<u8> {
-  samples.bytes_of(printout.as_stl(samples.mesh_of(triangles)))
-}
+fn written(triangles: [Triangle]) -> List<u8> { samples.stl_file(samples.mesh_of(triangles)) }
 
 fn triangles_in(file: [u8]) -> List<Triangle> { samples.triangles_of(read(file).model) }
 

@@ -22,6 +22,9 @@ pub data Span { start: Size, end: Size, tags: Tags } where start < end
 pub fn Span.size(self) -> Size { @end - @start }
 pub inline fn Span.has(self, face: Int) -> Bool { @start <= face < @end }
 
+// Ties keep their order.
+pub fn sorted_by_tags(spans: [Span]) -> List<Span> { spans.sorted_by(span => sort_key(span.tags)) }
+
 pub type Tagging {
   pub readonly libraries: List<Name> = [],
   // In rising order, so the empty name is first, and names can be compared by their ids.
@@ -93,7 +96,14 @@ pub fn Tagging.span_of(self, face: Size) -> Span {
 
 pub fn Tagging.name(self, tags: Tags, kind: Kind) -> [u8] { @names[tags[Int(kind)]] }
 
-// Returns the tagging of a model whose faces are these of this one's.
+// Returns the tagging of a model that has just the faces of these spans, in their order.
+pub fn Tagging.select(self, spans: [Span]) -> Tagging {
+  var made = Tagging { libraries: @libraries, names: @names }
+  for span in spans { made.extend_to(made.face_count() + span.size(), span.tags) }
+  made
+}
+
+// The same, for faces that are listed one by one.
 pub fn Tagging.reordered(self, origins: [FaceId]) -> Tagging {
   batches = bins.map_batches(origins.size, (start, end) => @spans_among(origins, start, end))
   var made = Tagging { libraries: @libraries, names: @names }

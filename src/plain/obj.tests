@@ -76,17 +76,35 @@ fn vertex_id(reference: [u8], vertex_count: Size) -> PointId? {
 }
 
 // Passes the file to `add` a line at a time.
-pub fn write<E>(model: Mesh, add: fn([u8]) fails E) {
+pub fn write<E>(model: Mesh, tagging: Tagging, add: fn([u8]) fails E) {
+  for name in tagging.libraries { add(name_line("mtllib", name)) }
   var line = List<u8>()
   for point in model.points {
     set_line(edit line, 'v', point)
     add(line)
   }
 
-  for face in model.faces {
+  var above = Tags {}
+  for (own, id) in List.filled_by(model.faces.size, n => (copy tagging.of_faces[n], n)).sorted() {
+    is_new_part = own.part != above.part
+    if is_new_part { add(name_line("o", own.part)) }
+    if own.group != above.group or (is_new_part and own.group != "") {
+      add(name_line("g", own.group))
+    }
+
+    if own.material != above.material or (is_new_part and own.material != "") {
+      add(name_line("usemtl", own.material))
+    }
+
+    above = own
+    face = model.faces[id]
     set_line(edit line, 'f', [Int(face[0]) + 1, Int(face[1]) + 1, Int(face[2]) + 1])
     add(line)
   }
+}
+
+fn name_line(keyword: Str, name: [u8]) -> List<u8> {
+  concat([concat([keyword, " ", name]).trim(), "\n"])
 }
 
 fn set_line(edit line: List<u8>, keyword: u8, numbers: [Int; 3]) {
