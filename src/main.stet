@@ -12,6 +12,7 @@ import ./pieces
 import ./printout { Printout }
 import ./report
 import ./search
+import ./selection { Filter }
 import ./stl
 import ./unpacking { Unpacked }
 
@@ -21,7 +22,7 @@ data Options { command: Command }
 type Command =
   | pack(model: cli.FileOrDash, packed: cli.FileOrDash, Packing)  // compress an OBJ or STL file
   // restore it, as STL if MODEL ends in .stl, or else as OBJ
-  | unpack(packed: cli.FileOrDash, model: cli.FileOrDash, Reading)
+  | unpack(packed: cli.FileOrDash, model: cli.FileOrDash, Restoring)
   | report(packed: cli.FileOrDash, Reading)  // list the repeats that were found
   | parts(packed: cli.FileOrDash, Reading)   // list the parts, groups and materials
 
@@ -35,9 +36,30 @@ data Reading {
   limit: Size?,
 }
 
+data Restoring {
+  // refuse a file of more than N triangles; by default, 2^24 or 1,024 for each byte of the file
+  limit: Size?,
+  part: cli.AnyText?,      // write only the triangles of this part
+  group: cli.AnyText?,     // write only those of this group
+  material: cli.AnyText?,  // write only those of this material
+}
+
 Options is cli.Cli { command as "COMMAND" }
 Packing is cli.Cli { forced_size as "--force-size N" }
 Reading is cli.Cli { limit as "--max-triangles N" }
+
+Restoring is cli.Cli {
+  limit as "--max-triangles N",
+  part as "--part NAME",
+  group as "--group NAME",
+  material as "--material NAME"
+}
+
+fn Restoring.filter(self) -> Filter {
+  Filter { part: as_typed(@part), group: as_typed(@group), material: as_typed(@material) }
+}
+
+fn as_typed(name: cli.AnyText?) -> List<u8>? { system.raw_name_bytes((try name).text()) }
 
 // Each case holds the message for the user.
 type Failure = bad_input(Text) | bad_request(Text) | write_failed(Text)
@@ -75,7 +97,8 @@ fn run(command: Command) fails Failure {
 
   match command {
     :pack(model, packed, packing) => pack(model, packed, packing)
-    :unpack(packed, model, reading) => unpack(packed, model, reading)
+    :unpack(packed, model, restoring) =>
+      unpack(packed, model, Reading { limit: restoring.limit }, restoring.filter())
     :report(packed, reading) => print_report(packed, reading)
     :parts(packed, reading) => print_parts(packed, reading)
   }
@@ -99,7 +122,8 @@ fn pack(input: cli.FileOrDash, output: cli.FileOrDash, packing: Packing) fails F
   io.print_error(report.summary(packed.totals, packed.bytes.size))
 }
 
-fn unpack(input: cli.FileOrDash, output: cli.FileOrDash, reading: Reading) fails Failure {
+fn unpack(input: cli.FileOrDash, output: cli.FileOrDash, reading: Reading, filter: Filter)
+    fails Failure {
   claim if succeeds { save_printout returned _ }
   claim before save_printout(to, _) { refuse_same_file(input, to) returned _ }
   claim before save_printout(_, file) {
@@ -110,9 +134,13 @@ fn unpack(input: cli.FileOrDash, output: cli.FileOrDash, reading: Reading) fails
   unpacked = decode(read(input), input, reading)
   is_stl = output.text().ends_with_no_case_ascii(".stl")
   file = if is_stl {
-    printout.as_stl(take unpacked.model, unpacked.tagging)
+    printout.as_stl(take unpacked.model, unpacked.tagging, filter)
   } else {
-    printout.as_obj(take unpacked.model, unpacked.tagging)
+    printout.as_obj(take unpacked.model, unpacked.tagging, filter)
+  }
+
+  if filter != Filter {} and file.model.faces.is_empty() {
+    fail :bad_input("{name_of(input)}: it has no triangles with those tags")
   }
 
   save_printout(output, file)

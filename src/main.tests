@@ -206,6 +206,8 @@ test "an empty model that an earlier version packed still opens" with scenarios 
     expect run_command("report -", input: file)
       == CommandResult { stdout: "0 triangles in 17 bytes: 0 stored, and 0 copied by 0 repeats\n" }
     expect run_command("parts -", input: file) == CommandResult {}
+    expect run_command("unpack --part '' - -", input: file)
+      == refusal(1, "standard input: it has no triangles with those tags")
   })
 }
 
@@ -391,5 +393,65 @@ test "STL is written as if there were no tags, with a warning if there were" wit
     expect run_command("pack - packed", input: untagged).exit_code == 0
     expect run_command("unpack packed untagged.stl") == CommandResult {}
     expect read_file_bytes("tagged.stl") == read_file_bytes("untagged.stl")
+  })
+}
+
+test "one part can be unpacked alone" with scenarios {
+  stdout = """
+    mtllib shop.mtl
+    mtllib gems.mtl
+    v 23 0 0
+    v 20 0 0
+    v 23 2 1
+    v 20 5 0
+    o right gem
+    g wall
+    usemtl ruby
+    f 1 3 2
+    f 3 4 2
+
+    """
+
+  with_bottle(() => {
+    expect run_command("unpack --part 'right gem' --group wall bottle.fpak -")
+      == CommandResult { stdout }
+    expect run_command("unpack --material 'Material #25' bottle.fpak glass.stl")
+      == CommandResult { stderr: stl_warning }
+    expect size_of("glass.stl") == 84 + 2 * 50
+  })
+}
+
+test "an empty name matches an empty tag" with scenarios {
+  stdout = "mtllib shop.mtl\nmtllib gems.mtl\nv 0 0 0\nv 0 8 0\nv 9 0 0\nf 3 1 2\n"
+  with_bottle(() => {
+    expect run_command("unpack --part '' bottle.fpak -") == CommandResult { stdout }
+    expect run_command("unpack --part= bottle.fpak base.stl") == CommandResult {}
+    expect size_of("base.stl") == 84 + 50
+  })
+}
+
+test "nothing is written if no triangle has all of the names, whole" with scenarios {
+  options = each(
+    "--part glass --material ruby",
+    "--part gem",
+    "--part Glass",
+    "--group glass",
+    "--part spare",
+  )
+  with_bottle(() => {
+    for output in ["-", "old", "new.stl"] {
+      expect run_command("unpack {options} bottle.fpak {output}")
+        == refusal(1, "bottle.fpak: it has no triangles with those tags")
+    }
+
+    expect read_file("old") == "precious" and read_file("new.stl") is none
+  })
+}
+
+test "the limit counts the whole model, and not just the part" with scenarios {
+  with_bottle(() => {
+    limited = run_command("unpack --part glass --max-triangles 7 bottle.fpak -")
+    expect limited.exit_code == 1 and limited.stdout == "" and limited.stderr.contains("limit")
+    expect run_command("unpack --part glass --max-triangles 8 bottle.fpak -").exit_code == 0
   })
 }

@@ -2,7 +2,7 @@
 import parallel
 import ./mesh { Mesh }
 import ./obj
-import ./selection
+import ./selection { Filter }
 import ./stl
 import ./tagging { Tagging }
 import ./welding
@@ -21,24 +21,35 @@ type Format = obj | binary_stl | text_stl
 // Enough to fill a few hundred kilobytes, which stay in a core's cache.
 const usual_piece_size = 8192
 
-// The file has each point once, and the faces in order of their tags.
-pub fn as_obj(take model: Mesh, tagged: Tagging, piece_size: Size = usual_piece_size) -> Printout {
+// The file has each point that it uses once, in the whole model's order, and the faces in order of
+// their tags.
+pub fn as_obj(
+  take model: Mesh,
+  tagged: Tagging,
+  filter: Filter = Filter {},
+  piece_size: Size = usual_piece_size,
+) -> Printout {
   proved require model.is_valid()
   claim mesh.has_same_corners(result.model, model)
 
   var welded = model
   welding.weld(edit welded)
-  spans = tagging.sorted_by_tags(tagged.spans)
-  selection.keep_faces(edit welded, spans)
-  Printout { model: welded, tagging: tagged.select(spans), format: :obj, piece_size }
+  chosen = selection.excerpt(welded, tagged, filter, :by_tags)
+  Printout { model: take chosen.model, tagging: take chosen.tagging, format: :obj, piece_size }
 }
 
-// The file is binary, unless a float would round a coordinate.
-pub fn as_stl(take model: Mesh, tagged: Tagging, piece_size: Size = usual_piece_size) -> Printout {
+// The file is binary, unless a float would round one of its coordinates.
+pub fn as_stl(
+  take model: Mesh,
+  tagged: Tagging,
+  filter: Filter = Filter {},
+  piece_size: Size = usual_piece_size,
+) -> Printout {
   claim mesh.has_same_corners(result.model, model)
 
-  format: Format = if stl.fits_floats(model.points) { :binary_stl } else { :text_stl }
-  Printout { model, tagging: tagged, format, piece_size }
+  chosen = selection.excerpt(model, tagged, filter, :as_packed)
+  format: Format = if stl.fits_floats(chosen.model.points) { :binary_stl } else { :text_stl }
+  Printout { model: take chosen.model, tagging: take chosen.tagging, format, piece_size }
 }
 
 fn Printout.item_count(self) -> Int {

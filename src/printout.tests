@@ -10,8 +10,8 @@ import ./samples { Near }
 
 fn expect_plain_files(triangles: [Triangle], piece_size: Size, given: Labels = Labels {}) {
   (model, tagged) = (samples.mesh_of(triangles), Tagging.of(given, triangles.size))
-  obj_file = samples.bytes_of(as_obj(model, tagged, piece_size))
-  stl_file = samples.bytes_of(as_stl(model, tagged, piece_size))
+  obj_file = samples.bytes_of(as_obj(model, tagged, Filter {}, piece_size))
+  stl_file = samples.bytes_of(as_stl(model, tagged, Filter {}, piece_size))
 
   var built = plain_mesh.Builder.new(), plain = List<u8>()
   for triangle in triangles { built.add_triangle(triangle) }
@@ -68,4 +68,57 @@ test "faces are written under their tags, wherever the pieces end" (
   var rng = random.new(seed)
   triangles = samples.crowded(corners) + samples.ornament(1, 3)
   expect_plain_files(triangles, 1 + rng.below(9), samples.any_labels(edit rng, triangles.size))
+}
+
+fn any_wanted(edit rng: random.Rng, usual: [u8]) -> List<u8>? {
+  match rng.below(8) {
+    0 => samples.names[rng.below(samples.names.size)]
+    1..=4 => usual
+    else => none
+  }
+}
+
+test "a filter leaves the faces that match, and the points that those use" (
+  corners: List<[Near; 3]>,
+  seed: u32,
+) {
+  var rng = random.new(seed)
+  triangles = samples.crowded(corners) + samples.ornament(1, 3)
+  (model, given) = (samples.mesh_of(triangles), samples.any_labels(edit rng, triangles.size))
+  (tagged, spelled) =
+    (Tagging.of(given, triangles.size), samples.plain_tagging(given, triangles.size))
+  sample = spelled.of_faces[rng.below(triangles.size)]
+  filter = Filter {
+    part: any_wanted(edit rng, sample.part),
+    group: any_wanted(edit rng, sample.group),
+    material: any_wanted(edit rng, sample.material),
+  }
+
+  var built = plain_mesh.Builder.new(), plain = List<u8>()
+  for triangle in triangles { built.add_triangle(triangle) }
+  (kept, kept_tags) = plain_tags.select(built.mesh, spelled, filter)
+  plain_obj.write(kept, kept_tags, piece => plain.extend(piece))
+  expect samples.bytes_of(as_obj(model, tagged, filter, 1 + rng.below(9))) == plain
+
+  plain.clear()
+  plain_stl.write(kept, piece => plain.extend(piece))
+  expect samples.bytes_of(as_stl(model, tagged, filter, 1 + rng.below(9))) == plain
+}
+
+test "the parts in turn have each face once" (corners: List<[Near; 3]>, seed: u32) {
+  var rng = random.new(seed)
+  model = samples.mesh_of(samples.crowded(corners + corners))
+  tagged = Tagging.of(samples.any_labels(edit rng, model.faces.size), model.faces.size)
+  parts =
+    samples.names.sorted().map(part => samples.bytes_of(as_obj(model, tagged, Filter { part })))
+  expect parts.flat_map(file => tagged_faces(file))
+    == tagged_faces(samples.bytes_of(as_obj(model, tagged)))
+}
+
+test "a part's STL file is binary, even if a float would round another part" {
+  far: Triangle = [[0, 0, 0], [1, 0, 0], [0, (1 << 24) + 1, 0]]
+  model = samples.mesh_of([far] + samples.ornament(1, 1))
+  tagged = Tagging.of(Labels { changes: [samples.change(:part, "cap", 1)] }, 3)
+  expect as_stl(model, tagged, Filter { part: "cap".bytes }).format == :binary_stl
+  expect as_stl(model, tagged, Filter { part: "".bytes }).format == :text_stl
 }

@@ -67,7 +67,7 @@ spec fn is_marked(points: Points, id: Int, mark: Int) -> Bool {
   mark == 0 or (0 < mark <= id < points.count() and points.at(mark - 1) == points.at(id))
 }
 
-fn renumber(edit faces: [Face], ids: [PointId]) {
+pub fn renumber(edit faces: [Face], ids: [PointId]) {
   proved require mesh.uses_only(faces, ids.size)
   claim never panics
   claim every i in 0..faces.size {

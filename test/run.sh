@@ -47,6 +47,15 @@ diff in.obj out.obj
 expect_exit 2 sh -c '"$0" report packed >> packed' "$PROGRAM"
 cmp packed again
 
+# A name needn't be UTF-8, and may look like an option.
+name=$(printf -- '-caf\351')
+printf 'v 0 0 0\nv 1 0 0\nv 0 1 0\no %s\nf 1 2 3\n' "$name" > named.obj
+expect_exit 0 "$PROGRAM" pack named.obj named
+expect_exit 0 "$PROGRAM" unpack --part "$name" named -
+cmp named.obj out
+expect_exit 0 "$PROGRAM" parts named
+printf '1 triangle: part %s\n' "$name" | cmp - out
+
 expect_exit 2 "$PROGRAM" pack missing packed
 expect_text err 'no such file or folder'
 
