@@ -3,37 +3,38 @@ import crc
 import random
 import ./archive
 import ./geometry { Placement, Symmetry, Triangle }
+import ./labels { Labels }
 import ./plain/archive as plain_archive
 import ./plain/mesh as plain_mesh
 import ./plain/obj as plain_obj
 import ./plain/stl as plain_stl
-import ./plain/tags as plain_tags
+import ./printout
 import ./samples { Near, placed }
 import ./search { ForcedSize }
 
 // Returns the OBJ and STL files that a packed one unpacks to, or none if it's refused.
 fn unpacked_files(packed: [u8]) -> (List<u8>, List<u8>)? {
-  model = (archive.unpack(packed) catch _ { return none }).model
-  (samples.obj_file(model), samples.stl_file(model))
+  unpacked = archive.unpack(packed) catch _ { return none }
+  (
+    samples.bytes_of(printout.as_obj(unpacked.model, unpacked.tagging)),
+    samples.bytes_of(printout.as_stl(unpacked.model, unpacked.tagging)),
+  )
 }
 
 fn plain_unpacked_files(packed: [u8]) -> (List<u8>, List<u8>)? {
   unpacked = plain_archive.unpack(packed) catch _ { return none }
   var as_obj = List<u8>(), as_stl = List<u8>()
-  plain_obj.write(
-    unpacked.model,
-    plain_tags.untagged(unpacked.model.faces.size),
-    piece => as_obj.extend(piece),
-  )
+  plain_obj.write(unpacked.model, unpacked.tagging, piece => as_obj.extend(piece))
   plain_stl.write(unpacked.model, piece => as_stl.extend(piece))
   (as_obj, as_stl)
 }
 
-fn expect_agreement(triangles: [Triangle], forced_size: ForcedSize) {
+fn expect_agreement(triangles: [Triangle], forced_size: ForcedSize, given: Labels = Labels {}) {
   var built = plain_mesh.Builder.new()
   for triangle in triangles { built.add_triangle(triangle) }
-  packed = plain_archive.pack(built.finish(), forced_size).bytes
-  expect archive.pack(samples.mesh_of(triangles), forced_size).bytes == packed
+  tagging = samples.plain_tagging(given, triangles.size)
+  packed = plain_archive.pack(built.finish(), forced_size, tagging).bytes
+  expect archive.pack(samples.mesh_of(triangles), forced_size, given).bytes == packed
   expect unpacked_files(packed) == plain_unpacked_files(packed)
 }
 
@@ -91,10 +92,18 @@ test "walls with ornaments, chance repeats and flaws" (seed: u32) {
   expect_agreement(any_wall(edit rng), [1, 2, 5, 20, 256, 256][rng.below(6)])
 }
 
+test "walls with tags" (seed: u32) {
+  var rng = random.new(seed)
+  wall = any_wall(edit rng)
+  expect_agreement(wall, [1, 5, 256][rng.below(3)], samples.any_labels(edit rng, wall.size))
+}
+
 test "a forged file is read in the same way" (seed: u32) {
   var rng = random.new(seed)
   patch = samples.sheet(4, 4, (x, y) => samples.noise(seed, x, y, bits: 3))
-  var file = archive.pack(samples.mesh_of(patch + placed(patch, samples.place(0, 1)))).bytes
+  model = samples.mesh_of(patch + placed(patch, samples.place(0, 1)))
+  given = if each(false, true) { samples.any_labels(edit rng, model.faces.size) } else { Labels {} }
+  var file = archive.pack(model, given: given).bytes
   file[5 + rng.below(file.size - 9)] ^= u8(1) << rng.below(8)
   file.store_le32(file.size - 4, crc.crc32(0, file[..file.size - 4]))
   expect unpacked_files(file) == plain_unpacked_files(file)

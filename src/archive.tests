@@ -210,3 +210,16 @@ test "names that no face has leave a file as it was" {
   changes = [samples.change(:group, "", 0), samples.change(:part, "spare", sample_model().size)]
   expect pack(samples.mesh_of(sample_model()), 8, Labels { changes }).bytes == sample_file()
 }
+
+test "a file that was packed in version 2 still unpacks" {
+  hex = "4650414b0214892c802e071000b31e4b485cbb65802c4c0087a313dd59ba2103d134d9003e3421a4c39fbf"
+    + "14d7a6f171b4c97bc3436e6a197ff3574004bc6471b2fe9dd42357f30de395a841bf190b2d6a2f57afbd22"
+    + "960f73f18f316e253ceb08143f76cd3a3d2f28b1e09d28c8da44d74748194893023c23630bee419b96afdf"
+
+  unpacked = unpack(codec.from_hex(hex) else panic("it's valid hex"))
+  before = samples.plain_tagging(sample_labels(), sample_model().size)
+  after = samples.spelled_out(unpacked.tagging)
+  expect after.libraries == before.libraries
+  expect samples.standard_tagged(samples.triangles_of(unpacked.model), after.of_faces)
+    == samples.standard_tagged(sample_model(), before.of_faces)
+}
