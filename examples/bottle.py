@@ -1,8 +1,9 @@
 """Prints a sample perfume bottle as an OBJ file, in micrometers.
 
-usage: python3 bottle.py [CELLS]
+usage: python3 bottle.py [CELLS [tagged]]
 
 Each wall is CELLS cut diamonds wide (12 by default), and the front has a hand-engraved label.
+With "tagged", the glass, the stopper and each of 14 beads is a part, with a material.
 """
 import math
 import random
@@ -15,6 +16,7 @@ HALF_WIDTH, HEIGHT = STEP * COLUMNS // 2, STEP * ROWS
 
 rng = random.Random(1)
 triangles = []
+parts = []  # Each has its first triangle, its name and its material.
 
 
 def turned(point, quarters):
@@ -50,6 +52,7 @@ def ring(radius, z, roundness):
     return points + points[:1]
 
 
+parts.append((0, "glass", "crystal"))
 for side in range(4):
     add_grid([[turned((i * STEP - HALF_WIDTH, -HALF_WIDTH - relief(side, i, j), j * STEP), side)
                for i in range(COLUMNS + 1)] for j in range(ROWS + 1)])
@@ -61,9 +64,12 @@ add_grid([ring(HALF_WIDTH - (HALF_WIDTH - 7000) * t, HEIGHT + 9000 * math.sin(t 
           for t in slices]
          + [ring(12_000 * math.sin(2.5 * (1 - t)), HEIGHT + 26_000 + 12_000 * math.cos(2.5 * (1 - t)), 1)
             for t in slices])
+stopper = next(n for n, corners in enumerate(triangles) if corners[2][2] > HEIGHT + 9000)
+parts.append((stopper, "stopper", "brass"))
 
 # Loose beads around the neck.
 for k in range(14):
+    parts.append((len(triangles), f"bead {k + 1}", ["gold", "ruby"][k % 2]))
     x, y = (round(8500 * f(k * math.tau / 14)) for f in (math.cos, math.sin))
     add_grid([[(x + round(1800 * math.sin(j * math.pi / 6) * math.cos(i * math.tau / 10)),
                 y + round(1800 * math.sin(j * math.pi / 6) * math.sin(i * math.tau / 10)),
@@ -73,4 +79,5 @@ for k in range(14):
 ids = {}
 faces = [[ids.setdefault(point, len(ids) + 1) for point in triangle] for triangle in triangles]
 sys.stdout.writelines("v %d %d %d\n" % point for point in ids)
-sys.stdout.writelines("f %d %d %d\n" % tuple(face) for face in faces)
+tags = {n: f"o {name}\nusemtl {material}\n" for n, name, material in parts if "tagged" in sys.argv}
+sys.stdout.writelines(tags.get(n, "") + "f %d %d %d\n" % tuple(face) for n, face in enumerate(faces))

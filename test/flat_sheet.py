@@ -37,3 +37,7 @@ assert os.path.getsize("packed") == 17_579
 with subprocess.Popen([PROGRAM, "unpack", "packed", "-"], stdout=subprocess.PIPE) as unpacking:
     assert run("pack", "-", "-", stdin=unpacking.stdout).stdout == pathlib.Path("packed").read_bytes()
 assert unpacking.returncode == 0
+
+# Tags take the place of some of the padding.
+assert run("pack", "-", "tagged", input=b"o sheet\n" + sheet()).stderr == summary
+assert run("parts", "tagged").stdout == b"18,000,000 triangles: part sheet\n"
