@@ -69,6 +69,11 @@ pub fn pack(
   claim unpack(result.bytes) succeeds
   claim unpack(result.bytes, usual_limit(result.bytes.size)) succeeds
   claim comparison.is_same_model(unpack(result.bytes).model, model, result.origins)
+  claim comparison.has_same_tags(
+    unpack(result.bytes).tagging,
+    Tagging.of(given, model.faces.size),
+    result.origins,
+  )
 
   tagged = Tagging.of(given, model.faces.size)
   linked = Surface.new(model)
@@ -172,7 +177,7 @@ pub fn least_body_size(face_count: Size) -> Size {
 
 pub fn unpack(bytes: [u8], limit: Size = mesh.max_faces) -> Unpacked fails Unreadable {
   claim never panics
-  claim if succeeds { result.model.is_valid() }
+  claim if succeeds { result.is_valid() }
   claim if succeeds {
     body_of(bytes) returns body
       and version_of(bytes) returns version

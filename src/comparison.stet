@@ -131,8 +131,19 @@ inline fn corners(points: Points, face: Face) -> (Point, Point, Point)? {
   (points.at(face[0]), points.at(face[1]), points.at(face[2]))
 }
 
-// Whether each face has the tags of its origin, and the libraries are the same.
+// Each face has the tags of its origin, and the libraries are the same.
+pub spec fn has_same_tags(restored: Tagging, original: Tagging, origins: [FaceId]) -> Bool {
+  restored.libraries == original.libraries
+    and restored.names == original.names
+    and restored.face_count() == origins.size
+    and (every i, origin in origins {
+      origin < original.face_count() and restored.tags_of(i) == original.tags_of(origin)
+    })
+}
+
 pub fn tags_match(restored: Tagging, original: Tagging, origins: [FaceId]) -> Bool {
+  claim if result { has_same_tags(restored, original, origins) }
+
   if restored.face_count() != origins.size
       or restored.libraries != original.libraries
       or restored.names != original.names {
@@ -147,8 +158,16 @@ pub fn tags_match(restored: Tagging, original: Tagging, origins: [FaceId]) -> Bo
 }
 
 fn all_have(tagged: Tagging, faces: [FaceId], tags: tagging.Tags) -> Bool {
+  claim if result {
+    every face in faces { face < tagged.face_count() and tagged.tags_of(face) == tags }
+  }
+
   var start = 0, end = 0  // These faces are known to have them.
   for face in faces {
+    invariant 0 <= start
+      and end <= tagged.face_count()
+      and (every known in start..end { tagged.tags_of(known) == tags })
+
     if start <= face < end { continue }
     if face >= tagged.face_count() { return false }
     span = tagged.span_of(face)

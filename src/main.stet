@@ -127,7 +127,8 @@ fn unpack(input: cli.FileOrDash, output: cli.FileOrDash, reading: Reading, filte
   claim if succeeds { save_printout returned _ }
   claim before save_printout(to, _) { refuse_same_file(input, to) returned _ }
   claim before save_printout(_, file) {
-    last archive.unpack returned unpacked and mesh.has_same_corners(file.model, unpacked.model)
+    last archive.unpack returned unpacked
+      and file.excerpt.is_from(unpacked.model, unpacked.tagging, filter)
   }
 
   refuse_same_file(input, output)
@@ -139,12 +140,12 @@ fn unpack(input: cli.FileOrDash, output: cli.FileOrDash, reading: Reading, filte
     printout.as_obj(take unpacked.model, unpacked.tagging, filter)
   }
 
-  if filter != Filter {} and file.model.faces.is_empty() {
+  if filter != Filter {} and file.excerpt.model.faces.is_empty() {
     fail :bad_input("{name_of(input)}: it has no triangles with those tags")
   }
 
   save_printout(output, file)
-  if is_stl and file.tagging.has_tags() {
+  if is_stl and file.excerpt.tagging.has_tags() {
     io.print_error("facetpack: STL has no tags, so the parts, groups and materials are left out")
   }
 }

@@ -45,6 +45,18 @@ pub spec fn has_same_corners(model: Mesh, other: Mesh) -> Bool {
     })
 }
 
+// The same, where each face has a source among the other's.
+pub spec fn has_corners_of(model: Mesh, other: Mesh, sources: [Int]) -> Bool {
+  model.faces.size == sources.size
+    and (every i, source in sources {
+      0 <= source < other.faces.size
+        and (every k in 0..3 {
+          position(model.points, model.faces[i][k])
+            == position(other.points, other.faces[source][k])
+        })
+    })
+}
+
 // Counts through the corners of each face in turn.
 pub spec fn Mesh.corner(self, n: Int) -> Point? {
   if 0 <= n < 3 * @faces.size { position(@points, @faces[n / 3][n % 3]) } else { none }

@@ -2,19 +2,15 @@
 import parallel
 import ./mesh { Mesh }
 import ./obj
-import ./selection { Filter }
+import ./selection { Excerpt, Filter }
 import ./stl
 import ./tagging { Tagging }
 import ./welding
 
 // `piece_size` counts lines or triangles.
-pub type Printout {
-  pub readonly model: Mesh,
-  pub readonly tagging: Tagging,
-  format: Format,
-  piece_size: Size,
-} where piece_size > 0
-  claim if @format == :binary_stl { stl.are_all_floats(@model.points) }
+pub type Printout { pub readonly excerpt: Excerpt, format: Format, piece_size: Size }
+  where piece_size > 0
+  claim if @format == :binary_stl { stl.are_all_floats(@excerpt.model.points) }
 
 type Format = obj | binary_stl | text_stl
 
@@ -29,13 +25,13 @@ pub fn as_obj(
   filter: Filter = Filter {},
   piece_size: Size = usual_piece_size,
 ) -> Printout {
-  proved require model.is_valid()
-  claim mesh.has_same_corners(result.model, model)
+  proved require model.is_valid() and tagged.face_count() == model.faces.size
+  claim result.excerpt.is_from(model, tagged, filter)
 
   var welded = model
   welding.weld(edit welded)
-  chosen = selection.excerpt(welded, tagged, filter, :by_tags)
-  Printout { model: take chosen.model, tagging: take chosen.tagging, format: :obj, piece_size }
+  excerpt = selection.excerpt(welded, tagged, filter, :by_tags)
+  Printout { excerpt, format: :obj, piece_size }
 }
 
 // The file is binary, unless a float would round one of its coordinates.
@@ -45,15 +41,16 @@ pub fn as_stl(
   filter: Filter = Filter {},
   piece_size: Size = usual_piece_size,
 ) -> Printout {
-  claim mesh.has_same_corners(result.model, model)
+  proved require model.is_valid() and tagged.face_count() == model.faces.size
+  claim result.excerpt.is_from(model, tagged, filter)
 
-  chosen = selection.excerpt(model, tagged, filter, :as_packed)
-  format: Format = if stl.fits_floats(chosen.model.points) { :binary_stl } else { :text_stl }
-  Printout { model: take chosen.model, tagging: take chosen.tagging, format, piece_size }
+  excerpt = selection.excerpt(model, tagged, filter, :as_packed)
+  format: Format = if stl.fits_floats(excerpt.model.points) { :binary_stl } else { :text_stl }
+  Printout { excerpt, format, piece_size }
 }
 
 fn Printout.item_count(self) -> Int {
-  @model.faces.size + (if @format == :obj { @model.points.count() } else { 0 })
+  @excerpt.model.faces.size + (if @format == :obj { @excerpt.model.points.count() } else { 0 })
 }
 
 // Even an empty model has a piece, for any header.
@@ -65,9 +62,9 @@ pub fn Printout.piece(self, number: Size) -> List<u8> {
   start = number * @piece_size
   end = min(start + @piece_size, @item_count())
   match @format {
-    :obj => obj.lines(@model, @tagging, start, end)
-    :binary_stl => stl.records(@model, start, end)
-    :text_stl => stl.facets(@model, start, end)
+    :obj => obj.lines(@excerpt.model, @excerpt.tagging, start, end)
+    :binary_stl => stl.records(@excerpt.model, start, end)
+    :text_stl => stl.facets(@excerpt.model, start, end)
   }
 }
 

@@ -8,6 +8,8 @@ import ./welding
 pub data Filter { part: Name? = none, group: Name? = none, material: Name? = none }
 
 fn Filter.allows(self, tagged: Tagging, tags: Tags) -> Bool {
+  claim result == matches(self, tagged.names, tags)
+
   (@part is not some(part) or part == tagged.name(tags, :part))
     and (@group is not some(group) or group == tagged.name(tags, :group))
     and (@material is not some(material) or material == tagged.name(tags, :material))
@@ -15,36 +17,94 @@ fn Filter.allows(self, tagged: Tagging, tags: Tags) -> Bool {
 
 pub type Order = as_packed | by_tags
 
-pub data Excerpt { model: Mesh, tagging: Tagging }
+// `sources` has each face's position in the whole model.
+pub data Excerpt { model: Mesh, tagging: Tagging, sources: ProofOnly<List<Int>> }
+
+// It has each face that matches just once, with its corners and its tags, and has no other.
+pub spec fn Excerpt.is_from(self, whole: Mesh, tagged: Tagging, filter: Filter) -> Bool {
+  mesh.has_corners_of(@model, whole, @sources)
+    and @tagging.is_taken_from(tagged, @sources)
+    and (every face in 0..whole.faces.size {
+      face < tagged.face_count()
+        and @sources.count_of(face) == Int(matches(filter, tagged.names, tagged.tags_of(face)))
+    })
+}
+
+spec fn matches(filter: Filter, names: [Name], tags: Tags) -> Bool {
+  (filter.part is none or filter.part == names.get(tags[0]))
+    and (filter.group is none or filter.group == names.get(tags[1]))
+    and (filter.material is none or filter.material == names.get(tags[2]))
+}
 
 pub fn excerpt(take whole: Mesh, tagged: Tagging, filter: Filter, order: Order) -> Excerpt {
-  matching = tagged.spans.filter(span => filter.allows(tagged, span.tags))
-  spans = if order == :by_tags { tagging.sorted_by_tags(matching) } else { matching }
+  proved require whole.is_valid() and tagged.face_count() == whole.faces.size
+  claim result.is_from(whole, tagged, filter)
+
+  var spans = matching_spans(tagged, filter)
+  if order == :by_tags { spans = tagging.sorted_by_tags(spans) }
   var model = whole
   keep_faces(edit model, spans)
   if spans.size < tagged.spans.size { drop_unused_points(edit model) }
-  Excerpt { model, tagging: tagged.select(spans) }
+  Excerpt { model, tagging: tagged.select(spans), sources: proof_only(tagging.faces_in(spans)) }
+}
+
+fn matching_spans(tagged: Tagging, filter: Filter) -> List<Span> {
+  claim every span in result { span.is_true_of(tagged) }
+  claim every face in 0..tagged.face_count() {
+    result.count(span => span.has(face)) == Int(matches(filter, tagged.names, tagged.tags_of(face)))
+  } by {
+    prove every span in tagged.spans {
+      if span.has(face) { span.tags == tagged.tags_of(face) }
+    }
+
+    prove tagged.spans.count(span => span.has(face)) == 1
+  }
+
+  tagged.spans.filter(span => filter.allows(tagged, span.tags))
 }
 
 // Leaves the model with just the faces of these spans, in their order.
 fn keep_faces(edit model: Mesh, spans: [Span]) {
-  if spans is [only] and only.size() == model.faces.size { return }
+  proved require model.is_valid()
+  claim mesh.has_corners_of(model, old model, tagging.faces_in(spans))
+  claim mesh.uses_only(model.faces, model.points.count())
+
+  if spans is [only] and only.start == 0 and only.end == model.faces.size { return }
 
   var faces = List<Face>()
   faces.reserve(model.faces.size)
-  for span in spans { faces.extend(model.faces[span.start..span.end]) }
+  for k, span in spans {
+    invariant faces.size == tagging.faces_in(spans[..k]).size
+    invariant every i, source in tagging.faces_in(spans[..k]) {
+      0 <= source < model.faces.size and faces[i] == model.faces[source]
+    }
+
+    faces.extend(model.faces[span.start..span.end])
+  }
+
   model.faces = faces
 }
 
 // The points that are left stay in their order.
 fn drop_unused_points(edit model: Mesh) {
-  proved require model.is_valid()
+  proved require mesh.uses_only(model.faces, model.points.count())
+  claim mesh.has_same_corners(model, old model)
 
   var is_used = List.filled(model.points.count(), false)
-  for [a, b, c] in model.faces { (is_used[a], is_used[b], is_used[c]) = (true, true, true) }
+  for i, [a, b, c] in model.faces {
+    invariant every done in 0..i {
+      every k in 0..3 { is_used[model.faces[done][k]] }
+    }
+
+    (is_used[a], is_used[b], is_used[c]) = (true, true, true)
+  }
 
   var kept = List<PointId>(), ids = List.filled(is_used.size, PointId(0))
   for id in 0..is_used.size {
+    invariant every done in 0..id {
+      if is_used[done] { ids[done] < kept.size and kept[ids[done]] == done }
+    }
+
     if not is_used[id] { continue }
     ids[id] = PointId(kept.size)
     kept.push(PointId(id))

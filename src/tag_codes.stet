@@ -34,6 +34,8 @@ pub fn Tagging.write(self, edit encoder: Encoder) {
 
 pub fn read(edit decoder: Decoder, face_count: Size) -> Tagging fails Damaged {
   require face_count <= mesh.max_faces
+  claim never panics
+  claim if succeeds { result.face_count() == face_count }
 
   var known = Codes {}
   libraries = known.read_libraries(edit decoder)

@@ -32,6 +32,39 @@ pub type Tagging {
   // From the first face to the last, with no gaps. Neighbors have different tags.
   pub readonly spans: List<Span> = [],
 }
+  claim every k, span in @spans {
+    span.start == if k == 0 { 0 } else { @spans[k - 1].end }
+  }
+  claim every k, span in @spans {
+    every j in 0..k { @spans[j].end <= span.start }
+  }
+  claim every face: Int {
+    @spans.count(span => span.has(face)) == Int(0 <= face < @face_count())
+  }
+
+pub spec fn Tagging.tags_of(self, face: Int) -> Tags {
+  k = @spans.find_where(span => span.start <= face < span.end) else return no_tags
+  @spans[k].tags
+}
+
+pub spec fn Span.is_true_of(self, tagged: Tagging) -> Bool {
+  @end <= tagged.face_count() and (every face in @start..@end { tagged.tags_of(face) == @tags })
+}
+
+pub spec fn faces_in(spans: [Span]) -> List<Int> {
+  claim every face: Size { result.count_of(face) == spans.count(span => span.has(face)) }
+
+  last = spans.last() else return []
+  faces_in(spans[..spans.size - 1]) + faces_between(last.start, last.end)
+}
+
+spec fn faces_between(start: Int, end: Int) -> List<Int> {
+  decreases end - start
+  claim result.size == max(end - start, 0) and (every i, face in result { face == start + i })
+  claim every face: Size { result.count_of(face) == Int(start <= face < end) }
+
+  if end <= start { [] } else { faces_between(start, end - 1) + [end - 1] }
+}
 
 // The names that no face has are dropped.
 pub fn Tagging.of(given: Labels, face_count: Size) -> Tagging {
@@ -54,6 +87,9 @@ pub fn Tagging.of(given: Labels, face_count: Size) -> Tagging {
 }
 
 pub fn Tagging.untagged(face_count: Size) -> Tagging {
+  claim never panics
+  claim result.face_count() == face_count
+
   var made = Tagging {}
   if face_count > 0 { made.extend_to(face_count, no_tags) }
   made
@@ -79,6 +115,12 @@ fn named_spans(changes: [Change], face_count: Size) -> List<NamedSpan> {
 
 // Adds faces that have these tags.
 fn Tagging.extend_to(edit self, end: Size, tags: Tags) {
+  require end > @face_count()
+  claim @face_count() == end
+  claim every face in 0..end {
+    @tags_of(face) == if face < (old self).face_count() { (old self).tags_of(face) } else { tags }
+  }
+
   if edit @spans.last() is some(last) and last.tags == tags {
     last.end = end
   } else {
@@ -91,15 +133,37 @@ pub fn Tagging.face_count(self) -> Size { @spans.last()?.end else 0 }
 pub fn Tagging.has_tags(self) -> Bool { @spans.any(span => span.tags != no_tags) }
 
 pub fn Tagging.span_of(self, face: Size) -> Span {
+  require face < @face_count()
+  claim never panics
+  claim result.has(face) and result.is_true_of(self)
+
   @spans[@spans.partition_point(span => span.end <= face)]
 }
 
 pub fn Tagging.name(self, tags: Tags, kind: Kind) -> [u8] { @names[tags[Int(kind)]] }
 
+// Each face has the tags that its source has in the other, and the two have the same libraries.
+pub spec fn Tagging.is_taken_from(self, other: Tagging, sources: [Int]) -> Bool {
+  @libraries == other.libraries
+    and @names == other.names
+    and @face_count() == sources.size
+    and (every face, source in sources {
+      0 <= source < other.face_count() and @tags_of(face) == other.tags_of(source)
+    })
+}
+
 // Returns the tagging of a model that has just the faces of these spans, in their order.
 pub fn Tagging.select(self, spans: [Span]) -> Tagging {
+  proved require every span in spans { span.is_true_of(self) }
+  claim result.is_taken_from(self, faces_in(spans))
+
   var made = Tagging { libraries: @libraries, names: @names }
-  for span in spans { made.extend_to(made.face_count() + span.size(), span.tags) }
+  for k, span in spans {
+    invariant made.is_taken_from(self, faces_in(spans[..k]))
+
+    made.extend_to(made.face_count() + span.size(), span.tags)
+  }
+
   made
 }
 

@@ -15,6 +15,10 @@ import ./tagging { Tagging }
 // points of their own, even where they touch.
 pub data Unpacked { model: Mesh, stored_count: Size, repeats: List<Repeat>, tagging: Tagging }
 
+pub spec fn Unpacked.is_valid(self) -> Bool {
+  @model.is_valid() and @tagging.face_count() == @model.faces.size
+}
+
 // The file asks for more faces than the reader was told to allow.
 pub data TooLarge {}
 
@@ -84,7 +88,7 @@ pub fn Unpacking.finish(
   }
 
   claim never panics
-  claim if succeeds and result is some(unpacked) { unpacked.model.is_valid() }
+  claim if succeeds and result is some(unpacked) { unpacked.is_valid() }
   claim if fails { limit < mesh.max_faces and exceeds(body, limit) }
 
   if not body.starts_with(@early) { return none }
@@ -186,7 +190,7 @@ fn last_stage(take progress: Progress, body: [u8]) -> Stored? {
 fn with_copies(take stored: Stored, body: [u8], version: Version) -> Unpacked? {
   require stored.end.at <= body.size
   claim never panics
-  claim if result is some(unpacked) { unpacked.model.is_valid() }
+  claim if result is some(unpacked) { unpacked.is_valid() }
 
   var decoder = Decoder.resume(body, stored.end)
   stored_count = stored.model.faces.size
