@@ -20,6 +20,13 @@ pub data Change { kind: Kind, name: Name, faces_above: Size }
 // Both are in the file's order, and may have a name many times.
 pub data Labels { changes: List<Change> = [], libraries: List<Name> = [] }
 
+// The name on the latest line of this kind that's above the face.
+pub spec fn latest_name(changes: [Change], kind: Kind, face: Int) -> [u8] {
+  last = changes.last() else return []
+  if last.kind == kind and last.faces_above <= face { return last.name }
+  latest_name(changes[..changes.size - 1], kind, face)
+}
+
 // Adds those of a later piece of the file, which has this many faces above it.
 pub fn Labels.append(edit self, take later: Labels, faces_above: Size) {
   for change in take later.changes {

@@ -45,7 +45,33 @@ spec fn refers_to(word: [u8], id: Int, points_above: Int) -> Bool {
   id < points_above and (number == id + 1 or number == id - points_above)
 }
 
-// The model has just the file's vertices and faces, in their order.
+spec fn kind_of(line: [u8]) -> Kind? {
+  words = words_of(line)
+  if is_a("o", words) {
+    :part
+  } else if is_a("g", words) {
+    :group
+  } else if is_a("usemtl", words) {
+    :material
+  } else {
+    none
+  }
+}
+
+spec fn changes_in(lines: [List<u8>]) -> Int { lines.count(line => kind_of(line) is not none) }
+
+// If the line sets a tag, it's the next change, which has the rest of the line as its name.
+spec fn is_noted(line: [u8], changes: [Change], changes_above: Int, faces_above: Int) -> Bool {
+  kind = kind_of(line) else return true
+  change = changes.get(changes_above) else return false
+  text = line.trim_start()
+  change.kind == kind
+    and change.faces_above == faces_above
+    and kind.keyword.size <= text.size
+    and change.name == text[kind.keyword.size..].trim()
+}
+
+// The contents have just the file's vertices, faces and changes of tag, in their order.
 pub fn read(file: [u8]) -> Contents fails Malformed {
   spec all = model_file.lines_in(model_file.without_byte_order_mark(file))
   claim if succeeds { result.model.is_valid() }
@@ -60,6 +86,13 @@ pub fn read(file: [u8]) -> Contents fails Malformed {
     }
   }
 
+  claim if succeeds { result.labels.changes.size == changes_in(all) }
+  claim if succeeds {
+    every i, line in all {
+      is_noted(line, result.labels.changes, changes_in(all[..i]), count_of("f", all[..i]))
+    }
+  }
+
   var contents = Contents {}, lines = Lines.of(file)
   while lines.next() is some(line) {
     invariant contents.model.points.count() == count_of("v", lines.all[..lines.count])
@@ -69,6 +102,16 @@ pub fn read(file: [u8]) -> Contents fails Malformed {
         words_of(lines.all[i]),
         contents.model,
         count_of("v", lines.all[..i]),
+        count_of("f", lines.all[..i]),
+      )
+    }
+
+    invariant contents.labels.changes.size == changes_in(lines.all[..lines.count])
+    invariant every i in 0..lines.count {
+      is_noted(
+        lines.all[i],
+        contents.labels.changes,
+        changes_in(lines.all[..i]),
         count_of("f", lines.all[..i]),
       )
     }
@@ -99,6 +142,13 @@ fn add_line(edit contents: Contents, line: [u8]) fails Malformed {
         and mesh.uses_only((old contents).model.faces, limit) {
       mesh.uses_only(contents.model.faces, limit)
     }
+  }
+
+  spec noted = (old contents).labels.changes
+  claim noted.is_prefix_of(contents.labels.changes)
+  claim if succeeds {
+    contents.labels.changes.size == noted.size + Int(kind_of(line) is not none)
+      and is_noted(line, contents.labels.changes, noted.size, was.faces.size)
   }
 
   statement = line.cut('#').0

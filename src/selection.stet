@@ -36,6 +36,12 @@ spec fn matches(filter: Filter, names: [Name], tags: Tags) -> Bool {
     and (filter.material is none or filter.material == names.get(tags[2]))
 }
 
+// So the parts in turn, the unnamed one included, have each face exactly once.
+pub proof fn each_face_is_in_one_part(tagged: Tagging, face: Size, part: Name) {
+  spec tags = tagged.tags_of(face)
+  claim matches(Filter { part }, tagged.names, tags) == (part == tagged.names[tags[0]])
+}
+
 pub fn excerpt(take whole: Mesh, tagged: Tagging, filter: Filter, order: Order) -> Excerpt {
   proved require whole.is_valid() and tagged.face_count() == whole.faces.size
   claim result.is_from(whole, tagged, filter)

@@ -38,6 +38,10 @@ pub type Tagging {
   claim every k, span in @spans {
     every j in 0..k { @spans[j].end <= span.start }
   }
+  claim @names.size > 0
+    and (every span in @spans {
+      every id in span.tags { id < @names.size }
+    })
   claim every face: Int {
     @spans.count(span => span.has(face)) == Int(0 <= face < @face_count())
   }
@@ -68,18 +72,36 @@ spec fn faces_between(start: Int, end: Int) -> List<Int> {
 
 // The names that no face has are dropped.
 pub fn Tagging.of(given: Labels, face_count: Size) -> Tagging {
-  named = named_spans(given.changes, face_count)
-  var ids = Map<Name, NameId>()
-  ids[[]] = 0
-  for span in named {
-    for name in span.names { _ = ids.get_or_insert(name, 0) }
+  claim result.face_count() == face_count and result.libraries == Set.of(given.libraries).keys()
+  claim every face in 0..face_count {
+    every kind: Kind {
+      result.names[result.tags_of(face)[Int(kind)]] == labels.latest_name(given.changes, kind, face)
+    }
   }
 
-  names = ids.keys().sorted()
-  for id, name in names { ids[name] = NameId(id) }
+  named = named_spans(given.changes, face_count)
+  var used = Set<Name>(), ids = Map<Name, NameId>()
+  used.add([])
+  for span in named {
+    for name in span.names { used.add(name) }
+  }
+
+  names = used.keys().sorted()
+  for id, name in names {
+    invariant every known, place in ids { place < names.size and names[place] == known }
+
+    ids[name] = NameId(id)
+  }
 
   var made = Tagging { libraries: Set.of(given.libraries).keys(), names }
-  for span in named {
+  for k, span in named {
+    invariant made.face_count() == if k == 0 { 0 } else { named[k - 1].end }
+    invariant every face in 0..made.face_count() {
+      every kind: Kind {
+        made.names[made.tags_of(face)[Int(kind)]] == labels.latest_name(given.changes, kind, face)
+      }
+    }
+
     made.extend_to(span.end, [ids[span.names[0]], ids[span.names[1]], ids[span.names[2]]])
   }
 
@@ -98,9 +120,30 @@ pub fn Tagging.untagged(face_count: Size) -> Tagging {
 // It starts where the one before it ends.
 type NamedSpan { end: Size, names: [[u8]; 3] }
 
+spec fn are_named_by(spans: [NamedSpan], changes: [Change]) -> Bool {
+  every k, span in spans {
+    every face in (if k == 0 { 0 } else { spans[k - 1].end })..span.end {
+      are_latest(span.names, changes, face)
+    }
+  }
+}
+
+spec fn are_latest(names: [[u8]; 3], changes: [Change], face: Int) -> Bool {
+  every kind: Kind { names[Int(kind)] == labels.latest_name(changes, kind, face) }
+}
+
 fn named_spans(changes: [Change], face_count: Size) -> List<NamedSpan> {
+  require every change in changes { change.faces_above <= face_count }
+  require every k in 1..changes.size { changes[k - 1].faces_above <= changes[k].faces_above }
+  claim (result.last()?.end else 0) == face_count and are_named_by(result, changes)
+
   var spans = List<NamedSpan>(), names: [[u8]; 3] = [[], [], []], done = 0
-  for change in changes {
+  for k, change in changes {
+    invariant done == if k == 0 { 0 } else { changes[k - 1].faces_above }
+    invariant (spans.last()?.end else 0) == done and are_named_by(spans, changes[..k])
+    invariant every span in spans { span.end <= done }
+    invariant every face in done..face_count { are_latest(names, changes[..k], face) }
+
     if change.faces_above > done {
       spans.push(NamedSpan { end: change.faces_above, names })
       done = change.faces_above
@@ -116,6 +159,7 @@ fn named_spans(changes: [Change], face_count: Size) -> List<NamedSpan> {
 // Adds faces that have these tags.
 fn Tagging.extend_to(edit self, end: Size, tags: Tags) {
   require end > @face_count()
+  proved require every id in tags { id < @names.size }
   claim @face_count() == end
   claim every face in 0..end {
     @tags_of(face) == if face < (old self).face_count() { (old self).tags_of(face) } else { tags }
