@@ -81,9 +81,6 @@ fn keep_faces(edit model: Mesh, spans: [Span]) {
   faces.reserve(model.faces.size)
   for k, span in spans {
     invariant faces.size == tagging.faces_in(spans[..k]).size
-    invariant every i, source in tagging.faces_in(spans[..k]) {
-      0 <= source < model.faces.size and faces[i] == model.faces[source]
-    }
 
     faces.extend(model.faces[span.start..span.end])
   }

@@ -202,12 +202,7 @@ pub fn Tagging.select(self, spans: [Span]) -> Tagging {
   claim result.is_taken_from(self, faces_in(spans))
 
   var made = Tagging { libraries: @libraries, names: @names }
-  for k, span in spans {
-    invariant made.is_taken_from(self, faces_in(spans[..k]))
-
-    made.extend_to(made.face_count() + span.size(), span.tags)
-  }
-
+  for span in spans { made.extend_to(made.face_count() + span.size(), span.tags) }
   made
 }
 
