@@ -129,6 +129,9 @@ fn unpack(input: cli.FileOrDash, output: cli.FileOrDash, reading: Reading, filte
   claim before save_printout(_, file) {
     last archive.unpack returned unpacked
       and file.excerpt.is_from(unpacked.model, unpacked.tagging, filter)
+      and (if filter == Filter {} and unpacked.tagging.spans.size <= 1 {
+        mesh.has_same_corners(file.excerpt.model, unpacked.model)
+      })
   }
 
   refuse_same_file(input, output)

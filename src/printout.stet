@@ -27,6 +27,9 @@ pub fn as_obj(
 ) -> Printout {
   proved require model.is_valid() and tagged.face_count() == model.faces.size
   claim result.excerpt.is_from(model, tagged, filter)
+  claim if filter == Filter {} and tagged.spans.size <= 1 {
+    mesh.has_same_corners(result.excerpt.model, model)
+  }
 
   var welded = model
   welding.weld(edit welded)
@@ -43,6 +46,7 @@ pub fn as_stl(
 ) -> Printout {
   proved require model.is_valid() and tagged.face_count() == model.faces.size
   claim result.excerpt.is_from(model, tagged, filter)
+  claim if filter == Filter {} { mesh.has_same_corners(result.excerpt.model, model) }
 
   excerpt = selection.excerpt(model, tagged, filter, :as_packed)
   format: Format = if stl.fits_floats(excerpt.model.points) { :binary_stl } else { :text_stl }

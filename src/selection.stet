@@ -45,6 +45,14 @@ pub proof fn each_face_is_in_one_part(tagged: Tagging, face: Size, part: Name) {
 pub fn excerpt(take whole: Mesh, tagged: Tagging, filter: Filter, order: Order) -> Excerpt {
   proved require whole.is_valid() and tagged.face_count() == whole.faces.size
   claim result.is_from(whole, tagged, filter)
+  claim if filter == Filter {} and (order == :as_packed or tagged.spans.size <= 1) {
+    mesh.has_same_corners(result.model, whole)
+  }
+
+  if filter == Filter {} and (order == :as_packed or tagged.spans.size <= 1) {
+    spec all = tagging.faces_between(0, whole.faces.size)
+    return Excerpt { model: whole, tagging: tagged, sources: proof_only(all) }
+  }
 
   var spans = matching_spans(tagged, filter)
   if order == :by_tags { spans = tagging.sorted_by_tags(spans) }
@@ -74,8 +82,6 @@ fn keep_faces(edit model: Mesh, spans: [Span]) {
   proved require model.is_valid()
   claim mesh.has_corners_of(model, old model, tagging.faces_in(spans))
   claim mesh.uses_only(model.faces, model.points.count())
-
-  if spans is [only] and only.start == 0 and only.end == model.faces.size { return }
 
   var faces = List<Face>()
   faces.reserve(model.faces.size)

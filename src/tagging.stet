@@ -62,7 +62,7 @@ pub spec fn faces_in(spans: [Span]) -> List<Int> {
   faces_in(spans[..spans.size - 1]) + faces_between(last.start, last.end)
 }
 
-spec fn faces_between(start: Int, end: Int) -> List<Int> {
+pub spec fn faces_between(start: Int, end: Int) -> List<Int> {
   decreases end - start
   claim result.size == max(end - start, 0) and (every i, face in result { face == start + i })
   claim every face: Size { result.count_of(face) == Int(start <= face < end) }
