@@ -5,7 +5,7 @@
 - Should `s off` bring the warning about dropped things? It still does, as any `s` line is dropped, though many exporters write it for every part.
 
 ## Rules that always hold
-1. Every file that `pack` writes opens in `unpack` and `report` with no option, and I get back exactly the triangles that I packed: none is lost, none is added, and one that I had twice comes back twice.
+1. Every file that `pack` writes opens in `unpack`, `report` and `parts` with no option, and I get back exactly the triangles that I packed: none is lost, none is added, and one that I had twice comes back twice.
 2. Every triangle faces the way it did, in mirrored copies too.
 3. A patch is a copy only if every coordinate matches exactly. Nothing is ever rounded.
 4. Each triangle is produced once, even where repeats overlap.

@@ -1,6 +1,6 @@
 # facetpack
 
-A lossless compressor for triangle models with integer coordinates, such as a perfume bottle that's covered in facets. It finds patches that have been moved, mirrored or quarter-turned, stores each once, and codes the other triangles by coordinate differences. You get back exactly the same triangles, facing the same ways, though in another order.
+A lossless compressor for triangle models with integer coordinates, such as a perfume bottle that's covered in facets. It finds patches that have been moved, mirrored or quarter-turned, stores each once, and codes the other triangles by coordinate differences. You get back exactly the same triangles, facing the same ways, and with the same parts, groups and materials, though in another order.
 
 ## Running it
 
@@ -21,44 +21,66 @@ The report lists the repeats, those that make the most triangles first. Each lin
       moved to (x + 842, y - 3688, z)
     ...
 
-- A model is an OBJ or STL file of triangles, whose coordinates are whole numbers of up to 18 digits. `12.000` is fine, but `12.5` is refused. Only the triangles are kept.
+- A model is an OBJ or STL file of triangles, whose coordinates are whole numbers of up to 18 digits. `12.000` is fine, but `12.5` is refused. Only the triangles, their tags and the `mtllib` names are kept, and `pack` warns if it drops normals or the like.
 - `pack` refuses an input that has no triangles, which is what a failed export often leaves. But an OBJ file that's cut off among its faces can look whole, and is then packed as it stands, so check that the export succeeded.
 - A loose piece is two or more triangles that are joined by shared edges, and share no edge with the rest. Of loose pieces that are exact copies, at most one is stored, and one repeat lists the others. That isn't promised for a piece in which more than eight triangles share an edge, or a triangle has two corners in the same place.
 - An ornament that's joined to a wall may be missed, or found in parts. Such a match of under 256 triangles is left out if it seems to cost more than it saves. To see smaller ones, pack with `--force-size 4`, say.
 - A packed file is refused if it asks for more than 2^24 triangles, and more than 1,024 for each of its bytes. If you trust it, set another limit with `--max-triangles N`. `pack` never writes such a file: a model as regular as a huge flat sheet is padded to one byte for each 1,024 triangles.
 - `-` stands for standard input or output.
-- The exit code is 1 for an empty, malformed, damaged or oversized input, 2 for a bad command line or a file that can't be read, and 3 if the output can't be written.
+- The exit code is 1 for an empty, malformed, damaged or oversized input, or if no triangle has the tags that you ask for, 2 for a bad command line or a file that can't be read, and 3 if the output can't be written.
 
 | Sample bottle | Triangles | OBJ | Packed | Packing | Unpacking |
 |-|-:|-:|-:|-:|-:|
 | `bottle.py` | 48 thousand | 1.4 MB | 6 KB | 0.01 s, 13 MB | 0.01 s, 8 MB |
 | `bottle.py 64` | 1.3 million | 43 MB | 63 KB | 0.2 s, 120 MB | 0.06 s, 60 MB |
 | `bottle.py 128` | 5.2 million | 182 MB | 195 KB | 0.6 s, 450 MB | 0.2 s, 230 MB |
+| `bottle.py 128 tagged` | 5.2 million | 182 MB | 195 KB | 0.6 s, 450 MB | 0.2 s, 250 MB |
 | `bottle.py 256` | 21 million | 751 MB | 717 KB | 2.8 s, 1.6 GB | 0.6 s, 760 MB |
 | `textured.py 500` | 3 million | 102 MB | 2.2 MB | 0.5 s, 290 MB | 0.25 s, 120 MB |
 
 The scripts are in examples/, and the times are for four cores. xz makes 113 KB of the first bottle, and 2.7 MB of the second. A file whose faces are in random order packs several times slower.
+
+## Parts, groups and materials
+Each triangle keeps three tags: its part, group and material, which are the names on the latest `o`, `g` and `usemtl` lines above it. A tag is empty before its first line, after a line with no name, and in STL. A name is the rest of its line, `#` included, without the blanks at its ends. One of over 1,024 bytes is refused.
+
+    python3 examples/bottle.py 12 tagged | ./facetpack pack - bottle.fpak
+    ./facetpack unpack --part stopper bottle.fpak stopper.obj
+    ./facetpack parts bottle.fpak
+
+`parts` lists each combination of tags, and takes `--max-triangles` as `report` does.
+
+    100 triangles: part bead 1, material gold
+    100 triangles: part bead 10, material ruby
+    ...
+
+- `unpack` takes `--part`, `--group` and `--material`, and then writes only the triangles that have all of those names, and the vertices that they use. `--part ''` picks those that are in no part. The limit on triangles still counts the whole model.
+- An OBJ file has every `mtllib` line, then the vertices, and then the faces by part, group and material. The `mtllib` files themselves are never opened, so send them along.
+- STL has no tags, and `unpack` warns if it leaves any out.
+- Tags never change which repeats are found, so a gold gem can be a copy of a ruby one.
+- A few large parts cost almost nothing: the tagged bottle in the table is 188 bytes larger. Thousands of thin strips, or tags that change from face to face, can take more room than the triangles. With a part for each of its triangles, that bottle takes 6.8 MB, and 8 s to pack.
 
 ## How it works
 1. `pieces` reads the file on all cores, `welding` merges the points that are in one place, and `surface` links the triangles that share an edge. They stay in the file's order, and `face_order` breaks every tie in a way that doesn't depend on it.
 2. `loose_pieces` takes the model apart, and `shapes` gives each piece a hash that's the same for all of its copies. `loose_copies` matches a piece against the first with its hash, and takes it off the model if every coordinate agrees.
 3. `fingerprints` hashes each triangle's neighborhood, out to four triangles away and then two, one and none, ignoring position, mirroring and quarter turns, and `grouping` brings equal hashes together.
 4. `search` tries each triangle that's left against at most three others of its group, rarest group first. `growth` spreads each exact match across shared edges, and the largest is peeled off the model. It's greedy, so it can miss a repeat, or find it in parts. `previews` works out its turns ahead of time, on all cores.
-5. `differences` and `repeats` write what's left and the copies, through a range coder, while `unpacking` reads the bytes back on another core to check them. The file's layout is in src/archive.stet.
-6. To unpack, `expansion` puts the copies back, and `printout` formats the file on all cores while it's being written.
+5. `differences` and `repeats` write what's left and the copies, through a range coder, while `unpacking` reads the bytes back on another core to check them. The search never sees the tags. `tagging` keeps them as spans of faces, which are written last, once `duplicates` has put those of a doubled triangle in a fixed order. The file's layout is in src/archive.stet.
+6. To unpack, `expansion` puts the copies back, `selection` picks and sorts the faces by their tags, and `printout` formats the file on all cores while it's being written.
 
 src/plain/ has the program as it was before it was tuned. It's easier to read, and only the tests use it.
 
 ## How sure it is
-**Checked on every run of `pack`.** The packed bytes are unpacked, under the default limit, and compared with the model that was read. A difference stops the program before anything is saved.
+**Checked on every run of `pack`.** The packed bytes are unpacked, under the default limit, and compared with the model that was read, tags and `mtllib` names included. A difference stops the program before anything is saved.
 
 **Proved.** Each point says where its proof stops.
 - The bytes that `pack` hands over to be saved unpack to exactly the triangles that were read, one for one, with the same coordinates and the same facing. This rests on the check above: what's proved is that it can't be skipped, that it gets what `unpack` would, and that it passes only for the same model. `--max-triangles` may refuse the file, but can't change its model. Writing those bytes to the file is only tested.
-- Those bytes hold at least one triangle. They also pass the limit that `unpack` and `report` have with no option, which rests on the same check.
+- In those bytes, each triangle has the latest part, group and material that were read above it, and the `mtllib` names are the distinct ones that were read, in order. This rests on the same check.
+- Those bytes hold at least one triangle. They also pass the limit that `unpack`, `report` and `parts` have with no option, which rests on the same check.
 - Padding makes a file large enough for that limit to allow its triangles. Only a file that was too small grows, and just to one byte for each 1,024 triangles, rounded up. That it's given the model's true count, and that the summary has the padded size, is only tested.
+- The model that `unpack` hands over to be formatted has each triangle that matches the options exactly once, with its corners and its tags, and has no other. Each triangle matches just one `--part`, so the parts in turn have each once. Sorting them by their tags, and leaving out unused vertices, is only tested.
 - No packed file, however it was damaged or forged, makes the decoder panic. That leaves out running out of memory or time, and the code that formats the output or the report.
 - Merging the points that are in one place moves no corner, either in packing or in unpacking.
-- A text STL file that's accepted gives just its vertices as corners, in their order. An OBJ file that's read whole gives just its vertices and faces, but one of over 256 KB is usually read in pieces, which is only tested. Neither reader passes over a keyword and three numbers, outside a comment. Working out a numeral's value is only tested, and so is passing the reader's model on to the packer.
+- A text STL file that's accepted gives just its vertices as corners, in their order. An OBJ file that's read whole gives just its vertices, its faces and the names on its `o`, `g` and `usemtl` lines, but one of over 256 KB is usually read in pieces, which is only tested. Neither reader passes over a keyword and three numbers, before a line's first `#`. Telling whether a word is a number and working out its value are only tested. So are refusing a run-on face after a `#` in a name, reading `mtllib` lines, the limit on a name's size, and passing the reader's model on to the packer.
 - In every model that's read or unpacked, each corner is one of its points.
 - STL is only written as binary if a float holds every coordinate exactly, and each record then has its triangle's corners in order. That the pieces of the output add up to the whole file is only tested.
 - Each placement keeps distances, and keeps a copy's front on the same side as its patch's, unless it's marked as inside out. The tuned code that places points and orders corners follows that same rule.
@@ -67,10 +89,11 @@ src/plain/ has the program as it was before it was tuned. It's easier to read, a
 **Only tested.**
 - That packing finishes without a panic, and so that its check always passes. The tests include repeated, overlapping and zero-area triangles, at real size too.
 - That valid files are accepted, and that their format is told correctly.
-- Reading OBJ in pieces, the coordinates that are read from binary STL, and writing OBJ and text STL. These are outside the check, so they're compared with the plain version, with the readers of whole files, and with readers in Python.
+- Reading OBJ in pieces, the coordinates that are read from binary STL, and writing OBJ, with its lines of tags, and text STL. These are outside the check, so they're compared with the plain version, with the readers of whole files, and with readers in Python.
 - That the program writes the same files as the plain version, byte for byte.
+- That tags don't change what's stored and what's copied, that the same tagged triangles pack to the same bytes in any order, and that a model without tags packs as it used to.
 - That copies of a loose piece are stored once, and listed in one repeat. The tests compare the packed file with what trying every pair of pieces finds.
-- Which other repeats are found, that the work stays linear, even if a file picks its hashes to collide, and the report.
+- Which other repeats are found, that the work stays linear, even if a file picks its hashes to collide, the report and the list of parts.
 - That a damaged file is refused, which relies on a CRC-32, and that one which asks for too many triangles is refused before they're made.
 - That the output never goes to the input's file, by any name, link or redirection.
 - That a failed read or write, a kill or a power cut leaves the old output or the new one, and never a part. That includes inputs and outputs of several pieces.
