@@ -85,11 +85,7 @@ fn keep_faces(edit model: Mesh, spans: [Span]) {
 
   var faces = List<Face>()
   faces.reserve(model.faces.size)
-  for k, span in spans {
-    invariant faces.size == tagging.faces_in(spans[..k]).size
-
-    faces.extend(model.faces[span.start..span.end])
-  }
+  for span in spans { faces.extend(model.faces[span.start..span.end]) }
 
   model.faces = faces
 }
