@@ -1,12 +1,11 @@
 # Notes
 
 ## Open questions about the spec
-- Should `o lid # f 1 2 3` be refused? It was a comment, but `#` is now part of the name. It's refused as a run-on face, since `usemtl Material #25 f 1 2 3` would otherwise lose a triangle.
-- Should `s off` bring the warning about dropped things? It still does, as any `s` line is dropped, though many exporters write it for every part.
+- Is it right that axes that mirror the model, such as `x,z,y`, swap each triangle's last two corners? The ticket asks for "the same order", and doesn't mention mirrors. Corners in the same order would turn the model inside out, against rule 2. So the `v` lines and the triangles keep their order, but `f 1 2 3` becomes `f 1 3 2`, and likewise in STL.
 
 ## Rules that always hold
 1. Every file that `pack` writes opens in `unpack`, `report` and `parts` with no option, and I get back exactly the triangles that I packed: none is lost, none is added, and one that I had twice comes back twice.
-2. Every triangle faces the way it did, in mirrored copies too.
+2. Every triangle faces the way it did, in mirrored copies too. One that faced outward still does with any `--axes`.
 3. A patch is a copy only if every coordinate matches exactly. Nothing is ever rounded.
 4. Each triangle is produced once, even where repeats overlap.
 5. Of loose pieces that are exact copies of one another (moved, mirrored, quarter-turned or inside out), at most one has any stored triangles, however many others resemble them and whatever `--force-size` is. The report lists the rest in one repeat, as copies of the whole piece. The one that's kept is still searched, within itself and against the rest of the model. No model makes the program compare every pair of its pieces, triangles or points.
@@ -19,6 +18,8 @@
    - Its tags are its part, group and material: the names on the latest `o`, `g` and `usemtl` lines above it.
 10. Unpacking each part in turn, the unnamed one included, gives every triangle of the model exactly once.
 11. Tags never change which triangles are stored and which are copied.
+12. With `--axes`, each triangle that I asked for is written exactly once, with its corners exactly where the axes put them.
+13. `--axes x,y,z` writes the same bytes as no `--axes`, which are those that earlier versions wrote.
 
 ## Other rules
 - A model is read and written as Wavefront OBJ or STL.
@@ -26,6 +27,7 @@
 - A name is the whole rest of its line, so `g left right` is one group, and `mtllib a.mtl b.mtl` is one name. An `mtllib` line with no name is dropped.
 - A name of over 1,024 bytes is refused even if no triangle has it, and on an `mtllib` line too.
 - STL output isn't sorted by tags. It warns only if a triangle that it holds had a tag.
+- `--axes` doesn't change the order of the `v` lines or of the triangles, or their tags. A coordinate of zero is never written as `-0`.
 - A coordinate has at most 18 digits, so that the arithmetic on it is exact in 64 bits.
 - A true mirror image still faces outward, so its corners are listed in reverse. Some exporters leave them as they were, which turns the patch inside out. Both count as copies.
 - A small match that isn't a whole piece is left out unless it seems to save room, or `--force-size` asks for it.
@@ -38,7 +40,8 @@
 - The order of a triangle's corners decides which way it faces, whatever normal the file gives it.
 - The same triangles with the same tags pack to the same bytes, whatever their order or format. The order of the `mtllib` names does count.
 - An OBJ file is refused if it has a face that isn't a triangle, a line, a curve, or a face above its vertices. Packing says so if it drops any other kind of OBJ line, such as a normal, or a color.
-- Each vertex or face of a text file needs a line of its own. A file is refused if `v`, `f` or `vertex` and three numbers come later in a line, even as part of a name, though not in an OBJ comment. A word such as `50ml` is no number, in OBJ or in STL.
+- `s off` and `s 0` lose nothing, and bring no warning, even with a comment after them. Any other `s` line does, such as `s`, `s OFF`, `s 00` or `s off 1`.
+- Each vertex or face of a text file needs a line of its own. A file is refused if `v`, `f` or `vertex` and three numbers come later in a line, even as part of a name, though not in an OBJ comment. So `o lid # f 1 2 3` is refused, since its `#` is part of the name. A word such as `50ml` is no number, in OBJ or in STL.
 - The input's format is told by its contents. The output is STL if its name ends in .stl, and otherwise OBJ. STL is binary, unless a 32-bit float would round a coordinate, and then it's text.
 - The output may replace an existing file, but never the input, even by way of a link or a redirected stream.
 - Earlier versions take a padded file for a damaged one, and refuse one with tags or `mtllib` names as a format that they don't know.
