@@ -74,6 +74,9 @@ test "the user is told when the file has something that's dropped, and only then
 
     tagged = "mtllib shop.mtl\no cap\ng top\nusemtl glass\n{square}o spare"
     expect run_command("pack - packed", input: tagged).stderr.starts_with("2 triangles in ")
+
+    flat = "s off\n{square}s 0"
+    expect run_command("pack - packed", input: flat).stderr.starts_with("2 triangles in ")
   })
 }
 

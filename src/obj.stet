@@ -168,7 +168,7 @@ fn add_line(edit contents: Contents, line: [u8]) fails Malformed {
     contents.model.faces.push(face)
   } else if extras.any(extra => extra.bytes == keyword) {
     _ = model_file.skip_rest(words, :obj)
-    contents.has_extras = true
+    if not turns_smoothing_off(keyword, words) { contents.has_extras = true }
   } else if kind_set_by(keyword) is some(kind) {
     name = read_name(line, keyword, words)
     contents.labels.changes.push(Change { kind, name, faces_above: contents.model.faces.size })
@@ -178,6 +178,15 @@ fn add_line(edit contents: Contents, line: [u8]) fails Malformed {
   } else {
     refuse("expected a vertex or a triangle of an OBJ file")
   }
+}
+
+// Dropping such a line loses nothing, since a file with no `s` lines has no smoothing.
+fn turns_smoothing_off(keyword: [u8], words: ByteWordParts) -> Bool {
+  var rest = copy words
+  keyword == "s"
+    and rest.next() is some(group)
+    and (group == "off" or group == "0")
+    and rest.next() is none
 }
 
 fn kind_set_by(keyword: [u8]) -> Kind? {

@@ -38,6 +38,16 @@ test "what exporters write" {
   }
 }
 
+test "a line that only turns smoothing off isn't an extra" {
+  line = each("s off", "s 0", " s\t off ", "s 0# flat")
+  expect read("{corners}{line}\r\nf 1 2 3") == Contents { model: one_triangle }
+  expect read("s 1\n{line}").has_extras
+}
+
+test "any other line like it is an extra" {
+  expect read(each("s", "s 1", "s on", "s OFF", "s 00", "s off 1", "s # off", "mg off")).has_extras
+}
+
 test "what's written reads back" (triangles: List<Triangle>) {
   model = samples.mesh_of(triangles)
   expect read(written(model)) == Contents { model }

@@ -69,6 +69,10 @@ fn any_obj(edit rng: random.Rng) -> List<u8> {
       file.add(ending)
     }
 
+    if rng.below(40) == 0 {
+      file.add(one_of(edit rng, ["s off", "s 0", "s\t0 # flat"]) + ending)
+    }
+
     is_odd = rng.below(8) == 0
     is_face = count > 0 and rng.below(2) == 0
     file.add(if is_face { "f" } else { "v" })

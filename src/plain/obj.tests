@@ -49,7 +49,8 @@ fn add_statement(edit contents: Contents, statement: [u8]) fails Malformed {
     face = read_face(edit words, contents.model.points.size)
     contents.model.faces.push(face)
   } else if extras.any(extra => extra.bytes == keyword) {
-    contents.has_extras = true
+    spelled = statement.words().list().join(" ")
+    if spelled != "s off" and spelled != "s 0" { contents.has_extras = true }
   } else {
     refuse("expected a vertex or a triangle of an OBJ file")
   }
