@@ -1,6 +1,6 @@
 // A model as a list of points, and a list of faces that refer to them.
 import sorted/numbers
-import ./geometry { Point, Triangle, Vector }
+import ./geometry { Point, Symmetry, Triangle, Vector }
 import ./point_list { Points, hash }
 
 // Points, faces and the three edges of each face are all numbered in 32 bits.
@@ -17,6 +17,16 @@ pub data Mesh { points: Points = Points {}, faces: List<Face> = [] }
 pub inline fn Mesh.triangle(self, id: Int) -> Triangle {
   face = @faces[id]
   [@points.at(face[0]), @points.at(face[1]), @points.at(face[2])]
+}
+
+// Turns or mirrors the model about the origin. The points and the faces stay in their order. A
+// mirror would turn the faces inside out, so their corners are then listed in reverse.
+pub fn Mesh.turn(edit self, symmetry: Symmetry) {
+  if symmetry == geometry.unturned { return }
+  @points.turn(symmetry)
+  if geometry.is_mirror(symmetry) {
+    @faces.parallel_each((_, edit face) => { face = [face[0], face[2], face[1]] })
+  }
 }
 
 pub spec fn uses_only(faces: [Face], point_count: Int) -> Bool {

@@ -2,7 +2,7 @@
 import parallel
 import splitmix
 import ./bins
-import ./geometry { Axis, Offset, Placement, Point, Vector }
+import ./geometry { Axis, Offset, Placement, Point, Symmetry, Vector }
 
 pub type NarrowPoint = [i32; 3]
 
@@ -69,6 +69,20 @@ pub fn Points.select(self, ids: [u32]) -> Points {
   }
 
   Points { wide: parallel.map(ids, id => @at(id)) }
+}
+
+// Turns or mirrors each point about the origin.
+pub fn Points.turn(edit self, symmetry: Symmetry) {
+  // The opposite of the lowest i32 doesn't fit in one.
+  if @narrow.any(point => point.has(i32.min_value())) {
+    self = Points { wide: parallel.filled_by(@count(), id => @at(id)) }
+  }
+
+  @narrow.parallel_each((_, edit point) => {
+    point = narrowed(geometry.turn(symmetry, widened(point)))
+  })
+
+  @wide.parallel_each((_, edit point) => { point = geometry.turn(symmetry, point) })
 }
 
 // Returns opposite corners of a box that holds all of the points.

@@ -14,6 +14,14 @@ test "a point that's just too wide is kept whole" {
   expect Points.of([point, [1, 2, 3]]).all() == [point, [1, 2, 3]]
 }
 
+test "a point that's too wide once it's turned is kept whole" {
+  symmetry: Symmetry = each(0..geometry.symmetry_count)
+  list: List<Point> = [[1, 2, 3], [0, -(1 << 31), (1 << 31) - 1], [4, 5, each(6, 1 << 40)]]
+  var points = Points.of(list)
+  points.turn(symmetry)
+  expect points.all() == list.map(point => Point(geometry.turn(symmetry, point)))
+}
+
 test "a mover takes a point just where its placement does" (
   points: [NarrowPoint; 2],
   symmetry: geometry.Symmetry,

@@ -1,5 +1,6 @@
 // A model as the file that unpacking writes, in numbered pieces that any core can make.
 import parallel
+import ./geometry { Symmetry, unturned }
 import ./mesh { Mesh }
 import ./obj
 import ./selection { Excerpt, Filter }
@@ -23,6 +24,7 @@ pub fn as_obj(
   take model: Mesh,
   tagged: Tagging,
   filter: Filter = Filter {},
+  axes: Symmetry = unturned,
   piece_size: Size = usual_piece_size,
 ) -> Printout {
   proved require model.is_valid() and tagged.face_count() == model.faces.size
@@ -33,7 +35,8 @@ pub fn as_obj(
 
   var welded = model
   welding.weld(edit welded)
-  excerpt = selection.excerpt(welded, tagged, filter, :by_tags)
+  var excerpt = selection.excerpt(welded, tagged, filter, :by_tags)
+  excerpt.model.turn(axes)
   Printout { excerpt, format: :obj, piece_size }
 }
 
@@ -42,13 +45,15 @@ pub fn as_stl(
   take model: Mesh,
   tagged: Tagging,
   filter: Filter = Filter {},
+  axes: Symmetry = unturned,
   piece_size: Size = usual_piece_size,
 ) -> Printout {
   proved require model.is_valid() and tagged.face_count() == model.faces.size
   claim result.excerpt.is_from(model, tagged, filter)
   claim if filter == Filter {} { mesh.has_same_corners(result.excerpt.model, model) }
 
-  excerpt = selection.excerpt(model, tagged, filter, :as_packed)
+  var excerpt = selection.excerpt(model, tagged, filter, :as_packed)
+  excerpt.model.turn(axes)
   format: Format = if stl.fits_floats(excerpt.model.points) { :binary_stl } else { :text_stl }
   Printout { excerpt, format, piece_size }
 }

@@ -10,8 +10,8 @@ import ./samples { Near }
 
 fn expect_plain_files(triangles: [Triangle], piece_size: Size, given: Labels = Labels {}) {
   (model, tagged) = (samples.mesh_of(triangles), Tagging.of(given, triangles.size))
-  obj_file = samples.bytes_of(as_obj(model, tagged, Filter {}, piece_size))
-  stl_file = samples.bytes_of(as_stl(model, tagged, Filter {}, piece_size))
+  obj_file = samples.bytes_of(as_obj(model, tagged, Filter {}, unturned, piece_size))
+  stl_file = samples.bytes_of(as_stl(model, tagged, Filter {}, unturned, piece_size))
 
   var built = plain_mesh.Builder.new(), plain = List<u8>()
   for triangle in triangles { built.add_triangle(triangle) }
@@ -78,7 +78,7 @@ fn any_wanted(edit rng: random.Rng, usual: [u8]) -> List<u8>? {
   }
 }
 
-test "a filter leaves the faces that match, and the points that those use" (
+test "a filter leaves the faces that match, and the points that those use, in any axes" (
   corners: List<[Near; 3]>,
   seed: u32,
 ) {
@@ -96,13 +96,15 @@ test "a filter leaves the faces that match, and the points that those use" (
 
   var built = plain_mesh.Builder.new(), plain = List<u8>()
   for triangle in triangles { built.add_triangle(triangle) }
-  (kept, kept_tags) = plain_tags.select(built.mesh, spelled, filter)
+  axes: Symmetry = each(unturned, rng.below(geometry.symmetry_count))
+  turned = built.mesh.in_axes(geometry.turn(axes, [1, 2, 3]))
+  (kept, kept_tags) = plain_tags.select(turned, spelled, filter)
   plain_obj.write(kept, kept_tags, piece => plain.extend(piece))
-  expect samples.bytes_of(as_obj(model, tagged, filter, 1 + rng.below(9))) == plain
+  expect samples.bytes_of(as_obj(model, tagged, filter, axes, 1 + rng.below(9))) == plain
 
   plain.clear()
   plain_stl.write(kept, piece => plain.extend(piece))
-  expect samples.bytes_of(as_stl(model, tagged, filter, 1 + rng.below(9))) == plain
+  expect samples.bytes_of(as_stl(model, tagged, filter, axes, 1 + rng.below(9))) == plain
 }
 
 test "the parts in turn have each face once" (corners: List<[Near; 3]>, seed: u32) {
@@ -121,4 +123,39 @@ test "a part's STL file is binary, even if a float would round another part" {
   tagged = Tagging.of(Labels { changes: [samples.change(:part, "cap", 1)] }, 3)
   expect as_stl(model, tagged, Filter { part: "cap".bytes }).format == :binary_stl
   expect as_stl(model, tagged, Filter { part: "".bytes }).format == :text_stl
+}
+
+// Returns the triangles of the OBJ file, and those of the STL file.
+fn written_in(axes: Symmetry, triangles: [Triangle]) -> [List<Triangle>; 2] {
+  (model, tagged) = (samples.mesh_of(triangles), Tagging.untagged(triangles.size))
+  [
+    samples.triangles_of(obj.read(samples.bytes_of(as_obj(model, tagged, Filter {}, axes))).model),
+    samples.triangles_of(stl.read(samples.bytes_of(as_stl(model, tagged, Filter {}, axes))).model),
+  ]
+}
+
+test "corners anywhere on the grid are written where the axes put them" (
+  triangles: List<Triangle>,
+  axes: Symmetry,
+) {
+  for written in written_in(axes, triangles) {
+    expect written == samples.placed(triangles, samples.place(0, axes))
+  }
+}
+
+// Six times the volume of a closed surface, which is negative if it's inside out.
+fn signed_volume(triangles: [Triangle]) -> Int {
+  triangles.sum(([a, b, c]) => {
+    a[0] * (b[1] * c[2] - b[2] * c[1])
+      + a[1] * (b[2] * c[0] - b[0] * c[2])
+      + a[2] * (b[0] * c[1] - b[1] * c[0])
+  })
+}
+
+test "no axes turn a solid inside out" {
+  [o, x, y, z]: [geometry.Point; 4] = [[0, 0, 0], [9, 0, 0], [0, 40, 0], [0, 0, 7]]
+  solid: List<Triangle> = [[o, y, x], [o, x, z], [x, y, z], [y, o, z]]
+  for written in written_in(each(0..geometry.symmetry_count), solid) {
+    expect signed_volume(written) == 9 * 40 * 7
+  }
 }

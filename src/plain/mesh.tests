@@ -1,6 +1,7 @@
 // A model as a list of points, and a list of faces that refer to them.
+import arrays
 import splitmix
-import ../geometry { Point, Triangle }
+import ../geometry { Point, Triangle, Vector }
 
 // Points, faces and the three edges of each face are all numbered in 32 bits.
 pub const max_faces = 1 << 30
@@ -16,6 +17,17 @@ pub data Mesh { points: List<Point> = [], faces: List<Face> = [] }
 pub inline fn Mesh.triangle(self, id: Int) -> Triangle {
   face = @faces[id]
   [@points[face[0]], @points[face[1]], @points[face[2]]]
+}
+
+// `image` is where the axes put the point (1, 2, 3).
+pub fn Mesh.in_axes(self, image: Vector) -> Mesh {
+  points = @points.map(point => Point(arrays.map(image, n => n.sign() * point[n.abs() - 1])))
+
+  // Each minus is a mirror, and so is each pair of axes that's out of order. Two cancel out.
+  [a, b, c] = arrays.map(image, n => n.abs())
+  mirrors = image.count(n => n < 0) + Int(a > b) + Int(a > c) + Int(b > c)
+  faces = @faces.map(face => if mirrors % 2 == 1 { [face[0], face[2], face[1]] } else { face })
+  Mesh { points, faces }
 }
 
 // Builds a mesh in which faces that meet at a position share one point.
