@@ -5,6 +5,8 @@ import file_changes
 import io
 import system
 import ./archive
+import ./formulas
+import ./geometry { Symmetry }
 import ./mesh
 import ./model_file { Contents, NeedsWholeFile }
 import ./obj
@@ -42,7 +44,10 @@ data Restoring {
   part: cli.AnyText?,      // write only the triangles of this part
   group: cli.AnyText?,     // write only those of this group
   material: cli.AnyText?,  // write only those of this material
+  axes: cli.AnyText?,      // write each point (x, y, z) in these axes, such as x,-z,y
 }
+  where axes is not some(given) or formulas.parse(given.text()) is not none,
+    "--axes needs x, y and z once each, with or without a minus, and no blanks, as in x,-z,y"
 
 Options is cli.Cli { command as "COMMAND" }
 Packing is cli.Cli { forced_size as "--force-size N" }
@@ -52,7 +57,8 @@ Restoring is cli.Cli {
   limit as "--max-triangles N",
   part as "--part NAME",
   group as "--group NAME",
-  material as "--material NAME"
+  material as "--material NAME",
+  axes as "--axes A,B,C"
 }
 
 fn Restoring.filter(self) -> Filter {
@@ -60,6 +66,11 @@ fn Restoring.filter(self) -> Filter {
 }
 
 fn as_typed(name: cli.AnyText?) -> List<u8>? { system.raw_name_bytes((try name).text()) }
+
+fn Restoring.symmetry(self) -> Symmetry {
+  axes = @axes else return geometry.unturned
+  formulas.parse(axes.text()) else panic("cli.read has checked the axes")
+}
 
 // Each case holds the message for the user.
 type Failure = bad_input(Text) | bad_request(Text) | write_failed(Text)
@@ -75,7 +86,7 @@ claim before save_packed(_, bytes) {
 }
 
 fn main() -> u8 {
-  options = cli.read<Options>("facetpack") catch e { return cli.report(e) }
+  options = cli.read<Options>("facetpack") catch e { return cli.report(with_true_cause(e)) }
   run(options.command) catch failure {
     (exit_code, message): (u8, Str) = match failure {
       :bad_input(text) => (1, text)
@@ -89,6 +100,16 @@ fn main() -> u8 {
   0
 }
 
+// cli counts the operands before it checks any value, so it blames them for `--axes x, y, z`.
+fn with_true_cause(take refusal: cli.Error) -> cli.Error {
+  if refusal.reason is not :too_few | :too_many { return refusal }
+  words = Env.args()
+  at = words.find_where(word => word == "--axes") else return refusal
+  value = words.get(at + 1) else return refusal
+  if formulas.parse(value) is not none { return refusal }
+  cli.invalid("facetpack", "--axes needs three terms after it, with no blanks, as in x,-z,y")
+}
+
 fn run(command: Command) fails Failure {
   // A run that refuses its input or its command line has written no file.
   claim if fails :bad_input(_) or fails :bad_request(_) {
@@ -97,8 +118,13 @@ fn run(command: Command) fails Failure {
 
   match command {
     :pack(model, packed, packing) => pack(model, packed, packing)
-    :unpack(packed, model, restoring) =>
-      unpack(packed, model, Reading { limit: restoring.limit }, restoring.filter())
+    :unpack(packed, model, restoring) => unpack(
+      packed,
+      model,
+      Reading { limit: restoring.limit },
+      restoring.filter(),
+      restoring.symmetry(),
+    )
     :report(packed, reading) => print_report(packed, reading)
     :parts(packed, reading) => print_parts(packed, reading)
   }
@@ -122,8 +148,13 @@ fn pack(input: cli.FileOrDash, output: cli.FileOrDash, packing: Packing) fails F
   io.print_error(report.summary(packed.totals, packed.bytes.size))
 }
 
-fn unpack(input: cli.FileOrDash, output: cli.FileOrDash, reading: Reading, filter: Filter)
-    fails Failure {
+fn unpack(
+  input: cli.FileOrDash,
+  output: cli.FileOrDash,
+  reading: Reading,
+  filter: Filter,
+  axes: Symmetry,
+) fails Failure {
   claim if succeeds { save_printout returned _ }
   claim before save_printout(to, _) { refuse_same_file(input, to) returned _ }
   claim before save_printout(_, file) {
@@ -138,9 +169,9 @@ fn unpack(input: cli.FileOrDash, output: cli.FileOrDash, reading: Reading, filte
   unpacked = decode(read(input), input, reading)
   is_stl = output.text().ends_with_no_case_ascii(".stl")
   file = if is_stl {
-    printout.as_stl(take unpacked.model, unpacked.tagging, filter)
+    printout.as_stl(take unpacked.model, unpacked.tagging, filter, axes)
   } else {
-    printout.as_obj(take unpacked.model, unpacked.tagging, filter)
+    printout.as_obj(take unpacked.model, unpacked.tagging, filter, axes)
   }
 
   if filter != Filter {} and file.excerpt.model.faces.is_empty() {

@@ -1,5 +1,6 @@
 // Describes a packed model, its repeats and its parts to the designer.
 import ./archive { Totals }
+import ./formulas
 import ./geometry { Axis, Placement, Vector }
 import ./labels { Kind }
 import ./mesh { Mesh }
@@ -52,8 +53,7 @@ fn placement_text(placement: Placement) -> Text {
 }
 
 fn formula(placement: Placement, axis: Axis) -> Text {
-  sign = if geometry.is_negated(placement.symmetry, axis) { "-" } else { "" }
-  term = "{sign}{["x", "y", "z"][geometry.source_axis(placement.symmetry, axis)]}"
+  term = formulas.term(placement.symmetry, axis)
   offset = placement.offset[axis]
   if offset == 0 { term } else if offset > 0 { "{term} + {offset}" } else { "{term} - {-offset}" }
 }
