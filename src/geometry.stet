@@ -66,6 +66,14 @@ pub inline fn turn(symmetry: Symmetry, v: Vector) -> Vector {
   [turned_axis(symmetry, v, 0), turned_axis(symmetry, v, 1), turned_axis(symmetry, v, 2)]
 }
 
+// Whether the symmetry takes one vector to the other.
+pub spec fn takes(symmetry: Symmetry, from: Vector, to: Vector) -> Bool {
+  every axis in 0..3 {
+    value = from[source_axis(symmetry, axis)]
+    to[axis] == if is_negated(symmetry, axis) { -value } else { value }
+  }
+}
+
 // Visits each symmetry that takes both of the `from` vectors to the `to` vectors.
 pub inline fn for_each_symmetry_between(from: [Vector; 2], to: [Vector; 2], visit: fn(Symmetry)) {
   for order in 0..6 {
@@ -147,7 +155,7 @@ spec fn squared_distance(a: Vector, b: Vector) -> Int {
 }
 
 // One component of the cross product that points out of a triangle's front.
-spec fn normal(a: Vector, b: Vector, c: Vector, axis: Axis) -> Int {
+pub spec fn normal(a: Vector, b: Vector, c: Vector, axis: Axis) -> Int {
   u = (axis + 1) % 3
   v = (axis + 2) % 3
   (b[u] - a[u]) * (c[v] - a[v]) - (b[v] - a[v]) * (c[u] - a[u])

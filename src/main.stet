@@ -159,10 +159,12 @@ fn unpack(
   claim before save_printout(to, _) { refuse_same_file(input, to) returned _ }
   claim before save_printout(_, file) {
     last archive.unpack returned unpacked
-      and file.excerpt.is_from(unpacked.model, unpacked.tagging, filter)
-      and (if filter == Filter {} and unpacked.tagging.spans.size <= 1 {
-        mesh.has_same_corners(file.excerpt.model, unpacked.model)
-      })
+      and file.excerpt.is_from(unpacked.model, unpacked.tagging, filter, axes)
+      and (if filter == Filter {}
+          and axes == geometry.unturned
+          and unpacked.tagging.spans.size <= 1 {
+            mesh.has_same_corners(file.excerpt.model, unpacked.model)
+          })
   }
 
   refuse_same_file(input, output)

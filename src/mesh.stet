@@ -1,6 +1,6 @@
 // A model as a list of points, and a list of faces that refer to them.
 import sorted/numbers
-import ./geometry { Point, Symmetry, Triangle, Vector }
+import ./geometry { Axis, Point, Symmetry, Triangle, Vector }
 import ./point_list { Points, hash }
 
 // Points, faces and the three edges of each face are all numbered in 32 bits.
@@ -22,6 +22,10 @@ pub inline fn Mesh.triangle(self, id: Int) -> Triangle {
 // Turns or mirrors the model about the origin. The points and the faces stay in their order. A
 // mirror would turn the faces inside out, so their corners are then listed in reverse.
 pub fn Mesh.turn(edit self, symmetry: Symmetry) {
+  proved require uses_only(@faces, @points.count())
+  claim @faces.size == old @faces.size
+  claim every i in 0..@faces.size { is_image_of(self, i, old self, i, symmetry) }
+
   if symmetry == geometry.unturned { return }
   @points.turn(symmetry)
   if geometry.is_mirror(symmetry) {
@@ -55,16 +59,53 @@ pub spec fn has_same_corners(model: Mesh, other: Mesh) -> Bool {
     })
 }
 
-// The same, where each face has a source among the other's.
-pub spec fn has_corners_of(model: Mesh, other: Mesh, sources: [Int]) -> Bool {
+// Each face has a source among the other's, and is where the symmetry puts that.
+pub spec fn has_corners_of(model: Mesh, other: Mesh, sources: [Int], symmetry: Symmetry) -> Bool {
   model.faces.size == sources.size
     and (every i, source in sources {
-      0 <= source < other.faces.size
-        and (every k in 0..3 {
-          position(model.points, model.faces[i][k])
-            == position(other.points, other.faces[source][k])
-        })
+      0 <= source < other.faces.size and is_image_of(model, i, other, source, symmetry)
     })
+}
+
+// The corners are in the source's order, except that a mirror swaps the last two.
+spec fn is_image_of(model: Mesh, face: Int, other: Mesh, source: Int, symmetry: Symmetry) -> Bool {
+  require 0 <= face < model.faces.size, 0 <= source < other.faces.size
+
+  every k in 0..3 {
+    corner = other.faces[source][if geometry.is_mirror(symmetry) and k > 0 { 3 - k } else { k }]
+    position(other.points, corner) is some(from)
+      and position(model.points, model.faces[face][k]) is some(to)
+      and geometry.takes(symmetry, from, to)
+  }
+}
+
+// So no face is turned inside out: its front is where the symmetry takes its source's front.
+pub proof fn images_keep_their_fronts(
+  model: Mesh,
+  face: Size,
+  other: Mesh,
+  source: Size,
+  symmetry: Symmetry,
+  axis: Axis,
+) {
+  require face < model.faces.size, source < other.faces.size
+  require is_image_of(model, face, other, source, symmetry)
+
+  claim {
+    [a, b, c] = other.triangle(source)
+    [p, q, r] = model.triangle(face)
+    front = geometry.normal(a, b, c, geometry.source_axis(symmetry, axis))
+    geometry.normal(p, q, r, axis)
+      == if geometry.is_negated(symmetry, axis) { -front } else { front }
+  } by {
+    spec from = other.triangle(source)
+    spec to = model.triangle(face)
+    spec placement = geometry.Placement { symmetry, offset: [0, 0, 0] }
+    prove to[0] == placement.apply(from[0])
+    prove to[1] == placement.apply(if placement.reverses_corners() { from[2] } else { from[1] })
+    prove to[2] == placement.apply(if placement.reverses_corners() { from[1] } else { from[2] })
+    geometry.fronts_are_kept(placement, from[0], from[1], from[2], axis)
+  }
 }
 
 // Counts through the corners of each face in turn.

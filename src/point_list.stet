@@ -73,6 +73,9 @@ pub fn Points.select(self, ids: [u32]) -> Points {
 
 // Turns or mirrors each point about the origin.
 pub fn Points.turn(edit self, symmetry: Symmetry) {
+  claim @count() == (old self).count()
+  claim every id in 0..@count() { geometry.takes(symmetry, (old self).at(id), @at(id)) }
+
   // The opposite of the lowest i32 doesn't fit in one.
   if @narrow.any(point => point.has(i32.min_value())) {
     self = Points { wide: parallel.filled_by(@count(), id => @at(id)) }

@@ -28,8 +28,8 @@ pub fn as_obj(
   piece_size: Size = usual_piece_size,
 ) -> Printout {
   proved require model.is_valid() and tagged.face_count() == model.faces.size
-  claim result.excerpt.is_from(model, tagged, filter)
-  claim if filter == Filter {} and tagged.spans.size <= 1 {
+  claim result.excerpt.is_from(model, tagged, filter, axes)
+  claim if filter == Filter {} and axes == unturned and tagged.spans.size <= 1 {
     mesh.has_same_corners(result.excerpt.model, model)
   }
 
@@ -49,8 +49,10 @@ pub fn as_stl(
   piece_size: Size = usual_piece_size,
 ) -> Printout {
   proved require model.is_valid() and tagged.face_count() == model.faces.size
-  claim result.excerpt.is_from(model, tagged, filter)
-  claim if filter == Filter {} { mesh.has_same_corners(result.excerpt.model, model) }
+  claim result.excerpt.is_from(model, tagged, filter, axes)
+  claim if filter == Filter {} and axes == unturned {
+    mesh.has_same_corners(result.excerpt.model, model)
+  }
 
   var excerpt = selection.excerpt(model, tagged, filter, :as_packed)
   excerpt.model.turn(axes)

@@ -1,4 +1,5 @@
 // Picks out the faces that unpacking writes, and puts them in order.
+import ./geometry { Symmetry, unturned }
 import ./labels { Name }
 import ./mesh { Face, Mesh, PointId }
 import ./tagging { Span, Tagging, Tags }
@@ -20,9 +21,16 @@ pub type Order = as_packed | by_tags
 // `sources` has each face's position in the whole model.
 pub data Excerpt { model: Mesh, tagging: Tagging, sources: ProofOnly<List<Int>> }
 
-// It has each face that matches just once, with its corners and its tags, and has no other.
-pub spec fn Excerpt.is_from(self, whole: Mesh, tagged: Tagging, filter: Filter) -> Bool {
-  mesh.has_corners_of(@model, whole, @sources)
+// It has each face that matches just once, with its tags and with its corners where the axes put
+// them, and has no other.
+pub spec fn Excerpt.is_from(
+  self,
+  whole: Mesh,
+  tagged: Tagging,
+  filter: Filter,
+  axes: Symmetry,
+) -> Bool {
+  mesh.has_corners_of(@model, whole, @sources, axes)
     and @tagging.is_taken_from(tagged, @sources)
     and (every face in 0..whole.faces.size {
       face < tagged.face_count()
@@ -44,7 +52,7 @@ pub proof fn each_face_is_in_one_part(tagged: Tagging, face: Size, part: Name) {
 
 pub fn excerpt(take whole: Mesh, tagged: Tagging, filter: Filter, order: Order) -> Excerpt {
   proved require whole.is_valid() and tagged.face_count() == whole.faces.size
-  claim result.is_from(whole, tagged, filter)
+  claim result.is_from(whole, tagged, filter, unturned)
   claim if filter == Filter {} and (order == :as_packed or tagged.spans.size <= 1) {
     mesh.has_same_corners(result.model, whole)
   }
@@ -56,6 +64,11 @@ pub fn excerpt(take whole: Mesh, tagged: Tagging, filter: Filter, order: Order) 
 
   var spans = matching_spans(tagged, filter)
   if order == :by_tags { spans = tagging.sorted_by_tags(spans) }
+  prove every face in 0..whole.faces.size {
+    tagging.faces_in(spans).count_of(face)
+      == Int(matches(filter, tagged.names, tagged.tags_of(face)))
+  }
+
   var model = whole
   keep_faces(edit model, spans)
   if spans.size < tagged.spans.size { drop_unused_points(edit model) }
@@ -80,7 +93,7 @@ fn matching_spans(tagged: Tagging, filter: Filter) -> List<Span> {
 // Leaves the model with just the faces of these spans, in their order.
 fn keep_faces(edit model: Mesh, spans: [Span]) {
   proved require model.is_valid()
-  claim mesh.has_corners_of(model, old model, tagging.faces_in(spans))
+  claim mesh.has_corners_of(model, old model, tagging.faces_in(spans), unturned)
   claim mesh.uses_only(model.faces, model.points.count())
 
   var faces = List<Face>()
