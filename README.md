@@ -21,7 +21,7 @@ The report lists the repeats, those that make the most triangles first. Each lin
       moved to (x + 842, y - 3688, z)
     ...
 
-- A model is an OBJ or STL file of triangles, whose coordinates are whole numbers of up to 18 digits. `12.000` is fine, but `12.5` is refused. Only the triangles, their tags and the `mtllib` names are kept, and `pack` warns if it drops normals or the like.
+- A model is an OBJ or STL file of triangles, whose coordinates are whole numbers of up to 18 digits. `12.000` is fine, but `12.5` is refused. Only the triangles, their tags and the `mtllib` names are kept, and `pack` warns if it drops normals or the like. `s off` and `s 0` lose nothing, so they bring no warning.
 - `pack` refuses an input that has no triangles, which is what a failed export often leaves. But an OBJ file that's cut off among its faces can look whole, and is then packed as it stands, so check that the export succeeded.
 - A loose piece is two or more triangles that are joined by shared edges, and share no edge with the rest. Of loose pieces that are exact copies, at most one is stored, and one repeat lists the others. That isn't promised for a piece in which more than eight triangles share an edge, or a triangle has two corners in the same place.
 - An ornament that's joined to a wall may be missed, or found in parts. Such a match of under 256 triangles is left out if it seems to cost more than it saves. To see smaller ones, pack with `--force-size 4`, say.
@@ -59,13 +59,22 @@ Each triangle keeps three tags: its part, group and material, which are the name
 - Tags never change which repeats are found, so a gold gem can be a copy of a ruby one.
 - A few large parts cost almost nothing: the tagged bottle in the table is 188 bytes larger. Thousands of thin strips, or tags that change from face to face, can take more room than the triangles. With a part for each of its triangles, that bottle takes 6.8 MB, and 8 s to pack.
 
+## Other axes
+`unpack --axes A,B,C` says where each point (x, y, z) is written, as the report's formulas do. This takes a model with y up to one with z up, so (1, 2, 3) is written as (1, -3, 2):
+
+    ./facetpack unpack --axes x,-z,y --part stopper bottle.fpak stopper.stl
+
+- Each term is `x`, `y` or `z`, with or without a minus. Each letter comes once, and there are no blanks.
+- The `v` lines and the triangles are in the same order as without the option, under the same tags.
+- Half of all axes, such as `x,z,y` and `-x,y,z`, give a mirror image, in which lettering reads backward. Each triangle's last two corners then change places, so that it still faces outward.
+
 ## How it works
 1. `pieces` reads the file on all cores, `welding` merges the points that are in one place, and `surface` links the triangles that share an edge. They stay in the file's order, and `face_order` breaks every tie in a way that doesn't depend on it.
 2. `loose_pieces` takes the model apart, and `shapes` gives each piece a hash that's the same for all of its copies. `loose_copies` matches a piece against the first with its hash, and takes it off the model if every coordinate agrees.
 3. `fingerprints` hashes each triangle's neighborhood, out to four triangles away and then two, one and none, ignoring position, mirroring and quarter turns, and `grouping` brings equal hashes together.
 4. `search` tries each triangle that's left against at most three others of its group, rarest group first. `growth` spreads each exact match across shared edges, and the largest is peeled off the model. It's greedy, so it can miss a repeat, or find it in parts. `previews` works out its turns ahead of time, on all cores.
 5. `differences` and `repeats` write what's left and the copies, through a range coder, while `unpacking` reads the bytes back on another core to check them. The search never sees the tags. `tagging` keeps them as spans of faces, which are written last, once `duplicates` has put those of a doubled triangle in a fixed order. The file's layout is in src/archive.stet.
-6. To unpack, `expansion` puts the copies back, `selection` picks and sorts the faces by their tags, and `printout` formats the file on all cores while it's being written.
+6. To unpack, `expansion` puts the copies back, `selection` picks and sorts the faces by their tags, and `printout` turns them to any other axes, and formats the file on all cores while it's being written.
 
 src/plain/ has the program as it was before it was tuned. It's easier to read, and only the tests use it.
 
@@ -77,7 +86,7 @@ src/plain/ has the program as it was before it was tuned. It's easier to read, a
 - In those bytes, each triangle has the latest part, group and material that were read above it, and the `mtllib` names are the distinct ones that were read, in order. This rests on the same check.
 - Those bytes hold at least one triangle. They also pass the limit that `unpack`, `report` and `parts` have with no option, which rests on the same check.
 - Padding makes a file large enough for that limit to allow its triangles. Only a file that was too small grows, and just to one byte for each 1,024 triangles, rounded up. That it's given the model's true count, and that the summary has the padded size, is only tested.
-- The model that `unpack` hands over to be formatted has each triangle that matches the options exactly once, with its corners and its tags, and has no other. Each triangle matches just one `--part`, so the parts in turn have each once. Sorting them by their tags, and leaving out unused vertices, is only tested.
+- The model that `unpack` hands over to be formatted has each triangle that matches the options exactly once, and has no other. Each has its tags, has its corners exactly where the axes put them, and keeps its front, even if the axes are a mirror. Each triangle matches just one `--part`, so the parts in turn have each once. Reading the value of `--axes`, the order of the vertices and the triangles, and leaving out unused vertices are only tested.
 - No packed file, however it was damaged or forged, makes the decoder panic. That leaves out running out of memory or time, and the code that formats the output or the report.
 - Merging the points that are in one place moves no corner, either in packing or in unpacking.
 - A text STL file that's accepted gives just its vertices as corners, in their order. An OBJ file that's read whole gives just its vertices, its faces and the names on its `o`, `g` and `usemtl` lines, but one of over 256 KB is usually read in pieces, which is only tested. Neither reader passes over a keyword and three numbers, before a line's first `#`. Telling whether a word is a number and working out its value are only tested. So are refusing a run-on face after a `#` in a name, reading `mtllib` lines, the limit on a name's size, and passing the reader's model on to the packer.
@@ -90,7 +99,7 @@ src/plain/ has the program as it was before it was tuned. It's easier to read, a
 - That packing finishes without a panic, and so that its check always passes. The tests include repeated, overlapping and zero-area triangles, at real size too.
 - That valid files are accepted, and that their format is told correctly.
 - Reading OBJ in pieces, the coordinates that are read from binary STL, and writing OBJ, with its lines of tags, and text STL. These are outside the check, so they're compared with the plain version, with the readers of whole files, and with readers in Python.
-- That the program writes the same files as the plain version, byte for byte.
+- That the program writes the same files as the plain version, byte for byte, in any axes, and that `--axes x,y,z` changes no byte.
 - That tags don't change what's stored and what's copied, that the same tagged triangles pack to the same bytes in any order, and that a model without tags packs as it used to.
 - That copies of a loose piece are stored once, and listed in one repeat. The tests compare the packed file with what trying every pair of pieces finds.
 - Which other repeats are found, that the work stays linear, even if a file picks its hashes to collide, the report and the list of parts.
