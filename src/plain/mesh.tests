@@ -1,5 +1,4 @@
 // A model as a list of points, and a list of faces that refer to them.
-import arrays
 import splitmix
 import ../geometry { Point, Triangle, Vector }
 
@@ -21,10 +20,12 @@ pub inline fn Mesh.triangle(self, id: Int) -> Triangle {
 
 // `image` is where the axes put the point (1, 2, 3).
 pub fn Mesh.in_axes(self, image: Vector) -> Mesh {
-  points = @points.map(point => Point(arrays.map(image, n => n.sign() * point[n.abs() - 1])))
+  [x, y, z] = image
+  (a, b, c) = (x.abs() - 1, y.abs() - 1, z.abs() - 1)
+  points =
+    @points.map(point => Point([x.sign() * point[a], y.sign() * point[b], z.sign() * point[c]]))
 
   // Each minus is a mirror, and so is each pair of axes that's out of order. Two cancel out.
-  [a, b, c] = arrays.map(image, n => n.abs())
   mirrors = image.count(n => n < 0) + Int(a > b) + Int(a > c) + Int(b > c)
   faces = @faces.map(face => if mirrors % 2 == 1 { [face[0], face[2], face[1]] } else { face })
   Mesh { points, faces }
