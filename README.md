@@ -79,26 +79,33 @@ Each triangle keeps three tags: its part, group and material, which are the name
 src/plain/ has the program as it was before it was tuned. It's easier to read, and only the tests use it.
 
 ## How sure it is
-**Checked on every run of `pack`.** The packed bytes are unpacked, under the default limit, and compared with the model that was read, tags and `mtllib` names included. A difference stops the program before anything is saved.
+**Checked on every run of `pack`.** Before it saves anything, `pack` unpacks its own bytes, and stops unless these rules hold. It's proved that this check can't be skipped, that it sees what `unpack` would, and that it never passes a wrong model.
+- The triangles that were read come back one for one, with the same coordinates and the same facing.
+- Each has the latest part, group and material that were read above it. Each `mtllib` name comes back once, in order.
+- The file is within the limit that `unpack`, `report` and `parts` have with no option.
 
-**Proved.** Each point says where its proof stops.
-- The bytes that `pack` hands over to be saved unpack to exactly the triangles that were read, one for one, with the same coordinates and the same facing. This rests on the check above: what's proved is that it can't be skipped, that it gets what `unpack` would, and that it passes only for the same model. `--max-triangles` may refuse the file, but can't change its model. Writing those bytes to the file is only tested.
-- In those bytes, each triangle has the latest part, group and material that were read above it, and the `mtllib` names are the distinct ones that were read, in order. This rests on the same check.
-- Those bytes hold at least one triangle. They also pass the limit that `unpack`, `report` and `parts` have with no option, which rests on the same check.
-- Padding makes a file large enough for that limit to allow its triangles. Only a file that was too small grows, and just to one byte for each 1,024 triangles, rounded up. That it's given the model's true count, and that the summary has the padded size, is only tested.
-- The model that `unpack` hands over to be formatted has each triangle that matches the options exactly once, and has no other. Each has its tags, has its corners exactly where the axes put them, and keeps its front, even if the axes are a mirror. Each triangle matches just one `--part`, so the parts in turn have each once. Reading the value of `--axes`, the order of the vertices and the triangles, and leaving out unused vertices are only tested.
-- No packed file, however it was damaged or forged, makes the decoder panic. That leaves out running out of memory or time, and the code that formats the output or the report.
-- Merging the points that are in one place moves no corner, either in packing or in unpacking.
-- A text STL file that's accepted gives just its vertices as corners, in their order. An OBJ file that's read whole gives just its vertices, its faces and the names on its `o`, `g` and `usemtl` lines, but one of over 256 KB is usually read in pieces, which is only tested. Neither reader passes over a keyword and three numbers, before a line's first `#`. Telling whether a word is a number and working out its value are only tested. So are refusing a run-on face after a `#` in a name, reading `mtllib` lines, the limit on a name's size, and passing the reader's model on to the packer.
-- In every model that's read or unpacked, each corner is one of its points.
-- STL is only written as binary if a float holds every coordinate exactly, and each record then has its triangle's corners in order. That the pieces of the output add up to the whole file is only tested.
-- Each placement keeps distances, and keeps a copy's front on the same side as its patch's, unless it's marked as inside out. The tuned code that places points and orders corners follows that same rule.
-- Files are written only by the two functions that save the output, and never in a run that refuses its input or its command line. No command saves or prints its output before comparing it with its input, but that comparison is only tested.
+The check starts from the model that was read, so it can't tell if the input was cut short, or was changed during the run. Don't save over a model while it's being packed.
+
+**Proved.**
+- `pack` never saves a model that has no triangles.
+- `unpack` picks each triangle that matches `--part`, `--group` and `--material` exactly once, with its tags, and picks no other. Each triangle is in just one part, so the parts in turn give each once.
+- With `--axes`, each corner goes exactly where the axes put it, and a triangle that faced outward still does, even in a mirror image.
+- A copy has its patch's shape and size. It faces outward if its patch does, unless it's marked as inside out.
+- Merging the points that are in one place moves no corner, and no triangle ever refers to a point that isn't there.
+- A text STL file that's accepted gives just its vertices, in order. An OBJ file of up to 256 KB gives just its vertices, its faces and the names on its `o`, `g` and `usemtl` lines. Either is refused if a vertex or a face follows other words on a line, before any `#`. Larger OBJ files are only tested, and so is recognizing a number and working out its value.
+- STL is only written as binary if that rounds no coordinate, and each triangle's corners are then in order.
+- No packed file, however it was damaged or forged, crashes the program while it's being decoded. That leaves out running out of memory or time, and all that comes after decoding: picking triangles, changing axes, and making the output, the report or the list of parts.
+- Padding makes a file large enough to open with no option. Only a file that was too small grows, and just to one byte for each 1,024 triangles, rounded up. That padding starts from the model's true count, and that the summary gives the padded size, is only tested.
+- A run that refuses its input or its command line writes no file. Every command checks that its output isn't its input before it writes. That this check is right is only tested.
+
+These proofs stop short of the command line and the output file. So it's only tested that the options and their values are understood, and that the file ends up holding what was packed or picked.
 
 **Only tested.**
 - That packing finishes without a panic, and so that its check always passes. The tests include repeated, overlapping and zero-area triangles, at real size too.
-- That valid files are accepted, and that their format is told correctly.
-- Reading OBJ in pieces, the coordinates that are read from binary STL, and writing OBJ, with its lines of tags, and text STL. These are outside the check, so they're compared with the plain version, with the readers of whole files, and with readers in Python.
+- That valid files are accepted, that their format is told correctly, and that what's read is passed on unchanged to be packed.
+- Reading `mtllib` lines, the limit on a name's size, and refusing a vertex or a face that follows a `#` in a name.
+- The order of the vertices and triangles that `unpack` writes, leaving out unused vertices, and the normals in an STL file.
+- Reading a large OBJ file in pieces, the coordinates that are read from binary STL, and writing OBJ, with its lines of tags, and text STL. These are outside the check, so they're compared with the plain version, with the readers of whole files, and with readers in Python.
 - That the program writes the same files as the plain version, byte for byte, in any axes, and that `--axes x,y,z` changes no byte.
 - That tags don't change what's stored and what's copied, that the same tagged triangles pack to the same bytes in any order, and that a model without tags packs as it used to.
 - That copies of a loose piece are stored once, and listed in one repeat. The tests compare the packed file with what trying every pair of pieces finds.
