@@ -41,3 +41,50 @@ Each of these exits with 0, and gives no warning.
 - 2,400 packed files with a flipped bit, the same with a mended checksum, and as many cut short.
 - Links, named pipes, full and closed outputs, kills, odd file names, and the program piped into itself.
 - Files from an earlier build, an empty one included, and the output of the build before `--axes`.
+
+## 2027-01-08, a second look, at 2aeea15
+The code hasn't changed, so both bugs above are still open. This review found three minor ones, where the program differs from README.md or NOTES.md. None loses or changes a triangle.
+
+### Bugs
+
+**3. Minor: an STL file's normals and the names of its solids are dropped with no warning.**
+
+    printf 'solid %s\nfacet normal 0 0 -1\nouter loop\nvertex 0 0 0\nvertex %s 0 0\nvertex 0 1 0\nendloop\nendfacet\nendsolid\n' cap 1 glass 2 |
+      facetpack pack - m.fpak
+
+- **Right:** a warning. NOTES.md allows dropping them, but README.md says, of OBJ and STL alike, that "`pack` warns if it drops normals or the like". Neither the names nor these normals can be worked out again.
+- **Seen:** exit 0, and only the summary. The cap and the glass come back as one nameless lump, with the normal (0, 0, 1) in place of (0, 0, -1). A binary file is as silent about such a normal, and about a `COLOR=` in its header.
+
+**4. Minor: some outputs that can't be written give exit code 2.**
+
+    ln -s loop loop; facetpack pack bottle.obj loop
+
+- **Right:** 3, which README.md gives for "the output can't be written". A link into a missing folder does give 3.
+- **Seen:** 2. `unpack` does the same, and also for an output whose name has 300 bytes.
+
+**5. Minor: a single triangle is copied without `--force-size 1`.**
+
+    printf 'v %s\n' '0 0 0' '1 0 0' '0 2 0' '1e17 2e17 3e17' '2e17 3e17 4e17' '3e17 4e17 5e17' \
+      '10 0 0' '11 0 0' '10 2 0' '4e17 5e17 6e17' '5e17 6e17 7e17' '6e17 7e17 8e17' > m.obj
+    printf 'f %s\n' '1 2 3' '2 1 4' '3 2 5' '1 3 6' '7 8 9' '8 7 10' '9 8 11' '7 9 12' >> m.obj
+    facetpack pack m.obj - | facetpack report -
+
+- **Right:** 8 stored. NOTES.md says "A single triangle is only copied with `--force-size 1`."
+- **Seen:** 7 stored, and "1 copy of the 1 triangle between (0, 0, 0) and (1, 2, 0)". The copy is exact, and I only saw this beside coordinates of 16 digits or more.
+
+### For the owner to decide
+- **Copies can make a nearly flat surface nine times larger.** NOTES.md names the gap, but not its size. A sheet of 400 by 400 squares with one point in 10,000 raised packs to 6,009 bytes, against 649 in a scratch build with the search turned off. With one in ten raised, it's 138,309 against 73,513.
+- **The report doesn't show how often an ornament on a wall is used.** With 100 identical ornaments of 288 triangles in a rough wall, all 99 copies are found, but they're listed as 31 repeats. Symmetric ones that were only moved are often listed as mirrored or turned.
+- **A two-sided surface takes four times the room,** though its back is one copy of its front. A rough wall of 20,000 triangles packs to 14,545 bytes, and to 58,377 with each triangle also reversed.
+- **Ctrl-C during `unpack` leaves a hidden file,** such as `.o.stl.9ef6787e20b6a6e1.saving~` of 148 MB. The old output is intact. The next save to the same name removes the hidden file, but a save to another name doesn't.
+- **An OBJ line that's continued with `\`,** as the format allows, is refused for a wrong reason. `f 1 2 \` with `3` below it gives "a face refers to a vertex that isn't defined above it".
+- **`cat cap.obj glass.obj | facetpack pack - both.fpak` can lose the glass,** with exit 0 and the expected count. Its faces then refer to the cap's vertices, as the format has it, and its own are dropped as unused, with no warning.
+- **`parts` prints names as they are.** A terminal's escape codes in a name are passed on, and a part named `cap, material brass` prints just as the part `cap` in brass does.
+
+### Tried, with no fault found
+- 510 random models of 512 to 360,000 triangles, with loose pieces around the sizes at which the work is shared among cores, and coordinates that cross 2^24 and 2^31 or have 18 digits. Python checked the round trip with tags, one repeat for each set of loose copies, rule 11, the report's totals and the list of parts. Each packed to the same bytes when shuffled, on fewer cores, and with an unused vertex far away.
+- 50 to 400 pairs of loose pieces of 33,800 triangles, where time and memory grew in step with the size. Also a million parts with as many `mtllib` names, 200 sheets in one place, long strips, and one triangle far from all the rest.
+- The same model up to eight times over, and beads whose poles exempt them from rule 5, which were still stored about once.
+- A text STL file of 6.2 GB through a pipe, which packed to the same bytes as its OBJ file.
+- One format inside or after another, a binary STL file or a packed file twice over, UTF-16, and `--part` with 29 names that look like options, aren't UTF-8 or have rare characters.
+- Nonblocking pipes, a socket that's reset, a terminal that hangs up, limits on file size and open files, three runs that write one output at once, and more ways to name the input as the output, such as /dev/fd/3.
