@@ -1,7 +1,7 @@
 # Notes
 
 ## Open questions about the spec
-- Is it right that axes that mirror the model, such as `x,z,y`, swap each triangle's last two corners? The ticket asks for "the same order", and doesn't mention mirrors. Corners in the same order would turn the model inside out, against rule 2. So the `v` lines and the triangles keep their order, but `f 1 2 3` becomes `f 1 3 2`, and likewise in STL.
+None.
 
 ## Rules that always hold
 1. Every file that `pack` writes opens in `unpack`, `report` and `parts` with no option, and I get back exactly the triangles that I packed: none is lost, none is added, and one that I had twice comes back twice.
@@ -27,7 +27,7 @@
 - A name is the whole rest of its line, so `g left right` is one group, and `mtllib a.mtl b.mtl` is one name. An `mtllib` line with no name is dropped.
 - A name of over 1,024 bytes is refused even if no triangle has it, and on an `mtllib` line too.
 - STL output isn't sorted by tags. It warns only if a triangle that it holds had a tag.
-- `--axes` doesn't change the order of the `v` lines or of the triangles, or their tags. A coordinate of zero is never written as `-0`.
+- `--axes` doesn't change the order of the `v` lines or of the triangles, or their tags. Axes that mirror the model swap each triangle's last two corners, so `f 1 2 3` becomes `f 1 3 2`, and likewise in STL. A coordinate of zero is never written as `-0`.
 - A coordinate has at most 18 digits, so that the arithmetic on it is exact in 64 bits.
 - A true mirror image still faces outward, so its corners are listed in reverse. Some exporters leave them as they were, which turns the patch inside out. Both count as copies.
 - A small match that isn't a whole piece is left out unless it seems to save room, or `--force-size` asks for it.
