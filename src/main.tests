@@ -658,3 +658,15 @@ test "good axes aren't blamed for a missing operand" with scenarios {
       == refusal(2, "too few arguments for PACKED MODEL: expected 2 (see --help)")
   })
 }
+
+test "a slip such as `pack *.obj` or `unpack *.fpak` destroys nothing" with scenarios {
+  (command, second) =
+    each(("pack in.obj flask.obj", "flask.obj"), ("unpack a.fpak flask.fpak", "flask.fpak"))
+  with_flask(() => {
+    expect run_command("pack in.obj a.fpak").exit_code == 0
+    before = read_file_bytes(second)
+    run = run_command(command)
+    expect run.exit_code == 2 and run.stdout == "" and run.stderr.contains("overwrite")
+    expect read_file_bytes(second) == before
+  })
+}
