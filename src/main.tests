@@ -1,8 +1,10 @@
 // These tests run the real main on a simulated machine.
 import codec
 import crc
+import file_details
 import server/scenarios {
-  CommandResult, check_all_or_nothing, read_file, read_file_bytes, run_command, write_file,
+  CommandResult, check_all_or_nothing, main_host, read_file, read_file_bytes, run_command,
+  write_file,
 }
 import ./codes
 import ./geometry { Placement, Symmetry, Triangle }
@@ -668,5 +670,79 @@ test "a slip such as `pack *.obj` or `unpack *.fpak` destroys nothing" with scen
     run = run_command(command)
     expect run.exit_code == 2 and run.stdout == "" and run.stderr.contains("overwrite")
     expect read_file_bytes(second) == before
+  })
+}
+
+fn square_mesh() -> mesh.Mesh { obj.read(square).model }
+
+// Each kind of file that an output may already be, and whether `pack` and `unpack` may replace it.
+fn old_outputs() -> List<(List<u8>, Bool, Bool)> {
+  binary_stl = samples.stl_file(square_mesh())
+  [
+    ([], true, true),
+    (archive.pack(square_mesh()).bytes, true, false),
+    (concat(["FPAK"]), true, false),
+    (concat(["FPAK, and then damage\n".repeat(9)]), true, false),
+    (concat([flask]), false, true),
+    (concat(["solid FPAK\nendsolid FPAK\n"]), false, true),
+    (copy binary_stl, false, true),
+    (concat(["FPAK", binary_stl[4..]]), false, false),  // A model whose comment begins that way.
+    (concat(["FPA"]), false, true),
+    (concat(["fpak"]), false, true),
+    (concat(["\nFPAK"]), false, true),
+  ]
+}
+
+fn expect_overwrite_refused(run: CommandResult) {
+  expect run.exit_code == 2 and run.stdout == "" and run.stderr.contains("overwrite")
+}
+
+test "what an output holds decides whether it's replaced, whatever it's called" with scenarios {
+  (held, by_pack, by_unpack) = old_outputs()[each(0..old_outputs().size)]
+  (command, is_allowed) = each(("pack in.obj", by_pack), ("unpack packed", by_unpack))
+  with_tool(() => {
+    expect run_command("pack in.obj packed").exit_code == 0
+    main_host().run_function(() => file_details.make_symlink("out", "link"))
+    for (output, file) in [
+      ("a.fpak", "a.fpak"),
+      ("a.obj", "a.obj"),
+      ("a.stl", "a.stl"),
+      ("link", "out"),
+    ] {
+      write_file(file, held)
+      run = run_command("{command} {output}")
+      if is_allowed {
+        expect run.exit_code == 0 and run_command("{command} new.{output}").exit_code == 0
+        expect read_file_bytes(file) == read_file_bytes("new.{output}")
+      } else {
+        expect_overwrite_refused(run)
+        expect read_file_bytes(file) == held
+      }
+    }
+  })
+}
+
+test "an output that can be written but not read is left alone" with scenarios {
+  (command, held) = each(("pack in.obj out", "FPAK"), ("unpack packed out", square))
+  with_tool(() => {
+    expect run_command("pack in.obj packed").exit_code == 0
+    write_file("out", held)
+    main_host().run_function(() => file_details.chmod("out", 0o200))
+    expect_overwrite_refused(run_command(command))
+    expect read_file("out") == held
+  })
+}
+
+test "a file that's saved under the output's name while the input arrives is kept" with scenarios {
+  (model, packed) = (concat([square]), archive.pack(square_mesh()).bytes)
+  (command, input, saved) = each(("pack - out", model, model), ("unpack - out", packed, packed))
+  with_tool(() => {
+    process = scenarios.start_command(command)
+    scenarios.wait(1s)
+    write_file("out", saved)
+    process.type_bytes(input)
+    process.close_input()
+    expect process.wait_for_exit(1m) == 2 and process.stderr().contains("overwrite")
+    expect read_file_bytes("out") == saved
   })
 }
