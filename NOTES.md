@@ -1,7 +1,7 @@
 # Notes
 
 ## Open questions about the spec
-None.
+- Should `pack` replace a binary STL file whose 80-byte comment begins with `FPAK`? The ticket lets it replace a file that begins that way, but also says that it never replaces a model. So it's refused, by `unpack` too.
 
 ## Rules that always hold
 1. Every file that `pack` writes opens in `unpack`, `report` and `parts` with no option, and I get back exactly the triangles that I packed: none is lost, none is added, and one that I had twice comes back twice.
@@ -12,7 +12,7 @@ None.
    - A loose piece is two or more triangles that are joined by shared edges, and share no edge with the rest of the model.
    - A piece is exempt if more than eight of its triangles share an edge, or if one has two corners in the same place.
 6. A damaged file is refused, and never gives me a wrong model.
-7. A run that fails leaves my files as they were.
+7. A run that fails or is refused leaves my files as they were.
 8. A file that I packed with an earlier version opens as it did then, even an empty one.
 9. Every triangle comes back with exactly the tags that it had, even if it's a copy of a triangle with other tags, or the same triangle is in two parts.
    - Its tags are its part, group and material: the names on the latest `o`, `g` and `usemtl` lines above it.
@@ -20,6 +20,7 @@ None.
 11. Tags never change which triangles are stored and which are copied.
 12. With `--axes`, each triangle that I asked for is written exactly once, with its corners exactly where the axes put them.
 13. `--axes x,y,z` writes the same bytes as no `--axes`, which are those that earlier versions wrote.
+14. `pack` never replaces a model, and `unpack` never replaces a packed file.
 
 ## Other rules
 - A model is read and written as Wavefront OBJ or STL.
@@ -43,6 +44,8 @@ None.
 - `s off` and `s 0` lose nothing, and bring no warning, even with a comment after them. Any other `s` line does, such as `s`, `s OFF`, `s 00` or `s off 1`.
 - Each vertex or face of a text file needs a line of its own. A file is refused if `v`, `f` or `vertex` and three numbers come later in a line, even as part of a name, though not in an OBJ comment. So `o lid # f 1 2 3` is refused, since its `#` is part of the name. A word such as `50ml` is no number, in OBJ or in STL.
 - The input's format is told by its contents. The output is STL if its name ends in .stl, and otherwise OBJ. STL is binary, unless a 32-bit float would round a coordinate, and then it's text.
-- The output may replace an existing file, but never the input, even by way of a link or a redirected stream.
+- The output never goes to the input's file, even by way of a link or a redirected stream.
+- An output that mustn't be replaced is refused before the input is read, so that's the message if both are at fault. An empty one is replaced even if it can't be read.
+- A link that leads to the file that standard output is writing, as /dev/stdout does, counts as standard output. The same goes for standard error.
 - Earlier versions take a padded file for a damaged one, and refuse one with tags or `mtllib` names as a format that they don't know.
 - A model has at most 2^30 triangles, and has to fit in memory.

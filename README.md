@@ -26,8 +26,9 @@ The report lists the repeats, those that make the most triangles first. Each lin
 - A loose piece is two or more triangles that are joined by shared edges, and share no edge with the rest. Of loose pieces that are exact copies, at most one is stored, and one repeat lists the others. That isn't promised for a piece in which more than eight triangles share an edge, or a triangle has two corners in the same place.
 - An ornament that's joined to a wall may be missed, or found in parts. Such a match of under 256 triangles is left out if it seems to cost more than it saves. To see smaller ones, pack with `--force-size 4`, say.
 - A packed file is refused if it asks for more than 2^24 triangles, and more than 1,024 for each of its bytes. If you trust it, set another limit with `--max-triangles N`. `pack` never writes such a file: a model as regular as a huge flat sheet is padded to one byte for each 1,024 triangles.
+- `pack` only replaces a plain file that's empty or packed, and `unpack` replaces any but a packed one, so `pack *.obj` can't destroy a model. A file counts as packed if it begins with `FPAK`, whatever its name, and links are followed. One that can't be read to find out is left alone. The output is looked at again just before it's written, but a file that's saved there during the writing is still replaced. Standard output, pipes and devices aren't looked at, so `> model.obj` is up to you.
 - `-` stands for standard input or output.
-- The exit code is 1 for an empty, malformed, damaged or oversized input, or if no triangle has the tags that you ask for, 2 for a bad command line or a file that can't be read, and 3 if the output can't be written.
+- The exit code is 1 for an empty, malformed, damaged or oversized input, or if no triangle has the tags that you ask for, 2 for a bad command line, a file that can't be read or an output that mustn't be replaced, and 3 if the output can't be written.
 
 | Sample bottle | Triangles | OBJ | Packed | Packing | Unpacking |
 |-|-:|-:|-:|-:|-:|
@@ -96,7 +97,7 @@ The check starts from the model that was read, so it can't tell if the input was
 - STL is only written as binary if that rounds no coordinate, and each triangle's corners are then in order.
 - No packed file, however it was damaged or forged, crashes the program while it's being decoded. That leaves out running out of memory or time, and all that comes after decoding: picking triangles, changing axes, and making the output, the report or the list of parts.
 - Padding makes a file large enough to open with no option. Only a file that was too small grows, and just to one byte for each 1,024 triangles, rounded up. That padding starts from the model's true count, and that the summary gives the padded size, is only tested.
-- A run that refuses its input or its command line writes no file. Every command checks that its output isn't its input before it writes. That this check is right is only tested.
+- A run that refuses its input or its command line writes no file. Every command checks that its output isn't its input before it writes, and `pack` and `unpack` check that it's a file that they may replace. That these checks are right is only tested.
 
 These proofs stop short of the command line and the output file. So it's only tested that the options and their values are understood, and that the file ends up holding what was packed or picked.
 
@@ -111,5 +112,5 @@ These proofs stop short of the command line and the output file. So it's only te
 - That copies of a loose piece are stored once, and listed in one repeat. The tests compare the packed file with what trying every pair of pieces finds.
 - Which other repeats are found, that the work stays linear, even if a file picks its hashes to collide, the report and the list of parts.
 - That a damaged file is refused, which relies on a CRC-32, and that one which asks for too many triangles is refused before they're made.
-- That the output never goes to the input's file, by any name, link or redirection.
+- That the output never goes to the input's file, by any name, link or redirection, that `pack` never replaces a model, and that `unpack` never replaces a packed file.
 - That a failed read or write, a kill or a power cut leaves the old output or the new one, and never a part. That includes inputs and outputs of several pieces.

@@ -23,7 +23,7 @@ import ./surface { Surface, face_of }
 import ./tagging { Tagging }
 import ./unpacking { Unpacked, Unpacking }
 
-const signature = "FPAK"
+pub const signature = "FPAK"
 const checksum_size = 4
 const frame_size = signature.size + 1 + checksum_size
 

@@ -80,6 +80,10 @@ claim never uses files except [files.read, save_packed, save_printout]
 claim before save_packed(output, _) { refuse_same_file(_, output) returned _ }
 claim before save_printout(output, _) { refuse_same_file(_, output) returned _ }
 
+// Nor do they unless the latest look at the output found nothing that has to be kept.
+claim before save_packed(output, _) { last refuse_overwrite(output, Writer.pack) returned _ }
+claim before save_printout(output, _) { last refuse_overwrite(output, Writer.unpack) returned _ }
+
 // No file is ever replaced by a packed model that has nothing in it.
 claim before save_packed(_, bytes) {
   if archive.unpack(bytes) returns unpacked { unpacked.model.faces.size > 0 }
@@ -142,8 +146,10 @@ fn pack(input: cli.FileOrDash, output: cli.FileOrDash, packing: Packing) fails F
   }
 
   refuse_same_file(input, output)
+  refuse_overwrite(output, :pack)
   contents = read_model(input)
   packed = archive.pack(take contents.model, packing.forced_size, contents.labels)
+  refuse_overwrite(output, :pack)  // A file may have been saved there meanwhile.
   save_packed(output, packed.bytes)
   io.print_error(report.summary(packed.totals, packed.bytes.size))
 }
@@ -168,6 +174,7 @@ fn unpack(
   }
 
   refuse_same_file(input, output)
+  refuse_overwrite(output, :unpack)
   unpacked = decode(read(input), input, reading)
   is_stl = output.text().ends_with_no_case_ascii(".stl")
   file = if is_stl {
@@ -180,6 +187,7 @@ fn unpack(
     fail :bad_input("{name_of(input)}: it has no triangles with those tags")
   }
 
+  refuse_overwrite(output, :unpack)  // A file may have been saved there meanwhile.
   save_printout(output, file)
   if is_stl and file.excerpt.tagging.has_tags() {
     io.print_error("facetpack: STL has no tags, so the parts, groups and materials are left out")
@@ -313,6 +321,42 @@ fn save_printout(output: cli.FileOrDash, file: Printout) fails Failure {
 fn is_plain_or_missing(path: Path) -> Bool {
   found = io.stat_no_follow(path) catch _ { return false }
   found is none or found?.kind == :file
+}
+
+table Writer | spares: Str {
+  pack       | "isn't a packed model"
+  unpack     | "is a packed model"
+}
+
+// `start` is the first bytes of a file that isn't empty.
+fn Writer.may_replace(self, start: [u8], file_size: Size) -> Bool {
+  match self {
+    // A binary STL file may begin with anything.
+    :pack => start.starts_with(archive.signature) and not stl.has_binary_size(start, file_size)
+    :unpack => not start.starts_with(archive.signature)
+  }
+}
+
+fn refuse_overwrite(output: cli.FileOrDash, writer: Writer) fails Failure {
+  path = output.path() else return
+  is_allowed = is_free_to_write(path, writer) catch e {
+    fail :bad_request("won't overwrite a file that can't be read: {e}")
+  }
+
+  if not is_allowed {
+    fail :bad_request("won't overwrite {output.text()}, which {writer.spares}")
+  }
+}
+
+fn is_free_to_write(path: Path, writer: Writer) -> Bool fails io.Error {
+  stat = io.stat(path) else return true
+  if stat.kind != :file or stat.size == 0 { return true }
+
+  // A save replaces nothing by way of a link such as /dev/stdout, even if that leads to a file.
+  if io.stat_no_follow(path)?.kind == :link and Disk.save_target(path) is :same { return true }
+
+  file = io.open(path)
+  writer.may_replace(file.reader(max_bytes: stl.header_size).read_all(), file.size())
 }
 
 // With no output, it's standard output that's compared.

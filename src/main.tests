@@ -12,9 +12,15 @@ import ./range_coder
 import ./samples
 
 const square = "v 0 0 0\nv 9 0 0\nv 9 9 0\nv 0 9 0\nf 1 2 3\nf 1 3 4\n"
+const old_packed = "FPAK, and precious"
 
 fn with_tool(scene: fn()) {
-  scenarios.run(main, autostart: false, files: [("in.obj", square), ("old", "precious")], scene)
+  scenarios.run(
+    main,
+    autostart: false,
+    files: [("in.obj", square), ("old", "precious"), ("old.fpak", old_packed)],
+    scene,
+  )
 }
 
 fn size_of(name: Str) -> Size {
@@ -84,24 +90,25 @@ test "the user is told when the file has something that's dropped, and only then
 
 test "a run that fails says why, and leaves the files alone" with scenarios {
   with_tool(() => {
-    expect run_command("pack - old", input: "v 0 0.5 0")
+    expect run_command("pack - old.fpak", input: "v 0 0.5 0")
       == refusal(1, "standard input: line 1: a coordinate isn't a whole number")
     expect run_command("unpack in.obj old") == refusal(1, "in.obj: it isn't a packed model")
     expect run_command("report old") == refusal(1, "old: it isn't a packed model")
     expect run_command("parts old") == refusal(1, "old: it isn't a packed model")
     expect run_command("parts missing") == refusal(2, "\"missing\": no such file or folder")
-    expect run_command("pack --force-size 0 in.obj old").exit_code == 2
-    expect run_command("pack missing old") == refusal(2, "\"missing\": no such file or folder")
+    expect run_command("pack --force-size 0 in.obj old.fpak").exit_code == 2
+    expect run_command("pack missing old.fpak") == refusal(2, "\"missing\": no such file or folder")
     expect run_command("pack in.obj ./in.obj") == refusal(2, "the output would overwrite the input")
     expect run_command("unpack old old") == refusal(2, "the output would overwrite the input")
     expect run_command("pack in.obj nowhere/packed").exit_code == 3
     expect run_command("pack in.obj").exit_code == 2
     expect read_file("old") == "precious" and read_file("in.obj") == square
+    expect read_file("old.fpak") == old_packed
   })
 }
 
 test "whatever fails while packing, the output is the old file or the new one" with scenarios {
-  with_tool(() => check_all_or_nothing("pack in.obj old"))
+  with_tool(() => check_all_or_nothing("pack in.obj old.fpak"))
 }
 
 test "whatever fails while unpacking, the output is the old file or the new one" with scenarios {
@@ -147,7 +154,7 @@ test "whatever fails while a large file is read, the output is the old file or t
   set_time_limit(120s)
   with_tool(() => {
     write_file("in.obj", spread_out_file())
-    check_all_or_nothing("pack in.obj old")
+    check_all_or_nothing("pack in.obj old.fpak")
   })
 }
 
@@ -195,12 +202,12 @@ test "an input with no triangles is refused, whatever its format and however it'
   (input, name) = each(("-", "standard input"), ("export", "export"))
   with_tool(() => {
     write_file("export", file)
-    for output in ["old", "new", "-"] {
+    for output in ["old.fpak", "new", "-"] {
       expect run_command("pack {input} {output}", input: file)
         == refusal(1, "{name}: it has no triangles")
     }
 
-    expect read_file("old") == "precious" and read_file("new") is none
+    expect read_file("old.fpak") == old_packed and read_file("new") is none
   })
 }
 
@@ -642,7 +649,7 @@ test "bad axes are refused, as are any for another command, and nothing is writt
     "unpack --axes x, y, z flask.fpak old",
     "unpack flask.fpak old --axes",
     "unpack --axes x,y missing old",
-    "pack --axes x,y,z flask.obj old",
+    "pack --axes x,y,z flask.obj old.fpak",
     "report --axes x,y,z flask.fpak",
     "parts --axes x,y,z flask.fpak",
   )
@@ -650,7 +657,7 @@ test "bad axes are refused, as are any for another command, and nothing is writt
   with_flask(() => {
     run = run_command(command)
     expect run.exit_code == 2 and run.stdout == "" and run.stderr.contains("--axes")
-    expect read_file("old") == "precious"
+    expect read_file("old") == "precious" and read_file("old.fpak") == old_packed
   })
 }
 

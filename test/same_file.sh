@@ -21,6 +21,8 @@ check() {
     exit 1
   fi
 
+  : > other
+  : > other.hard  # A save parts it from `other`.
   if ! out=other sh -c "\"\$PROGRAM\" $2" 2> err; then
     echo "$2: failed for two files: $(cat err)"
     exit 1
