@@ -1,15 +1,26 @@
 #!/usr/bin/env python3
 """Stops the built program as it packs a large file, saves another model over that file, and lets it
-go on. It has to pack the old model or the new one, or else refuse."""
+go on. It has to pack the old model or the new one, or else refuse, in every format and however the
+file is named."""
 import os
 import pathlib
 import signal
+import struct
 import subprocess
 import time
 
 PROGRAM = os.environ["PROGRAM"]
-COUNT = 400_000
+COUNT = 200_000
 MODEL, PACKED = pathlib.Path("model"), pathlib.Path("packed")
+
+
+def obj(z):
+    return b"v 0 0 %d\nv 1 0 %d\nv 0 1 %d\nf -3 -2 -1\n" % (z, z, z) * COUNT
+
+
+def binary_stl(z):
+    record = struct.pack("<12fH", 0, 0, 1, 0, 0, z, 1, 0, z, 0, 1, z, 0)
+    return bytes(80) + struct.pack("<I", COUNT) + record * COUNT
 
 
 def text_stl(z):
@@ -17,11 +28,12 @@ def text_stl(z):
     return b"solid\n" + facet % (z, z, z) * COUNT + b"endsolid\n"
 
 
-def pack_during(save, delay):
+def pack_during(save, delay, operand, mode):
     """Returns what was packed, or None if the run was refused."""
     PACKED.write_bytes(b"FPAK, and precious")
     os.utime(MODEL, (0, 0))  # So the save can't come in the same tick of the clock.
-    with subprocess.Popen([PROGRAM, "pack", MODEL, PACKED], stderr=subprocess.PIPE) as run:
+    command = [PROGRAM, "pack", operand, PACKED]
+    with open(MODEL, mode) as stdin, subprocess.Popen(command, stdin=stdin, stderr=subprocess.PIPE) as run:
         time.sleep(delay)
         os.kill(run.pid, signal.SIGSTOP)
         os.waitid(os.P_PID, run.pid, os.WSTOPPED | os.WEXITED | os.WNOWAIT)
@@ -37,7 +49,7 @@ def pack_during(save, delay):
     return None
 
 
-def check(file_at):
+def check(file_at, operand, mode):
     old, new = file_at(1), file_at(2)
     packed_old, packed_new = (
         subprocess.run([PROGRAM, "pack", "-", "-"], input=file, capture_output=True, check=True).stdout
@@ -52,7 +64,7 @@ def check(file_at):
     delay = 0.005
     for _ in range(200):
         MODEL.write_bytes(old)
-        packed = pack_during(save, delay)
+        packed = pack_during(save, delay, operand, mode)
         if packed is None:
             return
         assert packed in (packed_old, packed_new), "it packed a blend"
@@ -60,4 +72,8 @@ def check(file_at):
     raise AssertionError("no run was refused")
 
 
-check(text_stl)
+for file_at in [obj, text_stl, binary_stl]:
+    # Standard input that's open for writing too is read as a stream.
+    for operand, mode in [(MODEL, "rb"), ("/dev/stdin", "rb"), ("-", "rb"), ("-", "r+b")]:
+        print(file_at.__name__, operand, mode, flush=True)
+        check(file_at, operand, mode)
