@@ -21,6 +21,7 @@
 12. With `--axes`, each triangle that I asked for is written exactly once, with its corners exactly where the axes put them.
 13. `--axes x,y,z` writes the same bytes as no `--axes`, which are those that earlier versions wrote.
 14. `pack` never replaces a model, and `unpack` never replaces a packed file.
+15. `pack` refuses a plain file whose size or modification time changes while it's read, however it's given.
 
 ## Other rules
 - A model is read and written as Wavefront OBJ or STL.
@@ -46,6 +47,7 @@
 - The input's format is told by its contents. The output is STL if its name ends in .stl, and otherwise OBJ. STL is binary, unless a 32-bit float would round a coordinate, and then it's text.
 - The output never goes to the input's file, even by way of a link or a redirected stream.
 - An output that mustn't be replaced is refused before the input is read, so that's the message if both are at fault. An empty one is replaced even if it can't be read.
+- A model that changes is refused for that, even if what was read is malformed too. One that's renamed, removed or replaced by a rename during the run hasn't changed, and is packed as it was.
 - A link that leads to the file that standard output is writing, as /dev/stdout does, counts as standard output. The same goes for standard error.
 - Earlier versions take a padded file for a damaged one, and refuse one with tags or `mtllib` names as a format that they don't know.
 - A model has at most 2^30 triangles, and has to fit in memory.

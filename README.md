@@ -23,12 +23,13 @@ The report lists the repeats, those that make the most triangles first. Each lin
 
 - A model is an OBJ or STL file of triangles, whose coordinates are whole numbers of up to 18 digits. `12.000` is fine, but `12.5` is refused. Only the triangles, their tags and the `mtllib` names are kept, and `pack` warns if it drops normals or the like. `s off` and `s 0` lose nothing, so they bring no warning.
 - `pack` refuses an input that has no triangles, which is what a failed export often leaves. But an OBJ file that's cut off among its faces can look whole, and is then packed as it stands, so check that the export succeeded.
+- `pack` refuses a plain file whose size or modification time changes while it's being read, even one that's redirected to standard input. It can't see a change that keeps both: one that puts the time back, as `cp -p` does, one within a tick of the disk's clock (a few milliseconds, or 2 s on FAT), or one that's made through a memory mapping. Nor can it see a save that began before the run and is paused throughout the reading, a single long write that was already under way, or a change to a file that reaches it through a pipe.
 - A loose piece is two or more triangles that are joined by shared edges, and share no edge with the rest. Of loose pieces that are exact copies, at most one is stored, and one repeat lists the others. That isn't promised for a piece in which more than eight triangles share an edge, or a triangle has two corners in the same place.
 - An ornament that's joined to a wall may be missed, or found in parts. Such a match of under 256 triangles is left out if it seems to cost more than it saves. To see smaller ones, pack with `--force-size 4`, say.
 - A packed file is refused if it asks for more than 2^24 triangles, and more than 1,024 for each of its bytes. If you trust it, set another limit with `--max-triangles N`. `pack` never writes such a file: a model as regular as a huge flat sheet is padded to one byte for each 1,024 triangles.
 - `pack` only replaces a plain file that's empty or packed, and `unpack` replaces any but a packed one, so `pack *.obj` can't destroy a model. A file counts as packed if it begins with `FPAK`, whatever its name, and links are followed. One that can't be read to find out is left alone. The output is looked at again just before it's written, but a file that's saved there during the writing is still replaced. Standard output, pipes and devices aren't looked at, so `> model.obj` is up to you.
 - `-` stands for standard input or output.
-- The exit code is 1 for an empty, malformed, damaged or oversized input, or if no triangle has the tags that you ask for, 2 for a bad command line, a file that can't be read or an output that mustn't be replaced, and 3 if the output can't be written.
+- The exit code is 1 for an empty, malformed, damaged or oversized input, or if no triangle has the tags that you ask for, 2 for a bad command line, a file that can't be read, a model that changed while it was read or an output that mustn't be replaced, and 3 if the output can't be written.
 
 | Sample bottle | Triangles | OBJ | Packed | Packing | Unpacking |
 |-|-:|-:|-:|-:|-:|
@@ -85,7 +86,7 @@ src/plain/ has the program as it was before it was tuned. It's easier to read, a
 - Each has the latest part, group and material that were read above it. Each `mtllib` name comes back once, in order.
 - The file is within the limit that `unpack`, `report` and `parts` have with no option.
 
-The check starts from the model that was read, so it can't tell if the input was cut short, or was changed during the run. Don't save over a model while it's being packed.
+The check starts from the model that was read, so it can't tell if the input was cut short, or was changed during the run.
 
 **Proved.**
 - `pack` never saves a model that has no triangles.
@@ -112,5 +113,6 @@ These proofs stop short of the command line and the output file. So it's only te
 - That copies of a loose piece are stored once, and listed in one repeat. The tests compare the packed file with what trying every pair of pieces finds.
 - Which other repeats are found, that the work stays linear, even if a file picks its hashes to collide, the report and the list of parts.
 - That a damaged file is refused, which relies on a CRC-32, and that one which asks for too many triangles is refused before they're made.
+- That a model which changes while it's read is refused.
 - That the output never goes to the input's file, by any name, link or redirection, that `pack` never replaces a model, and that `unpack` never replaces a packed file.
 - That a failed read or write, a kill or a power cut leaves the old output or the new one, and never a part. That includes inputs and outputs of several pieces.

@@ -218,7 +218,7 @@ fn print_parts(input: cli.FileOrDash, reading: Reading) fails Failure {
 fn read_model(input: cli.FileOrDash) -> Contents fails Failure {
   claim if succeeds { result.model.is_valid() and result.model.faces.size > 0 }
 
-  contents = read_large_file(input) else parse(read(input), input)
+  contents = read_unchanged(input)
 
   // This is what an export leaves if it fails before its first face.
   if contents.model.faces.is_empty() { fail :bad_input("{name_of(input)}: it has no triangles") }
@@ -231,19 +231,59 @@ fn read_model(input: cli.FileOrDash) -> Contents fails Failure {
   contents
 }
 
+// A change is reported ahead of any other fault, since it may be the cause.
+fn read_unchanged(input: cli.FileOrDash) -> Contents fails Failure {
+  file = (if input.path() is some(path) { io.open(path) } else { io.open_stdin() }) catch e {
+    fail :bad_request("{e}")
+  }
+
+  before = stamp_of(file)
+  contents = read_contents(file, input) catch failure {
+    refuse_change(before, file, input)
+    fail failure
+  }
+
+  refuse_change(before, file, input)
+  contents
+}
+
+fn refuse_change(before: Stamp?, file: io.File?, input: cli.FileOrDash) fails Failure {
+  if stamp_of(file) != before {
+    fail :bad_request("{name_of(input)}: it changed while it was being read")
+  }
+}
+
+data Stamp { size: Int, modified: system.FileTime }
+
+// Only a plain file has one. With no file, it's that of standard input, which is read as a stream.
+fn stamp_of(file: io.File?) -> Stamp? fails Failure {
+  stat = if file is some(opened) {
+    opened.stat() catch e { fail :bad_request("{e}") }
+  } else {
+    try stat_of_stream("/dev/stdin")
+  }
+
+  if stat.kind == :file { Stamp { size: stat.size, modified: stat.modified } } else { none }
+}
+
+fn read_contents(file: io.File?, input: cli.FileOrDash) -> Contents fails Failure {
+  opened = file else return parse(read(input), input)
+  if take read_large_file(opened) is some(contents) { return contents }
+  bytes = opened.reader().read_all() catch e { fail :bad_request("{e}") }
+  parse(bytes, input)
+}
+
 // Returns none unless it's a plain file that's worth reading in pieces, and that succeeds. If
 // anything goes wrong, reading the whole file will say what.
-fn read_large_file(input: cli.FileOrDash) -> Contents? {
-  path = try input.path()
-  stat = try (io.stat(path) catch _ { none })
+fn read_large_file(file: io.File) -> Contents? {
+  stat = file.stat() catch _ { return none }
   if stat.kind != :file or stat.size <= pieces.piece_size { return none }
 
   cores.use_huge_pages()
-  file = io.open(path) catch _ { return none }
-  file.fail_if_changed(() => pieces.read(file.size(), fill: (at, edit buffer) => {
+  pieces.read(stat.size, fill: (at, edit buffer) => {
     count = file.read_at(at, edit buffer) catch _ { 0 }
     if count != buffer.size { fail NeedsWholeFile {} }
-  })) catch _ {
+  }) catch _ {
     return none
   }
 }
