@@ -825,3 +825,16 @@ test "a model that's replaced by a rename is packed whole, since its own file ha
     expect outcomes == [packed_alone(second), packed_alone(first)]
   })
 }
+
+test "an OBJ file that's cut short in its last face doesn't gain a false triangle" with scenarios {
+  vertices = List.filled_by(12, n => "v {n + 1} {(n + 1) * (n + 1)} 0\n").join("")
+  with_tool(() => {
+    run = run_command("pack - old.fpak", input: "{vertices}f 1 2 3\nf 10 11 1")
+    expect run == refusal(
+      1,
+      "standard input: its last line has no line ending, so it may be cut short. If it's whole, add a line ending",
+    )
+
+    expect read_file("old.fpak") == old_packed
+  })
+}
