@@ -150,3 +150,31 @@ test "a face that's run onto another line isn't lost in a piece" {
   line = "{each("v 4 5 6", "vn 0 0 1", "g lid", "f 3 2 1")} f 1 2 3"
   expect read_in_pieces("{filler}{line}\n{filler}", each(400, 4000)) is none
 }
+
+test "wherever an OBJ file is cut, it's refused or gives the first of its own triangles" (
+  seed: u32,
+) {
+  var rng = random.new(seed)
+  file = any_obj(edit rng)
+  (triangles, _, _) = read_whole(file) else panic("it's valid")
+  for _ in 0..10 {
+    start = file[..rng.below(file.size + 1)]
+    found = read_whole(start)
+    expect read_in_pieces(start, 3200) == found
+    if found is some((kept, _, _)) { expect kept == triangles.first_items(kept.size) }
+    if start.last() is some('\n' | '\r') { expect found is not none }
+  }
+}
+
+test "only a blank or a comment may follow the last line ending, wherever the pieces meet" {
+  lines = "v 1 2 3{each("\n", "\r", "\r\n")}".repeat(45)
+  size = each(170..210)
+  for last in ["", " \t", "#", " # f 1 2 3"] {
+    expect read_whole("{lines}{last}") is not none
+    expect read_in_pieces("{lines}{last}", size) == read_whole("{lines}{last}")
+  }
+
+  for last in ["f 1 2 3", "f 1 2 3 ", "f 1 2 3 #", "v 1 2 3", "vn 0 0 1", "s off", "o", "g #7"] {
+    expect read_whole("{lines}{last}") is none and read_in_pieces("{lines}{last}", size) is none
+  }
+}
