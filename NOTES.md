@@ -22,6 +22,7 @@
 13. `--axes x,y,z` writes the same bytes as no `--axes`, which are those that earlier versions wrote.
 14. `pack` never replaces a model, and `unpack` never replaces a packed file.
 15. `pack` refuses a plain file whose size or modification time changes while it's read, however it's given.
+16. An OBJ file that's cut short never gains a triangle that the model didn't have.
 
 ## Other rules
 - A model is read and written as Wavefront OBJ or STL.
@@ -42,6 +43,7 @@
 - The order of a triangle's corners decides which way it faces, whatever normal the file gives it.
 - The same triangles with the same tags pack to the same bytes, whatever their order or format. The order of the `mtllib` names does count.
 - An OBJ file is refused if it has a face that isn't a triangle, a line, a curve, or a face above its vertices. Packing says so if it drops any other kind of OBJ line, such as a normal, or a color.
+- An OBJ file's last line needs an LF, CR or CRLF even if it ends in a comment, as `f 1 2 3 # lid` does. If that line or an earlier one is malformed, that's the message.
 - `s off` and `s 0` lose nothing, and bring no warning, even with a comment after them. Any other `s` line does, such as `s`, `s OFF`, `s 00` or `s off 1`.
 - Each vertex or face of a text file needs a line of its own. A file is refused if `v`, `f` or `vertex` and three numbers come later in a line, even as part of a name, though not in an OBJ comment. So `o lid # f 1 2 3` is refused, since its `#` is part of the name. A word such as `50ml` is no number, in OBJ or in STL.
 - The input's format is told by its contents. The output is STL if its name ends in .stl, and otherwise OBJ. STL is binary, unless a 32-bit float would round a coordinate, and then it's text.

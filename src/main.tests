@@ -77,14 +77,14 @@ test "a dash is standard input or output" with scenarios {
 test "the user is told when the file has something that's dropped, and only then" with scenarios {
   with_tool(() => {
     for line in ["vn 0 0 1", "vt 0 0", "s 1", "v 0 0 0 1 1 1"] {
-      run = run_command("pack - packed", input: "{square}{line}")
+      run = run_command("pack - packed", input: "{square}{line}\n")
       expect run.exit_code == 0 and run.stderr.starts_with("facetpack: only the triangles are kept")
     }
 
-    tagged = "mtllib shop.mtl\no cap\ng top\nusemtl glass\n{square}o spare"
+    tagged = "mtllib shop.mtl\no cap\ng top\nusemtl glass\n{square}o spare\n"
     expect run_command("pack - packed", input: tagged).stderr.starts_with("2 triangles in ")
 
-    flat = "s off\n{square}s 0"
+    flat = "s off\n{square}s 0\n"
     expect run_command("pack - packed", input: flat).stderr.starts_with("2 triangles in ")
   })
 }
@@ -400,7 +400,7 @@ test "an OBJ file has its faces in order of their tags" with scenarios {
 const stl_warning = "facetpack: STL has no tags, so the parts, groups and materials are left out\n"
 
 test "STL is written as if there were no tags, with a warning if there were" with scenarios {
-  untagged = bottle.lines().filter(line => line[0] is 'v' | 'f' | 'm').join("\n")
+  untagged = bottle.lines().filter(line => line[0] is 'v' | 'f' | 'm').join("\n") + "\n"
   with_bottle(() => {
     expect run_command("unpack bottle.fpak tagged.stl") == CommandResult { stderr: stl_warning }
     expect run_command("pack - packed", input: untagged).exit_code == 0

@@ -119,7 +119,24 @@ pub fn read(file: [u8]) -> Contents fails Malformed {
     add_line(edit contents, line) catch e { lines.refuse(e) }
   }
 
+  if may_be_cut_short(model_file.without_byte_order_mark(file)) {
+    refuse(
+      "its last line has no line ending, so it may be cut short. If it's whole, add a line ending"
+    )
+  }
+
   contents
+}
+
+// What's left of a number or a name can look whole, so only a blank or a comment may be unfinished.
+fn may_be_cut_short(text: [u8]) -> Bool {
+  start = if text.find_last_where(byte => model_file.line_ends.has(byte)) is some(end) {
+    end + 1
+  } else {
+    0
+  }
+
+  not text[start..].cut('#').0.trim().is_empty()
 }
 
 fn add_line(edit contents: Contents, line: [u8]) fails Malformed {

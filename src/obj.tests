@@ -31,7 +31,7 @@ test "what exporters write" {
     "f 1//1 -2/1/1 -1",
   ]
 
-  expect read(lines.join(end)) == Contents {
+  expect read(lines.join(end) + end) == Contents {
     model: one_triangle,
     labels: labels.Labels { changes: [change(:part, "bottle", 0)], libraries: ["glass.mtl".bytes] },
     has_extras: true,
@@ -40,12 +40,13 @@ test "what exporters write" {
 
 test "a line that only turns smoothing off isn't an extra" {
   line = each("s off", "s 0", " s\t off ", "s 0# flat")
-  expect read("{corners}{line}\r\nf 1 2 3") == Contents { model: one_triangle }
-  expect read("s 1\n{line}").has_extras
+  expect read("{corners}{line}\r\nf 1 2 3\n") == Contents { model: one_triangle }
+  expect read("s 1\n{line}\n").has_extras
 }
 
 test "any other line like it is an extra" {
-  expect read(each("s", "s 1", "s on", "s OFF", "s 00", "s off 1", "s # off", "mg off")).has_extras
+  line = each("s", "s 1", "s on", "s OFF", "s 00", "s off 1", "s # off", "mg off")
+  expect read("{line}\n").has_extras
 }
 
 test "what's written reads back" (triangles: List<Triangle>) {
@@ -54,7 +55,7 @@ test "what's written reads back" (triangles: List<Triangle>) {
 }
 
 fn refusal(last_line: Str) -> Text {
-  _ = read("{corners}{last_line}".replace("\n", "\r\n")) catch e { return e.message }
+  _ = read("{corners}{last_line}\n".replace("\n", "\r\n")) catch e { return e.message }
   "accepted"
 }
 
@@ -107,7 +108,7 @@ test "a name is the rest of its line, without the blanks at its ends" {
 
 test "a name needn't be UTF-8, and an mtllib line needn't have one" {
   name: Name = [0xa0, 'c', 0xe9, 0x85]
-  expect read(concat(["mtllib\nmtllib ", name])).labels.libraries == [name]
+  expect read(concat(["mtllib\nmtllib ", name, "\n"])).labels.libraries == [name]
 }
 
 test "a name of over 1,024 bytes is refused" {

@@ -47,12 +47,14 @@ fn read_obj(
   )
 }
 
-// A piece has the lines that begin after a line ending in its first `size` bytes.
+// A piece has the lines that begin after a line ending in its first `size` bytes, each with
+// the first byte of its own ending.
 fn own_lines(bytes: [u8], size: Size, is_first: Bool, reaches_end: Bool) -> [u8]
     fails NeedsWholeFile {
   cut = min(size, bytes.size)
-  end = cut + bytes[cut..].find_in_or_end(model_file.line_ends)
-  if end == bytes.size and not reaches_end { fail NeedsWholeFile {} }
+  ending = cut + bytes[cut..].find_in_or_end(model_file.line_ends)
+  if ending == bytes.size and not reaches_end { fail NeedsWholeFile {} }
+  end = min(ending + 1, bytes.size)
   if is_first { return model_file.without_byte_order_mark(bytes[..end]) }
   bytes[bytes.find_in_or_end(model_file.line_ends)..end]
 }

@@ -99,7 +99,7 @@ fn any_obj(edit rng: random.Rng) -> List<u8> {
     count += Int(not is_face)
   }
 
-  file.trim_suffix(one_of(edit rng, ["", ending])).bytes.list()
+  concat([file, one_of(edit rng, ["", "", " ", "# the end"])])
 }
 
 // Changes a byte, so that the file may or may not still be valid.

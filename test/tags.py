@@ -48,7 +48,7 @@ def check(file):
     files = [run(packed, "unpack", "--part", part, "-", "-") for part in parts]
     assert [face for one in files for face in faces_in(one)] == restored
 
-    bare = run(b"\n".join(line for line in file.splitlines() if line[:2] in (b"v ", b"f ")), "pack", "-", "-")
+    bare = run(b"".join(line + b"\n" for line in file.splitlines() if line[:2] in (b"v ", b"f ")), "pack", "-", "-")
     assert run(packed, "report", "-").partition(b":")[2] == run(bare, "report", "-").partition(b":")[2]
     return packed, bare
 

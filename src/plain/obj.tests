@@ -8,8 +8,9 @@ import ./tags { Tagging, Tags }
 const extras: List<Text> = ["vn", "vt", "vp", "s", "mg", "usemap", "maplib"]
 
 pub fn read(file: [u8]) -> Contents fails Malformed {
-  var contents = Contents {}, tagging = Tagging {}, latest = Tags {}
+  var contents = Contents {}, tagging = Tagging {}, latest = Tags {}, needs_ending = false
   model_file.for_each_line(file, line => {
+    needs_ending = line.words().first() is some(word) and not word.starts_with("#")
     if name_after("o", line) is some(name) {
       latest.part = name
     } else if name_after("g", line) is some(name) {
@@ -23,6 +24,10 @@ pub fn read(file: [u8]) -> Contents fails Malformed {
       tagging.of_faces.grow_to(contents.model.faces.size, latest)
     }
   })
+
+  if needs_ending and not file.ends_with("\n") and not file.ends_with("\r") {
+    refuse("it may be cut short")
+  }
 
   Contents { ..contents, tagging }
 }
