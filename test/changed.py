@@ -49,13 +49,7 @@ def pack_during(save, delay, operand, mode):
     return None
 
 
-def check(file_at, operand, mode):
-    old, new = file_at(1), file_at(2)
-    packed_old, packed_new = (
-        subprocess.run([PROGRAM, "pack", "-", "-"], input=file, capture_output=True, check=True).stdout
-        for file in (old, new)
-    )
-
+def check(old, new, packed_old, packed_new, operand, mode):
     def save():
         with open(MODEL, "r+b") as file:
             file.write(new)
@@ -73,7 +67,10 @@ def check(file_at, operand, mode):
 
 
 for file_at in [obj, text_stl, binary_stl]:
+    files = [file_at(1), file_at(2)]
+    packed = [subprocess.check_output([PROGRAM, "pack", "-", "-"], input=file) for file in files]
+
     # Standard input that's open for writing too is read as a stream.
     for operand, mode in [(MODEL, "rb"), ("/dev/stdin", "rb"), ("-", "rb"), ("-", "r+b")]:
         print(file_at.__name__, operand, mode, flush=True)
-        check(file_at, operand, mode)
+        check(*files, *packed, operand, mode)
