@@ -838,3 +838,22 @@ test "an OBJ file that's cut short in its last face doesn't gain a false triangl
     expect read_file("old.fpak") == old_packed
   })
 }
+
+test "an option that's given twice is refused, and nothing is written" with scenarios {
+  (command, option) = each(
+    ("unpack --part glass --part cap flask.fpak -", "--part"),
+    ("unpack --part cap flask.fpak old --part=cap", "--part"),
+    ("unpack --group '' --group '' flask.fpak old", "--group"),
+    ("unpack --material brass --part cap --material brass flask.fpak old", "--material"),
+    ("unpack --axes bad --axes x,y,z flask.fpak old", "--axes"),
+    ("unpack --max-triangles 1 --max-triangles 9 flask.fpak old", "--max-triangles"),
+    ("report --max-triangles 9 --max-triangles 9 flask.fpak", "--max-triangles"),
+    ("parts --max-triangles 9 --max-triangles 9 flask.fpak", "--max-triangles"),
+    ("pack --force-size 4 --force-size 4 flask.obj old.fpak", "--force-size"),
+  )
+
+  with_flask(() => {
+    expect run_command(command) == refusal(2, "{option} was given twice (see --help)")
+    expect read_file("old") == "precious" and read_file("old.fpak") == old_packed
+  })
+}
