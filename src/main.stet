@@ -90,7 +90,10 @@ claim before save_packed(_, bytes) {
 }
 
 fn main() -> u8 {
-  options = cli.read<Options>("facetpack") catch e { return cli.report(with_true_cause(e)) }
+  options = cli.read<Options>("facetpack", reject_repeats: true) catch e {
+    return cli.report(with_true_cause(e))
+  }
+
   run(options.command) catch failure {
     (exit_code, message): (u8, Str) = match failure {
       :bad_input(text) => (1, text)
