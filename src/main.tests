@@ -857,3 +857,30 @@ test "an option that's given twice is refused, and nothing is written" with scen
     expect read_file("old") == "precious" and read_file("old.fpak") == old_packed
   })
 }
+
+const solids_warning = "facetpack: the file's solids are merged, and their names aren't kept"
+const extras_warning = "facetpack: only the triangles are kept, with their tags, and not colors, textures, smoothing or normals"
+
+// Returns the lines that come before the summary.
+fn warnings_for(file: [u8]) -> List<Text> {
+  write_file("in", file)
+  run = run_command("pack in old.fpak")
+  expect run.exit_code == 0 and run.stdout == ""
+  lines = run.stderr.lines()
+  lines[..lines.size - 1].map(line => "{line}")
+}
+
+fn solid(name: Str, facet_count: Size) -> Text {
+  facet =
+    "facet normal 0 0 -1\nouter loop\nvertex 0 0 0\nvertex 1 0 0\nvertex 0 1 0\nendloop\nendfacet\n"
+  "solid {name}\n{facet.repeat(facet_count)}endsolid {name}\n"
+}
+
+test "the user is told that an STL file's solids are merged, or its color is dropped"
+    with scenarios {
+  with_tool(() => {
+    expect warnings_for(solid("cap", 1) + solid("glass", 1)) == [solids_warning]
+    expect warnings_for(concat(["COLOR=", samples.stl_file(square_mesh())[6..]]))
+      == [extras_warning]
+  })
+}
