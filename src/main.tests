@@ -884,3 +884,39 @@ test "the user is told that an STL file's solids are merged, or its color is dro
       == [extras_warning]
   })
 }
+
+test "any text STL file of several solids gets one warning, and one of a single solid gets none"
+    with scenarios {
+  facet_counts = each([2], [0, 2], [2, 0], [1, 1, 1], [3000], [3000, 1])
+  name = each("", "cap", "solid cap", "COLOR=")
+  file = facet_counts.map(count => solid(name, count)).join("")
+  with_tool(() => {
+    expected: List<Text> = if facet_counts.size > 1 { [solids_warning] } else { [] }
+    expect warnings_for(each(file, file.upper_ascii())) == expected
+    expect read_file_bytes("old.fpak") == packed_alone(solid("", facet_counts.sum()))
+  })
+}
+
+test "COLOR= anywhere in a binary STL file's comment gets one warning, whole or in pieces"
+    with scenarios {
+  plain = flat_file(:binary_stl, each(false, true), 1)
+  (at, mark, is_color) = each(
+    (0, "COLOR=", true),
+    (31, "COLOR=", true),
+    (74, "COLOR=", true),
+    (0, "solid COLOR=\u{0} COLOR=", true),
+    (0, "solid cap", false),
+    (0, "color=", false),
+    (75, "COLOR", false),
+    (84, "COLOR=", false),  // This is in the first normal.
+  )
+
+  has_colored_facet = each(false, true)
+  var file = copy plain
+  file[at..at + mark.size].copy_from(mark)
+  file[file.size - 1] = u8(Int(has_colored_facet))
+  with_tool(() => {
+    expected: List<Text> = if is_color or has_colored_facet { [extras_warning] } else { [] }
+    expect warnings_for(file) == expected and read_file_bytes("old.fpak") == packed_alone(plain)
+  })
+}
