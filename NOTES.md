@@ -40,6 +40,7 @@
 - A single triangle is only copied with `--force-size 1`.
 - Where more than eight triangles share an edge, a repeat across it may be missed.
 - A match of 256 or more triangles is always copied. On a nearly flat surface, that can make the file larger than differences alone would.
+- An STL solid with no triangles still counts toward the warning about solids. `COLOR=` only counts in capitals.
 - The order of a triangle's corners decides which way it faces, whatever normal the file gives it.
 - The same triangles with the same tags pack to the same bytes, whatever their order or format. The order of the `mtllib` names does count.
 - An OBJ file is refused if it has a face that isn't a triangle, a line, a curve, or a face above its vertices. Packing says so if it drops any other kind of OBJ line, such as a normal, or a color.

@@ -21,7 +21,8 @@ The report lists the repeats, those that make the most triangles first. Each lin
       moved to (x + 842, y - 3688, z)
     ...
 
-- A model is an OBJ or STL file of triangles, whose coordinates are whole numbers of up to 18 digits. `12.000` is fine, but `12.5` is refused. Only the triangles, their tags and the `mtllib` names are kept, and `pack` warns if it drops normals or the like. `s off` and `s 0` lose nothing, so they bring no warning.
+- A model is an OBJ or STL file of triangles, whose coordinates are whole numbers of up to 18 digits. `12.000` is fine, but `12.5` is refused. Only the triangles, their tags and the `mtllib` names are kept.
+- `pack` warns if it drops an OBJ file's normals or the like, or a binary STL file's colors, whether they're on its triangles or given by `COLOR=` in its header. It also warns if it merges the solids of a text STL file, whose names aren't kept. Nearly every STL file has normals and a name, so its normals, a lone solid's name and the rest of a header are dropped with no warning. `s off` and `s 0` lose nothing, so they bring none either.
 - `pack` refuses an input that has no triangles, which is what a failed export often leaves. It also refuses an OBJ file whose last line has no line ending, unless that line is blank or only a comment, since it may be cut short. If it's whole, add one. A cut between lines or in a comment that has a line to itself still can't be seen, nor can one between the solids of a text STL file, so check that the export succeeded.
 - `pack` refuses a plain file whose size or modification time changes while it's being read, even one that's redirected to standard input. It can't see a change that keeps both: one that puts the time back, as `cp -p` does, one within a tick of the disk's clock (a few milliseconds, or 2 s on FAT), or one that's made through a memory mapping. Nor can it see a save that began before the run and is paused throughout the reading, a single long write that was already under way, or a change to a file that reaches it through a pipe.
 - A loose piece is two or more triangles that are joined by shared edges, and share no edge with the rest. Of loose pieces that are exact copies, at most one is stored, and one repeat lists the others. That isn't promised for a piece in which more than eight triangles share an edge, or a triangle has two corners in the same place.
@@ -114,6 +115,7 @@ These proofs stop short of the command line and the output file. So it's only te
 - That copies of a loose piece are stored once, and listed in one repeat. The tests compare the packed file with what trying every pair of pieces finds.
 - Which other repeats are found, that the work stays linear, even if a file picks its hashes to collide, the report and the list of parts.
 - That a damaged file is refused, which relies on a CRC-32, and that one which asks for too many triangles is refused before they're made.
+- That `pack` gives its warnings, and that a repeated option is refused.
 - That a model which changes while it's read is refused, and that no cut in an OBJ file gives a triangle that it didn't have.
 - That the output never goes to the input's file, by any name, link or redirection, that `pack` never replaces a model, and that `unpack` never replaces a packed file.
 - That a failed read or write, a kill or a power cut leaves the old output or the new one, and never a part. That includes inputs and outputs of several pieces.

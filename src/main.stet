@@ -231,6 +231,10 @@ fn read_model(input: cli.FileOrDash) -> Contents fails Failure {
     )
   }
 
+  if contents.has_merged_solids {
+    io.print_error("facetpack: the file's solids are merged, and their names aren't kept")
+  }
+
   contents
 }
 

@@ -7,7 +7,8 @@ import ./numerals
 pub data Contents {
   model: Mesh = Mesh {},
   labels: Labels = Labels {},
-  has_extras: Bool = false,  // The file also has things that aren't kept, such as normals.
+  has_extras: Bool = false,         // The file also has things that aren't kept, such as normals.
+  has_merged_solids: Bool = false,  // It's a text STL file of more than one solid.
 }
 
 pub data Malformed { message: Text }

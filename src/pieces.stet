@@ -20,13 +20,12 @@ pub fn read(
 
   var header = List.filled(min(file_size, stl.header_size), u8(0))
   fill(0, edit header)
-  joined = if stl.has_binary_size(header, file_size) {
-    read_stl((file_size - stl.header_size) / stl.record_size, size, fill)
-  } else {
-    read_obj(file_size, size, fill)
-  }
+  if not stl.has_binary_size(header, file_size) { return read_obj(file_size, size, fill).contents }
 
-  take joined.contents
+  joined = read_stl((file_size - stl.header_size) / stl.record_size, size, fill)
+  var contents = take joined.contents
+  if stl.has_color(header) { contents.has_extras = true }
+  contents
 }
 
 fn read_obj(

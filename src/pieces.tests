@@ -141,6 +141,8 @@ test "a binary STL file reads as it does whole" (corners: List<[Near; 3]>, seed:
   triangles = samples.crowded(corners) + [wide] + samples.ornament(1, 3)
   var file = samples.stl_file(samples.mesh_of(triangles))
   expect read_in_pieces(file, 100) == (triangles, plain_tags.untagged(triangles.size), false)
+  at = rng.below(75)
+  if each(false, true) { file[at..at + 6].copy_from("COLOR=") }
   spoil(edit rng, edit file)
   expect read_in_pieces(file, 100) == read_whole(file)
 }

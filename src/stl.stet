@@ -27,6 +27,9 @@ pub fn has_binary_size(header: [u8], file_size: Size) -> Bool {
   header.le32(comment_size) is some(count) and file_size == header_size + record_size * Int(count)
 }
 
+// Some exporters give the whole model's color in the comment.
+pub fn has_color(header: [u8]) -> Bool { header.first_items(comment_size).contains("COLOR=") }
+
 pub fn read(file: [u8]) -> Contents fails Malformed {
   claim if succeeds { result.model.is_valid() }
 
@@ -43,7 +46,7 @@ fn read_binary(file: [u8]) -> Contents fails Malformed {
     refuse("it isn't text, and it isn't a complete binary STL file")
   }
 
-  var built = Builder.new(), has_extras = false
+  var built = Builder.new(), has_extras = has_color(file)
   for record in file[header_size..].chunks(record_size) {
     triangle = corners_of(record) catch e {
       refuse("triangle {built.mesh.faces.size + 1}: {e.message}")
@@ -83,6 +86,7 @@ const facet_keywords: List<Text> = [
 type TextReader {
   built: Builder = Builder.new(),
   is_in_solid: Bool = false,
+  ended_solids: Size = 0,
   facet_line: Size = 0,  // Which of `facet_keywords` comes next.
   corners: List<Point> = [],
 }
@@ -124,7 +128,7 @@ fn read_text(file: [u8]) -> Contents fails Malformed {
   }
 
   if reader.is_in_solid { refuse("the file ends before endsolid") }
-  Contents { model: (take reader.built).finish() }
+  Contents { model: (take reader.built).finish(), has_merged_solids: reader.ended_solids > 1 }
 }
 
 spec fn TextReader.corner_count(self) -> Int { 3 * @built.mesh.faces.size + @corners.size }
@@ -149,6 +153,7 @@ fn TextReader.add_line(edit self, line: [u8]) fails Malformed {
   keyword = words.next() else return
   if @is_in_solid and @facet_line == 0 and keyword.equals_no_case_ascii("endsolid") {
     @is_in_solid = false
+    @ended_solids += 1
     _ = model_file.skip_rest(words, :stl)
     return
   }

@@ -1,3 +1,4 @@
+import ./plain/stl as plain_stl
 import ./samples { Near }
 
 fn written(triangles: [Triangle]) -> List<u8> { samples.stl_file(samples.mesh_of(triangles)) }
@@ -26,6 +27,11 @@ test "text files, with one solid or several" {
   expect triangles_in("solid a b\n{facet_text}endsolid\n") == [facet]
   expect triangles_in("SOLID\n{facet_text.upper_ascii()}ENDSOLID\nsolid\n{facet_text}endsolid")
     == [facet, facet]
+}
+
+test "solids are counted as the plain reader counts them" (facet_counts: List<Near>) {
+  file = facet_counts.map(count => "solid\n{facet_text.repeat(count.abs())}endsolid\n").join("")
+  expect read(file).has_merged_solids == (plain_stl.read(file).solid_count > 1)
 }
 
 test "what's written reads back" (far: List<Triangle>, near: List<[Near; 3]>) {

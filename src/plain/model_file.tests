@@ -8,6 +8,7 @@ pub data Contents {
   model: Mesh = Mesh {},
   tagging: Tagging? = none,  // STL has none.
   has_extras: Bool = false,  // The file also has things that aren't kept, such as normals.
+  solid_count: Size = 0,     // Only text STL has any.
 }
 
 pub data Malformed { message: Text }

@@ -32,7 +32,7 @@ fn read_binary(file: [u8]) -> Contents fails Malformed {
     refuse("it isn't text, and it isn't a complete binary STL file")
   }
 
-  var built = Builder.new(), has_extras = false
+  var built = Builder.new(), has_extras = file[..comment_size].contains("COLOR=")
   for record in file[header_size..].chunks(record_size) {
     triangle = corners_of(record) catch e {
       refuse("triangle {built.mesh.faces.size + 1}: {e.message}")
@@ -69,6 +69,7 @@ const facet_keywords: List<Text> = [
 type TextReader {
   built: Builder = Builder.new(),
   is_in_solid: Bool = false,
+  solid_count: Size = 0,
   facet_line: Size = 0,  // Which of `facet_keywords` comes next.
   corners: List<Point> = [],
 }
@@ -77,7 +78,7 @@ fn read_text(file: [u8]) -> Contents fails Malformed {
   var reader = TextReader {}
   model_file.for_each_line(file, line => reader.add_line(line))
   if reader.is_in_solid { refuse("the file ends before endsolid") }
-  Contents { model: (take reader.built).finish() }
+  Contents { model: (take reader.built).finish(), solid_count: reader.solid_count }
 }
 
 fn TextReader.add_line(edit self, line: [u8]) fails Malformed {
@@ -93,6 +94,7 @@ fn TextReader.add_line(edit self, line: [u8]) fails Malformed {
   if not keyword.equals_no_case_ascii(expected) { refuse("expected {expected}") }
   if @is_in_solid { @facet_line = (@facet_line + 1) % facet_keywords.size }
   @is_in_solid = true
+  if expected == "solid" { @solid_count += 1 }
   if expected != "vertex" { return }
 
   @corners.push(model_file.read_point(edit words))
