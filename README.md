@@ -28,7 +28,7 @@ The report lists the repeats, those that make the most triangles first. Each lin
 - A loose piece is two or more triangles that are joined by shared edges, and share no edge with the rest. Of loose pieces that are exact copies, at most one is stored, and one repeat lists the others. That isn't promised for a piece in which more than eight triangles share an edge, or a triangle has two corners in the same place.
 - An ornament that's joined to a wall may be missed, or found in parts. Such a match of under 256 triangles is left out if it seems to cost more than it saves. To see smaller ones, pack with `--force-size 4`, say.
 - A packed file is refused if it asks for more than 2^24 triangles, and more than 1,024 for each of its bytes. If you trust it, set another limit with `--max-triangles N`. `pack` never writes such a file: a model as regular as a huge flat sheet is padded to one byte for each 1,024 triangles.
-- `pack` only replaces a plain file that's empty or packed, and `unpack` replaces any but a packed one, so `pack *.obj` can't destroy a model. A file counts as packed if it begins with `FPAK`, whatever its name, and links are followed. One that can't be read to find out is left alone. The output is looked at again just before it's written, but a file that's saved there during the writing is still replaced. Standard output, pipes and devices aren't looked at, so `> model.obj` is up to you.
+- `pack` only replaces a plain file that's empty or packed, and `unpack` replaces any but a packed one, so `pack *.obj` can't destroy a model. A file counts as packed if it begins with `FPAK`, whatever its name, and links are followed. But neither command replaces a binary STL file that happens to begin that way. A file that can't be read to find out is left alone. The output is looked at again just before it's written, but a file that's saved there during the writing is still replaced. Standard output, pipes and devices aren't looked at, so `> model.obj` is up to you.
 - An option that takes a value can only be given once, even with the same value. For two parts, run `unpack` twice.
 - `-` stands for standard input or output.
 - The exit code is 1 for an empty, malformed, damaged or oversized input, or if no triangle has the tags that you ask for, 2 for a bad command line, a file that can't be read, a model that changed while it was read or an output that mustn't be replaced, and 3 if the output can't be written.
