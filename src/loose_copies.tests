@@ -6,7 +6,7 @@ import ./samples { Near, place, placed }
 import ./search { ForcedSize }
 import ./unpacking { Unpacked }
 
-// Checks rule 5 of NOTES.md against what's in the packed file.
+// Checks rule 4 of NOTES.md against what's in the packed file.
 fn expect_stored_once(triangles: [Triangle], forced_size: ForcedSize = 256) -> Unpacked {
   unpacked = archive.unpack(archive.pack(samples.mesh_of(triangles), forced_size).bytes)
   restored = samples.triangles_of(unpacked.model)
