@@ -24,7 +24,8 @@
 - The input's format is told by its contents.
 - The order of a triangle's corners decides which way it faces, whatever normal the file gives it.
 - An OBJ file is refused if it has a face that isn't a triangle, a line, a curve, or a face above its vertices.
-- Each vertex or face of a text file needs a line of its own. A file is refused if `v`, `f` or `vertex` and three numbers come later in a line, even as part of a name, though not in an OBJ comment. So `o lid # f 1 2 3` is refused, since its `#` is part of the name. A word such as `50ml` is no number, in OBJ or in STL.
+- Each vertex or face of a text file needs a line of its own. A file is refused if `v`, `f` or `vertex` and three numbers come later in a line, even as part of a name, though not in an OBJ comment. So `o lid # f 1 2 3` is refused, since its `#` is part of the name. A word such as `50ml` is no number, in OBJ or in STL. A keyword has to be a word of its own, so `o lidf 1 3 2` is just a name.
+- A backslash doesn't continue an OBJ line. Each line is read by itself, so a vertex or a face that's split in that way is refused, with a message that doesn't mention the backslash.
 - An OBJ file's last line needs an LF, CR or CRLF even if it ends in a comment, as `f 1 2 3 # lid` does. If that line or an earlier one is malformed, that's the message.
 - `g left right` is one group, and `mtllib a.mtl b.mtl` is one name. An `mtllib` line with no name is dropped.
 - A name of over 1,024 bytes is refused even if no triangle has it, and on an `mtllib` line too.
@@ -39,7 +40,7 @@
 - If a loose piece is a copy in several ways, the report gives the plainest: moved, then turned, then mirrored, and inside out last.
 - Neighborhoods reach four triangles out. An ornament that's joined to a wall may be missed where even those recur by chance, or where more than eight triangles share an edge.
 - A match of 256 or more triangles is always copied. On a nearly flat surface, that can make the file larger than differences alone would.
-- A single triangle is only copied with `--force-size 1`.
+- A single triangle is only copied with `--force-size 1`, or beside coordinates so huge that it seems to save room.
 - The same triangles with the same tags pack to the same bytes, whatever their order or format. The order of the `mtllib` names does count.
 
 ### Writing a file

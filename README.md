@@ -22,8 +22,8 @@ The report lists the repeats, those that make the most triangles first. Each lin
     ...
 
 - A model is an OBJ or STL file of triangles, whose coordinates are whole numbers of up to 18 digits. `12.000` is fine, but `12.5` is refused. Only the triangles, their tags and the `mtllib` names are kept.
-- `pack` warns if it drops an OBJ file's normals or the like, or a binary STL file's colors, whether they're on its triangles or given by `COLOR=` in its header. It also warns if it merges the solids of a text STL file, whose names aren't kept. Nearly every STL file has normals and a name, so its normals, a lone solid's name and the rest of a header are dropped with no warning. `s off` and `s 0` lose nothing, so they bring none either.
-- `pack` refuses an input that has no triangles, which is what a failed export often leaves. It also refuses an OBJ file whose last line has no line ending, unless that line is blank or only a comment, since it may be cut short. If it's whole, add one. A cut between lines or in a comment that has a line to itself still can't be seen, nor can one between the solids of a text STL file, so check that the export succeeded.
+- `pack` warns if it drops an OBJ file's normals or the like, or a binary STL file's colors, whether they're on its triangles or given by `COLOR=` in its header. It also warns if it merges the solids of a text STL file, whose names aren't kept. Nearly every STL file has normals and a name, so its normals, a lone solid's name and the rest of a header are dropped with no warning. `s off` and `s 0` lose nothing, so they bring none either. Vertices that no face uses go with no warning, so OBJ files that are joined by `cat` can lose a shape.
+- `pack` refuses an input that has no triangles, which is what a failed export often leaves. It also refuses an OBJ file whose last line has no line ending, unless that line is blank or only a comment, since it may be cut short. If it's whole, add one. A cut between lines or in a comment that has a line to itself still can't be seen, nor can one between the solids of a text STL file, so check that the export succeeded. A binary STL file whose tail has been zeroed is packed too, with those triangles at the origin.
 - `pack` refuses a plain file whose size or modification time changes while it's being read, even one that's redirected to standard input. It can't see a change that keeps both: one that puts the time back, as `cp -p` does, one within a tick of the disk's clock (a few milliseconds, or 2 s on FAT), or one that's made through a memory mapping. Nor can it see a save that began before the run and is paused throughout the reading, a single long write that was already under way, or a change to a file that reaches it through a pipe.
 - A loose piece is two or more triangles that are joined by shared edges, and share no edge with the rest. Of loose pieces that are exact copies, at most one is stored, and one repeat lists the others. That isn't promised for a piece in which more than eight triangles share an edge, or a triangle has two corners in the same place.
 - An ornament that's joined to a wall may be missed, or found in parts. Such a match of under 256 triangles is left out if it seems to cost more than it saves. To see smaller ones, pack with `--force-size 4`, say.
@@ -31,7 +31,8 @@ The report lists the repeats, those that make the most triangles first. Each lin
 - `pack` only replaces a plain file that's empty or packed, and `unpack` replaces any but a packed one, so `pack *.obj` can't destroy a model. A file counts as packed if it begins with `FPAK`, whatever its name, and links are followed. But neither command replaces a binary STL file that happens to begin that way. A file that can't be read to find out is left alone. The output is looked at again just before it's written, but a file that's saved there during the writing is still replaced. Standard output, pipes and devices aren't looked at, so `> model.obj` is up to you.
 - An option that takes a value can only be given once, even with the same value. For two parts, run `unpack` twice.
 - `-` stands for standard input or output.
-- The exit code is 1 for an empty, malformed, damaged or oversized input, or if no triangle has the tags that you ask for, 2 for a bad command line, a file that can't be read, a model that changed while it was read or an output that mustn't be replaced, and 3 if the output can't be written.
+- The exit code is 1 for an empty, malformed, damaged or oversized input, or if no triangle has the tags that you ask for, 2 for a bad command line, a file that can't be read, a model that changed while it was read or an output that mustn't be replaced, and 3 if the output can't be written. An output that's a looping link, or whose name is too long, gives 2.
+- Ctrl-C leaves the old output intact, but can leave a hidden file beside it. The next save to the same name removes that.
 
 | Sample bottle | Triangles | OBJ | Packed | Packing | Unpacking |
 |-|-:|-:|-:|-:|-:|
@@ -51,7 +52,7 @@ Each triangle keeps three tags: its part, group and material, which are the name
     ./facetpack unpack --part stopper bottle.fpak stopper.obj
     ./facetpack parts bottle.fpak
 
-`parts` lists each combination of tags, and takes `--max-triangles` as `report` does.
+`parts` lists each combination of tags, and takes `--max-triangles` as `report` does. It prints names as they are, even with commas or a terminal's escape codes in them.
 
     100 triangles: part bead 1, material gold
     100 triangles: part bead 10, material ruby
@@ -68,7 +69,7 @@ Each triangle keeps three tags: its part, group and material, which are the name
 
     ./facetpack unpack --axes x,-z,y --part stopper bottle.fpak stopper.stl
 
-- Each term is `x`, `y` or `z`, with or without a minus. Each letter comes once, and there are no blanks.
+- Each term is `x`, `y` or `z`, with or without a minus. Each letter comes once, and there are no blanks. `--axes x, -z, y` is refused for an unknown option `-z`, with no mention of `--axes`.
 - The `v` lines and the triangles are in the same order as without the option, under the same tags.
 - Half of all axes, such as `x,z,y` and `-x,y,z`, give a mirror image, in which lettering reads backward. Each triangle's last two corners then change places, so that it still faces outward.
 
