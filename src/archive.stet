@@ -65,7 +65,7 @@ pub fn pack(
   forced_size: ForcedSize = search.max_forced_size,
   given: Labels = Labels {},
 ) -> Packed {
-  proved require model.is_valid()
+  proved require model.is_valid_within_limits()
   claim unpack(result.bytes) succeeds
   claim unpack(result.bytes, usual_limit(result.bytes.size)) succeeds
   claim comparison.is_same_model(unpack(result.bytes).model, model, result.origins)

@@ -159,7 +159,7 @@ pub type Reader {
   claim @face_count <= mesh.max_faces and are_in_step(@piece, @built.mesh, @face_count)
 
 spec fn are_in_step(piece: Border, model: Mesh, face_count: Size) -> Bool {
-  model.is_sound()
+  model.is_valid_with_few_points()
     and model.faces.size <= face_count
     and piece.point_count() == model.points.count()
     and piece.gate_count() <= model.faces.size + 2
@@ -210,7 +210,7 @@ fn start_piece(edit piece: Border, edit built: Builder, triangle: Triangle) {
 }
 
 pub fn Reader.finish(take self) -> Mesh {
-  claim result.is_sound() and result.faces.size <= mesh.max_faces
+  claim result.is_valid_with_few_points() and result.faces.size <= mesh.max_faces
 
   (take @built).finish()
 }

@@ -11,10 +11,11 @@ import ./welding
 // patch first uses them. The work on a patch of `large_size` faces is shared among the cores.
 pub fn expand(take stored: Mesh, repeats: [Repeat], large_size: Size = 1 << 15) -> Mesh
     fails Damaged {
-  proved require stored.is_sound() and can_be_made(repeats, stored.faces.size)
+  proved require stored.is_valid_with_few_points() and can_be_made(repeats, stored.faces.size)
   claim never panics
   claim if succeeds {
-    result.is_sound() and result.faces.size == faces_after(repeats, stored.faces.size)
+    result.is_valid_with_few_points()
+      and result.faces.size == faces_after(repeats, stored.faces.size)
   }
 
   stored_count = stored.faces.size
@@ -65,7 +66,7 @@ pub fn added_faces(repeats: [Repeat]) -> Size {
 }
 
 fn make_room(edit model: Mesh, added: Size) {
-  proved require model.is_sound() and model.faces.size + added <= mesh.max_faces
+  proved require model.is_valid_with_few_points() and model.faces.size + added <= mesh.max_faces
   proved require added == 0 or model.faces.size > 0
   claim never panics
   claim model.faces.size == old model.faces.size + added
@@ -86,7 +87,8 @@ fn make_room(edit model: Mesh, added: Size) {
 
 // Between them, the pieces have this many faces.
 spec fn are_pieces(pieces: [Mesh], size: Int) -> Bool {
-  (every piece in pieces { piece.is_sound() }) and pieces.sum(piece => piece.faces.size) == size
+  (every piece in pieces { piece.is_valid_with_few_points() })
+    and pieces.sum(piece => piece.faces.size) == size
 }
 
 fn add_copies(edit model: Mesh, start: Size, pieces: [Mesh], size: Size, copies: [Placement])
@@ -119,22 +121,25 @@ fn add_copies(edit model: Mesh, start: Size, pieces: [Mesh], size: Size, copies:
 }
 
 fn cut_in_quarters(model: Mesh, runs: [Run]) -> List<Mesh> {
-  proved require model.is_valid() and is_patch_of(runs, model.faces.size)
+  proved require model.is_valid_within_limits() and is_patch_of(runs, model.faces.size)
   claim never panics
   claim are_pieces(result, faces_in(runs))
 
   parts = quarters(runs, repeats.size_of(runs))
   prove every part in parts { faces_in(part) <= faces_in(runs) }
   pieces = parallel.filled_by(parts.size, k => cut_out_alone(model, parts[k]))
-  prove every k, piece in pieces { piece.is_sound() and piece.faces.size == faces_in(parts[k]) }
+  prove every k, piece in pieces {
+    piece.is_valid_with_few_points() and piece.faces.size == faces_in(parts[k])
+  }
+
   pieces
 }
 
 fn cut_out_alone(model: Mesh, runs: [Run]) -> Mesh {
-  proved require model.is_valid() and faces_in(runs) <= mesh.max_faces
+  proved require model.is_valid_within_limits() and faces_in(runs) <= mesh.max_faces
   proved require every run in runs { run.end <= model.faces.size }
   claim never panics
-  claim result.is_sound() and result.faces.size == faces_in(runs)
+  claim result.is_valid_with_few_points() and result.faces.size == faces_in(runs)
 
   var local_ids = List<PointId>()
   cut_out(model, runs, edit local_ids)
@@ -179,11 +184,11 @@ spec fn is_cut_from(part: [Run], runs: [Run]) -> Bool {
 // Returns a patch as a mesh of its own, so that a copy places each of its points just once.
 // `local_ids` is scratch space, which has 1 more than each point's id in the patch, or else 0.
 fn cut_out(model: Mesh, runs: [Run], edit local_ids: List<PointId>) -> Mesh {
-  proved require model.is_valid() and (every id in local_ids { id == 0 })
+  proved require model.is_valid_within_limits() and (every id in local_ids { id == 0 })
   proved require faces_in(runs) <= mesh.max_faces
     and (every run in runs { run.end <= model.faces.size })
   claim never panics
-  claim result.is_sound() and result.faces.size == faces_in(runs)
+  claim result.is_valid_with_few_points() and result.faces.size == faces_in(runs)
   claim every id in local_ids { id == 0 }
 
   if local_ids.size < model.points.count() { local_ids = List.filled(2 * model.points.count(), 0) }
@@ -324,7 +329,8 @@ fn place_faces_in_parallel(pieces: [Mesh], placement: Placement, first: Size, ed
 
 fn place_faces(patch: Mesh, placement: Placement, first: PointId, edit faces: [Face]) {
   require faces.size == patch.faces.size
-  proved require patch.is_sound() and first + patch.points.count() <= mesh.max_points
+  proved require patch.is_valid_with_few_points()
+    and first + patch.points.count() <= mesh.max_points
   claim never panics
   claim mesh.uses_only(faces, first + patch.points.count())
   claim every i, face in patch.faces {

@@ -23,8 +23,8 @@ pub fn widened(
   start: Size,
   end: Size,
 ) -> List<Fingerprint> {
-  var prints = List.filled(end - start, Fingerprint(0)), no_tags = List<Tags>()
-  fill_wider(model, narrower, start, edit prints, edit no_tags)
+  var prints = List.filled(end - start, Fingerprint(0)), unwanted = List<EdgeHashes>()
+  fill_wider(model, narrower, start, edit prints, edit unwanted)
   prints
 }
 
@@ -38,43 +38,49 @@ pub fn all_widened(model: Surface, narrower: [Fingerprint]) -> List<Fingerprint>
   prints
 }
 
-// Widens the fingerprints of single faces, and also returns each face's tags.
-pub fn widened_with_tags(model: Surface, single: [Fingerprint]) -> (List<Fingerprint>, List<Tags>) {
-  var prints = List.filled(single.size, Fingerprint(0)), tags = List.filled(single.size, Tags(0))
+// Widens the fingerprints of single faces, and also returns the hashes of each face's edges.
+pub fn widened_with_edge_hashes(
+  model: Surface,
+  single: [Fingerprint],
+) -> (List<Fingerprint>, List<EdgeHashes>) {
+  var prints = List.filled(single.size, Fingerprint(0))
+  var edge_hashes = List.filled(single.size, EdgeHashes(0))
   parallel.each_index(single.size.ceil_div(chunk_size), k => {
     edit chunk = prints.chunk_up_to(k, chunk_size)
-    edit chunk_tags = tags.chunk_up_to(k, chunk_size)
-    fill_wider(model, single, k * chunk_size, edit chunk, edit chunk_tags)
+    edit chunk_hashes = edge_hashes.chunk_up_to(k, chunk_size)
+    fill_wider(model, single, k * chunk_size, edit chunk, edit chunk_hashes)
   })
 
-  (prints, tags)
+  (prints, edge_hashes)
 }
 
 const chunk_size = 1 << 14
 
 // For each of a face's edges, 10 bits of a hash of what's beyond it. Two faces can only match
-// together with a neighbor if they have a tag in common.
-pub type Tags = u32
+// together with a neighbor if they have one of these hashes in common.
+pub type EdgeHashes = u32
 
-// These flags stand in for tags that can't be given.
-const any_tag: Tags = 1 << 30
-const repeated_corner: Tags = 1 << 31
+// These flags stand in for hashes that can't be given.
+const any_edge_hash: EdgeHashes = 1 << 30
+const repeated_corner: EdgeHashes = 1 << 31
 
-pub inline fn has_repeated_corner(tags: Tags) -> Bool { tags >= repeated_corner }
+pub inline fn has_repeated_corner(edge_hashes: EdgeHashes) -> Bool {
+  edge_hashes >= repeated_corner
+}
 
-pub inline fn may_share_tag(a: Tags, b: Tags) -> Bool {
-  lowest_bits: Tags = 1 + (1 << 10) + (1 << 20)
-  var zeros = Tags(0), turned = a & (any_tag - 1)
+pub inline fn may_share_edge_hash(a: EdgeHashes, b: EdgeHashes) -> Bool {
+  lowest_bits: EdgeHashes = 1 + (1 << 10) + (1 << 20)
+  var zeros = EdgeHashes(0), turned = a & (any_edge_hash - 1)
   for _ in 0..3 {
     difference = turned ^ b
     zeros |= (difference -% lowest_bits) & ~difference
-    turned = ((turned >> 10) | (turned <<% 20)) & (any_tag - 1)
+    turned = ((turned >> 10) | (turned <<% 20)) & (any_edge_hash - 1)
   }
 
   ((zeros & (lowest_bits << 9)) | ((a | b) >> 30)) != 0
 }
 
-inline fn tag_of(term: u64) -> Tags { u32(term >> 54) }
+inline fn edge_hash_of(term: u64) -> EdgeHashes { u32(term >> 54) }
 
 // Faces are hashed in blocks. The segments for a block's first edges are gathered in one row, and
 // so on, and then vector code works along the rows.
@@ -132,16 +138,16 @@ simd fn fill_single(model: Surface, first: Size, edit prints: [Fingerprint]) {
   }
 }
 
-// Fills in `tags` too, unless it's empty.
+// Fills in `edge_hashes` too, unless it's empty.
 simd fn fill_wider(
   model: Surface,
   narrower: [Fingerprint],
   first: Size,
   edit prints: [Fingerprint],
-  edit tags: [Tags],
+  edit edge_hashes: [EdgeHashes],
 ) {
   var segments = Segments {}, beyond = [[u64(0); block_size]; 3], done = 0
-  var block_tags = [Tags(0); block_size]
+  var block_hashes = [EdgeHashes(0); block_size]
   while done + block_size <= prints.size and model.mesh.points.are_narrow() {
     var odd = gather(
       model.mesh.faces,
@@ -155,35 +161,35 @@ simd fn fill_wider(
     own = narrower[first + done..first + done + block_size]
     edit block = prints[done..done + block_size]
     for start in 0..block_size by 8 {
-      var sums = [u64(0); 8], row_tags = [u64(0); 8]
+      var sums = [u64(0); 8], row_hashes = [u64(0); 8]
       for k in 0..8 { sums[k] = u64(own[start + k]) }
       for corner in 0..3 {
         spans = segments.hashes(corner, start)
         for k in 0..8 {
           term = splitmix.mix(spans[k] +% beyond[corner][start + k])
           sums[k] = sums[k] +% term
-          row_tags[k] = (row_tags[k] <<% 10) | u64(tag_of(term))
+          row_hashes[k] = (row_hashes[k] <<% 10) | u64(edge_hash_of(term))
         }
       }
 
       for k in 0..8 { block[start + k] = finish(sums[k]) }
-      for k in 0..8 { block_tags[start + k] = u32.wrap(row_tags[k]) }
+      for k in 0..8 { block_hashes[start + k] = u32.wrap(row_hashes[k]) }
     }
 
     while odd != 0 {
       i = odd.trailing_zeros()
-      (block[i], block_tags[i]) = wider(model, narrower, FaceId(first + done + i))
+      (block[i], block_hashes[i]) = wider(model, narrower, FaceId(first + done + i))
       odd &= odd - 1
     }
 
-    if not tags.is_empty() { tags[done..done + block_size].copy_from(block_tags) }
+    if not edge_hashes.is_empty() { edge_hashes[done..done + block_size].copy_from(block_hashes) }
     done += block_size
   }
 
   for i in done..prints.size {
-    (print, face_tags) = wider(model, narrower, FaceId(first + i))
+    (print, face_hashes) = wider(model, narrower, FaceId(first + i))
     prints[i] = print
-    if not tags.is_empty() { tags[i] = face_tags }
+    if not edge_hashes.is_empty() { edge_hashes[i] = face_hashes }
   }
 }
 
@@ -220,8 +226,8 @@ simd fn gather(
 }
 
 // The neighbors' hashes are added up, so that their order doesn't count.
-fn wider(model: Surface, narrower: [Fingerprint], face: FaceId) -> (Fingerprint, Tags) {
-  var sum = u64(narrower[face]), tags = Tags(0), flags = Tags(0)
+fn wider(model: Surface, narrower: [Fingerprint], face: FaceId) -> (Fingerprint, EdgeHashes) {
+  var sum = u64(narrower[face]), edge_hashes = EdgeHashes(0), flags = EdgeHashes(0)
   for corner in 0..3 {
     edge = edge_of(face, corner)
     apex = model.point(model.apex(edge))
@@ -233,12 +239,12 @@ fn wider(model: Surface, narrower: [Fingerprint], face: FaceId) -> (Fingerprint,
       sum = sum +% term
     }
 
-    tags = (tags << 10) | tag_of(term)
-    if model.twin(edge) == surface.unusual { flags = any_tag }
+    edge_hashes = (edge_hashes << 10) | edge_hash_of(term)
+    if model.twin(edge) == surface.unusual { flags = any_edge_hash }
   }
 
   if model.has_repeated_corner(face) { flags = repeated_corner }
-  (finish(sum), tags | flags)
+  (finish(sum), edge_hashes | flags)
 }
 
 // A symmetry only reorders and negates a segment's components, so this hashes their magnitudes in

@@ -33,25 +33,26 @@ test "each widening sees one face further" {
   expect changed == [6, 12, 24]
 }
 
-test "blocks get the fingerprints and tags that their faces would one at a time" (
+test "blocks get the fingerprints and edge hashes that their faces would one at a time" (
   corners: List<[samples.Near; 3]>,
 ) {
   model = Surface.new(samples.mesh_of(samples.ornament(1, 6) + samples.crowded(corners)))
   single = of_faces(model)
-  (prints, tags) = widened_with_tags(model, single)
+  (prints, edge_hashes) = widened_with_edge_hashes(model, single)
   for face in 0..single.size {
-    expect (prints[face], tags[face]) == wider(model, single, FaceId(face))
+    expect (prints[face], edge_hashes[face]) == wider(model, single, FaceId(face))
   }
 }
 
-test "tags are shared in any position" (a: [u8; 3], b: [u8; 3], scale: Bool) {
-  (first, second) = (a.map(n => tag_from(n, scale)), b.map(n => tag_from(n, scale)))
-  expect may_share_tag(joined(first), joined(second)) == first.any(tag => second.has(tag))
-  expect may_share_tag(joined(first), any_tag) and may_share_tag(any_tag, joined(second))
+test "edge hashes are shared in any position" (a: [u8; 3], b: [u8; 3], scale: Bool) {
+  (first, second) = (a.map(n => hash_from(n, scale)), b.map(n => hash_from(n, scale)))
+  expect may_share_edge_hash(joined(first), joined(second)) == first.any(hash => second.has(hash))
+  expect may_share_edge_hash(joined(first), any_edge_hash)
+    and may_share_edge_hash(any_edge_hash, joined(second))
 }
 
-fn tag_from(n: u8, is_high: Bool) -> Tags {
-  Tags(n % 8) << (if is_high { 7 } else { 0 })
+fn hash_from(n: u8, is_high: Bool) -> EdgeHashes {
+  EdgeHashes(n % 8) << (if is_high { 7 } else { 0 })
 }
 
-fn joined(tags: [Tags]) -> Tags { (tags[0] << 20) | (tags[1] << 10) | tags[2] }
+fn joined(three: [EdgeHashes]) -> EdgeHashes { (three[0] << 20) | (three[1] << 10) | three[2] }

@@ -219,7 +219,9 @@ fn print_parts(input: cli.FileOrDash, reading: Reading) fails Failure {
 }
 
 fn read_model(input: cli.FileOrDash) -> Contents fails Failure {
-  claim if succeeds { result.model.is_valid() and result.model.faces.size > 0 }
+  claim if succeeds {
+    result.model.is_valid_within_limits() and result.model.faces.size > 0
+  }
 
   contents = read_unchanged(input)
 

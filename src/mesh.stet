@@ -40,12 +40,12 @@ pub spec fn uses_only(faces: [Face], point_count: Int) -> Bool {
 }
 
 // Every corner is one of the points, and both counts are within their limits.
-pub spec fn Mesh.is_valid(self) -> Bool {
+pub spec fn Mesh.is_valid_within_limits(self) -> Bool {
   uses_only(@faces, @points.count()) and @points.count() <= max_points and @faces.size <= max_faces
 }
 
-// Every corner is one of the points, and there are no more of those than the faces could use.
-pub spec fn Mesh.is_sound(self) -> Bool {
+// Every corner is one of the points, and there are at most three points for each face.
+pub spec fn Mesh.is_valid_with_few_points(self) -> Bool {
   uses_only(@faces, @points.count()) and @points.count() <= 3 * @faces.size
 }
 
@@ -123,10 +123,10 @@ pub type Builder { pub readonly mesh: Mesh = Mesh {}, table: Table, expected_fac
   claim every point, id in @table.spilled { @mesh.points.has_at(id, point) }
 
 // A hash table of the points, in buckets of eight, which are on average half full at most. Each
-// byte of `tags` has a little of a point's hash, or is 0 if its slot is vacant. So a point that's
-// new, as most are, is known to be by reading one word.
+// of `hash_bytes` has a byte of the hash of each point in its bucket, or 0 for a vacant slot. So a
+// point that's new, as most are, is known to be by reading one word.
 type Table {
-  tags: List<u64>,
+  hash_bytes: List<u64>,
   ids: List<[PointId; 8]>,
   // A point's first bucket is one of the few that belong to its cell of space. So points that are
   // close share a cache line. If that bucket is full, the others that are tried are anywhere.
@@ -136,14 +136,14 @@ type Table {
   // which is slower but can't be crowded.
   spilled: Map<Point, PointId> = Map(),
 }
-  claim @tags.size == @ids.size and @tags.size >= buckets_per_cell
+  claim @hash_bytes.size == @ids.size and @hash_bytes.size >= buckets_per_cell
   claim @pending.bucket < @ids.size and @pending.slot < 8
 
 // A vacant slot has the id 0.
 spec fn Table.ids_are_below(self, count: Int) -> Bool {
   @pending.id < max(count, 1)
     and (every bucket in 0..@ids.size {
-      (count > 0 or @tags[bucket] == 0)
+      (count > 0 or @hash_bytes[bucket] == 0)
         and (every slot in 0..8 { @ids[bucket][slot] < max(count, 1) })
     })
 }
@@ -152,7 +152,7 @@ fn Table.new(buckets: Size, cell_shift: CellShift) -> Table {
   require buckets >= buckets_per_cell
   claim result.ids_are_below(0) and result.spilled.is_empty()
 
-  Table { tags: List.filled(buckets, 0), ids: List.filled(buckets, [0; 8]), cell_shift }
+  Table { hash_bytes: List.filled(buckets, 0), ids: List.filled(buckets, [0; 8]), cell_shift }
 }
 
 // The latest id isn't stored until its memory has had time to arrive.
@@ -179,13 +179,13 @@ pub fn Builder.new(expected_faces: Size = 0) -> Builder {
 
 // Asks for the memory that adding a point near this one will need.
 pub inline fn Builder.prefetch(self, near: Vector) {
-  @table.tags.prefetch(@table.first_of_cell(near))
+  @table.hash_bytes.prefetch(@table.first_of_cell(near))
 }
 
 inline fn Table.first_of_cell(self, point: Vector) -> Int {
-  claim 0 <= result <= @tags.size - buckets_per_cell
+  claim 0 <= result <= @hash_bytes.size - buckets_per_cell
 
-  Int(hash(cell_of(point, @cell_shift)).mul_high(u64(@tags.size / buckets_per_cell)))
+  Int(hash(cell_of(point, @cell_shift)).mul_high(u64(@hash_bytes.size / buckets_per_cell)))
     * buckets_per_cell
 }
 
@@ -206,7 +206,7 @@ pub inline fn Builder.add_point(edit self, point: Point) -> PointId {
   found = @table.find_or_insert(@mesh.points, point, id)
   if found == id {
     @mesh.points.push(point)
-    if id >= 4 * @table.tags.size { @grow() }
+    if id >= 4 * @table.hash_bytes.size { @grow() }
   }
 
   found
@@ -215,7 +215,7 @@ pub inline fn Builder.add_point(edit self, point: Point) -> PointId {
 pub inline fn Builder.add_face(edit self, face: Face) { @mesh.faces.push(face) }
 
 pub fn Builder.add_triangle(edit self, triangle: Triangle) {
-  claim if (old @mesh).is_sound() { @mesh.is_sound() }
+  claim if (old @mesh).is_valid_with_few_points() { @mesh.is_valid_with_few_points() }
   claim @mesh.points.starts_with(old @mesh.points)
   claim @mesh.faces.size == old @mesh.faces.size + 1 and (old @mesh.faces).is_prefix_of(@mesh.faces)
   claim @mesh.triangle(@mesh.faces.size - 1) == triangle
@@ -242,18 +242,18 @@ inline fn Table.find_or_insert(edit self, points: Points, point: Point, id: Poin
   }
 
   hashed = hash(point)
-  tag = max(hashed & 0xff, 1)
+  byte = max(hashed & 0xff, 1)
   var bucket = @first_of_cell(point) + Int(hashed >> 8) % buckets_per_cell
   for probe in 0..max_probes {
-    tags = @tags[bucket]
-    difference = tags ^ (tag *% each_byte)
+    bytes = @hash_bytes[bucket]
+    difference = bytes ^ (byte *% each_byte)
     if (difference -% each_byte) & ~difference & (each_byte << 7) != 0 {
-      if @find_in(points, bucket, tag, point) is some(found) { return found }
+      if @find_in(points, bucket, byte, point) is some(found) { return found }
     }
 
-    used = (tags.bit_width() + 7) / 8
+    used = (bytes.bit_width() + 7) / 8
     if used < 8 {
-      @tags[bucket] = tags | (tag << (8 * used))
+      @hash_bytes[bucket] = bytes | (byte << (8 * used))
       @store_pending()
       @pending = Pending { bucket, slot: used, id }
       @ids.prefetch(bucket)
@@ -261,24 +261,24 @@ inline fn Table.find_or_insert(edit self, points: Points, point: Point, id: Poin
     }
 
     bucket = if probe == 0 {
-      Int(hashed.mul_high(u64(@tags.size)))
+      Int(hashed.mul_high(u64(@hash_bytes.size)))
     } else {
-      (bucket + 1) % @tags.size
+      (bucket + 1) % @hash_bytes.size
     }
   }
 
   @spilled.get_or_insert(point, id)
 }
 
-fn Table.find_in(edit self, points: Points, bucket: Size, tag: u64, point: Point) -> PointId? {
-  proved require @ids_are_below(points.count()) and bucket < @ids.size and tag > 0
+fn Table.find_in(edit self, points: Points, bucket: Size, byte: u64, point: Point) -> PointId? {
+  proved require @ids_are_below(points.count()) and bucket < @ids.size and byte > 0
   claim never panics
   claim if result is some(id) { id < points.count() and points.at(id) == point }
   claim @ids_are_below(points.count())
 
   @store_pending()
   for slot, id in @ids[bucket] {
-    if (@tags[bucket] >> (8 * slot)) & 0xff == tag and points.at(id) == point { return id }
+    if (@hash_bytes[bucket] >> (8 * slot)) & 0xff == byte and points.at(id) == point { return id }
   }
 
   none
@@ -286,10 +286,10 @@ fn Table.find_in(edit self, points: Points, bucket: Size, tag: u64, point: Point
 
 // The table goes straight to its expected size, once there are enough points to size the cells by.
 fn Builder.grow(edit self) {
-  require 4 * @table.tags.size <= @mesh.points.count() <= max_points
+  require 4 * @table.hash_bytes.size <= @mesh.points.count() <= max_points
   claim never panics
 
-  var buckets = 4 * @table.tags.size, shift: CellShift = 0
+  var buckets = 4 * @table.hash_bytes.size, shift: CellShift = 0
   if @mesh.points.count() >= sample_size {
     while shift < 62 and sample_size <= points_per_cell * cells_used(@mesh.points, shift + 1) {
       shift += 1

@@ -74,7 +74,7 @@ spec fn is_noted(line: [u8], changes: [Change], changes_above: Int, faces_above:
 // The contents have just the file's vertices, faces and changes of tag, in their order.
 pub fn read(file: [u8]) -> Contents fails Malformed {
   spec all = model_file.lines_in(model_file.without_byte_order_mark(file))
-  claim if succeeds { result.model.is_valid() }
+  claim if succeeds { result.model.is_valid_within_limits() }
   claim if succeeds {
     result.model.points.count() == count_of("v", all)
       and result.model.faces.size == count_of("f", all)
@@ -153,7 +153,7 @@ fn add_line(edit contents: Contents, line: [u8]) fails Malformed {
 
   claim contents.model.points.starts_with(was.points)
     and was.faces.is_prefix_of(contents.model.faces)
-  claim if (old contents).model.is_valid() { contents.model.is_valid() }
+  claim if (old contents).model.is_valid_within_limits() { contents.model.is_valid_within_limits() }
   claim every limit: Size {
     if contents.model.points.count() <= limit
         and mesh.uses_only((old contents).model.faces, limit) {

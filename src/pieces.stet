@@ -16,7 +16,7 @@ pub fn read(
   size: Size = piece_size,
   fill: concurrent fn(Size, edit [u8]) fails NeedsWholeFile,
 ) -> Contents fails NeedsWholeFile {
-  claim if succeeds { result.model.is_valid() }
+  claim if succeeds { result.model.is_valid_within_limits() }
 
   var header = List.filled(min(file_size, stl.header_size), u8(0))
   fill(0, edit header)
@@ -88,7 +88,7 @@ fn read_stl(
 
 // The pieces so far.
 type Joined { contents: Contents }
-  claim @contents.model.is_valid()
+  claim @contents.model.is_valid_within_limits()
 
 // Room that's never used takes no memory.
 fn Joined.with_room(faces: Size) -> Joined {

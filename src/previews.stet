@@ -51,19 +51,19 @@ fn preview(
   start: Int,
   end: Int,
 ) -> Preview {
-  var found = Preview {}, faces = List<Keyed>(), tags = List<Tags>()
+  var found = Preview {}, faces = List<Keyed>(), hashes = List<EdgeHashes>()
   for group in start..end {
     groups.prefetch(group + 8)
     line_up(model, trier.remaining, known, groups.get(group), edit faces)
-    tags.clear()
-    for keyed in faces { tags.push(known.tags[face_in(keyed)]) }
+    hashes.clear()
+    for keyed in faces { hashes.push(known.edge_hashes[face_in(keyed)]) }
 
     for i in reverse 1..faces.size {
       partners = [face_in(faces[0]), face_in(faces[i / 2]), face_in(faces[i - 1])]
-      turn = known.narrowed(Turn { face: face_in(faces[i]), partners }, tags[i], [
-        tags[0],
-        tags[i / 2],
-        tags[i - 1],
+      turn = known.narrowed(Turn { face: face_in(faces[i]), partners }, hashes[i], [
+        hashes[0],
+        hashes[i / 2],
+        hashes[i - 1],
       ]) else continue
       if known.turned_down.has(turn.face) { continue }
       found.turns.push(Previewed { group: u32(group), turn, outcome: :unknown })

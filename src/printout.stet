@@ -27,7 +27,7 @@ pub fn as_obj(
   axes: Symmetry = unturned,
   piece_size: Size = usual_piece_size,
 ) -> Printout {
-  proved require model.is_valid() and tagged.face_count() == model.faces.size
+  proved require model.is_valid_within_limits() and tagged.face_count() == model.faces.size
   claim result.excerpt.is_from(model, tagged, filter, axes)
   claim if filter == Filter {} and axes == unturned and tagged.spans.size <= 1 {
     mesh.has_same_corners(result.excerpt.model, model)
@@ -48,7 +48,7 @@ pub fn as_stl(
   axes: Symmetry = unturned,
   piece_size: Size = usual_piece_size,
 ) -> Printout {
-  proved require model.is_valid() and tagged.face_count() == model.faces.size
+  proved require model.is_valid_within_limits() and tagged.face_count() == model.faces.size
   claim result.excerpt.is_from(model, tagged, filter, axes)
   claim if filter == Filter {} and axes == unturned {
     mesh.has_same_corners(result.excerpt.model, model)

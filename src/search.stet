@@ -9,7 +9,7 @@ import parallel
 import ./bins
 import ./face_order { Keyed, face_in }
 import ./face_set { FaceSet }
-import ./fingerprints { Fingerprint, Tags }
+import ./fingerprints { EdgeHashes, Fingerprint }
 import ./geometry { Placement }
 import ./grouping { Groups }
 import ./growth { Match, Pair, Remaining }
@@ -41,12 +41,12 @@ pub data Findings {
 // large does. Narrower neighborhoods then find the patches that are too small to hold a wide one.
 pub fn find_copies(model: Surface, forced_size: ForcedSize) -> Findings {
   single = fingerprints.of_faces(model)
-  (narrow, tags) = fingerprints.widened_with_tags(model, single)
+  (narrow, edge_hashes) = fingerprints.widened_with_edge_hashes(model, single)
 
   var search = Search {
     known: Known {
       forced_size,
-      tags,
+      edge_hashes,
       turned_down: FaceSet.new(model.face_count()),
       sources: FaceSet.new(model.face_count()),
       last_used: List.filled(model.face_count(), 0),
@@ -94,7 +94,7 @@ type Search {
 // What the cores all read.
 type Known {
   forced_size: ForcedSize,
-  tags: List<Tags>,
+  edge_hashes: List<EdgeHashes>,
   turned_down: FaceSet,  // These were in a match that wasn't kept, and get no more turns.
   sources: FaceSet,
   last_used: List<u32>,  // For each source, the latest copy that was made of it, counting from 1.
@@ -102,9 +102,9 @@ type Known {
 }
 
 // Returns the turn without the partners that are sure to make no difference, or none if that's all.
-// With no tag in common, a match has one face at most. Turning that down only affects the turn's
-// own face, which has no turn to come, unless that face is the source.
-inline fn Known.narrowed(self, turn: Turn, own_tags: Tags, partners_tags: [Tags; 3]) -> Turn? {
+// With no edge hash in common, a match has one face at most. Turning that down only affects the
+// turn's own face, which has no turn to come, unless that face is the source.
+inline fn Known.narrowed(self, turn: Turn, own: EdgeHashes, of_partners: [EdgeHashes; 3]) -> Turn? {
   if not @can_skip_lone_faces { return turn }
   if @sources.has(turn.face)
       and turn.partners.any(partner => @last_used[turn.face] > @last_used[partner]) {
@@ -113,7 +113,7 @@ inline fn Known.narrowed(self, turn: Turn, own_tags: Tags, partners_tags: [Tags;
 
   var narrowed = turn, has_any = false
   for i in 0..3 {
-    may_share = fingerprints.may_share_tag(own_tags, partners_tags[i])
+    may_share = fingerprints.may_share_edge_hash(own, of_partners[i])
     narrowed.partners[i] = if may_share { turn.partners[i] } else { turn.face }
     has_any |= may_share
   }
@@ -162,9 +162,9 @@ fn line_up(
   }
 
   if faces.size < 2 { return }
-  for keyed in faces { known.tags.prefetch(face_in(keyed)) }
+  for keyed in faces { known.edge_hashes.prefetch(face_in(keyed)) }
   model.sort(edit faces)
-  faces.retain(keyed => not fingerprints.has_repeated_corner(known.tags[face_in(keyed)]))
+  faces.retain(keyed => not fingerprints.has_repeated_corner(known.edge_hashes[face_in(keyed)]))
 }
 
 inline fn Search.has(self, face: FaceId) -> Bool { @triers[0].remaining.has(face) }
@@ -188,11 +188,11 @@ fn Search.match_group(edit self, model: Surface, group: [Keyed], from: FaceId? =
     // The source of the last match keeps scattered copies together in one repeat. The face that's
     // halfway back folds a regular pattern in two. The nearest is likeliest to be in a like place.
     halfway = face_in(@waiting[@waiting.size / 2])
-    tags = @known.tags[..]
-    turn = @known.narrowed(Turn { face, partners: [favorite, halfway, previous] }, tags[face], [
-      tags[favorite],
-      tags[halfway],
-      tags[previous],
+    hashes = @known.edge_hashes[..]
+    turn = @known.narrowed(Turn { face, partners: [favorite, halfway, previous] }, hashes[face], [
+      hashes[favorite],
+      hashes[halfway],
+      hashes[previous],
     ]) else continue
 
     @triers[0].take_turn(model, @known.last_used, turn, large_size(model))

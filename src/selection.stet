@@ -51,7 +51,7 @@ pub proof fn each_face_is_in_one_part(tagged: Tagging, face: Size, part: Name) {
 }
 
 pub fn excerpt(take whole: Mesh, tagged: Tagging, filter: Filter, order: Order) -> Excerpt {
-  proved require whole.is_valid() and tagged.face_count() == whole.faces.size
+  proved require whole.is_valid_within_limits() and tagged.face_count() == whole.faces.size
   claim result.is_from(whole, tagged, filter, unturned)
   claim if filter == Filter {} and (order == :as_packed or tagged.spans.size <= 1) {
     mesh.has_same_corners(result.model, whole)
@@ -92,7 +92,7 @@ fn matching_spans(tagged: Tagging, filter: Filter) -> List<Span> {
 
 // Leaves the model with just the faces of these spans, in their order.
 fn keep_faces(edit model: Mesh, spans: [Span]) {
-  proved require model.is_valid()
+  proved require model.is_valid_within_limits()
   claim mesh.has_corners_of(model, old model, tagging.faces_in(spans), unturned)
   claim mesh.uses_only(model.faces, model.points.count())
 

@@ -31,13 +31,13 @@ pub fn has_binary_size(header: [u8], file_size: Size) -> Bool {
 pub fn has_color(header: [u8]) -> Bool { header.first_items(comment_size).contains("COLOR=") }
 
 pub fn read(file: [u8]) -> Contents fails Malformed {
-  claim if succeeds { result.model.is_valid() }
+  claim if succeeds { result.model.is_valid_within_limits() }
 
   if is_binary(file) { read_binary(file) } else { read_text(file) }
 }
 
 fn read_binary(file: [u8]) -> Contents fails Malformed {
-  claim if succeeds { result.model.is_valid() }
+  claim if succeeds { result.model.is_valid_within_limits() }
   claim if succeeds {
     file.size == header_size + record_size * result.model.faces.size
   }
@@ -90,7 +90,7 @@ type TextReader {
   facet_line: Size = 0,  // Which of `facet_keywords` comes next.
   corners: List<Point> = [],
 }
-  claim @built.mesh.is_sound() and @built.mesh.faces.size <= mesh.max_faces
+  claim @built.mesh.is_valid_with_few_points() and @built.mesh.faces.size <= mesh.max_faces
   claim @facet_line < facet_keywords.size and (@is_in_solid or @facet_line == 0)
   claim @corners.size == if @facet_line is 3 | 4 { @facet_line - 2 } else { 0 }
 
@@ -110,7 +110,7 @@ spec fn is_read(line: [u8], corner: Point?) -> Bool {
 // The model's corners are just the file's vertices, in their order.
 fn read_text(file: [u8]) -> Contents fails Malformed {
   spec all = model_file.lines_in(model_file.without_byte_order_mark(file))
-  claim if succeeds { result.model.is_valid() }
+  claim if succeeds { result.model.is_valid_within_limits() }
   claim if succeeds { 3 * result.model.faces.size == vertex_count(all) }
   claim if succeeds {
     every i, line in all { is_read(line, result.model.corner(vertex_count(all[..i]))) }
@@ -184,7 +184,7 @@ fn add(edit built: Builder, triangle: Triangle) fails Malformed {
     every k in 0..3 { built.mesh.corner(made + k) == triangle[k] }
   }
 
-  claim if (old built).mesh.is_sound() {
+  claim if (old built).mesh.is_valid_with_few_points() {
     every n in 0..made { built.mesh.corner(n) == (old built).mesh.corner(n) }
   }
 

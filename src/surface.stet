@@ -42,7 +42,7 @@ pub type Links = [EdgeId; 3]
 pub const unusual: EdgeId = u32.max_value()
 
 pub fn Surface.new(take model: Mesh) -> Surface {
-  proved require model.is_valid()
+  proved require model.is_valid_within_limits()
   claim mesh.has_same_corners(result.mesh, model)
 
   var welded = model

@@ -16,7 +16,7 @@ import ./tagging { Tagging }
 pub data Unpacked { model: Mesh, stored_count: Size, repeats: List<Repeat>, tagging: Tagging }
 
 pub spec fn Unpacked.is_valid(self) -> Bool {
-  @model.is_valid() and @tagging.face_count() == @model.faces.size
+  @model.is_valid_within_limits() and @tagging.face_count() == @model.faces.size
 }
 
 // The file asks for more faces than the reader was told to allow.
@@ -170,7 +170,7 @@ fn next_stage(take progress: Progress, known: [u8]) -> Progress? {
 }
 
 type Stored { model: Mesh, end: Bookmark }
-  claim @model.is_sound() and @model.faces.size <= mesh.max_faces
+  claim @model.is_valid_with_few_points() and @model.faces.size <= mesh.max_faces
 
 fn last_stage(take progress: Progress, body: [u8]) -> Stored? {
   require progress.is_within(body.size)

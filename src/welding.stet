@@ -8,10 +8,10 @@ import ./point_list { Points, hash }
 // Keeps the first of the points in each place, in their order, and leaves the triangles as they
 // are.
 pub fn weld(edit model: Mesh) {
-  proved require model.is_valid()
+  proved require model.is_valid_within_limits()
   claim never panics
-  claim mesh.has_same_corners(model, old model) and model.is_valid()
-  claim if (old model).is_sound() { model.is_sound() }
+  claim mesh.has_same_corners(model, old model) and model.is_valid_within_limits()
+  claim if (old model).is_valid_with_few_points() { model.is_valid_with_few_points() }
 
   repeated = repeated_points(model.points)
   if repeated.all(list => list.is_empty()) { return }
