@@ -150,26 +150,24 @@ fn is_number(word: [u8], in_face: Bool, is_last: Bool) -> Bool {
   numerals.is_number(if in_face { bare.cut('/').0 } else { bare })
 }
 
-// Passes over the rest of a line, such as a name or a normal, and returns whether it had any words.
-pub fn skip_rest(words: ByteWordParts, format: TextFormat) -> Bool fails Malformed {
+// Each vertex or face needs a line of its own. One that's been run onto another line would be taken
+// for part of a name or a normal, and lost. So a reader calls this on all the words that it skips.
+pub fn refuse_run_on(words: ByteWordParts, format: TextFormat) fails Malformed {
   spec all = words.remaining()
   claim fails == has_statement(all, format)
 
-  var rest = copy words, has_words = false
+  var rest = copy words
   spec var done = 0
   while rest.next() is some(word) {
     invariant 0 <= done <= all.size and rest.remaining() == all[done..]
     invariant every at in 0..min(done, all.size - 3) { not starts_statement(all, at, format) }
 
-    has_words = true
     if is_keyword(word, format) and starts_with_three_numbers(rest, in_face: word == "f") {
       refuse("each vertex or face needs a line of its own")
     }
 
     spec done += 1
   }
-
-  has_words
 }
 
 fn starts_with_three_numbers(words: ByteWordParts, in_face: Bool) -> Bool {

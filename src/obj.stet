@@ -178,13 +178,14 @@ fn add_line(edit contents: Contents, line: [u8]) fails Malformed {
     }
 
     contents.model.points.push(model_file.read_point(edit words))
-    if model_file.skip_rest(words, :obj) { contents.has_extras = true }  // A weight or a color.
+    model_file.refuse_run_on(words, :obj)
+    if words.next() is not none { contents.has_extras = true }  // A weight or a color.
   } else if keyword == "f" {
     if contents.model.faces.size == mesh.max_faces { refuse("the model has too many triangles") }
     face = read_face(edit words, contents.model.points.count())
     contents.model.faces.push(face)
   } else if extras.any(extra => extra.bytes == keyword) {
-    _ = model_file.skip_rest(words, :obj)
+    model_file.refuse_run_on(words, :obj)
     if not turns_smoothing_off(keyword, words) { contents.has_extras = true }
   } else if kind_set_by(keyword) is some(kind) {
     name = read_name(line, keyword, words)
@@ -214,8 +215,8 @@ fn kind_set_by(keyword: [u8]) -> Kind? {
 // search for a vertex or a face that's been run onto it.
 fn read_name(line: [u8], keyword: [u8], words: ByteWordParts) -> Name fails Malformed {
   name = line.trim_start()[keyword.size..].trim()
-  _ = model_file.skip_rest(words, :obj)
-  if name.has('#') { _ = model_file.skip_rest(name.words(), :obj) }
+  model_file.refuse_run_on(words, :obj)
+  if name.has('#') { model_file.refuse_run_on(name.words(), :obj) }
   if name.size > labels.max_name_size {
     refuse("a name has more than {labels.max_name_size.with_commas()} bytes")
   }

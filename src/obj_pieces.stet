@@ -13,7 +13,10 @@ pub type Piece {
 
 // The usual kinds of line are read quickly, and the rest as a whole file's are.
 pub fn read_piece(text: [u8]) -> Piece fails NeedsWholeFile {
+  // `pieces.own_lines` cuts the file just after line endings. So this can only be true of the piece
+  // that has the file's last line, and `read` then gives the refusal.
   if may_be_cut_short(text) { fail NeedsWholeFile {} }
+
   var piece = Piece {}, at = 0
   while at < text.size {
     at = read_usual_lines(text, at, edit piece)

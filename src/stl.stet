@@ -154,7 +154,7 @@ fn TextReader.add_line(edit self, line: [u8]) fails Malformed {
   if @is_in_solid and @facet_line == 0 and keyword.equals_no_case_ascii("endsolid") {
     @is_in_solid = false
     @ended_solids += 1
-    _ = model_file.skip_rest(words, :stl)
+    model_file.refuse_run_on(words, :stl)
     return
   }
 
@@ -170,7 +170,7 @@ fn TextReader.add_line(edit self, line: [u8]) fails Malformed {
       @corners.push(corner)
     }
   } else {
-    _ = model_file.skip_rest(words, :stl)
+    model_file.refuse_run_on(words, :stl)
   }
 
   if @is_in_solid { @facet_line = (@facet_line + 1) % facet_keywords.size }
