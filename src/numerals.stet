@@ -7,6 +7,9 @@ pub table BadCoordinate | message: Str {
   too_large             | "a coordinate has more than 18 digits"
 }
 
+// The character '0' in each byte of a word, for working on eight digits at once.
+pub const each_zero: u64 = 0x3030_3030_3030_3030
+
 const max_digits = 18
 const digits = ascii_set("0123456789")
 

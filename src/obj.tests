@@ -1,4 +1,5 @@
 import ./geometry { Triangle }
+import ./point_list { Points }
 import ./samples { change }
 
 fn written(model: Mesh) -> List<u8> { samples.obj_file(model) }

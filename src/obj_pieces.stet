@@ -141,8 +141,6 @@ inline fn coordinate_at(line: [u8], start: Size) -> (i32, Size)? {
   (i32((1 - 2 * sign) * Int(magnitude)), end)
 }
 
-const each_zero: u64 = 0x3030_3030_3030_3030
-
 // Returns the value of up to eight digits, and how many there are, by working on them as one word.
 inline fn digits_at(line: [u8], start: Size) -> (u32, Size) {
   word = line.load_le64(start) ^ each_zero

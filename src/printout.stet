@@ -2,7 +2,7 @@
 import parallel
 import ./geometry { Symmetry, unturned }
 import ./mesh { Mesh }
-import ./obj
+import ./obj_writer
 import ./selection { Excerpt, Filter }
 import ./stl
 import ./tagging { Tagging }
@@ -73,7 +73,7 @@ pub fn Printout.piece(self, number: Size) -> List<u8> {
   start = number * @piece_size
   end = min(start + @piece_size, @item_count())
   match @format {
-    :obj => obj.lines(@excerpt.model, @excerpt.tagging, start, end)
+    :obj => obj_writer.lines(@excerpt.model, @excerpt.tagging, start, end)
     :binary_stl => stl.records(@excerpt.model, start, end)
     :text_stl => stl.facets(@excerpt.model, start, end)
   }

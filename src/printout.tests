@@ -1,6 +1,7 @@
 import random
 import ./geometry { Triangle }
 import ./labels { Kind, Labels }
+import ./obj
 import ./plain/mesh as plain_mesh
 import ./plain/obj as plain_obj
 import ./plain/stl as plain_stl
