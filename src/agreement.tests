@@ -8,7 +8,7 @@ import ./plain/archive as plain_archive
 import ./plain/mesh as plain_mesh
 import ./plain/obj as plain_obj
 import ./plain/stl as plain_stl
-import ./printout
+import ./printout { Printout }
 import ./samples { Near, placed }
 import ./search { ForcedSize }
 
@@ -16,8 +16,8 @@ import ./search { ForcedSize }
 fn unpacked_files(packed: [u8]) -> (List<u8>, List<u8>)? {
   unpacked = archive.unpack(packed) catch _ { return none }
   (
-    samples.bytes_of(printout.as_obj(unpacked.model, unpacked.tagging)),
-    samples.bytes_of(printout.as_stl(unpacked.model, unpacked.tagging)),
+    samples.bytes_of(Printout.of(:obj, unpacked.model, unpacked.tagging)),
+    samples.bytes_of(Printout.of(:stl, unpacked.model, unpacked.tagging)),
   )
 }
 

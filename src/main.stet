@@ -7,11 +7,10 @@ import system
 import ./archive
 import ./formulas
 import ./geometry { Symmetry }
-import ./mesh
 import ./model_file { Contents, NeedsWholeFile }
 import ./obj
 import ./pieces
-import ./printout { Printout }
+import ./printout { FileType, Printout }
 import ./report
 import ./search
 import ./selection { Filter }
@@ -168,31 +167,21 @@ fn unpack(
   claim before save_printout(to, _) { refuse_same_file(input, to) returned _ }
   claim before save_printout(_, file) {
     last archive.unpack returned unpacked
-      and file.excerpt.is_from(unpacked.model, unpacked.tagging, filter, axes)
-      and (if filter == Filter {}
-          and axes == geometry.unturned
-          and unpacked.tagging.spans.size <= 1 {
-            mesh.has_same_corners(file.excerpt.model, unpacked.model)
-          })
+      and file.is_from(unpacked.model, unpacked.tagging, filter, axes)
   }
 
   refuse_same_file(input, output)
   refuse_overwrite(output, :unpack)
   unpacked = decode(read(input), input, reading)
-  is_stl = output.text().ends_with_no_case_ascii(".stl")
-  file = if is_stl {
-    printout.as_stl(take unpacked.model, unpacked.tagging, filter, axes)
-  } else {
-    printout.as_obj(take unpacked.model, unpacked.tagging, filter, axes)
-  }
-
+  file_type: FileType = if output.text().ends_with_no_case_ascii(".stl") { :stl } else { :obj }
+  file = Printout.of(file_type, take unpacked.model, unpacked.tagging, filter, axes)
   if filter != Filter {} and file.excerpt.model.faces.is_empty() {
     fail :bad_input("{name_of(input)}: it has no triangles with those tags")
   }
 
   refuse_overwrite(output, :unpack)  // A file may have been saved there meanwhile.
   save_printout(output, file)
-  if is_stl and file.excerpt.tagging.has_tags() {
+  if file_type == :stl and file.excerpt.tagging.has_tags() {
     io.print_error("facetpack: STL has no tags, so the parts, groups and materials are left out")
   }
 }

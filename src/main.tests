@@ -9,6 +9,7 @@ import server/scenarios {
 import sim
 import ./codes
 import ./geometry { Placement, Symmetry, Triangle }
+import ./mesh
 import ./range_coder
 import ./samples
 

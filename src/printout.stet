@@ -3,7 +3,7 @@ import parallel
 import ./geometry { Symmetry, unturned }
 import ./mesh { Mesh }
 import ./obj_writer
-import ./selection { Excerpt, Filter }
+import ./selection { Excerpt, Filter, Order }
 import ./stl
 import ./tagging { Tagging }
 import ./welding
@@ -13,14 +13,16 @@ pub type Printout { pub readonly excerpt: Excerpt, format: Format, piece_size: S
   where piece_size > 0
   claim if @format == :binary_stl { stl.are_all_floats(@excerpt.model.points) }
 
+pub type FileType = obj | stl
 type Format = obj | binary_stl | text_stl
 
 // Enough to fill a few hundred kilobytes, which stay in a core's cache.
 const usual_piece_size = 8192
 
-// The file has each point that it uses once, in the whole model's order, and the faces in order of
-// their tags.
-pub fn as_obj(
+// An OBJ file has each point that it uses once, in the whole model's order, and the faces in order
+// of their tags. An STL file is binary, unless a float would round one of its coordinates.
+pub fn Printout.of(
+  file_type: FileType,
   take model: Mesh,
   tagged: Tagging,
   filter: Filter = Filter {},
@@ -28,36 +30,31 @@ pub fn as_obj(
   piece_size: Size = usual_piece_size,
 ) -> Printout {
   proved require model.is_valid_within_limits() and tagged.face_count() == model.faces.size
-  claim result.excerpt.is_from(model, tagged, filter, axes)
-  claim if filter == Filter {} and axes == unturned and tagged.spans.size <= 1 {
-    mesh.has_same_corners(result.excerpt.model, model)
+  claim result.is_from(model, tagged, filter, axes)
+  claim (result.format == :obj) == (file_type == :obj)
+
+  var whole = model
+  if file_type == :obj { welding.weld(edit whole) }
+  order: Order = if file_type == :obj { :by_tags } else { :as_packed }
+  var excerpt = selection.excerpt(whole, tagged, filter, order)
+  excerpt.model.turn(axes)
+  format: Format = match file_type {
+    :obj => :obj
+    :stl => if stl.fits_floats(excerpt.model.points) { :binary_stl } else { :text_stl }
   }
 
-  var welded = model
-  welding.weld(edit welded)
-  var excerpt = selection.excerpt(welded, tagged, filter, :by_tags)
-  excerpt.model.turn(axes)
-  Printout { excerpt, format: :obj, piece_size }
+  Printout { excerpt, format, piece_size }
 }
 
-// The file is binary, unless a float would round one of its coordinates.
-pub fn as_stl(
-  take model: Mesh,
+// Only an OBJ file's faces may be sorted by their tags.
+pub spec fn Printout.is_from(
+  self,
+  whole: Mesh,
   tagged: Tagging,
-  filter: Filter = Filter {},
-  axes: Symmetry = unturned,
-  piece_size: Size = usual_piece_size,
-) -> Printout {
-  proved require model.is_valid_within_limits() and tagged.face_count() == model.faces.size
-  claim result.excerpt.is_from(model, tagged, filter, axes)
-  claim if filter == Filter {} and axes == unturned {
-    mesh.has_same_corners(result.excerpt.model, model)
-  }
-
-  var excerpt = selection.excerpt(model, tagged, filter, :as_packed)
-  excerpt.model.turn(axes)
-  format: Format = if stl.fits_floats(excerpt.model.points) { :binary_stl } else { :text_stl }
-  Printout { excerpt, format, piece_size }
+  filter: Filter,
+  axes: Symmetry,
+) -> Bool {
+  @excerpt.is_from(whole, tagged, filter, if @format == :obj { :by_tags } else { :as_packed }, axes)
 }
 
 fn Printout.item_count(self) -> Int {

@@ -11,8 +11,8 @@ import ./samples { Near }
 
 fn expect_plain_files(triangles: [Triangle], piece_size: Size, given: Labels = Labels {}) {
   (model, tagged) = (samples.mesh_of(triangles), Tagging.of(given, triangles.size))
-  obj_file = samples.bytes_of(as_obj(model, tagged, Filter {}, unturned, piece_size))
-  stl_file = samples.bytes_of(as_stl(model, tagged, Filter {}, unturned, piece_size))
+  obj_file = samples.bytes_of(Printout.of(:obj, model, tagged, Filter {}, unturned, piece_size))
+  stl_file = samples.bytes_of(Printout.of(:stl, model, tagged, Filter {}, unturned, piece_size))
 
   var built = plain_mesh.Builder.new(), plain = List<u8>()
   for triangle in triangles { built.add_triangle(triangle) }
@@ -101,38 +101,37 @@ test "a filter leaves the faces that match, and the points that those use, in an
   turned = built.mesh.in_axes(geometry.turn(axes, [1, 2, 3]))
   (kept, kept_tags) = plain_tags.select(turned, spelled, filter)
   plain_obj.write(kept, kept_tags, piece => plain.extend(piece))
-  expect samples.bytes_of(as_obj(model, tagged, filter, axes, 1 + rng.below(9))) == plain
+  expect samples.bytes_of(Printout.of(:obj, model, tagged, filter, axes, 1 + rng.below(9))) == plain
 
   plain.clear()
   plain_stl.write(kept, piece => plain.extend(piece))
-  expect samples.bytes_of(as_stl(model, tagged, filter, axes, 1 + rng.below(9))) == plain
+  expect samples.bytes_of(Printout.of(:stl, model, tagged, filter, axes, 1 + rng.below(9))) == plain
 }
 
 test "the parts in turn have each face once" (corners: List<[Near; 3]>, seed: u32) {
   var rng = random.new(seed)
   model = samples.mesh_of(samples.crowded(corners + corners))
   tagged = Tagging.of(samples.any_labels(edit rng, model.faces.size), model.faces.size)
-  parts =
-    samples.names.sorted().map(part => samples.bytes_of(as_obj(model, tagged, Filter { part })))
+  parts = samples.names.sorted()
+    .map(part => samples.bytes_of(Printout.of(:obj, model, tagged, Filter { part })))
   expect parts.flat_map(file => tagged_faces(file))
-    == tagged_faces(samples.bytes_of(as_obj(model, tagged)))
+    == tagged_faces(samples.bytes_of(Printout.of(:obj, model, tagged)))
 }
 
 test "a part's STL file is binary, even if a float would round another part" {
   far: Triangle = [[0, 0, 0], [1, 0, 0], [0, (1 << 24) + 1, 0]]
   model = samples.mesh_of([far] + samples.ornament(1, 1))
   tagged = Tagging.of(Labels { changes: [samples.change(:part, "cap", 1)] }, 3)
-  expect as_stl(model, tagged, Filter { part: "cap".bytes }).format == :binary_stl
-  expect as_stl(model, tagged, Filter { part: "".bytes }).format == :text_stl
+  expect Printout.of(:stl, model, tagged, Filter { part: "cap".bytes }).format == :binary_stl
+  expect Printout.of(:stl, model, tagged, Filter { part: "".bytes }).format == :text_stl
 }
 
 // Returns the triangles of the OBJ file, and those of the STL file.
 fn written_in(axes: Symmetry, triangles: [Triangle]) -> [List<Triangle>; 2] {
   (model, tagged) = (samples.mesh_of(triangles), Tagging.untagged(triangles.size))
-  [
-    samples.triangles_of(obj.read(samples.bytes_of(as_obj(model, tagged, Filter {}, axes))).model),
-    samples.triangles_of(stl.read(samples.bytes_of(as_stl(model, tagged, Filter {}, axes))).model),
-  ]
+  obj_file = samples.bytes_of(Printout.of(:obj, model, tagged, Filter {}, axes))
+  stl_file = samples.bytes_of(Printout.of(:stl, model, tagged, Filter {}, axes))
+  [samples.triangles_of(obj.read(obj_file).model), samples.triangles_of(stl.read(stl_file).model)]
 }
 
 test "corners anywhere on the grid are written where the axes put them" (

@@ -155,11 +155,11 @@ pub fn bytes_of(file: Printout) -> List<u8> {
 }
 
 pub fn obj_file(model: Mesh) -> List<u8> {
-  bytes_of(printout.as_obj(model, Tagging.untagged(model.faces.size)))
+  bytes_of(Printout.of(:obj, model, Tagging.untagged(model.faces.size)))
 }
 
 pub fn stl_file(model: Mesh) -> List<u8> {
-  bytes_of(printout.as_stl(model, Tagging.untagged(model.faces.size)))
+  bytes_of(Printout.of(:stl, model, Tagging.untagged(model.faces.size)))
 }
 
 // The ways that a file could pick its hashes to crowd a table.

@@ -22,12 +22,14 @@ pub type Order = as_packed | by_tags
 pub data Excerpt { model: Mesh, tagging: Tagging, sources: ProofOnly<List<Int>> }
 
 // It has each face that matches just once, with its tags and with its corners where the axes put
-// them, and has no other.
+// them, and has no other. If nothing asks for the faces to be picked or sorted, they also keep the
+// order that they have in the whole model.
 pub spec fn Excerpt.is_from(
   self,
   whole: Mesh,
   tagged: Tagging,
   filter: Filter,
+  order: Order,
   axes: Symmetry,
 ) -> Bool {
   mesh.has_corners_of(@model, whole, @sources, axes)
@@ -35,6 +37,9 @@ pub spec fn Excerpt.is_from(
     and (every face in 0..whole.faces.size {
       face < tagged.face_count()
         and @sources.count_of(face) == Int(matches(filter, tagged.names, tagged.tags_of(face)))
+    })
+    and (if filter == Filter {} and (order == :as_packed or tagged.spans.size <= 1) {
+      @sources == tagging.faces_between(0, whole.faces.size)
     })
 }
 
@@ -52,10 +57,7 @@ pub proof fn each_face_is_in_one_part(tagged: Tagging, face: Size, part: Name) {
 
 pub fn excerpt(take whole: Mesh, tagged: Tagging, filter: Filter, order: Order) -> Excerpt {
   proved require whole.is_valid_within_limits() and tagged.face_count() == whole.faces.size
-  claim result.is_from(whole, tagged, filter, unturned)
-  claim if filter == Filter {} and (order == :as_packed or tagged.spans.size <= 1) {
-    mesh.has_same_corners(result.model, whole)
-  }
+  claim result.is_from(whole, tagged, filter, order, unturned)
 
   if filter == Filter {} and (order == :as_packed or tagged.spans.size <= 1) {
     spec all = tagging.faces_between(0, whole.faces.size)
