@@ -5,74 +5,30 @@ import file_changes
 import io
 import system
 import ./archive
-import ./formulas
+import ./command_line { Command, Packing, Reading }
 import ./geometry { Symmetry }
 import ./model_file { Contents, NeedsWholeFile }
 import ./obj
 import ./pieces
 import ./printout { FileType, Printout }
 import ./report
-import ./search
 import ./selection { Filter }
 import ./stl
 import ./unpacking { Unpacked }
 
-// Compresses a triangle model without loss, storing each repeated patch once.
-data Options { command: Command }
-
-type Command =
-  | pack(model: cli.FileOrDash, packed: cli.FileOrDash, Packing)  // compress an OBJ or STL file
-  // restore it, as STL if MODEL ends in .stl, or else as OBJ
-  | unpack(packed: cli.FileOrDash, model: cli.FileOrDash, Restoring)
-  | report(packed: cli.FileOrDash, Reading)  // list the repeats that were found
-  | parts(packed: cli.FileOrDash, Reading)   // list the parts, groups and materials
-
-data Packing {
-  // copy any match of N or more triangles, even if that saves no room
-  forced_size: search.ForcedSize = search.max_forced_size,
-}
-
-data Reading {
-  // refuse a file of more than N triangles; by default, 2^24 or 1,024 for each byte of the file
-  limit: Size?,
-}
-
-data Restoring {
-  // refuse a file of more than N triangles; by default, 2^24 or 1,024 for each byte of the file
-  limit: Size?,
-  part: cli.AnyText?,      // write only the triangles of this part
-  group: cli.AnyText?,     // write only those of this group
-  material: cli.AnyText?,  // write only those of this material
-  axes: cli.AnyText?,      // write each point (x, y, z) in these axes, such as x,-z,y
-}
-  where axes is not some(given) or formulas.parse(given.text()) is not none,
-    "--axes needs x, y and z once each, with or without a minus, and no blanks, as in x,-z,y"
-
-Options is cli.Cli { command as "COMMAND" }
-Packing is cli.Cli { forced_size as "--force-size N" }
-Reading is cli.Cli { limit as "--max-triangles N" }
-
-Restoring is cli.Cli {
-  limit as "--max-triangles N",
-  part as "--part NAME",
-  group as "--group NAME",
-  material as "--material NAME",
-  axes as "--axes A,B,C"
-}
-
-fn Restoring.filter(self) -> Filter {
-  Filter { part: as_typed(@part), group: as_typed(@group), material: as_typed(@material) }
-}
-
-fn as_typed(name: cli.AnyText?) -> List<u8>? { system.raw_name_bytes((try name).text()) }
-
-fn Restoring.symmetry(self) -> Symmetry {
-  axes = @axes else return geometry.unturned
-  formulas.parse(axes.text()) else panic("cli.read has checked the axes")
-}
-
 // Each case holds the message for the user.
 type Failure = bad_input(Text) | bad_request(Text) | write_failed(Text)
+
+// Prints the message, and returns the exit code.
+fn Failure.report(self) -> u8 {
+  (exit_code, message): (u8, Str) = match self {
+    :bad_input(text) => (1, text)
+    :bad_request(text) => (2, text)
+    :write_failed(text) => (3, text)
+  }
+
+  io.report(exit_code, "facetpack: {system.unquoted_line(message)}")
+}
 
 // Nothing else writes a file, and these only do once the output has been told apart from the input.
 claim never uses files except [files.read, save_packed, save_printout]
@@ -89,48 +45,26 @@ claim before save_packed(_, bytes) {
 }
 
 fn main() -> u8 {
-  options = cli.read<Options>("facetpack", reject_repeats: true) catch e {
-    return cli.report(with_true_cause(e))
-  }
-
-  run(options.command) catch failure {
-    (exit_code, message): (u8, Str) = match failure {
-      :bad_input(text) => (1, text)
-      :bad_request(text) => (2, text)
-      :write_failed(text) => (3, text)
+  run(command_line.read()) catch e {
+    return match e {
+      cli.Error(refusal) => cli.report(refusal)
+      Failure(failure) => failure.report()
     }
-
-    return io.report(exit_code, "facetpack: {system.unquoted_line(message)}")
   }
 
   0
 }
 
-// cli counts the operands before it checks any value, so it blames them for `--axes x, y, z`.
-fn with_true_cause(take refusal: cli.Error) -> cli.Error {
-  if refusal.reason is not :too_few | :too_many { return refusal }
-  words = Env.args()
-  at = words.find_where(word => word == "--axes") else return refusal
-  value = words.get(at + 1) else return refusal
-  if formulas.parse(value) is not none { return refusal }
-  cli.invalid("facetpack", "--axes needs three terms after it, with no blanks, as in x,-z,y")
-}
-
-fn run(command: Command) fails Failure {
+fn run(command: Command) fails Failure | cli.Error {
   // A run that refuses its input or its command line has written no file.
-  claim if fails :bad_input(_) or fails :bad_request(_) {
+  claim if fails :bad_input(_) or fails :bad_request(_) or fails cli.Error(_) {
     save_packed never called and save_printout never called
   }
 
   match command {
     :pack(model, packed, packing) => pack(model, packed, packing)
-    :unpack(packed, model, restoring) => unpack(
-      packed,
-      model,
-      Reading { limit: restoring.limit },
-      restoring.filter(),
-      restoring.symmetry(),
-    )
+    :unpack(packed, model, reading, restoring) =>
+      unpack(packed, model, reading, restoring.filter(), restoring.symmetry())
     :report(packed, reading) => print_report(packed, reading)
     :parts(packed, reading) => print_parts(packed, reading)
   }
