@@ -1,11 +1,14 @@
-// The facetpack command. Only this module touches files.
+// The facetpack command.
 import cli
 import cores
-import file_changes
 import io
 import system
 import ./archive
 import ./command_line { Command, Packing, Reading }
+import ./failure { Failure }
+import ./files/guards { OutputKind, refuse_overwrite, refuse_same_file }
+import ./files/saving { save_packed, save_printout }
+import ./files/stats
 import ./geometry { Symmetry }
 import ./model_file { Contents, NeedsWholeFile }
 import ./obj
@@ -16,28 +19,14 @@ import ./selection { Filter }
 import ./stl
 import ./unpacking { Unpacked }
 
-// Each case holds the message for the user.
-type Failure = bad_input(Text) | bad_request(Text) | write_failed(Text)
-
-// Prints the message, and returns the exit code.
-fn Failure.report(self) -> u8 {
-  (exit_code, message): (u8, Str) = match self {
-    :bad_input(text) => (1, text)
-    :bad_request(text) => (2, text)
-    :write_failed(text) => (3, text)
-  }
-
-  io.report(exit_code, "facetpack: {system.unquoted_line(message)}")
-}
-
 // Nothing else writes a file, and these only do once the output has been told apart from the input.
 claim never uses files except [files.read, save_packed, save_printout]
 claim before save_packed(output, _) { refuse_same_file(_, output) returned _ }
 claim before save_printout(output, _) { refuse_same_file(_, output) returned _ }
 
 // Nor do they unless the latest look at the output found nothing that has to be kept.
-claim before save_packed(output, _) { last refuse_overwrite(output, Writer.pack) returned _ }
-claim before save_printout(output, _) { last refuse_overwrite(output, Writer.unpack) returned _ }
+claim before save_packed(output, _) { last refuse_overwrite(output, OutputKind.packed) returned _ }
+claim before save_printout(output, _) { last refuse_overwrite(output, OutputKind.model) returned _ }
 
 // No file is ever replaced by a packed model that has nothing in it.
 claim before save_packed(_, bytes) {
@@ -48,7 +37,7 @@ fn main() -> u8 {
   run(command_line.read()) catch e {
     return match e {
       cli.Error(refusal) => cli.report(refusal)
-      Failure(failure) => failure.report()
+      Failure(problem) => problem.report()
     }
   }
 
@@ -82,10 +71,10 @@ fn pack(input: cli.FileOrDash, output: cli.FileOrDash, packing: Packing) fails F
   }
 
   refuse_same_file(input, output)
-  refuse_overwrite(output, :pack)
+  refuse_overwrite(output, :packed)
   contents = read_model(input)
   packed = archive.pack(take contents.model, packing.forced_size, contents.labels)
-  refuse_overwrite(output, :pack)  // A file may have been saved there meanwhile.
+  refuse_overwrite(output, :packed)  // A file may have been saved there meanwhile.
   save_packed(output, packed.bytes)
   io.print_error(report.summary(packed.totals, packed.bytes.size))
 }
@@ -105,7 +94,7 @@ fn unpack(
   }
 
   refuse_same_file(input, output)
-  refuse_overwrite(output, :unpack)
+  refuse_overwrite(output, :model)
   unpacked = decode(read(input), input, reading)
   file_type: FileType = if output.text().ends_with_no_case_ascii(".stl") { :stl } else { :obj }
   file = Printout.of(file_type, take unpacked.model, unpacked.tagging, filter, axes)
@@ -113,7 +102,7 @@ fn unpack(
     fail :bad_input("{name_of(input)}: it has no triangles with those tags")
   }
 
-  refuse_overwrite(output, :unpack)  // A file may have been saved there meanwhile.
+  refuse_overwrite(output, :model)  // A file may have been saved there meanwhile.
   save_printout(output, file)
   if file_type == :stl and file.excerpt.tagging.has_tags() {
     io.print_error("facetpack: STL has no tags, so the parts, groups and materials are left out")
@@ -170,9 +159,9 @@ fn read_unchanged(input: cli.FileOrDash) -> Contents fails Failure {
   }
 
   before = stamp_of(file)
-  contents = read_contents(file, input) catch failure {
+  contents = read_contents(file, input) catch problem {
     refuse_change(before, file, input)
-    fail failure
+    fail problem
   }
 
   refuse_change(before, file, input)
@@ -192,7 +181,7 @@ fn stamp_of(file: io.File?) -> Stamp? fails Failure {
   stat = if file is some(opened) {
     opened.stat() catch e { fail :bad_request("{e}") }
   } else {
-    try stat_of_stream("/dev/stdin")
+    try stats.of_stream("/dev/stdin")
   }
 
   if stat.kind == :file { Stamp { size: stat.size, modified: stat.modified } } else { none }
@@ -259,103 +248,4 @@ fn name_of(input: cli.FileOrDash) -> Str {
 
 fn read(input: cli.FileOrDash) -> List<u8> fails Failure {
   io.reader_or_stdin(input.path()).read_all() catch e { fail :bad_request("{e}") }
-}
-
-fn save_packed(output: cli.FileOrDash, bytes: [u8]) fails Failure {
-  save(output, add => add(bytes))
-}
-
-// A file is replaced whole or not at all.
-fn save(output: cli.FileOrDash, fill: fn(fn([u8]) fails io.Error) fails io.Error) fails Failure {
-  io.save_or_print(output.path(), fill) catch e { fail :write_failed("{e}") }
-}
-
-// A plain file is written by one core while the others make its next pieces.
-fn save_printout(output: cli.FileOrDash, file: Printout) fails Failure {
-  numbers = file.piece_numbers()
-  if numbers.size == 1 or output.path() is not some(path) or not is_plain_or_missing(path) {
-    return save(output, add => file.write(add))
-  }
-
-  file_changes.save_by_writer(path, f: (edit writer) => {
-    writer = cores.fold(
-      numbers,
-      :in_order,
-      writer.take(),
-      number => file.piece(number),
-      (edit out, take piece) => out.add(piece),
-    )
-  }) catch e {
-    fail :write_failed("{e}")
-  }
-}
-
-fn is_plain_or_missing(path: Path) -> Bool {
-  found = io.stat_no_follow(path) catch _ { return false }
-  found is none or found?.kind == :file
-}
-
-table Writer | spares: Str {
-  pack       | "isn't a packed model"
-  unpack     | "is a packed model"
-}
-
-// `start` is the first bytes of a file that isn't empty.
-fn Writer.may_replace(self, start: [u8], file_size: Size) -> Bool {
-  match self {
-    // A binary STL file may begin with anything.
-    :pack => start.starts_with(archive.signature) and not stl.has_binary_size(start, file_size)
-    :unpack => not start.starts_with(archive.signature)
-  }
-}
-
-fn refuse_overwrite(output: cli.FileOrDash, writer: Writer) fails Failure {
-  path = output.path() else return
-  is_allowed = is_free_to_write(path, writer) catch e {
-    fail :bad_request("won't overwrite a file that can't be read: {e}")
-  }
-
-  if not is_allowed {
-    fail :bad_request("won't overwrite {output.text()}, which {writer.spares}")
-  }
-}
-
-fn is_free_to_write(path: Path, writer: Writer) -> Bool fails io.Error {
-  stat = io.stat(path) else return true
-  if stat.kind != :file or stat.size == 0 { return true }
-
-  // A save replaces nothing by way of a link such as /dev/stdout, even if that leads to a file.
-  if io.stat_no_follow(path)?.kind == :link and Disk.save_target(path) is :same { return true }
-
-  file = io.open(path)
-  writer.may_replace(file.reader(max_bytes: stl.header_size).read_all(), file.size())
-}
-
-// With no output, it's standard output that's compared.
-fn refuse_same_file(input: cli.FileOrDash, output: cli.FileOrDash?) fails Failure {
-  stats = (stat_of_input(input.path()), stat_of_output(output?.path())) catch e {
-    fail :bad_request("{e}")
-  }
-
-  if stats is (some(from), some(to)) and from.is_same_file(to) {
-    fail :bad_request("the output would overwrite the input")
-  }
-}
-
-fn stat_of_input(path: Path?) -> system.Stat? fails io.Error {
-  if path is some(name) { return io.stat(name) }
-
-  // This needs no /dev, but doesn't see a file that's open for writing too.
-  if Stdin.stat_file() is :ok(stat) { stat } else { stat_of_stream("/dev/stdin") }
-}
-
-fn stat_of_output(path: Path?) -> system.Stat? fails io.Error {
-  if path is some(name) { io.stat(name) } else { stat_of_stream("/dev/stdout") }
-}
-
-// Only a plain file counts, since a terminal loses nothing by being both input and output. A stream
-// still works where the system won't say what it leads to.
-fn stat_of_stream(name: Path) -> system.Stat? {
-  stat = try (io.stat(name) catch _ { none })
-  if stat.kind == :file { stat } else { none }
 }
