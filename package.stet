@@ -5,6 +5,6 @@ stet 55 sha384:26ddffcae810c9e652173bd82c143449b901fbec22662ef3d37be99e9c436ea6b
 limits src/main.stet
   may read $1, /dev/stdin, /dev/stdout
   may edit $2
-  only src/main, src/files/ may use files.read
+  only src/files/ may use files.read
   only src/files/saving may use files except files.read
   only src/main, src/files/ may use src/files/

@@ -1,4 +1,5 @@
 // The ways that a command can fail, and the exit code of each.
+import cli
 import io
 import system
 
@@ -14,4 +15,9 @@ pub fn Failure.report(self) -> u8 {
   }
 
   io.report(exit_code, "facetpack: {system.unquoted_line(message)}")
+}
+
+// What a message calls the input.
+pub fn name_of(input: cli.FileOrDash) -> Str {
+  if input.path() is none { "standard input" } else { input.text() }
 }

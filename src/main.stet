@@ -1,22 +1,17 @@
 // The facetpack command.
 import cli
-import cores
 import io
-import system
 import ./archive
 import ./command_line { Command, Packing, Reading }
-import ./failure { Failure }
+import ./failure { Failure, name_of }
 import ./files/guards { OutputKind, refuse_overwrite, refuse_same_file }
+import ./files/loading
 import ./files/saving { save_packed, save_printout }
-import ./files/stats
 import ./geometry { Symmetry }
-import ./model_file { Contents, NeedsWholeFile }
-import ./obj
-import ./pieces
+import ./model_file { Contents }
 import ./printout { FileType, Printout }
 import ./report
 import ./selection { Filter }
-import ./stl
 import ./unpacking { Unpacked }
 
 // Nothing else writes a file, and these only do once the output has been told apart from the input.
@@ -95,7 +90,7 @@ fn unpack(
 
   refuse_same_file(input, output)
   refuse_overwrite(output, :model)
-  unpacked = decode(read(input), input, reading)
+  unpacked = decode(loading.read_bytes(input), input, reading)
   file_type: FileType = if output.text().ends_with_no_case_ascii(".stl") { :stl } else { :obj }
   file = Printout.of(file_type, take unpacked.model, unpacked.tagging, filter, axes)
   if filter != Filter {} and file.excerpt.model.faces.is_empty() {
@@ -113,7 +108,7 @@ fn print_report(input: cli.FileOrDash, reading: Reading) fails Failure {
   claim before io.with_stdout(_) { refuse_same_file(input, _) returned _ }
 
   refuse_same_file(input, none)
-  bytes = read(input)
+  bytes = loading.read_bytes(input)
   unpacked = decode(bytes, input, reading)
   io.with_stdout(add => report.write(unpacked, bytes.size, add)) catch e {
     fail :write_failed("{e}")
@@ -124,7 +119,7 @@ fn print_parts(input: cli.FileOrDash, reading: Reading) fails Failure {
   claim before io.with_stdout(_) { refuse_same_file(input, _) returned _ }
 
   refuse_same_file(input, none)
-  unpacked = decode(read(input), input, reading)
+  unpacked = decode(loading.read_bytes(input), input, reading)
   io.with_stdout(add => report.write_parts(unpacked.tagging, add)) catch e {
     fail :write_failed("{e}")
   }
@@ -135,7 +130,7 @@ fn read_model(input: cli.FileOrDash) -> Contents fails Failure {
     result.model.is_valid_within_limits() and result.model.faces.size > 0
   }
 
-  contents = read_unchanged(input)
+  contents = loading.read_unchanged_model(input)
 
   // This is what an export leaves if it fails before its first face.
   if contents.model.faces.is_empty() { fail :bad_input("{name_of(input)}: it has no triangles") }
@@ -150,78 +145,6 @@ fn read_model(input: cli.FileOrDash) -> Contents fails Failure {
   }
 
   contents
-}
-
-// A change is reported ahead of any other fault, since it may be the cause.
-fn read_unchanged(input: cli.FileOrDash) -> Contents fails Failure {
-  file = (if input.path() is some(path) { io.open(path) } else { io.open_stdin() }) catch e {
-    fail :bad_request("{e}")
-  }
-
-  before = stamp_of(file)
-  contents = read_contents(file, input) catch problem {
-    refuse_change(before, file, input)
-    fail problem
-  }
-
-  refuse_change(before, file, input)
-  contents
-}
-
-fn refuse_change(before: Stamp?, file: io.File?, input: cli.FileOrDash) fails Failure {
-  if stamp_of(file) != before {
-    fail :bad_request("{name_of(input)}: it changed while it was being read")
-  }
-}
-
-data Stamp { size: Int, modified: system.FileTime }
-
-// Only a plain file has one. With no file, it's that of standard input, which is read as a stream.
-fn stamp_of(file: io.File?) -> Stamp? fails Failure {
-  stat = if file is some(opened) {
-    opened.stat() catch e { fail :bad_request("{e}") }
-  } else {
-    try stats.of_stream("/dev/stdin")
-  }
-
-  if stat.kind == :file { Stamp { size: stat.size, modified: stat.modified } } else { none }
-}
-
-fn read_contents(file: io.File?, input: cli.FileOrDash) -> Contents fails Failure {
-  opened = file else return parse(read(input), input)
-  if take read_large_file(opened) is some(contents) { return contents }
-  bytes = opened.reader().read_all() catch e { fail :bad_request("{e}") }
-  parse(bytes, input)
-}
-
-// Returns none unless it's a plain file that's worth reading in pieces, and that succeeds. If
-// anything goes wrong, reading the whole file will say what.
-fn read_large_file(file: io.File) -> Contents? {
-  stat = file.stat() catch _ { return none }
-  if stat.kind != :file or stat.size <= pieces.piece_size { return none }
-
-  cores.use_huge_pages()
-  pieces.read(stat.size, fill: (at, edit buffer) => {
-    count = file.read_at(at, edit buffer) catch _ { 0 }
-    if count != buffer.size { fail NeedsWholeFile {} }
-  }) catch _ {
-    return none
-  }
-}
-
-fn parse(file: [u8], input: cli.FileOrDash) -> Contents fails Failure {
-  if file.size > pieces.piece_size {
-    {
-      return pieces.read(
-        file.size,
-        fill: (at, edit buffer) => buffer.copy_from(file[at..at + buffer.size]),
-      )
-    } catch NeedsWholeFile(_) {}
-  }
-
-  (if stl.is_stl(file) { stl.read(file) } else { obj.read(file) }) catch model_file.Malformed(e) {
-    fail :bad_input("{name_of(input)}: {e.message}")
-  }
 }
 
 fn decode(bytes: [u8], input: cli.FileOrDash, reading: Reading) -> Unpacked fails Failure {
@@ -240,12 +163,4 @@ fn decode(bytes: [u8], input: cli.FileOrDash, reading: Reading) -> Unpacked fail
 
     fail :bad_input("{name_of(input)}: {e.message}{advice}")
   }
-}
-
-fn name_of(input: cli.FileOrDash) -> Str {
-  if input.path() is none { "standard input" } else { input.text() }
-}
-
-fn read(input: cli.FileOrDash) -> List<u8> fails Failure {
-  io.reader_or_stdin(input.path()).read_all() catch e { fail :bad_request("{e}") }
 }

@@ -10,8 +10,11 @@ import sim
 import ./codes
 import ./geometry { Placement, Symmetry, Triangle }
 import ./mesh
+import ./obj
+import ./pieces
 import ./range_coder
 import ./samples
+import ./stl
 
 const square = "v 0 0 0\nv 9 0 0\nv 9 9 0\nv 0 9 0\nf 1 2 3\nf 1 3 4\n"
 const old_packed = "FPAK, and precious"

@@ -15,7 +15,7 @@ internal fn of_output(path: Path?) -> system.Stat? fails io.Error {
 
 // Only a plain file counts, since a terminal loses nothing by being both input and output. A stream
 // still works where the system won't say what it leads to.
-pub fn of_stream(name: Path) -> system.Stat? {
+internal fn of_stream(name: Path) -> system.Stat? {
   stat = try (io.stat(name) catch _ { none })
   if stat.kind == :file { stat } else { none }
 }
