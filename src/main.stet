@@ -1,4 +1,4 @@
-// The facetpack command.
+// The four commands of facetpack. They reach files only by way of the modules in files/.
 import cli
 import io
 import ./archive
@@ -49,8 +49,8 @@ fn run(command: Command) fails Failure | cli.Error {
     :pack(model, packed, packing) => pack(model, packed, packing)
     :unpack(packed, model, reading, restoring) =>
       unpack(packed, model, reading, restoring.filter(), restoring.symmetry())
-    :report(packed, reading) => print_report(packed, reading)
-    :parts(packed, reading) => print_parts(packed, reading)
+    :report(packed, reading) => list(:repeats, packed, reading)
+    :parts(packed, reading) => list(:parts, packed, reading)
   }
 }
 
@@ -104,23 +104,18 @@ fn unpack(
   }
 }
 
-fn print_report(input: cli.FileOrDash, reading: Reading) fails Failure {
+type Listing = repeats | parts
+
+fn list(listing: Listing, input: cli.FileOrDash, reading: Reading) fails Failure {
   claim before io.with_stdout(_) { refuse_same_file(input, _) returned _ }
 
   refuse_same_file(input, none)
   bytes = loading.read_bytes(input)
   unpacked = decode(bytes, input, reading)
-  io.with_stdout(add => report.write(unpacked, bytes.size, add)) catch e {
-    fail :write_failed("{e}")
-  }
-}
-
-fn print_parts(input: cli.FileOrDash, reading: Reading) fails Failure {
-  claim before io.with_stdout(_) { refuse_same_file(input, _) returned _ }
-
-  refuse_same_file(input, none)
-  unpacked = decode(loading.read_bytes(input), input, reading)
-  io.with_stdout(add => report.write_parts(unpacked.tagging, add)) catch e {
+  io.with_stdout(add => match listing {
+    :repeats => report.write(unpacked, bytes.size, add)
+    :parts => report.write_parts(unpacked.tagging, add)
+  }) catch e {
     fail :write_failed("{e}")
   }
 }
