@@ -56,6 +56,7 @@ fn run(command: Command) fails Failure | cli.Error {
 
 fn pack(input: cli.FileOrDash, output: cli.FileOrDash, packing: Packing) fails Failure {
   claim if succeeds { save_packed returned _ }
+  claim if fails :bad_input(_) or fails :bad_request(_) { save_packed never called }
   claim before save_packed(to, _) { refuse_same_file(input, to) returned _ }
   claim before save_packed(_, bytes) {
     last read_model returned file
@@ -82,6 +83,7 @@ fn unpack(
   axes: Symmetry,
 ) fails Failure {
   claim if succeeds { save_printout returned _ }
+  claim if fails :bad_input(_) or fails :bad_request(_) { save_printout never called }
   claim before save_printout(to, _) { refuse_same_file(input, to) returned _ }
   claim before save_printout(_, file) {
     last archive.unpack returned unpacked

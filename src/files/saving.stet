@@ -7,6 +7,8 @@ import ../failure { Failure }
 import ../printout { Printout }
 
 pub fn save_packed(output: cli.FileOrDash, bytes: [u8]) fails Failure {
+  claim succeeds or fails :write_failed(_)
+
   save(output, add => add(bytes))
 }
 
@@ -17,6 +19,8 @@ fn save(output: cli.FileOrDash, fill: fn(fn([u8]) fails io.Error) fails io.Error
 
 // A plain file is written by one core while the others make its next pieces.
 pub fn save_printout(output: cli.FileOrDash, file: Printout) fails Failure {
+  claim succeeds or fails :write_failed(_)
+
   numbers = file.piece_numbers()
   if numbers.size == 1 or output.path() is not some(path) or not is_plain_or_missing(path) {
     return save(output, add => file.write(add))
