@@ -32,9 +32,21 @@ fn size_of(name: Str) -> Size {
   read_file_bytes(name)?.size else panic("{name} wasn't written")
 }
 
-fn refusal(exit_code: Int, message: Str) -> CommandResult {
-  CommandResult { exit_code, stderr: "facetpack: {message}\n" }
+// The command has to fail with just this message, and leave every file as it was.
+fn expect_refused(command: Str, exit_code: Int, message: Str, input: [u8] = []) {
+  expect refusal_of(command, exit_code, input) == "facetpack: {message}\n"
 }
+
+// The same, but it returns the message, for a test that only knows a part of it.
+fn refusal_of(command: Str, exit_code: Int, input: [u8] = []) -> Text {
+  before = all_files()
+  run = run_command(command, input)
+  expect run.exit_code == exit_code and run.stdout == ""
+  expect all_files() == before
+  run.stderr
+}
+
+fn all_files() -> Map<Text, List<u8>> { main_host().edit_disk(disk => disk.files) }
 
 test "a model is packed and unpacked" with scenarios {
   with_tool(() => {
@@ -78,37 +90,54 @@ test "a dash is standard input or output" with scenarios {
   })
 }
 
-test "the user is told when the file has something that's dropped, and only then" with scenarios {
+test "the user is told when an OBJ file has something that's dropped, and only then"
+    with scenarios {
   with_tool(() => {
     for line in ["vn 0 0 1", "vt 0 0", "s 1", "v 0 0 0 1 1 1"] {
-      run = run_command("pack - packed", input: "{square}{line}\n")
-      expect run.exit_code == 0 and run.stderr.starts_with("facetpack: only the triangles are kept")
+      expect warnings_for("{square}{line}\n", triangles: 2) == [extras_warning]
     }
 
     tagged = "mtllib shop.mtl\no cap\ng top\nusemtl glass\n{square}o spare\n"
-    expect run_command("pack - packed", input: tagged).stderr.starts_with("2 triangles in ")
-
-    flat = "s off\n{square}s 0\n"
-    expect run_command("pack - packed", input: flat).stderr.starts_with("2 triangles in ")
+    expect warnings_for(tagged, triangles: 2).is_empty()
+    expect warnings_for("s off\n{square}s 0\n", triangles: 2).is_empty()
   })
 }
 
-test "a run that fails says why, and leaves the files alone" with scenarios {
+test "a malformed model is refused, with its line" with scenarios {
+  message = "a coordinate isn't a whole number"
   with_tool(() => {
-    expect run_command("pack - old.fpak", input: "v 0 0.5 0")
-      == refusal(1, "standard input: line 1: a coordinate isn't a whole number")
-    expect run_command("unpack in.obj old") == refusal(1, "in.obj: it isn't a packed model")
-    expect run_command("report old") == refusal(1, "old: it isn't a packed model")
-    expect run_command("parts old") == refusal(1, "old: it isn't a packed model")
-    expect run_command("parts missing") == refusal(2, "\"missing\": no such file or folder")
-    expect run_command("pack --force-size 0 in.obj old.fpak").exit_code == 2
-    expect run_command("pack missing old.fpak") == refusal(2, "\"missing\": no such file or folder")
-    expect run_command("pack in.obj ./in.obj") == refusal(2, "the output would overwrite the input")
-    expect run_command("unpack old old") == refusal(2, "the output would overwrite the input")
-    expect run_command("pack in.obj nowhere/packed").exit_code == 3
-    expect run_command("pack in.obj").exit_code == 2
-    expect read_file("old") == "precious" and read_file("in.obj") == square
-    expect read_file("old.fpak") == old_packed
+    expect_refused("pack - old.fpak", 1, "standard input: line 1: {message}", input: "v 0 0.5 0")
+  })
+}
+
+test "an input that isn't a packed model is refused" with scenarios {
+  with_tool(() => {
+    expect_refused("unpack in.obj old", 1, "in.obj: it isn't a packed model")
+    expect_refused("report old", 1, "old: it isn't a packed model")
+    expect_refused("parts old", 1, "old: it isn't a packed model")
+  })
+}
+
+test "a missing input is refused" with scenarios {
+  command = each("parts missing", "pack missing old.fpak")
+  with_tool(() => expect_refused(command, 2, "\"missing\": no such file or folder"))
+}
+
+test "a value that's out of range, or a missing operand, is refused" with scenarios {
+  with_tool(() => {
+    expect refusal_of("pack --force-size 0 in.obj old.fpak", 2).contains("--force-size")
+    expect refusal_of("pack in.obj", 2).contains("too few arguments")
+  })
+}
+
+test "the output can't be the input" with scenarios {
+  command = each("pack in.obj ./in.obj", "unpack old old")
+  with_tool(() => expect_refused(command, 2, "the output would overwrite the input"))
+}
+
+test "an output that can't be written gives exit code 3" with scenarios {
+  with_tool(() => {
+    expect refusal_of("pack in.obj nowhere/packed", 3).contains("nowhere")
   })
 }
 
@@ -168,10 +197,9 @@ test "a file with too many triangles is refused, unless the user allows them" wi
     expect run_command("pack in.obj packed").exit_code == 0
     too_large =
       "packed: it holds more triangles than the limit of 1, which --max-triangles can raise"
-    expect run_command("unpack --max-triangles 1 packed old") == refusal(1, too_large)
-    expect run_command("report --max-triangles 1 packed") == refusal(1, too_large)
-    expect run_command("parts --max-triangles 1 packed") == refusal(1, too_large)
-    expect read_file("old") == "precious"
+    expect_refused("unpack --max-triangles 1 packed old", 1, too_large)
+    expect_refused("report --max-triangles 1 packed", 1, too_large)
+    expect_refused("parts --max-triangles 1 packed", 1, too_large)
     expect run_command("unpack --max-triangles 2 packed -") == CommandResult { stdout: square }
   })
 }
@@ -182,8 +210,8 @@ test "a tiny file can't ask for a billion triangles" with scenarios {
   var file = concat(["FPAK", [1], encoder.finish()])
   file.put_le32(crc.crc32(0, file))
   with_tool(() => {
-    run = run_command(each("unpack - old", "report -", "parts -"), input: file)
-    expect run.exit_code == 1 and run.stderr.contains("the limit of 16,777,216,")
+    command = each("unpack - old", "report -", "parts -")
+    expect refusal_of(command, 1, input: file).contains("the limit of 16,777,216,")
   })
 }
 
@@ -192,8 +220,7 @@ test "a failed export doesn't replace a packed model" with scenarios {
   export = each("", "# bottle\no glass\nv 0 0 0\nv 5 0 0\nv 0 5 0\n", "solid cap\nendsolid cap\n")
   with_tool(() => {
     expect run_command("pack - old.fpak", input: triangle).exit_code == 0
-    expect run_command("pack - old.fpak", input: export)
-      == refusal(1, "standard input: it has no triangles")
+    expect_refused("pack - old.fpak", 1, "standard input: it has no triangles", input: export)
     expect run_command("unpack old.fpak -") == CommandResult { stdout: triangle }
   })
 }
@@ -208,11 +235,8 @@ test "an input with no triangles is refused, whatever its format and however it'
   with_tool(() => {
     write_file("export", file)
     for output in ["old.fpak", "new", "-"] {
-      expect run_command("pack {input} {output}", input: file)
-        == refusal(1, "{name}: it has no triangles")
+      expect_refused("pack {input} {output}", 1, "{name}: it has no triangles", input: file)
     }
-
-    expect read_file("old.fpak") == old_packed and read_file("new") is none
   })
 }
 
@@ -223,8 +247,12 @@ test "an empty model that an earlier version packed still opens" with scenarios 
     expect run_command("report -", input: file)
       == CommandResult { stdout: "0 triangles in 17 bytes: 0 stored, and 0 copied by 0 repeats\n" }
     expect run_command("parts -", input: file) == CommandResult {}
-    expect run_command("unpack --part '' - -", input: file)
-      == refusal(1, "standard input: it has no triangles with those tags")
+    expect_refused(
+      "unpack --part '' - -",
+      1,
+      "standard input: it has no triangles with those tags",
+      input: file,
+    )
   })
 }
 
@@ -254,8 +282,7 @@ test "three like strips that are each placed twice are each stored once" with sc
       stderr: "72 triangles in {size_of("packed")} bytes: 36 stored, and 36 copied by 3 repeats\n",
     }
 
-    limited = run_command("unpack --max-triangles 71 packed -")
-    expect limited.exit_code == 1 and limited.stdout == "" and limited.stderr.contains("limit")
+    expect refusal_of("unpack --max-triangles 71 packed -", 1).contains("limit")
   })
 }
 
@@ -413,6 +440,14 @@ test "STL is written as if there were no tags, with a warning if there were" wit
   })
 }
 
+test "an STL file of one material gets that warning too" with scenarios {
+  with_bottle(() => {
+    expect run_command("unpack --material 'Material #25' bottle.fpak glass.stl")
+      == CommandResult { stderr: stl_warning }
+    expect size_of("glass.stl") == 84 + 2 * 50
+  })
+}
+
 test "one part can be unpacked alone" with scenarios {
   stdout = """
     mtllib shop.mtl
@@ -432,9 +467,6 @@ test "one part can be unpacked alone" with scenarios {
   with_bottle(() => {
     expect run_command("unpack --part 'right gem' --group wall bottle.fpak -")
       == CommandResult { stdout }
-    expect run_command("unpack --material 'Material #25' bottle.fpak glass.stl")
-      == CommandResult { stderr: stl_warning }
-    expect size_of("glass.stl") == 84 + 2 * 50
   })
 }
 
@@ -457,18 +489,18 @@ test "nothing is written if no triangle has all of the names, whole" with scenar
   )
   with_bottle(() => {
     for output in ["-", "old", "new.stl"] {
-      expect run_command("unpack {options} bottle.fpak {output}")
-        == refusal(1, "bottle.fpak: it has no triangles with those tags")
+      expect_refused(
+        "unpack {options} bottle.fpak {output}",
+        1,
+        "bottle.fpak: it has no triangles with those tags",
+      )
     }
-
-    expect read_file("old") == "precious" and read_file("new.stl") is none
   })
 }
 
 test "the limit counts the whole model, and not just the part" with scenarios {
   with_bottle(() => {
-    limited = run_command("unpack --part glass --max-triangles 7 bottle.fpak -")
-    expect limited.exit_code == 1 and limited.stdout == "" and limited.stderr.contains("limit")
+    expect refusal_of("unpack --part glass --max-triangles 7 bottle.fpak -", 1).contains("limit")
     expect run_command("unpack --part glass --max-triangles 8 bottle.fpak -").exit_code == 0
   })
 }
@@ -659,29 +691,32 @@ test "bad axes are refused, as are any for another command, and nothing is writt
     "parts --axes x,y,z flask.fpak",
   )
 
-  with_flask(() => {
-    run = run_command(command)
-    expect run.exit_code == 2 and run.stdout == "" and run.stderr.contains("--axes")
-    expect read_file("old") == "precious" and read_file("old.fpak") == old_packed
-  })
+  with_flask(() => { expect refusal_of(command, 2).contains("--axes") })
 }
 
 test "good axes aren't blamed for a missing operand" with scenarios {
   with_tool(() => {
-    expect run_command("unpack --axes x,-z,y packed")
-      == refusal(2, "too few arguments for PACKED MODEL: expected 2 (see --help)")
+    expect_refused(
+      "unpack --axes x,-z,y packed",
+      2,
+      "too few arguments for PACKED MODEL: expected 2 (see --help)",
+    )
   })
 }
 
 test "a slip such as `pack *.obj` or `unpack *.fpak` destroys nothing" with scenarios {
-  (command, second) =
-    each(("pack in.obj flask.obj", "flask.obj"), ("unpack a.fpak flask.fpak", "flask.fpak"))
   with_flask(() => {
     expect run_command("pack in.obj a.fpak").exit_code == 0
-    before = read_file_bytes(second)
-    run = run_command(command)
-    expect run.exit_code == 2 and run.stdout == "" and run.stderr.contains("overwrite")
-    expect read_file_bytes(second) == before
+    expect_refused(
+      "pack in.obj flask.obj",
+      2,
+      "won't overwrite flask.obj, which isn't a packed model",
+    )
+    expect_refused(
+      "unpack a.fpak flask.fpak",
+      2,
+      "won't overwrite flask.fpak, which is a packed model",
+    )
   })
 }
 
@@ -705,10 +740,6 @@ fn old_outputs() -> List<(List<u8>, Bool, Bool)> {
   ]
 }
 
-fn expect_overwrite_refused(run: CommandResult) {
-  expect run.exit_code == 2 and run.stdout == "" and run.stderr.contains("overwrite")
-}
-
 test "what an output holds decides whether it's replaced, whatever it's called" with scenarios {
   (held, by_pack, by_unpack) = old_outputs()[each(0..old_outputs().size)]
   (command, is_allowed) = each(("pack in.obj", by_pack), ("unpack packed", by_unpack))
@@ -722,13 +753,12 @@ test "what an output holds decides whether it's replaced, whatever it's called" 
       ("link", "out"),
     ] {
       write_file(file, held)
-      run = run_command("{command} {output}")
       if is_allowed {
-        expect run.exit_code == 0 and run_command("{command} new.{output}").exit_code == 0
+        expect run_command("{command} {output}").exit_code == 0
+        expect run_command("{command} new.{output}").exit_code == 0
         expect read_file_bytes(file) == read_file_bytes("new.{output}")
       } else {
-        expect_overwrite_refused(run)
-        expect read_file_bytes(file) == held
+        expect refusal_of("{command} {output}", 2).contains("overwrite")
       }
     }
   })
@@ -740,8 +770,7 @@ test "an output that can be written but not read is left alone" with scenarios {
     expect run_command("pack in.obj packed").exit_code == 0
     write_file("out", held)
     main_host().run_function(() => file_details.chmod("out", 0o200))
-    expect_overwrite_refused(run_command(command))
-    expect read_file("out") == held
+    expect refusal_of(command, 2).contains("overwrite")
   })
 }
 
@@ -832,14 +861,9 @@ test "a model that's replaced by a rename is packed whole, since its own file ha
 
 test "an OBJ file that's cut short in its last face doesn't gain a false triangle" with scenarios {
   vertices = List.filled_by(12, n => "v {n + 1} {(n + 1) * (n + 1)} 0\n").join("")
+  message = "standard input: its last line has no line ending, so it may be cut short. If it's whole, add a line ending"
   with_tool(() => {
-    run = run_command("pack - old.fpak", input: "{vertices}f 1 2 3\nf 10 11 1")
-    expect run == refusal(
-      1,
-      "standard input: its last line has no line ending, so it may be cut short. If it's whole, add a line ending",
-    )
-
-    expect read_file("old.fpak") == old_packed
+    expect_refused("pack - old.fpak", 1, message, input: "{vertices}f 1 2 3\nf 10 11 1")
   })
 }
 
@@ -857,20 +881,22 @@ test "an option that's given twice is refused, and nothing is written" with scen
   )
 
   with_flask(() => {
-    expect run_command(command) == refusal(2, "{option} was given twice (see --help)")
-    expect read_file("old") == "precious" and read_file("old.fpak") == old_packed
+    expect_refused(command, 2, "{option} was given twice (see --help)")
   })
 }
 
 const solids_warning = "facetpack: the file's solids are merged, and their names aren't kept"
 const extras_warning = "facetpack: only the triangles are kept, with their tags, and not colors, textures, smoothing or normals"
 
-// Returns the lines that come before the summary.
-fn warnings_for(file: [u8]) -> List<Text> {
+// Packs the file to old.fpak, both by name and from standard input. Returns the lines that come
+// before the summary, which has to count this many triangles.
+fn warnings_for(file: [u8], triangles: Size) -> List<Text> {
   write_file("in", file)
+  piped = run_command("pack - old.fpak", input: file)
   run = run_command("pack in old.fpak")
-  expect run.exit_code == 0 and run.stdout == ""
+  expect run.exit_code == 0 and run.stdout == "" and piped == run
   lines = run.stderr.lines()
+  expect lines[lines.size - 1].starts_with("{triangles.with_commas()} triangles in ")
   lines[..lines.size - 1].map(line => "{line}")
 }
 
@@ -883,8 +909,8 @@ fn solid(name: Str, facet_count: Size) -> Text {
 test "the user is told that an STL file's solids are merged, or its color is dropped"
     with scenarios {
   with_tool(() => {
-    expect warnings_for(solid("cap", 1) + solid("glass", 1)) == [solids_warning]
-    expect warnings_for(concat(["COLOR=", samples.stl_file(square_mesh())[6..]]))
+    expect warnings_for(solid("cap", 1) + solid("glass", 1), triangles: 2) == [solids_warning]
+    expect warnings_for(concat(["COLOR=", samples.stl_file(square_mesh())[6..]]), triangles: 2)
       == [extras_warning]
   })
 }
@@ -896,7 +922,7 @@ test "any text STL file of several solids gets one warning, and one of a single 
   file = facet_counts.map(count => solid(name, count)).join("")
   with_tool(() => {
     expected: List<Text> = if facet_counts.size > 1 { [solids_warning] } else { [] }
-    expect warnings_for(each(file, file.upper_ascii())) == expected
+    expect warnings_for(each(file, file.upper_ascii()), facet_counts.sum()) == expected
     expect read_file_bytes("old.fpak") == packed_alone(solid("", facet_counts.sum()))
   })
 }
@@ -921,6 +947,7 @@ test "COLOR= anywhere in a binary STL file's comment gets one warning, whole or 
   file[file.size - 1] = u8(Int(has_colored_facet))
   with_tool(() => {
     expected: List<Text> = if is_color or has_colored_facet { [extras_warning] } else { [] }
-    expect warnings_for(file) == expected and read_file_bytes("old.fpak") == packed_alone(plain)
+    expect warnings_for(file, (file.size - stl.header_size) / stl.record_size) == expected
+    expect read_file_bytes("old.fpak") == packed_alone(plain)
   })
 }
