@@ -1,7 +1,7 @@
 // `unpack --axes` writes a model in other axes.
 import server/scenarios { CommandResult, read_file, read_file_bytes, run_command }
 import ../main { expect_refused, refusal_of, with_tool }
-import ./models { with_flask }
+import ./models { with_flask, with_gems }
 
 test "the axes x,y,z change nothing" with scenarios {
   stdout = """
@@ -95,6 +95,13 @@ test "a square that faced up still does, in axes that mirror it" with scenarios 
   })
 }
 
+test "the faces that are in no part are unpacked in axes that mirror them" with scenarios {
+  with_gems(() => {
+    expect run_command("unpack --part '' --axes x,z,y gems.fpak -")
+      == CommandResult { stdout: "v 0 0 0\nv 3 0 0\nv 3 1 2\nv 0 0 5\nf 1 3 2\nf 1 4 3\n" }
+  })
+}
+
 test "an STL file's normals are in the new axes too" with scenarios {
   input = "v 0 0 0\nv 16777217 0 0\nv 0 1 0\nf 1 2 3\n"
   written = """
@@ -158,6 +165,17 @@ test "bad axes are refused, as are any for another command, and nothing is writt
   )
 
   with_flask(() => { expect refusal_of(command, 2).contains("--axes") })
+}
+
+test "the message says what's wrong with the axes, even if their blanks make extra operands"
+    with scenarios {
+  (axes, needs) = each(
+    ("x,y", "x, y and z once each, with or without a minus, and no blanks"),
+    ("x, y, z", "three terms after it, with no blanks"),
+  )
+
+  message = "--axes needs {needs}, as in x,-z,y (see --help)"
+  with_flask(() => expect_refused("unpack --axes {axes} flask.fpak -", 2, message))
 }
 
 test "good axes aren't blamed for a missing operand" with scenarios {

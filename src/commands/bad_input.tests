@@ -1,4 +1,4 @@
-// An input that's missing, malformed or left by a failed export is refused.
+// An input that's missing, malformed, damaged or left by a failed export is refused.
 import server/scenarios { CommandResult, run_command, write_file }
 import ../main { expect_refused, with_tool }
 import ../pieces
@@ -13,6 +13,8 @@ test "a malformed model is refused, with its line" with scenarios {
   message = "a coordinate isn't a whole number"
   with_tool(() => {
     expect_refused("pack - old.fpak", 1, "standard input: line 1: {message}", input: "v 0 0.5 0")
+    input = "v 0 0 0\nv 12.5 0 0\nv 0 1 0\nf 1 2 3\n"
+    expect_refused("pack - old.fpak", 1, "standard input: line 2: {message}", input)
   })
 }
 
@@ -22,6 +24,13 @@ test "an input that isn't a packed model is refused" with scenarios {
     expect_refused("report old", 1, "old: it isn't a packed model")
     expect_refused("parts old", 1, "old: it isn't a packed model")
   })
+}
+
+test "a damaged file is refused" with scenarios {
+  input = "FPAK\u{1}abcdefghijklmnop"
+  with_tool(
+    () => expect_refused("report -", 1, "standard input: it's damaged or incomplete", input)
+  )
 }
 
 test "a failed export doesn't replace a packed model" with scenarios {

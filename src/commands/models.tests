@@ -108,3 +108,44 @@ pub fn flat_file(format: InputFormat, is_large: Bool, height: Int) -> List<u8> {
   expect (file.size > pieces.piece_size) == is_large
   file
 }
+
+// A gem in no part, and three copies of it that are each a part. It has a normal too.
+pub const gems = """
+  v 0 0 0
+  v 3 0 0
+  v 3 2 1
+  v 0 5 0
+  f 1 2 3
+  f 1 3 4
+  o moved
+  v 2.0e1 0 0
+  v 23.000 0 0
+  v 23 2 1
+  v 20 5 0
+  vn 0 0 1
+  f -4//1 -3//1 -2//1
+  f -4//1 -2//1 -1//1
+  o mirrored
+  v 50 0 -4
+  v 47 0 -4
+  v 47 2 -3
+  v 50 5 -4
+  f 9 11 10
+  f 9 12 11
+  o turned
+  v 80 0 0
+  v 80 3 0
+  v 78 3 1
+  v 75 0 0
+  f 13 14 15
+  f 13 15 16
+
+  """
+
+pub fn with_gems(scene: fn()) {
+  with_tool(() => {
+    write_file("gems.obj", gems)
+    expect run_command("pack gems.obj gems.fpak").exit_code == 0
+    scene()
+  })
+}

@@ -1,8 +1,9 @@
 // Which repeats `pack` finds, and how `report` lists them.
 import server/scenarios { CommandResult, run_command, write_file }
 import ../geometry { Placement, Symmetry, Triangle }
-import ../main { refusal_of, size_of, with_tool }
+import ../main { refusal_of, size_of, square, with_tool }
 import ../samples
+import ./models { with_gems }
 
 test "the report lists a repeat that's as small as the user allows" with scenarios {
   with_tool(() => {
@@ -13,6 +14,55 @@ test "the report lists a repeat that's as small as the user allows" with scenari
       "Repeat 1: 1 copy of the 1 triangle between (0, 0, 0) and (9, 9, 0)",
       "  mirrored to (y, x, z)",
     ]
+  })
+}
+
+test "the report says how each copy is placed" with scenarios {
+  stdout = """
+    8 triangles in 65 bytes: 2 stored, and 6 copied by 1 repeat
+
+    Repeat 1: 3 copies of the 2 triangles between (0, 0, 0) and (3, 5, 1)
+      moved to (x + 20, y, z)
+      mirrored to (-x + 50, y, z - 4)
+      turned to (-y + 80, x, z)
+
+    """
+
+  with_gems(() => {
+    expect run_command("report gems.fpak") == CommandResult { stdout }
+  })
+}
+
+test "a single triangle of a text STL file is copied if the user asks, and comes back"
+    with scenarios {
+  cap = """
+    solid cap
+    facet normal 0 0 -1
+    outer loop
+    vertex 0 0 0
+    vertex 9.0e+00 0 0
+    vertex 9 9 0
+    endloop
+    endfacet
+    facet normal 0 0 -1
+    outer loop
+    vertex 0 0 0
+    vertex 9 9 0
+    vertex 0 9.000 0
+    endloop
+    endfacet
+    endsolid cap
+
+    """
+
+  with_tool(() => {
+    write_file("cap.stl", cap)
+    packing = run_command("pack --force-size 1 cap.stl cap.fpak")
+    expect packing == CommandResult {
+      stderr: "2 triangles in {size_of("cap.fpak")} bytes: 1 stored, and 1 copied by 1 repeat\n",
+    }
+
+    expect run_command("unpack cap.fpak -") == CommandResult { stdout: square }
   })
 }
 

@@ -3,7 +3,7 @@ import server/scenarios { CommandResult, read_file_bytes, run_command, write_fil
 import ../main { packed_alone, size_of, square, with_tool }
 import ../samples
 import ../stl
-import ./models { bottle, flat_file, square_mesh, with_bottle }
+import ./models { bottle, flat_file, gems, square_mesh, with_bottle }
 
 const extras_warning = "facetpack: only the triangles are kept, with their tags, and not colors, textures, smoothing or normals"
 const solids_warning = "facetpack: the file's solids are merged, and their names aren't kept"
@@ -27,6 +27,8 @@ test "the user is told when an OBJ file has something that's dropped, and only t
     for line in ["vn 0 0 1", "vt 0 0", "s 1", "v 0 0 0 1 1 1"] {
       expect warnings_for("{square}{line}\n", triangles: 2) == [extras_warning]
     }
+
+    expect warnings_for(gems, triangles: 8) == [extras_warning]
 
     tagged = "mtllib shop.mtl\no cap\ng top\nusemtl glass\n{square}o spare\n"
     expect warnings_for(tagged, triangles: 2).is_empty()
