@@ -1,29 +1,17 @@
 #!/usr/bin/env python3
 """Unpacks a tagged bottle in other axes, and compares each file with the one in its own axes."""
 import itertools
-import os
 import pathlib
-import struct
-import subprocess
-import sys
 
-BOTTLE = pathlib.Path(__file__).resolve().parent.parent / "examples" / "bottle.py"
-
-
-def run(*arguments, given=None):
-    subprocess.run([os.environ["PROGRAM"], *arguments], input=given, check=True, capture_output=True, timeout=120)
-
-
-def pack_bottle(detail):
-    run("pack", "-", "packed", given=subprocess.check_output([sys.executable, BOTTLE, detail, "tagged"]))
+from helpers import example, run, stl_records
 
 
 def unpacked(*options):
     """Returns the OBJ file's lines, and the STL file's normals and corners."""
     run("unpack", *options, "packed", "out.obj")
     run("unpack", *options, "packed", "out.stl")
-    records = struct.iter_unpack("<12fH", pathlib.Path("out.stl").read_bytes()[84:])
-    return pathlib.Path("out.obj").read_text().splitlines(), [(r[0:3], r[3:6], r[6:9], r[9:12]) for r in records]
+    records = stl_records(pathlib.Path("out.stl").read_bytes())
+    return pathlib.Path("out.obj").read_text().splitlines(), list(records)
 
 
 def check(axes, *options):
@@ -52,7 +40,7 @@ def check(axes, *options):
         assert all(abs(n - own) < 1e-6 for n, own in zip(normal, place(own_normal))), axes
 
 
-pack_bottle("32")
+run("pack", "-", "packed", input=example("bottle.py", "32", "tagged"))
 check("x,-z,y")
 check("-y,-x,z")
 

@@ -9,7 +9,8 @@ import struct
 import subprocess
 import time
 
-PROGRAM = os.environ["PROGRAM"]
+from helpers import PROGRAM, run
+
 COUNT = 200_000
 MODEL, PACKED = pathlib.Path("model"), pathlib.Path("packed")
 
@@ -33,18 +34,18 @@ def pack_during(save, delay, operand, mode):
     PACKED.write_bytes(b"FPAK, and precious")
     os.utime(MODEL, (0, 0))  # So the save can't come in the same tick of the clock.
     command = [PROGRAM, "pack", operand, PACKED]
-    with open(MODEL, mode) as stdin, subprocess.Popen(command, stdin=stdin, stderr=subprocess.PIPE) as run:
+    with open(MODEL, mode) as stdin, subprocess.Popen(command, stdin=stdin, stderr=subprocess.PIPE) as packing:
         time.sleep(delay)
-        os.kill(run.pid, signal.SIGSTOP)
-        os.waitid(os.P_PID, run.pid, os.WSTOPPED | os.WEXITED | os.WNOWAIT)
+        os.kill(packing.pid, signal.SIGSTOP)
+        os.waitid(os.P_PID, packing.pid, os.WSTOPPED | os.WEXITED | os.WNOWAIT)
         try:
             save()
         finally:
-            os.kill(run.pid, signal.SIGCONT)
-        message = run.stderr.read()
-    if run.returncode == 0:
+            os.kill(packing.pid, signal.SIGCONT)
+        message = packing.stderr.read()
+    if packing.returncode == 0:
         return PACKED.read_bytes()
-    assert run.returncode == 2 and b"changed" in message, (run.returncode, message)
+    assert packing.returncode == 2 and b"changed" in message, (packing.returncode, message)
     assert PACKED.read_bytes() == b"FPAK, and precious"
     return None
 
@@ -68,7 +69,7 @@ def check(old, new, packed_old, packed_new, operand, mode):
 
 for file_at in [obj, text_stl, binary_stl]:
     files = [file_at(1), file_at(2)]
-    packed = [subprocess.check_output([PROGRAM, "pack", "-", "-"], input=file) for file in files]
+    packed = [run("pack", "-", "-", input=file).stdout for file in files]
 
     # Standard input that's open for writing too is read as a stream.
     for operand, mode in [(MODEL, "rb"), ("/dev/stdin", "rb"), ("-", "rb"), ("-", "r+b")]:

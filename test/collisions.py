@@ -2,14 +2,10 @@
 """Packs and unpacks a flat sheet whose 250,000 points all have one hash. Each run should take
 about a second, where comparing every pair of points would take minutes."""
 import fractions
-import os
-import subprocess
+
+from helpers import run
 
 SIDE = 500
-
-
-def run(*arguments):
-    subprocess.run([os.environ["PROGRAM"], *arguments], check=True, timeout=30)
 
 
 def step(multiplier):
@@ -26,6 +22,6 @@ with open("sheet.obj", "w") as file:
         for a in range(i * SIDE + 1, (i + 1) * SIDE):
             file.write(f"f {a} {a + SIDE} {a + SIDE + 1}\nf {a} {a + SIDE + 1} {a + 1}\n")
 
-run("pack", "sheet.obj", "packed")
-run("unpack", "packed", "out.obj")
+run("pack", "sheet.obj", "packed", timeout=30)
+run("unpack", "packed", "out.obj", timeout=30)
 assert sorted(line for line in open("out.obj") if line.startswith("v")) == sorted(vertices)

@@ -1,18 +1,15 @@
 #!/usr/bin/env python3
 """Packs a flat sheet of 18 million triangles, which is over the limit for a small file and needs
 very few bytes, and opens it with no option."""
+import functools
 import os
 import pathlib
 import subprocess
 
-PROGRAM = os.environ["PROGRAM"]
+import helpers
+
 SIDE = 3000
-
-
-def run(*arguments, **options):
-    done = subprocess.run([PROGRAM, *arguments], capture_output=True, timeout=300, **options)
-    assert done.returncode == 0, done.stderr
-    return done
+run = functools.partial(helpers.run, timeout=300)
 
 
 def sheet():
@@ -34,7 +31,7 @@ assert summary.startswith(b"18,000,000 triangles in 17,579 bytes: "), summary
 assert os.path.getsize("packed") == 17_579
 
 # Only the same triangles would pack to the same bytes.
-with subprocess.Popen([PROGRAM, "unpack", "packed", "-"], stdout=subprocess.PIPE) as unpacking:
+with subprocess.Popen([helpers.PROGRAM, "unpack", "packed", "-"], stdout=subprocess.PIPE) as unpacking:
     assert run("pack", "-", "-", stdin=unpacking.stdout).stdout == pathlib.Path("packed").read_bytes()
 assert unpacking.returncode == 0
 

@@ -2,41 +2,22 @@
 """Packs several sets of loose pieces that resemble one another, at real size, and checks that one
 repeat lists all the copies of each."""
 import itertools
-import os
 import random
 import re
-import subprocess
+
+from helpers import run, write_plates
 
 rng = random.Random(1)
-
-
-def run(*arguments):
-    # Comparing every pair of the strips would take far longer.
-    command = [os.environ["PROGRAM"], *arguments]
-    return subprocess.run(command, check=True, capture_output=True, text=True, timeout=60).stdout
-
-
-def write(plates):
-    """Each plate is turned or mirrored at random, and has a place of its own."""
-    with open("plates.obj", "w") as file:
-        for n, plate in enumerate(plates):
-            rows, width = len(plate), len(plate[0])
-            (i, j, k), (a, b, c) = rng.sample(range(3), 3), rng.choices([-1, 1], k=3)
-            for x, y in itertools.product(range(rows), range(width)):
-                point = (100 * x, 100 * y, plate[x][y])
-                file.write(f"v {a * point[i] + 50_000 * n} {b * point[j]} {c * point[k]}\n")
-            for x, y in itertools.product(range(rows - 1), range(width - 1)):
-                v = (x - rows) * width + y
-                file.write(f"f {v} {v + width} {v + width + 1}\nf {v} {v + width + 1} {v + 1}\n")
 
 
 def check(plates, sets):
     """No two of the plates may be copies. They're all of one size."""
     size = 2 * (len(plates[0]) - 1) * (len(plates[0][0]) - 1)
-    write(rng.sample(plates * sets, len(plates) * sets))
+    write_plates("plates.obj", rng, rng.sample(plates * sets, len(plates) * sets), spacing=50_000)
     for forced_size in ["4", "256"]:
-        run("pack", "--force-size", forced_size, "plates.obj", "packed")
-        report = run("report", "packed")
+        # Comparing every pair of the strips would take far longer.
+        run("pack", "--force-size", forced_size, "plates.obj", "packed", timeout=60)
+        report = run("report", "packed", text=True, timeout=60).stdout
         whole = re.findall(rf"(\d+) cop\w+ of the {size:,} triangles", report)
         assert whole == [str(sets - 1)] * len(plates), f"{len(whole)} repeats for {len(plates)} pieces"
         assert int(re.search(r"([\d,]+) stored", report)[1].replace(",", "")) <= size * len(plates)

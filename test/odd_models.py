@@ -1,18 +1,10 @@
 #!/usr/bin/env python3
 """Packs odd models that are large enough for the code that only runs at scale, and checks what
-comes back with readers of its own. Give it seeds as arguments to try others."""
-import collections
-import os
-import pathlib
+comes back with the readers in helpers.py. Give it seeds as arguments to try others."""
 import random
-import struct
-import subprocess
 import sys
 
-
-def run(*arguments):
-    command = [os.environ["PROGRAM"], *arguments]
-    subprocess.run(command, check=True, stdout=subprocess.DEVNULL, timeout=120)
+from helpers import obj_triangles, run, stl_triangles, tally
 
 
 def sheet(side, height):
@@ -52,21 +44,6 @@ def models(rng):
     yield "all at one point", [((7, 7, 7),) * 3] * 40_000
 
 
-def tally(triangles):
-    return collections.Counter(min((a, b, c), (b, c, a), (c, a, b)) for a, b, c in triangles)
-
-
-def triangles_in(name):
-    data = pathlib.Path(name).read_bytes()
-    if b"\0" in data:
-        return [(r[3:6], r[6:9], r[9:12]) for r in struct.iter_unpack("<12fH", data[84:])]
-    lines = [line.split() for line in data.splitlines()]
-    points = [tuple(map(int, words[1:])) for words in lines if words[0] in (b"v", b"vertex")]
-    if name.endswith(".stl"):
-        return list(zip(points[::3], points[1::3], points[2::3]))
-    return [tuple(points[int(n) - 1] for n in words[1:]) for words in lines if words[0] == b"f"]
-
-
 for seed in map(int, sys.argv[1:] or ["1"]):
     rng = random.Random(seed)
     for name, triangles in models(rng):
@@ -77,9 +54,9 @@ for seed in map(int, sys.argv[1:] or ["1"]):
                 file.write("f -3 -2 -1\n")
         run("pack", "--force-size", rng.choice(["1", "4", "256"]), "odd.obj", "packed")
         run("report", "packed")
-        for output in ["out.obj", "out.stl"]:
+        for output, triangles_in in [("out.obj", obj_triangles), ("out.stl", stl_triangles)]:
             run("unpack", "packed", output)
             assert tally(triangles_in(output)) == tally(triangles), (seed, name, output)
         run("pack", "out.stl", "again")
         run("unpack", "again", "out.obj")
-        assert tally(triangles_in("out.obj")) == tally(triangles), (seed, name)
+        assert tally(obj_triangles("out.obj")) == tally(triangles), (seed, name)
