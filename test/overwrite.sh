@@ -1,9 +1,9 @@
 #!/bin/sh
 # Tries the outputs that only a real machine has. A plain file is judged by what it holds, under any
 # name, and standard output, pipes and devices aren't judged at all.
-set -eu
+. "$(dirname "$0")/helpers.sh"
 
-printf 'v 0 0 0\nv 1 0 0\nv 0 1 0\nf 1 2 3\n' > model
+write_triangle model
 "$PROGRAM" pack model packed 2> err
 touch out
 ln out hard
@@ -16,12 +16,8 @@ mkfifo pipe
 check() {
   for to in out hard soft softer ././soft 'out >> out' 'soft 1< out'; do
     cat "$2" > out
-    code=0
-    sh -c "\"\$PROGRAM\" $1 $2 $to" 2> err || code=$?
-    if [ $code != 2 ] || ! grep -q overwrite err || ! cmp -s "$2" out || ! cmp -s "$2" hard; then
-      echo "$1 $2 $to: wasn't refused: $(cat err)"
-      exit 1
-    fi
+    expect_kept "$1 $2 $to" out "$2"
+    cmp hard "$2"
   done
 
   for to in - /dev/stdout /dev/fd/1 to_stdout; do

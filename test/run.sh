@@ -1,6 +1,7 @@
 #!/bin/sh
-# Tests the output and exit codes of the built program, $PROGRAM. It runs in an empty folder.
-set -eu
+# Tests the output and exit codes of the built program, $PROGRAM. What it refuses to overwrite is
+# in same_file.sh and overwrite.sh.
+. "$(dirname "$0")/helpers.sh"
 
 # Runs a command, saves what it prints in the files out and err, and checks its exit code.
 expect_exit() {
@@ -18,34 +19,19 @@ expect_text() {
   grep -qF -- "$2" "$1" || { echo "expected '$2' in $1, but got: $(cat "$1")"; exit 1; }
 }
 
-printf 'v 0 0 0\nv 1 0 0\nv 0 1 0\nf 1 2 3\n' > in.obj
+write_triangle in.obj
 expect_exit 0 "$PROGRAM" pack in.obj packed
 expect_exit 0 "$PROGRAM" unpack packed out.obj
 diff in.obj out.obj
 
+expect_exit 0 "$PROGRAM" pack - again < in.obj
+cmp packed again
 "$PROGRAM" pack - - < in.obj 2> err | "$PROGRAM" unpack - - | diff in.obj -
 
 head -c 12 packed > cut
 expect_exit 1 "$PROGRAM" unpack cut out.obj
 expect_text err 'damaged'
 diff in.obj out.obj
-
-ln -s in.obj link.obj
-expect_exit 2 "$PROGRAM" pack in.obj link.obj
-expect_text err 'overwrite'
-
-expect_exit 2 "$PROGRAM" pack - link.obj < in.obj
-expect_text err 'overwrite'
-diff in.obj out.obj
-expect_exit 2 "$PROGRAM" unpack - packed < packed
-expect_text err 'overwrite'
-expect_exit 0 "$PROGRAM" pack - again < in.obj
-cmp packed again
-
-expect_exit 2 "$PROGRAM" pack - in.obj <> in.obj
-diff in.obj out.obj
-expect_exit 2 sh -c '"$0" report packed >> packed' "$PROGRAM"
-cmp packed again
 
 # A name needn't be UTF-8, and may look like an option.
 name=$(printf -- '-caf\351')

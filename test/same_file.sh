@@ -1,9 +1,9 @@
 #!/bin/sh
 # Gives each command one file as both its input and its output, in every way that a shell can name
 # it. Each run has to be refused, and the same run has to succeed if the output is another file.
-set -eu
+. "$(dirname "$0")/helpers.sh"
 
-printf 'v 0 0 0\nv 1 0 0\nv 0 1 0\nf 1 2 3\n' > model
+write_triangle model
 "$PROGRAM" pack model packed 2> err
 for name in input other; do
   touch $name
@@ -14,12 +14,8 @@ done
 # Takes the input's contents, and a command line in which $out is the output.
 check() {
   cat "$1" > input
-  code=0
-  out=input sh -c "\"\$PROGRAM\" $2" 2> err || code=$?
-  if [ $code != 2 ] || ! grep -q overwrite err || ! cmp -s "$1" input; then
-    echo "$2: wasn't refused for one file: $(cat err)"
-    exit 1
-  fi
+  export out=input
+  expect_kept "$2" input "$1"
 
   : > other
   : > other.hard  # A save parts it from `other`.
