@@ -178,7 +178,7 @@ fn add_line(edit contents: Contents, line: [u8]) fails Malformed {
 
     contents.model.points.push(model_file.read_point(edit words))
     model_file.refuse_run_on(words, :obj)
-    if words.next() is not none { contents.has_extras = true }  // A weight or a color.
+    contents.has_extras = contents.has_extras or words.next() is not none  // A weight or a color.
   } else if keyword == "f" {
     if contents.model.faces.size == mesh.max_faces { refuse("the model has too many triangles") }
     face = read_face(edit words, contents.model.points.count())
