@@ -81,7 +81,7 @@ Each triangle keeps three tags: its part, group and material, which are the name
 5. `differences` and `repeats` write what's left and the copies, through a range coder, while `unpacking` reads the bytes back on another core to check them. The search never sees the tags. `tagging` keeps them as spans of faces, which are written last, once `duplicates` has put those of a doubled triangle in a fixed order. The file's layout is in src/archive.stet.
 6. To unpack, `expansion` puts the copies back, `selection` picks and sorts the faces by their tags, and `printout` turns them to any other axes, and formats the file on all cores while it's being written.
 
-src/plain/ has the program as it was before it was tuned. It's easier to read, and only the tests use it.
+src/plain/ has the plain version, a slow and simple model of reading, packing and unpacking that only the tests use. It's kept up to date with the program's rules, and shares only its geometry and its reading of numbers. It has no command line, report or limit on triangles.
 
 ## How sure it is
 **Checked on every run of `pack`.** Before it saves anything, `pack` unpacks its own bytes, and stops unless these rules hold. It's proved that this check can't be skipped, that it sees what `unpack` would, and that it never passes a wrong model.

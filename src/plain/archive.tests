@@ -1,5 +1,6 @@
-// The plain version of the program, from before it was tuned, is in this folder. The tests in
-// ../agreement.tests check that the fast one gives the same bytes.
+// This folder has the plain version: a slow, simple model of reading, packing and unpacking, which
+// only the tests use. ../agreement.tests and others check that the program gives the same bytes.
+// When a rule changes, change it here too, and don't call the code that this is meant to check.
 import crc
 import ./arrangement
 import ./codes { NumberCode }
