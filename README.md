@@ -56,6 +56,8 @@ Each term is `x`, `y` or `z`, with or without a minus. Each letter comes once, a
 Half of all axes, such as `x,z,y` and `-x,y,z`, give a mirror image, in which lettering reads backward. Each triangle's last two corners then change places, so that it still faces outward.
 
 ## Size and speed
+These are the sizes of some sample bottles, with the time and memory that they take.
+
 | Sample bottle | Triangles | OBJ | Packed | Packing | Unpacking |
 |-|-:|-:|-:|-:|-:|
 | `bottle.py` | 48 thousand | 1.4 MB | 6 KB | 0.01 s, 13 MB | 0.01 s, 8 MB |
@@ -83,7 +85,7 @@ The check starts from the model that was read, so it can't tell if the input was
 ### Proved
 - `pack` never saves a model that has no triangles.
 - `unpack` picks each triangle that matches `--part`, `--group` and `--material` exactly once, with its tags, and picks no other. Each triangle is in just one part, so the parts in turn give each once.
-- With none of those three options, the triangles stay in the order in which they were decoded, unless the output is OBJ and their tags differ.
+- With none of those three options, STL output keeps the triangles in the order in which they were decoded. So does OBJ output, if the packed file gives one set of tags for the whole model.
 - With `--axes`, each corner goes exactly where the axes put it, and a triangle that faced outward still does, even in a mirror image.
 - A copy has its patch's shape and size. It faces outward if its patch does, unless it's marked as inside out.
 - Merging the points that are in one place moves no corner, and no triangle ever refers to a point that isn't there.
